@@ -1,0 +1,48 @@
+const joule_per_kelvin = 1_000_000
+
+fn celsius(degrees: Int) -> Temperature { 273_150 + 1000 * degrees }
+
+// A 1 J/K core on a 10 J/K case, in air at 20 °C. Each link carries 0.1 J/K in an interval.
+fn small_phone(core: Int, case: Int) -> Phone {
+  Phone {
+    bodies: [
+      Body.at(celsius(core), joule_per_kelvin),
+      Body.at(celsius(case), 10 * joule_per_kelvin),
+    ],
+    links: [Link { a: 0, b: 1, conductance: joule_per_kelvin / 10 }],
+    air: celsius(20),
+    to_air: joule_per_kelvin / 10,
+  }
+}
+
+test "one interval, worked by hand" {
+  // The core gives the case 4 J, which is then 10.4 K above the air, and gives that 1.04 J.
+  var phone = small_phone(70, 30)
+  expect phone.drift() == 1_040_000_000
+  expect phone.bodies[0].temperature() == celsius(66)
+  expect phone.case().temperature() == celsius(30) + 296
+}
+
+test "an idle phone settles at the air's temperature, from above or below" {
+  var phone = small_phone(each(-10, 20, 90), each(-10, 20, 60))
+  for _ in 0..5000 { _ = phone.drift() }
+  for body in phone.bodies { expect (body.temperature() - celsius(20)).abs() <= 2 }
+}
+
+test "a steady load settles where the conductances say" {
+  // 0.5 J an interval needs 5 K across each link. The case is read after it has cooled by 0.05 K.
+  var phone = small_phone(20, 20)
+  for _ in 0..5000 {
+    _ = phone.drift()
+    phone.bodies[0].heat += 500_000_000
+  }
+
+  expect (phone.case().temperature() - (celsius(25) - 50)).abs() <= 2
+  expect (phone.bodies[0].temperature() - (celsius(30) - 50)).abs() <= 3
+}
+
+test "the largest bodies can swap the widest temperatures" {
+  var hot = Body.at(max_temperature, max_capacity), cold = Body.at(0, max_capacity)
+  exchange(edit cold, edit hot, max_capacity)
+  expect hot.temperature() == 0 and cold.temperature() == max_temperature
+}
