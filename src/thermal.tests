@@ -1,19 +1,4 @@
-const joule_per_kelvin = 1_000_000
-
-fn celsius(degrees: Int) -> Temperature { 273_150 + 1000 * degrees }
-
-// A 1 J/K core on a 10 J/K case, in air at 20 °C. Each link carries 0.1 J/K in an interval.
-fn small_phone(core: Int, case: Int) -> Phone {
-  Phone {
-    bodies: [
-      Body.at(celsius(core), joule_per_kelvin),
-      Body.at(celsius(case), 10 * joule_per_kelvin),
-    ],
-    links: [Link { a: 0, b: 1, conductance: joule_per_kelvin / 10 }],
-    air: celsius(20),
-    to_air: joule_per_kelvin / 10,
-  }
-}
+import ./helpers { celsius, small_phone }
 
 test "one interval, worked by hand" {
   // The core gives the case 4 J, which is then 10.4 K above the air, and gives that 1.04 J.

@@ -1,0 +1,71 @@
+// Works out how much more heat a phone can take.
+//
+// Work heats a core at once, but the case only later, so it isn't enough to look one interval
+// ahead. The case's budget also counts the heat that's still on its way from the cores.
+import ./thermal { Heat, Phone, Temperature }
+
+// All the cores have one limit, since an idle core can get as hot as the one beside it.
+pub data Limits { chip: Temperature, case: Temperature } where case <= chip
+
+pub fn is_within(phone: Phone, limits: Limits) -> Bool {
+  // This compares heat, so that not even a fraction of a millikelvin gets past.
+  claim result
+    == (phone.case().heat <= phone.case().capacity * limits.case
+      and every body in phone.bodies { body.heat <= body.capacity * limits.chip })
+
+  phone.case().heat_above(limits.case) == 0
+    and phone.bodies.all(body => body.heat_above(limits.chip) == 0)
+}
+
+// The phone is within its limits, and will stay there for as long as it's left idle.
+pub spec fn is_safe(phone: Phone, limits: Limits) -> Bool {
+  phone.total_above(limits.chip) == 0 and any level: Temperature {
+    phone.air <= level and spare_above(phone, limits, level) >= 0
+  }
+}
+
+// What the case could still take if it were at `level`, and then got all the heat above that.
+pub spec fn spare_above(phone: Phone, limits: Limits, level: Temperature) -> Int {
+  phone.case().capacity * (limits.case - level) - phone.total_above(level)
+}
+
+// The heat that a core can take before it reaches the chip's limit.
+pub fn room(phone: Phone, limits: Limits, core: Size) -> Heat {
+  require core < phone.core_count()
+
+  body = phone.bodies[core]
+  max(body.capacity * limits.chip - body.heat, 0)
+}
+
+// The heat that all the tasks together may add, without the case ever passing its limit.
+pub fn allowance(phone: Phone, limits: Limits) -> Heat {
+  claim result
+    == if is_within(phone, limits) {
+      max(spare_above(phone, limits, case_level(phone, limits)), 0)
+    } else {
+      0
+    }
+
+  if not is_within(phone, limits) { return 0 }
+  level = case_level(phone, limits)
+  on_its_way = phone.bodies.sum(body => body.heat_above(level))
+  max(phone.case().capacity * (limits.case - level) - on_its_way, 0)
+}
+
+// Any level from the air's up would be safe to count from, and the case's own wastes least.
+pub fn case_level(phone: Phone, limits: Limits) -> Temperature {
+  max(phone.air, min(phone.case().temperature(), limits.case))
+}
+
+pub proof fn safe_is_within(phone: Phone, limits: Limits) {
+  claim if is_safe(phone, limits) { is_within(phone, limits) }
+}
+
+// It's safe to start with everything at one temperature, if the case could stand that and the air.
+pub proof fn cool_is_safe(phone: Phone, limits: Limits, start: Temperature) {
+  require start <= limits.case and phone.air <= limits.case
+  require every body in phone.bodies { body.heat == body.capacity * start }
+  claim is_safe(phone, limits)
+
+  prove spare_above(phone, limits, limits.case) == 0
+}

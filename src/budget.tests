@@ -1,0 +1,43 @@
+import ./helpers { celsius, small_phone }
+
+const joule = 1_000_000_000
+const usual = Limits { chip: celsius(80), case: celsius(40) }
+
+test "heat that's still in a core counts against the case" {
+  expect allowance(small_phone(30, 30), usual) == 100 * joule
+  expect allowance(small_phone(70, 30), usual) == 60 * joule
+  expect allowance(small_phone(70, 37), usual) == 0
+}
+
+test "a case that's colder than the air is counted as if it had warmed up" {
+  expect allowance(small_phone(0, 0), usual) == 200 * joule
+}
+
+test "there's no allowance in air that's over the case's limit" {
+  expect allowance(Phone { ..small_phone(20, 20), air: celsius(41) }, usual) == 0
+}
+
+test "a core has room up to the chip's limit" {
+  expect room(small_phone(70, 30), usual, 0) == 10 * joule
+  expect room(small_phone(each(80, 81), 30), usual, 0) == 0
+}
+
+test "a limit may be reached, but not passed by a nanojoule" {
+  var phone = small_phone(80, 40)
+  expect is_within(phone, usual)
+  phone.bodies[each(0, 1)].heat += 1
+  expect not is_within(phone, usual) and allowance(phone, usual) == 0
+}
+
+test "spending the whole allowance at once never overheats the case, but gets near" {
+  var phone = small_phone(50, 37), peak = 0
+  phone.to_air = 0
+  phone.bodies[0].heat += allowance(phone, usual)
+  for _ in 0..1000 {
+    _ = phone.drift()
+    expect is_within(phone, usual)
+    peak = max(peak, phone.case().temperature())
+  }
+
+  expect peak > usual.case - 300
+}
