@@ -1,0 +1,136 @@
+// Shares out what's scarce in an interval: first the cores' time, and then their heat.
+import ./thermal { max_cores }
+
+pub const max_interval = 10_000
+pub const max_power = 100_000_000  // 100 W
+
+// A part of one interval. A tick is a millisecond.
+pub type Ticks = Int where 0 <= it <= max_interval
+
+// In microwatts, which is also the nanojoules that a tick of work costs.
+pub type Power = Int where 1 <= it <= max_power
+
+pub type Core = Int where 0 <= it < max_cores
+
+// One task's part in one interval.
+pub data Run {
+  task: Size,
+  power: Power,
+  asked: Ticks,
+  last_core: Core? = none,
+  core: Core = 0,
+  slot: Ticks = 0,  // What it would get of `asked` if heat didn't matter.
+  work: Ticks = 0,  // What it gets of `slot`. The rest is forced idle.
+}
+
+pub type Resource = time | heat
+
+// What's left of a resource, in ticks or nanojoules. A tick comes out of its core's and the total.
+pub data Supply { cores: [Size; max_cores], total: Size }
+
+pub fn Run.price(self, resource: Resource) -> Power {
+  if resource is :time { 1 } else { @power }
+}
+
+pub fn Run.wanted(self, resource: Resource) -> Ticks {
+  if resource is :time { @asked } else { @slot }
+}
+
+pub fn Run.granted(self, resource: Resource) -> Ticks {
+  if resource is :time { @slot } else { @work }
+}
+
+pub spec fn spent(runs: [Run], resource: Resource) -> Int {
+  runs.sum(run => run.granted(resource) * run.price(resource))
+}
+
+pub spec fn spent_on(core: Int, runs: [Run], resource: Resource) -> Int {
+  runs.sum(run => if run.core == core { run.granted(resource) * run.price(resource) } else { 0 })
+}
+
+// `after` is `before` with the same grant or a larger one, up to what it wants.
+pub spec fn is_topped_up(after: Run, before: Run, resource: Resource) -> Bool {
+  match resource {
+    :time => after == Run { ..before, slot: after.slot }
+      and before.slot <= after.slot <= max(before.slot, before.asked)
+    :heat => after == Run { ..before, work: after.work }
+      and before.work <= after.work <= max(before.work, before.slot)
+  }
+}
+
+// What the runs gained is exactly what the supply lost.
+pub spec fn is_paid_for(
+  runs: [Run],
+  supply: Supply,
+  earlier_runs: [Run],
+  earlier_supply: Supply,
+  resource: Resource,
+) -> Bool {
+  runs.size == earlier_runs.size
+    and (every at in 0..runs.size { is_topped_up(runs[at], earlier_runs[at], resource) })
+    and spent(runs, resource) + supply.total == spent(earlier_runs, resource) + earlier_supply.total
+    and every core in 0..max_cores {
+      spent_on(core, runs, resource) + supply.cores[core]
+        == spent_on(core, earlier_runs, resource) + earlier_supply.cores[core]
+    }
+}
+
+// Whether a run wants another tick, and there's enough left for it.
+fn is_hungry(run: Run, resource: Resource, supply: Supply) -> Bool {
+  run.granted(resource) < run.wanted(resource)
+    and run.price(resource) <= min(supply.cores[run.core], supply.total)
+}
+
+// Offers the runs equal shares, and then equal shares of what they leave, until none can use more.
+// So a modest task gets all that it wants before a greedy one gets more than it does.
+//
+// Ticks can't be split. `turn` picks the run that's served first, and so gets an odd one.
+pub fn share(edit runs: [Run], resource: Resource, edit supply: Supply, turn: Size) {
+  claim is_paid_for(runs, supply, old runs, old supply, resource)
+  claim every run in runs {
+    run.granted(resource) >= run.wanted(resource)
+      or run.price(resource) > min(supply.cores[run.core], supply.total)
+  }
+
+  loop {
+    invariant is_paid_for(runs, supply, old runs, old supply, resource)
+
+    var hungry = 0, hungry_on = [0; max_cores]
+    for run in runs {
+      if is_hungry(run, resource, supply) {
+        hungry += 1
+        hungry_on[run.core] += 1
+      }
+    }
+
+    if hungry == 0 { return }
+    offered = supply
+    first = turn % runs.size
+    for place in first..first + runs.size {
+      invariant is_paid_for(runs, supply, old runs, old supply, resource)
+
+      at = if place < runs.size { place } else { place - runs.size }
+      if not is_hungry(runs[at], resource, supply) { continue }
+      core = runs[at].core
+      portion = min(offered.cores[core] / hungry_on[core], offered.total / hungry)
+      grant(edit runs, at, resource, edit supply, portion)
+    }
+  }
+}
+
+// Gives a hungry run the ticks that `portion` pays for, and at least one.
+fn grant(edit runs: [Run], at: Size, resource: Resource, edit supply: Supply, portion: Int) {
+  proved require at < runs.size and is_hungry(runs[at], resource, supply)
+  claim is_paid_for(runs, supply, old runs, old supply, resource)
+
+  edit run = runs[at]
+  price = run.price(resource)
+  budget = min(max(portion, price), min(supply.cores[run.core], supply.total))
+  ticks = min(budget / price, run.wanted(resource) - run.granted(resource))
+  supply.cores[run.core] -= ticks * price
+  supply.total -= ticks * price
+  match resource {
+    :time => run.slot += ticks
+    :heat => run.work += ticks
+  }
+}
