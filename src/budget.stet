@@ -25,7 +25,7 @@ pub spec fn is_safe(phone: Phone, limits: Limits) -> Bool {
 }
 
 // What the case could still take if it were at `level`, and then got all the heat above that.
-pub spec fn spare_above(phone: Phone, limits: Limits, level: Temperature) -> Int {
+spec fn spare_above(phone: Phone, limits: Limits, level: Temperature) -> Int {
   phone.case().capacity * (limits.case - level) - phone.total_above(level)
 }
 
@@ -53,7 +53,7 @@ pub fn allowance(phone: Phone, limits: Limits) -> Heat {
 }
 
 // Any level from the air's up would be safe to count from, and the case's own wastes least.
-pub fn case_level(phone: Phone, limits: Limits) -> Temperature {
+fn case_level(phone: Phone, limits: Limits) -> Temperature {
   max(phone.air, min(phone.case().temperature(), limits.case))
 }
 
@@ -68,4 +68,25 @@ pub proof fn cool_is_safe(phone: Phone, limits: Limits, start: Temperature) {
   claim is_safe(phone, limits)
 
   prove spare_above(phone, limits, limits.case) == 0
+}
+
+pub proof fn cooling_is_safe(before: Phone, after: Phone, limits: Limits) {
+  require after.is_built_like(before)
+  require every level: Temperature {
+    if level >= before.air { after.total_above(level) <= before.total_above(level) }
+  }
+
+  claim if is_safe(before, limits) { is_safe(after, limits) }
+}
+
+pub proof fn spending_is_safe(before: Phone, after: Phone, limits: Limits, added: Int) {
+  require after.is_built_like(before) and 0 < added <= allowance(before, limits)
+  require if before.total_above(limits.chip) == 0 { after.total_above(limits.chip) == 0 }
+  require every level: Temperature {
+    after.total_above(level) <= before.total_above(level) + added
+  }
+
+  claim is_safe(after, limits)
+
+  prove spare_above(after, limits, case_level(before, limits)) >= 0
 }

@@ -69,6 +69,7 @@ pub spec fn is_paid_for(
   runs.size == earlier_runs.size
     and (every at in 0..runs.size { is_topped_up(runs[at], earlier_runs[at], resource) })
     and spent(runs, resource) + supply.total == spent(earlier_runs, resource) + earlier_supply.total
+    and supply.total - supply.cores.sum() == earlier_supply.total - earlier_supply.cores.sum()
     and every core in 0..max_cores {
       spent_on(core, runs, resource) + supply.cores[core]
         == spent_on(core, earlier_runs, resource) + earlier_supply.cores[core]

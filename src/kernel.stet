@@ -1,0 +1,187 @@
+// Runs one interval: predicts its temperatures, decides who works where, and adds their heat.
+import ./budget {
+  Limits, allowance, cooling_is_safe, is_safe, is_within, room, safe_is_within, spending_is_safe,
+}
+import ./placement { place }
+import ./sharing { Run, Supply, Ticks, share, spent, spent_on }
+import ./thermal { Heat, Phone, Temperature, max_cores }
+
+pub data Outcome {
+  allowance: Heat,
+  unasked: [Size; max_cores],  // Each core's ticks that no task had a use for.
+}
+
+// The runs come in with what they ask for, hottest first, and leave with a core, a slot and work.
+pub fn run_interval(
+  edit phone: Phone,
+  limits: Limits,
+  interval: Ticks,
+  turn: Size,
+  edit foreground: [Run],
+  edit background: [Run],
+) -> Outcome {
+  proved require phone.is_stable() and are_new(foreground) and are_new(background)
+  claim never allocates
+  claim phone.is_built_like(old phone)
+  claim are_planned(foreground, old foreground, phone)
+    and are_planned(background, old background, phone)
+
+  // Each core ends with the heat that was predicted for it, and that of the work that it did.
+  claim every at, body in phone.bodies {
+    body.heat
+      == predicted(old phone).bodies[at].heat
+        + spent_on(at, foreground, :heat)
+        + spent_on(at, background, :heat)
+  }
+
+  // No task runs in an interval that begins or ends over a limit, or that dooms a later one to.
+  claim if not (is_paused(foreground) and is_paused(background)) {
+    is_within(old phone, limits) and is_within(phone, limits) and is_safe(phone, limits)
+  }
+
+  claim if is_safe(old phone, limits) { is_safe(phone, limits) and is_within(phone, limits) }
+
+  // Foreground work is throttled only after all background work has been paused.
+  claim every run in foreground {
+    if run.work < run.slot { is_paused(background) }
+  }
+
+  // Otherwise a task is throttled only if one more tick is too much for its core or the allowance.
+  claim result.allowance
+    == if is_within(old phone, limits) { allowance(predicted(old phone), limits) } else { 0 }
+  claim unspent(result, foreground, background) >= 0
+  claim gets_all_that_fits(foreground, unspent(result, foreground, background), phone, limits)
+  claim if every run in foreground { run.work == run.slot } {
+    gets_all_that_fits(background, unspent(result, foreground, background), phone, limits)
+  }
+
+  // Each of a core's ticks is in one task's slot, or is left over.
+  claim every core in 0..phone.core_count() {
+    spent_on(core, foreground, :time) + spent_on(core, background, :time) + result.unasked[core]
+      == interval
+  }
+
+  // A task is short of time only if its core is full, and for foreground work, full of its own
+  // kind.
+  claim every run in foreground {
+    run.slot == run.asked or spent_on(run.core, foreground, :time) == interval
+  }
+
+  claim every run in background { run.slot == run.asked or result.unasked[run.core] == 0 }
+
+  // After the drift, the phone is the prediction for an idle interval. Work only adds its own heat.
+  was_within = is_within(phone, limits)
+  _ = phone.drift()
+  allowed = if was_within { allowance(phone, limits) } else { 0 }
+  spec idle = phone
+
+  var time = Supply { cores: [interval; max_cores], total: interval * max_cores }
+  var left = serve(edit foreground, edit phone, limits, edit time, allowed, turn)
+  if foreground.any(run => run.work < run.slot) { left = 0 }
+  _ = serve(edit background, edit phone, limits, edit time, left, turn)
+
+  proof {
+    if allowed > 0 {
+      spending_is_safe(idle, phone, limits, allowed)
+    } else {
+      cooling_is_safe(old phone, phone, limits)
+    }
+
+    safe_is_within(phone, limits)
+  }
+
+  Outcome { allowance: allowed, unasked: time.cores }
+}
+
+// Runs one kind of work, on the time that's left and with `allowed` heat. Returns what's left of
+// that.
+fn serve(
+  edit runs: [Run],
+  edit phone: Phone,
+  limits: Limits,
+  edit time: Supply,
+  allowed: Size,
+  turn: Size,
+) -> Size {
+  proved require are_new(runs) and time.total == time.cores.sum()
+  claim are_planned(runs, old runs, phone) and is_heated_by(runs, phone, old phone)
+
+  claim time.total == time.cores.sum()
+  claim every core in 0..max_cores {
+    spent_on(core, runs, :time) + time.cores[core] == (old time).cores[core]
+  }
+
+  claim every run in runs { run.slot == run.asked or time.cores[run.core] == 0 }
+
+  claim result == allowed - spent(runs, :heat) and result <= allowed
+  claim if allowed == 0 { is_paused(runs) }
+  claim gets_all_that_fits(runs, result, phone, limits)
+  claim if (old phone).total_above(limits.chip) == 0 { phone.total_above(limits.chip) == 0 }
+
+  var heat = Supply { cores: [0; max_cores], total: allowed }
+  for core in 0..phone.core_count() { heat.cores[core] = room(phone, limits, core) }
+
+  place(edit runs, phone, time, heat)
+  share(edit runs, :time, edit time, turn)
+  share(edit runs, :heat, edit heat, turn)
+  add_heat(edit phone, runs)
+  heat.total
+}
+
+fn add_heat(edit phone: Phone, runs: [Run]) {
+  proved require every run in runs { run.core < phone.core_count() }
+  claim is_heated_by(runs, phone, old phone)
+
+  for at, run in runs {
+    invariant is_heated_by(runs[..at], phone, old phone)
+
+    phone.bodies[run.core].heat += run.work * run.power
+  }
+}
+
+spec fn is_heated_by(runs: [Run], phone: Phone, earlier: Phone) -> Bool {
+  phone.is_built_like(earlier)
+    and (every at, body in phone.bodies {
+      body.heat == earlier.bodies[at].heat + spent_on(at, runs, :heat)
+        and body.heat >= earlier.bodies[at].heat
+    })
+    and every level: Temperature {
+      phone.total_above(level) <= earlier.total_above(level) + spent(runs, :heat)
+    }
+}
+
+// The phone after an interval in which nothing runs.
+fn predicted(phone: Phone) -> Phone {
+  proved require phone.is_stable()
+
+  var later = copy phone
+  _ = later.drift()
+  later
+}
+
+pub spec fn is_paused(runs: [Run]) -> Bool {
+  every run in runs { run.work == 0 }
+}
+
+pub spec fn are_new(runs: [Run]) -> Bool {
+  every run in runs { run.slot == 0 and run.work == 0 }
+}
+
+pub spec fn are_planned(runs: [Run], requests: [Run], phone: Phone) -> Bool {
+  runs.size == requests.size and every at, run in runs {
+    run == Run { ..requests[at], core: run.core, slot: run.slot, work: run.work }
+      and run.core < phone.core_count()
+      and run.work <= run.slot <= run.asked
+  }
+}
+
+spec fn unspent(outcome: Outcome, foreground: [Run], background: [Run]) -> Int {
+  outcome.allowance - spent(foreground, :heat) - spent(background, :heat)
+}
+
+spec fn gets_all_that_fits(runs: [Run], left: Int, phone: Phone, limits: Limits) -> Bool {
+  every run in runs {
+    body = phone.bodies[run.core]
+    run.work == run.slot or run.power > left or body.heat + run.power > body.capacity * limits.chip
+  }
+}

@@ -1,0 +1,80 @@
+import ./helpers { celsius, small_phone }
+import ./sharing { Power }
+import ./thermal { Body, Link }
+
+const joule = 1_000_000_000
+const watt = 1_000_000
+const usual = Limits { chip: celsius(80), case: celsius(40) }
+
+// Two 1 J/K cores and a 10 J/K case, with no links, so that a watt for a tick adds a millikelvin.
+fn sealed_phone(first: Temperature, second: Temperature, case: Temperature) -> Phone {
+  Phone {
+    bodies: [Body.at(first, 1_000_000), Body.at(second, 1_000_000), Body.at(case, 10_000_000)],
+    links: [],
+    air: celsius(20),
+    to_air: 0,
+  }
+}
+
+// Runs a 2 W call that asks for 80 ticks of 100 and a 1 W backup that asks for all of them.
+fn call_and_backup(edit phone: Phone, limits: Limits = usual) -> (Run, Run, Outcome) {
+  var foreground = [Run { task: 0, power: 2 * watt, asked: 80, last_core: 0 }]
+  var background = [Run { task: 1, power: watt, asked: 100, last_core: 1 }]
+  outcome = run_interval(edit phone, limits, 100, 0, edit foreground, edit background)
+  (foreground[0], background[0], outcome)
+}
+
+// The case is this many millikelvin under its limit, and each is worth 10 mJ.
+fn nearly_hot(gap: Int) -> Phone { sealed_phone(celsius(30), celsius(30), usual.case - gap) }
+
+test "a cool phone runs everything, and warms by what it cost" {
+  var phone = nearly_hot(26)
+  (call, backup, outcome) = call_and_backup(edit phone)
+  expect call.work == 80 and backup.work == 100
+  expect outcome.unasked[0] == 20 and outcome.unasked[1] == 0
+  expect phone == sealed_phone(celsius(30) + 160, celsius(30) + 100, usual.case - 26)
+}
+
+test "idle time is charged to background work first" {
+  for (gap, call_work, backup_work) in [
+    (25, 80, 90),
+    (17, 80, 10),
+    (16, 80, 0),
+    (15, 75, 0),
+    (0, 0, 0),
+  ] {
+    var phone = nearly_hot(gap)
+    (call, backup, _) = call_and_backup(edit phone)
+    expect (call.slot, backup.slot) == (80, 100)
+    expect (call.work, backup.work) == (call_work, backup_work)
+  }
+}
+
+test "a hot call takes the backup's cooler core" {
+  var phone = sealed_phone(celsius(80) - 100, celsius(30), celsius(20))
+  (call, backup, _) = call_and_backup(edit phone)
+  expect (call.core, call.work) == (1, 80)
+  expect (backup.core, backup.work) == (0, 100)
+}
+
+test "background work is paused for a throttled call, even if it would fit" {
+  // The call can do 50 ticks on either core, which leaves the other with room for the backup.
+  var phone = sealed_phone(celsius(80) - 100, celsius(80) - 100, celsius(20))
+  (call, backup, _) = call_and_backup(edit phone)
+  expect (call.work, backup.slot, backup.work) == (50, 100, 0)
+}
+
+test "nothing runs on a cool core while another is over the limit" {
+  var phone = sealed_phone(celsius(80) + 1, celsius(20), celsius(20))
+  (call, backup, outcome) = call_and_backup(edit phone)
+  expect (call.work, backup.work, outcome.allowance) == (0, 0, 0)
+}
+
+test "nothing runs in the interval that brings a core back under the limit" {
+  var phone = small_phone(81, 20)
+  for expected in [0, 100] {
+    var call = [Run { task: 0, power: watt, asked: 100 }], nothing = List<Run>()
+    _ = run_interval(edit phone, usual, 100, 0, edit call, edit nothing)
+    expect is_within(phone, usual) and call[0].work == expected
+  }
+}
