@@ -4,7 +4,7 @@ import ./budget {
 }
 import ./placement { place }
 import ./sharing { Run, Supply, Ticks, share, spent, spent_on }
-import ./thermal { Heat, Phone, Temperature, max_cores }
+import ./thermal { Heat, Phone, Temperature, max_cores, max_temperature }
 
 pub data Outcome {
   allowance: Heat,
@@ -22,6 +22,8 @@ pub fn run_interval(
 ) -> Outcome {
   proved require phone.is_stable() and are_new(foreground) and are_new(background)
   claim never allocates
+  claim never panics
+  claim terminates
   claim phone.is_built_like(old phone)
   claim are_planned(foreground, old foreground, phone)
     and are_planned(background, old background, phone)
@@ -124,17 +126,35 @@ fn serve(
   place(edit runs, phone, time, heat)
   share(edit runs, :time, edit time, turn)
   share(edit runs, :heat, edit heat, turn)
+
+  // A core only gets what it has room for, and the case gets nothing.
+  prove every at, body in phone.bodies {
+    spent_on(at, runs, :heat) == 0
+      or body.heat + spent_on(at, runs, :heat) <= body.capacity * limits.chip
+  } by {
+    cases at < phone.core_count()
+  }
+
   add_heat(edit phone, runs)
+  prove every at, body in phone.bodies {
+    body.heat_above(limits.chip) == (old phone).bodies[at].heat_above(limits.chip)
+  }
+
   heat.total
 }
 
 fn add_heat(edit phone: Phone, runs: [Run]) {
   proved require every run in runs { run.core < phone.core_count() }
+  proved require every at, body in phone.bodies {
+    body.heat + spent_on(at, runs, :heat) <= body.capacity * max_temperature
+  }
+
   claim is_heated_by(runs, phone, old phone)
 
   for at, run in runs {
     invariant is_heated_by(runs[..at], phone, old phone)
 
+    prove spent_on(run.core, runs[..at + 1], :heat) <= spent_on(run.core, runs, :heat)
     phone.bodies[run.core].heat += run.work * run.power
   }
 }

@@ -93,29 +93,50 @@ pub fn share(edit runs: [Run], resource: Resource, edit supply: Supply, turn: Si
       or run.price(resource) > min(supply.cores[run.core], supply.total)
   }
 
-  loop {
+  while runs.any(run => is_hungry(run, resource, supply)) {
     invariant is_paid_for(runs, supply, old runs, old supply, resource)
+    decreases supply.total
 
-    var hungry = 0, hungry_on = [0; max_cores]
-    for run in runs {
-      if is_hungry(run, resource, supply) {
-        hungry += 1
-        hungry_on[run.core] += 1
-      }
+    offer_round(edit runs, resource, edit supply, turn % runs.size)
+  }
+}
+
+// Offers each hungry run an equal part of its core's supply or of the total, whichever is less.
+fn offer_round(edit runs: [Run], resource: Resource, edit supply: Supply, first: Size) {
+  proved require first < runs.size
+  claim is_paid_for(runs, supply, old runs, old supply, resource)
+  claim if any run in old runs { is_hungry(run, resource, old supply) } {
+    supply.total < old supply.total
+  }
+
+  var hungry = 0, hungry_on = [0; max_cores]
+  for at, run in runs {
+    invariant 0 <= hungry <= at and every count in hungry_on { 0 <= count <= hungry }
+    invariant every earlier in runs[..at] {
+      if is_hungry(earlier, resource, supply) { hungry_on[earlier.core] > 0 }
     }
 
-    if hungry == 0 { return }
-    offered = supply
-    first = turn % runs.size
-    for place in first..first + runs.size {
-      invariant is_paid_for(runs, supply, old runs, old supply, resource)
-
-      at = if place < runs.size { place } else { place - runs.size }
-      if not is_hungry(runs[at], resource, supply) { continue }
-      core = runs[at].core
-      portion = min(offered.cores[core] / hungry_on[core], offered.total / hungry)
-      grant(edit runs, at, resource, edit supply, portion)
+    if is_hungry(run, resource, supply) {
+      hungry += 1
+      hungry_on[run.core] += 1
     }
+  }
+
+  offered = supply
+  for place in first..first + runs.size {
+    invariant is_paid_for(runs, supply, old runs, old supply, resource)
+    invariant supply.total <= offered.total
+      and every core in 0..max_cores { supply.cores[core] <= offered.cores[core] }
+    invariant supply.total < offered.total
+      or (supply == offered and runs == old runs and every at, run in runs {
+        if first <= at < place or at + runs.size < place { not is_hungry(run, resource, supply) }
+      })
+
+    at = if place < runs.size { place } else { place - runs.size }
+    if not is_hungry(runs[at], resource, supply) { continue }
+    core = runs[at].core
+    portion = min(offered.cores[core] / hungry_on[core], offered.total / hungry)
+    grant(edit runs, at, resource, edit supply, portion)
   }
 }
 
@@ -123,6 +144,7 @@ pub fn share(edit runs: [Run], resource: Resource, edit supply: Supply, turn: Si
 fn grant(edit runs: [Run], at: Size, resource: Resource, edit supply: Supply, portion: Int) {
   proved require at < runs.size and is_hungry(runs[at], resource, supply)
   claim is_paid_for(runs, supply, old runs, old supply, resource)
+  claim supply.total < old supply.total
 
   edit run = runs[at]
   price = run.price(resource)

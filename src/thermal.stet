@@ -20,7 +20,7 @@ pub type Conductance = Int where 0 <= it <= max_capacity
 // In nanojoules, counted from absolute zero.
 pub type Heat = Int where 0 <= it <= max_capacity * max_temperature
 
-pub data Body { capacity: Capacity, heat: Heat }
+pub data Body { capacity: Capacity, heat: Heat } where heat <= capacity * max_temperature
 
 // `a` and `b` are positions in a phone's bodies.
 pub data Link { a: Size, b: Size, conductance: Conductance }
@@ -115,6 +115,8 @@ fn exchange(edit a: Body, edit b: Body, conductance: Conductance) {
     prove flow(a, b, conductance) == 0 or flow(b, a, conductance) == 0
   }
 
+  prove spreads(a, b, moved, max_temperature)
+  prove flow(a, b, conductance) <= a.heat and flow(b, a, conductance) <= b.heat
   a.heat -= moved
   b.heat += moved
 }
