@@ -1,0 +1,126 @@
+// Counts where every tick went, for each core and for each task.
+import ./sharing { Run, Ticks, spent_on }
+import ./thermal { max_cores }
+
+pub data CoreTicks {
+  work: Size = 0,
+  forced_idle: Size = 0,   // A task would have run, but for the heat.
+  natural_idle: Size = 0,  // No task had a use for it.
+}
+
+pub data TaskTicks {
+  work: Size = 0,
+  cooling: Size = 0,  // It had a core, which was kept idle.
+  waiting: Size = 0,  // Its core was given to other tasks.
+}
+
+pub type Ledger {
+  pub readonly elapsed: Size,
+  pub readonly cores: List<CoreTicks>,
+  pub readonly tasks: List<TaskTicks>,
+}
+  claim every core in @cores { core.work + core.forced_idle + core.natural_idle == @elapsed }
+  claim @cores.sum(core => core.forced_idle) == @tasks.sum(task => task.cooling)
+  claim @cores.sum(core => core.work) == @tasks.sum(task => task.work)
+
+pub fn Ledger.new(cores: Size, tasks: Size) -> Ledger {
+  claim result.elapsed == 0 and result.cores.size == cores and result.tasks.size == tasks
+
+  Ledger {
+    elapsed: 0,
+    cores: List.filled(cores, CoreTicks {}),
+    tasks: List.filled(tasks, TaskTicks {}),
+  }
+}
+
+// Adds an interval. The natural idle is what the kernel had left, and isn't worked out from the
+// rest.
+pub fn Ledger.record(
+  edit self,
+  interval: Ticks,
+  foreground: [Run],
+  background: [Run],
+  unasked: [Size; max_cores],
+) {
+  proved require are_valid(foreground, @cores.size, @tasks.size)
+    and are_valid(background, @cores.size, @tasks.size)
+  proved require @cores.size <= max_cores and every core in 0..@cores.size {
+    spent_on(core, foreground, :time) + spent_on(core, background, :time) + unasked[core]
+      == interval
+  }
+
+  claim @elapsed == old @elapsed + interval
+  claim @cores.size == (old @cores).size and @tasks.size == (old @tasks).size
+  claim every at, core in @cores {
+    core.natural_idle == (old @cores)[at].natural_idle + unasked[at]
+  }
+
+  claim every at, task in @tasks {
+    task.work == (old @tasks)[at].work + work_of(at, foreground) + work_of(at, background)
+      and task.cooling
+        == (old @tasks)[at].cooling + cooling_of(at, foreground) + cooling_of(at, background)
+  }
+
+  charge(foreground, edit @cores, edit @tasks)
+  charge(background, edit @cores, edit @tasks)
+  for at, edit core in @cores { core.natural_idle += unasked[at] }
+  @elapsed += interval
+}
+
+fn charge(runs: [Run], edit cores: [CoreTicks], edit tasks: [TaskTicks]) {
+  proved require are_valid(runs, cores.size, tasks.size)
+  claim are_charged(runs, cores, tasks, old cores, old tasks)
+
+  for at, run in runs {
+    invariant are_charged(runs[..at], cores, tasks, old cores, old tasks)
+
+    edit core = cores[run.core]
+    core.work += run.work
+    core.forced_idle += run.slot - run.work
+
+    edit task = tasks[run.task]
+    task.work += run.work
+    task.cooling += run.slot - run.work
+    task.waiting += run.asked - run.slot
+  }
+}
+
+pub spec fn work_of(task: Int, runs: [Run]) -> Int {
+  runs.sum(run => if run.task == task { run.work } else { 0 })
+}
+
+pub spec fn cooling_of(task: Int, runs: [Run]) -> Int {
+  runs.sum(run => if run.task == task { run.slot - run.work } else { 0 })
+}
+
+pub spec fn are_valid(runs: [Run], cores: Int, tasks: Int) -> Bool {
+  every run in runs {
+    run.core < cores and run.task < tasks and run.work <= run.slot <= run.asked
+  }
+}
+
+spec fn are_charged(
+  runs: [Run],
+  cores: [CoreTicks],
+  tasks: [TaskTicks],
+  earlier_cores: [CoreTicks],
+  earlier_tasks: [TaskTicks],
+) -> Bool {
+  work = runs.sum(run => run.work)
+  cooling = runs.sum(run => run.slot - run.work)
+  cores.size == earlier_cores.size
+    and tasks.size == earlier_tasks.size
+    and cores.sum(core => core.work) == earlier_cores.sum(core => core.work) + work
+    and tasks.sum(task => task.work) == earlier_tasks.sum(task => task.work) + work
+    and cores.sum(core => core.forced_idle) == earlier_cores.sum(core => core.forced_idle) + cooling
+    and tasks.sum(task => task.cooling) == earlier_tasks.sum(task => task.cooling) + cooling
+    and (every at, core in cores {
+      earlier = earlier_cores[at]
+      core.work + core.forced_idle == earlier.work + earlier.forced_idle + spent_on(at, runs, :time)
+        and core.natural_idle == earlier.natural_idle
+    })
+    and every at, task in tasks {
+      task.work == earlier_tasks[at].work + work_of(at, runs)
+        and task.cooling == earlier_tasks[at].cooling + cooling_of(at, runs)
+    }
+}
