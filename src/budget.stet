@@ -61,13 +61,16 @@ pub proof fn safe_is_within(phone: Phone, limits: Limits) {
   claim if is_safe(phone, limits) { is_within(phone, limits) }
 }
 
-// It's safe to start with everything at one temperature, if the case could stand that and the air.
-pub proof fn cool_is_safe(phone: Phone, limits: Limits, start: Temperature) {
-  require start <= limits.case and phone.air <= limits.case
-  require every body in phone.bodies { body.heat == body.capacity * start }
-  claim is_safe(phone, limits)
+// Nothing, not even a core or the air, is warmer than the case may be.
+pub spec fn is_cool(phone: Phone, limits: Limits) -> Bool {
+  phone.air <= limits.case
+    and every body in phone.bodies { body.heat <= body.capacity * limits.case }
+}
 
-  prove spare_above(phone, limits, limits.case) == 0
+pub proof fn cool_is_safe(phone: Phone, limits: Limits) {
+  claim if is_cool(phone, limits) { is_safe(phone, limits) }
+
+  prove if is_cool(phone, limits) { spare_above(phone, limits, limits.case) == 0 }
 }
 
 pub proof fn cooling_is_safe(before: Phone, after: Phone, limits: Limits) {

@@ -48,14 +48,14 @@ pub fn Phone.core_count(self) -> Size { @bodies.size - 1 }
 pub fn Phone.case(self) -> Body { @bodies[@bodies.size - 1] }
 
 // No link can carry so much in one interval that a body passes the other's temperature.
-pub spec fn Phone.is_stable(self) -> Bool {
-  @to_air <= @case().capacity and every link in @links {
+pub fn Phone.is_stable(self) -> Bool {
+  @to_air <= @case().capacity and @links.all(link => {
     link.a < @bodies.size
       and link.b < @bodies.size
       and link.a != link.b
       and link.conductance <= @bodies[link.a].capacity
       and link.conductance <= @bodies[link.b].capacity
-  }
+  })
 }
 
 // Only heat differs between the two.

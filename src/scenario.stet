@@ -1,0 +1,41 @@
+// What's to be simulated: a phone, its limits and its tasks. Times are in ticks from the start.
+import ./budget { Limits }
+import ./sharing { Power, Ticks }
+import ./thermal { Phone }
+
+pub type Class = foreground | background
+pub type Percent = Int where 1 <= it <= 100
+
+pub data Task {
+  name: Text,
+  class: Class,
+  power: Power,
+  load: Percent = 100,  // How much of one core it asks for.
+  start: Size = 0,
+  until: Size? = none,  // When it stops, whether or not it has finished.
+  work: Size? = none,   // The ticks of work that finish it.
+}
+
+pub data Scenario {
+  phone: Phone,
+  core_names: List<Text>,
+  limits: Limits,
+  interval: Ticks,
+  duration: Size,
+  tasks: List<Task>,
+}
+  where phone.is_stable(),
+    core_names.size == phone.core_count(),
+    interval > 0,
+    duration % interval == 0
+
+// The ticks that a task asks for in the interval that begins at `now`, if it has worked for `done`.
+pub fn Task.asks(self, now: Size, interval: Ticks, done: Size) -> Ticks {
+  if now < @start or (@until is some(until) and now >= until) { return 0 }
+
+  // Earlier intervals' fractions of a tick are carried over, so that a small load isn't rounded
+  // away.
+  carried = (now - @start) % 100 * @load % 100
+  ticks = (carried + interval * @load) / 100
+  if @work is some(work) { min(ticks, max(work - done, 0)) } else { ticks }
+}

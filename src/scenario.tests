@@ -1,0 +1,20 @@
+fn plain_task() -> Task { Task { name: "a", class: :background, power: 1 } }
+
+test "a task asks for time from its start, up to but not including its end" {
+  task = Task { ..plain_task(), start: 200, until: 400, load: 70 }
+  expect [0, 100, 200, 300, 400].map(now => Int(task.asks(now, 100, 0))) == [0, 0, 70, 70, 0]
+}
+
+test "a task asks for no more than the work that it has left" {
+  task = Task { ..plain_task(), work: 250 }
+  expect [0, 200, 250].map(done => Int(task.asks(0, 100, done))) == [100, 50, 0]
+}
+
+test "a load adds up exactly, whatever the interval" (load: Percent, interval: Ticks, start: u16) {
+  task = Task { ..plain_task(), load, start }
+  var asked = 0
+  for count in 1..=100 {
+    asked += task.asks(start + (count - 1) * interval, interval, 0)
+    expect asked == count * interval * load / 100
+  }
+}

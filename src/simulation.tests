@@ -1,0 +1,82 @@
+import ./budget { Limits }
+import ./helpers { celsius }
+import ./ledger { CoreTicks, TaskTicks }
+import ./thermal { Body, Link }
+
+const watt = 1_000_000
+const minute = 60_000
+
+// Cores of 0.2 J/K, each with 0.05 W/K to a case of 20 J/K, which has 0.15 W/K to air at 25 °C. So
+// one core can keep up about 2 W, and the whole phone 2.7 W. An interval is 100 ticks.
+fn scenario_with(cores: Size, tasks: [Task]) -> Scenario {
+  bodies = List.filled(cores, Body.at(celsius(25), 200_000)) + [Body.at(celsius(25), 20_000_000)]
+  links = List.filled_by(cores, core => Link { a: core, b: cores, conductance: 5000 })
+  Scenario {
+    phone: Phone { bodies, links, air: celsius(25), to_air: 15_000 },
+    core_names: List.filled_by(cores, core => "cpu{core}"),
+    limits: Limits { chip: celsius(80), case: celsius(43) },
+    interval: 100,
+    duration: 20 * minute,
+    tasks,
+  }
+}
+
+fn run_all(scenario: Scenario) -> Simulation {
+  var simulation = Simulation(scenario)
+  while simulation.ledger.elapsed < scenario.duration { simulation.step() }
+  simulation
+}
+
+fn call(power: Int) -> Task { Task { name: "call", class: :foreground, power } }
+fn backup(power: Int) -> Task { Task { name: "backup", class: :background, power } }
+
+test "a phone with no tasks is naturally idle" {
+  simulation = run_all(scenario_with(1, []))
+  expect simulation.ledger.cores == [CoreTicks { natural_idle: 20 * minute }]
+  expect simulation.phone == simulation.scenario.phone
+}
+
+test "a mild task finishes on time, and never moves" {
+  simulation =
+    run_all(scenario_with(2, [Task { ..backup(watt), start: 1000, work: 2050, load: 50 }]))
+  expect simulation.ledger.tasks == [TaskTicks { work: 2050 }]
+  expect simulation.progress == [Progress { core: 0, moves: 0, finished: 5100 }]
+}
+
+test "a call that the phone can keep up loses nothing, however hard the backups push" {
+  simulation = run_all(scenario_with(4, [backup(2 * watt), call(2 * watt), backup(3 * watt)]))
+  expect simulation.ledger.tasks[1] == TaskTicks { work: 20 * minute }
+  expect simulation.ledger.tasks[0].cooling > 10 * minute
+  expect simulation.ledger.tasks[2].cooling > 10 * minute
+
+  // The heat isn't wasted, either: the case ends just under its limit.
+  expect celsius(43) - 600 < simulation.phone.case().temperature() <= celsius(43)
+}
+
+test "a call that's too hot for one core keeps going by moving between two" {
+  alone = run_all(scenario_with(1, [call(2_500_000)]))
+  expect alone.ledger.tasks[0].cooling > 3 * minute
+
+  moving = run_all(scenario_with(2, [call(2_500_000)]))
+  expect moving.ledger.tasks[0].cooling == 0 and moving.progress[0].moves > 0
+}
+
+test "time that's lost to other tasks isn't blamed on heat" {
+  tasks = [backup(1000), Task { ..call(1000), load: 70 }, backup(1000)]
+  simulation = run_all(scenario_with(1, tasks))
+  behind = TaskTicks { work: 3 * minute, waiting: 17 * minute }
+  expect simulation.ledger.tasks == [behind, TaskTicks { work: 14 * minute }, behind]
+}
+
+test "a phone that starts too hot does nothing until it has cooled" {
+  var scenario = scenario_with(1, [call(watt)])
+  scenario.phone.bodies[1] = Body.at(celsius(50), 20_000_000)
+  var simulation = Simulation(scenario)
+  while simulation.phone.case().temperature() > celsius(43) {
+    simulation.step()
+    expect simulation.ledger.tasks[0].work == 0
+  }
+
+  for _ in 0..20 { simulation.step() }
+  expect simulation.ledger.tasks[0].work > 0
+}
