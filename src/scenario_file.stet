@@ -1,0 +1,189 @@
+// Reads a scenario from JSON, in everyday units, which all convert to the model's without rounding.
+import json { Json }
+import ./budget { Limits }
+import ./scenario { Class, Percent, Scenario, Task }
+import ./sharing { max_interval }
+import ./thermal { Body, Conductance, Link, Phone, Temperature, max_cores }
+
+pub data Invalid { message: Text }
+
+type Thousandths = Decimal(3)
+type Millionths = Decimal(6)
+
+type Celsius = Thousandths where -100 <= it <= 200
+type Seconds = Thousandths where it >= 0
+type WattsPerKelvin = Thousandths where 0 <= it <= 1000
+type JoulesPerKelvin = Millionths where 0 < it <= 10_000
+type Watts = Millionths where 0 < it <= 100
+type Milliseconds = Int where 1 <= it <= max_interval
+type Name = Text where is_name(it), "must be printable, and not blank"
+type Cores = List<CoreEntry> where 1 <= it.size <= max_cores
+
+data File is Json {
+  duration_s: Seconds,
+  interval_ms: Milliseconds = 100,
+  air_c: Celsius,
+  case: CaseEntry,
+  chip: ChipEntry,
+  tasks: List<TaskEntry>,
+}
+
+data CaseEntry {
+  limit_c: Celsius,
+  capacity_j_per_k: JoulesPerKelvin,
+  to_air_w_per_k: WattsPerKelvin,
+  start_c: Celsius?,
+}
+
+data ChipEntry { limit_c: Celsius, cores: Cores, links: List<LinkEntry> = [] }
+
+data CoreEntry {
+  name: Name,
+  capacity_j_per_k: JoulesPerKelvin,
+  to_case_w_per_k: WattsPerKelvin,
+  start_c: Celsius?,
+}
+
+data LinkEntry { between: [Name; 2], w_per_k: WattsPerKelvin }
+
+data TaskEntry {
+  name: Name,
+  class: Class,
+  power_w: Watts,
+  load_percent: Percent = 100,
+  start_s: Seconds = 0,
+  until_s: Seconds?,
+  work_s: Seconds?,
+}
+
+pub fn parse(input: [u8]) -> Scenario fails Invalid {
+  file = json.decode_strict<File>(input) catch e { fail Invalid { message: "{e}" } }
+  if file.case.limit_c > file.chip.limit_c { refuse("case.limit_c can't be above chip.limit_c") }
+
+  core_names = file.chip.cores.map(core => Text(core.name))
+  check_unique("cores", core_names)
+  check_unique("tasks", file.tasks.map(task => Text(task.name)))
+  Scenario {
+    phone: phone_of(file),
+    core_names,
+    limits: Limits { chip: kelvin(file.chip.limit_c), case: kelvin(file.case.limit_c) },
+    interval: file.interval_ms,
+    duration: boundary("duration_s", file.duration_s, file.interval_ms),
+    tasks: file.tasks.map(task => task_of(task, file.interval_ms)),
+  }
+}
+
+fn phone_of(file: File) -> Phone {
+  cores = file.chip.cores
+  case_start = file.case.start_c else file.air_c
+  case = Body.at(kelvin(case_start), file.case.capacity_j_per_k.units)
+  var bodies =
+    cores.map(core => Body.at(kelvin(core.start_c else case_start), core.capacity_j_per_k.units))
+  bodies.push(case)
+
+  var links = List<Link>()
+  for link in file.chip.links {
+    a = core_named(link.between[0], cores)
+    b = core_named(link.between[1], cores)
+    if a == b { refuse("core {cores[a].name} can't be linked to itself") }
+    what = "the link between {cores[a].name} and {cores[b].name}"
+    capacity = min(bodies[a].capacity, bodies[b].capacity)
+    links.push(Link {
+      a,
+      b,
+      conductance: per_interval(what, link.w_per_k, capacity, file.interval_ms),
+    })
+  }
+
+  for a, core in cores {
+    what = "the link from {core.name} to the case"
+    capacity = min(bodies[a].capacity, case.capacity)
+    conductance = per_interval(what, core.to_case_w_per_k, capacity, file.interval_ms)
+    links.push(Link { a, b: cores.size, conductance })
+  }
+
+  to_air = per_interval(
+    "the link from the case to the air",
+    file.case.to_air_w_per_k,
+    case.capacity,
+    file.interval_ms,
+  )
+  Phone { bodies, links, air: kelvin(file.air_c), to_air }
+}
+
+// A link that could carry more than half of the smaller body's capacity in an interval could leave
+// the colder body the warmer one, and the two would swing back and forth.
+fn per_interval(
+  what: Str,
+  rate: WattsPerKelvin,
+  capacity: Int,
+  interval: Milliseconds,
+) -> Conductance {
+  conductance = rate.units * interval
+  if 2 * conductance > capacity {
+    longest = capacity / (2 * rate.units)
+    if longest == 0 {
+      refuse("{what} carries heat too fast to simulate in ticks of 1 ms")
+    }
+
+    refuse("{what} carries heat so fast that interval_ms must be at most {longest}")
+  }
+
+  conductance
+}
+
+fn task_of(entry: TaskEntry, interval: Milliseconds) -> Task {
+  what = "task {entry.name}"
+  var task = Task {
+    name: entry.name,
+    class: entry.class,
+    power: entry.power_w.units,
+    load: entry.load_percent,
+    start: boundary("{what}: start_s", entry.start_s, interval),
+  }
+
+  if entry.until_s is some(until) {
+    if until <= entry.start_s { refuse("{what}: until_s must be after start_s") }
+    task.until = boundary("{what}: until_s", until, interval)
+  }
+
+  if entry.work_s is some(work) {
+    if work == 0 { refuse("{what}: work_s must be more than 0") }
+    task.work = ticks("{what}: work_s", work)
+  }
+
+  task
+}
+
+// The kernel only looks at the tasks between intervals, so nothing can start or stop inside one.
+fn boundary(what: Str, time: Seconds, interval: Milliseconds) -> Size {
+  if time.units % interval != 0 {
+    refuse("{what} must be a whole number of {interval} ms intervals")
+  }
+
+  ticks(what, time)
+}
+
+fn ticks(what: Str, time: Seconds) -> Size {
+  Size.of(time.units) else refuse("{what} is too large")
+}
+
+fn kelvin(temperature: Celsius) -> Temperature { temperature.units + 273_150 }
+
+fn core_named(name: Str, cores: [CoreEntry]) -> Size {
+  cores.find_where(core => core.name == name) else refuse("a link names {name}, which isn't a core")
+}
+
+fn check_unique(kind: Str, names: [Text]) {
+  var seen = Set<Text>()
+  for name in names {
+    if seen.has(name) { refuse("two {kind} are named {name}") }
+    seen.add(name)
+  }
+}
+
+fn is_name(text: Str) -> Bool {
+  not text.is_blank() and not text.chars.any(c => c.is_unsafe_to_print())
+}
+
+fn refuse(message: Str) -> never { fail Invalid { message } }

@@ -1,0 +1,106 @@
+import ./helpers { celsius }
+import ./simulation { Simulation }
+
+const sample = """
+  \{
+    "duration_s": 60, "interval_ms": 50, "air_c": -5,
+    "case": \{"limit_c": 43, "capacity_j_per_k": 20, "to_air_w_per_k": 0.15, "start_c": 30},
+    "chip": \{
+      "limit_c": 80.5,
+      "cores": [
+        \{"name": "big", "capacity_j_per_k": 0.3, "to_case_w_per_k": 0.06, "start_c": 50},
+        \{"name": "little", "capacity_j_per_k": 0.1, "to_case_w_per_k": 0.04}
+      ],
+      "links": [\{"between": ["little", "big"], "w_per_k": 0.02}]
+    },
+    "tasks": [
+      \{"name": "call", "class": "foreground", "power_w": 2.5, "load_percent": 70, "until_s": 45},
+      \{"name": "backup", "class": "background", "power_w": 1, "start_s": 1.5, "work_s": 0.007}
+    ]
+  }
+  """
+
+fn complaint(from: Str, to: Str) -> Text {
+  require sample.contains(from)
+
+  _ = parse(sample.replace(from, to)) catch e { return e.message }
+  "accepted"
+}
+
+test "every field is converted to the model's units" {
+  expect parse(sample) == Scenario {
+    phone: Phone {
+      bodies: [
+        Body.at(celsius(50), 300_000),
+        Body.at(celsius(30), 100_000),
+        Body.at(celsius(30), 20_000_000),
+      ],
+      links: [
+        Link { a: 1, b: 0, conductance: 1000 },
+        Link { a: 0, b: 2, conductance: 3000 },
+        Link { a: 1, b: 2, conductance: 2000 },
+      ],
+      air: celsius(-5),
+      to_air: 7500,
+    },
+    core_names: ["big", "little"],
+    limits: Limits { chip: celsius(80) + 500, case: celsius(43) },
+    interval: 50,
+    duration: 60_000,
+    tasks: [
+      Task { name: "call", class: :foreground, power: 2_500_000, load: 70, until: 45_000 },
+      Task { name: "backup", class: :background, power: 1_000_000, start: 1500, work: 7 },
+    ],
+  }
+}
+
+test "the case starts at the air's temperature, unless it says otherwise" {
+  phone = parse(sample.replace(`, "start_c": 30`, "")).phone
+  expect phone.case().temperature() == celsius(-5) and phone.bodies[1].temperature() == celsius(-5)
+}
+
+test "fields that contradict each other are refused" {
+  expect complaint("80.5", "42.999") == "case.limit_c can't be above chip.limit_c"
+  expect complaint("80.5", "43") == "accepted"
+  expect complaint(`"name": "little"`, `"name": "big"`) == "two cores are named big"
+  expect complaint("backup", "call") == "two tasks are named call"
+  expect complaint(`["little"`, `["tiny"`) == "a link names tiny, which isn't a core"
+  expect complaint(`["little"`, `["big"`) == "core big can't be linked to itself"
+  expect complaint(`"until_s": 45`, `"until_s": 0`) == "task call: until_s must be after start_s"
+  expect complaint("0.007", "0") == "task backup: work_s must be more than 0"
+  expect complaint("0.007", "9000000000000000") == "task backup: work_s is too large"
+}
+
+test "nothing starts or stops inside an interval" {
+  whole = "must be a whole number of 50 ms intervals"
+  expect complaint("60,", "60.01,") == "duration_s {whole}"
+  expect complaint("1.5", "1.51") == "task backup: start_s {whole}"
+  expect complaint("45", "45.001") == "task call: until_s {whole}"
+}
+
+test "an interval that's too long for a link is refused, with the longest that would do" {
+  expect complaint("0.02", "1") == "accepted"
+  expect complaint("0.02", "1.001")
+    == "the link between little and big carries heat so fast that interval_ms must be at most 49"
+  expect complaint("0.06", "151")
+    == "the link from big to the case carries heat too fast to simulate in ticks of 1 ms"
+  expect complaint("0.15", "1000")
+    == "the link from the case to the air carries heat so fast that interval_ms must be at most 10"
+}
+
+test "a field that's misspelled, out of range or too precise is named" {
+  expect complaint("load_percent", "load").contains("Did you mean load_percent?")
+  expect complaint("70", each("0", "101")).contains("tasks[0].load_percent")
+  expect complaint("2.5", each("0", "-1", "100.1", "0.0000001")).contains("tasks[0].power_w")
+  expect complaint("foreground", "urgent").contains("tasks[0].class")
+  expect complaint("call", each("", " ", `a\nb`, `\u001b[31m`)).contains("tasks[0].name")
+}
+
+test "a damaged file is refused, or else it runs" (position: u16, new_byte: u8?) {
+  var input = copy sample.bytes
+  at = Int(position) % input.size
+  if new_byte is some(byte) { input[at] = byte } else { _ = input.remove(at) }
+  scenario = parse(input) catch _ { return }
+  var simulation = Simulation(scenario)
+  for _ in 0..50 { simulation.step() }
+}
