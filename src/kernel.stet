@@ -78,9 +78,9 @@ pub fn run_interval(
   spec idle = phone
 
   var time = Supply { cores: [interval; max_cores], total: interval * max_cores }
-  var left = serve(edit foreground, edit phone, limits, edit time, allowed, turn)
+  var left = serve(edit foreground, edit phone, limits, edit time, allowed, turn, may_crowd: false)
   if foreground.any(run => run.work < run.slot) { left = 0 }
-  _ = serve(edit background, edit phone, limits, edit time, left, turn)
+  _ = serve(edit background, edit phone, limits, edit time, left, turn, may_crowd: true)
 
   proof {
     if allowed > 0 {
@@ -104,6 +104,7 @@ fn serve(
   edit time: Supply,
   allowed: Size,
   turn: Size,
+  may_crowd: Bool,
 ) -> Size {
   proved require are_new(runs) and time.total == time.cores.sum()
   claim are_planned(runs, old runs, phone) and is_heated_by(runs, phone, old phone)
@@ -123,7 +124,7 @@ fn serve(
   var heat = Supply { cores: [0; max_cores], total: allowed }
   for core in 0..phone.core_count() { heat.cores[core] = room(phone, limits, core) }
 
-  place(edit runs, phone, time, heat)
+  place(edit runs, phone, time, heat, may_crowd)
   share(edit runs, :time, edit time, turn)
   share(edit runs, :heat, edit heat, turn)
 

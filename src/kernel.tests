@@ -78,3 +78,25 @@ test "nothing runs in the interval that brings a core back under the limit" {
     expect is_within(phone, usual) and call[0].work == expected
   }
 }
+
+// Runs foreground tasks that are given as (watts, ticks), beside a 0.1 W backup.
+fn calls_and_backup(edit phone: Phone, calls: [(Int, Ticks)]) -> (List<Run>, Run) {
+  var foreground = calls.map(((watts, asked)) => Run { task: 0, power: watts * watt, asked })
+  var background = [Run { task: 1, power: watt / 10, asked: 100 }]
+  _ = run_interval(edit phone, usual, 100, 0, edit foreground, edit background)
+  (foreground, background[0])
+}
+
+test "time that a call loses to a hot core isn't passed off as waiting for a cool one" {
+  var phone = sealed_phone(celsius(30), celsius(80) - 60, celsius(20))
+  (calls, backup) = calls_and_backup(edit phone, [(2, 70), (2, 70)])
+  expect calls.map(call => (Int(call.slot), Int(call.work))) == [(70, 70), (70, 30)]
+  expect backup.work == 0
+}
+
+test "a backup leaves a hot core for the spare time on a call's" {
+  var phone = sealed_phone(celsius(30), celsius(80), celsius(20))
+  (calls, backup) = calls_and_backup(edit phone, [(1, 20)])
+  expect (calls[0].core, calls[0].work) == (0, 20)
+  expect (backup.core, backup.work) == (0, 80)
+}

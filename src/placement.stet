@@ -1,22 +1,31 @@
 // Chooses a core for each task. This only affects how much work gets done, since it's the sharing
 // afterward that keeps the limits.
-import ./sharing { Core, Run, Supply }
+import ./sharing { Core, Power, Run, Supply, Ticks }
 import ./thermal { Phone, max_cores }
 
 // What the tasks that were placed earlier have asked of a core, up to all that it has.
 data Booking { tasks: Size = 0, time: Size = 0, heat: Size = 0 }
 
+// The ticks that one of a core's supplies holds for a newcomer.
+data Prospects {
+  free: Int,      // What it could have without taking any from the tasks that are there.
+  expected: Int,  // That, or else an equal share.
+}
+
 // Places the runs in order, so the hottest should come first. Each takes the core that would give
 // it the most ticks, and then the one where it takes fewest from others. If that's a tie, it stays
 // where it was, or else takes the coolest.
-pub fn place(edit runs: [Run], phone: Phone, time: Supply, heat: Supply) {
+//
+// A task that flees to a busy core has to wait there, and the report can't show that heat was to
+// blame. So unless it `may_crowd`, it only chooses among the cores that have the most time for it.
+pub fn place(edit runs: [Run], phone: Phone, time: Supply, heat: Supply, may_crowd: Bool) {
   claim runs.size == (old runs).size and every at, run in runs {
     run.core < phone.core_count() and run == Run { ..(old runs)[at], core: run.core }
   }
 
   var bookings = [Booking {}; max_cores]
   for edit run in runs {
-    run.core = best_core(run, phone, time, heat, bookings)
+    run.core = best_core(run, phone, time, heat, bookings, may_crowd)
     edit booking = bookings[run.core]
     booking.tasks += 1
     booking.time = min(booking.time + run.asked, time.cores[run.core])
@@ -30,37 +39,45 @@ fn best_core(
   time: Supply,
   heat: Supply,
   bookings: [Booking; max_cores],
+  may_crowd: Bool,
 ) -> Core {
   claim result < phone.core_count()
 
   // This is the usual case, and it saves looking at the other cores.
   if run.last_core is some(last) and last < phone.core_count() {
-    if free_ticks(run, time.cores[last], heat.cores[last], bookings[last]) == run.asked {
-      return last
-    }
+    has_time = bookings[last].time + run.asked <= time.cores[last]
+    has_room = bookings[last].heat + run.asked * run.power <= heat.cores[last]
+    if has_time and has_room { return last }
   }
 
-  var best: Core = 0, best_rank = (-1, 0, false, 0)
+  var best: Core = 0, best_rank = ((-1, 0), 0, 0, false, 0)
   for core in 0..phone.core_count() {
     booking = bookings[core]
-    expected = expected_ticks(run, time.cores[core], heat.cores[core], booking)
-    free = free_ticks(run, time.cores[core], heat.cores[core], booking)
+    by_time = prospects(run.asked, 1, time.cores[core], booking.time, booking.tasks)
+    by_heat = prospects(run.asked, run.power, heat.cores[core], booking.heat, booking.tasks)
     temperature = (phone.bodies[core].heat + booking.heat) / phone.bodies[core].capacity
-    rank = (expected, free, run.last_core == core, -temperature)
+    rank = (
+      if may_crowd { (0, 0) } else { (by_time.expected, by_time.free) },
+      min(by_time.expected, by_heat.expected),
+      min(by_time.free, by_heat.free),
+      run.last_core == core,
+      -temperature,
+    )
+
     if rank > best_rank { (best, best_rank) = (core, rank) }
   }
 
   best
 }
 
-// The ticks that a newcomer to a core could have without taking any from the tasks that are there.
-fn free_ticks(run: Run, time: Size, heat: Size, booking: Booking) -> Int {
-  min(run.asked, min(time - booking.time, (heat - booking.heat) / run.power))
-}
-
-// A newcomer to a core can count on what the others haven't asked for, or else on an equal share.
-fn expected_ticks(run: Run, time: Size, heat: Size, booking: Booking) -> Int {
-  time_share = max(time - booking.time, time / (booking.tasks + 1))
-  heat_share = max(heat - booking.heat, heat / (booking.tasks + 1))
-  min(run.asked, min(time_share, heat_share / run.power))
+inline fn prospects(
+  asked: Ticks,
+  price: Power,
+  supply: Size,
+  booked: Size,
+  others: Size,
+) -> Prospects {
+  free = min(asked, (supply - booked) / price)
+  if free == asked { return Prospects { free, expected: free } }
+  Prospects { free, expected: max(free, min(asked, supply / (others + 1) / price)) }
 }
