@@ -4,9 +4,9 @@
 - **Should background work leave some heat unspent for a call that may come later?** SPEC.md only
   ranks the two kinds of work within an interval, so it doesn't. A backup may warm the case to its
   limit, and a call that draws more than the case can shed is then throttled from its first second.
-- **Is a foreground task that's short of core time "throttled"?** Here it isn't: throttled means that
-  it lost time to cooling. If two foreground tasks overfill one core, they wait for each other, and
-  background work may still run on another core, since pausing it would give them nothing.
+- **Is a foreground task that's short of core time "throttled"?** To be safe, it is: moving tasks for
+  heat can be what left it short. So while foreground tasks overfill any core, all background work
+  waits, even on a cool phone with spare time on another core.
 
 ## Rules that must always hold
 1. No task runs in an interval that's predicted to cross a temperature limit.

@@ -8,7 +8,7 @@ import ./thermal { Heat, Phone, Temperature, max_cores, max_temperature }
 
 pub data Outcome {
   allowance: Heat,
-  unasked: [Size; max_cores],  // Each core's ticks that no task had a use for.
+  unasked: [Size; max_cores],  // Each core's ticks that were in no task's slot.
 }
 
 // The runs come in with what they ask for, hottest first, and leave with a core, a slot and work.
@@ -43,9 +43,9 @@ pub fn run_interval(
 
   claim if is_safe(old phone, limits) { is_safe(phone, limits) and is_within(phone, limits) }
 
-  // Foreground work is throttled only after all background work has been paused.
+  // Foreground work gets less than it asks for only after all background work has been paused.
   claim every run in foreground {
-    if run.work < run.slot { is_paused(background) }
+    if run.work < run.asked { is_paused(background) }
   }
 
   // Otherwise a task is throttled only if one more tick is too much for its core or the allowance.
@@ -63,13 +63,15 @@ pub fn run_interval(
       == interval
   }
 
-  // A task is short of time only if its core is full, and for foreground work, full of its own
-  // kind.
+  // Foreground work waits only if its core is full of its own kind. Background work waits only if
+  // foreground work does, or if its core is full.
   claim every run in foreground {
     run.slot == run.asked or spent_on(run.core, foreground, :time) == interval
   }
 
-  claim every run in background { run.slot == run.asked or result.unasked[run.core] == 0 }
+  claim if every run in foreground { run.slot == run.asked } {
+    every run in background { run.slot == run.asked or result.unasked[run.core] == 0 }
+  }
 
   // After the drift, the phone is the prediction for an idle interval. Work only adds its own heat.
   was_within = is_within(phone, limits)
@@ -80,7 +82,12 @@ pub fn run_interval(
   var time = Supply { cores: [interval; max_cores], total: interval * max_cores }
   var left = serve(edit foreground, edit phone, limits, edit time, allowed, turn, may_crowd: false)
   if foreground.any(run => run.work < run.slot) { left = 0 }
-  _ = serve(edit background, edit phone, limits, edit time, left, turn, may_crowd: true)
+
+  // While foreground work is short of time, background work gets no slots. So it waits, and heat
+  // isn't blamed.
+  if foreground.all(run => run.slot == run.asked) {
+    _ = serve(edit background, edit phone, limits, edit time, left, turn, may_crowd: true)
+  }
 
   proof {
     if allowed > 0 {
@@ -185,7 +192,7 @@ pub spec fn is_paused(runs: [Run]) -> Bool {
 }
 
 pub spec fn are_new(runs: [Run]) -> Bool {
-  every run in runs { run.slot == 0 and run.work == 0 }
+  every run in runs { run.core == 0 and run.slot == 0 and run.work == 0 }
 }
 
 pub spec fn are_planned(runs: [Run], requests: [Run], phone: Phone) -> Bool {

@@ -100,3 +100,10 @@ test "a backup leaves a hot core for the spare time on a call's" {
   expect (calls[0].core, calls[0].work) == (0, 20)
   expect (backup.core, backup.work) == (0, 80)
 }
+
+test "background work waits for as long as a call is short of core time" {
+  var phone = sealed_phone(celsius(30), celsius(30), celsius(20))
+  (calls, backup) = calls_and_backup(edit phone, [(2, 70), (2, 70), (2, 70)])
+  expect calls.map(call => Int(call.work)) == [50, 70, 50]
+  expect (backup.slot, backup.work) == (0, 0)
+}

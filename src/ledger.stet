@@ -5,13 +5,13 @@ import ./thermal { max_cores }
 pub data CoreTicks {
   work: Size = 0,
   forced_idle: Size = 0,   // A task would have run, but for the heat.
-  natural_idle: Size = 0,  // No task had a use for it.
+  natural_idle: Size = 0,  // No task was scheduled.
 }
 
 pub data TaskTicks {
   work: Size = 0,
   cooling: Size = 0,  // It had a core, which was kept idle.
-  waiting: Size = 0,  // Its core was given to other tasks.
+  waiting: Size = 0,  // Other tasks kept it off a core.
 }
 
 pub type Ledger {
@@ -59,6 +59,8 @@ pub fn Ledger.record(
     task.work == (old @tasks)[at].work + work_of(at, foreground) + work_of(at, background)
       and task.cooling
         == (old @tasks)[at].cooling + cooling_of(at, foreground) + cooling_of(at, background)
+      and task.waiting
+        == (old @tasks)[at].waiting + waiting_of(at, foreground) + waiting_of(at, background)
   }
 
   charge(foreground, edit @cores, edit @tasks)
@@ -85,15 +87,19 @@ fn charge(runs: [Run], edit cores: [CoreTicks], edit tasks: [TaskTicks]) {
   }
 }
 
-pub spec fn work_of(task: Int, runs: [Run]) -> Int {
+spec fn work_of(task: Int, runs: [Run]) -> Int {
   runs.sum(run => if run.task == task { run.work } else { 0 })
 }
 
-pub spec fn cooling_of(task: Int, runs: [Run]) -> Int {
+spec fn cooling_of(task: Int, runs: [Run]) -> Int {
   runs.sum(run => if run.task == task { run.slot - run.work } else { 0 })
 }
 
-pub spec fn are_valid(runs: [Run], cores: Int, tasks: Int) -> Bool {
+spec fn waiting_of(task: Int, runs: [Run]) -> Int {
+  runs.sum(run => if run.task == task { run.asked - run.slot } else { 0 })
+}
+
+spec fn are_valid(runs: [Run], cores: Int, tasks: Int) -> Bool {
   every run in runs {
     run.core < cores and run.task < tasks and run.work <= run.slot <= run.asked
   }
@@ -122,5 +128,6 @@ spec fn are_charged(
     and every at, task in tasks {
       task.work == earlier_tasks[at].work + work_of(at, runs)
         and task.cooling == earlier_tasks[at].cooling + cooling_of(at, runs)
+        and task.waiting == earlier_tasks[at].waiting + waiting_of(at, runs)
     }
 }

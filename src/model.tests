@@ -95,7 +95,7 @@ test "every tick that's asked for is accounted for, and the rules hold as a user
       has_worked = ticks.work > was.work
       has_work = has_work or has_worked
       if task.class is :background and has_worked { has_background_work = true }
-      if task.class is :foreground and ticks.cooling > was.cooling { is_call_throttled = true }
+      if task.class is :foreground and ticks.work - was.work < asked { is_call_throttled = true }
 
       (earlier, progress) = (before.progress[at], simulation.progress[at])
       has_moved = earlier.core is not none and progress.core != earlier.core

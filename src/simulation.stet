@@ -65,10 +65,11 @@ pub fn Simulation.step(edit self) {
     }
   }
 
-  // If a foreground task loses time to cooling, no background task does any work.
+  // If a foreground task loses any time, no background task does any work.
   claim every call, task in @ledger.tasks {
-    if @scenario.tasks[call].class is :foreground
-        and task.cooling != (old @ledger).tasks[call].cooling {
+    before = (old @ledger).tasks[call]
+    has_lost_time = task.cooling != before.cooling or task.waiting != before.waiting
+    if @scenario.tasks[call].class is :foreground and has_lost_time {
       every other, ticks in @ledger.tasks {
         @scenario.tasks[other].class is :foreground or ticks.work == (old @ledger).tasks[other].work
       }
