@@ -27,15 +27,16 @@ fn main() -> u8 {
     return io.report(1, "heatbudget: {system.unquoted_line(e.message)}")
   }
 
-  spacing = options.spacing else Duration.from_ms(report.default_spacing(scenario))
-  if spacing <= 0s or spacing.micros() % (scenario.interval * 1000) != 0 {
+  if options.spacing is some(time)
+      and (time <= 0s or time.micros() % (scenario.interval * 1000) != 0) {
     return io.report(
       2,
       "heatbudget: --every must be one or more whole {scenario.interval} ms intervals",
     )
   }
 
-  io.with_stdout(add => report.write(scenario, spacing.ms(), add)) catch e {
+  spacing = options.spacing?.ms() else report.default_spacing(scenario)
+  io.with_stdout(add => report.write(scenario, spacing, add)) catch e {
     return io.report(3, "heatbudget: the output is incomplete: {e}")
   }
 

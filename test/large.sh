@@ -1,0 +1,47 @@
+#!/bin/sh
+# Runs the built program, $PROGRAM, on long, crowded and extreme scenarios, and checks its reports.
+set -eu
+
+# scenario SECONDS INTERVAL TASKS CAPACITY CONDUCTANCE POWER AIR LIMIT has 16 cores, all linked.
+scenario() {
+  awk -v seconds="$1" -v interval="$2" -v tasks="$3" -v capacity="$4" -v rate="$5" -v power="$6" \
+    -v air="$7" -v limit="$8" 'BEGIN {
+    printf "{\"duration_s\": %s, \"interval_ms\": %s, \"air_c\": %s,\n", seconds, interval, air
+    printf "\"case\": {\"limit_c\": %s, \"capacity_j_per_k\": %s, ", limit, capacity
+    printf "\"to_air_w_per_k\": %s},\n\"chip\": {\"limit_c\": %s, \"cores\": [", rate, limit
+    for (a = 0; a < 16; a++)
+      printf "%s{\"name\": \"cpu%d\", \"capacity_j_per_k\": %s, \"to_case_w_per_k\": %s}\n",
+        (a ? "," : ""), a, capacity, rate
+    printf "], \"links\": ["
+    for (a = 1; a < 16; a++) for (b = 0; b < a; b++)
+      printf "%s{\"between\": [\"cpu%d\", \"cpu%d\"], \"w_per_k\": %s}\n", (a > 1 ? "," : ""), a, b, rate
+    printf "]}, \"tasks\": ["
+    for (t = 0; t < tasks; t++)
+      printf "%s{\"name\": \"task%d\", \"class\": \"%s\", \"power_w\": %s, \"load_percent\": %d}\n",
+        (t ? "," : ""), t, (t < 4 ? "foreground" : "background"), power, 1 + t * 13 % 100
+    print "]}"
+  }'
+}
+
+# Each core's ticks sum to the elapsed time, the tasks are charged for all the forced idle, some work
+# was done, and nothing got too hot.
+check() {
+  scenario "$@" | "$PROGRAM" > report
+  awk -v seconds="$1" '
+    /^(History|Tasks|Cores|Peaks) / { section = $1; getline; next }
+    NF == 0 { next }
+    section == "Tasks" { sub(/\./, "", $4); lost += $4 }
+    section == "Cores" {
+      cores++; work += $2; forced += $3
+      if ($2 + $3 + $4 != seconds * 1000) is_wrong = 1
+    }
+    section == "Peaks" && (NF != 3 || $2 > $3) { is_wrong = 1 }
+    END { exit is_wrong || cores != 16 || work == 0 || lost != forced }
+  ' report || { echo "wrong report for $*"; tail -40 report; exit 1; }
+}
+
+check 86400 100 8 0.5 0.1 1.5 25 43             # a whole day
+check 10 100 20000 0.5 0.1 1.5 25 43            # many tasks
+check 1000000 10000 40 10000 500 100 -100 200   # the largest numbers
+check 1000000 10000 40 10000 0 100 -100 200     # the same, with no way to cool
+check 10 1 40 0.000002 0.001 0.000001 25 25.01  # the smallest
