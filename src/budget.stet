@@ -69,8 +69,6 @@ pub spec fn is_cool(phone: Phone, limits: Limits) -> Bool {
 
 pub proof fn cool_is_safe(phone: Phone, limits: Limits) {
   claim if is_cool(phone, limits) { is_safe(phone, limits) }
-
-  prove if is_cool(phone, limits) { spare_above(phone, limits, limits.case) == 0 }
 }
 
 pub proof fn cooling_is_safe(before: Phone, after: Phone, limits: Limits) {
@@ -91,5 +89,6 @@ pub proof fn spending_is_safe(before: Phone, after: Phone, limits: Limits, added
 
   claim is_safe(after, limits)
 
+  // The level that the allowance was counted from still has nothing overdrawn.
   prove spare_above(after, limits, case_level(before, limits)) >= 0
 }

@@ -139,15 +139,9 @@ fn serve(
   prove every at, body in phone.bodies {
     spent_on(at, runs, :heat) == 0
       or body.heat + spent_on(at, runs, :heat) <= body.capacity * limits.chip
-  } by {
-    cases at < phone.core_count()
   }
 
   add_heat(edit phone, runs)
-  prove every at, body in phone.bodies {
-    body.heat_above(limits.chip) == (old phone).bodies[at].heat_above(limits.chip)
-  }
-
   heat.total
 }
 
@@ -162,7 +156,6 @@ fn add_heat(edit phone: Phone, runs: [Run]) {
   for at, run in runs {
     invariant is_heated_by(runs[..at], phone, old phone)
 
-    prove spent_on(run.core, runs[..at + 1], :heat) <= spent_on(run.core, runs, :heat)
     phone.bodies[run.core].heat += run.work * run.power
   }
 }

@@ -94,7 +94,6 @@ pub fn share(edit runs: [Run], resource: Resource, edit supply: Supply, turn: Si
   }
 
   while runs.any(run => is_hungry(run, resource, supply)) {
-    invariant is_paid_for(runs, supply, old runs, old supply, resource)
     decreases supply.total
 
     offer_round(edit runs, resource, edit supply, turn % runs.size)

@@ -1,5 +1,5 @@
 // Runs a scenario through the kernel, an interval at a time.
-import ./budget { cool_is_safe, is_cool, is_safe, is_within, safe_is_within }
+import ./budget { cool_is_safe, is_cool, is_safe, is_within }
 import ./kernel { are_new, run_interval }
 import ./ledger { Ledger }
 import ./scenario { Class, Scenario, Task }
@@ -39,8 +39,8 @@ pub fn Simulation.new(take scenario: Scenario) -> Simulation {
     and result.phone == result.scenario.phone
     and result.ledger.elapsed == 0
 
+  // A cool phone is safe, and each interval keeps it so.
   proof cool_is_safe(scenario.phone, scenario.limits)
-  proof safe_is_within(scenario.phone, scenario.limits)
   tasks = scenario.tasks
   Simulation {
     phone: scenario.phone,

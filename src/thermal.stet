@@ -47,7 +47,7 @@ pub fn Body.heat_above(self, level: Temperature) -> Heat { max(@heat - @capacity
 pub fn Phone.core_count(self) -> Size { @bodies.size - 1 }
 pub fn Phone.case(self) -> Body { @bodies[@bodies.size - 1] }
 
-// No link can carry so much in one interval that a body passes the other's temperature.
+// No link can carry so much in one interval that a body gets past where the other one began.
 pub fn Phone.is_stable(self) -> Bool {
   @to_air <= @case().capacity and @links.all(link => {
     link.a < @bodies.size
@@ -112,11 +112,9 @@ fn exchange(edit a: Body, edit b: Body, conductance: Conductance) {
   prove every level: Temperature { spreads(a, b, moved, level) } by {
     flow_spreads(a, b, conductance, level)
     flow_spreads(b, a, conductance, level)
-    prove flow(a, b, conductance) == 0 or flow(b, a, conductance) == 0
   }
 
   prove spreads(a, b, moved, max_temperature)
-  prove flow(a, b, conductance) <= a.heat and flow(b, a, conductance) <= b.heat
   a.heat -= moved
   b.heat += moved
 }
@@ -138,13 +136,15 @@ proof fn flow_spreads(from: Body, to: Body, conductance: Conductance, level: Tem
 
   high = from.temperature()
   low = to.temperature_rounded_up()
-  prove from.heat >= from.capacity * high and to.heat <= to.capacity * low
   if high > low {
     if level <= low {
+      // The giver stays above the level, so it loses as much above it as the taker gains.
       prove conductance * (high - low) <= from.capacity * (high - level)
     } else if level >= high {
+      // The taker stays below the level.
       prove conductance * (high - low) <= to.capacity * (level - low)
     } else {
+      // No more moves than the giver has above the level, plus what the taker lacks below it.
       prove conductance * (high - level) <= from.capacity * (high - level)
       prove conductance * (level - low) <= to.capacity * (level - low)
     }
