@@ -4,6 +4,7 @@
 - **Should background work leave some heat unspent for a call that may come later?** SPEC.md only
   ranks the two kinds of work within an interval, so it doesn't. A backup may warm the case to its
   limit, and a call that draws more than the case can shed is then throttled from its first second.
+  In the same way, a backup may have warmed the core that a call wants to move to.
 - **Is a foreground task that's short of core time "throttled"?** To be safe, it is: moving tasks for
   heat can be what left it short. So while foreground tasks overfill any core, all background work
   waits, even on a cool phone with spare time on another core.
@@ -14,6 +15,34 @@
    has stopped.
 3. My call is throttled only after all background work has been paused.
 4. Each core's work ticks, forced idle ticks and natural idle ticks sum exactly to the elapsed time.
-5. No task loses time to cooling that it could safely have had.
+5. No task loses time to cooling while its core and the allowance have room for it, except for
+   background work that's paused by rule 3.
 6. Every tick of forced idle is charged to exactly one task.
 7. Heat comes only from work and from warmer air, and leaves only to the air. Rounding loses none.
+
+## Other rules
+- A temperature may reach its limit. Only going above it counts as crossing.
+- The model has temperatures only at the ends of intervals, as if idle ticks were spread evenly.
+- The simulated phone is the kernel's own model, so a prediction is never wrong.
+- An idle core draws no power, and moving a task costs nothing. When every core is at its limit, a
+  task may move in every interval.
+- A phone that starts over a limit is accepted, and nothing runs until it has cooled. A part whose
+  peak was over its limit is marked in the report, and the exit code is still 0.
+- If the air is at or above the case's limit, nothing ever runs, even while the case is still cold.
+- The allowance ignores the cooling that's still to come, so the case levels off a little under its
+  limit. The gap is wider if the cores hold much heat compared with the case.
+- The case's limit can't be above the chip's.
+- `duration_s`, `start_s` and `until_s` must be whole numbers of intervals.
+- An interval is refused if, for any link, conductance × interval is more than half the smaller
+  capacity. The message gives the longest interval that the link allows.
+- Parts that are within a millikelvin or two of each other may exchange no heat.
+- A task runs on one core in an interval. It doesn't ask again for time that it lost, but `work_s`
+  counts only the time that it ran, so it finishes later.
+- The hottest task is the one with the largest power × load, or else the first in the file.
+- A foreground task won't move to a busy core for its coolness while a hot core has more time for it.
+  A background task will, and the time that it then can't have counts as waiting, not as cooling.
+- Heat is shared in equal joules, in whole ticks, and tasks take turns at an odd tick. If the
+  allowance buys less than a tick for each, the cheapest tasks may get it all.
+- A move is counted when a task works on another core than the one where it last worked.
+- A task finishes at the end of the interval in which it does the last of its work.
+- Names must be printable, and no two cores or two tasks may share one. Unknown fields are refused.
