@@ -14,6 +14,8 @@ pub data TaskTicks {
   waiting: Size = 0,  // Other tasks kept it off a core.
 }
 
+pub spec fn TaskTicks.asked(self) -> Int { @work + @cooling + @waiting }
+
 pub type Ledger {
   pub readonly elapsed: Size,
   pub readonly cores: List<CoreTicks>,
@@ -63,6 +65,10 @@ pub fn Ledger.record(
         == (old @tasks)[at].waiting + waiting_of(at, foreground) + waiting_of(at, background)
   }
 
+  claim every at, task in @tasks {
+    task.asked() == (old @tasks)[at].asked() + asked_by(at, foreground) + asked_by(at, background)
+  }
+
   charge(foreground, edit @cores, edit @tasks)
   charge(background, edit @cores, edit @tasks)
   for at, edit core in @cores { core.natural_idle += unasked[at] }
@@ -85,6 +91,10 @@ fn charge(runs: [Run], edit cores: [CoreTicks], edit tasks: [TaskTicks]) {
     task.cooling += run.slot - run.work
     task.waiting += run.asked - run.slot
   }
+}
+
+pub spec fn asked_by(task: Int, runs: [Run]) -> Int {
+  runs.sum(run => if run.task == task { run.asked } else { 0 })
 }
 
 spec fn work_of(task: Int, runs: [Run]) -> Int {

@@ -1,7 +1,7 @@
 // Runs a scenario through the kernel, an interval at a time.
 import ./budget { cool_is_safe, is_cool, is_safe, is_within }
-import ./kernel { are_new, run_interval }
-import ./ledger { Ledger }
+import ./kernel { are_new, are_planned, run_interval }
+import ./ledger { Ledger, asked_by }
 import ./scenario { Class, Scenario, Task }
 import ./sharing { Core, Run }
 import ./thermal { Heat, Phone }
@@ -26,8 +26,8 @@ pub type Simulation {
   background: List<Run> = [],
 }
   claim @phone.is_built_like(@scenario.phone) and @ledger.cores.size == @phone.core_count()
-  claim @ledger.tasks.size == @scenario.tasks.size
-  claim every task in @hottest_first { task < @scenario.tasks.size }
+  claim @ledger.tasks.size == @scenario.tasks.size and @progress.size == @scenario.tasks.size
+  claim is_ranking(@hottest_first, @scenario.tasks)
 
   // A phone that starts cool never gets too hot.
   claim if is_cool(@scenario.phone, @scenario.limits) {
@@ -47,16 +47,27 @@ pub fn Simulation.new(take scenario: Scenario) -> Simulation {
     ledger: Ledger(scenario.phone.core_count(), tasks.size),
     progress: List.filled(tasks.size, Progress {}),
     peaks: scenario.phone.bodies.map(body => body.heat),
-    hottest_first: List
-      .filled_by(tasks.size, at => Size(at))
-      .sorted_by(at => -tasks[at].power * tasks[at].load),
+    hottest_first: rank(tasks),
     scenario,
   }
+}
+
+fn rank(tasks: [Task]) -> List<Size> {
+  claim is_ranking(result, tasks)
+
+  List.filled_by(tasks.size, at => Size(at)).sorted_by(at => -tasks[at].power * tasks[at].load)
 }
 
 // Runs the next interval.
 pub fn Simulation.step(edit self) {
   claim @scenario == old @scenario and @ledger.elapsed == old @ledger.elapsed + @scenario.interval
+
+  // The kernel is told of every task, hottest first, and each tick that one asks for is counted.
+  claim are_requests(@foreground, :foreground, @scenario, old @ledger, old @progress)
+    and are_requests(@background, :background, @scenario, old @ledger, old @progress)
+  claim every at, task in @ledger.tasks {
+    task.asked() == (old @ledger).tasks[at].asked() + asks(at, @scenario, old @ledger)
+  }
 
   // No task runs in an interval that begins or ends over a limit.
   claim every at, task in @ledger.tasks {
@@ -76,32 +87,68 @@ pub fn Simulation.step(edit self) {
     }
   }
 
-  @foreground.clear()
-  @background.clear()
-  for at in @hottest_first {
-    invariant are_new(@foreground) and are_all(:foreground, @foreground, @scenario.tasks)
-    invariant are_new(@background) and are_all(:background, @background, @scenario.tasks)
-
-    task = @scenario.tasks[at]
-    asked = task.asks(@ledger.elapsed, @scenario.interval, @ledger.tasks[at].work)
-    if asked == 0 { continue }
-    run = Run { task: at, power: task.power, asked, last_core: @progress[at].core }
-    match task.class {
-      :foreground => @foreground.push(run)
-      :background => @background.push(run)
-    }
-  }
+  gather(edit @foreground, edit @background, @hottest_first, @scenario, @ledger, @progress)
+  spec asked_in_front = @foreground
+  spec asked_behind = @background
 
   interval = @scenario.interval
   turn = @ledger.elapsed / interval
   outcome =
     run_interval(edit @phone, @scenario.limits, interval, turn, edit @foreground, edit @background)
+  proof {
+    planning_keeps_requests(
+      @foreground, asked_in_front, :foreground, @phone, @scenario, @ledger, @progress,
+    )
+    planning_keeps_requests(
+      @background, asked_behind, :background, @phone, @scenario, @ledger, @progress,
+    )
+  }
+
   @ledger.record(interval, @foreground, @background, outcome.unasked)
 
   @allowance = outcome.allowance
   for at, body in @phone.bodies { @peaks[at] = max(@peaks[at], body.heat) }
   note_progress(edit @progress, @foreground, @scenario.tasks, @ledger)
   note_progress(edit @progress, @background, @scenario.tasks, @ledger)
+}
+
+// Makes a run for each task that asks for time in the next interval.
+fn gather(
+  edit foreground: List<Run>,
+  edit background: List<Run>,
+  hottest_first: [Size],
+  scenario: Scenario,
+  ledger: Ledger,
+  progress: [Progress],
+) {
+  proved require is_ranking(hottest_first, scenario.tasks)
+  proved require ledger.tasks.size == scenario.tasks.size and progress.size == scenario.tasks.size
+  claim are_new(foreground) and are_requests(foreground, :foreground, scenario, ledger, progress)
+  claim are_new(background) and are_requests(background, :background, scenario, ledger, progress)
+
+  foreground.clear()
+  background.clear()
+  for place, at in hottest_first {
+    invariant are_new(foreground) and are_new(background)
+    invariant are_some_requests(foreground, :foreground, scenario.tasks, progress)
+      and are_some_requests(background, :background, scenario.tasks, progress)
+    invariant every run in foreground { hottest_first[..place].has(run.task) }
+    invariant every run in background { hottest_first[..place].has(run.task) }
+    invariant every other, task in scenario.tasks {
+      asked = if hottest_first[..place].has(other) { asks(other, scenario, ledger) } else { 0 }
+      asked_by(other, foreground) == (if task.class is :foreground { asked } else { 0 })
+        and asked_by(other, background) == (if task.class is :background { asked } else { 0 })
+    }
+
+    task = scenario.tasks[at]
+    asked = task.asks(ledger.elapsed, scenario.interval, ledger.tasks[at].work)
+    if asked == 0 { continue }
+    run = Run { task: at, power: task.power, asked, last_core: progress[at].core }
+    match task.class {
+      :foreground => foreground.push(run)
+      :background => background.push(run)
+    }
+  }
 }
 
 fn note_progress(edit progress: [Progress], runs: [Run], tasks: [Task], ledger: Ledger) {
@@ -114,6 +161,64 @@ fn note_progress(edit progress: [Progress], runs: [Run], tasks: [Task], ledger: 
   }
 }
 
-spec fn are_all(class: Class, runs: [Run], tasks: [Task]) -> Bool {
-  every run in runs { run.task < tasks.size and tasks[run.task].class == class }
+// Whether the task at `a` has the larger power × load, or else is earlier in the scenario.
+spec fn is_hotter(a: Int, b: Int, tasks: [Task]) -> Bool {
+  0 <= a < tasks.size
+    and 0 <= b < tasks.size
+    and (tasks[a].power * tasks[a].load > tasks[b].power * tasks[b].load
+      or (tasks[a].power * tasks[a].load == tasks[b].power * tasks[b].load and a < b))
+}
+
+spec fn is_ranking(order: [Size], tasks: [Task]) -> Bool {
+  (every task in order { task < tasks.size })
+    and (every task in 0..tasks.size { order.has(task) })
+    and every later in 0..order.size {
+      every at in 0..later { is_hotter(order[at], order[later], tasks) }
+    }
+}
+
+spec fn asks(task: Int, scenario: Scenario, ledger: Ledger) -> Int {
+  if task < 0 or task >= min(scenario.tasks.size, ledger.tasks.size) { return 0 }
+  scenario.tasks[task].asks(ledger.elapsed, scenario.interval, ledger.tasks[task].work)
+}
+
+// The runs ask for exactly what the tasks of this class do.
+spec fn are_requests(
+  runs: [Run],
+  class: Class,
+  scenario: Scenario,
+  ledger: Ledger,
+  progress: [Progress],
+) -> Bool {
+  are_some_requests(runs, class, scenario.tasks, progress) and every at, task in scenario.tasks {
+    asked_by(at, runs) == if task.class == class { asks(at, scenario, ledger) } else { 0 }
+  }
+}
+
+// Each run has its own task's power and last core, and they're in order, so no task has two.
+spec fn are_some_requests(runs: [Run], class: Class, tasks: [Task], progress: [Progress]) -> Bool {
+  progress.size == tasks.size
+    and (every run in runs {
+      run.task < tasks.size
+        and tasks[run.task].class == class
+        and run.power == tasks[run.task].power
+        and run.last_core == progress[run.task].core
+    })
+    and every later in 0..runs.size {
+      every at in 0..later { is_hotter(runs[at].task, runs[later].task, tasks) }
+    }
+}
+
+proof fn planning_keeps_requests(
+  runs: [Run],
+  requests: [Run],
+  class: Class,
+  phone: Phone,
+  scenario: Scenario,
+  ledger: Ledger,
+  progress: [Progress],
+) {
+  require are_planned(runs, requests, phone)
+  require are_requests(requests, class, scenario, ledger, progress)
+  claim are_requests(runs, class, scenario, ledger, progress)
 }

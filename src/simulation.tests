@@ -80,3 +80,20 @@ test "a phone that starts too hot does nothing until it has cooled" {
   for _ in 0..20 { simulation.step() }
   expect simulation.ledger.tasks[0].work > 0
 }
+
+test "the task with the largest power × load gets the coolest core, or else the first in the file" {
+  var scenario = scenario_with(3, [
+    Task { ..call(3 * watt), load: 20 },
+    Task { ..call(watt), load: 100 },
+    Task { ..call(2 * watt), load: 50 },
+  ])
+
+  // Any of the tasks warms its core by more than the cores differ, so each takes the next one.
+  for core in 0..3 {
+    scenario.phone.bodies[core] = Body.at(celsius(30) + 100 * core, 200_000)
+  }
+
+  var simulation = Simulation(scenario)
+  simulation.step()
+  expect simulation.progress.map(progress => progress.core) == [2, 0, 1]
+}
