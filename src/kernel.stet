@@ -172,7 +172,7 @@ spec fn is_heated_by(runs: [Run], phone: Phone, earlier: Phone) -> Bool {
 }
 
 // The phone after an interval in which nothing runs.
-fn predicted(phone: Phone) -> Phone {
+pub fn predicted(phone: Phone) -> Phone {
   proved require phone.is_stable()
 
   var later = copy phone

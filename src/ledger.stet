@@ -54,7 +54,10 @@ pub fn Ledger.record(
   claim @elapsed == old @elapsed + interval
   claim @cores.size == (old @cores).size and @tasks.size == (old @tasks).size
   claim every at, core in @cores {
-    core.natural_idle == (old @cores)[at].natural_idle + unasked[at]
+    core.work == (old @cores)[at].work + work_on(at, foreground) + work_on(at, background)
+      and core.forced_idle
+        == (old @cores)[at].forced_idle + idle_on(at, foreground) + idle_on(at, background)
+      and core.natural_idle == (old @cores)[at].natural_idle + unasked[at]
   }
 
   claim every at, task in @tasks {
@@ -93,11 +96,19 @@ fn charge(runs: [Run], edit cores: [CoreTicks], edit tasks: [TaskTicks]) {
   }
 }
 
+pub spec fn work_on(core: Int, runs: [Run]) -> Int {
+  runs.sum(run => if run.core == core { run.work } else { 0 })
+}
+
+spec fn idle_on(core: Int, runs: [Run]) -> Int {
+  runs.sum(run => if run.core == core { run.slot - run.work } else { 0 })
+}
+
 pub spec fn asked_by(task: Int, runs: [Run]) -> Int {
   runs.sum(run => if run.task == task { run.asked } else { 0 })
 }
 
-spec fn work_of(task: Int, runs: [Run]) -> Int {
+pub spec fn work_of(task: Int, runs: [Run]) -> Int {
   runs.sum(run => if run.task == task { run.work } else { 0 })
 }
 
@@ -133,6 +144,8 @@ spec fn are_charged(
     and (every at, core in cores {
       earlier = earlier_cores[at]
       core.work + core.forced_idle == earlier.work + earlier.forced_idle + spent_on(at, runs, :time)
+        and core.work == earlier.work + work_on(at, runs)
+        and core.forced_idle == earlier.forced_idle + idle_on(at, runs)
         and core.natural_idle == earlier.natural_idle
     })
     and every at, task in tasks {

@@ -1,9 +1,11 @@
 // Runs a scenario through the kernel, an interval at a time.
+part proofs/simulation
+
 import ./budget { cool_is_safe, is_cool, is_safe, is_within }
-import ./kernel { are_new, are_planned, run_interval }
-import ./ledger { Ledger, asked_by }
+import ./kernel { are_new, are_planned, predicted, run_interval }
+import ./ledger { Ledger, asked_by, work_of, work_on }
 import ./scenario { Class, Scenario, Task }
-import ./sharing { Core, Run }
+import ./sharing { Core, Run, spent_on }
 import ./thermal { Heat, Phone }
 
 pub data Progress {
@@ -69,6 +71,19 @@ pub fn Simulation.step(edit self) {
     task.asked() == (old @ledger).tasks[at].asked() + asks(at, @scenario, old @ledger)
   }
 
+  // Each part ends with the heat that was predicted for it, plus the ticks that each task is
+  // credited with there, at that task's own power. They're the ticks that the core is credited
+  // with.
+  claim every at, body in @phone.bodies {
+    body.heat
+      == predicted(old @phone).bodies[at].heat
+        + heat_on(at, @scenario.tasks, @progress, @ledger, old @ledger)
+  }
+
+  claim every at, core in @ledger.cores {
+    core.work == (old @ledger).cores[at].work + ticks_on(at, @progress, @ledger, old @ledger)
+  }
+
   // No task runs in an interval that begins or ends over a limit.
   claim every at, task in @ledger.tasks {
     if task.work != (old @ledger).tasks[at].work {
@@ -110,6 +125,19 @@ pub fn Simulation.step(edit self) {
   for at, body in @phone.bodies { @peaks[at] = max(@peaks[at], body.heat) }
   note_progress(edit @progress, @foreground, @scenario.tasks, @ledger)
   note_progress(edit @progress, @background, @scenario.tasks, @ledger)
+
+  // A sum over the runs is the same as one over their tasks.
+  spec runs = @foreground + @background
+  prove every run in runs { run.work == 0 or @progress[run.task].core == run.core }
+  prove every at in 0..@progress.size { worked(at, @ledger, old @ledger) == work_of(at, runs) }
+  prove every core in 0..@phone.bodies.size {
+    heat_on(core, @scenario.tasks, @progress, @ledger, old @ledger)
+        == spent_on(core, @foreground, :heat) + spent_on(core, @background, :heat)
+      and ticks_on(core, @progress, @ledger, old @ledger)
+        == work_on(core, @foreground) + work_on(core, @background)
+  } by {
+    regroup(core, runs, @scenario.tasks, @progress, @ledger, old @ledger)
+  }
 }
 
 // Makes a run for each task that asks for time in the next interval.
@@ -152,7 +180,20 @@ fn gather(
 }
 
 fn note_progress(edit progress: [Progress], runs: [Run], tasks: [Task], ledger: Ledger) {
-  for run in runs {
+  proved require are_in_order(runs, tasks) and every run in runs { run.task < progress.size }
+  claim progress.size == (old progress).size
+  claim every run in runs { run.work == 0 or progress[run.task].core == run.core }
+  claim every at, noted in progress { work_of(at, runs) > 0 or noted == (old progress)[at] }
+
+  for at, run in runs {
+    invariant every earlier in runs[..at] {
+      earlier.work == 0 or progress[earlier.task].core == earlier.core
+    }
+
+    invariant every task, noted in progress {
+      work_of(task, runs[..at]) > 0 or noted == (old progress)[task]
+    }
+
     if run.work == 0 { continue }
     edit noted = progress[run.task]
     if noted.core is some(last) and last != run.core { noted.moves += 1 }
@@ -204,21 +245,42 @@ spec fn are_some_requests(runs: [Run], class: Class, tasks: [Task], progress: [P
         and run.power == tasks[run.task].power
         and run.last_core == progress[run.task].core
     })
-    and every later in 0..runs.size {
-      every at in 0..later { is_hotter(runs[at].task, runs[later].task, tasks) }
-    }
+    and are_in_order(runs, tasks)
 }
 
-proof fn planning_keeps_requests(
-  runs: [Run],
-  requests: [Run],
-  class: Class,
-  phone: Phone,
-  scenario: Scenario,
-  ledger: Ledger,
+spec fn are_in_order(runs: [Run], tasks: [Task]) -> Bool {
+  every later in 0..runs.size {
+    every at in 0..later { is_hotter(runs[at].task, runs[later].task, tasks) }
+  }
+}
+
+// The ticks of work that a task was credited with between two ledgers.
+spec fn worked(task: Int, ledger: Ledger, earlier: Ledger) -> Int {
+  (ledger.tasks.get(task)?.work else 0) - (earlier.tasks.get(task)?.work else 0)
+}
+
+// The work that the tasks on a core were credited with.
+spec fn ticks_on(core: Int, progress: [Progress], ledger: Ledger, earlier: Ledger) -> Int {
+  range_list(0, progress.size)
+    .sum(task => if is_on(core, task, progress) { worked(task, ledger, earlier) } else { 0 })
+}
+
+// What that work cost, at each task's power in the scenario.
+spec fn heat_on(
+  core: Int,
+  tasks: [Task],
   progress: [Progress],
-) {
-  require are_planned(runs, requests, phone)
-  require are_requests(requests, class, scenario, ledger, progress)
-  claim are_requests(runs, class, scenario, ledger, progress)
+  ledger: Ledger,
+  earlier: Ledger,
+) -> Int {
+  range_list(0, progress.size)
+    .sum(task => power_on(core, task, tasks, progress) * worked(task, ledger, earlier))
+}
+
+spec fn is_on(core: Int, task: Int, progress: [Progress]) -> Bool {
+  progress.get(task)?.core is some(last) and last == core
+}
+
+spec fn power_on(core: Int, task: Int, tasks: [Task], progress: [Progress]) -> Int {
+  if is_on(core, task, progress) { tasks.get(task)?.power else 0 } else { 0 }
 }

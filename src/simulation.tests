@@ -97,3 +97,12 @@ test "the task with the largest power × load gets the coolest core, or else the
   simulation.step()
   expect simulation.progress.map(progress => progress.core) == [2, 0, 1]
 }
+
+test "a task adds its whole power's heat for each tick that it runs, however large that is" {
+  power = each(1, 10 * watt, 100 * watt)
+  var simulation = Simulation(scenario_with(1, [Task { ..call(power), load: 70 }]))
+  before = simulation.phone.bodies[0].heat
+  simulation.step()
+  expect simulation.ledger.tasks == [TaskTicks { work: 70 }]
+  expect simulation.phone.bodies[0].heat == before + 70 * power
+}
