@@ -100,7 +100,7 @@ pub spec fn work_on(core: Int, runs: [Run]) -> Int {
   runs.sum(run => if run.core == core { run.work } else { 0 })
 }
 
-spec fn idle_on(core: Int, runs: [Run]) -> Int {
+pub spec fn idle_on(core: Int, runs: [Run]) -> Int {
   runs.sum(run => if run.core == core { run.slot - run.work } else { 0 })
 }
 
@@ -112,7 +112,7 @@ pub spec fn work_of(task: Int, runs: [Run]) -> Int {
   runs.sum(run => if run.task == task { run.work } else { 0 })
 }
 
-spec fn cooling_of(task: Int, runs: [Run]) -> Int {
+pub spec fn cooling_of(task: Int, runs: [Run]) -> Int {
   runs.sum(run => if run.task == task { run.slot - run.work } else { 0 })
 }
 

@@ -1,11 +1,11 @@
 // Runs a scenario through the kernel, an interval at a time.
 part proofs/simulation
 
-import ./budget { cool_is_safe, is_cool, is_safe, is_within }
+import ./budget { allowance, cool_is_safe, is_cool, is_safe, is_within }
 import ./kernel { are_new, are_planned, predicted, run_interval }
-import ./ledger { Ledger, asked_by, work_of, work_on }
+import ./ledger { Ledger, asked_by, cooling_of, idle_on, work_of, work_on }
 import ./scenario { Class, Scenario, Task }
-import ./sharing { Core, Run, spent_on }
+import ./sharing { Core, Run, spent, spent_on }
 import ./thermal { Heat, Phone }
 
 pub data Progress {
@@ -102,6 +102,32 @@ pub fn Simulation.step(edit self) {
     }
   }
 
+  // The work fits in the allowance that's reported, which is worked out from the prediction.
+  claim @allowance
+    == if is_within(old @phone, @scenario.limits) {
+      allowance(predicted(old @phone), @scenario.limits)
+    } else {
+      0
+    }
+
+  claim heat_used(@scenario.tasks, @ledger, old @ledger) <= @allowance
+
+  // A task loses time to cooling only if one more of its ticks is too much for the allowance or for
+  // a core that was kept idle, or if it's background work and a foreground task lost time too.
+  claim every at, task in @scenario.tasks {
+    if has_cooled(at, @ledger, old @ledger) {
+      heat_used(@scenario.tasks, @ledger, old @ledger) + task.power > @allowance
+        or (any core in 0..@ledger.cores.size {
+          @ledger.cores[core].forced_idle > (old @ledger).cores[core].forced_idle
+            and @phone.bodies[core].heat + task.power
+              > @phone.bodies[core].capacity * @scenario.limits.chip
+        })
+        or (task.class is :background and any call in 0..@scenario.tasks.size {
+          @scenario.tasks[call].class is :foreground and has_cooled(call, @ledger, old @ledger)
+        })
+    }
+  }
+
   gather(edit @foreground, edit @background, @hottest_first, @scenario, @ledger, @progress)
   spec asked_in_front = @foreground
   spec asked_behind = @background
@@ -137,6 +163,35 @@ pub fn Simulation.step(edit self) {
         == work_on(core, @foreground) + work_on(core, @background)
   } by {
     regroup(core, runs, @scenario.tasks, @progress, @ledger, old @ledger)
+  }
+
+  prove heat_used(@scenario.tasks, @ledger, old @ledger)
+      == spent(@foreground, :heat) + spent(@background, :heat) by {
+    regroup_total(runs, @scenario.tasks, @ledger, old @ledger)
+  }
+
+  // A task's lost time is that of one of its runs, whose core is charged for it too.
+  proof {
+    idle_is_charged(@foreground)
+    idle_is_charged(@background)
+  }
+
+  prove every run in @foreground {
+    run.work == run.slot
+      or (has_cooled(run.task, @ledger, old @ledger)
+        and @ledger.cores[run.core].forced_idle > (old @ledger).cores[run.core].forced_idle)
+  }
+
+  prove every run in @background {
+    run.work == run.slot
+      or @ledger.cores[run.core].forced_idle > (old @ledger).cores[run.core].forced_idle
+  }
+
+  prove every at in 0..@scenario.tasks.size {
+    if has_cooled(at, @ledger, old @ledger) {
+      (any run in @foreground { run.task == at and run.work < run.slot })
+        or any run in @background { run.task == at and run.work < run.slot }
+    }
   }
 }
 
@@ -257,6 +312,15 @@ spec fn are_in_order(runs: [Run], tasks: [Task]) -> Bool {
 // The ticks of work that a task was credited with between two ledgers.
 spec fn worked(task: Int, ledger: Ledger, earlier: Ledger) -> Int {
   (ledger.tasks.get(task)?.work else 0) - (earlier.tasks.get(task)?.work else 0)
+}
+
+spec fn has_cooled(task: Int, ledger: Ledger, earlier: Ledger) -> Bool {
+  (ledger.tasks.get(task)?.cooling else 0) != (earlier.tasks.get(task)?.cooling else 0)
+}
+
+spec fn heat_used(tasks: [Task], ledger: Ledger, earlier: Ledger) -> Int {
+  range_list(0, tasks.size)
+    .sum(task => (tasks.get(task)?.power else 0) * worked(task, ledger, earlier))
 }
 
 // The work that the tasks on a core were credited with.

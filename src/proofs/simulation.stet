@@ -24,6 +24,14 @@ proof fn regroup(
   sum_by_task(runs, tasks.size, task => if is_on(core, task, progress) { 1 } else { 0 })
 }
 
+proof fn regroup_total(runs: [Run], tasks: [Task], ledger: Ledger, earlier: Ledger) {
+  require every run in runs { run.task < tasks.size and run.power == tasks[run.task].power }
+  require every task in 0..tasks.size { worked(task, ledger, earlier) == work_of(task, runs) }
+  claim heat_used(tasks, ledger, earlier) == spent(runs, :heat)
+
+  sum_by_task(runs, tasks.size, task => tasks.get(task)?.power else 0)
+}
+
 // Work can be added up by task or by run.
 proof fn sum_by_task(runs: [Run], tasks: Int, weight: fn(Int) -> Int) {
   require every run in runs { run.task < tasks }
@@ -54,4 +62,19 @@ proof fn planning_keeps_requests(
   require are_planned(runs, requests, phone)
   require are_requests(requests, class, scenario, ledger, progress)
   claim are_requests(runs, class, scenario, ledger, progress)
+}
+
+// A throttled run shows in its task's and its core's counts, and nothing else shows in a task's.
+proof fn idle_is_charged(runs: [Run]) {
+  require every run in runs { run.work <= run.slot }
+  claim every at: Int { cooling_of(at, runs) >= 0 and idle_on(at, runs) >= 0 }
+  claim every run in runs {
+    run.work == run.slot or (cooling_of(run.task, runs) > 0 and idle_on(run.core, runs) > 0)
+  }
+
+  claim every task: Int {
+    cooling_of(task, runs) == 0 or any run in runs { run.task == task and run.work < run.slot }
+  }
+
+  if runs.size > 0 { idle_is_charged(runs[..runs.size - 1]) }
 }
