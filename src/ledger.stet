@@ -27,6 +27,7 @@ pub type Ledger {
 
 pub fn Ledger.new(cores: Size, tasks: Size) -> Ledger {
   claim result.elapsed == 0 and result.cores.size == cores and result.tasks.size == tasks
+  claim every task in result.tasks { task == TaskTicks {} }
 
   Ledger {
     elapsed: 0,
@@ -70,6 +71,7 @@ pub fn Ledger.record(
 
   claim every at, task in @tasks {
     task.asked() == (old @tasks)[at].asked() + asked_by(at, foreground) + asked_by(at, background)
+      and task.work - (old @tasks)[at].work <= asked_by(at, foreground) + asked_by(at, background)
   }
 
   charge(foreground, edit @cores, edit @tasks)

@@ -31,6 +31,12 @@ pub data Scenario {
 
 // The ticks that a task asks for in the interval that begins at `now`, if it has worked for `done`.
 pub fn Task.asks(self, now: Size, interval: Ticks, done: Size) -> Ticks {
+  claim if not @is_active(now) { result == 0 }
+  claim if @is_active(now) {
+    due = @demand_until(now + interval) - @demand_until(now)
+    result == if @work is some(work) { min(due, max(work - done, 0)) } else { due }
+  }
+
   if now < @start or (@until is some(until) and now >= until) { return 0 }
 
   // Earlier intervals' fractions of a tick are carried over, so that a small load isn't rounded
@@ -39,3 +45,13 @@ pub fn Task.asks(self, now: Size, interval: Ticks, done: Size) -> Ticks {
   ticks = (carried + interval * @load) / 100
   if @work is some(work) { min(ticks, max(work - done, 0)) } else { ticks }
 }
+
+spec fn Task.is_active(self, now: Int) -> Bool {
+  match @until {
+    none => @start <= now
+    some(until) => @start <= now < until
+  }
+}
+
+// Its load's share of all the time since its start, in whole ticks.
+spec fn Task.demand_until(self, time: Int) -> Int { (time - @start) * @load / 100 }

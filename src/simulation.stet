@@ -31,6 +31,13 @@ pub type Simulation {
   claim @ledger.tasks.size == @scenario.tasks.size and @progress.size == @scenario.tasks.size
   claim is_ranking(@hottest_first, @scenario.tasks)
 
+  // No task runs for longer than its work takes, and it has finished just when that's all done.
+  claim every at, task in @scenario.tasks {
+    done = @ledger.tasks[at].work
+    done <= (task.work else done)
+      and (@progress[at].finished is not none) == (done > 0 and done == task.work)
+  }
+
   // A phone that starts cool never gets too hot.
   claim if is_cool(@scenario.phone, @scenario.limits) {
     is_within(@phone, @scenario.limits) and is_safe(@phone, @scenario.limits)
@@ -236,8 +243,14 @@ fn gather(
 
 fn note_progress(edit progress: [Progress], runs: [Run], tasks: [Task], ledger: Ledger) {
   proved require are_in_order(runs, tasks) and every run in runs { run.task < progress.size }
+  proved require tasks.size == progress.size and ledger.tasks.size == progress.size
   claim progress.size == (old progress).size
   claim every run in runs { run.work == 0 or progress[run.task].core == run.core }
+  claim every at, noted in progress {
+    is_done = work_of(at, runs) > 0 and tasks[at].work == ledger.tasks[at].work
+    noted.finished == if is_done { ledger.elapsed } else { (old progress)[at].finished }
+  }
+
   claim every at, noted in progress { work_of(at, runs) > 0 or noted == (old progress)[at] }
 
   for at, run in runs {
@@ -247,6 +260,11 @@ fn note_progress(edit progress: [Progress], runs: [Run], tasks: [Task], ledger: 
 
     invariant every task, noted in progress {
       work_of(task, runs[..at]) > 0 or noted == (old progress)[task]
+    }
+
+    invariant every task, noted in progress {
+      is_done = work_of(task, runs[..at]) > 0 and tasks[task].work == ledger.tasks[task].work
+      noted.finished == if is_done { ledger.elapsed } else { (old progress)[task].finished }
     }
 
     if run.work == 0 { continue }
