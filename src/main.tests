@@ -92,6 +92,25 @@ test "a phone that was too hot anyway is flagged, and does no work" with scenari
   })
 }
 
+// The rows of the report's last table, for the sealed phone with its parts linked to warm air.
+fn peaks_in(air: Str, case_start: Str) -> List<Text> {
+  input = sealed
+    .replace(`"air_c": -1`, `"air_c": ` + air)
+    .replace(`"to_air_w_per_k": 0`, `"to_air_w_per_k": 1, "start_c": ` + case_start)
+    .replace(`"to_case_w_per_k": 0`, `"to_case_w_per_k": 0.01, "start_c": 6`)
+  run_command("", input: input).stdout.lines().last_items(2).map(row => Text(row))
+}
+
+test "a peak that's over its limit by a fraction of a millikelvin is marked" with scenarios {
+  // A part gains a hundredth of the difference in each interval.
+  with_tool(() => {
+    expect peaks_in("6", "6") == ["cpu   6.00   6.00", "case  6.00   6.00"]
+    expect peaks_in("6.002", "6") == ["cpu   6.00   6.00", "case  6.00   6.00  over the limit"]
+    expect peaks_in("6.002", "6.002")
+      == ["cpu   6.00   6.00  over the limit", "case  6.00   6.00  over the limit"]
+  })
+}
+
 test "each mistake has its message and exit code" with scenarios {
   with_tool(() => {
     expect run_command("", input: sealed.replace("backup", "call"))

@@ -43,10 +43,13 @@ pub type Simulation {
     is_within(@phone, @scenario.limits) and is_safe(@phone, @scenario.limits)
   }
 
+  claim @peaks.size == @phone.bodies.size
+
 pub fn Simulation.new(take scenario: Scenario) -> Simulation {
   claim result.scenario == old scenario
     and result.phone == result.scenario.phone
     and result.ledger.elapsed == 0
+  claim every at, peak in result.peaks { peak == result.phone.bodies[at].heat }
 
   // A cool phone is safe, and each interval keeps it so.
   proof cool_is_safe(scenario.phone, scenario.limits)
@@ -70,6 +73,7 @@ fn rank(tasks: [Task]) -> List<Size> {
 // Runs the next interval.
 pub fn Simulation.step(edit self) {
   claim @scenario == old @scenario and @ledger.elapsed == old @ledger.elapsed + @scenario.interval
+  claim every at, peak in @peaks { peak == max((old @peaks)[at], @phone.bodies[at].heat) }
 
   // The kernel is told of every task, hottest first, and each tick that one asks for is counted.
   claim are_requests(@foreground, :foreground, @scenario, old @ledger, old @progress)
