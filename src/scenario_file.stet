@@ -57,6 +57,8 @@ data TaskEntry {
 }
 
 pub fn parse(input: [u8]) -> Scenario fails Invalid {
+  claim if succeeds { cannot_swing(result.phone) }
+
   file = json.decode_strict<File>(input) catch e { fail Invalid { message: "{e}" } }
   if file.case.limit_c > file.chip.limit_c { refuse("case.limit_c can't be above chip.limit_c") }
 
@@ -74,6 +76,8 @@ pub fn parse(input: [u8]) -> Scenario fails Invalid {
 }
 
 fn phone_of(file: File) -> Phone {
+  claim if succeeds { cannot_swing(result) }
+
   cores = file.chip.cores
   case_start = file.case.start_c else file.air_c
   case = Body.at(kelvin(case_start), file.case.capacity_j_per_k.units)
@@ -119,6 +123,10 @@ fn per_interval(
   capacity: Int,
   interval: Milliseconds,
 ) -> Conductance {
+  require capacity > 0
+  claim fails == (2 * rate.units * interval > capacity)
+  claim if succeeds { result == rate.units * interval }
+
   conductance = rate.units * interval
   if 2 * conductance > capacity {
     longest = capacity / (2 * rate.units)
@@ -130,6 +138,16 @@ fn per_interval(
   }
 
   conductance
+}
+
+// In one interval, no link carries more than half the capacity of either of its ends.
+spec fn cannot_swing(phone: Phone) -> Bool {
+  2 * phone.to_air <= phone.case().capacity and every link in phone.links {
+    link.a < phone.bodies.size
+      and link.b < phone.bodies.size
+      and 2 * link.conductance <= phone.bodies[link.a].capacity
+      and 2 * link.conductance <= phone.bodies[link.b].capacity
+  }
 }
 
 fn task_of(entry: TaskEntry, interval: Milliseconds) -> Task {

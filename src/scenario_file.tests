@@ -88,12 +88,48 @@ test "an interval that's too long for a link is refused, with the longest that w
     == "the link from the case to the air carries heat so fast that interval_ms must be at most 10"
 }
 
+test "a link is held to the smaller of its ends, whichever that is" {
+  // At 1 W/K, a 50 ms interval carries half of the little core's 0.1 J/K.
+  big_first = `["big", "little"], "w_per_k": `
+  link = `["little", "big"], "w_per_k": 0.02`
+  too_fast = "carries heat so fast that interval_ms must be at most"
+  expect complaint(link, big_first + "1") == "accepted"
+  expect complaint(link, big_first + "1.001") == "the link between big and little {too_fast} 49"
+  expect complaint(link, big_first + "3") == "the link between big and little {too_fast} 16"
+
+  expect complaint("0.04", "1") == "accepted"
+  expect complaint("0.04", "1.001") == "the link from little to the case {too_fast} 49"
+
+  // The case can be the smaller end, too.
+  case = `20, "to_air_w_per_k": 0.15`
+  expect complaint(case, `0.006, "to_air_w_per_k": 0.06`) == "accepted"
+  expect complaint(case, `0.005999, "to_air_w_per_k": 0`)
+    == "the link from big to the case {too_fast} 49"
+  expect complaint(case, `0.006, "to_air_w_per_k": 0.061`)
+    == "the link from the case to the air {too_fast} 49"
+}
+
 test "a field that's misspelled, out of range or too precise is named" {
   expect complaint("load_percent", "load").contains("Did you mean load_percent?")
   expect complaint("70", each("0", "101")).contains("tasks[0].load_percent")
   expect complaint("2.5", each("0", "-1", "100.1", "0.0000001")).contains("tasks[0].power_w")
   expect complaint("foreground", "urgent").contains("tasks[0].class")
   expect complaint("call", each("", " ", `a\nb`, `\u001b[31m`)).contains("tasks[0].name")
+}
+
+test "each number is accepted up to the end of its range, and no further" {
+  for (from, last, beyond, field) in [
+    ("-5", "-100", "-100.001", "air_c"),
+    ("80.5", "200", "200.001", "chip.limit_c"),
+    ("20,", "10000,", "10000.000001,", "case.capacity_j_per_k"),
+    ("0.15", "0", "-0.001", "case.to_air_w_per_k"),
+    ("2.5", "100", "100.000001", "tasks[0].power_w"),
+    ("60,", "0,", "-0.05,", "duration_s"),
+    (`_ms": 50`, `_ms": 1`, `_ms": 0`, "interval_ms"),
+  ] {
+    expect complaint(from, last) == "accepted"
+    expect complaint(from, beyond).contains(field)
+  }
 }
 
 test "a damaged file is refused, or else it runs" (position: u16, new_byte: u8?) {
