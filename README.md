@@ -13,13 +13,13 @@ can shed. Here's part of [the report](examples/video-call.txt):
     History (s, °C, W)
         time     cpu0     cpu1     cpu2     cpu3     case  foreground  background  allowance
      360.000    73.74    72.97    71.07    73.14    41.05        2.20        2.90      ample
-     720.000    53.41    62.09    69.10    53.31    42.81        2.20        0.47       2.67
-    1080.000    67.11    62.39    50.96    57.44    42.81        2.67        0.00       2.68
+     720.000    53.39    62.09    69.14    53.29    42.81        2.20        0.47       2.67
+    1080.000    67.48    62.43    50.88    57.12    42.81        2.67        0.00       2.68
 
     Tasks (s)
     task          class            ran  lost to cooling  waited for a core  moves  finished
-    video         foreground  1128.900           23.100              0.000    355         -
-    backup        background   600.000          799.289              0.000    201  1579.300
+    video         foreground  1128.900           23.100              0.000    356         -
+    backup        background   600.000          799.289              0.000    198  1579.300
 
 A row has each class's mean power since the row before, and the power allowance in its last interval.
 That's `ample` if it's more than all the tasks could draw together. The report ends with each core's

@@ -28,6 +28,17 @@ pub type Resource = time | heat
 // What's left of a resource, in ticks or nanojoules. A tick comes out of its core's and the total.
 pub data Supply { cores: [Size; max_cores], total: Size }
 
+// The runs that are hungry for one supply, and the least that any of them has had.
+data Queue { runs: Size = 0, least: Size = max_interval * max_power }
+
+fn Queue.join(edit self, received: Size) {
+  @runs += 1
+  @least = min(@least, received)
+}
+
+// An amount that `supply` is enough to bring every one of them up to.
+fn Queue.level(self, supply: Size) -> Int { @least + supply / @runs }
+
 pub fn Run.price(self, resource: Resource) -> Power {
   if resource is :time { 1 } else { @power }
 }
@@ -39,6 +50,9 @@ pub fn Run.wanted(self, resource: Resource) -> Ticks {
 pub fn Run.granted(self, resource: Resource) -> Ticks {
   if resource is :time { @slot } else { @work }
 }
+
+// In the resource's own units.
+fn Run.received(self, resource: Resource) -> Size { @granted(resource) * @price(resource) }
 
 pub spec fn spent(runs: [Run], resource: Resource) -> Int {
   runs.sum(run => run.granted(resource) * run.price(resource))
@@ -100,42 +114,56 @@ pub fn share(edit runs: [Run], resource: Resource, edit supply: Supply, turn: Si
   }
 }
 
-// Offers each hungry run an equal part of its core's supply or of the total, whichever is less.
+// Brings each hungry run up to a level that both its core's supply and the total can pay for.
+//
+// Equal portions wouldn't do. A run whose core held it back in one round would never catch up.
 fn offer_round(edit runs: [Run], resource: Resource, edit supply: Supply, first: Size) {
-  proved require first < runs.size
+  proved require first < runs.size and any run in runs { is_hungry(run, resource, supply) }
   claim is_paid_for(runs, supply, old runs, old supply, resource)
-  claim if any run in old runs { is_hungry(run, resource, old supply) } {
-    supply.total < old supply.total
-  }
+  claim supply.total < old supply.total
 
-  var hungry = 0, hungry_on = [0; max_cores]
+  var hungry = Queue {}, hungry_on = [Queue {}; max_cores]
   for at, run in runs {
-    invariant 0 <= hungry <= at and every count in hungry_on { 0 <= count <= hungry }
+    invariant hungry.runs <= at
+      and every queue in hungry_on { queue.runs <= hungry.runs and queue.least >= hungry.least }
     invariant every earlier in runs[..at] {
-      if is_hungry(earlier, resource, supply) { hungry_on[earlier.core] > 0 }
+      if is_hungry(earlier, resource, supply) { hungry_on[earlier.core].runs > 0 }
+    }
+
+    // The run that has had least is never above its level, so each round gets somewhere.
+    invariant if hungry.runs == 0 {
+      hungry == Queue {}
+    } else {
+      any earlier in runs[..at] {
+        is_hungry(earlier, resource, supply) and earlier.received(resource) <= hungry.least
+      }
     }
 
     if is_hungry(run, resource, supply) {
-      hungry += 1
-      hungry_on[run.core] += 1
+      hungry.join(run.received(resource))
+      hungry_on[run.core].join(run.received(resource))
     }
   }
 
   offered = supply
+  common_level = hungry.level(offered.total)
   for place in first..first + runs.size {
     invariant is_paid_for(runs, supply, old runs, old supply, resource)
     invariant supply.total <= offered.total
       and every core in 0..max_cores { supply.cores[core] <= offered.cores[core] }
     invariant supply.total < offered.total
       or (supply == offered and runs == old runs and every at, run in runs {
-        if first <= at < place or at + runs.size < place { not is_hungry(run, resource, supply) }
+        if first <= at < place or at + runs.size < place {
+          not is_hungry(run, resource, supply) or run.received(resource) > hungry.least
+        }
       })
 
     at = if place < runs.size { place } else { place - runs.size }
     if not is_hungry(runs[at], resource, supply) { continue }
     core = runs[at].core
-    portion = min(offered.cores[core] / hungry_on[core], offered.total / hungry)
-    grant(edit runs, at, resource, edit supply, portion)
+    level = min(hungry_on[core].level(offered.cores[core]), common_level)
+    portion = level - runs[at].received(resource)
+    if portion >= 0 { grant(edit runs, at, resource, edit supply, portion) }
   }
 }
 

@@ -1,3 +1,5 @@
+import arrays
+
 // Shares heat among runs that are given as (core, power, slot), and returns their work.
 fn work_for(
   wants: [(Core, Power, Ticks)],
@@ -51,4 +53,92 @@ test "time is shared as if it were dealt out a tick at a time" (asks: List<u8>, 
   share(edit runs, :time, edit supply, 0)
   expect runs.map(run => Int(run.slot)) == dealt
   expect supply.cores[0] == left
+}
+
+test "a task that's held back beside a modest one catches up with the others" {
+  // Core 0 has room for 500, and its modest task only takes 1 of the 250 that it's first offered.
+  expect work_for([(0, 1, 1), (0, 1, 900), (1, 1, 900)], 500, 991) == [1, 495, 495]
+}
+
+type FewCores = Int where 0 <= it <= 2
+type SmallPower = Int where 1 <= it <= 20
+data Want { core: FewCores, power: SmallPower, slot: u8 }
+
+// Gives one tick at a time to whichever run has had the least heat, for as long as any fits.
+fn dealt_out(wants: [Want], rooms: [u16; 3], allowance: u16, turn: Int) -> List<Int> {
+  var work = List.filled(wants.size, 0), left = rooms.map(room => Int(room)), total = Int(allowance)
+  loop {
+    next = List
+        .filled_by(wants.size, place => (turn + place) % wants.size)
+        .filter(
+          at => work[at] < wants[at].slot and wants[at].power <= min(left[wants[at].core], total)
+        )
+        .min_by(at => work[at] * wants[at].power)
+      else return work
+    work[next] += 1
+    left[wants[next].core] -= wants[next].power
+    total -= wants[next].power
+  }
+}
+
+fn shared_out(wants: [Want], rooms: [u16; 3], allowance: u16, turn: Size) -> (List<Run>, Supply) {
+  var runs = wants.map(want => Run {
+    task: 0,
+    power: want.power,
+    asked: want.slot,
+    core: want.core,
+    slot: want.slot,
+  })
+
+  var supply = Supply { cores: [0; max_cores], total: allowance }
+  for core, room in rooms { supply.cores[core] = room }
+  share(edit runs, :heat, edit supply, turn)
+  (runs, supply)
+}
+
+type Wants = List<Want> where it.size <= 12
+
+// A part of what these tasks want, so that the limits usually matter.
+fn part_of(wants: [Want], part: u8) -> u16 {
+  u16(wants.sum(want => want.power * want.slot) * part / 255)
+}
+
+fn rooms_for(wants: [Want], parts: [u8; 3]) -> [u16; 3] {
+  arrays.map([0, 1, 2], core => part_of(wants.filter(want => want.core == core), parts[core]))
+}
+
+test "tasks of one power are within a tick of what dealing out the heat would give them" (
+  drawn: Wants,
+  power: SmallPower,
+  parts: [u8; 3],
+  turn: u8,
+) {
+  wants = drawn.map(want => Want { ..want, power })
+  rooms = rooms_for(wants, parts)
+  for part in 0..=255 by 51 {
+    allowance = part_of(wants, u8(part))
+    (runs, _) = shared_out(wants, rooms, allowance, turn)
+    for at, work in dealt_out(wants, rooms, allowance, turn) {
+      expect (runs[at].work - work).abs() <= 1
+    }
+  }
+}
+
+test "no task gets much more heat than a throttled one that could have used it" (
+  wants: Wants,
+  parts: [u8; 3],
+  turn: u8,
+) {
+  // Ticks can't be split, so the dearest sets how even the shares can be.
+  rounding = 3 * (wants.map(want => want.power).max() else 0)
+  for part in 0..=255 by 15 {
+    (runs, left) = shared_out(wants, rooms_for(wants, parts), part_of(wants, u8(part)), turn)
+    for short in runs.filter(run => run.work < run.slot) {
+      for other in runs {
+        if other.core == short.core or left.cores[short.core] >= short.power {
+          expect other.work * other.power <= short.work * short.power + rounding
+        }
+      }
+    }
+  }
 }
