@@ -3,7 +3,7 @@ import ./budget {
   Limits, allowance, cooling_is_safe, is_safe, is_within, room, safe_is_within, spending_is_safe,
 }
 import ./placement { place }
-import ./sharing { Run, Supply, Ticks, share, spent, spent_on }
+import ./sharing { Run, Supply, Ticks, is_equal_share, share, spent, spent_on }
 import ./thermal { Heat, Phone, Temperature, max_cores, max_temperature }
 
 pub data Outcome {
@@ -55,6 +55,12 @@ pub fn run_interval(
   claim gets_all_that_fits(foreground, unspent(result, foreground, background), phone, limits)
   claim if every run in foreground { run.work == run.slot } {
     gets_all_that_fits(background, unspent(result, foreground, background), phone, limits)
+  }
+
+  // And it gets at least an equal share of the heat that's there for its class.
+  claim have_equal_shares(foreground, [], result.allowance, predicted(old phone), limits)
+  claim if every run in foreground { run.work == run.slot } {
+    have_equal_shares(background, foreground, result.allowance, predicted(old phone), limits)
   }
 
   // Each of a core's ticks is in one task's slot, or is left over.
@@ -126,6 +132,7 @@ fn serve(
   claim result == allowed - spent(runs, :heat) and result <= allowed
   claim if allowed == 0 { is_paused(runs) }
   claim gets_all_that_fits(runs, result, phone, limits)
+  claim have_equal_shares(runs, [], allowed, old phone, limits)
   claim if (old phone).total_above(limits.chip) == 0 { phone.total_above(limits.chip) == 0 }
 
   var heat = Supply { cores: [0; max_cores], total: allowed }
@@ -133,7 +140,19 @@ fn serve(
 
   place(edit runs, phone, time, heat, may_crowd)
   share(edit runs, :time, edit time, turn)
+  spec (slotted, offered) = (runs, heat)
   share(edit runs, :heat, edit heat, turn)
+  prove every run in runs {
+    runs.count(other => other.core == run.core) == slotted.count(other => other.core == run.core)
+  }
+
+  prove every amount: Size {
+    every run in runs {
+      if could_each_have(amount, run.core, runs, [], allowed, old phone, limits) {
+        is_equal_share(amount, run.core, slotted, :heat, offered)
+      }
+    }
+  }
 
   // A core only gets what it has room for, and the case gets nothing.
   prove every at, body in phone.bodies {
@@ -205,4 +224,39 @@ spec fn gets_all_that_fits(runs: [Run], left: Int, phone: Phone, limits: Limits)
     body = phone.bodies[run.core]
     run.work == run.slot or run.power > left or body.heat + run.power > body.capacity * limits.chip
   }
+}
+
+// A run that's throttled has had every tick that an equal share pays for. What's shared is the
+// allowance and the room on an `idle` phone's cores, less what the runs `ahead` have spent.
+spec fn have_equal_shares(
+  runs: [Run],
+  ahead: [Run],
+  allowed: Int,
+  idle: Phone,
+  limits: Limits,
+) -> Bool {
+  every amount: Size {
+    every run in runs {
+      if could_each_have(amount, run.core, runs, ahead, allowed, idle, limits) {
+        run.work == run.slot or run.work * run.power + run.power > amount
+      }
+    }
+  }
+}
+
+// There's this much heat for each run, and room for it on `core`, and it pays for any run's tick.
+spec fn could_each_have(
+  amount: Int,
+  core: Int,
+  runs: [Run],
+  ahead: [Run],
+  allowed: Int,
+  idle: Phone,
+  limits: Limits,
+) -> Bool {
+  body = idle.bodies.get(core) else return false
+  spent(ahead, :heat) + amount * runs.size <= allowed
+    and body.heat + spent_on(core, ahead, :heat) + amount * runs.count(run => run.core == core)
+      <= body.capacity * limits.chip
+    and every run in runs { run.power <= amount }
 }

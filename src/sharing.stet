@@ -1,4 +1,6 @@
 // Shares out what's scarce in an interval: first the cores' time, and then their heat.
+part proofs/sharing
+
 import ./thermal { max_cores }
 
 pub const max_interval = 10_000
@@ -30,6 +32,8 @@ pub data Supply { cores: [Size; max_cores], total: Size }
 
 // The runs that are hungry for one supply, and the least that any of them has had.
 data Queue { runs: Size = 0, least: Size = max_interval * max_power }
+
+data Queues { cores: [Queue; max_cores], total: Queue }
 
 fn Queue.join(edit self, received: Size) {
   @runs += 1
@@ -90,6 +94,32 @@ pub spec fn is_paid_for(
     }
 }
 
+// There's enough for every run to have `amount` of the total, and for each on `core` to have it of
+// that core's supply. And it would pay for a tick of any of them.
+pub spec fn is_equal_share(
+  amount: Int,
+  core: Core,
+  runs: [Run],
+  resource: Resource,
+  supply: Supply,
+) -> Bool {
+  amount * runs.size <= supply.total
+    and amount * runs.count(run => run.core == core) <= supply.cores[core]
+    and every run in runs { run.price(resource) <= amount }
+}
+
+// The run has all that it wants, or else every tick that an equal share of `supply` pays for.
+pub spec fn has_equal_share(run: Run, runs: [Run], resource: Resource, supply: Supply) -> Bool {
+  every amount: Size {
+    if is_equal_share(amount, run.core, runs, resource, supply) { has_had(amount, run, resource) }
+  }
+}
+
+spec fn has_had(amount: Int, run: Run, resource: Resource) -> Bool {
+  run.granted(resource) >= run.wanted(resource)
+    or run.received(resource) + run.price(resource) > amount
+}
+
 // Whether a run wants another tick, and there's enough left for it.
 fn is_hungry(run: Run, resource: Resource, supply: Supply) -> Bool {
   run.granted(resource) < run.wanted(resource)
@@ -107,10 +137,21 @@ pub fn share(edit runs: [Run], resource: Resource, edit supply: Supply, turn: Si
       or run.price(resource) > min(supply.cores[run.core], supply.total)
   }
 
+  claim every run in runs { has_equal_share(run, old runs, resource, old supply) }
+
   while runs.any(run => is_hungry(run, resource, supply)) {
     decreases supply.total
+    invariant is_paid_for(runs, supply, old runs, old supply, resource)
+    invariant (runs == old runs and supply == old supply)
+      or every run in runs { has_equal_share(run, old runs, resource, old supply) }
 
+    spec earlier = runs
     offer_round(edit runs, resource, edit supply, turn % runs.size)
+    prove every at, run in runs {
+      run.core == earlier[at].core and every amount: Size {
+        if has_had(amount, earlier[at], resource) { has_had(amount, run, resource) }
+      }
+    }
   }
 }
 
@@ -121,50 +162,63 @@ fn offer_round(edit runs: [Run], resource: Resource, edit supply: Supply, first:
   proved require first < runs.size and any run in runs { is_hungry(run, resource, supply) }
   claim is_paid_for(runs, supply, old runs, old supply, resource)
   claim supply.total < old supply.total
-
-  var hungry = Queue {}, hungry_on = [Queue {}; max_cores]
-  for at, run in runs {
-    invariant hungry.runs <= at
-      and every queue in hungry_on { queue.runs <= hungry.runs and queue.least >= hungry.least }
-    invariant every earlier in runs[..at] {
-      if is_hungry(earlier, resource, supply) { hungry_on[earlier.core].runs > 0 }
-    }
-
-    // The run that has had least is never above its level, so each round gets somewhere.
-    invariant if hungry.runs == 0 {
-      hungry == Queue {}
-    } else {
-      any earlier in runs[..at] {
-        is_hungry(earlier, resource, supply) and earlier.received(resource) <= hungry.least
-      }
-    }
-
-    if is_hungry(run, resource, supply) {
-      hungry.join(run.received(resource))
-      hungry_on[run.core].join(run.received(resource))
-    }
-  }
+  claim every run in runs { has_equal_share(run, old runs, resource, old supply) }
 
   offered = supply
-  common_level = hungry.level(offered.total)
+  queues = line_up(runs, resource, offered)
+  common_level = queues.total.level(offered.total)
   for place in first..first + runs.size {
     invariant is_paid_for(runs, supply, old runs, old supply, resource)
     invariant supply.total <= offered.total
       and every core in 0..max_cores { supply.cores[core] <= offered.cores[core] }
+    invariant every at, run in runs {
+      is_served(at, first, place, runs.size) or run == (old runs)[at]
+    }
+
+    // The run that has had least is never above its level, so each round gets somewhere.
     invariant supply.total < offered.total
       or (supply == offered and runs == old runs and every at, run in runs {
-        if first <= at < place or at + runs.size < place {
-          not is_hungry(run, resource, supply) or run.received(resource) > hungry.least
+        if is_served(at, first, place, runs.size) {
+          not is_hungry(run, resource, supply) or run.received(resource) > queues.total.least
         }
       })
 
+    // What's left still holds a portion for each run whose turn is to come.
+    invariant holds_portions(supply, offered, old runs, first, place, resource)
+    invariant every at, run in runs {
+      if is_served(at, first, place, runs.size) {
+        has_equal_share(run, old runs, resource, offered)
+      }
+    }
+
     at = if place < runs.size { place } else { place - runs.size }
-    if not is_hungry(runs[at], resource, supply) { continue }
-    core = runs[at].core
-    level = min(hungry_on[core].level(offered.cores[core]), common_level)
-    portion = level - runs[at].received(resource)
-    if portion >= 0 { grant(edit runs, at, resource, edit supply, portion) }
+    proof next_portion_is_there(supply, offered, old runs, first, place, at, resource)
+    spec before = supply
+    if is_hungry(runs[at], resource, supply) {
+      core = runs[at].core
+      level = min(queues.cores[core].level(offered.cores[core]), common_level)
+      portion = level - runs[at].received(resource)
+      if portion >= 0 { grant(edit runs, at, resource, edit supply, portion) }
+    }
+
+    proof other_portions_remain(supply, before, offered, old runs, first, place, at, resource)
   }
+}
+
+fn line_up(runs: [Run], resource: Resource, supply: Supply) -> Queues {
+  claim are_lined_up(result, runs, resource, supply)
+
+  var queues = Queues { cores: [Queue {}; max_cores], total: Queue {} }
+  for at, run in runs {
+    invariant are_lined_up(queues, runs[..at], resource, supply)
+
+    if is_hungry(run, resource, supply) {
+      queues.cores[run.core].join(run.received(resource))
+      queues.total.join(run.received(resource))
+    }
+  }
+
+  queues
 }
 
 // Gives a hungry run the ticks that `portion` pays for, and at least one.
@@ -172,6 +226,17 @@ fn grant(edit runs: [Run], at: Size, resource: Resource, edit supply: Supply, po
   proved require at < runs.size and is_hungry(runs[at], resource, supply)
   claim is_paid_for(runs, supply, old runs, old supply, resource)
   claim supply.total < old supply.total
+  claim every other, run in runs { other == at or run == (old runs)[other] }
+  claim every core in 0..max_cores {
+    core == runs[at].core or supply.cores[core] == (old supply).cores[core]
+  }
+
+  claim (old supply).cores[runs[at].core] - supply.cores[runs[at].core]
+    == old supply.total - supply.total
+  claim old supply.total - supply.total <= max(portion, runs[at].price(resource))
+  claim if portion <= min((old supply).cores[runs[at].core], old supply.total) {
+    has_had((old runs)[at].received(resource) + portion, runs[at], resource)
+  }
 
   edit run = runs[at]
   price = run.price(resource)
