@@ -2,7 +2,7 @@
 import ./budget {
   Limits, allowance, cooling_is_safe, is_safe, is_within, room, safe_is_within, spending_is_safe,
 }
-import ./placement { place }
+import ./placement { are_well_placed, place, stay_well_placed }
 import ./sharing { Run, Supply, Ticks, is_equal_share, share, spent, spent_on }
 import ./thermal { Heat, Phone, Temperature, max_cores, max_temperature }
 
@@ -62,6 +62,14 @@ pub fn run_interval(
   claim if every run in foreground { run.work == run.slot } {
     have_equal_shares(background, foreground, result.allowance, predicted(old phone), limits)
   }
+
+  // A foreground task that's too hot for its core moves to the coolest one that it fits on.
+  claim are_well_placed(
+    foreground,
+    predicted(old phone),
+    [interval; max_cores],
+    rooms(predicted(old phone), limits),
+  )
 
   // Each of a core's ticks is in one task's slot, or is left over.
   claim every core in 0..phone.core_count() {
@@ -135,13 +143,23 @@ fn serve(
   claim have_equal_shares(runs, [], allowed, old phone, limits)
   claim if (old phone).total_above(limits.chip) == 0 { phone.total_above(limits.chip) == 0 }
 
-  var heat = Supply { cores: [0; max_cores], total: allowed }
-  for core in 0..phone.core_count() { heat.cores[core] = room(phone, limits, core) }
+  claim are_well_placed(runs, old phone, (old time).cores, rooms(old phone, limits))
 
+  var heat = Supply { cores: rooms(phone, limits), total: allowed }
   place(edit runs, phone, time, heat, may_crowd)
+  spec placed = runs
   share(edit runs, :time, edit time, turn)
   spec (slotted, offered) = (runs, heat)
   share(edit runs, :heat, edit heat, turn)
+
+  // A core only gets what it has room for, and the case gets nothing.
+  prove every core in 0..max_cores { 0 <= spent_on(core, runs, :heat) <= offered.cores[core] }
+  prove spent_on(max_cores, runs, :heat) == 0
+  prove every at, body in phone.bodies {
+    spent_on(at, runs, :heat) == 0
+      or body.heat + spent_on(at, runs, :heat) <= body.capacity * limits.chip
+  }
+
   prove every run in runs {
     runs.count(other => other.core == run.core) == slotted.count(other => other.core == run.core)
   }
@@ -154,14 +172,25 @@ fn serve(
     }
   }
 
-  // A core only gets what it has room for, and the case gets nothing.
-  prove every at, body in phone.bodies {
-    spent_on(at, runs, :heat) == 0
-      or body.heat + spent_on(at, runs, :heat) <= body.capacity * limits.chip
-  }
+  proof stay_well_placed(runs, placed, phone, (old time).cores, offered.cores)
 
   add_heat(edit phone, runs)
   heat.total
+}
+
+fn rooms(phone: Phone, limits: Limits) -> [Size; max_cores] {
+  claim every core, heat in result {
+    heat
+      == if core < phone.core_count() {
+        max(phone.bodies[core].capacity * limits.chip - phone.bodies[core].heat, 0)
+      } else {
+        0
+      }
+  }
+
+  var heat = [Size(0); max_cores]
+  for core in 0..phone.core_count() { heat[core] = room(phone, limits, core) }
+  heat
 }
 
 fn add_heat(edit phone: Phone, runs: [Run]) {

@@ -1,5 +1,5 @@
 import ./helpers { celsius, small_phone }
-import ./sharing { Power }
+import ./sharing { Core, Power }
 import ./thermal { Body, Link }
 
 const joule = 1_000_000_000
@@ -106,4 +106,93 @@ test "background work waits for as long as a call is short of core time" {
   (calls, backup) = calls_and_backup(edit phone, [(2, 70), (2, 70), (2, 70)])
   expect calls.map(call => Int(call.work)) == [50, 70, 50]
   expect (backup.slot, backup.work) == (0, 0)
+}
+
+type Small = Int where 0 <= it <= 12
+data DrawnCore { size: Small, room: Small }
+data DrawnRun { power: Small, asked: Small, last_core: Small? }
+type DrawnCores = List<DrawnCore> where 1 <= it.size <= 5
+type DrawnRuns = List<DrawnRun> where it.size <= 8
+
+// No heat flows in this phone. Its allowance is ample, but a core has room for a few tasks at most.
+fn phone_with(cores: [DrawnCore]) -> Phone {
+  bodies = cores.map(core => Body.at(usual.chip - core.room, 2 + 3 * core.size))
+  case = Body.at(celsius(20), 1_000_000)
+  Phone { bodies: bodies + [case], links: [], air: celsius(20), to_air: 0 }
+}
+
+fn runs_of(drawn: [DrawnRun], cores: Int) -> List<Run> {
+  drawn.map(run => Run {
+    task: 0,
+    power: 1 + run.power,
+    asked: 1 + run.asked,
+    last_core: run.last_core.map(core => Core(core % cores)),
+  })
+}
+
+// The ticks that a run could have of a supply without taking any from those who've asked for it,
+// and the ticks that it could have if it took an equal share instead.
+fn plain_prospects(asked: Int, price: Int, supply: Int, others: [Int]) -> (Int, Int) {
+  free = min(asked, max(supply - others.sum(), 0) / price)
+  (free, max(free, min(asked, supply / (price * (others.size + 1)))))
+}
+
+// The README's rule for placing runs, worked out from scratch for every run and core.
+fn plain_cores(runs: [Run], time: [Int], bodies: [Body], is_foreground: Bool) -> List<Int> {
+  var chosen = List<Int>()
+  for run in runs {
+    best = List.filled_by(time.size, core => core).min_by(core => {
+      others = List.filled_by(chosen.size, at => at).filter(at => chosen[at] == core)
+      times = others.map(at => Int(runs[at].asked))
+      heats = others.map(at => runs[at].asked * runs[at].power)
+      room = bodies[core].capacity * usual.chip - bodies[core].heat
+      (free_time, likely_time) = plain_prospects(run.asked, 1, time[core], times)
+      (free_heat, likely_heat) = plain_prospects(run.asked, run.power, room, heats)
+      (
+        if is_foreground { (-likely_time, -free_time) } else { (0, 0) },
+        -min(likely_time, likely_heat),
+        -min(free_time, free_heat),
+        run.last_core != core,
+        (bodies[core].heat + min(heats.sum(), room)) / bodies[core].capacity,
+      )
+    })
+
+    chosen.push(best else panic("a phone has a core"))
+  }
+
+  chosen
+}
+
+test "both classes are placed as a plain version places them" (
+  cores: DrawnCores,
+  calls: DrawnRuns,
+  backups: DrawnRuns,
+) {
+  var phone = phone_with(cores), bodies = copy phone.bodies, time = List.filled(cores.size, 13)
+
+  // With fewer calls, there's more often something left for the backups.
+  var foreground = runs_of(calls.first_items(each(1, 8)), cores.size)
+  var background = runs_of(backups, cores.size)
+  _ = run_interval(edit phone, usual, 13, 0, edit foreground, edit background)
+  expect foreground.map(run => Int(run.core)) == plain_cores(foreground, time, bodies, true)
+  if foreground.any(run => run.slot < run.asked) { return }
+
+  for run in foreground {
+    time[run.core] -= run.slot
+    bodies[run.core].heat += run.work * run.power
+  }
+
+  expect background.map(run => Int(run.core)) == plain_cores(background, time, bodies, false)
+}
+
+test "a lone call gets as much as any core could give it" (
+  cores: DrawnCores,
+  call: DrawnRun,
+  backups: DrawnRuns,
+) {
+  var phone = phone_with(cores)
+  var foreground = runs_of([call], cores.size), background = runs_of(backups, cores.size)
+  _ = run_interval(edit phone, usual, 13, 0, edit foreground, edit background)
+  most_room = cores.map(core => core.room * (2 + 3 * core.size)).max() else 0
+  expect foreground[0].work == min(foreground[0].asked, most_room / foreground[0].power)
 }

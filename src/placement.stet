@@ -1,5 +1,7 @@
 // Chooses a core for each task. This only affects how much work gets done, since it's the sharing
 // afterward that keeps the limits.
+part proofs/placement
+
 import ./sharing { Core, Power, Run, Supply, Ticks }
 import ./thermal { Phone, max_cores }
 
@@ -23,9 +25,23 @@ pub fn place(edit runs: [Run], phone: Phone, time: Supply, heat: Supply, may_cro
     run.core < phone.core_count() and run == Run { ..(old runs)[at], core: run.core }
   }
 
+  claim are_well_placed(runs, phone, time.cores, heat.cores)
+
   var bookings = [Booking {}; max_cores]
-  for edit run in runs {
-    run.core = best_core(run, phone, time, heat, bookings, may_crowd)
+  for at in 0..runs.size {
+    invariant every other, run in runs {
+      run == Run { ..(old runs)[other], core: run.core }
+        and (other >= at or run.core < phone.core_count())
+    }
+
+    invariant are_well_placed(runs[..at], phone, time.cores, heat.cores)
+    invariant are_booked(bookings, runs[..at], time, heat)
+
+    spec before = runs
+    runs[at].core = best_core(runs[at], phone, time, heat, bookings, may_crowd)
+    run = runs[at]
+    prove every other in 0..=at { runs[..other] == before[..other] }
+    prove is_well_placed(run, runs[..at], phone, time.cores, heat.cores)
     edit booking = bookings[run.core]
     booking.tasks += 1
     booking.time = min(booking.time + run.asked, time.cores[run.core])
@@ -42,6 +58,18 @@ fn best_core(
   may_crowd: Bool,
 ) -> Core {
   claim result < phone.core_count()
+  claim every other in 0..phone.core_count() {
+    if run.asked > 0 and has_space(run, other, time, heat, bookings) {
+      has_space(run, result, time, heat, bookings)
+        and if run.last_core == other {
+          result == other
+        } else {
+          run.last_core == result
+            or warmth(result, phone, bookings[result].heat)
+              <= warmth(other, phone, bookings[other].heat)
+        }
+    }
+  }
 
   // This is the usual case, and it saves looking at the other cores.
   if run.last_core is some(last) and last < phone.core_count() {
@@ -52,6 +80,14 @@ fn best_core(
 
   var best: Core = 0, best_rank = ((-1, 0), 0, 0, false, 0)
   for core in 0..phone.core_count() {
+    invariant best < phone.core_count()
+      and is_rank_of(best, best_rank, run, phone, time, heat, bookings, may_crowd)
+    invariant every other in 0..core {
+      if run.asked > 0 and has_space(run, other, time, heat, bookings) {
+        best_rank.2 == run.asked and -best_rank.4 <= warmth(other, phone, bookings[other].heat)
+      }
+    }
+
     booking = bookings[core]
     by_time = prospects(run.asked, 1, time.cores[core], booking.time, booking.tasks)
     by_heat = prospects(run.asked, run.power, heat.cores[core], booking.heat, booking.tasks)
@@ -77,7 +113,68 @@ inline fn prospects(
   booked: Size,
   others: Size,
 ) -> Prospects {
+  claim result.free <= result.expected <= asked
+  claim if asked > 0 { (result.free == asked) == (booked + asked * price <= supply) }
+
   free = min(asked, (supply - booked) / price)
   if free == asked { return Prospects { free, expected: free } }
   Prospects { free, expected: max(free, min(asked, supply / (others + 1) / price)) }
+}
+
+pub spec fn are_well_placed(
+  runs: [Run],
+  phone: Phone,
+  time: [Size; max_cores],
+  room: [Size; max_cores],
+) -> Bool {
+  every at, run in runs { is_well_placed(run, runs[..at], phone, time, room) }
+}
+
+// If a run fits on any core beside those `ahead` of it, it's on one where it does. That's the one
+// where it last worked if it can be, and otherwise the coolest.
+spec fn is_well_placed(
+  run: Run,
+  ahead: [Run],
+  phone: Phone,
+  time: [Size; max_cores],
+  room: [Size; max_cores],
+) -> Bool {
+  every other in 0..phone.core_count() {
+    if run.asked > 0 and fits(run, other, ahead, time, room) {
+      fits(run, run.core, ahead, time, room)
+        and if run.last_core == other {
+          run.core == other
+        } else {
+          run.last_core == run.core
+            or warmth(run.core, phone, heat_asked(run.core, ahead))
+              <= warmth(other, phone, heat_asked(other, ahead))
+        }
+    }
+  }
+}
+
+spec fn fits(
+  run: Run,
+  core: Int,
+  ahead: [Run],
+  time: [Size; max_cores],
+  room: [Size; max_cores],
+) -> Bool {
+  0 <= core < max_cores
+    and time_asked(core, ahead) + run.asked <= time[core]
+    and heat_asked(core, ahead) + run.asked * run.power <= room[core]
+}
+
+spec fn time_asked(core: Int, runs: [Run]) -> Int {
+  runs.sum(run => if run.core == core { run.asked } else { 0 })
+}
+
+spec fn heat_asked(core: Int, runs: [Run]) -> Int {
+  runs.sum(run => if run.core == core { run.asked * run.power } else { 0 })
+}
+
+// A core's temperature with this much more heat.
+spec fn warmth(core: Int, phone: Phone, added: Int) -> Int {
+  body = phone.bodies.get(core) else return 0
+  (body.heat + added) / body.capacity
 }

@@ -1,0 +1,68 @@
+// How the bookings stand in for the runs that have been placed.
+part of placement
+
+spec fn are_booked(
+  bookings: [Booking; max_cores],
+  runs: [Run],
+  time: Supply,
+  heat: Supply,
+) -> Bool {
+  every core, booking in bookings {
+    booking.tasks <= runs.size
+      and booking.time == min(time_asked(core, runs), time.cores[core])
+      and booking.heat == min(heat_asked(core, runs), heat.cores[core])
+  }
+}
+
+spec fn has_space(
+  run: Run,
+  core: Int,
+  time: Supply,
+  heat: Supply,
+  bookings: [Booking; max_cores],
+) -> Bool {
+  0 <= core < max_cores
+    and bookings[core].time + run.asked <= time.cores[core]
+    and bookings[core].heat + run.asked * run.power <= heat.cores[core]
+}
+
+// A core that has space for a run gets the highest rank there is, apart from its temperature.
+spec fn is_rank_of(
+  core: Core,
+  rank: ((Int, Int), Int, Int, Bool, Int),
+  run: Run,
+  phone: Phone,
+  time: Supply,
+  heat: Supply,
+  bookings: [Booking; max_cores],
+  may_crowd: Bool,
+) -> Bool {
+  asked = Int(run.asked)
+  by_time = if may_crowd { (0, 0) } else { (asked, asked) }
+  top = (by_time, asked, asked, false, -warmth(core, phone, bookings[core].heat))
+  rank.0 <= by_time
+    and rank.1 <= asked
+    and (asked == 0
+      or rank.2 < asked
+      or (has_space(run, core, time, heat, bookings) and rank == top))
+}
+
+// Sharing out time and heat changes nothing that the choice of core depends on.
+pub proof fn stay_well_placed(
+  runs: [Run],
+  placed: [Run],
+  phone: Phone,
+  time: [Size; max_cores],
+  room: [Size; max_cores],
+) {
+  require are_well_placed(placed, phone, time, room) and runs.size == placed.size
+  require every at, run in runs { run == Run { ..placed[at], slot: run.slot, work: run.work } }
+  claim are_well_placed(runs, phone, time, room)
+
+  prove every at in 0..runs.size {
+    every core in 0..max_cores {
+      time_asked(core, runs[..at]) == time_asked(core, placed[..at])
+        and heat_asked(core, runs[..at]) == heat_asked(core, placed[..at])
+    }
+  }
+}
