@@ -71,6 +71,10 @@ pub spec fn Phone.total_above(self, level: Temperature) -> Int {
   @bodies.sum(body => body.heat_above(level))
 }
 
+spec fn Phone.is_as_warm_as(self, level: Temperature) -> Bool {
+  every body in @bodies { body.heat >= body.capacity * level }
+}
+
 // Lets heat flow for one interval with every core idle, and returns how much went to the air.
 //
 // The links take turns, each seeing what the one before it left. So no body can be drained by
@@ -80,6 +84,12 @@ pub fn Phone.drift(edit self) -> Int {
   claim @is_built_like(old self)
   claim @total_heat() + result == (old self).total_heat()
 
+  // Heat leaves only through the link to the air, and only if some part is warmer than the air. It
+  // comes in only if some part is colder.
+  claim if @to_air == 0 { result == 0 }
+  claim if result > 0 { (old self).total_above(@air) > 0 }
+  claim if result < 0 { not (old self).is_as_warm_as(@air) }
+
   // Heat only spreads out. It never gathers above any temperature that's as warm as the air.
   claim every level: Temperature {
     if level >= @air { @total_above(level) <= (old self).total_above(level) }
@@ -88,6 +98,7 @@ pub fn Phone.drift(edit self) -> Int {
   for link in @links {
     invariant @is_built_like(old self) and @total_heat() == (old self).total_heat()
     invariant every level: Temperature { @total_above(level) <= (old self).total_above(level) }
+    invariant if (old self).is_as_warm_as(@air) { @is_as_warm_as(@air) }
 
     @bodies.edit_two(link.a, link.b, (a, b) => exchange(edit a, edit b, link.conductance))
   }
@@ -106,6 +117,15 @@ fn exchange(edit a: Body, edit b: Body, conductance: Conductance) {
   claim every level: Temperature {
     a.heat_above(level) + b.heat_above(level)
       <= (old a).heat_above(level) + (old b).heat_above(level)
+  }
+
+  // Heat only goes from the warmer body to the colder.
+  claim if a.heat < old a.heat {
+    conductance > 0 and (old a).temperature() > (old b).temperature()
+  }
+
+  claim if b.heat < old b.heat {
+    conductance > 0 and (old b).temperature() > (old a).temperature()
   }
 
   moved = flow(a, b, conductance) - flow(b, a, conductance)

@@ -31,3 +31,48 @@ test "the largest bodies can swap the widest temperatures" {
   exchange(edit cold, edit hot, max_capacity)
   expect hot.temperature() == 0 and cold.temperature() == max_temperature
 }
+
+type Part = Int where 0 <= it <= 100
+
+test "a link carries its conductance times the difference, less two millikelvin at most" (
+  first: Body,
+  second: Body,
+  part: Part,
+) {
+  conductance = min(first.capacity, second.capacity) * part / 100
+  var a = first, b = second
+  exchange(edit a, edit b, conductance)
+
+  // Both are multiplied by the two capacities, so that the difference is exact.
+  scale = i128(first.capacity) * second.capacity
+  difference = i128(first.heat) * second.capacity - i128(second.heat) * first.capacity
+  if conductance == 0 {
+    expect a == first
+    return
+  }
+
+  moved = first.heat - a.heat
+  counted = i128(moved / conductance) * scale
+  expect moved % conductance == 0
+  expect max(difference - 2 * scale, 0) <= counted <= difference
+    or difference <= counted <= min(difference + 2 * scale, 0)
+}
+
+test "each link joins its own two bodies, and only the case meets the air" {
+  // The first link takes 2 J from core 2 to core 0. The second then sees core 0 at 22 °C.
+  var phone = Phone {
+    bodies: [
+      Body.at(celsius(20), 1_000_000),
+      Body.at(celsius(90), 1_000_000),
+      Body.at(celsius(40), 2_000_000),
+      Body.at(celsius(12), 4_000_000),
+    ],
+    links: [Link { a: 0, b: 2, conductance: 100_000 }, Link { a: 3, b: 0, conductance: 400_000 }],
+    air: celsius(23),
+    to_air: 800_000,
+  }
+
+  expect phone.drift() == -8_000_000_000
+  expect phone.bodies.map(body => body.temperature())
+    == [18, 90, 39, 15].map(degrees => Int(celsius(degrees)))
+}
