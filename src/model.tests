@@ -1,6 +1,7 @@
 // Compares the simulation with plain versions that share none of its code.
 import ./budget { Limits }
 import ./helpers { celsius }
+import ./report
 import ./scenario { Class, Percent, Scenario, Task }
 import ./scenario_file
 import ./simulation { Simulation }
@@ -38,7 +39,7 @@ fn scenario_of(drawn: Drawn) -> Scenario {
 
   Scenario {
     phone: Phone { bodies, links, air: celsius(2 * drawn.air + 1), to_air: 400 },
-    core_names: cores.map(_ => Text("cpu")),
+    core_names: List.filled_by(cores.size, at => "cpu{at}"),
     limits: Limits { chip: celsius(55), case: celsius(40) },
     interval: drawn.interval,
     duration: 60 * drawn.interval,
@@ -117,6 +118,58 @@ test "every tick that's asked for is accounted for, and the rules hold as a user
     for at, body in simulation.phone.bodies { peaks[at] = max(peaks[at], body.heat) }
     expect simulation.peaks == peaks
   }
+}
+
+fn in_seconds(ticks: Int) -> Text { "{ticks / 1000}.{(ticks % 1000).zero_pad(3)}" }
+
+// These phones never get down to 0 °C.
+fn in_celsius(heat: Int, capacity: Int) -> Text {
+  hundredths = (heat + 5 * capacity) / (10 * capacity) - 27_315
+  "{hundredths / 100}.{(hundredths % 100).zero_pad(2)}"
+}
+
+// Each of the report's tables, as its rows without the headings, with one space between words.
+fn printed_tables(scenario: Scenario, spacing: Int) -> List<List<Text>> {
+  var printed = List<u8>()
+  report.write(scenario, spacing, piece => printed.extend(piece))
+  text = printed.utf8_lossy()
+  text.split_text("\n\n").map(part => part.lines()[2..].map(row => row.words().list().join(" ")))
+}
+
+test "the report has the simulation's own figures, each in its place" (drawn: Drawn, gap: Small) {
+  scenario = scenario_of(drawn)
+  spacing = (gap + 1) * scenario.interval
+  [history, tasks, cores, peaks] = printed_tables(scenario, spacing) else panic("four tables")
+
+  var simulation = Simulation(scenario)
+  expect history.size == scenario.duration.ceil_div(spacing) + 1
+  for at, row in history {
+    time = min(at * spacing, scenario.duration)
+    while simulation.ledger.elapsed < time { simulation.step() }
+    temperatures = simulation.phone.bodies.map(body => in_celsius(body.heat, body.capacity))
+    expect "{row} ".starts_with("{in_seconds(time)} {temperatures.join(" ")} ")
+  }
+
+  expect tasks == List.filled_by(scenario.tasks.size, at => {
+    (task, ticks, progress) =
+      (scenario.tasks[at], simulation.ledger.tasks[at], simulation.progress[at])
+    times = [ticks.work, ticks.cooling, ticks.waiting].map(time => in_seconds(time)).join(" ")
+    end = progress.finished.map(time => in_seconds(time))
+      else Text(if task.work is none { "-" } else { "no" })
+    "task {task.class.name} {times} {progress.moves} {end}"
+  })
+
+  expect cores == List.filled_by(scenario.core_names.size, at => {
+    core = simulation.ledger.cores[at]
+    "cpu{at} {core.work} {core.forced_idle} {core.natural_idle} {scenario.duration}"
+  })
+
+  expect peaks == List.filled_by(cores.size + 1, at => {
+    (name, limit) = if at < cores.size { ("cpu{at}", 55) } else { (Text("case"), 40) }
+    (peak, capacity) = (simulation.peaks[at], scenario.phone.bodies[at].capacity)
+    mark = if peak > capacity * celsius(limit) { " over the limit" } else { "" }
+    "{name} {in_celsius(peak, capacity)} {limit}.00{mark}"
+  })
 }
 
 const example: [u8] = embed "../examples/video-call.json"
