@@ -106,3 +106,34 @@ test "a task adds its whole power's heat for each tick that it runs, however lar
   expect simulation.ledger.tasks == [TaskTicks { work: 70 }]
   expect simulation.phone.bodies[0].heat == before + 70 * power
 }
+
+test "over many intervals, tasks take turns at an odd tick of time" {
+  task = each(call(1000), backup(1000))
+  simulation = run_all(Scenario { ..scenario_with(1, [task, task, task]), duration: 3000 })
+  expect simulation.ledger.tasks.map(ticks => Int(ticks.work)) == [1000, 1000, 1000]
+}
+
+test "over many intervals, tasks take turns at an odd tick of heat" {
+  // The case is so near its limit that there's only a tick or two of heat for each interval.
+  task = Task { ..each(call(watt), backup(watt)), load: 30 }
+  var scenario = scenario_with(1, [task, task, task])
+  scenario.limits.case = celsius(25) + 100
+  work = run_all(scenario).ledger.tasks.map(ticks => Int(ticks.work))
+  expect work.all(ticks => 5000 < ticks and (ticks - work[0]).abs() < ticks / 20)
+}
+
+test "throttled tasks use equal heat, though their powers differ" {
+  tasks = [backup(3 * watt), call(watt), backup(2 * watt), backup(1_500_000)]
+  var simulation = Simulation(scenario_with(4, tasks))
+  while simulation.ledger.elapsed < 5 * minute { simulation.step() }
+
+  // From here on, the allowance is what holds the backups back.
+  for _ in 0..1000 {
+    before = simulation.ledger
+    simulation.step()
+    used = [0, 2, 3].map(
+      at => (simulation.ledger.tasks[at].work - before.tasks[at].work) * tasks[at].power
+    )
+    expect used.all(heat => heat > 10 * 3 * watt and (heat - used[0]).abs() <= 2 * 3 * watt)
+  }
+}
