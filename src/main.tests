@@ -69,6 +69,24 @@ test "the history ends with the run, and has the mean power since the row before
   })
 }
 
+test "without --every, the history has a row for each 20th of the run" with scenarios {
+  with_tool(() => {
+    result = run_command("", input: sealed.replace(`"duration_s": 4`, `"duration_s": 60`))
+    expect history(result.stdout).map(row => Text(row.cut(' ').0))
+      == List.filled_by(21, at => "{3 * at}.000")
+  })
+}
+
+test "the history's columns are as wide as a core's name looks" with scenarios {
+  with_tool(() => {
+    lines = run_command("", input: sealed.replace("cpu", "大きいコア")).stdout
+      .lines()
+      .map(line => Text(line))
+    expect lines[1].starts_with(" time  大きいコア     case")
+    expect lines[2] == "0.000       -1.00    -1.00"
+  })
+}
+
 test "the allowance is shown once the tasks could use it all" with scenarios {
   // A case of 0.5 J/K has a budget of 3.5 J.
   with_tool(() => {
@@ -116,6 +134,7 @@ test "each mistake has its message and exit code" with scenarios {
     expect run_command("", input: sealed.replace("backup", "call"))
       == CommandResult { exit_code: 1, stderr: "heatbudget: two tasks are named call\n" }
     expect run_command("", input: "").exit_code == 1
+    expect run_command("sealed.json --evry 1s").exit_code == 2
     expect run_command("x")
       == CommandResult { exit_code: 2, stderr: "heatbudget: \"x\": no such file or folder\n" }
     for spacing in ["0s", "1.5s", "1000001us"] {

@@ -30,6 +30,7 @@ fn scenario_with(duration: Size, tasks: [Task]) -> Scenario {
 test "by default a row covers a 20th of the run, rounded up to whole intervals" {
   expect [0, 100, 2000, 2100, 60_000].map(duration => default_spacing(scenario_with(duration, [])))
     == [100, 100, 100, 200, 3000]
+  expect default_spacing(Scenario { ..scenario_with(0, []), interval: 1, duration: 21 }) == 2
 }
 
 test "the allowance is ample only if it's more than all the tasks could draw together" {

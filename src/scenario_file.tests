@@ -67,6 +67,8 @@ test "fields that contradict each other are refused" {
   expect complaint(`["little"`, `["tiny"`) == "a link names tiny, which isn't a core"
   expect complaint(`["little"`, `["big"`) == "core big can't be linked to itself"
   expect complaint(`"until_s": 45`, `"until_s": 0`) == "task call: until_s must be after start_s"
+  expect complaint(`"work_s": 0.007`, `"until_s": ` + each("1", "1.5"))
+    == "task backup: until_s must be after start_s"
   expect complaint("0.007", "0") == "task backup: work_s must be more than 0"
   expect complaint("0.007", "9000000000000000") == "task backup: work_s is too large"
 }
@@ -130,6 +132,19 @@ test "each number is accepted up to the end of its range, and no further" {
     expect complaint(from, last) == "accepted"
     expect complaint(from, beyond).contains(field)
   }
+}
+
+test "a conductance can be up to 1,000 W/K" {
+  case = `20, "to_air_w_per_k": 0.15`
+  expect complaint(case, `100, "to_air_w_per_k": 1000`) == "accepted"
+  expect complaint(case, `999, "to_air_w_per_k": 1000.001`).contains("case.to_air_w_per_k")
+}
+
+test "a chip can have up to 16 cores" {
+  core = `{"name": "N", "capacity_j_per_k": 1, "to_case_w_per_k": 0},`
+  more = List.filled_by(15, at => core.replace("N", "{at}"))
+  expect complaint(`"cores": [`, `"cores": [` + more[..14].join("")) == "accepted"
+  expect complaint(`"cores": [`, `"cores": [` + more.join("")).contains("chip.cores")
 }
 
 test "a damaged file is refused, or else it runs" (position: u16, new_byte: u8?) {
