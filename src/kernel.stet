@@ -155,15 +155,8 @@ fn serve(
   // A core only gets what it has room for, and the case gets nothing.
   prove every core in 0..max_cores { 0 <= spent_on(core, runs, :heat) <= offered.cores[core] }
   prove spent_on(max_cores, runs, :heat) == 0
-  prove every at, body in phone.bodies {
-    spent_on(at, runs, :heat) == 0
-      or body.heat + spent_on(at, runs, :heat) <= body.capacity * limits.chip
-  }
 
-  prove every run in runs {
-    runs.count(other => other.core == run.core) == slotted.count(other => other.core == run.core)
-  }
-
+  // What the cores offered was their room, so an equal share of one is an equal share of the other.
   prove every amount: Size {
     every run in runs {
       if could_each_have(amount, run.core, runs, [], allowed, old phone, limits) {

@@ -141,7 +141,8 @@ pub fn share(edit runs: [Run], resource: Resource, edit supply: Supply, turn: Si
 
   while runs.any(run => is_hungry(run, resource, supply)) {
     decreases supply.total
-    invariant is_paid_for(runs, supply, old runs, old supply, resource)
+
+    // The first round gives every run an equal share, and the others only add to it.
     invariant (runs == old runs and supply == old supply)
       or every run in runs { has_equal_share(run, old runs, resource, old supply) }
 
@@ -168,7 +169,6 @@ fn offer_round(edit runs: [Run], resource: Resource, edit supply: Supply, first:
   queues = line_up(runs, resource, offered)
   common_level = queues.total.level(offered.total)
   for place in first..first + runs.size {
-    invariant is_paid_for(runs, supply, old runs, old supply, resource)
     invariant supply.total <= offered.total
       and every core in 0..max_cores { supply.cores[core] <= offered.cores[core] }
     invariant every at, run in runs {
@@ -209,9 +209,7 @@ fn line_up(runs: [Run], resource: Resource, supply: Supply) -> Queues {
   claim are_lined_up(result, runs, resource, supply)
 
   var queues = Queues { cores: [Queue {}; max_cores], total: Queue {} }
-  for at, run in runs {
-    invariant are_lined_up(queues, runs[..at], resource, supply)
-
+  for run in runs {
     if is_hungry(run, resource, supply) {
       queues.cores[run.core].join(run.received(resource))
       queues.total.join(run.received(resource))

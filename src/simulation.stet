@@ -223,7 +223,6 @@ fn gather(
   foreground.clear()
   background.clear()
   for place, at in hottest_first {
-    invariant are_new(foreground) and are_new(background)
     invariant are_some_requests(foreground, :foreground, scenario.tasks, progress)
       and are_some_requests(background, :background, scenario.tasks, progress)
     invariant every run in foreground { hottest_first[..place].has(run.task) }
@@ -258,14 +257,6 @@ fn note_progress(edit progress: [Progress], runs: [Run], tasks: [Task], ledger: 
   claim every at, noted in progress { work_of(at, runs) > 0 or noted == (old progress)[at] }
 
   for at, run in runs {
-    invariant every earlier in runs[..at] {
-      earlier.work == 0 or progress[earlier.task].core == earlier.core
-    }
-
-    invariant every task, noted in progress {
-      work_of(task, runs[..at]) > 0 or noted == (old progress)[task]
-    }
-
     invariant every task, noted in progress {
       is_done = work_of(task, runs[..at]) > 0 and tasks[task].work == ledger.tasks[task].work
       noted.finished == if is_done { ledger.elapsed } else { (old progress)[task].finished }

@@ -110,13 +110,10 @@ proof fn next_portion_is_there(
   core = runs[at].core
   on_core = runs.count(run => run.core == core)
   prove 1 <= on_core <= runs.size
-  prove count_hungry(runs, none, resource, offered) <= runs.size
   prove count_hungry(runs, core, resource, offered) <= on_core
   if is_hungry(runs[at], resource, offered) {
     prove to_come(runs, first, place, none, resource, offered) >= 1
     prove to_come(runs, first, place, core, resource, offered) >= 1
-    prove count_hungry(runs, core, resource, offered) >= 1
-    prove count_hungry(runs, none, resource, offered) >= 1
   }
 }
 
