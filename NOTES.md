@@ -8,6 +8,10 @@
 - **Is a foreground task that's short of core time "throttled"?** To be safe, it is: moving tasks for
   heat can be what left it short. So while foreground tasks overfill any core, all background work
   waits, even on a cool phone with spare time on another core.
+- **Should shares be equal over a whole run, and not just within each interval?** They aren't: what a
+  task loses to rounding isn't made up later. That matters when a share buys only a tick or two. With
+  the example's phone at its limit and 10 ms intervals, the update gets about two thirds of the
+  backup's heat. At 100 ms they're within 3%.
 
 ## Rules that must always hold
 1. No task runs in an interval that's predicted to cross a temperature limit.
@@ -19,6 +23,10 @@
    background work that's paused by rule 3.
 6. Every tick of forced idle is charged to exactly one task.
 7. Heat comes only from work and from warmer air, and leaves only to the air. Rounding loses none.
+8. Every tick that a task is credited with heats its core by that task's whole power.
+9. Within a class and an interval, no task gets more heat than a throttled one that could have used
+   it, apart from rounding to whole ticks.
+10. A task that doesn't fit on its core moves to the coolest one that it does fit on, if there is one.
 
 ## Other rules
 - A temperature may reach its limit. Only going above it counts as crossing.
@@ -41,8 +49,8 @@
 - The hottest task is the one with the largest power × load, or else the first in the file.
 - A foreground task won't move to a busy core for its coolness while a hot core has more time for it.
   A background task will, and the time that it then can't have counts as waiting, not as cooling.
-- Heat is shared in equal joules, in whole ticks, and tasks take turns at an odd tick. If the
-  allowance buys less than a tick for each, the cheapest tasks may get it all.
+- Heat is shared in equal joules, in whole ticks, and tasks that have had least take turns at an odd
+  tick. If the allowance buys less than a tick for each, the cheapest tasks may get it all.
 - A move is counted when a task works on another core than the one where it last worked.
 - A task finishes at the end of the interval in which it does the last of its work.
 - Names must be printable, and no two cores or two tasks may share one. Unknown fields are refused.

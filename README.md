@@ -65,24 +65,52 @@ So that the fixed-point numbers fit, temperatures go from -100 to 200 °C, capac
 decimal places, and the rest three. [NOTES.md](NOTES.md) has the finer rules.
 
 ## What's proved
-For any phone and tasks:
-- No task runs in an interval that begins or ends over a limit, and the temperatures at its end are
-  exactly the predicted ones plus the work's heat.
+These hold for any phone and tasks, of the figures that the simulation hands to the report:
+- No task runs in an interval that begins or ends over a limit.
 - If the phone and the air start no warmer than the case's limit, no core or case ever ends an
   interval over its limit.
+- Each part ends an interval with exactly the predicted heat, plus the ticks that tasks are credited
+  with there, each at its own task's power. That work fits in the allowance.
 - In an interval in which a foreground task loses any time, no background task does any work.
 - Each core's work, forced idle and natural idle ticks sum to the elapsed time.
+- From its start until it stops or finishes, a task asks for its load's share of the time, and each
+  of those ticks is counted as work, cooling or waiting. It finishes just when its work is all done.
 - The tasks' time lost to cooling adds up to the cores' forced idle, and their work to the cores'.
-- A task loses time to cooling only if one more tick wouldn't fit on its core or in the allowance, or
-  if it's background work that's paused for the foreground.
-- As heat flows between the parts, rounding loses none of it.
+- A task loses time to cooling only if one more tick wouldn't fit in the allowance or on a core that
+  was kept idle, or if it's background work that's paused for the foreground.
+- A part's peak is the most heat that it has held at the start or at the end of any interval.
+
+These hold of the parts that the simulation calls:
+- **Order.** The kernel is given every task that asks for time, the largest power × load first.
+- **Moving.** If a foreground task has time and room on any core, beside the hotter ones, it's put on
+  such a core. That's where it last worked if it can be, and otherwise the coolest, counting the
+  heat that the hotter ones ask for. Background tasks are placed by the same proved function, but
+  that it's given what the foreground left is only tested.
+- **Sharing.** A throttled task has had every tick that an equal share pays for, unless it's paused
+  for the foreground. That share is the allowance that's left for its class, or the room that's left
+  on its core, divided among the class's tasks there, whichever is less. The proof doesn't cover a
+  share that's too small to buy each of the class's tasks a tick.
+- **Heat flow.** Heat only goes from a warmer part to a colder one, or to or from the air, and
+  rounding loses none of it. It goes to the air only if some part is warmer than the air, and comes
+  from there only if some part is colder.
+- **Links.** In a scenario that's accepted, no link carries more than half of either end's capacity
+  for each kelvin in an interval.
 - The kernel's work for an interval always ends, and never overflows, panics or allocates.
 
 ## What's only tested
-- Reading the scenario and printing the report, including peaks, moves and finishing times.
-- How many ticks each task asks for, and that the kernel is told of every task.
-- That the choice of core is a good one, and that shares are equal.
-- That heat flows at the right rate. On the example, a finer model in floats agrees to 0.25 °C for
-  the cores and 0.01 °C for the case.
+- The rest of reading the scenario, including that a valid one is accepted.
+- Printing the report, including its mean powers and the mark on a peak that's over its limit. Its
+  other figures are compared with the simulation's on generated scenarios.
+- The count of moves, and the time at which a task finishes.
+- The choice of core for a task that fits on none. It's compared with a plain version on generated
+  phones, where a lone call also has to get as much as any core could give it.
+- That what modest tasks leave is shared equally too, that core time is, and that tasks take turns at
+  an odd tick. On generated tasks of one power, each is within a tick of what dealing out the heat a
+  tick at a time gives it. With mixed powers, none has more than three of the dearest ticks' heat
+  beyond a throttled task that could have used it.
+- That the allowance isn't needlessly small, on a few fixed cases.
+- That heat flows at the right rate, since the claims take the prediction from the model itself. Each
+  link's flow is checked on generated parts. On the example, a finer model in floats agrees to
+  0.25 °C for the cores and 0.01 °C for the case.
 
 Outside the kernel, indexes and sums are checked as the program runs.
