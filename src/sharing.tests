@@ -1,5 +1,3 @@
-import arrays
-
 // Shares heat among runs that are given as (core, power, slot), and returns their work.
 fn work_for(
   wants: [(Core, Power, Ticks)],
@@ -65,7 +63,7 @@ type SmallPower = Int where 1 <= it <= 20
 data Want { core: FewCores, power: SmallPower, slot: u8 }
 
 // Gives one tick at a time to whichever run has had the least heat, for as long as any fits.
-fn dealt_out(wants: [Want], rooms: [u16; 3], allowance: u16, turn: Int) -> List<Int> {
+fn dealt_out(wants: [Want], rooms: [u16], allowance: u16, turn: Int) -> List<Int> {
   var work = List.filled(wants.size, 0), left = rooms.map(room => Int(room)), total = Int(allowance)
   loop {
     next = List
@@ -81,7 +79,7 @@ fn dealt_out(wants: [Want], rooms: [u16; 3], allowance: u16, turn: Int) -> List<
   }
 }
 
-fn shared_out(wants: [Want], rooms: [u16; 3], allowance: u16, turn: Size) -> (List<Run>, Supply) {
+fn shared_out(wants: [Want], rooms: [u16], allowance: u16, turn: Size) -> (List<Run>, Supply) {
   var runs = wants.map(want => Run {
     task: 0,
     power: want.power,
@@ -103,8 +101,8 @@ fn part_of(wants: [Want], part: u8) -> u16 {
   u16(wants.sum(want => want.power * want.slot) * part / 255)
 }
 
-fn rooms_for(wants: [Want], parts: [u8; 3]) -> [u16; 3] {
-  arrays.map([0, 1, 2], core => part_of(wants.filter(want => want.core == core), parts[core]))
+fn rooms_for(wants: [Want], parts: [u8; 3]) -> List<u16> {
+  [0, 1, 2].map(core => part_of(wants.filter(want => want.core == core), parts[core]))
 }
 
 test "tasks of one power are within a tick of what dealing out the heat would give them" (
