@@ -68,6 +68,15 @@ test "time that's lost to other tasks isn't blamed on heat" {
   expect simulation.ledger.tasks == [behind, TaskTicks { work: 14 * minute }, behind]
 }
 
+test "time that a backup loses by fleeing to a call's core is lost to cooling" {
+  // On a cool phone each has a core of its own, so all that the backup loses is down to heat.
+  tasks = [Task { ..call(watt), load: 30 }, backup(4_500_000)]
+  simulation = run_all(Scenario { ..scenario_with(2, tasks), duration: minute })
+  ticks = simulation.ledger.tasks[1]
+  expect ticks.work < minute and simulation.progress[1].moves > 0
+  expect ticks == TaskTicks { work: ticks.work, cooling: minute - ticks.work }
+}
+
 test "a phone that starts too hot does nothing until it has cooled" {
   var scenario = scenario_with(1, [call(watt)])
   scenario.phone.bodies[1] = Body.at(celsius(50), 20_000_000)
