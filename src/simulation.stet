@@ -139,6 +139,22 @@ pub fn Simulation.step(edit self) {
     }
   }
 
+  // Heat isn't passed off as waiting. If a core is naturally idle for longer than a waiting task
+  // was given, it isn't too hot for that task, unless that's held back for the foreground.
+  claim every at, task in @scenario.tasks {
+    asked = asks(at, @scenario, old @ledger)
+    is_held = task.class is :background and any call in 0..@scenario.tasks.size {
+      @scenario.tasks[call].class is :foreground and waited(call, @ledger, old @ledger) > 0
+    }
+
+    is_held or every core in 0..@ledger.cores.size {
+      idle = @ledger.cores[core].natural_idle - (old @ledger).cores[core].natural_idle
+      min(idle, asked) <= asked - waited(at, @ledger, old @ledger)
+        or @phone.bodies[core].heat + min(idle, asked) * task.power
+          <= @phone.bodies[core].capacity * @scenario.limits.chip
+    }
+  }
+
   gather(edit @foreground, edit @background, @hottest_first, @scenario, @ledger, @progress)
   spec asked_in_front = @foreground
   spec asked_behind = @background
@@ -325,6 +341,10 @@ spec fn are_in_order(runs: [Run], tasks: [Task]) -> Bool {
 // The ticks of work that a task was credited with between two ledgers.
 spec fn worked(task: Int, ledger: Ledger, earlier: Ledger) -> Int {
   (ledger.tasks.get(task)?.work else 0) - (earlier.tasks.get(task)?.work else 0)
+}
+
+spec fn waited(task: Int, ledger: Ledger, earlier: Ledger) -> Int {
+  (ledger.tasks.get(task)?.waiting else 0) - (earlier.tasks.get(task)?.waiting else 0)
 }
 
 spec fn has_cooled(task: Int, ledger: Ledger, earlier: Ledger) -> Bool {
