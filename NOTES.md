@@ -20,8 +20,9 @@
 3. My call is throttled only after all background work has been paused.
 4. Each core's work ticks, forced idle ticks and natural idle ticks sum exactly to the elapsed time.
 5. No task loses time to cooling while its core and the allowance have room for it, except for
-   background work that's paused by rule 3.
-6. Every tick of forced idle is charged to exactly one task.
+   background work that's paused by rule 3, and time that only a hotter core had to spare.
+6. Every tick of forced idle is charged to exactly one task. Time that a task misses because an idle
+   core is too hot for it is forced idle, and not waiting.
 7. Heat comes only from work and from warmer air, and leaves only to the air. Rounding loses none.
 8. Every tick that a task is credited with heats its core by that task's whole power.
 9. Within a class and an interval, no task gets more heat than a throttled one that could have used
@@ -48,7 +49,9 @@
   counts only the time that it ran, so it finishes later.
 - The hottest task is the one with the largest power × load, or else the first in the file.
 - A foreground task won't move to a busy core for its coolness while a hot core has more time for it.
-  A background task will, and the time that it then can't have counts as waiting, not as cooling.
+  A background task will.
+- A task that's short of time is charged forced idle on the one hot core that would have given it
+  most. If that core's time isn't enough for all such tasks, they take turns.
 - Heat is shared in equal joules, in whole ticks, and tasks that have had least take turns at an odd
   tick. If the allowance buys less than a tick for each, the cheapest tasks may get it all.
 - A move is counted when a task works on another core than the one where it last worked.

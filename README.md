@@ -37,7 +37,8 @@ A tick is 1 ms. Before each interval, the kernel:
 3. **Places** the foreground tasks, hottest first. A task stays on its core while it fits, and
    otherwise moves to where it would get the most ticks, or the coolest such core.
 4. **Shares** time and heat equally among them. What a modest task leaves goes to the others. Ticks
-   that a task has time for but no heat for are forced idle, and are its time lost to cooling.
+   that a task has time for but no heat for are forced idle, and are its time lost to cooling. So
+   are the extra ticks that it would have had on an idle core that's too hot for it.
 5. Does the same for **background** tasks with what's left, unless a foreground task went short.
 
 ## The scenario
@@ -77,7 +78,10 @@ These hold for any phone and tasks, of the figures that the simulation hands to 
   of those ticks is counted as work, cooling or waiting. It finishes just when its work is all done.
 - The tasks' time lost to cooling adds up to the cores' forced idle, and their work to the cores'.
 - A task loses time to cooling only if one more tick wouldn't fit in the allowance or on a core that
-  was kept idle, or if it's background work that's paused for the foreground.
+  was kept idle, if all that it asks wouldn't fit on such a core while another was full, or if it's
+  background work that's paused for the foreground.
+- A task isn't said to wait for a core while one that's too hot for it is naturally idle for longer
+  than the task was given, unless it's background work that waits for the foreground.
 - A part's peak is the most heat that it has held at the start or at the end of any interval.
 
 These hold of the parts that the simulation calls:

@@ -2,13 +2,14 @@
 import ./budget {
   Limits, allowance, cooling_is_safe, is_safe, is_within, room, safe_is_within, spending_is_safe,
 }
+import ./crowding { charge_hot_cores, none_is_kept_waiting }
 import ./placement { are_well_placed, place, stay_well_placed }
-import ./sharing { Run, Supply, Ticks, is_equal_share, share, spent, spent_on }
+import ./sharing { Run, Supply, Ticks, forgone_on, is_equal_share, share, spent, spent_on }
 import ./thermal { Heat, Phone, Temperature, max_cores, max_temperature }
 
 pub data Outcome {
   allowance: Heat,
-  unasked: [Size; max_cores],  // Each core's ticks that were in no task's slot.
+  unasked: [Size; max_cores],  // Each core's ticks that were neither in a slot nor forgone.
 }
 
 // The runs come in with what they ask for, hottest first, and leave with a core, a slot and work.
@@ -53,13 +54,13 @@ pub fn run_interval(
     == if is_within(old phone, limits) { allowance(predicted(old phone), limits) } else { 0 }
   claim unspent(result, foreground, background) >= 0
   claim gets_all_that_fits(foreground, unspent(result, foreground, background), phone, limits)
-  claim if every run in foreground { run.work == run.slot } {
+  claim if every run in foreground { run.cooling() == 0 } {
     gets_all_that_fits(background, unspent(result, foreground, background), phone, limits)
   }
 
   // And it gets at least an equal share of the heat that's there for its class.
   claim have_equal_shares(foreground, [], result.allowance, predicted(old phone), limits)
-  claim if every run in foreground { run.work == run.slot } {
+  claim if every run in foreground { run.cooling() == 0 } {
     have_equal_shares(background, foreground, result.allowance, predicted(old phone), limits)
   }
 
@@ -71,9 +72,13 @@ pub fn run_interval(
     rooms(predicted(old phone), limits),
   )
 
-  // Each of a core's ticks is in one task's slot, or is left over.
+  // Each of a core's ticks is in one task's slot, is forgone by one, or is left over.
   claim every core in 0..phone.core_count() {
-    spent_on(core, foreground, :time) + spent_on(core, background, :time) + result.unasked[core]
+    spent_on(core, foreground, :time)
+        + spent_on(core, background, :time)
+        + forgone_on(core, foreground)
+        + forgone_on(core, background)
+        + result.unasked[core]
       == interval
   }
 
@@ -83,8 +88,16 @@ pub fn run_interval(
     run.slot == run.asked or spent_on(run.core, foreground, :time) == interval
   }
 
-  claim if every run in foreground { run.slot == run.asked } {
+  claim if every run in foreground { run.waiting() == 0 } {
     every run in background { run.slot == run.asked or result.unasked[run.core] == 0 }
+  }
+
+  // Time that a task loses by crowding is blamed on heat just when a hot core had it to spare.
+  claim are_crowded_by_heat(foreground, phone, limits, result.unasked)
+    and are_crowded_by_heat(background, phone, limits, result.unasked)
+  claim none_is_kept_waiting(foreground, phone, limits, result.unasked)
+  claim if every run in foreground { run.waiting() == 0 } {
+    none_is_kept_waiting(background, phone, limits, result.unasked)
   }
 
   // After the drift, the phone is the prediction for an idle interval. Work only adds its own heat.
@@ -95,11 +108,11 @@ pub fn run_interval(
 
   var time = Supply { cores: [interval; max_cores], total: interval * max_cores }
   var left = serve(edit foreground, edit phone, limits, edit time, allowed, turn, may_crowd: false)
-  if foreground.any(run => run.work < run.slot) { left = 0 }
+  if foreground.any(run => run.cooling() > 0) { left = 0 }
 
-  // While foreground work is short of time, background work gets no slots. So it waits, and heat
-  // isn't blamed.
-  if foreground.all(run => run.slot == run.asked) {
+  // While foreground work waits, background work gets no slots. So it waits too, and heat isn't
+  // blamed.
+  if foreground.all(run => run.waiting() == 0) {
     _ = serve(edit background, edit phone, limits, edit time, left, turn, may_crowd: true)
   }
 
@@ -132,10 +145,16 @@ fn serve(
 
   claim time.total == time.cores.sum()
   claim every core in 0..max_cores {
-    spent_on(core, runs, :time) + time.cores[core] == (old time).cores[core]
+    spent_on(core, runs, :time) + forgone_on(core, runs) + time.cores[core]
+      == (old time).cores[core]
   }
 
-  claim every run in runs { run.slot == run.asked or time.cores[run.core] == 0 }
+  claim every run in runs {
+    run.slot == run.asked or spent_on(run.core, runs, :time) == (old time).cores[run.core]
+  }
+
+  claim are_crowded_by_heat(runs, phone, limits, time.cores)
+  claim none_is_kept_waiting(runs, phone, limits, time.cores)
 
   claim result == allowed - spent(runs, :heat) and result <= allowed
   claim if allowed == 0 { is_paused(runs) }
@@ -165,9 +184,19 @@ fn serve(
     }
   }
 
-  proof stay_well_placed(runs, placed, phone, (old time).cores, offered.cores)
-
   add_heat(edit phone, runs)
+  spec heated = runs
+  prove every core in 0..max_cores {
+    spent_on(core, runs, :time) + time.cores[core] == (old time).cores[core]
+  }
+
+  prove have_equal_shares(runs, [], allowed, old phone, limits)
+  charge_hot_cores(edit runs, phone, limits, edit time, turn)
+  prove every core in 0..max_cores {
+    runs.count(run => run.core == core) == heated.count(run => run.core == core)
+  }
+
+  proof stay_well_placed(runs, placed, old phone, (old time).cores, offered.cores)
   heat.total
 }
 
@@ -226,14 +255,25 @@ pub spec fn is_paused(runs: [Run]) -> Bool {
 }
 
 pub spec fn are_new(runs: [Run]) -> Bool {
-  every run in runs { run.core == 0 and run.slot == 0 and run.work == 0 }
+  every run in runs {
+    run.core == 0 and run.slot == 0 and run.work == 0 and run.forgone == 0
+  }
 }
 
 pub spec fn are_planned(runs: [Run], requests: [Run], phone: Phone) -> Bool {
   runs.size == requests.size and every at, run in runs {
-    run == Run { ..requests[at], core: run.core, slot: run.slot, work: run.work }
+    run == Run {
+      ..requests[at],
+      core: run.core,
+      slot: run.slot,
+      work: run.work,
+      forgone: run.forgone,
+      hot_core: run.hot_core,
+    }
       and run.core < phone.core_count()
-      and run.work <= run.slot <= run.asked
+      and (run.forgone == 0 or run.hot_core < phone.core_count())
+      and run.work <= run.slot
+      and run.slot + run.forgone <= run.asked
   }
 }
 
@@ -245,6 +285,23 @@ spec fn gets_all_that_fits(runs: [Run], left: Int, phone: Phone, limits: Limits)
   every run in runs {
     body = phone.bodies[run.core]
     run.work == run.slot or run.power > left or body.heat + run.power > body.capacity * limits.chip
+  }
+}
+
+// A run forgoes time only if its own core is full, and another has no room for what it asks.
+spec fn are_crowded_by_heat(
+  runs: [Run],
+  phone: Phone,
+  limits: Limits,
+  spare: [Size; max_cores],
+) -> Bool {
+  every run in runs {
+    if run.forgone > 0 {
+      body = phone.bodies[run.hot_core]
+      spare[run.core] == 0
+        and run.hot_core != run.core
+        and body.heat + run.asked * run.power > body.capacity * limits.chip
+    }
   }
 }
 

@@ -99,6 +99,7 @@ test "a backup leaves a hot core for the spare time on a call's" {
   (calls, backup) = calls_and_backup(edit phone, [(1, 20)])
   expect (calls[0].core, calls[0].work) == (0, 20)
   expect (backup.core, backup.work) == (0, 80)
+  expect (backup.hot_core, backup.forgone, backup.waiting()) == (1, 20, 0)
 }
 
 test "background work waits for as long as a call is short of core time" {

@@ -1,5 +1,5 @@
 // Counts where every tick went, for each core and for each task.
-import ./sharing { Run, Ticks, spent_on }
+import ./sharing { Run, Ticks, forgone_on, spent_on }
 import ./thermal { max_cores }
 
 pub data CoreTicks {
@@ -10,7 +10,7 @@ pub data CoreTicks {
 
 pub data TaskTicks {
   work: Size = 0,
-  cooling: Size = 0,  // It had a core, which was kept idle.
+  cooling: Size = 0,  // A core had time for it, but was kept idle.
   waiting: Size = 0,  // Other tasks kept it off a core.
 }
 
@@ -48,8 +48,7 @@ pub fn Ledger.record(
   proved require are_valid(foreground, @cores.size, @tasks.size)
     and are_valid(background, @cores.size, @tasks.size)
   proved require @cores.size <= max_cores and every core in 0..@cores.size {
-    spent_on(core, foreground, :time) + spent_on(core, background, :time) + unasked[core]
-      == interval
+    time_on(core, foreground) + time_on(core, background) + unasked[core] == interval
   }
 
   claim @elapsed == old @elapsed + interval
@@ -90,12 +89,18 @@ fn charge(runs: [Run], edit cores: [CoreTicks], edit tasks: [TaskTicks]) {
     edit core = cores[run.core]
     core.work += run.work
     core.forced_idle += run.slot - run.work
+    if run.forgone > 0 { cores[run.hot_core].forced_idle += run.forgone }
 
     edit task = tasks[run.task]
     task.work += run.work
-    task.cooling += run.slot - run.work
-    task.waiting += run.asked - run.slot
+    task.cooling += run.cooling()
+    task.waiting += run.waiting()
   }
+}
+
+// A core's ticks that are either work or forced idle.
+pub spec fn time_on(core: Int, runs: [Run]) -> Int {
+  spent_on(core, runs, :time) + forgone_on(core, runs)
 }
 
 pub spec fn work_on(core: Int, runs: [Run]) -> Int {
@@ -103,7 +108,7 @@ pub spec fn work_on(core: Int, runs: [Run]) -> Int {
 }
 
 pub spec fn idle_on(core: Int, runs: [Run]) -> Int {
-  runs.sum(run => if run.core == core { run.slot - run.work } else { 0 })
+  runs.sum(run => if run.core == core { run.slot - run.work } else { 0 }) + forgone_on(core, runs)
 }
 
 pub spec fn asked_by(task: Int, runs: [Run]) -> Int {
@@ -115,16 +120,20 @@ pub spec fn work_of(task: Int, runs: [Run]) -> Int {
 }
 
 pub spec fn cooling_of(task: Int, runs: [Run]) -> Int {
-  runs.sum(run => if run.task == task { run.slot - run.work } else { 0 })
+  runs.sum(run => if run.task == task { run.cooling() } else { 0 })
 }
 
-spec fn waiting_of(task: Int, runs: [Run]) -> Int {
-  runs.sum(run => if run.task == task { run.asked - run.slot } else { 0 })
+pub spec fn waiting_of(task: Int, runs: [Run]) -> Int {
+  runs.sum(run => if run.task == task { run.waiting() } else { 0 })
 }
 
 spec fn are_valid(runs: [Run], cores: Int, tasks: Int) -> Bool {
   every run in runs {
-    run.core < cores and run.task < tasks and run.work <= run.slot <= run.asked
+    run.core < cores
+      and run.task < tasks
+      and run.work <= run.slot
+      and run.waiting() >= 0
+      and (run.forgone == 0 or run.hot_core < cores)
   }
 }
 
@@ -136,7 +145,7 @@ spec fn are_charged(
   earlier_tasks: [TaskTicks],
 ) -> Bool {
   work = runs.sum(run => run.work)
-  cooling = runs.sum(run => run.slot - run.work)
+  cooling = runs.sum(run => run.cooling())
   cores.size == earlier_cores.size
     and tasks.size == earlier_tasks.size
     and cores.sum(core => core.work) == earlier_cores.sum(core => core.work) + work
@@ -145,7 +154,7 @@ spec fn are_charged(
     and tasks.sum(task => task.cooling) == earlier_tasks.sum(task => task.cooling) + cooling
     and (every at, core in cores {
       earlier = earlier_cores[at]
-      core.work + core.forced_idle == earlier.work + earlier.forced_idle + spent_on(at, runs, :time)
+      core.work + core.forced_idle == earlier.work + earlier.forced_idle + time_on(at, runs)
         and core.work == earlier.work + work_on(at, runs)
         and core.forced_idle == earlier.forced_idle + idle_on(at, runs)
         and core.natural_idle == earlier.natural_idle

@@ -21,9 +21,16 @@ pub data Run {
   asked: Ticks,
   last_core: Core? = none,
   core: Core = 0,
-  slot: Ticks = 0,  // What it would get of `asked` if heat didn't matter.
+  slot: Ticks = 0,  // What its core has time for, of `asked`.
   work: Ticks = 0,  // What it gets of `slot`. The rest is forced idle.
+
+  // What it would have had beyond `slot` on `hot_core`, but for the heat. That's forced idle there.
+  forgone: Ticks = 0,
+  hot_core: Core = 0,
 }
+
+pub fn Run.cooling(self) -> Int { @slot - @work + @forgone }
+pub fn Run.waiting(self) -> Int { @asked - @slot - @forgone }
 
 pub type Resource = time | heat
 
@@ -64,6 +71,10 @@ pub spec fn spent(runs: [Run], resource: Resource) -> Int {
 
 pub spec fn spent_on(core: Int, runs: [Run], resource: Resource) -> Int {
   runs.sum(run => if run.core == core { run.granted(resource) * run.price(resource) } else { 0 })
+}
+
+pub spec fn forgone_on(core: Int, runs: [Run]) -> Int {
+  runs.sum(run => if run.hot_core == core { run.forgone } else { 0 })
 }
 
 // `after` is `before` with the same grant or a larger one, up to what it wants.

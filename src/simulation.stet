@@ -3,7 +3,7 @@ part proofs/simulation
 
 import ./budget { allowance, cool_is_safe, is_cool, is_safe, is_within }
 import ./kernel { are_new, are_planned, predicted, run_interval }
-import ./ledger { Ledger, asked_by, cooling_of, idle_on, work_of, work_on }
+import ./ledger { Ledger, asked_by, cooling_of, idle_on, waiting_of, work_of, work_on }
 import ./scenario { Class, Scenario, Task }
 import ./sharing { Core, Run, spent, spent_on }
 import ./thermal { Heat, Phone }
@@ -124,7 +124,8 @@ pub fn Simulation.step(edit self) {
   claim heat_used(@scenario.tasks, @ledger, old @ledger) <= @allowance
 
   // A task loses time to cooling only if one more of its ticks is too much for the allowance or for
-  // a core that was kept idle, or if it's background work and a foreground task lost time too.
+  // a core that was kept idle, if what it asks is too much for such a core while another is full,
+  // or if it's background work and a foreground task lost time too.
   claim every at, task in @scenario.tasks {
     if has_cooled(at, @ledger, old @ledger) {
       heat_used(@scenario.tasks, @ledger, old @ledger) + task.power > @allowance
@@ -133,6 +134,13 @@ pub fn Simulation.step(edit self) {
             and @phone.bodies[core].heat + task.power
               > @phone.bodies[core].capacity * @scenario.limits.chip
         })
+        or has_fled(
+          asks(at, @scenario, old @ledger) * task.power,
+          @phone,
+          @scenario,
+          @ledger,
+          old @ledger,
+        )
         or (task.class is :background and any call in 0..@scenario.tasks.size {
           @scenario.tasks[call].class is :foreground and has_cooled(call, @ledger, old @ledger)
         })
@@ -142,17 +150,11 @@ pub fn Simulation.step(edit self) {
   // Heat isn't passed off as waiting. If a core is naturally idle for longer than a waiting task
   // was given, it isn't too hot for that task, unless that's held back for the foreground.
   claim every at, task in @scenario.tasks {
-    asked = asks(at, @scenario, old @ledger)
     is_held = task.class is :background and any call in 0..@scenario.tasks.size {
       @scenario.tasks[call].class is :foreground and waited(call, @ledger, old @ledger) > 0
     }
 
-    is_held or every core in 0..@ledger.cores.size {
-      idle = @ledger.cores[core].natural_idle - (old @ledger).cores[core].natural_idle
-      min(idle, asked) <= asked - waited(at, @ledger, old @ledger)
-        or @phone.bodies[core].heat + min(idle, asked) * task.power
-          <= @phone.bodies[core].capacity * @scenario.limits.chip
-    }
+    is_held or waits_for_no_hot_core(at, task.power, @phone, @scenario, @ledger, old @ledger)
   }
 
   gather(edit @foreground, edit @background, @hottest_first, @scenario, @ledger, @progress)
@@ -201,23 +203,44 @@ pub fn Simulation.step(edit self) {
   proof {
     idle_is_charged(@foreground)
     idle_is_charged(@background)
-  }
-
-  prove every run in @foreground {
-    run.work == run.slot
-      or (has_cooled(run.task, @ledger, old @ledger)
-        and @ledger.cores[run.core].forced_idle > (old @ledger).cores[run.core].forced_idle)
-  }
-
-  prove every run in @background {
-    run.work == run.slot
-      or @ledger.cores[run.core].forced_idle > (old @ledger).cores[run.core].forced_idle
+    each_task_has_one_run(@foreground, @scenario.tasks)
+    each_task_has_one_run(@background, @scenario.tasks)
   }
 
   prove every at in 0..@scenario.tasks.size {
     if has_cooled(at, @ledger, old @ledger) {
-      (any run in @foreground { run.task == at and run.work < run.slot })
-        or any run in @background { run.task == at and run.work < run.slot }
+      (any run in @foreground { run.task == at and run.cooling() > 0 })
+        or any run in @background { run.task == at and run.cooling() > 0 }
+    }
+  }
+
+  prove every run in @foreground { is_booked(run, @scenario, @ledger, old @ledger) }
+  prove every run in @background { is_booked(run, @scenario, @ledger, old @ledger) }
+  prove every core in 0..@phone.core_count() {
+    idled(core, @ledger, old @ledger) == outcome.unasked[core]
+  }
+
+  prove every run in @foreground {
+    run.forgone == 0 or has_fled(run.asked * run.power, @phone, @scenario, @ledger, old @ledger)
+  }
+
+  prove every run in @background {
+    run.forgone == 0 or has_fled(run.asked * run.power, @phone, @scenario, @ledger, old @ledger)
+  }
+
+  prove every run in @foreground {
+    waits_for_no_hot_core(run.task, run.power, @phone, @scenario, @ledger, old @ledger)
+  }
+
+  prove if every run in @foreground { run.waiting() == 0 } {
+    every run in @background {
+      waits_for_no_hot_core(run.task, run.power, @phone, @scenario, @ledger, old @ledger)
+    }
+  }
+
+  prove every at in 0..@scenario.tasks.size {
+    if waited(at, @ledger, old @ledger) != 0 {
+      (any run in @foreground { run.task == at }) or any run in @background { run.task == at }
     }
   }
 }
@@ -349,6 +372,47 @@ spec fn waited(task: Int, ledger: Ledger, earlier: Ledger) -> Int {
 
 spec fn has_cooled(task: Int, ledger: Ledger, earlier: Ledger) -> Bool {
   (ledger.tasks.get(task)?.cooling else 0) != (earlier.tasks.get(task)?.cooling else 0)
+}
+
+// A core that has no room for this much heat was kept idle, and another was full.
+spec fn has_fled(
+  heat: Int,
+  phone: Phone,
+  scenario: Scenario,
+  ledger: Ledger,
+  earlier: Ledger,
+) -> Bool {
+  any core in 0..phone.core_count() {
+    was_kept_idle(core, ledger, earlier)
+      and phone.bodies[core].heat + heat > phone.bodies[core].capacity * scenario.limits.chip
+      and any full in 0..phone.core_count() { full != core and idled(full, ledger, earlier) == 0 }
+  }
+}
+
+spec fn waits_for_no_hot_core(
+  task: Int,
+  power: Int,
+  phone: Phone,
+  scenario: Scenario,
+  ledger: Ledger,
+  earlier: Ledger,
+) -> Bool {
+  asked = asks(task, scenario, earlier)
+  every core in 0..phone.core_count() {
+    ticks = min(asked, idled(core, ledger, earlier))
+    ticks <= asked - waited(task, ledger, earlier)
+      or phone.bodies[core].heat + ticks * power
+        <= phone.bodies[core].capacity * scenario.limits.chip
+  }
+}
+
+spec fn was_kept_idle(core: Int, ledger: Ledger, earlier: Ledger) -> Bool {
+  (ledger.cores.get(core)?.forced_idle else 0) > (earlier.cores.get(core)?.forced_idle else 0)
+}
+
+// A core's natural idle between two ledgers.
+spec fn idled(core: Int, ledger: Ledger, earlier: Ledger) -> Int {
+  (ledger.cores.get(core)?.natural_idle else 0) - (earlier.cores.get(core)?.natural_idle else 0)
 }
 
 spec fn heat_used(tasks: [Task], ledger: Ledger, earlier: Ledger) -> Int {

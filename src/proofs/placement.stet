@@ -56,7 +56,16 @@ pub proof fn stay_well_placed(
   room: [Size; max_cores],
 ) {
   require are_well_placed(placed, phone, time, room) and runs.size == placed.size
-  require every at, run in runs { run == Run { ..placed[at], slot: run.slot, work: run.work } }
+  require every at, run in runs {
+    run == Run {
+      ..placed[at],
+      slot: run.slot,
+      work: run.work,
+      forgone: run.forgone,
+      hot_core: run.hot_core,
+    }
+  }
+
   claim are_well_placed(runs, phone, time, room)
 
   prove every at in 0..runs.size {

@@ -7,7 +7,7 @@ spec fn count_hungry(runs: [Run], core: Int?, resource: Resource, supply: Supply
 }
 
 // A round goes from `first` to the end, and then from the start.
-spec fn is_served(at: Int, first: Int, place: Int, size: Int) -> Bool {
+pub spec fn is_served(at: Int, first: Int, place: Int, size: Int) -> Bool {
   first <= at < place or at + size < place
 }
 

@@ -64,17 +64,43 @@ proof fn planning_keeps_requests(
   claim are_requests(runs, class, scenario, ledger, progress)
 }
 
-// A throttled run shows in its task's and its core's counts, and nothing else shows in a task's.
+// A run's forced idle shows in its cores' counts, and nothing else shows in a task's.
 proof fn idle_is_charged(runs: [Run]) {
   require every run in runs { run.work <= run.slot }
   claim every at: Int { cooling_of(at, runs) >= 0 and idle_on(at, runs) >= 0 }
   claim every run in runs {
-    run.work == run.slot or (cooling_of(run.task, runs) > 0 and idle_on(run.core, runs) > 0)
+    (run.work == run.slot or idle_on(run.core, runs) > 0)
+      and (run.forgone == 0 or idle_on(run.hot_core, runs) > 0)
   }
 
   claim every task: Int {
-    cooling_of(task, runs) == 0 or any run in runs { run.task == task and run.work < run.slot }
+    cooling_of(task, runs) == 0 or any run in runs { run.task == task and run.cooling() > 0 }
   }
 
   if runs.size > 0 { idle_is_charged(runs[..runs.size - 1]) }
+}
+
+proof fn each_task_has_one_run(runs: [Run], tasks: [Task]) {
+  require are_in_order(runs, tasks)
+  claim every run in runs {
+    asked_by(run.task, runs) == run.asked
+      and cooling_of(run.task, runs) == run.cooling()
+      and waiting_of(run.task, runs) == run.waiting()
+  }
+
+  claim every task: Int {
+    (any run in runs { run.task == task })
+      or (asked_by(task, runs) == 0 and cooling_of(task, runs) == 0 and waiting_of(task, runs) == 0)
+  }
+
+  if runs.size > 0 { each_task_has_one_run(runs[..runs.size - 1], tasks) }
+}
+
+// What a run asked for and lost is what the ledger shows for its task and its cores.
+spec fn is_booked(run: Run, scenario: Scenario, ledger: Ledger, earlier: Ledger) -> Bool {
+  asks(run.task, scenario, earlier) == run.asked
+    and waited(run.task, ledger, earlier) == run.waiting()
+    and has_cooled(run.task, ledger, earlier) == (run.cooling() > 0)
+    and (run.work == run.slot or was_kept_idle(run.core, ledger, earlier))
+    and (run.forgone == 0 or was_kept_idle(run.hot_core, ledger, earlier))
 }

@@ -1,0 +1,139 @@
+// Finds the time that tasks lose by crowding onto cool cores, which would otherwise look as if heat
+// had nothing to do with it.
+import ./budget { Limits, room }
+import ./sharing { Run, Supply, Ticks, forgone_on, is_served, spent, spent_on }
+import ./thermal { Phone, max_cores }
+
+// A run that's short of time forgoes the extra that it would have had on a core that's too hot for
+// it. Those ticks come out of that core's spare time, and are forced idle.
+//
+// There may not be enough for all the runs, so `turn` picks the one that's charged first.
+pub fn charge_hot_cores(
+  edit runs: [Run],
+  phone: Phone,
+  limits: Limits,
+  edit time: Supply,
+  turn: Size,
+) {
+  proved require time.total == time.cores.sum()
+  proved require every run in runs { run.forgone == 0 and run.slot <= run.asked }
+  claim are_charged(runs, time, old runs, old time, phone, limits)
+  claim none_is_kept_waiting(runs, phone, limits, time.cores)
+
+  if runs.is_empty() { return }
+  spare = time.cores
+  first = turn % runs.size
+  for place in first..first + runs.size {
+    invariant are_charged(runs, time, old runs, old time, phone, limits)
+    invariant every at, run in runs {
+      if is_served(at, first, place, runs.size) {
+        is_not_kept_waiting(run, phone.core_count(), phone, limits, time.cores)
+      } else {
+        run.forgone == 0
+      }
+    }
+
+    at = if place < runs.size { place } else { place - runs.size }
+    if runs[at].slot == runs[at].asked { continue }
+    run = with_most_forgone(runs[at], phone, limits, spare, time.cores)
+    time.cores[run.hot_core] -= run.forgone
+    time.total -= run.forgone
+    runs[at] = run
+  }
+}
+
+// Each core had `spare` ticks when the runs were given their slots, and has `left` of them now.
+fn with_most_forgone(
+  run: Run,
+  phone: Phone,
+  limits: Limits,
+  spare: [Size; max_cores],
+  left: [Size; max_cores],
+) -> Run {
+  proved require run.forgone == 0 and run.slot <= run.asked
+  proved require every core in 0..max_cores { left[core] <= spare[core] }
+  claim is_charged(result, run, phone, limits, spare) and result.forgone <= left[result.hot_core]
+  claim is_not_kept_waiting(result, phone.core_count(), phone, limits, left)
+
+  var best = run
+  for core in 0..phone.core_count() {
+    invariant is_charged(best, run, phone, limits, spare) and best.forgone <= left[best.hot_core]
+    invariant is_not_kept_waiting(best, core, phone, limits, left)
+
+    offered = min(run.asked, spare[core])
+    forgone = min(offered - run.slot, left[core])
+    if forgone > best.forgone and offered * run.power > room(phone, limits, core) {
+      best = Run { ..run, forgone: Ticks(forgone), hot_core: core }
+    }
+  }
+
+  best
+}
+
+// No core that's too hot for a run has more time to spare than the run was given.
+pub spec fn none_is_kept_waiting(
+  runs: [Run],
+  phone: Phone,
+  limits: Limits,
+  spare: [Size; max_cores],
+) -> Bool {
+  every run in runs {
+    is_not_kept_waiting(run, phone.core_count(), phone, limits, spare)
+  }
+}
+
+spec fn is_not_kept_waiting(
+  run: Run,
+  cores: Int,
+  phone: Phone,
+  limits: Limits,
+  spare: [Size; max_cores],
+) -> Bool {
+  every core in 0..min(cores, phone.core_count()) {
+    offered = min(run.asked, spare[core])
+    offered <= run.slot + run.forgone or not is_too_hot(core, offered * run.power, phone, limits)
+  }
+}
+
+spec fn is_too_hot(core: Int, heat: Int, phone: Phone, limits: Limits) -> Bool {
+  body = phone.bodies.get(core) else return false
+  body.heat + heat > body.capacity * limits.chip
+}
+
+// The run forgoes only what a core had time for, but not room.
+spec fn is_charged(
+  run: Run,
+  earlier: Run,
+  phone: Phone,
+  limits: Limits,
+  spare: [Size; max_cores],
+) -> Bool {
+  offered = min(run.asked, spare[run.hot_core])
+  run == Run { ..earlier, forgone: run.forgone, hot_core: run.hot_core }
+    and (run.forgone == 0
+      or (run.hot_core < phone.core_count()
+        and run.slot + run.forgone <= offered
+        and is_too_hot(run.hot_core, offered * run.power, phone, limits)))
+}
+
+spec fn are_charged(
+  runs: [Run],
+  time: Supply,
+  earlier_runs: [Run],
+  earlier_time: Supply,
+  phone: Phone,
+  limits: Limits,
+) -> Bool {
+  runs.size == earlier_runs.size
+    and (every at, run in runs {
+      is_charged(run, earlier_runs[at], phone, limits, earlier_time.cores)
+    })
+    and time.total == time.cores.sum()
+    and spent(runs, :heat) == spent(earlier_runs, :heat)
+    and every core in 0..max_cores {
+      spent_on(core, runs, :heat) == spent_on(core, earlier_runs, :heat)
+        and spent_on(core, runs, :time) == spent_on(core, earlier_runs, :time)
+        and time.cores[core] <= earlier_time.cores[core]
+        and forgone_on(core, runs) + time.cores[core] == earlier_time.cores[core]
+    }
+}
