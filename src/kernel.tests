@@ -197,3 +197,24 @@ test "a lone call gets as much as any core could give it" (
   most_room = cores.map(core => core.room * (2 + 3 * core.size)).max() else 0
   expect foreground[0].work == min(foreground[0].asked, most_room / foreground[0].power)
 }
+
+// An earlier task can't know what will join it. With one power, no tick is lost to rounding.
+test "the last task to be placed gets at least what any other core had to spare" (
+  cores: DrawnCores,
+  drawn: DrawnRuns,
+  power: Small,
+) {
+  var phone = phone_with(cores), foreground = List<Run>(), background = List<Run>()
+  edit runs = if each(true, false) { foreground } else { background }
+  runs = runs_of(drawn.map(run => DrawnRun { ..run, power: power % 3 }), cores.size)
+  _ = run_interval(edit phone, usual, 13, 0, edit foreground, edit background)
+
+  all_runs = foreground + background
+  last = all_runs.last() else return
+  for core, body in phone.bodies[..cores.size] {
+    if core == last.core { continue }
+    time = 13 - all_runs.filter(run => run.core == core).sum(run => Int(run.slot))
+    room = body.capacity * usual.chip - body.heat
+    expect last.work >= min(last.asked, min(time, room / last.power))
+  }
+}
