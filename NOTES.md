@@ -48,8 +48,9 @@
 - A task runs on one core in an interval. It doesn't ask again for time that it lost, but `work_s`
   counts only the time that it ran, so it finishes later.
 - The hottest task is the one with the largest power × load, or else the first in the file.
-- A foreground task won't move to a busy core for its coolness while a hot core has more time for it.
-  A background task will.
+- A foreground task leaves a hot core for a busier one only if that has more ticks to spare than the
+  hot core would give it. A background task goes if an equal share there is more. Either then shares
+  that core's time equally with those of its class, who may lose some.
 - A task that's short of time is charged forced idle on the one hot core that would have given it
   most. If that core's time isn't enough for all such tasks, they take turns.
 - Heat is shared in equal joules, in whole ticks, and tasks that have had least take turns at an odd

@@ -35,7 +35,8 @@ A tick is 1 ms. Before each interval, the kernel:
 2. **Sets the allowance:** the heat that would bring the case to its limit, less what's still on its
    way there from the cores. Each core also has its own room under the chip's limit.
 3. **Places** the foreground tasks, hottest first. A task stays on its core while it fits, and
-   otherwise moves to where it would get the most ticks, or the coolest such core.
+   otherwise moves to where it would get the most ticks, or the coolest such core. It leaves a hot
+   core for a busier one only if that has more to spare.
 4. **Shares** time and heat equally among them. What a modest task leaves goes to the others. Ticks
    that a task has time for but no heat for are forced idle, and are its time lost to cooling. So
    are the extra ticks that it would have had on an idle core that's too hot for it.

@@ -94,6 +94,14 @@ test "time that a call loses to a hot core isn't passed off as waiting for a coo
   expect backup.work == 0
 }
 
+test "calls that crowd onto a cool core lose that time to cooling, and the backup is paused" {
+  var phone = sealed_phone(celsius(30), celsius(80) - 58, celsius(20))
+  (calls, backup) = calls_and_backup(edit phone, [(2, 70), (2, 70)])
+  expect calls.map(call => (Int(call.core), Int(call.work), call.cooling()))
+    == [(0, 50, 20), (0, 50, 20)]
+  expect (backup.work, backup.cooling()) == (0, 60)
+}
+
 test "a backup leaves a hot core for the spare time on a call's" {
   var phone = sealed_phone(celsius(30), celsius(80), celsius(20))
   (calls, backup) = calls_and_backup(edit phone, [(1, 20)])
@@ -138,27 +146,37 @@ fn plain_prospects(asked: Int, price: Int, supply: Int, others: [Int]) -> (Int, 
   (free, max(free, min(asked, supply / (price * (others.size + 1)))))
 }
 
+data Offer { core: Int, time: (Int, Int), likely: Int, free: Int, appeal: (Bool, Int, Int) }
+
 // The README's rule for placing runs, worked out from scratch for every run and core.
 fn plain_cores(runs: [Run], time: [Int], bodies: [Body], is_foreground: Bool) -> List<Int> {
   var chosen = List<Int>()
   for run in runs {
-    best = List.filled_by(time.size, core => core).min_by(core => {
+    offers = List.filled_by(time.size, core => {
       others = List.filled_by(chosen.size, at => at).filter(at => chosen[at] == core)
       times = others.map(at => Int(runs[at].asked))
       heats = others.map(at => runs[at].asked * runs[at].power)
       room = bodies[core].capacity * usual.chip - bodies[core].heat
       (free_time, likely_time) = plain_prospects(run.asked, 1, time[core], times)
       (free_heat, likely_heat) = plain_prospects(run.asked, run.power, room, heats)
-      (
-        if is_foreground { (-likely_time, -free_time) } else { (0, 0) },
-        -min(likely_time, likely_heat),
-        -min(free_time, free_heat),
-        run.last_core != core,
-        (bodies[core].heat + min(heats.sum(), room)) / bodies[core].capacity,
-      )
+      Offer {
+        core,
+        time: if is_foreground { (likely_time, free_time) } else { (0, 0) },
+        likely: min(likely_time, likely_heat),
+        free: min(free_time, free_heat),
+        appeal: (
+          run.last_core == core,
+          -((bodies[core].heat + min(heats.sum(), room)) / bodies[core].capacity),
+          -core,
+        ),
+      }
     })
 
-    chosen.push(best else panic("a phone has a core"))
+    best = offers.max_by(offer => (offer.time, offer.likely, offer.free, offer.appeal))
+      else panic("a phone has a core")
+    refuge =
+      offers.filter(offer => offer.free > best.likely).max_by(offer => (offer.free, offer.appeal))
+    chosen.push((refuge else best).core)
   }
 
   chosen

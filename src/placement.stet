@@ -18,8 +18,9 @@ data Prospects {
 // it the most ticks, and then the one where it takes fewest from others. If that's a tie, it stays
 // where it was, or else takes the coolest.
 //
-// A task that flees to a busy core has to wait there, and the report can't show that heat was to
-// blame. So unless it `may_crowd`, it only chooses among the cores that have the most time for it.
+// A task that flees to a busy core takes time from those that are there. So unless it `may_crowd`,
+// it chooses among the cores that have the most time for it, or else one that has more to spare
+// than those would give it.
 pub fn place(edit runs: [Run], phone: Phone, time: Supply, heat: Supply, may_crowd: Bool) {
   claim runs.size == (old runs).size and every at, run in runs {
     run.core < phone.core_count() and run == Run { ..(old runs)[at], core: run.core }
@@ -79,9 +80,11 @@ fn best_core(
   }
 
   var best: Core = 0, best_rank = ((-1, 0), 0, 0, false, 0)
+  var refuge: Core = 0, refuge_rank = (0, false, 0)
   for core in 0..phone.core_count() {
     invariant best < phone.core_count()
       and is_rank_of(best, best_rank, run, phone, time, heat, bookings, may_crowd)
+    invariant refuge < phone.core_count() and refuge_rank.0 <= run.asked
     invariant every other in 0..core {
       if run.asked > 0 and has_space(run, other, time, heat, bookings) {
         best_rank.2 == run.asked and -best_rank.4 <= warmth(other, phone, bookings[other].heat)
@@ -92,18 +95,22 @@ fn best_core(
     by_time = prospects(run.asked, 1, time.cores[core], booking.time, booking.tasks)
     by_heat = prospects(run.asked, run.power, heat.cores[core], booking.heat, booking.tasks)
     temperature = (phone.bodies[core].heat + booking.heat) / phone.bodies[core].capacity
+    spare = min(by_time.free, by_heat.free)
     rank = (
       if may_crowd { (0, 0) } else { (by_time.expected, by_time.free) },
       min(by_time.expected, by_heat.expected),
-      min(by_time.free, by_heat.free),
+      spare,
       run.last_core == core,
       -temperature,
     )
 
     if rank > best_rank { (best, best_rank) = (core, rank) }
+
+    spare_rank = (spare, run.last_core == core, -temperature)
+    if spare_rank > refuge_rank { (refuge, refuge_rank) = (core, spare_rank) }
   }
 
-  best
+  if refuge_rank.0 > best_rank.1 { refuge } else { best }
 }
 
 inline fn prospects(

@@ -41,7 +41,7 @@ spec fn is_rank_of(
   by_time = if may_crowd { (0, 0) } else { (asked, asked) }
   top = (by_time, asked, asked, false, -warmth(core, phone, bookings[core].heat))
   rank.0 <= by_time
-    and rank.1 <= asked
+    and rank.2 <= rank.1 <= asked
     and (asked == 0
       or rank.2 < asked
       or (has_space(run, core, time, heat, bookings) and rank == top))
