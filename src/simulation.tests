@@ -132,6 +132,12 @@ test "over many intervals, tasks take turns at an odd tick of time" {
   expect simulation.ledger.tasks.map(ticks => Int(ticks.work)) == [1000, 1000, 1000]
 }
 
+test "backups take turns at the ticks that a call leaves in every other interval" {
+  tasks = [Task { ..call(1000), load: 50 }, backup(1000), backup(1000)]
+  simulation = run_all(Scenario { ..scenario_with(1, tasks), interval: 1, duration: 4000 })
+  for ticks in simulation.ledger.tasks[1..] { expect (ticks.work - 1000).abs() <= 10 }
+}
+
 test "over many intervals, tasks take turns at an odd tick of heat" {
   // The case is so near its limit that there's only a tick or two of heat for each interval.
   task = Task { ..each(call(watt), backup(watt)), load: 30 }
