@@ -1,6 +1,7 @@
 import ./budget { Limits }
 import ./helpers { celsius }
 import ./ledger { CoreTicks, TaskTicks }
+import ./scenario { Percent }
 import ./thermal { Body, Link }
 
 const watt = 1_000_000
@@ -145,6 +146,36 @@ test "over many intervals, tasks take turns at an odd tick of heat" {
   scenario.limits.case = celsius(25) + 100
   work = run_all(scenario).ledger.tasks.map(ticks => Int(ticks.work))
   expect work.all(ticks => 5000 < ticks and (ticks - work[0]).abs() < ticks / 20)
+}
+
+type Twins = Int where 2 <= it <= 6
+type ShortInterval = Int where 1 <= it <= 12
+
+test "identical tasks on a core get the same time, whatever rhythm their chances come in" (
+  twins: Twins,
+  interval: ShortInterval,
+  call_load: Percent,
+  load: Percent,
+  period: Twins,
+) {
+  intervals = 1200
+  tasks = List.filled(twins, Task { ..backup(3 * watt), load })
+  beside_call = scenario_with(1, tasks + [Task { ..call(1000), load: call_load }])
+
+  // The core stays at its limit, and sheds one tick's heat in each `period` intervals.
+  var at_limit = scenario_with(1, tasks)
+  at_limit.limits = Limits { chip: celsius(25) + 60_000 / period, case: celsius(30) }
+  at_limit.phone = Phone {
+    ..at_limit.phone,
+    bodies: [Body.at(at_limit.limits.chip, 1_000_000_000), Body.at(celsius(25), 10_000_000_000)],
+    links: [Link { a: 0, b: 1, conductance: 50 }],
+  }
+
+  for scenario in [beside_call, at_limit] {
+    simulation = run_all(Scenario { ..scenario, interval, duration: intervals * interval })
+    work = simulation.ledger.tasks[..twins].map(ticks => Int(ticks.work))
+    expect work.all(ticks => (ticks - work[0]).abs() <= intervals / 40)
+  }
 }
 
 test "throttled tasks use equal heat, though their powers differ" {
