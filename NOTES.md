@@ -54,7 +54,7 @@
 - A task that's short of time is charged forced idle on the one hot core that would have given it
   most. If that core's time isn't enough for all such tasks, they take turns.
 - Heat is shared in equal joules, in whole ticks, and tasks that have had least take turns at an odd
-  tick. If the allowance buys less than a tick for each, the cheapest tasks may get it all.
+  tick. The order of turns is scrambled, but the same in every run. If the allowance buys less than a tick for each, the cheapest tasks may get it all.
 - A move is counted when a task works on another core than the one where it last worked.
 - A task finishes at the end of the interval in which it does the last of its work.
 - Names must be printable, and no two cores or two tasks may share one. Unknown fields are refused.

@@ -22,10 +22,10 @@ backup        background   600.000          799.289              0.000    198  1
 
 Cores (ticks of 1 ms)
 core    work  forced idle  natural idle  elapsed
-cpu0  806734       650555        342711  1800000
+cpu0  806733       650556        342711  1800000
 cpu1  671680            0       1128320  1800000
-cpu2  481986       493354        824660  1800000
-cpu3  446500       372460        981040  1800000
+cpu2  481984       493356        824660  1800000
+cpu3  446503       372457        981040  1800000
 
 Peaks (°C)
 part   peak  limit

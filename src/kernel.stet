@@ -1,4 +1,5 @@
 // Runs one interval: predicts its temperatures, decides who works where, and adds their heat.
+import random
 import ./budget {
   Limits, allowance, cooling_is_safe, is_safe, is_within, room, safe_is_within, spending_is_safe,
 }
@@ -167,9 +168,10 @@ fn serve(
   var heat = Supply { cores: rooms(phone, limits), total: allowed }
   place(edit runs, phone, time, heat, may_crowd)
   spec placed = runs
-  share(edit runs, :time, edit time, turn)
+  first = whose_turn(turn, runs.size)
+  share(edit runs, :time, edit time, first)
   spec (slotted, offered) = (runs, heat)
-  share(edit runs, :heat, edit heat, turn)
+  share(edit runs, :heat, edit heat, first)
 
   // A core only gets what it has room for, and the case gets nothing.
   prove every core in 0..max_cores { 0 <= spent_on(core, runs, :heat) <= offered.cores[core] }
@@ -191,13 +193,23 @@ fn serve(
   }
 
   prove have_equal_shares(runs, [], allowed, old phone, limits)
-  charge_hot_cores(edit runs, phone, limits, edit time, turn)
+  charge_hot_cores(edit runs, phone, limits, edit time, first)
   prove every core in 0..max_cores {
     runs.count(run => run.core == core) == heated.count(run => run.core == core)
   }
 
   proof stay_well_placed(runs, placed, old phone, (old time).cores, offered.cores)
   heat.total
+}
+
+// The run that's served first. In each cycle of `runs` turns, every run is first once.
+//
+// Loads and cooling have rhythms too, and any regular order would keep in step with one of them. So
+// each cycle starts at a scrambled place, which depends only on the cycle's number.
+fn whose_turn(turn: Size, runs: Size) -> Size {
+  if runs <= 1 { return 0 }
+  var scrambler = random.new(turn / runs)
+  (turn + Int(scrambler.next() >> 32)) % runs
 }
 
 fn rooms(phone: Phone, limits: Limits) -> [Size; max_cores] {

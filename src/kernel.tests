@@ -117,6 +117,12 @@ test "background work waits for as long as a call is short of core time" {
   expect (backup.slot, backup.work) == (0, 0)
 }
 
+test "every task is served first once in each cycle" (cycle: u32, more: u8) {
+  runs = 1 + Int(more)
+  turns = List.filled_by(runs, at => Int(whose_turn(cycle * runs + at, runs)))
+  expect turns.sorted() == List.filled_by(runs, at => at)
+}
+
 type Small = Int where 0 <= it <= 12
 data DrawnCore { size: Small, room: Small }
 data DrawnRun { power: Small, asked: Small, last_core: Small? }

@@ -135,8 +135,8 @@ test "over many intervals, tasks take turns at an odd tick of time" {
 
 test "backups take turns at the ticks that a call leaves in every other interval" {
   tasks = [Task { ..call(1000), load: 50 }, backup(1000), backup(1000)]
-  simulation = run_all(Scenario { ..scenario_with(1, tasks), interval: 1, duration: 4000 })
-  for ticks in simulation.ledger.tasks[1..] { expect (ticks.work - 1000).abs() <= 10 }
+  simulation = run_all(Scenario { ..scenario_with(1, tasks), interval: 1, duration: 400_000 })
+  for ticks in simulation.ledger.tasks[1..] { expect (ticks.work - 100_000).abs() <= 1000 }
 }
 
 test "over many intervals, tasks take turns at an odd tick of heat" {
@@ -158,7 +158,7 @@ test "identical tasks on a core get the same time, whatever rhythm their chances
   load: Percent,
   period: Twins,
 ) {
-  intervals = 1200
+  intervals = 20_000
   tasks = List.filled(twins, Task { ..backup(3 * watt), load })
   beside_call = scenario_with(1, tasks + [Task { ..call(1000), load: call_load }])
 
