@@ -81,8 +81,9 @@ These hold for any phone and tasks, of the figures that the simulation hands to 
 - A task loses time to cooling only if one more tick wouldn't fit in the allowance or on a core that
   was kept idle, if all that it asks wouldn't fit on such a core while another was full, or if it's
   background work that's paused for the foreground.
-- A task isn't said to wait for a core while one that's too hot for it is naturally idle for longer
-  than the task was given, unless it's background work that waits for the foreground.
+- A task waits for a core only if some core is full. Nor is it said to wait while a core that's too
+  hot for it is naturally idle for longer than the task was given, unless it's background work that
+  waits for the foreground.
 - A part's peak is the most heat that it has held at the start or at the end of any interval.
 
 These hold of the parts that the simulation calls:

@@ -86,7 +86,8 @@ pub fn run_interval(
   // Foreground work waits only if its core is full of its own kind. Background work waits only if
   // foreground work does, or if its core is full.
   claim every run in foreground {
-    run.slot == run.asked or spent_on(run.core, foreground, :time) == interval
+    run.slot == run.asked
+      or (spent_on(run.core, foreground, :time) == interval and result.unasked[run.core] == 0)
   }
 
   claim if every run in foreground { run.waiting() == 0 } {

@@ -147,6 +147,12 @@ pub fn Simulation.step(edit self) {
     }
   }
 
+  // A task waits only if some core is full.
+  claim every at in 0..@scenario.tasks.size {
+    waited(at, @ledger, old @ledger) == 0
+      or any core in 0..@phone.core_count() { idled(core, @ledger, old @ledger) == 0 }
+  }
+
   // Heat isn't passed off as waiting. If a core is naturally idle for longer than a waiting task
   // was given, it isn't too hot for that task, unless that's held back for the foreground.
   claim every at, task in @scenario.tasks {
@@ -226,6 +232,16 @@ pub fn Simulation.step(edit self) {
 
   prove every run in @background {
     run.forgone == 0 or has_fled(run.asked * run.power, @phone, @scenario, @ledger, old @ledger)
+  }
+
+  prove every run in @foreground {
+    run.waiting() == 0 or idled(run.core, @ledger, old @ledger) == 0
+  }
+
+  prove if every run in @foreground { run.waiting() == 0 } {
+    every run in @background {
+      run.waiting() == 0 or idled(run.core, @ledger, old @ledger) == 0
+    }
   }
 
   prove every run in @foreground {
