@@ -188,6 +188,8 @@ fn serve(
   }
 
   add_heat(edit phone, runs)
+
+  // Charging the hot cores changes no slot, work or core, so these still hold after it.
   spec heated = runs
   prove every core in 0..max_cores {
     spent_on(core, runs, :time) + time.cores[core] == (old time).cores[core]

@@ -226,6 +226,7 @@ pub fn Simulation.step(edit self) {
     idled(core, @ledger, old @ledger) == outcome.unasked[core]
   }
 
+  // So what the kernel claims of forgone time and of waiting holds of the ledger too.
   prove every run in @foreground {
     run.forgone == 0 or has_fled(run.asked * run.power, @phone, @scenario, @ledger, old @ledger)
   }
@@ -405,6 +406,7 @@ spec fn has_fled(
   }
 }
 
+// Each core's natural idle is no more than the task was given, or else the core had room for it.
 spec fn waits_for_no_hot_core(
   task: Int,
   power: Int,
