@@ -1,17 +1,36 @@
 # Notes
 
 ## Open questions
-- **Should background work leave some heat unspent for a call that may come later?** SPEC.md only
-  ranks the two kinds of work within an interval, so it doesn't. A backup may warm the case to its
-  limit, and a call that draws more than the case can shed is then throttled from its first second.
-  In the same way, a backup may have warmed the core that a call wants to move to.
+Figures are for the example's phone, unless they say otherwise.
+- **Should background work leave some heat unspent for the call?** SPEC.md only ranks the two kinds
+  of work within an interval, so it doesn't, and a call can lose time to heat that a backup made
+  earlier. Without its update and backup, the example's call would lose nothing, and not 23.1 s. A
+  3 W call loses nothing in 200 s alone, and 6.7 s beside three backups that keep every core hot.
+  A reserve would protect calls, and slow the backups.
+- **Should the kernel move tasks to make room for another?** It moves only one that doesn't fit. On
+  two cool cores, calls of 40% and 40% take one each, and a milder one of 100% then gets 60%, though
+  all three would fit. Moves for heat can leave tasks spread like that too. The time that's lost
+  afterward is reported as waiting, so "lost to cooling" can be less than all that heat has cost.
 - **Is a foreground task that's short of core time "throttled"?** To be safe, it is: moving tasks for
   heat can be what left it short. So while foreground tasks overfill any core, all background work
-  waits, even on a cool phone with spare time on another core.
-- **Should shares be equal over a whole run, and not just within each interval?** They aren't: what a
-  task loses to rounding isn't made up later. That matters when a share buys only a tick or two. With
-  the example's phone at its limit and 10 ms intervals, the update gets about two thirds of the
-  backup's heat. At 100 ms they're within 3%.
+  waits, even on a cool phone with spare time on another core. Beside those three calls, a backup
+  never runs.
+- **Should a task make up for rounding in later intervals?** It doesn't, which matters when intervals
+  are short. The alternative is to carry each task's shortfall forward, or to refuse such intervals.
+  - At the case's limit, the update gets two thirds of the backup's heat with 10 ms intervals (within
+    3% at 100 ms). With 1 ms, a 4 W call beside three of 1 W runs for 2 s in 600, and not 103 s.
+  - Loads of 55% and 45% on one core collide with 10 ms intervals, and the first loses a tenth of its
+    time. With 1 ms, two of 50% each lose half.
+  - With 1 ms, backups take the heat whenever a call asks for nothing, and the example's audio loses a
+    third of its time at the case's limit.
+  - Turns go round a whole class, and not each core. With 1 ms, two of five equal tasks share a core
+    one to four.
+- **Should a call run while the case is cold, if the air is at or above its limit?** Nothing does,
+  since the case will then pass its limit anyway, and any work brings that on sooner. A phone that's
+  taken from 22 °C into air at 43 °C does no work, though its case is only 33 °C after five minutes.
+- **Should the allowance count on cooling that's still to come?** It doesn't, which is what makes it
+  provably safe. The case levels off 0.2 °C under its limit. But with cores of 2 J/K and a case of
+  20 J/K it's 4.7 °C under, and a 2.2 W call that the phone could keep up gets 1.9 W.
 
 ## Rules that must always hold
 1. No task runs in an interval that's predicted to cross a temperature limit.
@@ -37,13 +56,11 @@
   task may move in every interval.
 - A phone that starts over a limit is accepted, and nothing runs until it has cooled. A part whose
   peak was over its limit is marked in the report, and the exit code is still 0.
-- If the air is at or above the case's limit, nothing ever runs, even while the case is still cold.
-- The allowance ignores the cooling that's still to come, so the case levels off a little under its
-  limit. The gap is wider if the cores hold much heat compared with the case.
 - The case's limit can't be above the chip's.
 - `duration_s`, `start_s` and `until_s` must be whole numbers of intervals.
 - An interval is refused if, for any link, conductance × interval is more than half the smaller
-  capacity. The message gives the longest interval that the link allows.
+  capacity. The message gives the longest interval that the link allows. Near that the model is
+  coarse: at the longest that the link to the air allows, the case's rise is shown as half its size.
 - Parts that are within a millikelvin or two of each other may exchange no heat.
 - A task runs on one core in an interval. It doesn't ask again for time that it lost, but `work_s`
   counts only the time that it ran, so it finishes later.
@@ -54,7 +71,8 @@
 - A task that's short of time is charged forced idle on the one hot core that would have given it
   most. If that core's time isn't enough for all such tasks, they take turns.
 - Heat is shared in equal joules, in whole ticks, and tasks that have had least take turns at an odd
-  tick. The order of turns is scrambled, but the same in every run. If the allowance buys less than a tick for each, the cheapest tasks may get it all.
+  tick. The order of turns is scrambled, but the same in every run. If the allowance buys less than
+  a tick for each, the cheapest tasks may get it all.
 - A move is counted when a task works on another core than the one where it last worked.
 - A task finishes at the end of the interval in which it does the last of its work.
 - Names must be printable, and no two cores or two tasks may share one. Unknown fields are refused.

@@ -7,8 +7,8 @@ history, and the time that each task lost to cooling.
     ./heatbudget examples/video-call.json --every 3m
 
 In that example, an update and a backup start three minutes into a video call. They get only the heat
-that the call leaves, and the call loses time only when a screen share takes it past what the case
-can shed. Here's part of [the report](examples/video-call.txt):
+that the call leaves, but that warms the case to its limit. So the call loses time when a screen share
+takes it past what the case can shed. Here's part of [the report](examples/video-call.txt):
 
     History (s, °C, W)
         time     cpu0     cpu1     cpu2     cpu3     case  foreground  background  allowance
@@ -37,10 +37,13 @@ A tick is 1 ms. Before each interval, the kernel:
 3. **Places** the foreground tasks, hottest first. A task stays on its core while it fits, and
    otherwise moves to where it would get the most ticks, or the coolest such core. It leaves a hot
    core for a busier one only if that has more to spare.
-4. **Shares** time and heat equally among them. What a modest task leaves goes to the others. Ticks
-   that a task has time for but no heat for are forced idle, and are its time lost to cooling. So
-   are the extra ticks that it would have had on an idle core that's too hot for it.
+4. **Shares** each core's time, and the heat, equally among them. What a modest task leaves goes to
+   the others. Ticks that a task has time for but no heat for are forced idle, and are its time lost
+   to cooling. So are the extra ticks that it would have had on an idle core that's too hot for it.
 5. Does the same for **background** tasks with what's left, unless a foreground task went short.
+
+Each interval is judged by itself. So with intervals of 10 ms or less, rounding to whole ticks can
+cost a task much of its time. [NOTES.md](NOTES.md) lists that among its open questions.
 
 ## The scenario
 It's a JSON object like [the example](examples/video-call.json). Each field's name ends in its unit.
@@ -109,11 +112,15 @@ These hold of the parts that the simulation calls:
   other figures are compared with the simulation's on generated scenarios.
 - The count of moves, and the time at which a task finishes.
 - The choice of core for a task that fits on none. It's compared with a plain version on generated
-  phones, where a lone call also has to get as much as any core could give it.
+  phones, where a lone call also has to get as much as any core could give it, and the last of
+  several tasks as much as any other core had to spare.
+- How much of a task's lost time is cooling when it has fled a hot core. The proofs above say when
+  there must be some and when there may be, and fixed cases check the amount.
 - That what modest tasks leave is shared equally too, that core time is, and that tasks take turns at
   an odd tick. On generated tasks of one power, each is within a tick of what dealing out the heat a
   tick at a time gives it. With mixed powers, none has more than three of the dearest ticks' heat
-  beyond a throttled task that could have used it.
+  beyond a throttled task that could have used it. Identical tasks on one core end a long run with
+  nearly the same time.
 - That the allowance isn't needlessly small, on a few fixed cases.
 - That heat flows at the right rate, since the claims take the prediction from the model itself. Each
   link's flow is checked on generated parts. On the example, a finer model in floats agrees to
