@@ -153,3 +153,287 @@ test "a reader that goes away ends the tool with 141" with scenarios {
     expect process.wait_for_exit(1m) == 141
   })
 }
+
+// These build scenarios with the example's air, case, limits and cores.
+fn phone(seconds: Int, cores: [Text], tasks: [Text], links: Str = "[]") -> Text {
+  """
+    \{
+      "duration_s": {seconds}, "air_c": 28,
+      "case": \{"limit_c": 43, "capacity_j_per_k": 70, "to_air_w_per_k": 0.18},
+      "chip": \{"limit_c": 75, "cores": [{cores.join(", ")}], "links": {links}},
+      "tasks": [{tasks.join(", ")}]
+    }
+    """
+}
+
+fn core(name: Str) -> Text {
+  """
+    \{"name": "{name}", "capacity_j_per_k": 0.2, "to_case_w_per_k": 0.04}
+    """
+}
+
+fn sealed_core(name: Str, degrees: Str) -> Text {
+  """
+    \{"name": "{name}", "capacity_j_per_k": 0.2, "to_case_w_per_k": 0, "start_c": {degrees}}
+    """
+}
+
+const in_a_row = """
+  [
+    \{"between": ["cpu0", "cpu1"], "w_per_k": 0.01},
+    \{"between": ["cpu1", "cpu2"], "w_per_k": 0.01},
+    \{"between": ["cpu2", "cpu3"], "w_per_k": 0.01}
+  ]
+  """
+
+fn task(name: Str, class: Str, watts: Str, load: Int, start: Int = 0) -> Text {
+  """
+    \{
+      "name": "{name}", "class": "{class}",
+      "power_w": {watts}, "load_percent": {load}, "start_s": {start}
+    }
+    """
+}
+
+fn expect_report(options: Str, input: Str, stdout: Str) {
+  with_tool(() => {
+    expect run_command(options, input: input) == CommandResult { stdout }
+  })
+}
+
+test "two calls share a core to make room for a third, and the backup runs" with scenarios {
+  tasks = [
+    task("video", "foreground", "1", 40),
+    task("share", "foreground", "1", 40),
+    task("audio", "foreground", "0.3", 100),
+    task("backup", "background", "0.1", 10),
+  ]
+
+  input = phone(60, [core("cpu0"), core("cpu1")], tasks)
+  expect_report("--every 30s", input, """
+    History (s, °C, W)
+      time     cpu0     cpu1     case  foreground  background  allowance
+     0.000    28.00    28.00    28.00
+    30.000    35.79    48.51    28.38        1.10        0.01      ample
+    60.000    36.24    48.99    28.81        1.10        0.01      ample
+
+    Tasks (s)
+    task    class          ran  lost to cooling  waited for a core  moves  finished
+    video   foreground  24.000            0.000              0.000      0         -
+    share   foreground  24.000            0.000              0.000      0         -
+    audio   foreground  60.000            0.000              0.000      0         -
+    backup  background   6.000            0.000              0.000      0         -
+
+    Cores (ticks of 1 ms)
+    core   work  forced idle  natural idle  elapsed
+    cpu0  60000            0             0    60000
+    cpu1  54000            0          6000    60000
+
+    Peaks (°C)
+    part   peak  limit
+    cpu0  36.24  75.00
+    cpu1  48.99  75.00
+    case  28.81  43.00
+
+    """)
+}
+
+test "room is made on four cores too" with scenarios {
+  tasks = [
+    task("video", "foreground", "1.2", 50),
+    task("share", "foreground", "1", 30),
+    task("camera", "foreground", "0.8", 25),
+    task("maps", "foreground", "1", 20),
+    task("audio", "foreground", "0.2", 90),
+    task("backup", "background", "0.1", 10),
+  ]
+
+  input =
+    phone(60, [core("cpu0"), core("cpu1"), core("cpu2"), core("cpu3")], tasks, links: in_a_row)
+  expect_report("--every 30s", input, """
+    History (s, °C, W)
+      time     cpu0     cpu1     cpu2     cpu3     case  foreground  background  allowance
+     0.000    28.00    28.00    28.00    28.00    28.00
+    30.000    36.11    49.28    35.43    30.00    28.51        1.48        0.01      ample
+    60.000    36.71    49.88    36.02    30.59    29.08        1.48        0.01      ample
+
+    Tasks (s)
+    task    class          ran  lost to cooling  waited for a core  moves  finished
+    video   foreground  30.000            0.000              0.000      0         -
+    share   foreground  18.000            0.000              0.000      0         -
+    camera  foreground  15.000            0.000              0.000      0         -
+    maps    foreground  12.000            0.000              0.000      0         -
+    audio   foreground  54.000            0.000              0.000      0         -
+    backup  background   6.000            0.000              0.000      0         -
+
+    Cores (ticks of 1 ms)
+    core   work  forced idle  natural idle  elapsed
+    cpu0  54000            0          6000    60000
+    cpu1  60000            0             0    60000
+    cpu2  15000            0         45000    60000
+    cpu3   6000            0         54000    60000
+
+    Peaks (°C)
+    part   peak  limit
+    cpu0  36.71  75.00
+    cpu1  49.88  75.00
+    cpu2  36.02  75.00
+    cpu3  30.59  75.00
+    case  29.08  43.00
+
+    """)
+}
+
+test "room is made for a call that starts later, and the moves are counted" with scenarios {
+  tasks = [
+    task("video", "foreground", "1", 40),
+    task("share", "foreground", "1", 40),
+    task("audio", "foreground", "0.3", 100, start: 5),
+    task("backup", "background", "0.1", 10),
+  ]
+
+  input = phone(10, [core("cpu0"), core("cpu1")], tasks)
+  expect_report("--every 5s", input, """
+    History (s, °C, W)
+      time     cpu0     cpu1     case  foreground  background  allowance
+     0.000    28.00    28.00    28.00
+     5.000    34.52    34.36    28.02        0.80        0.01      ample
+    10.000    35.18    43.23    28.07        1.10        0.01      ample
+
+    Tasks (s)
+    task    class         ran  lost to cooling  waited for a core  moves  finished
+    video   foreground  4.000            0.000              0.000      1         -
+    share   foreground  4.000            0.000              0.000      0         -
+    audio   foreground  5.000            0.000              0.000      0         -
+    backup  background  1.000            0.000              0.000      1         -
+
+    Cores (ticks of 1 ms)
+    core  work  forced idle  natural idle  elapsed
+    cpu0  7500            0          2500    10000
+    cpu1  6500            0          3500    10000
+
+    Peaks (°C)
+    part   peak  limit
+    cpu0  35.18  75.00
+    cpu1  43.23  75.00
+    case  28.07  43.00
+
+    """)
+}
+
+test "making room passes over a core that's too hot" with scenarios {
+  tasks = [
+    task("video", "foreground", "1", 40),
+    task("share", "foreground", "1", 40),
+    task("audio", "foreground", "0.3", 100),
+    task("backup", "background", "0.1", 10),
+  ]
+
+  input = phone(1, [sealed_core("cpu0", "74.9"), core("cpu1"), core("cpu2")], tasks)
+  expect_report("--every 1s", input, """
+    History (s, °C, W)
+     time     cpu0     cpu1     cpu2     case  foreground  background  allowance
+    0.000    74.90    28.00    28.00    28.00
+    1.000    74.90    29.37    31.70    28.00        1.10        0.01      ample
+
+    Tasks (s)
+    task    class         ran  lost to cooling  waited for a core  moves  finished
+    video   foreground  0.400            0.000              0.000      0         -
+    share   foreground  0.400            0.000              0.000      0         -
+    audio   foreground  1.000            0.000              0.000      0         -
+    backup  background  0.100            0.000              0.000      0         -
+
+    Cores (ticks of 1 ms)
+    core  work  forced idle  natural idle  elapsed
+    cpu0     0            0          1000     1000
+    cpu1  1000            0             0     1000
+    cpu2   900            0           100     1000
+
+    Peaks (°C)
+    part   peak  limit
+    cpu0  74.90  75.00
+    cpu1  29.37  75.00
+    cpu2  31.70  75.00
+    case  28.00  43.00
+
+    """)
+}
+
+test "calls stay where they were placed if no packing holds them all" with scenarios {
+  tasks = [
+    task("video", "foreground", "1", 80),
+    task("share", "foreground", "1", 80),
+    task("audio", "foreground", "0.3", 30),
+    task("backup", "background", "0.1", 10),
+  ]
+
+  input = phone(10, [core("cpu0"), core("cpu1")], tasks)
+  expect_report("--every 10s", input, """
+    History (s, °C, W)
+      time     cpu0     cpu1     case  foreground  background  allowance
+     0.000    28.00    28.00    28.00
+    10.000    45.19    45.41    28.13        1.59        0.00      ample
+
+    Tasks (s)
+    task    class         ran  lost to cooling  waited for a core  moves  finished
+    video   foreground  7.000            0.000              1.000      0         -
+    share   foreground  8.000            0.000              0.000      0         -
+    audio   foreground  3.000            0.000              0.000      0         -
+    backup  background  0.000            0.000              1.000      0         -
+
+    Cores (ticks of 1 ms)
+    core   work  forced idle  natural idle  elapsed
+    cpu0  10000            0             0    10000
+    cpu1   8000            0          2000    10000
+
+    Peaks (°C)
+    part   peak  limit
+    cpu0  45.19  75.00
+    cpu1  45.41  75.00
+    case  28.13  43.00
+
+    """)
+}
+
+test "calls stay where they were placed if only a cleverer packing holds them all" with scenarios {
+  // 50 + 30 + 20 and 40 + 30 + 30 would fit.
+  tasks = [
+    task("a", "foreground", "0.5", 50),
+    task("b", "foreground", "0.3", 40),
+    task("c", "foreground", "1", 30),
+    task("d", "foreground", "0.3", 30),
+    task("e", "foreground", "1.5", 30),
+    task("f", "foreground", "1.5", 20),
+    task("backup", "background", "0.1", 10),
+  ]
+
+  input = phone(10, [core("cpu0"), core("cpu1")], tasks)
+  expect_report("--every 10s", input, """
+    History (s, °C, W)
+      time     cpu0     cpu1     case  foreground  background  allowance
+     0.000    28.00    28.00    28.00
+    10.000    44.10    43.67    28.12        1.46        0.00      ample
+
+    Tasks (s)
+    task    class         ran  lost to cooling  waited for a core  moves  finished
+    a       foreground  4.000            0.000              1.000      0         -
+    b       foreground  4.000            0.000              0.000      0         -
+    c       foreground  3.000            0.000              0.000      0         -
+    d       foreground  3.000            0.000              0.000      0         -
+    e       foreground  3.000            0.000              0.000      0         -
+    f       foreground  2.000            0.000              0.000      0         -
+    backup  background  0.000            0.000              1.000      0         -
+
+    Cores (ticks of 1 ms)
+    core   work  forced idle  natural idle  elapsed
+    cpu0  10000            0             0    10000
+    cpu1   9000            0          1000    10000
+
+    Peaks (°C)
+    part   peak  limit
+    cpu0  44.10  75.00
+    cpu1  43.67  75.00
+    case  28.12  43.00
+
+    """)
+}
