@@ -4,6 +4,7 @@ import ./budget {
   Limits, allowance, cooling_is_safe, is_safe, is_within, room, safe_is_within, spending_is_safe,
 }
 import ./crowding { charge_hot_cores, none_is_kept_waiting }
+import ./packing { can_be_packed }
 import ./placement { are_well_placed, place, stay_well_placed }
 import ./sharing { Run, Supply, Ticks, forgone_on, is_equal_share, share, spent, spent_on }
 import ./thermal { Heat, Phone, Temperature, max_cores, max_temperature }
@@ -72,6 +73,14 @@ pub fn run_interval(
     [interval; max_cores],
     rooms(predicted(old phone), limits),
   )
+
+  // If the packing holds the foreground, none of it waits, and only the allowance holds it back.
+  claim if is_packable(old foreground, predicted(old phone), limits, interval) {
+    every run in foreground {
+      run.slot == run.asked
+        and (run.work == run.asked or run.power > unspent(result, foreground, background))
+    }
+  }
 
   // Each of a core's ticks is in one task's slot, is forgone by one, or is left over.
   claim every core in 0..phone.core_count() {
@@ -290,6 +299,11 @@ pub spec fn are_planned(runs: [Run], requests: [Run], phone: Phone) -> Bool {
       and run.work <= run.slot
       and run.slot + run.forgone <= run.asked
   }
+}
+
+// The packing finds a core for every run, in a whole interval on this `idle` phone.
+pub spec fn is_packable(runs: [Run], idle: Phone, limits: Limits, interval: Ticks) -> Bool {
+  can_be_packed(runs, idle.core_count(), [interval; max_cores], rooms(idle, limits))
 }
 
 spec fn unspent(outcome: Outcome, foreground: [Run], background: [Run]) -> Int {

@@ -188,6 +188,34 @@ fn plain_cores(runs: [Run], time: [Int], bodies: [Body], is_foreground: Bool) ->
   chosen
 }
 
+// The README's rule for making room. It's none if some run finds no core.
+fn plain_packing(runs: [Run], interval: Int, cores: [Body]) -> List<Int>? {
+  var chosen = List.filled(runs.size, -1)
+  for at in List.filled_by(runs.size, at => at).sorted_by(at => (-runs[at].asked, at)) {
+    chosen[at] = try List.filled_by(cores.size, core => core).find_where(core => {
+      there = List
+        .filled_by(runs.size, other => other)
+        .filter(other => other == at or chosen[other] == core)
+      plain_fits(there.map(other => runs[other]), interval, cores[core])
+    })
+  }
+
+  chosen
+}
+
+fn plain_fits(runs: [Run], interval: Int, core: Body) -> Bool {
+  runs.sum(run => Int(run.asked)) <= interval
+    and core.heat + runs.sum(run => run.asked * run.power) <= core.capacity * usual.chip
+}
+
+test "calls that the packing holds lose no time" (cores: DrawnCores, calls: DrawnRuns) {
+  var phone = phone_with(cores), background = List<Run>()
+  var foreground = runs_of(calls.first_items(each(2..=8)), cores.size)
+  if plain_packing(foreground, 13, phone.bodies[..cores.size]) is none { return }
+  _ = run_interval(edit phone, usual, 13, 0, edit foreground, edit background)
+  expect foreground.all(run => run.work == run.asked)
+}
+
 test "both classes are placed as a plain version places them" (
   cores: DrawnCores,
   calls: DrawnRuns,

@@ -160,7 +160,7 @@ spec fn is_well_placed(
   }
 }
 
-spec fn fits(
+pub spec fn fits(
   run: Run,
   core: Int,
   ahead: [Run],
