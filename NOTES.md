@@ -7,14 +7,9 @@ Figures are for the example's phone, unless they say otherwise.
   earlier. Without its update and backup, the example's call would lose nothing, and not 23.1 s. A
   3 W call loses nothing in 200 s alone, and 6.7 s beside three backups that keep every core hot.
   A reserve would protect calls, and slow the backups.
-- **Should the kernel move tasks to make room for another?** It moves only one that doesn't fit. On
-  two cool cores, calls of 40% and 40% take one each, and a milder one of 100% then gets 60%, though
-  all three would fit. Moves for heat can leave tasks spread like that too. The time that's lost
-  afterward is reported as waiting, so "lost to cooling" can be less than all that heat has cost.
 - **Is a foreground task that's short of core time "throttled"?** To be safe, it is: moving tasks for
   heat can be what left it short. So while foreground tasks overfill any core, all background work
-  waits, even on a cool phone with spare time on another core. Beside those three calls, a backup
-  never runs.
+  waits, even on a cool phone with spare time on another core.
 - **Should a task make up for rounding in later intervals?** It doesn't, which matters when intervals
   are short. The alternative is to carry each task's shortfall forward, or to refuse such intervals.
   - At the case's limit, the update gets two thirds of the backup's heat with 10 ms intervals (within
@@ -46,7 +41,10 @@ Figures are for the example's phone, unless they say otherwise.
 8. Every tick that a task is credited with heats its core by that task's whole power.
 9. Within a class and an interval, no task gets more heat than a throttled one that could have used
    it, apart from rounding to whole ticks.
-10. A task that doesn't fit on its core moves to the coolest one that it does fit on, if there is one.
+10. A task that doesn't fit on its core moves to the coolest one that it does fit on, if there is one,
+    except in an interval in which the foreground is packed to make room (README.md has the rule).
+11. Whenever that packing holds all my foreground tasks, none of them waits for a core, and none
+    loses time unless the allowance runs out. Making room never breaks rule 1 or rule 4.
 
 ## Other rules
 - A temperature may reach its limit. Only going above it counts as crossing.
@@ -65,9 +63,9 @@ Figures are for the example's phone, unless they say otherwise.
 - A task runs on one core in an interval. It doesn't ask again for time that it lost, but `work_s`
   counts only the time that it ran, so it finishes later.
 - The hottest task is the one with the largest power × load, or else the first in the file.
-- A foreground task leaves a hot core for a busier one only if that has more ticks to spare than the
-  hot core would give it. A background task goes if an equal share there is more. Either then shares
-  that core's time equally with those of its class, who may lose some.
+- Unless room is made, a foreground task leaves a hot core for a busier one only if that has more
+  ticks to spare than the hot core would give it. A background task goes if an equal share there is
+  more. Either then shares that core's time equally with those of its class, who may lose some.
 - A task that's short of time is charged forced idle on the one hot core that would have given it
   most. If that core's time isn't enough for all such tasks, they take turns.
 - Heat is shared in equal joules, in whole ticks, and tasks that have had least take turns at an odd

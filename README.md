@@ -36,11 +36,24 @@ A tick is 1 ms. Before each interval, the kernel:
    way there from the cores. Each core also has its own room under the chip's limit.
 3. **Places** the foreground tasks, hottest first. A task stays on its core while it fits, and
    otherwise moves to where it would get the most ticks, or the coolest such core. It leaves a hot
-   core for a busier one only if that has more to spare.
+   core for a busier one only if that has more to spare. If the tasks then ask too much of some
+   core, it tries to **make room**, as below.
 4. **Shares** each core's time, and the heat, equally among them. What a modest task leaves goes to
    the others. Ticks that a task has time for but no heat for are forced idle, and are its time lost
    to cooling. So are the extra ticks that it would have had on an idle core that's too hot for it.
-5. Does the same for **background** tasks with what's left, unless a foreground task went short.
+5. Places and shares in the same way for **background** tasks with what's left, unless a foreground
+   task went short. No room is made for them.
+
+Room is made when the foreground tasks, as they're first placed, ask more of some core than it has
+time for, or room for under the chip's limit. One other packing is then tried. It starts from empty
+cores, and takes the tasks by the ticks that they ask for in this interval, most first. Ties go to
+the hottest, and then to the first in the file. Each goes on the first core in the file that still
+has both time and room for all that it asks. The allowance plays no part.
+
+If every foreground task finds a core, that packing is used, even if it moves a task that fitted or
+passes over a cooler core. If any doesn't, the first placement stands whole, even if a cleverer one
+would fit. So on two cores, calls of 40%, 40% and 100% all run in full. But calls of 50%, 40%, 30%,
+30%, 30% and 20% may not, though 50 + 30 + 20 and 40 + 30 + 30 would fit.
 
 Each interval is judged by itself. So with intervals of 10 ms or less, rounding to whole ticks can
 cost a task much of its time. [NOTES.md](NOTES.md) lists that among its open questions.
@@ -84,6 +97,8 @@ These hold for any phone and tasks, of the figures that the simulation hands to 
 - A task loses time to cooling only if one more tick wouldn't fit in the allowance or on a core that
   was kept idle, if all that it asks wouldn't fit on such a core while another was full, or if it's
   background work that's paused for the foreground.
+- In an interval in which the packing above holds all the foreground tasks, none of them waits for a
+  core, and one loses time only if another of its ticks wouldn't fit in the allowance.
 - A task waits for a core only if some core is full. Nor is it said to wait while a core that's too
   hot for it is naturally idle for longer than the task was given, unless it's background work that
   waits for the foreground.
@@ -91,10 +106,13 @@ These hold for any phone and tasks, of the figures that the simulation hands to 
 
 These hold of the parts that the simulation calls:
 - **Order.** The kernel is given every task that asks for time, the largest power × load first.
-- **Moving.** If a foreground task has time and room on any core, beside the hotter ones, it's put on
-  such a core. That's where it last worked if it can be, and otherwise the coolest, counting the
-  heat that the hotter ones ask for. Background tasks are placed by the same proved function, but
-  that it's given what the foreground left is only tested.
+- **Making room.** The foreground tasks are packed, just as described above, whenever their first
+  placement asks too much of a core and the packing holds them all. In every other interval, each
+  stays where it was first placed.
+- **Moving.** In those other intervals, if a foreground task has time and room on any core, beside
+  the hotter ones, it's put on such a core. That's where it last worked if it can be, and otherwise
+  the coolest, counting the heat that the hotter ones ask for. Background tasks are always placed
+  so, by the same proved function, but that it's given what the foreground left is only tested.
 - **Sharing.** A throttled task has had every tick that an equal share pays for, unless it's paused
   for the foreground. That share is the allowance that's left for its class, or the room that's left
   on its core, divided among the class's tasks there, whichever is less. The proof doesn't cover a

@@ -4,8 +4,8 @@ import ./budget {
   Limits, allowance, cooling_is_safe, is_safe, is_within, room, safe_is_within, spending_is_safe,
 }
 import ./crowding { charge_hot_cores, none_is_kept_waiting }
-import ./packing { can_be_packed }
-import ./placement { are_well_placed, place, stay_well_placed }
+import ./packing { are_well_chosen, can_be_packed, choice_stands, choose_cores }
+import ./placement { grants_leave_space }
 import ./sharing { Run, Supply, Ticks, forgone_on, is_equal_share, share, spent, spent_on }
 import ./thermal { Heat, Phone, Temperature, max_cores, max_temperature }
 
@@ -66,12 +66,15 @@ pub fn run_interval(
     have_equal_shares(background, foreground, result.allowance, predicted(old phone), limits)
   }
 
-  // A foreground task that's too hot for its core moves to the coolest one that it fits on.
-  claim are_well_placed(
+  // A foreground task that's too hot for its core moves to the coolest one that it fits on, except
+  // in an interval in which room is made.
+  claim are_well_chosen(
     foreground,
+    old foreground,
     predicted(old phone),
-    [interval; max_cores],
-    rooms(predicted(old phone), limits),
+    Supply { cores: [interval; max_cores], total: interval * max_cores },
+    Supply { cores: rooms(predicted(old phone), limits), total: result.allowance },
+    is_foreground: true,
   )
 
   // If the packing holds the foreground, none of it waits, and only the allowance holds it back.
@@ -118,13 +121,14 @@ pub fn run_interval(
   spec idle = phone
 
   var time = Supply { cores: [interval; max_cores], total: interval * max_cores }
-  var left = serve(edit foreground, edit phone, limits, edit time, allowed, turn, may_crowd: false)
+  var left =
+    serve(edit foreground, edit phone, limits, edit time, allowed, turn, is_foreground: true)
   if foreground.any(run => run.cooling() > 0) { left = 0 }
 
   // While foreground work waits, background work gets no slots. So it waits too, and heat isn't
   // blamed.
   if foreground.all(run => run.waiting() == 0) {
-    _ = serve(edit background, edit phone, limits, edit time, left, turn, may_crowd: true)
+    _ = serve(edit background, edit phone, limits, edit time, left, turn, is_foreground: false)
   }
 
   proof {
@@ -149,7 +153,7 @@ fn serve(
   edit time: Supply,
   allowed: Size,
   turn: Size,
-  may_crowd: Bool,
+  is_foreground: Bool,
 ) -> Size {
   proved require are_new(runs) and time.total == time.cores.sum()
   claim are_planned(runs, old runs, phone) and is_heated_by(runs, phone, old phone)
@@ -173,11 +177,25 @@ fn serve(
   claim have_equal_shares(runs, [], allowed, old phone, limits)
   claim if (old phone).total_above(limits.chip) == 0 { phone.total_above(limits.chip) == 0 }
 
-  claim are_well_placed(runs, old phone, (old time).cores, rooms(old phone, limits))
+  claim are_well_chosen(
+    runs,
+    old runs,
+    old phone,
+    old time,
+    Supply { cores: rooms(old phone, limits), total: allowed },
+    is_foreground,
+  )
+
+  claim if is_foreground
+      and can_be_packed(old runs, phone.core_count(), (old time).cores, rooms(old phone, limits)) {
+    every run in runs {
+      run.slot == run.asked and (run.work == run.asked or run.power > result)
+    }
+  }
 
   var heat = Supply { cores: rooms(phone, limits), total: allowed }
-  place(edit runs, phone, time, heat, may_crowd)
-  spec placed = runs
+  choose_cores(edit runs, phone, time, heat, is_foreground)
+  spec chosen = runs
   first = whose_turn(turn, runs.size)
   share(edit runs, :time, edit time, first)
   spec (slotted, offered) = (runs, heat)
@@ -204,13 +222,26 @@ fn serve(
     spent_on(core, runs, :time) + time.cores[core] == (old time).cores[core]
   }
 
+  prove gets_all_that_fits(runs, heat.total, phone, limits)
   prove have_equal_shares(runs, [], allowed, old phone, limits)
   charge_hot_cores(edit runs, phone, limits, edit time, first)
+  prove gets_all_that_fits(runs, heat.total, phone, limits)
   prove every core in 0..max_cores {
     runs.count(run => run.core == core) == heated.count(run => run.core == core)
   }
 
-  proof stay_well_placed(runs, placed, old phone, (old time).cores, offered.cores)
+  prove have_equal_shares(runs, [], allowed, old phone, limits)
+
+  proof choice_stands(runs, chosen, old runs, old phone, old time, offered, is_foreground)
+  prove if is_foreground
+      and can_be_packed(old runs, phone.core_count(), (old time).cores, offered.cores) {
+    every run in runs {
+      run.slot == run.asked and (run.work == run.asked or run.power > heat.total)
+    }
+  } by {
+    grants_leave_space(runs, (old time).cores, offered.cores)
+  }
+
   heat.total
 }
 

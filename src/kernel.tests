@@ -216,6 +216,27 @@ test "calls that the packing holds lose no time" (cores: DrawnCores, calls: Draw
   expect foreground.all(run => run.work == run.asked)
 }
 
+// The packing is only tried if the calls ask too much of a core where they were first placed.
+fn plain_foreground_cores(runs: [Run], interval: Int, cores: [Body]) -> List<Int> {
+  chosen = plain_cores(runs, List.filled(cores.size, interval), cores, true)
+  for core, body in cores {
+    there = List.filled_by(runs.size, at => at).filter(at => chosen[at] == core)
+    if not plain_fits(there.map(at => runs[at]), interval, body) {
+      return plain_packing(runs, interval, cores) else chosen
+    }
+  }
+
+  chosen
+}
+
+test "a small call gives up the only core that has room for a large one" {
+  var phone = phone_with([DrawnCore { size: 1, room: 2 }, DrawnCore { size: 4, room: 3 }])
+  var foreground = [Run { task: 0, power: 3, asked: 3 }, Run { task: 1, power: 6, asked: 6 }]
+  var background = List<Run>()
+  _ = run_interval(edit phone, usual, 13, 0, edit foreground, edit background)
+  expect foreground.map(run => (Int(run.core), Int(run.work))) == [(0, 3), (1, 6)]
+}
+
 test "both classes are placed as a plain version places them" (
   cores: DrawnCores,
   calls: DrawnRuns,
@@ -224,10 +245,11 @@ test "both classes are placed as a plain version places them" (
   var phone = phone_with(cores), bodies = copy phone.bodies, time = List.filled(cores.size, 13)
 
   // With fewer calls, there's more often something left for the backups.
-  var foreground = runs_of(calls.first_items(each(1, 8)), cores.size)
+  var foreground = runs_of(calls.first_items(each(1..=8)), cores.size)
   var background = runs_of(backups, cores.size)
   _ = run_interval(edit phone, usual, 13, 0, edit foreground, edit background)
-  expect foreground.map(run => Int(run.core)) == plain_cores(foreground, time, bodies, true)
+  expect foreground.map(run => Int(run.core))
+    == plain_foreground_cores(foreground, 13, bodies[..cores.size])
   if foreground.any(run => run.slot < run.asked) { return }
 
   for run in foreground {

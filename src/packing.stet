@@ -1,7 +1,166 @@
 // Makes room for tasks that would all fit on the cores, if they were packed more tightly.
-import ./placement { fits }
-import ./sharing { Run }
-import ./thermal { max_cores }
+part proofs/packing
+
+import ./placement {
+  all_fit, are_well_placed, fits, heat_asked, place, stay_well_placed, time_asked,
+}
+import ./sharing { Core, Run, Supply, Ticks, max_interval }
+import ./thermal { Phone, max_cores }
+
+// Places the runs as usual. If foreground runs then ask too much of a core, and the packing holds
+// them all, they're packed instead.
+pub fn choose_cores(
+  edit runs: [Run],
+  phone: Phone,
+  time: Supply,
+  heat: Supply,
+  is_foreground: Bool,
+) {
+  claim are_only_moved(runs, old runs) and every run in runs { run.core < phone.core_count() }
+  claim are_well_chosen(runs, old runs, phone, time, heat, is_foreground)
+
+  do_all_fit = place(edit runs, phone, time, heat, may_crowd: not is_foreground)
+  if do_all_fit or not is_foreground { return }
+  cores = phone.core_count()
+  if pack(edit runs, cores, time.cores, heat.cores, is_trial: true) {
+    _ = pack(edit runs, cores, time.cores, heat.cores, is_trial: false)
+  }
+}
+
+// Starts from empty cores, and gives each run the first that has time and room for it. Those that
+// ask for most go first, and equals keep their order. Returns whether every run found a core. A
+// trial moves none.
+fn pack(
+  edit runs: [Run],
+  cores: Size,
+  time: [Size; max_cores],
+  room: [Size; max_cores],
+  is_trial: Bool,
+) -> Bool {
+  proved require cores <= max_cores
+  claim result == can_be_packed(old runs, cores, time, room)
+  claim are_only_moved(runs, old runs)
+  claim if is_trial { runs == old runs }
+  claim if result and not is_trial {
+    are_packed(runs, cores, time, room) and all_fit(runs, time, room)
+  }
+
+  // The runs' order matters to the sharing, and a sorted copy would allocate. So there's a pass for
+  // each number of ticks that's asked for.
+  var time_left = time, room_left = room, done_from = max_interval + 1
+  spec var packed = runs
+  while most_asked_below(done_from, runs) is some(ticks) {
+    decreases done_from
+    invariant are_only_moved(packed, old runs) and runs == if is_trial { old runs } else { packed }
+    invariant are_packed_until(done_from, runs.size, packed, cores, time, room)
+    invariant is_left(time_left, room_left, packed_before(done_from, runs.size, packed), time, room)
+
+    proof next_pass(ticks, done_from, packed)
+    for at in 0..runs.size {
+      invariant are_only_moved(packed, old runs)
+        and runs == if is_trial { old runs } else { packed }
+      invariant are_packed_until(ticks, at, packed, cores, time, room)
+      invariant is_left(time_left, room_left, packed_before(ticks, at, packed), time, room)
+
+      proof next_run(ticks, at, packed)
+      if runs[at].asked != ticks { continue }
+      heat = ticks * runs[at].power
+      core = first_core_with(ticks, heat, cores, time_left, room_left) else {
+        proof stuck_for_good(at, packed, old runs, cores, time, room)
+        return false
+      }
+
+      spec earlier = packed
+      spec packed = packed.with_item_at(at, Run { ..packed[at], core })
+      proof {
+        stay_packed_until(ticks, at, packed, earlier, cores, time, room)
+        same_before(ticks, at, packed, earlier)
+        next_run(ticks, at, packed)
+      }
+
+      prove is_first_fit(packed[at], packed_before(ticks, at, packed), cores, time, room)
+      prove is_left(time_left, room_left, packed_before(ticks, at, packed), time, room)
+      prove every other in 0..max_cores {
+        time_asked(other, packed_before(ticks, at + 1, packed))
+            == time_asked(other, packed_before(ticks, at, packed))
+              + (if other == core { ticks } else { 0 })
+          and heat_asked(other, packed_before(ticks, at + 1, packed))
+            == heat_asked(other, packed_before(ticks, at, packed))
+              + (if other == core { heat } else { 0 })
+      }
+
+      time_left[core] -= ticks
+      room_left[core] -= heat
+      if not is_trial { runs[at].core = core }
+    }
+
+    done_from = ticks
+  }
+
+  proof all_done(done_from, packed)
+  prove ask_alike(packed, old runs) and are_packed(packed, cores, time, room)
+  true
+}
+
+fn most_asked_below(limit: Int, runs: [Run]) -> Ticks? {
+  claim if result is some(ticks) { ticks < limit }
+  claim every run in runs { run.asked >= limit or run.asked <= (result else -1) }
+
+  var most = -1
+  for run in runs {
+    if run.asked < limit { most = max(most, run.asked) }
+  }
+
+  Ticks.of(most)
+}
+
+fn first_core_with(
+  ticks: Ticks,
+  heat: Size,
+  cores: Size,
+  time: [Size; max_cores],
+  room: [Size; max_cores],
+) -> Core? {
+  proved require cores <= max_cores
+
+  for core in 0..cores {
+    if ticks <= time[core] and heat <= room[core] { return core }
+  }
+
+  none
+}
+
+// Foreground runs are packed just when their usual places ask too much of a core, and the packing
+// holds them all. Otherwise every run is in its usual place.
+pub spec fn are_well_chosen(
+  runs: [Run],
+  requests: [Run],
+  phone: Phone,
+  time: Supply,
+  heat: Supply,
+  is_foreground: Bool,
+) -> Bool {
+  opaque
+  usual = placed(requests, phone, time, heat, may_crowd: not is_foreground)
+  if is_foreground
+      and not all_fit(usual, time.cores, heat.cores)
+      and can_be_packed(requests, phone.core_count(), time.cores, heat.cores) {
+    are_packed(runs, phone.core_count(), time.cores, heat.cores)
+      and all_fit(runs, time.cores, heat.cores)
+  } else {
+    are_on_same_cores(runs, usual) and are_well_placed(runs, phone, time.cores, heat.cores)
+  }
+}
+
+fn placed(requests: [Run], phone: Phone, time: Supply, heat: Supply, may_crowd: Bool) -> List<Run> {
+  var runs = copy requests
+  _ = place(edit runs, phone, time, heat, may_crowd)
+  runs
+}
+
+spec fn are_on_same_cores(runs: [Run], others: [Run]) -> Bool {
+  runs.size == others.size and every at, run in runs { run.core == others[at].core }
+}
 
 // The packing finds a core for every run.
 pub spec fn can_be_packed(
@@ -10,13 +169,14 @@ pub spec fn can_be_packed(
   time: [Size; max_cores],
   room: [Size; max_cores],
 ) -> Bool {
+  opaque
   any packed: List<Run> {
     ask_alike(packed, runs) and are_packed(packed, cores, time, room)
   }
 }
 
 // Each run is on the first core that has time and room for it, beside those packed before it.
-pub spec fn are_packed(
+spec fn are_packed(
   runs: [Run],
   cores: Int,
   time: [Size; max_cores],
@@ -44,7 +204,12 @@ spec fn is_first_fit(
     and every core in 0..run.core { not fits(run, core, ahead, time, room) }
 }
 
-pub spec fn ask_alike(runs: [Run], others: [Run]) -> Bool {
+spec fn are_only_moved(runs: [Run], earlier: [Run]) -> Bool {
+  runs.size == earlier.size
+    and every at, run in runs { run == Run { ..earlier[at], core: run.core } }
+}
+
+spec fn ask_alike(runs: [Run], others: [Run]) -> Bool {
   runs.size == others.size and every at, run in runs {
     run.asked == others[at].asked and run.power == others[at].power
   }

@@ -2,7 +2,7 @@
 // afterward that keeps the limits.
 part proofs/placement
 
-import ./sharing { Core, Power, Run, Supply, Ticks }
+import ./sharing { Core, Power, Run, Supply, Ticks, spent_on }
 import ./thermal { Phone, max_cores }
 
 // What the tasks that were placed earlier have asked of a core, up to all that it has.
@@ -21,14 +21,17 @@ data Prospects {
 // A task that flees to a busy core takes time from those that are there. So unless it `may_crowd`,
 // it chooses among the cores that have the most time for it, or else one that has more to spare
 // than those would give it.
-pub fn place(edit runs: [Run], phone: Phone, time: Supply, heat: Supply, may_crowd: Bool) {
+//
+// Returns whether every core has the time and the room that its runs ask for.
+pub fn place(edit runs: [Run], phone: Phone, time: Supply, heat: Supply, may_crowd: Bool) -> Bool {
   claim runs.size == (old runs).size and every at, run in runs {
     run.core < phone.core_count() and run == Run { ..(old runs)[at], core: run.core }
   }
 
   claim are_well_placed(runs, phone, time.cores, heat.cores)
+  claim result == all_fit(runs, time.cores, heat.cores)
 
-  var bookings = [Booking {}; max_cores]
+  var bookings = [Booking {}; max_cores], do_all_fit = true
   for at in 0..runs.size {
     invariant every other, run in runs {
       run == Run { ..(old runs)[other], core: run.core }
@@ -37,6 +40,7 @@ pub fn place(edit runs: [Run], phone: Phone, time: Supply, heat: Supply, may_cro
 
     invariant are_well_placed(runs[..at], phone, time.cores, heat.cores)
     invariant are_booked(bookings, runs[..at], time, heat)
+    invariant do_all_fit == all_fit(runs[..at], time.cores, heat.cores)
 
     spec before = runs
     runs[at].core = best_core(runs[at], phone, time, heat, bookings, may_crowd)
@@ -44,10 +48,14 @@ pub fn place(edit runs: [Run], phone: Phone, time: Supply, heat: Supply, may_cro
     prove every other in 0..=at { runs[..other] == before[..other] }
     prove is_well_placed(run, runs[..at], phone, time.cores, heat.cores)
     edit booking = bookings[run.core]
+    (ticks, cost) = (booking.time + run.asked, booking.heat + run.asked * run.power)
+    if ticks > time.cores[run.core] or cost > heat.cores[run.core] { do_all_fit = false }
     booking.tasks += 1
-    booking.time = min(booking.time + run.asked, time.cores[run.core])
-    booking.heat = min(booking.heat + run.asked * run.power, heat.cores[run.core])
+    booking.time = min(ticks, time.cores[run.core])
+    booking.heat = min(cost, heat.cores[run.core])
   }
+
+  do_all_fit
 }
 
 fn best_core(
@@ -172,11 +180,18 @@ pub spec fn fits(
     and heat_asked(core, ahead) + run.asked * run.power <= room[core]
 }
 
-spec fn time_asked(core: Int, runs: [Run]) -> Int {
+// No core is asked for more time or room than it has.
+pub spec fn all_fit(runs: [Run], time: [Size; max_cores], room: [Size; max_cores]) -> Bool {
+  every core in 0..max_cores {
+    time_asked(core, runs) <= time[core] and heat_asked(core, runs) <= room[core]
+  }
+}
+
+pub spec fn time_asked(core: Int, runs: [Run]) -> Int {
   runs.sum(run => if run.core == core { run.asked } else { 0 })
 }
 
-spec fn heat_asked(core: Int, runs: [Run]) -> Int {
+pub spec fn heat_asked(core: Int, runs: [Run]) -> Int {
   runs.sum(run => if run.core == core { run.asked * run.power } else { 0 })
 }
 

@@ -13,7 +13,7 @@ fn cores_for(take runs: List<Run>, degrees: [Int], is_first_taken: Bool = false)
   var time = Supply { cores: [100; max_cores], total: 0 }, heat = copy time
   for core, each in degrees { heat.cores[core] = (80 - each) * 1_000_000 }
   if is_first_taken { time.cores[0] = 0 }
-  place(edit runs, phone, time, heat, may_crowd: each(false, true))
+  _ = place(edit runs, phone, time, heat, may_crowd: each(false, true))
   runs.map(run => Int(run.core))
 }
 

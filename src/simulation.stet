@@ -2,7 +2,7 @@
 part proofs/simulation
 
 import ./budget { allowance, cool_is_safe, is_cool, is_safe, is_within }
-import ./kernel { are_new, are_planned, predicted, run_interval }
+import ./kernel { are_new, are_planned, is_packable, predicted, run_interval }
 import ./ledger { Ledger, asked_by, cooling_of, idle_on, waiting_of, work_of, work_on }
 import ./scenario { Class, Scenario, Task }
 import ./sharing { Core, Run, spent, spent_on }
@@ -144,6 +144,18 @@ pub fn Simulation.step(edit self) {
         or (task.class is :background and any call in 0..@scenario.tasks.size {
           @scenario.tasks[call].class is :foreground and has_cooled(call, @ledger, old @ledger)
         })
+    }
+  }
+
+  // If the packing holds the foreground tasks, none of them waits, and one loses time only if
+  // another of its ticks is too much for the allowance.
+  claim if is_packable(@foreground, predicted(old @phone), @scenario.limits, @scenario.interval) {
+    every at, task in @scenario.tasks {
+      if task.class is :foreground {
+        waited(at, @ledger, old @ledger) == 0
+          and (not has_cooled(at, @ledger, old @ledger)
+            or heat_used(@scenario.tasks, @ledger, old @ledger) + task.power > @allowance)
+      }
     }
   }
 

@@ -193,3 +193,42 @@ test "throttled tasks use equal heat, though their powers differ" {
     expect used.all(heat => heat > 10 * 3 * watt and (heat - used[0]).abs() <= 2 * 3 * watt)
   }
 }
+
+// The core that each task works on in the first interval.
+fn first_cores(scenario: Scenario) -> List<Int> {
+  var simulation = Simulation(scenario)
+  simulation.step()
+  simulation.progress.map(progress => Int(progress.core else panic("every task works")))
+}
+
+test "of tasks that ask for as much, the hottest is packed first, and then the first in the file" {
+  // The three are first spread over the cores, which leaves none for the whole one.
+  for (powers, expected) in [([1, 1, 1], [1, 1, 2, 0]), ([1, 1, 2], [1, 2, 1, 0])] {
+    tasks = powers.map(power => Task { ..call(power * watt), load: 40 }) + [call(1000)]
+    expect first_cores(scenario_with(3, tasks)) == expected
+  }
+}
+
+test "tasks are packed by the ticks that they ask for now, and not by their loads" {
+  tasks = [
+    Task { ..call(watt), work: 30 },
+    Task { ..call(watt), load: 40 },
+    Task { ..call(1000), load: 90 },
+  ]
+  expect first_cores(scenario_with(2, tasks)) == [1, 1, 0]
+}
+
+test "room is made even if the allowance can't pay for it all, and that loss is cooling" {
+  // The case has 40 mJ to spare, and the calls ask for 110.
+  tasks = [Task { ..call(watt), load: 40 }, Task { ..call(watt), load: 40 }, call(300_000)]
+  var scenario = Scenario { ..scenario_with(2, tasks + [backup(1000)]), duration: 100 }
+  scenario.limits.case = celsius(25) + 2
+  simulation = run_all(scenario)
+  expect simulation.progress.map(progress => progress.core) == [1, 1, 0, none]
+  expect simulation.ledger.tasks[..3].all(ticks => ticks.cooling > 0 and ticks.waiting == 0)
+}
+
+test "no room is made for background tasks" {
+  tasks = [Task { ..backup(watt), load: 40 }, Task { ..backup(watt), load: 40 }, backup(1000)]
+  expect first_cores(scenario_with(2, tasks)) == [0, 1, 0]
+}

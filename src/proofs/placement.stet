@@ -75,3 +75,32 @@ pub proof fn stay_well_placed(
     }
   }
 }
+
+// If the runs all fit, a core still has the time and the room for what one of them wasn't granted.
+pub proof fn grants_leave_space(runs: [Run], time: [Size; max_cores], room: [Size; max_cores]) {
+  require every run in runs { run.work <= run.slot <= run.asked }
+  claim if all_fit(runs, time, room) {
+    every run in runs {
+      (run.slot == run.asked or spent_on(run.core, runs, :time) < time[run.core])
+        and (run.work == run.asked or spent_on(run.core, runs, :heat) + run.power <= room[run.core])
+    }
+  }
+
+  grants_are_within_asks(runs)
+}
+
+proof fn grants_are_within_asks(runs: [Run]) {
+  require every run in runs { run.work <= run.slot <= run.asked }
+  claim every core in 0..max_cores {
+    spent_on(core, runs, :time) <= time_asked(core, runs)
+      and spent_on(core, runs, :heat) <= heat_asked(core, runs)
+  }
+
+  claim every run in runs {
+    (run.slot == run.asked or spent_on(run.core, runs, :time) < time_asked(run.core, runs))
+      and (run.work == run.asked
+        or spent_on(run.core, runs, :heat) + run.power <= heat_asked(run.core, runs))
+  }
+
+  if runs.size > 0 { grants_are_within_asks(runs[..runs.size - 1]) }
+}
