@@ -72,23 +72,7 @@ fn pack(
 
       spec earlier = packed
       spec packed = packed.with_item_at(at, Run { ..packed[at], core })
-      proof {
-        stay_packed_until(ticks, at, packed, earlier, cores, time, room)
-        same_before(ticks, at, packed, earlier)
-        next_run(ticks, at, packed)
-      }
-
-      prove is_first_fit(packed[at], packed_before(ticks, at, packed), cores, time, room)
-      prove is_left(time_left, room_left, packed_before(ticks, at, packed), time, room)
-      prove every other in 0..max_cores {
-        time_asked(other, packed_before(ticks, at + 1, packed))
-            == time_asked(other, packed_before(ticks, at, packed))
-              + (if other == core { ticks } else { 0 })
-          and heat_asked(other, packed_before(ticks, at + 1, packed))
-            == heat_asked(other, packed_before(ticks, at, packed))
-              + (if other == core { heat } else { 0 })
-      }
-
+      proof one_more_is_packed(at, packed, earlier, cores, time, room)
       time_left[core] -= ticks
       room_left[core] -= heat
       if not is_trial { runs[at].core = core }

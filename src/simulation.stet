@@ -129,11 +129,7 @@ pub fn Simulation.step(edit self) {
   claim every at, task in @scenario.tasks {
     if has_cooled(at, @ledger, old @ledger) {
       heat_used(@scenario.tasks, @ledger, old @ledger) + task.power > @allowance
-        or (any core in 0..@ledger.cores.size {
-          @ledger.cores[core].forced_idle > (old @ledger).cores[core].forced_idle
-            and @phone.bodies[core].heat + task.power
-              > @phone.bodies[core].capacity * @scenario.limits.chip
-        })
+        or was_too_hot(task.power, @phone, @scenario, @ledger, old @ledger)
         or has_fled(
           asks(at, @scenario, old @ledger) * task.power,
           @phone,
@@ -238,7 +234,23 @@ pub fn Simulation.step(edit self) {
     idled(core, @ledger, old @ledger) == outcome.unasked[core]
   }
 
-  // So what the kernel claims of forgone time and of waiting holds of the ledger too.
+  // So what the kernel claims of a slot that's cut short holds of the ledger too.
+  spec used = heat_used(@scenario.tasks, @ledger, old @ledger)
+  prove every run in @foreground {
+    run.work == run.slot
+      or used + run.power > @allowance
+      or was_too_hot(run.power, @phone, @scenario, @ledger, old @ledger)
+  }
+
+  prove if every run in @foreground { run.cooling() == 0 } {
+    every run in @background {
+      run.work == run.slot
+        or used + run.power > @allowance
+        or was_too_hot(run.power, @phone, @scenario, @ledger, old @ledger)
+    }
+  }
+
+  // And so does what it claims of forgone time and of waiting.
   prove every run in @foreground {
     run.forgone == 0 or has_fled(run.asked * run.power, @phone, @scenario, @ledger, old @ledger)
   }
@@ -401,6 +413,20 @@ spec fn waited(task: Int, ledger: Ledger, earlier: Ledger) -> Int {
 
 spec fn has_cooled(task: Int, ledger: Ledger, earlier: Ledger) -> Bool {
   (ledger.tasks.get(task)?.cooling else 0) != (earlier.tasks.get(task)?.cooling else 0)
+}
+
+// A core that has no room for this much heat was kept idle.
+spec fn was_too_hot(
+  heat: Int,
+  phone: Phone,
+  scenario: Scenario,
+  ledger: Ledger,
+  earlier: Ledger,
+) -> Bool {
+  any core in 0..phone.core_count() {
+    was_kept_idle(core, ledger, earlier)
+      and phone.bodies[core].heat + heat > phone.bodies[core].capacity * scenario.limits.chip
+  }
 }
 
 // A core that has no room for this much heat was kept idle, and another was full.

@@ -47,6 +47,7 @@ spec fn book_alike(runs: [Run], others: [Run]) -> Bool {
   }
 }
 
+// What the runs that are done ask of each core depends only on those runs.
 proof fn same_before(ticks: Int, until: Int, runs: [Run], others: [Run]) {
   require 0 <= until <= runs.size and agree_until(ticks, until, runs, others)
   claim book_alike(packed_before(ticks, until, runs), packed_before(ticks, until, others))
@@ -126,6 +127,34 @@ proof fn stay_packed_until(
   }
 }
 
+// Giving the run at `at` the first core that holds it takes the packing one run further.
+proof fn one_more_is_packed(
+  at: Int,
+  runs: [Run],
+  earlier: [Run],
+  cores: Int,
+  time: [Size; max_cores],
+  room: [Size; max_cores],
+) {
+  require 0 <= at < runs.size and agree_until(runs[at].asked, at, runs, earlier)
+  require are_packed_until(runs[at].asked, at, earlier, cores, time, room)
+  require is_first_fit(runs[at], packed_before(runs[at].asked, at, earlier), cores, time, room)
+
+  spec run = runs[at]
+  claim are_packed_until(run.asked, at + 1, runs, cores, time, room)
+  claim every core in 0..max_cores {
+    (ahead, done) = (packed_before(run.asked, at, earlier), packed_before(run.asked, at + 1, runs))
+    ticks = if core == run.core { run.asked } else { 0 }
+    time_asked(core, done) == time_asked(core, ahead) + ticks
+      and heat_asked(core, done) == heat_asked(core, ahead) + ticks * run.power
+  }
+
+  stay_packed_until(run.asked, at, runs, earlier, cores, time, room)
+  same_before(run.asked, at, runs, earlier)
+  next_run(run.asked, at, runs)
+}
+
+// Any whole packing of the same runs agrees with this one, as far as this one has got.
 proof fn packing_is_unique(
   ticks: Int,
   until: Int,

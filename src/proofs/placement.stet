@@ -85,22 +85,4 @@ pub proof fn grants_leave_space(runs: [Run], time: [Size; max_cores], room: [Siz
         and (run.work == run.asked or spent_on(run.core, runs, :heat) + run.power <= room[run.core])
     }
   }
-
-  grants_are_within_asks(runs)
-}
-
-proof fn grants_are_within_asks(runs: [Run]) {
-  require every run in runs { run.work <= run.slot <= run.asked }
-  claim every core in 0..max_cores {
-    spent_on(core, runs, :time) <= time_asked(core, runs)
-      and spent_on(core, runs, :heat) <= heat_asked(core, runs)
-  }
-
-  claim every run in runs {
-    (run.slot == run.asked or spent_on(run.core, runs, :time) < time_asked(run.core, runs))
-      and (run.work == run.asked
-        or spent_on(run.core, runs, :heat) + run.power <= heat_asked(run.core, runs))
-  }
-
-  if runs.size > 0 { grants_are_within_asks(runs[..runs.size - 1]) }
 }
