@@ -437,3 +437,37 @@ test "calls stay where they were placed if only a cleverer packing holds them al
 
     """)
 }
+
+test "identical backups take turns at the time of a core that's too hot for them" with scenarios {
+  tasks = [
+    task("a", "background", "1", 100),
+    task("b", "background", "1", 100),
+    task("c", "background", "1", 100),
+  ]
+
+  input = phone(30, [core("cpu0"), sealed_core("cpu1", "75")], tasks)
+  expect_report("--every 30s", input, """
+    History (s, °C, W)
+      time     cpu0     cpu1     case  foreground  background  allowance
+     0.000    28.00    75.00    28.00
+    30.000    53.22    75.00    28.34        0.00        1.00      ample
+
+    Tasks (s)
+    task  class          ran  lost to cooling  waited for a core  moves  finished
+    a     background  10.000           10.000             10.000      0         -
+    b     background  10.000           10.000             10.000      0         -
+    c     background  10.000           10.000             10.000      0         -
+
+    Cores (ticks of 1 ms)
+    core   work  forced idle  natural idle  elapsed
+    cpu0  30000            0             0    30000
+    cpu1      0        30000             0    30000
+
+    Peaks (°C)
+    part   peak  limit
+    cpu0  53.22  75.00
+    cpu1  75.00  75.00
+    case  28.34  43.00
+
+    """)
+}

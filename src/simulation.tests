@@ -178,6 +178,19 @@ test "identical tasks on a core get the same time, whatever rhythm their chances
   }
 }
 
+test "identical backups that flee a hot core lose the same time to cooling" (
+  twins: Twins,
+  load: Percent,
+) {
+  // The second core stays at its limit. Sixty intervals are whole cycles of turns for any twins.
+  var scenario = scenario_with(2, List.filled(twins, Task { ..backup(watt), load }))
+  scenario.phone.bodies[1] = Body.at(scenario.limits.chip, 200_000)
+  scenario.phone.links[1].conductance = 0
+  tasks = run_all(Scenario { ..scenario, duration: 6000 }).ledger.tasks
+  expect tasks.all(ticks => ticks == tasks[0])
+  expect (tasks[0].cooling > 0) == (twins * load > 100)
+}
+
 test "throttled tasks use equal heat, though their powers differ" {
   tasks = [backup(3 * watt), call(watt), backup(2 * watt), backup(1_500_000)]
   var simulation = Simulation(scenario_with(4, tasks))
