@@ -2,10 +2,11 @@
 # Runs the built program, $PROGRAM, on long, crowded and extreme scenarios, and checks its reports.
 set -eu
 
-# scenario SECONDS INTERVAL TASKS CAPACITY CONDUCTANCE POWER AIR LIMIT has 16 cores, all linked.
+# scenario SECONDS INTERVAL TASKS CAPACITY CONDUCTANCE POWER AIR LIMIT [CALLS] has 16 cores, all
+# linked. The first CALLS tasks, or else four, are in the foreground.
 scenario() {
   awk -v seconds="$1" -v interval="$2" -v tasks="$3" -v capacity="$4" -v rate="$5" -v power="$6" \
-    -v air="$7" -v limit="$8" 'BEGIN {
+    -v air="$7" -v limit="$8" -v calls="${9:-4}" 'BEGIN {
     printf "{\"duration_s\": %s, \"interval_ms\": %s, \"air_c\": %s,\n", seconds, interval, air
     printf "\"case\": {\"limit_c\": %s, \"capacity_j_per_k\": %s, ", limit, capacity
     printf "\"to_air_w_per_k\": %s},\n\"chip\": {\"limit_c\": %s, \"cores\": [", rate, limit
@@ -18,7 +19,7 @@ scenario() {
     printf "]}, \"tasks\": ["
     for (t = 0; t < tasks; t++)
       printf "%s{\"name\": \"task%d\", \"class\": \"%s\", \"power_w\": %s, \"load_percent\": %d}\n",
-        (t ? "," : ""), t, (t < 4 ? "foreground" : "background"), power, 1 + t * 13 % 100
+        (t ? "," : ""), t, (t < calls ? "foreground" : "background"), power, 1 + t * 13 % 100
     print "]}"
   }'
 }
@@ -42,6 +43,7 @@ check() {
 
 check 86400 100 8 0.5 0.1 1.5 25 43             # a whole day
 check 10 100 20000 0.5 0.1 1.5 25 43            # many tasks
+check 10 100 20000 0.5 0.1 1.5 25 43 20000      # all of them calls, which no packing holds
 check 1000000 10000 40 10000 500 100 -100 200   # the largest numbers
 check 1000000 10000 40 10000 0 100 -100 200     # the same, with no way to cool
 check 10 1 40 0.000002 0.001 0.000001 25 25.01  # the smallest
