@@ -52,11 +52,16 @@ has both time and room for all that it asks. The allowance plays no part.
 
 If every foreground task finds a core, that packing is used, even if it moves a task that fitted or
 passes over a cooler core. If any doesn't, the first placement stands whole, even if a cleverer one
-would fit. So on two cores, calls of 40%, 40% and 100% all run in full. But calls of 50%, 40%, 30%,
-30%, 30% and 20% may not, though 50 + 30 + 20 and 40 + 30 + 30 would fit.
+would fit. So on two cool cores, calls of 40%, 40% and 100% all run in full. But calls of 50%, 40%,
+30%, 30%, 30% and 20% may not, though 50 + 30 + 20 and 40 + 30 + 30 would fit.
 
 Each interval is judged by itself. So with intervals of 10 ms or less, rounding to whole ticks can
-cost a task much of its time. [NOTES.md](NOTES.md) lists that among its open questions.
+cost a task much of its time.
+
+The allowance doesn't count on cooling that's still to come, so it's cautious when the cores hold
+much heat beside the case. The example's case levels off 0.2 °C under its limit, but with cores of
+2 J/K and a case of 20 J/K it's 4.7 °C under. And nothing runs in air at or above the case's limit,
+however cold the case is.
 
 ## The scenario
 It's a JSON object like [the example](examples/video-call.json). Each field's name ends in its unit.
@@ -139,6 +144,8 @@ These hold of the parts that the simulation calls:
   tick at a time gives it. With mixed powers, none has more than three of the dearest ticks' heat
   beyond a throttled task that could have used it. Identical tasks on one core end a long run with
   nearly the same time.
+- That tasks take turns at a hot core's time when it isn't enough for all. Identical backups lose
+  the same time to cooling.
 - That the allowance isn't needlessly small, on a few fixed cases.
 - That heat flows at the right rate, since the claims take the prediction from the model itself. Each
   link's flow is checked on generated parts. On the example, a finer model in floats agrees to
