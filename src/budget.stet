@@ -7,6 +7,8 @@ import ./thermal { Heat, Phone, Temperature }
 // All the cores have one limit, since an idle core can get as hot as the one beside it.
 pub data Limits { chip: Temperature, case: Temperature } where case <= chip
 
+pub fn Limits.allows(self, ceiling: Temperature?) -> Bool { (ceiling else @case) <= @case }
+
 pub fn is_within(phone: Phone, limits: Limits) -> Bool {
   // This compares heat, so that not even a fraction of a millikelvin gets past.
   claim result
@@ -21,6 +23,13 @@ pub fn is_within(phone: Phone, limits: Limits) -> Bool {
 pub spec fn is_safe(phone: Phone, limits: Limits) -> Bool {
   phone.total_above(limits.chip) == 0 and any level: Temperature {
     phone.air <= level and spare_above(phone, limits, level) >= 0
+  }
+}
+
+// The case is no warmer than the ceiling, and all the heat that's on its way can't make it so.
+pub spec fn is_under(phone: Phone, ceiling: Temperature) -> Bool {
+  phone.case().heat <= phone.case().capacity * ceiling and any level: Temperature {
+    phone.air <= level and phone.total_above(level) <= phone.case().capacity * (ceiling - level)
   }
 }
 
@@ -50,6 +59,16 @@ pub fn allowance(phone: Phone, limits: Limits) -> Heat {
   level = case_level(phone, limits)
   on_its_way = phone.bodies.sum(body => body.heat_above(level))
   max(phone.case().capacity * (limits.case - level) - on_its_way, 0)
+}
+
+// The part of the allowance that ordinary work may not use: what would warm the case from the
+// ceiling to its limit.
+pub fn kept_back(phone: Phone, limits: Limits, ceiling: Temperature?) -> Heat {
+  proved require limits.allows(ceiling)
+  claim result
+    == if ceiling is some(level) { phone.case().capacity * (limits.case - level) } else { 0 }
+
+  phone.case().capacity * (limits.case - (ceiling else limits.case))
 }
 
 // Any level from the air's up would be safe to count from, and the case's own wastes least.
@@ -91,4 +110,23 @@ pub proof fn spending_is_safe(before: Phone, after: Phone, limits: Limits, added
 
   // The level that the allowance was counted from still has nothing overdrawn.
   prove spare_above(after, limits, case_level(before, limits)) >= 0
+}
+
+pub proof fn keeping_back_stays_under(
+  before: Phone,
+  after: Phone,
+  limits: Limits,
+  ceiling: Temperature,
+  added: Int,
+) {
+  require after.is_built_like(before) and limits.allows(ceiling)
+  require 0 < added <= allowance(before, limits) - kept_back(before, limits, ceiling)
+  require every level: Temperature {
+    after.total_above(level) <= before.total_above(level) + added
+  }
+
+  claim is_under(after, ceiling)
+
+  level = case_level(before, limits)
+  prove after.total_above(level) <= after.case().capacity * (ceiling - level)
 }

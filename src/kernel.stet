@@ -1,7 +1,8 @@
 // Runs one interval: predicts its temperatures, decides who works where, and adds their heat.
 import random
 import ./budget {
-  Limits, allowance, cooling_is_safe, is_safe, is_within, room, safe_is_within, spending_is_safe,
+  Limits, allowance, cooling_is_safe, is_safe, is_under, is_within, keeping_back_stays_under,
+  kept_back, room, safe_is_within, spending_is_safe,
 }
 import ./crowding { charge_hot_cores, none_is_kept_waiting }
 import ./packing { are_well_chosen, can_be_packed, choice_stands, choose_cores }
@@ -22,7 +23,9 @@ pub fn run_interval(
   turn: Size,
   edit foreground: [Run],
   edit background: [Run],
+  ceiling: Temperature? = none,
 ) -> Outcome {
+  proved require limits.allows(ceiling)
   proved require phone.is_stable() and are_new(foreground) and are_new(background)
   claim never allocates
   claim never panics
@@ -46,6 +49,12 @@ pub fn run_interval(
 
   claim if is_safe(old phone, limits) { is_safe(phone, limits) and is_within(phone, limits) }
 
+  // Background work leaves the heat that's kept back, and so never takes the case past the ceiling.
+  claim if not is_paused(background) {
+    unspent(result, foreground, background) >= kept_back(phone, limits, ceiling)
+      and if ceiling is some(level) { is_under(phone, level) }
+  }
+
   // Foreground work gets less than it asks for only after all background work has been paused.
   claim every run in foreground {
     if run.work < run.asked { is_paused(background) }
@@ -57,13 +66,24 @@ pub fn run_interval(
   claim unspent(result, foreground, background) >= 0
   claim gets_all_that_fits(foreground, unspent(result, foreground, background), phone, limits)
   claim if every run in foreground { run.cooling() == 0 } {
-    gets_all_that_fits(background, unspent(result, foreground, background), phone, limits)
+    gets_all_that_fits(
+      background,
+      unspent(result, foreground, background) - kept_back(phone, limits, ceiling),
+      phone,
+      limits,
+    )
   }
 
   // And it gets at least an equal share of the heat that's there for its class.
   claim have_equal_shares(foreground, [], result.allowance, predicted(old phone), limits)
   claim if every run in foreground { run.cooling() == 0 } {
-    have_equal_shares(background, foreground, result.allowance, predicted(old phone), limits)
+    have_equal_shares(
+      background,
+      foreground,
+      result.allowance - kept_back(phone, limits, ceiling),
+      predicted(old phone),
+      limits,
+    )
   }
 
   // A foreground task that's too hot for its core moves to the coolest one that it fits on, except
@@ -124,6 +144,7 @@ pub fn run_interval(
   var left =
     serve(edit foreground, edit phone, limits, edit time, allowed, turn, is_foreground: true)
   if foreground.any(run => run.cooling() > 0) { left = 0 }
+  left = max(left - kept_back(phone, limits, ceiling), 0)
 
   // While foreground work waits, background work gets no slots. So it waits too, and heat isn't
   // blamed.
@@ -139,6 +160,9 @@ pub fn run_interval(
     }
 
     safe_is_within(phone, limits)
+    if ceiling is some(level) and not is_paused(background) {
+      keeping_back_stays_under(idle, phone, limits, level, allowed - kept_back(idle, limits, level))
+    }
   }
 
   Outcome { allowance: allowed, unasked: time.cores }

@@ -17,10 +17,14 @@ fn sealed_phone(first: Temperature, second: Temperature, case: Temperature) -> P
 }
 
 // Runs a 2 W call that asks for 80 ticks of 100 and a 1 W backup that asks for all of them.
-fn call_and_backup(edit phone: Phone, limits: Limits = usual) -> (Run, Run, Outcome) {
+fn call_and_backup(
+  edit phone: Phone,
+  limits: Limits = usual,
+  ceiling: Temperature? = none,
+) -> (Run, Run, Outcome) {
   var foreground = [Run { task: 0, power: 2 * watt, asked: 80, last_core: 0 }]
   var background = [Run { task: 1, power: watt, asked: 100, last_core: 1 }]
-  outcome = run_interval(edit phone, limits, 100, 0, edit foreground, edit background)
+  outcome = run_interval(edit phone, limits, 100, 0, edit foreground, edit background, ceiling)
   (foreground[0], background[0], outcome)
 }
 
@@ -47,6 +51,16 @@ test "idle time is charged to background work first" {
     (call, backup, _) = call_and_backup(edit phone)
     expect (call.slot, backup.slot) == (80, 100)
     expect (call.work, backup.work) == (call_work, backup_work)
+  }
+}
+
+test "a ceiling keeps heat back from the backup, and none from the call" {
+  // The allowance is 260 mJ, which is just enough for both. Each millikelvin keeps back 10.
+  for (gap, backup_work) in [(0, 100), (1, 90), (9, 10), (10, 0), (26, 0), (30_000, 0)] {
+    var phone = nearly_hot(26)
+    (call, backup, outcome) = call_and_backup(edit phone, ceiling: usual.case - gap)
+    expect (call.work, outcome.allowance) == (80, 26 * joule / 100)
+    expect (backup.work, backup.cooling()) == (backup_work, 100 - backup_work)
   }
 }
 

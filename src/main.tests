@@ -95,6 +95,19 @@ test "the allowance is shown once the tasks could use it all" with scenarios {
   })
 }
 
+test "a ceiling adds a column to the history, which still has the whole allowance" with scenarios {
+  // Of a budget of 3.5 J, 1 J is kept back. The call goes on to use it.
+  with_tool(() => {
+    report = run_command("", input: sealed.replace(": 100,", `: 0.5, "ceiling_c": 4,`)).stdout
+    expect report.lines()[1].ends_with("allowance  ceiling")
+    expect history(report)[..3] == [
+      "0.000 -1.00 -1.00",
+      "1.000 1.50 -1.00 2.00 0.50 3.50 4.00",
+      "2.000 2.50 -1.00 1.00 0.00 1.00 4.00",
+    ]
+  })
+}
+
 test "a run of no time has just its starting temperatures" with scenarios {
   with_tool(() => {
     result = run_command("", input: sealed.replace(`"duration_s": 4`, `"duration_s": 0`))

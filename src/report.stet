@@ -17,8 +17,10 @@ pub fn write<E>(take scenario: Scenario, spacing: Int, add: fn([u8]) fails E) {
 
   var simulation = Simulation(scenario)
   duration = simulation.scenario.duration
-  titles =
+  has_ceiling = simulation.scenario.has_ceiling()
+  var titles =
     ["time"] + simulation.scenario.core_names + ["case", "foreground", "background", "allowance"]
+  if has_ceiling { titles.push("ceiling") }
   var widths = titles.map(title => max(unicode.display_width(title), "-100.00".size))
   widths[0] = seconds(duration).size
 
@@ -33,7 +35,12 @@ pub fn write<E>(take scenario: Scenario, spacing: Int, add: fn([u8]) fails E) {
     }
 
     now = reading(simulation)
-    add(line(temperatures(simulation) + powers(simulation, earlier, now), widths))
+    var cells = temperatures(simulation) + powers(simulation, earlier, now)
+    if has_ceiling {
+      cells.push(simulation.ceiling.map(level => celsius(level)) else "-")
+    }
+
+    add(line(cells, widths))
     earlier = now
   }
 

@@ -1,7 +1,7 @@
 // What's to be simulated: a phone, its limits and its tasks. Times are in ticks from the start.
 import ./budget { Limits }
 import ./sharing { Power, Ticks }
-import ./thermal { Phone }
+import ./thermal { Phone, Temperature }
 
 pub type Class = foreground | background
 pub type Percent = Int where 1 <= it <= 100
@@ -20,6 +20,7 @@ pub data Scenario {
   phone: Phone,
   core_names: List<Text>,
   limits: Limits,
+  ceiling: Temperature? = none,  // It's in force for the whole run.
   interval: Ticks,
   duration: Size,
   tasks: List<Task>,
@@ -27,7 +28,10 @@ pub data Scenario {
   where phone.is_stable(),
     core_names.size == phone.core_count(),
     interval > 0,
-    duration % interval == 0
+    duration % interval == 0,
+    limits.allows(ceiling)
+
+pub fn Scenario.has_ceiling(self) -> Bool { @ceiling is not none }
 
 // The ticks that a task asks for in the interval that begins at `now`, if it has worked for `done`.
 pub fn Task.asks(self, now: Size, interval: Ticks, done: Size) -> Ticks {

@@ -33,6 +33,7 @@ data CaseEntry {
   capacity_j_per_k: JoulesPerKelvin,
   to_air_w_per_k: WattsPerKelvin,
   start_c: Celsius?,
+  ceiling_c: Thousandths?,
 }
 
 data ChipEntry { limit_c: Celsius, cores: Cores, links: List<LinkEntry> = [] }
@@ -69,6 +70,7 @@ pub fn parse(input: [u8]) -> Scenario fails Invalid {
     phone: phone_of(file),
     core_names,
     limits: Limits { chip: kelvin(file.chip.limit_c), case: kelvin(file.case.limit_c) },
+    ceiling: ceiling_of("case.ceiling_c", file.case.ceiling_c, file.case.limit_c),
     interval: file.interval_ms,
     duration: boundary("duration_s", file.duration_s, file.interval_ms),
     tasks: file.tasks.map(task => task_of(task, file.interval_ms)),
@@ -171,6 +173,13 @@ fn task_of(entry: TaskEntry, interval: Milliseconds) -> Task {
   }
 
   task
+}
+
+// The range is checked here and not by the field's type, so that the message can name a task.
+fn ceiling_of(what: Str, written: Thousandths?, limit: Celsius) -> Temperature? {
+  ceiling = try written
+  if ceiling > limit { refuse("{what} can't be above case.limit_c") }
+  kelvin(Celsius.of(ceiling) else refuse("{what} can't be below -100"))
 }
 
 // The kernel only looks at the tasks between intervals, so nothing can start or stop inside one.

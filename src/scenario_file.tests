@@ -73,6 +73,15 @@ test "fields that contradict each other are refused" {
   expect complaint("0.007", "9000000000000000") == "task backup: work_s is too large"
 }
 
+test "the case's ceiling may be any temperature up to its limit" {
+  start = `"start_c": 30`
+  expect parse(sample.replace(start, `"ceiling_c": 33.5`)).ceiling == celsius(33) + 500
+  expect complaint(start, `"ceiling_c": ` + each("43", "-5", "-100")) == "accepted"
+  expect complaint(start, `"ceiling_c": ` + each("43.001", "999"))
+    == "case.ceiling_c can't be above case.limit_c"
+  expect complaint(start, `"ceiling_c": -100.001`) == "case.ceiling_c can't be below -100"
+}
+
 test "nothing starts or stops inside an interval" {
   whole = "must be a whole number of 50 ms intervals"
   expect complaint("60,", "60.01,") == "duration_s {whole}"

@@ -1,12 +1,12 @@
 // Runs a scenario through the kernel, an interval at a time.
 part proofs/simulation
 
-import ./budget { allowance, cool_is_safe, is_cool, is_safe, is_within }
+import ./budget { allowance, cool_is_safe, is_cool, is_safe, is_under, is_within, kept_back }
 import ./kernel { are_new, are_planned, is_packable, predicted, run_interval }
 import ./ledger { Ledger, asked_by, cooling_of, idle_on, waiting_of, work_of, work_on }
 import ./scenario { Class, Scenario, Task }
 import ./sharing { Core, Run, spent, spent_on }
-import ./thermal { Heat, Phone }
+import ./thermal { Heat, Phone, Temperature }
 
 pub data Progress {
   core: Core? = none,  // Where it last worked.
@@ -18,9 +18,10 @@ pub type Simulation {
   pub readonly scenario: Scenario,
   pub readonly phone: Phone,
   pub readonly ledger: Ledger,
-  pub readonly progress: List<Progress>,  // For each task.
-  pub readonly peaks: List<Heat>,         // The most that each of the phone's bodies has held.
-  pub readonly allowance: Heat = 0,       // In the latest interval.
+  pub readonly progress: List<Progress>,      // For each task.
+  pub readonly peaks: List<Heat>,             // The most that each of the phone's bodies has held.
+  pub readonly allowance: Heat = 0,           // In the latest interval.
+  pub readonly ceiling: Temperature? = none,  // The one that counted in the latest interval.
   hottest_first: List<Size>,
 
   // The latest interval's runs. They're kept so that the next one can use their memory.
@@ -44,6 +45,7 @@ pub type Simulation {
   }
 
   claim @peaks.size == @phone.bodies.size
+  claim @scenario.limits.allows(@ceiling)
 
 pub fn Simulation.new(take scenario: Scenario) -> Simulation {
   claim result.scenario == old scenario
@@ -123,12 +125,30 @@ pub fn Simulation.step(edit self) {
 
   claim heat_used(@scenario.tasks, @ledger, old @ledger) <= @allowance
 
+  // Background work leaves the heat that's kept back, and so never takes the case past the ceiling.
+  claim @ceiling == @scenario.ceiling
+  claim every at, task in @scenario.tasks {
+    if task.class is :background and worked(at, @ledger, old @ledger) != 0 {
+      heat_used(@scenario.tasks, @ledger, old @ledger)
+            + kept_back(@phone, @scenario.limits, @ceiling)
+          <= @allowance
+        and if @ceiling is some(level) { is_under(@phone, level) }
+    }
+  }
+
   // A task loses time to cooling only if one more of its ticks is too much for the allowance or for
   // a core that was kept idle, if what it asks is too much for such a core while another is full,
-  // or if it's background work and a foreground task lost time too.
+  // or if it's background work and a foreground task lost time too. Only for background work is the
+  // allowance less by the heat that's kept back.
   claim every at, task in @scenario.tasks {
     if has_cooled(at, @ledger, old @ledger) {
-      heat_used(@scenario.tasks, @ledger, old @ledger) + task.power > @allowance
+      kept = if task.class is :background {
+        kept_back(@phone, @scenario.limits, @ceiling)
+      } else {
+        0
+      }
+
+      heat_used(@scenario.tasks, @ledger, old @ledger) + task.power > @allowance - kept
         or was_too_hot(task.power, @phone, @scenario, @ledger, old @ledger)
         or has_fled(
           asks(at, @scenario, old @ledger) * task.power,
@@ -171,14 +191,22 @@ pub fn Simulation.step(edit self) {
     is_held or waits_for_no_hot_core(at, task.power, @phone, @scenario, @ledger, old @ledger)
   }
 
+  @ceiling = @scenario.ceiling
   gather(edit @foreground, edit @background, @hottest_first, @scenario, @ledger, @progress)
   spec asked_in_front = @foreground
   spec asked_behind = @background
 
   interval = @scenario.interval
   turn = @ledger.elapsed / interval
-  outcome =
-    run_interval(edit @phone, @scenario.limits, interval, turn, edit @foreground, edit @background)
+  outcome = run_interval(
+    edit @phone,
+    @scenario.limits,
+    interval,
+    turn,
+    edit @foreground,
+    edit @background,
+    @ceiling,
+  )
   proof {
     planning_keeps_requests(
       @foreground, asked_in_front, :foreground, @phone, @scenario, @ledger, @progress,
@@ -245,7 +273,7 @@ pub fn Simulation.step(edit self) {
   prove if every run in @foreground { run.cooling() == 0 } {
     every run in @background {
       run.work == run.slot
-        or used + run.power > @allowance
+        or used + run.power > @allowance - kept_back(@phone, @scenario.limits, @ceiling)
         or was_too_hot(run.power, @phone, @scenario, @ledger, old @ledger)
     }
   }
