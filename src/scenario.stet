@@ -14,6 +14,8 @@ pub data Task {
   start: Size = 0,
   until: Size? = none,  // When it stops, whether or not it has finished.
   work: Size? = none,   // The ticks of work that finish it.
+  ceiling: Temperature? = none,
+  lead: Size = 0,  // How long before its start the ceiling comes into force.
 }
 
 pub data Scenario {
@@ -29,9 +31,12 @@ pub data Scenario {
     core_names.size == phone.core_count(),
     interval > 0,
     duration % interval == 0,
-    limits.allows(ceiling)
+    limits.allows(ceiling),
+    tasks.all(task => limits.allows(task.ceiling))
 
-pub fn Scenario.has_ceiling(self) -> Bool { @ceiling is not none }
+pub fn Scenario.has_ceiling(self) -> Bool {
+  @ceiling is not none or @tasks.any(task => task.ceiling is not none)
+}
 
 // The ticks that a task asks for in the interval that begins at `now`, if it has worked for `done`.
 pub fn Task.asks(self, now: Size, interval: Ticks, done: Size) -> Ticks {
@@ -48,6 +53,16 @@ pub fn Task.asks(self, now: Size, interval: Ticks, done: Size) -> Ticks {
   carried = (now - @start) % 100 * @load % 100
   ticks = (carried + interval * @load) / 100
   if @work is some(work) { min(ticks, max(work - done, 0)) } else { ticks }
+}
+
+// A task's ceiling, if that's in force in the interval that begins at `now`.
+pub fn Task.ceiling_at(self, now: Size, done: Size) -> Temperature? {
+  if now + @lead < @start or @has_ended(now, done) { none } else { @ceiling }
+}
+
+// It has stopped or finished.
+fn Task.has_ended(self, now: Size, done: Size) -> Bool {
+  (@until is some(until) and now >= until) or done == @work
 }
 
 spec fn Task.is_active(self, now: Int) -> Bool {

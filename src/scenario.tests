@@ -18,3 +18,10 @@ test "a load adds up exactly, whatever the interval" (load: Percent, interval: T
     expect asked == count * interval * load / 100
   }
 }
+
+test "a ceiling is in force from its lead before the start, until the task stops or finishes" {
+  task = Task { ..plain_task(), start: 300, until: 500, work: 50, ceiling: 7, lead: 200 }
+  expect [0, 100, 400, 500].map(now => task.ceiling_at(now, 49)) == [none, 7, 7, none]
+  expect task.ceiling_at(400, 50) is none
+  expect Task { ..task, lead: 9000 }.ceiling_at(0, 0) == 7
+}

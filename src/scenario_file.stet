@@ -55,6 +55,8 @@ data TaskEntry {
   start_s: Seconds = 0,
   until_s: Seconds?,
   work_s: Seconds?,
+  ceiling_c: Thousandths?,
+  lead_s: Thousandths?,
 }
 
 pub fn parse(input: [u8]) -> Scenario fails Invalid {
@@ -73,7 +75,7 @@ pub fn parse(input: [u8]) -> Scenario fails Invalid {
     ceiling: ceiling_of("case.ceiling_c", file.case.ceiling_c, file.case.limit_c),
     interval: file.interval_ms,
     duration: boundary("duration_s", file.duration_s, file.interval_ms),
-    tasks: file.tasks.map(task => task_of(task, file.interval_ms)),
+    tasks: file.tasks.map(task => task_of(task, file.interval_ms, file.case.limit_c)),
   }
 }
 
@@ -152,7 +154,7 @@ spec fn cannot_swing(phone: Phone) -> Bool {
   }
 }
 
-fn task_of(entry: TaskEntry, interval: Milliseconds) -> Task {
+fn task_of(entry: TaskEntry, interval: Milliseconds, case_limit: Celsius) -> Task {
   what = "task {entry.name}"
   var task = Task {
     name: entry.name,
@@ -170,6 +172,17 @@ fn task_of(entry: TaskEntry, interval: Milliseconds) -> Task {
   if entry.work_s is some(work) {
     if work == 0 { refuse("{what}: work_s must be more than 0") }
     task.work = ticks("{what}: work_s", work)
+  }
+
+  if entry.ceiling_c is not none {
+    if entry.class is :background { refuse("{what}: ceiling_c is only for a foreground task") }
+    task.ceiling = ceiling_of("{what}: ceiling_c", entry.ceiling_c, case_limit)
+  }
+
+  if entry.lead_s is some(lead) {
+    if entry.ceiling_c is none { refuse("{what}: lead_s needs a ceiling_c") }
+    if lead < 0 { refuse("{what}: lead_s can't be negative") }
+    task.lead = boundary("{what}: lead_s", lead, interval)
   }
 
   task

@@ -82,6 +82,26 @@ test "the case's ceiling may be any temperature up to its limit" {
   expect complaint(start, `"ceiling_c": -100.001`) == "case.ceiling_c can't be below -100"
 }
 
+test "a foreground task may have a ceiling, and with it a lead" {
+  until = `"until_s": 45`
+  for (fields, lead) in [("", 0), (`, "lead_s": 0`, 0), (`, "lead_s": 600.05`, 600_050)] {
+    call = parse(sample.replace(until, `"ceiling_c": 43` + fields)).tasks[0]
+    expect call.ceiling == celsius(43) and call.lead == lead
+  }
+
+  expect complaint(until, `"ceiling_c": ` + each("43.001", "999"))
+    == "task call: ceiling_c can't be above case.limit_c"
+  expect complaint(`"start_s": 1.5`, `"ceiling_c": 33`)
+    == "task backup: ceiling_c is only for a foreground task"
+  expect complaint(until, `"lead_s": ` + each("0", "1")) == "task call: lead_s needs a ceiling_c"
+
+  with_lead = `"ceiling_c": 33, "lead_s": `
+  expect complaint(until, with_lead + "-1") == "task call: lead_s can't be negative"
+  expect complaint(until, with_lead + "1.01")
+    == "task call: lead_s must be a whole number of 50 ms intervals"
+  expect complaint(until, with_lead + "9000000000000000") == "task call: lead_s is too large"
+}
+
 test "nothing starts or stops inside an interval" {
   whole = "must be a whole number of 50 ms intervals"
   expect complaint("60,", "60.01,") == "duration_s {whole}"

@@ -125,8 +125,9 @@ pub fn Simulation.step(edit self) {
 
   claim heat_used(@scenario.tasks, @ledger, old @ledger) <= @allowance
 
+  claim is_lowest_ceiling(@ceiling, @scenario.tasks.size, @scenario, old @ledger)
+
   // Background work leaves the heat that's kept back, and so never takes the case past the ceiling.
-  claim @ceiling == @scenario.ceiling
   claim every at, task in @scenario.tasks {
     if task.class is :background and worked(at, @ledger, old @ledger) != 0 {
       heat_used(@scenario.tasks, @ledger, old @ledger)
@@ -191,7 +192,7 @@ pub fn Simulation.step(edit self) {
     is_held or waits_for_no_hot_core(at, task.power, @phone, @scenario, @ledger, old @ledger)
   }
 
-  @ceiling = @scenario.ceiling
+  @ceiling = lowest_ceiling(@scenario, @ledger)
   gather(edit @foreground, edit @background, @hottest_first, @scenario, @ledger, @progress)
   spec asked_in_front = @foreground
   spec asked_behind = @background
@@ -314,6 +315,23 @@ pub fn Simulation.step(edit self) {
   }
 }
 
+// The ceiling that counts in the next interval.
+fn lowest_ceiling(scenario: Scenario, ledger: Ledger) -> Temperature? {
+  proved require ledger.tasks.size == scenario.tasks.size
+  claim is_lowest_ceiling(result, scenario.tasks.size, scenario, ledger)
+  claim scenario.limits.allows(result)
+
+  var lowest = scenario.ceiling
+  for at, task in scenario.tasks {
+    invariant is_lowest_ceiling(lowest, at, scenario, ledger) and scenario.limits.allows(lowest)
+
+    ceiling = task.ceiling_at(ledger.elapsed, ledger.tasks[at].work) else continue
+    lowest = min(lowest else ceiling, ceiling)
+  }
+
+  lowest
+}
+
 // Makes a run for each task that asks for time in the next interval.
 fn gather(
   edit foreground: List<Run>,
@@ -397,6 +415,41 @@ spec fn is_ranking(order: [Size], tasks: [Task]) -> Bool {
 spec fn asks(task: Int, scenario: Scenario, ledger: Ledger) -> Int {
   if task < 0 or task >= min(scenario.tasks.size, ledger.tasks.size) { return 0 }
   scenario.tasks[task].asks(ledger.elapsed, scenario.interval, ledger.tasks[task].work)
+}
+
+// It's the lowest that's in force, of the case's ceiling and those of the first `tasks` tasks.
+spec fn is_lowest_ceiling(
+  ceiling: Temperature?,
+  tasks: Int,
+  scenario: Scenario,
+  ledger: Ledger,
+) -> Bool {
+  (ceiling == scenario.ceiling or any at in 0..tasks {
+    ceiling is not none and ceiling == in_force(at, scenario, ledger)
+  })
+    and is_no_higher(ceiling, scenario.ceiling)
+    and every at in 0..tasks { is_no_higher(ceiling, in_force(at, scenario, ledger)) }
+}
+
+spec fn is_no_higher(ceiling: Temperature?, other: Temperature?) -> Bool {
+  if other is some(high) { ceiling is some(low) and low <= high }
+}
+
+// A task's ceiling is in force from its lead before its start, until it stops or finishes.
+spec fn in_force(at: Int, scenario: Scenario, ledger: Ledger) -> Temperature? {
+  task = try scenario.tasks.get(at)
+  if max(task.start - task.lead, 0) <= ledger.elapsed and is_unended(at, scenario, ledger) {
+    task.ceiling
+  } else {
+    none
+  }
+}
+
+// The task has neither stopped nor done all its work.
+spec fn is_unended(at: Int, scenario: Scenario, ledger: Ledger) -> Bool {
+  task = scenario.tasks.get(at) else return false
+  ticks = ledger.tasks.get(at) else return false
+  (if task.until is some(until) { ledger.elapsed < until }) and task.work != ticks.work
 }
 
 // The runs ask for exactly what the tasks of this class do.
