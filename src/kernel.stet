@@ -16,70 +16,87 @@ pub data Outcome {
 }
 
 // The runs come in with what they ask for, hottest first, and leave with a core, a slot and work.
+// Urgent and ordinary runs are both background work.
 pub fn run_interval(
   edit phone: Phone,
   limits: Limits,
   interval: Ticks,
   turn: Size,
   edit foreground: [Run],
-  edit background: [Run],
+  edit urgent: [Run],
+  edit ordinary: [Run],
   ceiling: Temperature? = none,
 ) -> Outcome {
   proved require limits.allows(ceiling)
-  proved require phone.is_stable() and are_new(foreground) and are_new(background)
+  proved require phone.is_stable() and are_new(foreground) and are_new(urgent) and are_new(ordinary)
   claim never allocates
   claim never panics
   claim terminates
   claim phone.is_built_like(old phone)
   claim are_planned(foreground, old foreground, phone)
-    and are_planned(background, old background, phone)
+    and are_planned(urgent, old urgent, phone)
+    and are_planned(ordinary, old ordinary, phone)
 
   // Each core ends with the heat that was predicted for it, and that of the work that it did.
   claim every at, body in phone.bodies {
     body.heat
       == predicted(old phone).bodies[at].heat
         + spent_on(at, foreground, :heat)
-        + spent_on(at, background, :heat)
+        + spent_on(at, urgent, :heat)
+        + spent_on(at, ordinary, :heat)
   }
 
   // No task runs in an interval that begins or ends over a limit, or that dooms a later one to.
-  claim if not (is_paused(foreground) and is_paused(background)) {
+  claim if not (is_paused(foreground) and is_paused(urgent) and is_paused(ordinary)) {
     is_within(old phone, limits) and is_within(phone, limits) and is_safe(phone, limits)
   }
 
   claim if is_safe(old phone, limits) { is_safe(phone, limits) and is_within(phone, limits) }
 
-  // Background work leaves the heat that's kept back, and so never takes the case past the ceiling.
-  claim if not is_paused(background) {
-    unspent(result, foreground, background) >= kept_back(phone, limits, ceiling)
+  // Ordinary work leaves the heat that's kept back, and so never takes the case past the ceiling.
+  claim if not is_paused(ordinary) {
+    unspent(result, foreground, urgent, ordinary) >= kept_back(phone, limits, ceiling)
       and if ceiling is some(level) { is_under(phone, level) }
   }
 
-  // Foreground work gets less than it asks for only after all background work has been paused.
+  // Work gets less than it asks for only after every later kind has been paused.
   claim every run in foreground {
-    if run.work < run.asked { is_paused(background) }
+    if run.work < run.asked { is_paused(urgent) and is_paused(ordinary) }
+  }
+
+  claim every run in urgent {
+    if run.work < run.asked { is_paused(ordinary) }
   }
 
   // Otherwise a task is throttled only if one more tick is too much for its core or the allowance.
+  // The ceiling only comes into it for ordinary work.
   claim result.allowance
     == if is_within(old phone, limits) { allowance(predicted(old phone), limits) } else { 0 }
-  claim unspent(result, foreground, background) >= 0
-  claim gets_all_that_fits(foreground, unspent(result, foreground, background), phone, limits)
-  claim if every run in foreground { run.cooling() == 0 } {
+  claim unspent(result, foreground, urgent, ordinary) >= 0
+  claim gets_all_that_fits(foreground, unspent(result, foreground, urgent, ordinary), phone, limits)
+  claim if none_cools(foreground) {
+    gets_all_that_fits(urgent, unspent(result, foreground, urgent, ordinary), phone, limits)
+  }
+
+  claim if none_cools(foreground) and none_cools(urgent) {
     gets_all_that_fits(
-      background,
-      unspent(result, foreground, background) - kept_back(phone, limits, ceiling),
+      ordinary,
+      unspent(result, foreground, urgent, ordinary) - kept_back(phone, limits, ceiling),
       phone,
       limits,
     )
   }
 
-  // And it gets at least an equal share of the heat that's there for its class.
+  // And it gets at least an equal share of the heat that's there for its kind.
   claim have_equal_shares(foreground, [], result.allowance, predicted(old phone), limits)
-  claim if every run in foreground { run.cooling() == 0 } {
+  claim if none_cools(foreground) {
+    have_equal_shares(urgent, foreground, result.allowance, predicted(old phone), limits)
+  }
+
+  claim if none_cools(foreground) and none_cools(urgent) {
     have_equal_shares(
-      background,
-      foreground,
+      ordinary,
+      foreground + urgent,
       result.allowance - kept_back(phone, limits, ceiling),
       predicted(old phone),
       limits,
@@ -101,37 +118,45 @@ pub fn run_interval(
   claim if is_packable(old foreground, predicted(old phone), limits, interval) {
     every run in foreground {
       run.slot == run.asked
-        and (run.work == run.asked or run.power > unspent(result, foreground, background))
+        and (run.work == run.asked or run.power > unspent(result, foreground, urgent, ordinary))
     }
   }
 
   // Each of a core's ticks is in one task's slot, is forgone by one, or is left over.
   claim every core in 0..phone.core_count() {
     spent_on(core, foreground, :time)
-        + spent_on(core, background, :time)
+        + spent_on(core, urgent, :time)
+        + spent_on(core, ordinary, :time)
         + forgone_on(core, foreground)
-        + forgone_on(core, background)
+        + forgone_on(core, urgent)
+        + forgone_on(core, ordinary)
         + result.unasked[core]
       == interval
   }
 
   // Foreground work waits only if its core is full of its own kind. Background work waits only if
-  // foreground work does, or if its core is full.
+  // work that's ahead of it does, or if its core is full.
   claim every run in foreground {
     run.slot == run.asked
       or (spent_on(run.core, foreground, :time) == interval and result.unasked[run.core] == 0)
   }
 
-  claim if every run in foreground { run.waiting() == 0 } {
-    every run in background { run.slot == run.asked or result.unasked[run.core] == 0 }
+  claim if none_waits(foreground) {
+    every run in urgent { run.slot == run.asked or result.unasked[run.core] == 0 }
+  }
+
+  claim if none_waits(foreground) and none_waits(urgent) {
+    every run in ordinary { run.slot == run.asked or result.unasked[run.core] == 0 }
   }
 
   // Time that a task loses by crowding is blamed on heat just when a hot core had it to spare.
   claim are_crowded_by_heat(foreground, phone, limits, result.unasked)
-    and are_crowded_by_heat(background, phone, limits, result.unasked)
+    and are_crowded_by_heat(urgent, phone, limits, result.unasked)
+    and are_crowded_by_heat(ordinary, phone, limits, result.unasked)
   claim none_is_kept_waiting(foreground, phone, limits, result.unasked)
-  claim if every run in foreground { run.waiting() == 0 } {
-    none_is_kept_waiting(background, phone, limits, result.unasked)
+  claim if none_waits(foreground) { none_is_kept_waiting(urgent, phone, limits, result.unasked) }
+  claim if none_waits(foreground) and none_waits(urgent) {
+    none_is_kept_waiting(ordinary, phone, limits, result.unasked)
   }
 
   // After the drift, the phone is the prediction for an idle interval. Work only adds its own heat.
@@ -144,12 +169,17 @@ pub fn run_interval(
   var left =
     serve(edit foreground, edit phone, limits, edit time, allowed, turn, is_foreground: true)
   if foreground.any(run => run.cooling() > 0) { left = 0 }
-  left = max(left - kept_back(phone, limits, ceiling), 0)
 
-  // While foreground work waits, background work gets no slots. So it waits too, and heat isn't
+  // While one kind of work waits, those behind it get no slots. So they wait too, and heat isn't
   // blamed.
   if foreground.all(run => run.waiting() == 0) {
-    _ = serve(edit background, edit phone, limits, edit time, left, turn, is_foreground: false)
+    left = serve(edit urgent, edit phone, limits, edit time, left, turn, is_foreground: false)
+    if urgent.any(run => run.cooling() > 0) { left = 0 }
+
+    if urgent.all(run => run.waiting() == 0) {
+      left = max(left - kept_back(phone, limits, ceiling), 0)
+      _ = serve(edit ordinary, edit phone, limits, edit time, left, turn, is_foreground: false)
+    }
   }
 
   proof {
@@ -160,7 +190,7 @@ pub fn run_interval(
     }
 
     safe_is_within(phone, limits)
-    if ceiling is some(level) and not is_paused(background) {
+    if ceiling is some(level) and not is_paused(ordinary) {
       keeping_back_stays_under(idle, phone, limits, level, allowed - kept_back(idle, limits, level))
     }
   }
@@ -333,6 +363,14 @@ pub spec fn is_paused(runs: [Run]) -> Bool {
   every run in runs { run.work == 0 }
 }
 
+pub spec fn none_cools(runs: [Run]) -> Bool {
+  every run in runs { run.cooling() == 0 }
+}
+
+pub spec fn none_waits(runs: [Run]) -> Bool {
+  every run in runs { run.waiting() == 0 }
+}
+
 pub spec fn are_new(runs: [Run]) -> Bool {
   every run in runs {
     run.core == 0 and run.slot == 0 and run.work == 0 and run.forgone == 0
@@ -361,8 +399,8 @@ pub spec fn is_packable(runs: [Run], idle: Phone, limits: Limits, interval: Tick
   can_be_packed(runs, idle.core_count(), [interval; max_cores], rooms(idle, limits))
 }
 
-spec fn unspent(outcome: Outcome, foreground: [Run], background: [Run]) -> Int {
-  outcome.allowance - spent(foreground, :heat) - spent(background, :heat)
+spec fn unspent(outcome: Outcome, foreground: [Run], urgent: [Run], ordinary: [Run]) -> Int {
+  outcome.allowance - spent(foreground, :heat) - spent(urgent, :heat) - spent(ordinary, :heat)
 }
 
 spec fn gets_all_that_fits(runs: [Run], left: Int, phone: Phone, limits: Limits) -> Bool {

@@ -16,6 +16,27 @@ fn sealed_phone(first: Temperature, second: Temperature, case: Temperature) -> P
   }
 }
 
+fn run_without_urgent(
+  edit phone: Phone,
+  limits: Limits,
+  interval: Ticks,
+  edit foreground: [Run],
+  edit background: [Run],
+  ceiling: Temperature? = none,
+) -> Outcome {
+  var urgent = List<Run>()
+  run_interval(
+    edit phone,
+    limits,
+    interval,
+    0,
+    edit foreground,
+    edit urgent,
+    edit background,
+    ceiling,
+  )
+}
+
 // Runs a 2 W call that asks for 80 ticks of 100 and a 1 W backup that asks for all of them.
 fn call_and_backup(
   edit phone: Phone,
@@ -24,7 +45,7 @@ fn call_and_backup(
 ) -> (Run, Run, Outcome) {
   var foreground = [Run { task: 0, power: 2 * watt, asked: 80, last_core: 0 }]
   var background = [Run { task: 1, power: watt, asked: 100, last_core: 1 }]
-  outcome = run_interval(edit phone, limits, 100, 0, edit foreground, edit background, ceiling)
+  outcome = run_without_urgent(edit phone, limits, 100, edit foreground, edit background, ceiling)
   (foreground[0], background[0], outcome)
 }
 
@@ -88,7 +109,7 @@ test "nothing runs in the interval that brings a core back under the limit" {
   var phone = small_phone(81, 20)
   for expected in [0, 100] {
     var call = [Run { task: 0, power: watt, asked: 100 }], nothing = List<Run>()
-    _ = run_interval(edit phone, usual, 100, 0, edit call, edit nothing)
+    _ = run_without_urgent(edit phone, usual, 100, edit call, edit nothing)
     expect is_within(phone, usual) and call[0].work == expected
   }
 }
@@ -97,7 +118,7 @@ test "nothing runs in the interval that brings a core back under the limit" {
 fn calls_and_backup(edit phone: Phone, calls: [(Int, Ticks)]) -> (List<Run>, Run) {
   var foreground = calls.map(((watts, asked)) => Run { task: 0, power: watts * watt, asked })
   var background = [Run { task: 1, power: watt / 10, asked: 100 }]
-  _ = run_interval(edit phone, usual, 100, 0, edit foreground, edit background)
+  _ = run_without_urgent(edit phone, usual, 100, edit foreground, edit background)
   (foreground, background[0])
 }
 
@@ -129,6 +150,47 @@ test "background work waits for as long as a call is short of core time" {
   (calls, backup) = calls_and_backup(edit phone, [(2, 70), (2, 70), (2, 70)])
   expect calls.map(call => Int(call.work)) == [50, 70, 50]
   expect (backup.slot, backup.work) == (0, 0)
+}
+
+// Runs 1 W calls and urgent updates that ask for these ticks of 100, and a 1 W backup that asks for
+// 10. Returns each one's work, cooling and waiting.
+fn three_kinds(
+  take phone: Phone,
+  calls: [Ticks],
+  updates: [Ticks],
+  ceiling: Temperature? = none,
+) -> List<(Int, Int, Int)> {
+  var heated = phone, foreground = calls.map(asked => Run { task: 0, power: watt, asked })
+  var urgent = updates.map(asked => Run { task: 1, power: watt, asked })
+  var ordinary = [Run { task: 2, power: watt, asked: 10 }]
+  _ = run_interval(edit heated, usual, 100, 0, edit foreground, edit urgent, edit ordinary, ceiling)
+  (foreground + urgent + ordinary[..]).map(run => (Int(run.work), run.cooling(), run.waiting()))
+}
+
+test "heat goes to the foreground, then to urgent work, and then to ordinary work" {
+  expect three_kinds(nearly_hot(11), [50], [50]) == [(50, 0, 0), (50, 0, 0), (10, 0, 0)]
+  expect three_kinds(nearly_hot(10), [50], [50]) == [(50, 0, 0), (50, 0, 0), (0, 10, 0)]
+  expect three_kinds(nearly_hot(7), [50], [50]) == [(50, 0, 0), (20, 30, 0), (0, 10, 0)]
+  expect three_kinds(nearly_hot(4), [50], [50]) == [(40, 10, 0), (0, 50, 0), (0, 10, 0)]
+}
+
+test "urgent work may use the heat that's kept back" {
+  expect three_kinds(nearly_hot(11), [50], [50], celsius(20))
+    == [(50, 0, 0), (50, 0, 0), (0, 10, 0)]
+}
+
+test "later kinds of work are paused for a throttled task, even if they would fit" {
+  // Each core has room for 50 ticks.
+  phone = sealed_phone(celsius(80) - 50, celsius(80) - 50, celsius(20))
+  expect three_kinds(phone, [60], [10]) == [(50, 10, 0), (0, 10, 0), (0, 10, 0)]
+  expect three_kinds(phone, [], [60]) == [(50, 10, 0), (0, 10, 0)]
+}
+
+test "later kinds of work wait for as long as a task is short of core time" {
+  phone = sealed_phone(celsius(30), celsius(30), celsius(20))
+  crowded = three_kinds(phone, [], [70, 70, 70])
+  expect crowded == [(50, 0, 20), (70, 0, 0), (50, 0, 20), (0, 0, 10)]
+  expect three_kinds(phone, [70, 70, 70], [10]) == crowded + [(0, 0, 10)]
 }
 
 test "every task is served first once in each cycle" (cycle: u32, more: u8) {
@@ -226,7 +288,7 @@ test "calls that the packing holds lose no time" (cores: DrawnCores, calls: Draw
   var phone = phone_with(cores), background = List<Run>()
   var foreground = runs_of(calls.first_items(each(2..=8)), cores.size)
   if plain_packing(foreground, 13, phone.bodies[..cores.size]) is none { return }
-  _ = run_interval(edit phone, usual, 13, 0, edit foreground, edit background)
+  _ = run_without_urgent(edit phone, usual, 13, edit foreground, edit background)
   expect foreground.all(run => run.work == run.asked)
 }
 
@@ -247,7 +309,7 @@ test "a small call gives up the only core that has room for a large one" {
   var phone = phone_with([DrawnCore { size: 1, room: 2 }, DrawnCore { size: 4, room: 3 }])
   var foreground = [Run { task: 0, power: 3, asked: 3 }, Run { task: 1, power: 6, asked: 6 }]
   var background = List<Run>()
-  _ = run_interval(edit phone, usual, 13, 0, edit foreground, edit background)
+  _ = run_without_urgent(edit phone, usual, 13, edit foreground, edit background)
   expect foreground.map(run => (Int(run.core), Int(run.work))) == [(0, 3), (1, 6)]
 }
 
@@ -261,7 +323,7 @@ test "both classes are placed as a plain version places them" (
   // With fewer calls, there's more often something left for the backups.
   var foreground = runs_of(calls.first_items(each(1..=8)), cores.size)
   var background = runs_of(backups, cores.size)
-  _ = run_interval(edit phone, usual, 13, 0, edit foreground, edit background)
+  _ = run_without_urgent(edit phone, usual, 13, edit foreground, edit background)
   expect foreground.map(run => Int(run.core))
     == plain_foreground_cores(foreground, 13, bodies[..cores.size])
   if foreground.any(run => run.slot < run.asked) { return }
@@ -281,7 +343,7 @@ test "a lone call gets as much as any core could give it" (
 ) {
   var phone = phone_with(cores)
   var foreground = runs_of([call], cores.size), background = runs_of(backups, cores.size)
-  _ = run_interval(edit phone, usual, 13, 0, edit foreground, edit background)
+  _ = run_without_urgent(edit phone, usual, 13, edit foreground, edit background)
   most_room = cores.map(core => core.room * (2 + 3 * core.size)).max() else 0
   expect foreground[0].work == min(foreground[0].asked, most_room / foreground[0].power)
 }
@@ -295,7 +357,7 @@ test "the last task to be placed gets at least what any other core had to spare"
   var phone = phone_with(cores), foreground = List<Run>(), background = List<Run>()
   edit runs = if each(true, false) { foreground } else { background }
   runs = runs_of(drawn.map(run => DrawnRun { ..run, power: power % 3 }), cores.size)
-  _ = run_interval(edit phone, usual, 13, 0, edit foreground, edit background)
+  _ = run_without_urgent(edit phone, usual, 13, edit foreground, edit background)
 
   all_runs = foreground + background
   last = all_runs.last() else return
@@ -305,4 +367,41 @@ test "the last task to be placed gets at least what any other core had to spare"
     room = body.capacity * usual.chip - body.heat
     expect last.work >= min(last.asked, min(time, room / last.power))
   }
+}
+
+test "urgent work fares as background work would by itself, whatever the ceiling" (
+  cores: DrawnCores,
+  calls: DrawnRuns,
+  updates: DrawnRuns,
+  backups: DrawnRuns,
+  turn: u8,
+) {
+  // Everything is within 12 mK of one limit, so the allowance is scarce beside a small case.
+  limits = Limits { chip: usual.chip, case: usual.chip }
+  var phone = phone_with(cores)
+  phone.bodies[cores.size] = Body.at(usual.chip - 6, each(20, 60, 1_000_000))
+
+  var plain = copy phone, foreground = runs_of(calls.first_items(each(0..=2)), cores.size)
+  var plain_foreground = copy foreground, urgent = runs_of(updates, cores.size)
+  var background = copy urgent, ordinary = runs_of(backups, cores.size), nothing = List<Run>()
+  _ = run_interval(
+    edit plain,
+    limits,
+    13,
+    turn,
+    edit plain_foreground,
+    edit nothing,
+    edit background,
+  )
+  _ = run_interval(
+    edit phone,
+    limits,
+    13,
+    turn,
+    edit foreground,
+    edit urgent,
+    edit ordinary,
+    each(limits.case - 3, celsius(0)),
+  )
+  expect foreground == plain_foreground and urgent == background
 }

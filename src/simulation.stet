@@ -26,6 +26,7 @@ pub type Simulation {
 
   // The latest interval's runs. They're kept so that the next one can use their memory.
   foreground: List<Run> = [],
+  urgent: List<Run> = [],
   background: List<Run> = [],
 }
   claim @phone.is_built_like(@scenario.phone) and @ledger.cores.size == @phone.core_count()
@@ -205,6 +206,7 @@ pub fn Simulation.step(edit self) {
     interval,
     turn,
     edit @foreground,
+    edit @urgent,
     edit @background,
     @ceiling,
   )
