@@ -42,39 +42,65 @@ pub fn Ledger.record(
   edit self,
   interval: Ticks,
   foreground: [Run],
-  background: [Run],
+  urgent: [Run],
+  ordinary: [Run],
   unasked: [Size; max_cores],
 ) {
   proved require are_valid(foreground, @cores.size, @tasks.size)
-    and are_valid(background, @cores.size, @tasks.size)
+    and are_valid(urgent, @cores.size, @tasks.size)
+    and are_valid(ordinary, @cores.size, @tasks.size)
   proved require @cores.size <= max_cores and every core in 0..@cores.size {
-    time_on(core, foreground) + time_on(core, background) + unasked[core] == interval
+    time_on(core, foreground) + time_on(core, urgent) + time_on(core, ordinary) + unasked[core]
+      == interval
   }
 
   claim @elapsed == old @elapsed + interval
   claim @cores.size == (old @cores).size and @tasks.size == (old @tasks).size
   claim every at, core in @cores {
-    core.work == (old @cores)[at].work + work_on(at, foreground) + work_on(at, background)
+    core.work
+        == (old @cores)[at].work
+          + work_on(at, foreground)
+          + work_on(at, urgent)
+          + work_on(at, ordinary)
       and core.forced_idle
-        == (old @cores)[at].forced_idle + idle_on(at, foreground) + idle_on(at, background)
+        == (old @cores)[at].forced_idle
+          + idle_on(at, foreground)
+          + idle_on(at, urgent)
+          + idle_on(at, ordinary)
       and core.natural_idle == (old @cores)[at].natural_idle + unasked[at]
   }
 
   claim every at, task in @tasks {
-    task.work == (old @tasks)[at].work + work_of(at, foreground) + work_of(at, background)
+    task.work
+        == (old @tasks)[at].work
+          + work_of(at, foreground)
+          + work_of(at, urgent)
+          + work_of(at, ordinary)
       and task.cooling
-        == (old @tasks)[at].cooling + cooling_of(at, foreground) + cooling_of(at, background)
+        == (old @tasks)[at].cooling
+          + cooling_of(at, foreground)
+          + cooling_of(at, urgent)
+          + cooling_of(at, ordinary)
       and task.waiting
-        == (old @tasks)[at].waiting + waiting_of(at, foreground) + waiting_of(at, background)
+        == (old @tasks)[at].waiting
+          + waiting_of(at, foreground)
+          + waiting_of(at, urgent)
+          + waiting_of(at, ordinary)
   }
 
   claim every at, task in @tasks {
-    task.asked() == (old @tasks)[at].asked() + asked_by(at, foreground) + asked_by(at, background)
-      and task.work - (old @tasks)[at].work <= asked_by(at, foreground) + asked_by(at, background)
+    task.asked()
+        == (old @tasks)[at].asked()
+          + asked_by(at, foreground)
+          + asked_by(at, urgent)
+          + asked_by(at, ordinary)
+      and task.work - (old @tasks)[at].work
+        <= asked_by(at, foreground) + asked_by(at, urgent) + asked_by(at, ordinary)
   }
 
   charge(foreground, edit @cores, edit @tasks)
-  charge(background, edit @cores, edit @tasks)
+  charge(urgent, edit @cores, edit @tasks)
+  charge(ordinary, edit @cores, edit @tasks)
   for at, edit core in @cores { core.natural_idle += unasked[at] }
   @elapsed += interval
 }

@@ -15,7 +15,8 @@ pub data Task {
   until: Size? = none,  // When it stops, whether or not it has finished.
   work: Size? = none,   // The ticks of work that finish it.
   ceiling: Temperature? = none,
-  lead: Size = 0,  // How long before its start the ceiling comes into force.
+  lead: Size = 0,     // How long before its start the ceiling comes into force.
+  due: Size? = none,  // When its work should be done.
 }
 
 pub data Scenario {
@@ -58,6 +59,14 @@ pub fn Task.asks(self, now: Size, interval: Ticks, done: Size) -> Ticks {
 // A task's ceiling, if that's in force in the interval that begins at `now`.
 pub fn Task.ceiling_at(self, now: Size, done: Size) -> Temperature? {
   if now + @lead < @start or @has_ended(now, done) { none } else { @ceiling }
+}
+
+// Whether, at the end of the interval that begins at `now`, a task would have at most twice the
+// time that its remaining work needs.
+pub fn Task.is_pressed(self, now: Size, interval: Ticks, done: Size) -> Bool {
+  (some(due), some(work)) = (@due, @work) else return false
+  if now < @start or @has_ended(now, done) { return false }
+  i128(due - now - interval) * @load <= 200 * i128(work - done)
 }
 
 // It has stopped or finished.

@@ -25,3 +25,22 @@ test "a ceiling is in force from its lead before the start, until the task stops
   expect task.ceiling_at(400, 50) is none
   expect Task { ..task, lead: 9000 }.ceiling_at(0, 0) == 7
 }
+
+test "a task is pressed once it has at most twice the time that it needs" {
+  // At half load, 50 ticks of work need 100. The interval ends 200 before it's due.
+  task = Task { ..plain_task(), load: 50, work: 80, due: 1000 }
+  expect task.is_pressed(700, 100, 30) and task.is_pressed(5000, 100, 79)
+  expect not task.is_pressed(699, 100, 30) and not task.is_pressed(700, 100, 31)
+}
+
+test "a task isn't pressed before its start, or once it has stopped or finished" {
+  task = Task { ..plain_task(), start: 200, until: 400, work: 900, due: 300 }
+  expect [100, 200, 300, 400].map(now => task.is_pressed(now, 100, 0)) == [false, true, true, false]
+  expect not task.is_pressed(300, 100, 900)
+}
+
+test "the largest deadline and the most work don't overflow" {
+  largest = Size(1 << 56)
+  expect Task { ..plain_task(), work: largest, due: largest }.is_pressed(0, 100, 0)
+  expect not Task { ..plain_task(), work: 1, due: largest }.is_pressed(0, 100, 0)
+}

@@ -2,11 +2,16 @@
 part proofs/simulation
 
 import ./budget { allowance, cool_is_safe, is_cool, is_safe, is_under, is_within, kept_back }
-import ./kernel { are_new, are_planned, is_packable, predicted, run_interval }
+import ./kernel {
+  are_new, are_planned, is_packable, none_cools, none_waits, predicted, run_interval,
+}
 import ./ledger { Ledger, asked_by, cooling_of, idle_on, waiting_of, work_of, work_on }
-import ./scenario { Class, Scenario, Task }
+import ./scenario { Scenario, Task }
 import ./sharing { Core, Run, spent, spent_on }
 import ./thermal { Heat, Phone, Temperature }
+
+// The kinds of work, in the order in which they're served.
+type Kind = foreground | urgent | ordinary
 
 pub data Progress {
   core: Core? = none,  // Where it last worked.
@@ -19,6 +24,7 @@ pub type Simulation {
   pub readonly phone: Phone,
   pub readonly ledger: Ledger,
   pub readonly progress: List<Progress>,      // For each task.
+  pub readonly urgent_from: List<Size?>,      // When each task turned urgent.
   pub readonly peaks: List<Heat>,             // The most that each of the phone's bodies has held.
   pub readonly allowance: Heat = 0,           // In the latest interval.
   pub readonly ceiling: Temperature? = none,  // The one that counted in the latest interval.
@@ -27,11 +33,11 @@ pub type Simulation {
   // The latest interval's runs. They're kept so that the next one can use their memory.
   foreground: List<Run> = [],
   urgent: List<Run> = [],
-  background: List<Run> = [],
+  ordinary: List<Run> = [],
 }
   claim @phone.is_built_like(@scenario.phone) and @ledger.cores.size == @phone.core_count()
   claim @ledger.tasks.size == @scenario.tasks.size and @progress.size == @scenario.tasks.size
-  claim is_ranking(@hottest_first, @scenario.tasks)
+  claim @urgent_from.size == @scenario.tasks.size and is_ranking(@hottest_first, @scenario.tasks)
 
   // No task runs for longer than its work takes, and it has finished just when that's all done.
   claim every at, task in @scenario.tasks {
@@ -53,6 +59,7 @@ pub fn Simulation.new(take scenario: Scenario) -> Simulation {
     and result.phone == result.scenario.phone
     and result.ledger.elapsed == 0
   claim every at, peak in result.peaks { peak == result.phone.bodies[at].heat }
+  claim every time in result.urgent_from { time is none }
 
   // A cool phone is safe, and each interval keeps it so.
   proof cool_is_safe(scenario.phone, scenario.limits)
@@ -61,6 +68,7 @@ pub fn Simulation.new(take scenario: Scenario) -> Simulation {
     phone: scenario.phone,
     ledger: Ledger(scenario.phone.core_count(), tasks.size),
     progress: List.filled(tasks.size, Progress {}),
+    urgent_from: List.filled(tasks.size, none),
     peaks: scenario.phone.bodies.map(body => body.heat),
     hottest_first: rank(tasks),
     scenario,
@@ -78,9 +86,15 @@ pub fn Simulation.step(edit self) {
   claim @scenario == old @scenario and @ledger.elapsed == old @ledger.elapsed + @scenario.interval
   claim every at, peak in @peaks { peak == max((old @peaks)[at], @phone.bodies[at].heat) }
 
+  // A task turns urgent just when its time is short, and then stays so.
+  claim every at, time in @urgent_from {
+    time == urgency(at, @scenario, old @ledger, old @urgent_from)
+  }
+
   // The kernel is told of every task, hottest first, and each tick that one asks for is counted.
-  claim are_requests(@foreground, :foreground, @scenario, old @ledger, old @progress)
-    and are_requests(@background, :background, @scenario, old @ledger, old @progress)
+  claim are_requests(@foreground, :foreground, @scenario, old @ledger, old @progress, @urgent_from)
+    and are_requests(@urgent, :urgent, @scenario, old @ledger, old @progress, @urgent_from)
+    and are_requests(@ordinary, :ordinary, @scenario, old @ledger, old @progress, @urgent_from)
   claim every at, task in @ledger.tasks {
     task.asked() == (old @ledger).tasks[at].asked() + asks(at, @scenario, old @ledger)
   }
@@ -116,6 +130,18 @@ pub fn Simulation.step(edit self) {
     }
   }
 
+  // If an urgent task loses any time, no ordinary task does any work.
+  claim every update in 0..@scenario.tasks.size {
+    has_lost_time =
+      has_cooled(update, @ledger, old @ledger) or waited(update, @ledger, old @ledger) != 0
+    if kind_of(update, @scenario.tasks, @urgent_from) is :urgent and has_lost_time {
+      every other in 0..@scenario.tasks.size {
+        kind_of(other, @scenario.tasks, @urgent_from) is not :ordinary
+          or worked(other, @ledger, old @ledger) == 0
+      }
+    }
+  }
+
   // The work fits in the allowance that's reported, which is worked out from the prediction.
   claim @allowance
     == if is_within(old @phone, @scenario.limits) {
@@ -128,9 +154,10 @@ pub fn Simulation.step(edit self) {
 
   claim is_lowest_ceiling(@ceiling, @scenario.tasks.size, @scenario, old @ledger)
 
-  // Background work leaves the heat that's kept back, and so never takes the case past the ceiling.
-  claim every at, task in @scenario.tasks {
-    if task.class is :background and worked(at, @ledger, old @ledger) != 0 {
+  // Ordinary work leaves the heat that's kept back, and so never takes the case past the ceiling.
+  claim every at in 0..@scenario.tasks.size {
+    if kind_of(at, @scenario.tasks, @urgent_from) is :ordinary
+        and worked(at, @ledger, old @ledger) != 0 {
       heat_used(@scenario.tasks, @ledger, old @ledger)
             + kept_back(@phone, @scenario.limits, @ceiling)
           <= @allowance
@@ -140,11 +167,11 @@ pub fn Simulation.step(edit self) {
 
   // A task loses time to cooling only if one more of its ticks is too much for the allowance or for
   // a core that was kept idle, if what it asks is too much for such a core while another is full,
-  // or if it's background work and a foreground task lost time too. Only for background work is the
-  // allowance less by the heat that's kept back.
+  // or if a task of an earlier kind lost time too. Only for ordinary work is the allowance less by
+  // the heat that's kept back.
   claim every at, task in @scenario.tasks {
     if has_cooled(at, @ledger, old @ledger) {
-      kept = if task.class is :background {
+      kept = if kind_of(at, @scenario.tasks, @urgent_from) is :ordinary {
         kept_back(@phone, @scenario.limits, @ceiling)
       } else {
         0
@@ -159,9 +186,10 @@ pub fn Simulation.step(edit self) {
           @ledger,
           old @ledger,
         )
-        or (task.class is :background and any call in 0..@scenario.tasks.size {
-          @scenario.tasks[call].class is :foreground and has_cooled(call, @ledger, old @ledger)
-        })
+        or any other in 0..@scenario.tasks.size {
+          is_ahead(other, at, @scenario.tasks, @urgent_from)
+            and has_cooled(other, @ledger, old @ledger)
+        }
     }
   }
 
@@ -184,19 +212,28 @@ pub fn Simulation.step(edit self) {
   }
 
   // Heat isn't passed off as waiting. If a core is naturally idle for longer than a waiting task
-  // was given, it isn't too hot for that task, unless that's held back for the foreground.
+  // was given, it isn't too hot for that task, unless that's held back for an earlier kind.
   claim every at, task in @scenario.tasks {
-    is_held = task.class is :background and any call in 0..@scenario.tasks.size {
-      @scenario.tasks[call].class is :foreground and waited(call, @ledger, old @ledger) > 0
+    is_held = any other in 0..@scenario.tasks.size {
+      is_ahead(other, at, @scenario.tasks, @urgent_from) and waited(other, @ledger, old @ledger) > 0
     }
 
     is_held or waits_for_no_hot_core(at, task.power, @phone, @scenario, @ledger, old @ledger)
   }
 
   @ceiling = lowest_ceiling(@scenario, @ledger)
-  gather(edit @foreground, edit @background, @hottest_first, @scenario, @ledger, @progress)
-  spec asked_in_front = @foreground
-  spec asked_behind = @background
+  note_urgency(edit @urgent_from, @scenario, @ledger)
+  gather(
+    edit @foreground,
+    edit @urgent,
+    edit @ordinary,
+    @hottest_first,
+    @scenario,
+    @ledger,
+    @progress,
+    @urgent_from,
+  )
+  spec requests = (@foreground, @urgent, @ordinary)
 
   interval = @scenario.interval
   turn = @ledger.elapsed / interval
@@ -207,60 +244,70 @@ pub fn Simulation.step(edit self) {
     turn,
     edit @foreground,
     edit @urgent,
-    edit @background,
+    edit @ordinary,
     @ceiling,
   )
   proof {
     planning_keeps_requests(
-      @foreground, asked_in_front, :foreground, @phone, @scenario, @ledger, @progress,
+      @foreground, requests.0, :foreground, @phone, @scenario, @ledger, @progress, @urgent_from,
     )
     planning_keeps_requests(
-      @background, asked_behind, :background, @phone, @scenario, @ledger, @progress,
+      @urgent, requests.1, :urgent, @phone, @scenario, @ledger, @progress, @urgent_from,
+    )
+    planning_keeps_requests(
+      @ordinary, requests.2, :ordinary, @phone, @scenario, @ledger, @progress, @urgent_from,
     )
   }
 
-  @ledger.record(interval, @foreground, @background, outcome.unasked)
+  @ledger.record(interval, @foreground, @urgent, @ordinary, outcome.unasked)
 
   @allowance = outcome.allowance
   for at, body in @phone.bodies { @peaks[at] = max(@peaks[at], body.heat) }
   note_progress(edit @progress, @foreground, @scenario.tasks, @ledger)
-  note_progress(edit @progress, @background, @scenario.tasks, @ledger)
+  note_progress(edit @progress, @urgent, @scenario.tasks, @ledger)
+  note_progress(edit @progress, @ordinary, @scenario.tasks, @ledger)
 
   // A sum over the runs is the same as one over their tasks.
-  spec runs = @foreground + @background
+  spec runs = @foreground + @urgent + @ordinary
   prove every run in runs { run.work == 0 or @progress[run.task].core == run.core }
   prove every at in 0..@progress.size { worked(at, @ledger, old @ledger) == work_of(at, runs) }
   prove every core in 0..@phone.bodies.size {
     heat_on(core, @scenario.tasks, @progress, @ledger, old @ledger)
-        == spent_on(core, @foreground, :heat) + spent_on(core, @background, :heat)
+        == spent_on(core, @foreground, :heat)
+          + spent_on(core, @urgent, :heat)
+          + spent_on(core, @ordinary, :heat)
       and ticks_on(core, @progress, @ledger, old @ledger)
-        == work_on(core, @foreground) + work_on(core, @background)
+        == work_on(core, @foreground) + work_on(core, @urgent) + work_on(core, @ordinary)
   } by {
     regroup(core, runs, @scenario.tasks, @progress, @ledger, old @ledger)
   }
 
   prove heat_used(@scenario.tasks, @ledger, old @ledger)
-      == spent(@foreground, :heat) + spent(@background, :heat) by {
+      == spent(@foreground, :heat) + spent(@urgent, :heat) + spent(@ordinary, :heat) by {
     regroup_total(runs, @scenario.tasks, @ledger, old @ledger)
   }
 
   // A task's lost time is that of one of its runs, whose core is charged for it too.
   proof {
     idle_is_charged(@foreground)
-    idle_is_charged(@background)
+    idle_is_charged(@urgent)
+    idle_is_charged(@ordinary)
     each_task_has_one_run(@foreground, @scenario.tasks)
-    each_task_has_one_run(@background, @scenario.tasks)
+    each_task_has_one_run(@urgent, @scenario.tasks)
+    each_task_has_one_run(@ordinary, @scenario.tasks)
   }
 
   prove every at in 0..@scenario.tasks.size {
     if has_cooled(at, @ledger, old @ledger) {
       (any run in @foreground { run.task == at and run.cooling() > 0 })
-        or any run in @background { run.task == at and run.cooling() > 0 }
+        or (any run in @urgent { run.task == at and run.cooling() > 0 })
+        or any run in @ordinary { run.task == at and run.cooling() > 0 }
     }
   }
 
   prove every run in @foreground { is_booked(run, @scenario, @ledger, old @ledger) }
-  prove every run in @background { is_booked(run, @scenario, @ledger, old @ledger) }
+  prove every run in @urgent { is_booked(run, @scenario, @ledger, old @ledger) }
+  prove every run in @ordinary { is_booked(run, @scenario, @ledger, old @ledger) }
   prove every core in 0..@phone.core_count() {
     idled(core, @ledger, old @ledger) == outcome.unasked[core]
   }
@@ -273,8 +320,16 @@ pub fn Simulation.step(edit self) {
       or was_too_hot(run.power, @phone, @scenario, @ledger, old @ledger)
   }
 
-  prove if every run in @foreground { run.cooling() == 0 } {
-    every run in @background {
+  prove if none_cools(@foreground) {
+    every run in @urgent {
+      run.work == run.slot
+        or used + run.power > @allowance
+        or was_too_hot(run.power, @phone, @scenario, @ledger, old @ledger)
+    }
+  }
+
+  prove if none_cools(@foreground) and none_cools(@urgent) {
+    every run in @ordinary {
       run.work == run.slot
         or used + run.power > @allowance - kept_back(@phone, @scenario.limits, @ceiling)
         or was_too_hot(run.power, @phone, @scenario, @ledger, old @ledger)
@@ -286,7 +341,11 @@ pub fn Simulation.step(edit self) {
     run.forgone == 0 or has_fled(run.asked * run.power, @phone, @scenario, @ledger, old @ledger)
   }
 
-  prove every run in @background {
+  prove every run in @urgent {
+    run.forgone == 0 or has_fled(run.asked * run.power, @phone, @scenario, @ledger, old @ledger)
+  }
+
+  prove every run in @ordinary {
     run.forgone == 0 or has_fled(run.asked * run.power, @phone, @scenario, @ledger, old @ledger)
   }
 
@@ -294,8 +353,14 @@ pub fn Simulation.step(edit self) {
     run.waiting() == 0 or idled(run.core, @ledger, old @ledger) == 0
   }
 
-  prove if every run in @foreground { run.waiting() == 0 } {
-    every run in @background {
+  prove if none_waits(@foreground) {
+    every run in @urgent {
+      run.waiting() == 0 or idled(run.core, @ledger, old @ledger) == 0
+    }
+  }
+
+  prove if none_waits(@foreground) and none_waits(@urgent) {
+    every run in @ordinary {
       run.waiting() == 0 or idled(run.core, @ledger, old @ledger) == 0
     }
   }
@@ -304,15 +369,23 @@ pub fn Simulation.step(edit self) {
     waits_for_no_hot_core(run.task, run.power, @phone, @scenario, @ledger, old @ledger)
   }
 
-  prove if every run in @foreground { run.waiting() == 0 } {
-    every run in @background {
+  prove if none_waits(@foreground) {
+    every run in @urgent {
+      waits_for_no_hot_core(run.task, run.power, @phone, @scenario, @ledger, old @ledger)
+    }
+  }
+
+  prove if none_waits(@foreground) and none_waits(@urgent) {
+    every run in @ordinary {
       waits_for_no_hot_core(run.task, run.power, @phone, @scenario, @ledger, old @ledger)
     }
   }
 
   prove every at in 0..@scenario.tasks.size {
     if waited(at, @ledger, old @ledger) != 0 {
-      (any run in @foreground { run.task == at }) or any run in @background { run.task == at }
+      (any run in @foreground { run.task == at })
+        or (any run in @urgent { run.task == at })
+        or any run in @ordinary { run.task == at }
     }
   }
 }
@@ -334,31 +407,64 @@ fn lowest_ceiling(scenario: Scenario, ledger: Ledger) -> Temperature? {
   lowest
 }
 
+// Marks the tasks that turn urgent at the start of the next interval.
+fn note_urgency(edit urgent_from: [Size?], scenario: Scenario, ledger: Ledger) {
+  proved require ledger.tasks.size == scenario.tasks.size
+    and urgent_from.size == scenario.tasks.size
+  claim every at, time in urgent_from { time == urgency(at, scenario, ledger, old urgent_from) }
+
+  for at, task in scenario.tasks {
+    invariant every other, time in urgent_from {
+      time
+        == if other < at {
+          urgency(other, scenario, ledger, old urgent_from)
+        } else {
+          (old urgent_from)[other]
+        }
+    }
+
+    if urgent_from[at] is none
+        and task.is_pressed(ledger.elapsed, scenario.interval, ledger.tasks[at].work) {
+      urgent_from[at] = ledger.elapsed
+    }
+  }
+}
+
 // Makes a run for each task that asks for time in the next interval.
 fn gather(
   edit foreground: List<Run>,
-  edit background: List<Run>,
+  edit urgent: List<Run>,
+  edit ordinary: List<Run>,
   hottest_first: [Size],
   scenario: Scenario,
   ledger: Ledger,
   progress: [Progress],
+  urgent_from: [Size?],
 ) {
   proved require is_ranking(hottest_first, scenario.tasks)
   proved require ledger.tasks.size == scenario.tasks.size and progress.size == scenario.tasks.size
-  claim are_new(foreground) and are_requests(foreground, :foreground, scenario, ledger, progress)
-  claim are_new(background) and are_requests(background, :background, scenario, ledger, progress)
+  proved require urgent_from.size == scenario.tasks.size
+  claim are_new(foreground) and are_new(urgent) and are_new(ordinary)
+  claim are_requests(foreground, :foreground, scenario, ledger, progress, urgent_from)
+    and are_requests(urgent, :urgent, scenario, ledger, progress, urgent_from)
+    and are_requests(ordinary, :ordinary, scenario, ledger, progress, urgent_from)
 
   foreground.clear()
-  background.clear()
+  urgent.clear()
+  ordinary.clear()
   for place, at in hottest_first {
-    invariant are_some_requests(foreground, :foreground, scenario.tasks, progress)
-      and are_some_requests(background, :background, scenario.tasks, progress)
+    invariant are_some_requests(foreground, :foreground, scenario.tasks, progress, urgent_from)
+      and are_some_requests(urgent, :urgent, scenario.tasks, progress, urgent_from)
+      and are_some_requests(ordinary, :ordinary, scenario.tasks, progress, urgent_from)
     invariant every run in foreground { hottest_first[..place].has(run.task) }
-    invariant every run in background { hottest_first[..place].has(run.task) }
-    invariant every other, task in scenario.tasks {
+    invariant every run in urgent { hottest_first[..place].has(run.task) }
+    invariant every run in ordinary { hottest_first[..place].has(run.task) }
+    invariant every other in 0..scenario.tasks.size {
       asked = if hottest_first[..place].has(other) { asks(other, scenario, ledger) } else { 0 }
-      asked_by(other, foreground) == (if task.class is :foreground { asked } else { 0 })
-        and asked_by(other, background) == (if task.class is :background { asked } else { 0 })
+      kind = kind_of(other, scenario.tasks, urgent_from)
+      asked_by(other, foreground) == (if kind is :foreground { asked } else { 0 })
+        and asked_by(other, urgent) == (if kind is :urgent { asked } else { 0 })
+        and asked_by(other, ordinary) == (if kind is :ordinary { asked } else { 0 })
     }
 
     task = scenario.tasks[at]
@@ -367,7 +473,8 @@ fn gather(
     run = Run { task: at, power: task.power, asked, last_core: progress[at].core }
     match task.class {
       :foreground => foreground.push(run)
-      :background => background.push(run)
+      :background if urgent_from[at] is not none => urgent.push(run)
+      :background => ordinary.push(run)
     }
   }
 }
@@ -454,25 +561,63 @@ spec fn is_unended(at: Int, scenario: Scenario, ledger: Ledger) -> Bool {
   (if task.until is some(until) { ledger.elapsed < until }) and task.work != ticks.work
 }
 
-// The runs ask for exactly what the tasks of this class do.
-spec fn are_requests(
-  runs: [Run],
-  class: Class,
-  scenario: Scenario,
-  ledger: Ledger,
-  progress: [Progress],
-) -> Bool {
-  are_some_requests(runs, class, scenario.tasks, progress) and every at, task in scenario.tasks {
-    asked_by(at, runs) == if task.class == class { asks(at, scenario, ledger) } else { 0 }
+// When a task turned urgent, once the interval that follows `ledger` has begun.
+spec fn urgency(at: Int, scenario: Scenario, ledger: Ledger, earlier: [Size?]) -> Size? {
+  if earlier.get(at) is some(some(time)) { return time }
+  task = try scenario.tasks.get(at)
+  time_left = (try task.due) - (ledger.elapsed + scenario.interval)
+  work_left = (try task.work) - (try ledger.tasks.get(at)).work
+  if task.start <= ledger.elapsed
+      and is_unended(at, scenario, ledger)
+      and time_left * task.load <= 200 * work_left {
+    ledger.elapsed
+  } else {
+    none
   }
 }
 
+spec fn kind_of(at: Int, tasks: [Task], urgent_from: [Size?]) -> Kind {
+  if tasks.get(at)?.class is some(:foreground) { return :foreground }
+  if urgent_from.get(at) is some(some(_)) { :urgent } else { :ordinary }
+}
+
+// Whether the task at `a` is of a kind that's served before that of the task at `b`.
+spec fn is_ahead(a: Int, b: Int, tasks: [Task], urgent_from: [Size?]) -> Bool {
+  Int(kind_of(a, tasks, urgent_from)) < Int(kind_of(b, tasks, urgent_from))
+}
+
+// The runs ask for exactly what the tasks of this kind do.
+spec fn are_requests(
+  runs: [Run],
+  kind: Kind,
+  scenario: Scenario,
+  ledger: Ledger,
+  progress: [Progress],
+  urgent_from: [Size?],
+) -> Bool {
+  are_some_requests(runs, kind, scenario.tasks, progress, urgent_from)
+    and every at in 0..scenario.tasks.size {
+      asked_by(at, runs)
+        == if kind_of(at, scenario.tasks, urgent_from) == kind {
+          asks(at, scenario, ledger)
+        } else {
+          0
+        }
+    }
+}
+
 // Each run has its own task's power and last core, and they're in order, so no task has two.
-spec fn are_some_requests(runs: [Run], class: Class, tasks: [Task], progress: [Progress]) -> Bool {
+spec fn are_some_requests(
+  runs: [Run],
+  kind: Kind,
+  tasks: [Task],
+  progress: [Progress],
+  urgent_from: [Size?],
+) -> Bool {
   progress.size == tasks.size
     and (every run in runs {
       run.task < tasks.size
-        and tasks[run.task].class == class
+        and kind_of(run.task, tasks, urgent_from) == kind
         and run.power == tasks[run.task].power
         and run.last_core == progress[run.task].core
     })

@@ -245,3 +245,18 @@ test "no room is made for background tasks" {
   tasks = [Task { ..backup(watt), load: 40 }, Task { ..backup(watt), load: 40 }, backup(1000)]
   expect first_cores(scenario_with(2, tasks)) == [0, 1, 0]
 }
+
+test "an update turns urgent in time to finish under a ceiling that stops all ordinary work" {
+  update = Task { ..backup(watt), work: minute, due: 10 * minute }
+  simulation =
+    run_all(Scenario { ..scenario_with(2, [update, backup(watt)]), ceiling: celsius(25) })
+  expect simulation.urgent_from == [8 * minute - 100, none]
+  expect simulation.progress[0].finished == 9 * minute - 100
+  expect simulation.ledger.tasks[1].work == 0
+}
+
+test "a task turns urgent even in an interval in which it asks for no tick" {
+  update = Task { ..backup(watt), load: 1, work: 5, due: 100 }
+  simulation = run_all(Scenario { ..scenario_with(1, [update]), interval: 1, duration: 1 })
+  expect simulation.ledger.tasks == [TaskTicks {}] and simulation.urgent_from == [0]
+}

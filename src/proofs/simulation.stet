@@ -53,15 +53,16 @@ proof fn sum_by_task(runs: [Run], tasks: Int, weight: fn(Int) -> Int) {
 proof fn planning_keeps_requests(
   runs: [Run],
   requests: [Run],
-  class: Class,
+  kind: Kind,
   phone: Phone,
   scenario: Scenario,
   ledger: Ledger,
   progress: [Progress],
+  urgent_from: [Size?],
 ) {
   require are_planned(runs, requests, phone)
-  require are_requests(requests, class, scenario, ledger, progress)
-  claim are_requests(runs, class, scenario, ledger, progress)
+  require are_requests(requests, kind, scenario, ledger, progress, urgent_from)
+  claim are_requests(runs, kind, scenario, ledger, progress, urgent_from)
 }
 
 // A run's forced idle shows in its cores' counts, and nothing else shows in a task's.
