@@ -44,7 +44,12 @@ pub fn write<E>(take scenario: Scenario, spacing: Int, add: fn([u8]) fails E) {
     earlier = now
   }
 
-  add("\nTasks (s)\n{task_table(simulation)}\nCores (ticks of 1 ms)\n{core_table(simulation)}")
+  add("\nTasks (s)\n{task_table(simulation)}")
+  if simulation.scenario.tasks.any(task => task.due is not none) {
+    add("\nDeadlines (s)\n{deadline_table(simulation)}")
+  }
+
+  add("\nCores (ticks of 1 ms)\n{core_table(simulation)}")
   add("\nPeaks (°C)\n{peak_table(simulation)}")
 }
 
@@ -124,6 +129,31 @@ fn finish(task: Task, progress: Progress) -> Text {
     "-"
   } else {
     "no"
+  }
+}
+
+fn deadline_table(simulation: Simulation) -> Text {
+  var rows: List<List<Text>> = [["task", "due", "urgent from", "result"]]
+  for at, task in simulation.scenario.tasks {
+    due = task.due else continue
+    rows.push([
+      task.name,
+      seconds(due),
+      simulation.urgent_from[at].map(time => seconds(time)) else "-",
+      verdict(due, simulation.progress[at].finished, simulation.ledger.elapsed),
+    ])
+  }
+
+  unicode.format_table(rows, [:left, :right, :right, :right])
+}
+
+fn verdict(due: Size, finished: Size?, run_end: Size) -> Str {
+  if finished is some(time) and time <= due {
+    "met"
+  } else if run_end < due {
+    "open"
+  } else {
+    "missed"
   }
 }
 

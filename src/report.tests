@@ -16,6 +16,14 @@ test watts {
   1_600_000_000_000_000_000_000, 1_000_000_000_000 => "1600.00"
 }
 
+test verdict {
+  500, 500, 500  => "met"
+  500, 300, 400  => "met"
+  500, none, 499 => "open"
+  500, none, 500 => "missed"
+  500, 501, 900  => "missed"
+}
+
 fn scenario_with(duration: Size, tasks: [Task]) -> Scenario {
   Scenario {
     phone: small_phone(30, 30),

@@ -57,6 +57,7 @@ data TaskEntry {
   work_s: Seconds?,
   ceiling_c: Thousandths?,
   lead_s: Thousandths?,
+  due_s: Thousandths?,
 }
 
 pub fn parse(input: [u8]) -> Scenario fails Invalid {
@@ -183,6 +184,13 @@ fn task_of(entry: TaskEntry, interval: Milliseconds, case_limit: Celsius) -> Tas
     if entry.ceiling_c is none { refuse("{what}: lead_s needs a ceiling_c") }
     if lead < 0 { refuse("{what}: lead_s can't be negative") }
     task.lead = boundary("{what}: lead_s", lead, interval)
+  }
+
+  if entry.due_s is some(due) {
+    if entry.class is :foreground { refuse("{what}: due_s is only for a background task") }
+    if entry.work_s is none { refuse("{what}: due_s needs a work_s") }
+    if due <= entry.start_s { refuse("{what}: due_s must be after start_s") }
+    task.due = boundary("{what}: due_s", due, interval)
   }
 
   task

@@ -102,6 +102,22 @@ test "a foreground task may have a ceiling, and with it a lead" {
   expect complaint(until, with_lead + "9000000000000000") == "task call: lead_s is too large"
 }
 
+test "a background task with work to finish may be due at any time after its start" {
+  work = `"work_s": 0.007`
+  with_due = work + `, "due_s": `
+  expect parse(sample.replace(work, with_due + "1.55")).tasks[1].due == 1550
+  expect complaint(work, `"until_s": 2, ` + with_due + "9000") == "accepted"
+
+  expect complaint(`"until_s": 45`, with_due + "9")
+    == "task call: due_s is only for a background task"
+  expect complaint(work, `"due_s": 9`) == "task backup: due_s needs a work_s"
+  expect complaint(work, with_due + each("1.5", "0", "-1"))
+    == "task backup: due_s must be after start_s"
+  expect complaint(work, with_due + "9.01")
+    == "task backup: due_s must be a whole number of 50 ms intervals"
+  expect complaint(work, with_due + "9000000000000000") == "task backup: due_s is too large"
+}
+
 test "nothing starts or stops inside an interval" {
   whole = "must be a whole number of 50 ms intervals"
   expect complaint("60,", "60.01,") == "duration_s {whole}"
