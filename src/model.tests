@@ -5,13 +5,24 @@ import ./report
 import ./scenario { Class, Percent, Scenario, Task }
 import ./scenario_file
 import ./simulation { Simulation }
-import ./thermal { Body, Link, Phone }
+import ./thermal { Body, Link, Phone, Temperature }
 
 type Small = Int where 0 <= it <= 20
 type Interval = Int where 1 <= it <= 120
 
 data DrawnCore { capacity: Small, to_case: Small, to_previous: Small, warmth: Small }
-data DrawnTask { class: Class, power: Small, load: Percent, start: Small, span: Small?, work: u8? }
+
+data DrawnTask {
+  class: Class,
+  power: Small,
+  load: Percent,
+  start: Small,
+  span: Small?,
+  work: u8?,
+  ceiling: Small?,
+  lead: Small,
+  due: Small?,
+}
 
 data Drawn {
   first: DrawnCore,
@@ -20,6 +31,7 @@ data Drawn {
   interval: Interval,
   case: Small,
   air: Small,
+  ceiling: Small?,
 }
 
 // The bodies are so small that both limits are often reached in a few intervals. Some start over
@@ -55,6 +67,22 @@ fn scenario_of(drawn: Drawn) -> Scenario {
   }
 }
 
+// The same scenario, with ceilings and deadlines.
+fn planned_scenario_of(drawn: Drawn) -> Scenario {
+  var scenario = scenario_of(drawn), tasks = copy scenario.tasks
+  for at, edit task in tasks {
+    plan = drawn.tasks[at]
+    if task.class is :foreground and plan.ceiling is some(gap) {
+      task.ceiling = celsius(40 - gap)
+      task.lead = plan.lead * drawn.interval
+    } else if task.class is :background and task.work is not none {
+      task.due = plan.due.map(wait => Size(task.start + (1 + 3 * wait) * drawn.interval))
+    }
+  }
+
+  Scenario { ..scenario, tasks, ceiling: drawn.ceiling.map(gap => celsius(40 - gap)) }
+}
+
 // Goes through an interval a tick at a time. A task earns its load in each, and 100 buy a tick.
 fn plain_asks(task: Task, from: Int, to: Int, done: Int, edit earned: Int) -> Int {
   var asked = 0
@@ -79,7 +107,7 @@ fn is_too_hot(phone: Phone, limits: Limits) -> Bool {
 test "every tick that's asked for is accounted for, and the rules hold as a user sees them" (
   drawn: Drawn,
 ) {
-  scenario = scenario_of(drawn)
+  scenario = each(scenario_of(drawn), planned_scenario_of(drawn))
   var simulation = Simulation(scenario), earned = List.filled(scenario.tasks.size, 0)
   var peaks = scenario.phone.bodies.map(body => body.heat)
   for now in 0..scenario.duration by scenario.interval {
@@ -118,6 +146,74 @@ test "every tick that's asked for is accounted for, and the rules hold as a user
     for at, body in simulation.phone.bodies { peaks[at] = max(peaks[at], body.heat) }
     expect simulation.peaks == peaks
   }
+}
+
+// The case is under the ceiling, and stays there while the phone is left idle.
+fn stays_under(phone: Phone, ceiling: Temperature) -> Bool {
+  var idle = copy phone
+  for _ in 0..20 {
+    if idle.case().heat > idle.case().capacity * ceiling { return false }
+    _ = idle.drift()
+  }
+
+  true
+}
+
+test "ceilings and deadlines follow the README's words" (drawn: Drawn) {
+  scenario = planned_scenario_of(drawn)
+  var simulation = Simulation(scenario), urgent_from = List<Size?>.filled(scenario.tasks.size, none)
+  for now in 0..scenario.duration by scenario.interval {
+    before = simulation
+    simulation.step()
+
+    var ceilings = [scenario.ceiling].filter_map(ceiling => ceiling)
+    var is_update_short = false, has_ordinary_work = false, heat = 0
+    for at, task in scenario.tasks {
+      (was, ticks) = (before.ledger.tasks[at], simulation.ledger.tasks[at])
+      is_over = now >= (task.until else now + 1) or before.progress[at].finished is not none
+      if task.ceiling is some(ceiling) and now >= task.start - task.lead and not is_over {
+        ceilings.push(ceiling)
+      }
+
+      if task.due is some(due) and task.work is some(work) and now >= task.start and not is_over {
+        if (due - now - scenario.interval) * task.load <= 200 * (work - was.work) {
+          urgent_from[at] = urgent_from[at] else now
+        }
+      }
+
+      heat += (ticks.work - was.work) * task.power
+      if urgent_from[at] is not none {
+        if ticks.cooling + ticks.waiting > was.cooling + was.waiting { is_update_short = true }
+      } else if task.class is :background and ticks.work > was.work {
+        has_ordinary_work = true
+      }
+    }
+
+    expect simulation.urgent_from == urgent_from and simulation.ceiling == ceilings.min()
+    expect not (is_update_short and has_ordinary_work)
+    if has_ordinary_work and ceilings.min() is some(ceiling) {
+      kept = scenario.phone.case().capacity * (celsius(40) - ceiling)
+      expect heat + kept <= simulation.allowance and stays_under(simulation.phone, ceiling)
+    }
+  }
+}
+
+test "a ceiling changes nothing if there's no ordinary work" (drawn: Drawn, gap: Small) {
+  // A task that's due at the end of its first interval is urgent from its start.
+  tasks = scenario_of(drawn).tasks.map(task => match task.class {
+    :foreground => task
+    :background => Task { ..task, work: task.work else 9000, due: task.start + drawn.interval }
+  })
+
+  scenario = Scenario { ..scenario_of(drawn), tasks }
+  var free = Simulation(scenario)
+  var capped = Simulation(Scenario { ..scenario, ceiling: celsius(40 - gap) })
+  while free.ledger.elapsed < scenario.duration {
+    free.step()
+    capped.step()
+  }
+
+  expect capped.ledger == free.ledger and capped.phone == free.phone
 }
 
 fn in_seconds(ticks: Int) -> Text { "{ticks / 1000}.{(ticks % 1000).zero_pad(3)}" }
@@ -170,6 +266,41 @@ test "the report has the simulation's own figures, each in its place" (drawn: Dr
     mark = if peak > capacity * celsius(limit) { " over the limit" } else { "" }
     "{name} {in_celsius(peak, capacity)} {limit}.00{mark}"
   })
+}
+
+test "the report has the simulation's own ceilings and deadlines" (drawn: Drawn, gap: Small) {
+  scenario = planned_scenario_of(drawn)
+  spacing = (gap + 1) * scenario.interval
+  tables = printed_tables(scenario, spacing)
+  has_column = ([scenario.ceiling] + scenario.tasks.map(task => task.ceiling)).any(
+    ceiling => ceiling is not none
+  )
+
+  var simulation = Simulation(scenario)
+  for at, row in tables[0][1..] {
+    while simulation.ledger.elapsed < min((at + 1) * spacing, scenario.duration) {
+      simulation.step()
+    }
+
+    ceiling = simulation.ceiling.map(level => in_celsius(level, 1)) else "-"
+    expect row.words().list()[scenario.core_names.size + 5..].join(" ")
+      == if has_column { ceiling } else { "" }
+  }
+
+  var deadlines = List<Text>()
+  for at, task in scenario.tasks {
+    due = task.due else continue
+    since = simulation.urgent_from[at].map(time => in_seconds(time)) else "-"
+    is_met = (simulation.progress[at].finished else due + 1) <= due
+    outcome = if is_met { "met" } else if due <= scenario.duration { "missed" } else { "open" }
+    deadlines.push("task {in_seconds(due)} {since} {outcome}")
+  }
+
+  expect if deadlines.is_empty() {
+    tables.size == 4
+  } else {
+    tables.size == 5 and tables[2] == deadlines
+  }
 }
 
 const example: [u8] = embed "../examples/video-call.json"
