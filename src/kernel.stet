@@ -173,8 +173,10 @@ pub fn run_interval(
   // While one kind of work waits, those behind it get no slots. So they wait too, and heat isn't
   // blamed.
   if foreground.all(run => run.waiting() == 0) {
-    left = serve(edit urgent, edit phone, limits, edit time, left, turn, is_foreground: false)
-    if urgent.any(run => run.cooling() > 0) { left = 0 }
+    if not urgent.is_empty() {
+      left = serve(edit urgent, edit phone, limits, edit time, left, turn, is_foreground: false)
+      if urgent.any(run => run.cooling() > 0) { left = 0 }
+    }
 
     if urgent.all(run => run.waiting() == 0) {
       left = max(left - kept_back(phone, limits, ceiling), 0)

@@ -45,9 +45,7 @@ pub fn write<E>(take scenario: Scenario, spacing: Int, add: fn([u8]) fails E) {
   }
 
   add("\nTasks (s)\n{task_table(simulation)}")
-  if simulation.scenario.tasks.any(task => task.due is not none) {
-    add("\nDeadlines (s)\n{deadline_table(simulation)}")
-  }
+  if simulation.scenario.has_deadline() { add("\nDeadlines (s)\n{deadline_table(simulation)}") }
 
   add("\nCores (ticks of 1 ms)\n{core_table(simulation)}")
   add("\nPeaks (°C)\n{peak_table(simulation)}")

@@ -39,6 +39,8 @@ pub fn Scenario.has_ceiling(self) -> Bool {
   @ceiling is not none or @tasks.any(task => task.ceiling is not none)
 }
 
+pub fn Scenario.has_deadline(self) -> Bool { @tasks.any(task => task.due is not none) }
+
 // The ticks that a task asks for in the interval that begins at `now`, if it has worked for `done`.
 pub fn Task.asks(self, now: Size, interval: Ticks, done: Size) -> Ticks {
   claim if not @is_active(now) { result == 0 }

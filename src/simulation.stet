@@ -30,6 +30,10 @@ pub type Simulation {
   pub readonly ceiling: Temperature? = none,  // The one that counted in the latest interval.
   hottest_first: List<Size>,
 
+  // These save each interval from searching the tasks for what none of them has.
+  has_ceiling: Bool,
+  has_deadline: Bool,
+
   // The latest interval's runs. They're kept so that the next one can use their memory.
   foreground: List<Run> = [],
   urgent: List<Run> = [],
@@ -53,6 +57,7 @@ pub type Simulation {
 
   claim @peaks.size == @phone.bodies.size
   claim @scenario.limits.allows(@ceiling)
+  claim @has_ceiling == @scenario.has_ceiling() and @has_deadline == @scenario.has_deadline()
 
 pub fn Simulation.new(take scenario: Scenario) -> Simulation {
   claim result.scenario == old scenario
@@ -71,6 +76,8 @@ pub fn Simulation.new(take scenario: Scenario) -> Simulation {
     urgent_from: List.filled(tasks.size, none),
     peaks: scenario.phone.bodies.map(body => body.heat),
     hottest_first: rank(tasks),
+    has_ceiling: scenario.has_ceiling(),
+    has_deadline: scenario.has_deadline(),
     scenario,
   }
 }
@@ -221,8 +228,8 @@ pub fn Simulation.step(edit self) {
     is_held or waits_for_no_hot_core(at, task.power, @phone, @scenario, @ledger, old @ledger)
   }
 
-  @ceiling = lowest_ceiling(@scenario, @ledger)
-  note_urgency(edit @urgent_from, @scenario, @ledger)
+  @ceiling = if @has_ceiling { lowest_ceiling(@scenario, @ledger) } else { none }
+  if @has_deadline { note_urgency(edit @urgent_from, @scenario, @ledger) }
   gather(
     edit @foreground,
     edit @urgent,
