@@ -1,5 +1,5 @@
 #!/bin/sh
-# Runs the built program, $PROGRAM, on the example, and checks its exit codes.
+# Runs the built program, $PROGRAM, on the examples, and checks its exit codes.
 set -eu
 here=$(dirname "$0")
 cp "$here/../examples/video-call.json" call.json
@@ -18,6 +18,9 @@ expect_exit() {
 
 expect_exit 0 "$PROGRAM" call.json --every 3m
 diff "$here/../examples/video-call.txt" out
+
+expect_exit 0 "$PROGRAM" --every 150s < "$here/../examples/planned-call.json"
+diff "$here/../examples/planned-call.txt" out
 
 expect_exit 1 "$PROGRAM" < /dev/null
 expect_exit 2 "$PROGRAM" missing
