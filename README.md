@@ -29,6 +29,53 @@ With no file, it reads standard input. Without `--every`, there's a row for each
 exits with 1 for a mistake in the scenario, 2 for a wrong option or an unreadable file, and 3 if
 output was lost.
 
+## Keeping heat back for a call
+After two backups, a ten-minute 3.5 W call on that phone loses 83 s. In
+[this example](examples/planned-call.json), it has a ceiling from ten minutes before it starts:
+
+    {"name": "call", "class": "foreground", "power_w": 3.5, "load_percent": 90,
+     "start_s": 900, "until_s": 1500, "ceiling_c": 33, "lead_s": 600}
+
+    ./heatbudget examples/planned-call.json --every 150s
+
+The backups let the case cool to 33 °C and hold it there, and the call
+[loses nothing](examples/planned-call.txt):
+
+        time     cpu0     cpu1     cpu2     cpu3     case  foreground  background  allowance  ceiling
+     300.000    66.73    74.94    46.90    55.16    38.55        0.00        3.60      ample        -
+     900.000    34.55    41.16    35.84    42.41    32.94        0.00        0.89      ample    33.00
+    1500.000    72.33    64.95    58.21    54.05    42.73        3.15        0.00      ample    33.00
+
+    task    class           ran  lost to cooling  waited for a core  moves  finished
+    call    foreground  540.000            0.000              0.000    248         -
+
+A task's ceiling is in force from `lead_s` before its start until it stops or finishes, and
+`case.ceiling_c` for the whole run. In each interval, the lowest in force keeps back the heat that
+would warm the case from there to its limit: capacity × (limit − ceiling). Ordinary background work
+can't use that heat, and the time that it loses is lost to cooling. A ceiling at or below the air
+stops it altogether.
+
+If the scenario has any ceiling, the history's last column has the one that counted in the row's last
+interval. `allowance` is still the whole allowance.
+
+## Deadlines
+A background task with a `due_s` turns **urgent** once it has at most twice the time that it needs.
+That's at the start of the first interval in which it has started, hasn't stopped or finished, and
+(`due_s` − the interval's end) × `load_percent` ≤ 200 × its remaining work in seconds. It stays
+urgent, and carries on past its deadline if it's unfinished. Other background work is **ordinary**.
+
+Urgent work goes ahead of ordinary work, and may use the heat that's kept back, so it can cost a
+later call time. It still gives way to the foreground and to the limits, so it can be late. The
+history counts it as `background`, and a table follows the tasks:
+
+    Deadlines (s)
+    task        due  urgent from  result
+    update   40.000       19.900     met
+    maps    200.000            -    open
+
+The result is `met` if the task finished at or before `due_s`, else `open` if the run ended before
+then, and else `missed`. The exit code is 0 for all three.
+
 ## How it schedules
 A tick is 1 ms. Before each interval, the kernel:
 1. **Predicts** every temperature, as if the cores stayed idle. Work adds only its own heat to that.
@@ -41,8 +88,12 @@ A tick is 1 ms. Before each interval, the kernel:
 4. **Shares** each core's time, and the heat, equally among them. What a modest task leaves goes to
    the others. Ticks that a task has time for but no heat for are forced idle, and are its time lost
    to cooling. So are the extra ticks that it would have had on an idle core that's too hot for it.
-5. Places and shares in the same way for **background** tasks with what's left, unless a foreground
-   task went short. No room is made for them.
+5. Places and shares in the same way for **urgent** tasks with what's left, whatever their deadlines.
+   No room is made for them.
+6. Does the same for **ordinary** tasks with what's left after that, less the heat that's kept back.
+
+Those are the three kinds of work. If a task goes short, every later kind is paused. That time counts
+as waiting if a task ahead waits, and otherwise as if no heat were left.
 
 Room is made when the foreground tasks, as they're first placed, ask more of some core than it has
 time for, or room for under the chip's limit. One other packing is then tried. It starts from empty
@@ -75,6 +126,7 @@ It's a JSON object like [the example](examples/video-call.json). Each field's na
 | `case.capacity_j_per_k` | The heat that warms it by a degree | |
 | `case.to_air_w_per_k` | How well it sheds heat | |
 | `case.start_c` | Its temperature at the start | the air's |
+| `case.ceiling_c` | A ceiling for the whole run, no higher than the case's limit | none |
 | `chip.cores` | 1 to 16, each with a `name`, `capacity_j_per_k` and `to_case_w_per_k` | |
 | a core's `start_c` | Its temperature at the start | the case's |
 | `chip.links` | Paths for heat `between` two named cores, each with a `w_per_k` | none |
@@ -82,6 +134,9 @@ It's a JSON object like [the example](examples/video-call.json). Each field's na
 | a task's `load_percent` | How much of one core it asks for | 100 |
 | a task's `start_s`, `until_s` | When it starts, and when it stops even if it's unfinished | 0, never |
 | a task's `work_s` | The core time that finishes it | endless |
+| a foreground task's `ceiling_c` | Its ceiling, no higher than the case's limit | none |
+| `lead_s`, with a `ceiling_c` | How long before the task's start that comes into force | 0 |
+| a background task's `due_s` | When its `work_s` should be done, counted from the start of the run. It must be after `start_s` | none |
 
 So that the fixed-point numbers fit, temperatures go from -100 to 200 °C, capacities up to
 10,000 J/K, conductances up to 1,000 W/K and powers up to 100 W. Capacities and powers may have six
@@ -94,34 +149,41 @@ These hold for any phone and tasks, of the figures that the simulation hands to 
   interval over its limit.
 - Each part ends an interval with exactly the predicted heat, plus the ticks that tasks are credited
   with there, each at its own task's power. That work fits in the allowance.
-- In an interval in which a foreground task loses any time, no background task does any work.
+- In an interval in which a foreground task loses any time, no background task does any work, even if
+  it's urgent. In one in which an urgent task loses any, no ordinary task does.
+- The ceiling that counts is the lowest in force, and a task turns urgent just when the rule above
+  says, and stays so.
+- If ordinary work runs in an interval, the heat that's kept back is left unspent. The case ends it
+  no warmer than the ceiling, and all the heat that's on its way isn't enough to take it past.
 - Each core's work, forced idle and natural idle ticks sum to the elapsed time.
 - From its start until it stops or finishes, a task asks for its load's share of the time, and each
   of those ticks is counted as work, cooling or waiting. It finishes just when its work is all done.
 - The tasks' time lost to cooling adds up to the cores' forced idle, and their work to the cores'.
 - A task loses time to cooling only if one more tick wouldn't fit in the allowance or on a core that
   was kept idle, if all that it asks wouldn't fit on such a core while another was full, or if it's
-  background work that's paused for the foreground.
+  paused for an earlier kind of work. The heat that's kept back comes off the allowance only for
+  ordinary work, so a ceiling never withholds heat from foreground or urgent work.
 - In an interval in which the packing above holds all the foreground tasks, none of them waits for a
   core, and one loses time only if another of its ticks wouldn't fit in the allowance.
 - A task waits for a core only if some core is full. Nor is it said to wait while a core that's too
   hot for it is naturally idle for longer than the task was given, unless it's background work that
-  waits for the foreground.
+  waits for an earlier kind.
 - A part's peak is the most heat that it has held at the start or at the end of any interval.
 
 These hold of the parts that the simulation calls:
-- **Order.** The kernel is given every task that asks for time, the largest power × load first.
+- **Order.** The kernel is given every task that asks for time, with its own kind, the largest
+  power × load first.
 - **Making room.** The foreground tasks are packed, just as described above, whenever their first
   placement asks too much of a core and the packing holds them all. In every other interval, each
   stays where it was first placed.
 - **Moving.** In those other intervals, if a foreground task has time and room on any core, beside
   the hotter ones, it's put on such a core. That's where it last worked if it can be, and otherwise
   the coolest, counting the heat that the hotter ones ask for. Background tasks are always placed
-  so, by the same proved function, but that it's given what the foreground left is only tested.
+  so, by the same proved function, but that it's given what earlier kinds left is only tested.
 - **Sharing.** A throttled task has had every tick that an equal share pays for, unless it's paused
-  for the foreground. That share is the allowance that's left for its class, or the room that's left
-  on its core, divided among the class's tasks there, whichever is less. The proof doesn't cover a
-  share that's too small to buy each of the class's tasks a tick.
+  for an earlier kind. That share is the allowance that's left for its kind, or the room that's left
+  on its core, divided among the kind's tasks there, whichever is less. The proof doesn't cover a
+  share that's too small to buy each of the kind's tasks a tick.
 - **Heat flow.** Heat only goes from a warmer part to a colder one, or to or from the air, and
   rounding loses none of it. It goes to the air only if some part is warmer than the air, and comes
   from there only if some part is colder.
@@ -131,8 +193,11 @@ These hold of the parts that the simulation calls:
 
 ## What's only tested
 - The rest of reading the scenario, including that a valid one is accepted.
-- Printing the report, including its mean powers and the mark on a peak that's over its limit. Its
-  other figures are compared with the simulation's on generated scenarios.
+- Printing the report, including its mean powers, the mark on a peak that's over its limit, and
+  whether a deadline is `met`, `open` or `missed`. Its other figures are compared with the
+  simulation's on generated scenarios.
+- That urgent tasks are placed and share exactly as ordinary ones would in their place, and that
+  paused time counts as waiting whenever a task ahead waits.
 - The count of moves, and the time at which a task finishes.
 - The choice of core for a task that fits on none. It's compared with a plain version on generated
   phones, where a lone call also has to get as much as any core could give it, and the last of
