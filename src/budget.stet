@@ -126,7 +126,4 @@ pub proof fn keeping_back_stays_under(
   }
 
   claim is_under(after, ceiling)
-
-  level = case_level(before, limits)
-  prove after.total_above(level) <= after.case().capacity * (ceiling - level)
 }

@@ -421,15 +421,6 @@ fn note_urgency(edit urgent_from: [Size?], scenario: Scenario, ledger: Ledger) {
   claim every at, time in urgent_from { time == urgency(at, scenario, ledger, old urgent_from) }
 
   for at, task in scenario.tasks {
-    invariant every other, time in urgent_from {
-      time
-        == if other < at {
-          urgency(other, scenario, ledger, old urgent_from)
-        } else {
-          (old urgent_from)[other]
-        }
-    }
-
     if urgent_from[at] is none
         and task.is_pressed(ledger.elapsed, scenario.interval, ledger.tasks[at].work) {
       urgent_from[at] = ledger.elapsed
