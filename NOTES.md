@@ -1,7 +1,10 @@
 # Notes
 
 ## Open questions
-None.
+- **May the kernel act on an air change before it comes?** Heat that's stored in the cores in cold
+  air can take the case over its limit once the air warms, even if all work stops then. So in such
+  a run rule 2 wins, and the kernel leaves room for the warmer air ahead of time. A real phone
+  couldn't know of it. If you'd rather see the overheating, rule 2 needs an exception.
 
 ## Rules that must always hold
 1. No task runs in an interval that's predicted to cross a temperature limit.
@@ -27,6 +30,7 @@ None.
 13. A ceiling never withholds heat from foreground or urgent work.
 14. No deadline lets a task cross a temperature limit, or run while my call is throttled.
 15. If an urgent task goes short, ordinary work is paused.
+16. In every interval, the case trades heat with the air that's then in force, and with no other.
 
 ## Other rules
 - A temperature may reach its limit. Only going above it counts as crossing.
@@ -44,12 +48,18 @@ None.
 - No task makes up for rounding in a later interval, and short intervals are still accepted.
 - Nothing runs in air at or above the case's limit, however cold the case is.
 - The allowance doesn't count on cooling that's still to come.
+- The allowance is counted in the air that's in force. But if that would ever let the phone go over
+  a limit after a cool start, or after any work, then for the whole of that run it's also no more
+  than it would be in the warmest air that's still to come.
+- A ceiling, and rule 12, go by the air that's in force. Warmer air that comes later may take the
+  case past a ceiling. Room that's left for that air counts toward the heat that's kept back.
+- An air change that never comes into force is checked like any other, and still adds the column.
 - An idle core draws no power, and moving a task costs nothing. When every core is at its limit, a
   task may move in every interval.
 - A phone that starts over a limit is accepted, and nothing runs until it has cooled. A part whose
   peak was over its limit is marked in the report, and the exit code is still 0.
 - The case's limit can't be above the chip's.
-- `duration_s`, `start_s`, `until_s`, `lead_s` and `due_s` must be whole numbers of intervals.
+- `duration_s`, `start_s`, `until_s`, `lead_s`, `due_s` and `at_s` must be whole numbers of intervals.
 - An interval is refused if, for any link, conductance × interval is more than half the smaller
   capacity. The message gives the longest interval that the link allows. Near that the model is
   coarse: at the longest that the link to the air allows, the case's rise is shown as half its size.
