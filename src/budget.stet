@@ -2,6 +2,9 @@
 //
 // Work heats a core at once, but the case only later, so it isn't enough to look one interval
 // ahead. The case's budget also counts the heat that's still on its way from the cores.
+//
+// That heat may still be arriving when the air gets warmer. So the budget can be given a
+// `later_air`, and then leaves room for it too.
 import ./thermal { Heat, Phone, Temperature }
 
 // All the cores have one limit, since an idle core can get as hot as the one beside it.
@@ -19,10 +22,11 @@ pub fn is_within(phone: Phone, limits: Limits) -> Bool {
     and phone.bodies.all(body => body.heat_above(limits.chip) == 0)
 }
 
-// The phone is within its limits, and will stay there for as long as it's left idle.
-pub spec fn is_safe(phone: Phone, limits: Limits) -> Bool {
+// The phone is within its limits, and will stay there for as long as it's left idle, even if
+// the air gets as warm as `later_air`.
+pub spec fn is_safe(phone: Phone, limits: Limits, later_air: Temperature?) -> Bool {
   phone.total_above(limits.chip) == 0 and any level: Temperature {
-    phone.air <= level and spare_above(phone, limits, level) >= 0
+    phone.air <= level and (later_air else 0) <= level and spare_above(phone, limits, level) >= 0
   }
 }
 
@@ -47,28 +51,53 @@ pub fn room(phone: Phone, limits: Limits, core: Size) -> Heat {
 }
 
 // The heat that all the tasks together may add, without the case ever passing its limit.
-pub fn allowance(phone: Phone, limits: Limits) -> Heat {
+pub fn allowance(phone: Phone, limits: Limits, later_air: Temperature? = none) -> Heat {
   claim result
     == if is_within(phone, limits) {
-      max(spare_above(phone, limits, case_level(phone, limits)), 0)
+      own = case_level(phone, limits)
+      later = max(own, later_air else own)
+      max(min(spare_above(phone, limits, own), spare_above(phone, limits, later)), 0)
     } else {
       0
     }
 
   if not is_within(phone, limits) { return 0 }
   level = case_level(phone, limits)
+  allowed = allowance_from(phone, limits, level)
+  if later_air is some(air) and air > level {
+    min(allowed, allowance_from(phone, limits, air))
+  } else {
+    allowed
+  }
+}
+
+fn allowance_from(phone: Phone, limits: Limits, level: Temperature) -> Heat {
+  claim result == max(spare_above(phone, limits, level), 0)
+
   on_its_way = phone.bodies.sum(body => body.heat_above(level))
   max(phone.case().capacity * (limits.case - level) - on_its_way, 0)
 }
 
 // The part of the allowance that ordinary work may not use: what would warm the case from the
-// ceiling to its limit.
-pub fn kept_back(phone: Phone, limits: Limits, ceiling: Temperature?) -> Heat {
+// ceiling to its limit. Heat that the allowance has already left for later air counts toward that.
+pub fn kept_back(
+  phone: Phone,
+  limits: Limits,
+  ceiling: Temperature?,
+  later_air: Temperature?,
+) -> Heat {
   proved require limits.allows(ceiling)
   claim result
-    == if ceiling is some(level) { phone.case().capacity * (limits.case - level) } else { 0 }
+    == if ceiling is some(level) {
+      left_for_air = allowance(phone, limits) - allowance(phone, limits, later_air)
+      max(phone.case().capacity * (limits.case - level) - left_for_air, 0)
+    } else {
+      0
+    }
 
-  phone.case().capacity * (limits.case - (ceiling else limits.case))
+  kept = phone.case().capacity * (limits.case - (ceiling else return 0))
+  if later_air is none { return kept }
+  max(kept - (allowance(phone, limits) - allowance(phone, limits, later_air)), 0)
 }
 
 // Any level from the air's up would be safe to count from, and the case's own wastes least.
@@ -76,8 +105,8 @@ fn case_level(phone: Phone, limits: Limits) -> Temperature {
   max(phone.air, min(phone.case().temperature(), limits.case))
 }
 
-pub proof fn safe_is_within(phone: Phone, limits: Limits) {
-  claim if is_safe(phone, limits) { is_within(phone, limits) }
+pub proof fn safe_is_within(phone: Phone, limits: Limits, later_air: Temperature?) {
+  claim if is_safe(phone, limits, later_air) { is_within(phone, limits) }
 }
 
 // Nothing, not even a core or the air, is warmer than the case may be.
@@ -87,29 +116,35 @@ pub spec fn is_cool(phone: Phone, limits: Limits) -> Bool {
 }
 
 pub proof fn cool_is_safe(phone: Phone, limits: Limits) {
-  claim if is_cool(phone, limits) { is_safe(phone, limits) }
+  claim if is_cool(phone, limits) { is_safe(phone, limits, limits.case) }
 }
 
-pub proof fn cooling_is_safe(before: Phone, after: Phone, limits: Limits) {
+pub proof fn cooling_is_safe(before: Phone, after: Phone, limits: Limits, later_air: Temperature?) {
   require after.is_built_like(before)
   require every level: Temperature {
     if level >= before.air { after.total_above(level) <= before.total_above(level) }
   }
 
-  claim if is_safe(before, limits) { is_safe(after, limits) }
+  claim if is_safe(before, limits, later_air) { is_safe(after, limits, later_air) }
 }
 
-pub proof fn spending_is_safe(before: Phone, after: Phone, limits: Limits, added: Int) {
-  require after.is_built_like(before) and 0 < added <= allowance(before, limits)
+pub proof fn spending_is_safe(
+  before: Phone,
+  after: Phone,
+  limits: Limits,
+  later_air: Temperature?,
+  added: Int,
+) {
+  require after.is_built_like(before) and 0 < added <= allowance(before, limits, later_air)
   require if before.total_above(limits.chip) == 0 { after.total_above(limits.chip) == 0 }
   require every level: Temperature {
     after.total_above(level) <= before.total_above(level) + added
   }
 
-  claim is_safe(after, limits)
+  claim is_safe(after, limits, later_air)
 
   // The level that the allowance was counted from still has nothing overdrawn.
-  prove spare_above(after, limits, case_level(before, limits)) >= 0
+  prove spare_above(after, limits, max(case_level(before, limits), later_air else 0)) >= 0
 }
 
 pub proof fn keeping_back_stays_under(
@@ -117,10 +152,13 @@ pub proof fn keeping_back_stays_under(
   after: Phone,
   limits: Limits,
   ceiling: Temperature,
+  later_air: Temperature?,
   added: Int,
 ) {
   require after.is_built_like(before) and limits.allows(ceiling)
-  require 0 < added <= allowance(before, limits) - kept_back(before, limits, ceiling)
+  require 0
+    < added
+    <= allowance(before, limits, later_air) - kept_back(before, limits, ceiling, later_air)
   require every level: Temperature {
     after.total_above(level) <= before.total_above(level) + added
   }

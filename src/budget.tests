@@ -1,4 +1,5 @@
 import ./helpers { celsius, small_phone }
+import ./thermal { Body }
 
 const joule = 1_000_000_000
 const usual = Limits { chip: celsius(80), case: celsius(40) }
@@ -15,6 +16,20 @@ test "a case that's colder than the air is counted as if it had warmed up" {
 
 test "there's no allowance in air that's over the case's limit" {
   expect allowance(Phone { ..small_phone(20, 20), air: celsius(41) }, usual) == 0
+}
+
+test "the allowance leaves room for warmer air that comes later" {
+  // From 35 °C, the case can take 50 J, and the core has 35 J to give it.
+  expect allowance(small_phone(70, 30), usual, celsius(35)) == 15 * joule
+  expect allowance(small_phone(70, 30), usual, celsius(each(37, 40, 41))) == 0
+  expect allowance(small_phone(70, 30), usual, celsius(each(-5, 20, 30))) == 60 * joule
+}
+
+test "later air never adds to the allowance, even if the core holds more than the case" {
+  var phone = small_phone(20, 20)
+  phone.bodies[0] = Body.at(celsius(21), 100_000_000)
+  expect allowance(phone, usual) == 100 * joule
+  expect allowance(phone, usual, celsius(21)) == 100 * joule
 }
 
 test "a core has room up to the chip's limit" {

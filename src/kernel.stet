@@ -16,7 +16,7 @@ pub data Outcome {
 }
 
 // The runs come in with what they ask for, hottest first, and leave with a core, a slot and work.
-// Urgent and ordinary runs are both background work.
+// Urgent and ordinary runs are both background work. Room is left for air as warm as `later_air`.
 pub fn run_interval(
   edit phone: Phone,
   limits: Limits,
@@ -26,6 +26,7 @@ pub fn run_interval(
   edit urgent: [Run],
   edit ordinary: [Run],
   ceiling: Temperature? = none,
+  later_air: Temperature? = none,
 ) -> Outcome {
   proved require limits.allows(ceiling)
   proved require phone.is_stable() and are_new(foreground) and are_new(urgent) and are_new(ordinary)
@@ -48,14 +49,17 @@ pub fn run_interval(
 
   // No task runs in an interval that begins or ends over a limit, or that dooms a later one to.
   claim if not (is_paused(foreground) and is_paused(urgent) and is_paused(ordinary)) {
-    is_within(old phone, limits) and is_within(phone, limits) and is_safe(phone, limits)
+    is_within(old phone, limits) and is_within(phone, limits) and is_safe(phone, limits, later_air)
   }
 
-  claim if is_safe(old phone, limits) { is_safe(phone, limits) and is_within(phone, limits) }
+  claim if is_safe(old phone, limits, later_air) {
+    is_safe(phone, limits, later_air) and is_within(phone, limits)
+  }
 
   // Ordinary work leaves the heat that's kept back, and so never takes the case past the ceiling.
   claim if not is_paused(ordinary) {
-    unspent(result, foreground, urgent, ordinary) >= kept_back(phone, limits, ceiling)
+    unspent(result, foreground, urgent, ordinary)
+        >= kept_back(predicted(old phone), limits, ceiling, later_air)
       and if ceiling is some(level) { is_under(phone, level) }
   }
 
@@ -71,7 +75,12 @@ pub fn run_interval(
   // Otherwise a task is throttled only if one more tick is too much for its core or the allowance.
   // The ceiling only comes into it for ordinary work.
   claim result.allowance
-    == if is_within(old phone, limits) { allowance(predicted(old phone), limits) } else { 0 }
+    == if is_within(old phone, limits) {
+      allowance(predicted(old phone), limits, later_air)
+    } else {
+      0
+    }
+
   claim unspent(result, foreground, urgent, ordinary) >= 0
   claim gets_all_that_fits(foreground, unspent(result, foreground, urgent, ordinary), phone, limits)
   claim if none_cools(foreground) {
@@ -81,7 +90,8 @@ pub fn run_interval(
   claim if none_cools(foreground) and none_cools(urgent) {
     gets_all_that_fits(
       ordinary,
-      unspent(result, foreground, urgent, ordinary) - kept_back(phone, limits, ceiling),
+      unspent(result, foreground, urgent, ordinary)
+        - kept_back(predicted(old phone), limits, ceiling, later_air),
       phone,
       limits,
     )
@@ -97,7 +107,7 @@ pub fn run_interval(
     have_equal_shares(
       ordinary,
       foreground + urgent,
-      result.allowance - kept_back(phone, limits, ceiling),
+      result.allowance - kept_back(predicted(old phone), limits, ceiling, later_air),
       predicted(old phone),
       limits,
     )
@@ -162,7 +172,8 @@ pub fn run_interval(
   // After the drift, the phone is the prediction for an idle interval. Work only adds its own heat.
   was_within = is_within(phone, limits)
   _ = phone.drift()
-  allowed = if was_within { allowance(phone, limits) } else { 0 }
+  allowed = if was_within { allowance(phone, limits, later_air) } else { 0 }
+  kept = kept_back(phone, limits, ceiling, later_air)
   spec idle = phone
 
   var time = Supply { cores: [interval; max_cores], total: interval * max_cores }
@@ -179,21 +190,21 @@ pub fn run_interval(
     }
 
     if urgent.all(run => run.waiting() == 0) {
-      left = max(left - kept_back(phone, limits, ceiling), 0)
+      left = max(left - kept, 0)
       _ = serve(edit ordinary, edit phone, limits, edit time, left, turn, is_foreground: false)
     }
   }
 
   proof {
     if allowed > 0 {
-      spending_is_safe(idle, phone, limits, allowed)
+      spending_is_safe(idle, phone, limits, later_air, allowed)
     } else {
-      cooling_is_safe(old phone, phone, limits)
+      cooling_is_safe(old phone, phone, limits, later_air)
     }
 
-    safe_is_within(phone, limits)
+    safe_is_within(phone, limits, later_air)
     if ceiling is some(level) and not is_paused(ordinary) {
-      keeping_back_stays_under(idle, phone, limits, level, allowed - kept_back(idle, limits, level))
+      keeping_back_stays_under(idle, phone, limits, level, later_air, allowed - kept)
     }
   }
 

@@ -23,6 +23,7 @@ fn run_without_urgent(
   edit foreground: [Run],
   edit background: [Run],
   ceiling: Temperature? = none,
+  later_air: Temperature? = none,
 ) -> Outcome {
   var urgent = List<Run>()
   run_interval(
@@ -34,6 +35,7 @@ fn run_without_urgent(
     edit urgent,
     edit background,
     ceiling,
+    later_air,
   )
 }
 
@@ -42,10 +44,19 @@ fn call_and_backup(
   edit phone: Phone,
   limits: Limits = usual,
   ceiling: Temperature? = none,
+  later_air: Temperature? = none,
 ) -> (Run, Run, Outcome) {
   var foreground = [Run { task: 0, power: 2 * watt, asked: 80, last_core: 0 }]
   var background = [Run { task: 1, power: watt, asked: 100, last_core: 1 }]
-  outcome = run_without_urgent(edit phone, limits, 100, edit foreground, edit background, ceiling)
+  outcome = run_without_urgent(
+    edit phone,
+    limits,
+    100,
+    edit foreground,
+    edit background,
+    ceiling,
+    later_air,
+  )
   (foreground[0], background[0], outcome)
 }
 
@@ -82,6 +93,24 @@ test "a ceiling keeps heat back from the backup, and none from the call" {
     (call, backup, outcome) = call_and_backup(edit phone, ceiling: usual.case - gap)
     expect (call.work, outcome.allowance) == (80, 26 * joule / 100)
     expect (backup.work, backup.cooling()) == (backup_work, 100 - backup_work)
+  }
+}
+
+test "room that's left for later air is charged to background work first" {
+  for (gap, call_work, backup_work) in [(26, 80, 100), (20, 80, 40), (15, 75, 0)] {
+    var phone = nearly_hot(1000)
+    (call, backup, outcome) = call_and_backup(edit phone, later_air: usual.case - gap)
+    expect (call.work, backup.work) == (call_work, backup_work)
+    expect outcome.allowance == gap * joule / 100
+  }
+}
+
+test "room that's left for later air counts toward the heat that's kept back" {
+  // Of 10 J, the air leaves 240 mJ. The lowest ceiling here leaves only 200.
+  for (gap, backup_work) in [(0, 80), (500, 80), (976, 80), (977, 70), (980, 40)] {
+    var phone = nearly_hot(1000)
+    (call, backup, _) = call_and_backup(edit phone, usual, usual.case - gap, usual.case - 24)
+    expect (call.work, backup.work) == (80, backup_work)
   }
 }
 

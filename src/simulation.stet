@@ -52,7 +52,7 @@ pub type Simulation {
 
   // A phone that starts cool never gets too hot.
   claim if is_cool(@scenario.phone, @scenario.limits) {
-    is_within(@phone, @scenario.limits) and is_safe(@phone, @scenario.limits)
+    is_within(@phone, @scenario.limits) and is_safe(@phone, @scenario.limits, none)
   }
 
   claim @peaks.size == @phone.bodies.size
@@ -166,7 +166,7 @@ pub fn Simulation.step(edit self) {
     if kind_of(at, @scenario.tasks, @urgent_from) is :ordinary
         and worked(at, @ledger, old @ledger) != 0 {
       heat_used(@scenario.tasks, @ledger, old @ledger)
-            + kept_back(@phone, @scenario.limits, @ceiling)
+            + kept_back(predicted(old @phone), @scenario.limits, @ceiling, none)
           <= @allowance
         and if @ceiling is some(level) { is_under(@phone, level) }
     }
@@ -179,7 +179,7 @@ pub fn Simulation.step(edit self) {
   claim every at, task in @scenario.tasks {
     if has_cooled(at, @ledger, old @ledger) {
       kept = if kind_of(at, @scenario.tasks, @urgent_from) is :ordinary {
-        kept_back(@phone, @scenario.limits, @ceiling)
+        kept_back(predicted(old @phone), @scenario.limits, @ceiling, none)
       } else {
         0
       }
@@ -338,7 +338,8 @@ pub fn Simulation.step(edit self) {
   prove if none_cools(@foreground) and none_cools(@urgent) {
     every run in @ordinary {
       run.work == run.slot
-        or used + run.power > @allowance - kept_back(@phone, @scenario.limits, @ceiling)
+        or used + run.power
+          > @allowance - kept_back(predicted(old @phone), @scenario.limits, @ceiling, none)
         or was_too_hot(run.power, @phone, @scenario, @ledger, old @ledger)
     }
   }
