@@ -19,8 +19,12 @@ pub data Task {
   due: Size? = none,  // When its work should be done.
 }
 
+// The air that's in force from the interval that begins `at` this time, until the next change.
+pub data AirChange { at: Size, air: Temperature }
+
 pub data Scenario {
-  phone: Phone,
+  phone: Phone,  // As it is at the start.
+  air_changes: List<AirChange> = [],
   core_names: List<Text>,
   limits: Limits,
   ceiling: Temperature? = none,  // It's in force for the whole run.
@@ -33,13 +37,63 @@ pub data Scenario {
     interval > 0,
     duration % interval == 0,
     limits.allows(ceiling),
-    tasks.all(task => limits.allows(task.ceiling))
+    tasks.all(task => limits.allows(task.ceiling)),
+    air_changes.map(change => change.at).is_sorted(),
+    air_changes.all(change => change.air < limits.case)
 
 pub fn Scenario.has_ceiling(self) -> Bool {
   @ceiling is not none or @tasks.any(task => task.ceiling is not none)
 }
 
 pub fn Scenario.has_deadline(self) -> Bool { @tasks.any(task => task.due is not none) }
+
+// How many air changes have been made once the interval that begins at `now` has begun.
+pub fn Scenario.changes_by(self, now: Size) -> Size {
+  claim result <= @air_changes.size
+  claim every at, change in @air_changes {
+    (at < result) == (change.at <= now and change.at < @duration)
+  }
+
+  @air_changes.partition_point(change => change.at <= now and change.at < @duration)
+}
+
+// The air once this many changes have been made.
+pub fn Scenario.air_after(self, made: Size) -> Temperature {
+  require made <= @air_changes.size
+
+  if made == 0 { @phone.air } else { @air_changes[made - 1].air }
+}
+
+// For each count of changes that have been made, the warmest air that the rest bring into force.
+pub fn Scenario.later_airs(self) -> List<Temperature?> {
+  claim @are_later_airs(result)
+
+  var airs = List<Temperature?>.filled(@air_changes.size + 1, none)
+  for at, change in reverse @air_changes {
+    if change.at < @duration { airs[at] = max(airs[at + 1] else change.air, change.air) }
+  }
+
+  airs
+}
+
+pub spec fn Scenario.are_later_airs(self, airs: [Temperature?]) -> Bool {
+  airs.size == @air_changes.size + 1 and every made, air in airs { @is_warmest_after(made, air) }
+}
+
+// Of the changes that come into force after the first `made`, one has this air and none has warmer.
+spec fn Scenario.is_warmest_after(self, made: Int, air: Temperature?) -> Bool {
+  (air is none or any at, change in @air_changes {
+    at >= made and change.at < @duration and air == change.air
+  })
+    and every at, change in @air_changes {
+      if at >= made and change.at < @duration { air is some(warmest) and change.air <= warmest }
+    }
+}
+
+// The air of the last change so far that's within the run, or else the air at the start.
+pub spec fn Scenario.air_at(self, now: Int) -> Temperature {
+  @air_changes.last_where(change => change.at <= now and change.at < @duration)?.air else @phone.air
+}
 
 // The ticks that a task asks for in the interval that begins at `now`, if it has worked for `done`.
 pub fn Task.asks(self, now: Size, interval: Ticks, done: Size) -> Ticks {

@@ -21,7 +21,7 @@ pub data Progress {
 
 pub type Simulation {
   pub readonly scenario: Scenario,
-  pub readonly phone: Phone,
+  pub readonly phone: Phone,  // In the latest interval's air.
   pub readonly ledger: Ledger,
   pub readonly progress: List<Progress>,      // For each task.
   pub readonly urgent_from: List<Size?>,      // When each task turned urgent.
@@ -29,6 +29,8 @@ pub type Simulation {
   pub readonly allowance: Heat = 0,           // In the latest interval.
   pub readonly ceiling: Temperature? = none,  // The one that counted in the latest interval.
   hottest_first: List<Size>,
+  changes_made: Size = 0,  // To the air.
+  later_airs: List<Temperature?>,
 
   // These save each interval from searching the tasks for what none of them has.
   has_ceiling: Bool,
@@ -39,7 +41,10 @@ pub type Simulation {
   urgent: List<Run> = [],
   ordinary: List<Run> = [],
 }
-  claim @phone.is_built_like(@scenario.phone) and @ledger.cores.size == @phone.core_count()
+  claim @changes_made <= @scenario.changes_by(@ledger.elapsed)
+  claim @scenario.are_later_airs(@later_airs)
+  claim @phone.is_built_like(@scenario.phone.in_air(@scenario.air_after(@changes_made)))
+  claim @ledger.cores.size == @phone.core_count()
   claim @ledger.tasks.size == @scenario.tasks.size and @progress.size == @scenario.tasks.size
   claim @urgent_from.size == @scenario.tasks.size and is_ranking(@hottest_first, @scenario.tasks)
 
@@ -52,7 +57,8 @@ pub type Simulation {
 
   // A phone that starts cool never gets too hot.
   claim if is_cool(@scenario.phone, @scenario.limits) {
-    is_within(@phone, @scenario.limits) and is_safe(@phone, @scenario.limits, none)
+    is_within(@phone, @scenario.limits)
+      and is_safe(@phone, @scenario.limits, @later_airs[@changes_made])
   }
 
   claim @peaks.size == @phone.bodies.size
@@ -76,6 +82,7 @@ pub fn Simulation.new(take scenario: Scenario) -> Simulation {
     urgent_from: List.filled(tasks.size, none),
     peaks: scenario.phone.bodies.map(body => body.heat),
     hottest_first: rank(tasks),
+    later_airs: scenario.later_airs(),
     has_ceiling: scenario.has_ceiling(),
     has_deadline: scenario.has_deadline(),
     scenario,
@@ -92,6 +99,11 @@ fn rank(tasks: [Task]) -> List<Size> {
 pub fn Simulation.step(edit self) {
   claim @scenario == old @scenario and @ledger.elapsed == old @ledger.elapsed + @scenario.interval
   claim every at, peak in @peaks { peak == max((old @peaks)[at], @phone.bodies[at].heat) }
+
+  // The prediction is for the air that's in force, so the case trades heat with no other.
+  claim @phone.air == @scenario.air_at(old @ledger.elapsed)
+  spec idle = predicted((old @phone).in_air((old @scenario).air_at(old @ledger.elapsed)))
+  spec later_air = (old @later_airs)[(old @scenario).changes_by(old @ledger.elapsed)]
 
   // A task turns urgent just when its time is short, and then stays so.
   claim every at, time in @urgent_from {
@@ -111,8 +123,7 @@ pub fn Simulation.step(edit self) {
   // with.
   claim every at, body in @phone.bodies {
     body.heat
-      == predicted(old @phone).bodies[at].heat
-        + heat_on(at, @scenario.tasks, @progress, @ledger, old @ledger)
+      == idle.bodies[at].heat + heat_on(at, @scenario.tasks, @progress, @ledger, old @ledger)
   }
 
   claim every at, core in @ledger.cores {
@@ -152,7 +163,7 @@ pub fn Simulation.step(edit self) {
   // The work fits in the allowance that's reported, which is worked out from the prediction.
   claim @allowance
     == if is_within(old @phone, @scenario.limits) {
-      allowance(predicted(old @phone), @scenario.limits)
+      allowance(idle, @scenario.limits, later_air)
     } else {
       0
     }
@@ -166,7 +177,7 @@ pub fn Simulation.step(edit self) {
     if kind_of(at, @scenario.tasks, @urgent_from) is :ordinary
         and worked(at, @ledger, old @ledger) != 0 {
       heat_used(@scenario.tasks, @ledger, old @ledger)
-            + kept_back(predicted(old @phone), @scenario.limits, @ceiling, none)
+            + kept_back(idle, @scenario.limits, @ceiling, later_air)
           <= @allowance
         and if @ceiling is some(level) { is_under(@phone, level) }
     }
@@ -179,7 +190,7 @@ pub fn Simulation.step(edit self) {
   claim every at, task in @scenario.tasks {
     if has_cooled(at, @ledger, old @ledger) {
       kept = if kind_of(at, @scenario.tasks, @urgent_from) is :ordinary {
-        kept_back(predicted(old @phone), @scenario.limits, @ceiling, none)
+        kept_back(idle, @scenario.limits, @ceiling, later_air)
       } else {
         0
       }
@@ -202,7 +213,7 @@ pub fn Simulation.step(edit self) {
 
   // If the packing holds the foreground tasks, none of them waits, and one loses time only if
   // another of its ticks is too much for the allowance.
-  claim if is_packable(@foreground, predicted(old @phone), @scenario.limits, @scenario.interval) {
+  claim if is_packable(@foreground, idle, @scenario.limits, @scenario.interval) {
     every at, task in @scenario.tasks {
       if task.class is :foreground {
         waited(at, @ledger, old @ledger) == 0
@@ -228,6 +239,7 @@ pub fn Simulation.step(edit self) {
     is_held or waits_for_no_hot_core(at, task.power, @phone, @scenario, @ledger, old @ledger)
   }
 
+  @follow_air()
   @ceiling = if @has_ceiling { lowest_ceiling(@scenario, @ledger) } else { none }
   if @has_deadline { note_urgency(edit @urgent_from, @scenario, @ledger) }
   gather(
@@ -253,6 +265,7 @@ pub fn Simulation.step(edit self) {
     edit @urgent,
     edit @ordinary,
     @ceiling,
+    @later_airs[@changes_made],
   )
   proof {
     planning_keeps_requests(
@@ -338,8 +351,7 @@ pub fn Simulation.step(edit self) {
   prove if none_cools(@foreground) and none_cools(@urgent) {
     every run in @ordinary {
       run.work == run.slot
-        or used + run.power
-          > @allowance - kept_back(predicted(old @phone), @scenario.limits, @ceiling, none)
+        or used + run.power > @allowance - kept_back(idle, @scenario.limits, @ceiling, later_air)
         or was_too_hot(run.power, @phone, @scenario, @ledger, old @ledger)
     }
   }
@@ -396,6 +408,18 @@ pub fn Simulation.step(edit self) {
         or any run in @ordinary { run.task == at }
     }
   }
+}
+
+// Puts the phone in the air that's in force in the next interval.
+fn Simulation.follow_air(edit self) {
+  claim self == Simulation {
+    ..old self,
+    phone: (old @phone).in_air(@scenario.air_at(@ledger.elapsed)),
+    changes_made: @scenario.changes_by(@ledger.elapsed),
+  }
+
+  @changes_made = @scenario.changes_by(@ledger.elapsed)
+  @phone.air = @scenario.air_after(@changes_made)
 }
 
 // The ceiling that counts in the next interval.

@@ -1,7 +1,7 @@
 import ./budget { Limits }
 import ./helpers { celsius }
 import ./ledger { CoreTicks, TaskTicks }
-import ./scenario { Percent }
+import ./scenario { AirChange, Percent }
 import ./thermal { Body, Link }
 
 const watt = 1_000_000
@@ -259,4 +259,62 @@ test "a task turns urgent even in an interval in which it asks for no tick" {
   update = Task { ..backup(watt), load: 1, work: 5, due: 100 }
   simulation = run_all(Scenario { ..scenario_with(1, [update]), interval: 1, duration: 1 })
   expect simulation.ledger.tasks == [TaskTicks {}] and simulation.urgent_from == [0]
+}
+
+fn air_changes(changes: [(Int, Int)]) -> List<AirChange> {
+  changes.map(((at, degrees)) => AirChange { at, air: celsius(degrees) })
+}
+
+test "the air changes at once, from the interval that begins at its time, and the case follows" {
+  var simulation =
+    Simulation(Scenario { ..scenario_with(1, []), air_changes: air_changes([(100, 35), (200, 5)]) })
+  start = simulation.phone.case().heat
+  simulation.step()
+  expect simulation.phone == simulation.scenario.phone
+
+  // In an interval, the link to the air carries 15 mJ for each kelvin.
+  simulation.step()
+  expect simulation.phone.air == celsius(35)
+  expect simulation.phone.case().heat == start + 150_000_000
+
+  for _ in 0..20_000 { simulation.step() }
+  expect simulation.phone.air == celsius(5)
+  expect (simulation.phone.case().temperature() - celsius(5)).abs() <= 2
+}
+
+// A 3 W call in air at 5 °C, on a core of 10 J/K that takes minutes to pass its heat to the case.
+fn cold_start(changes: List<AirChange>) -> Scenario {
+  var scenario = scenario_with(1, [Task { ..call(3 * watt), until: 10 * minute }])
+  scenario.phone = Phone {
+    ..scenario.phone,
+    bodies: [Body.at(celsius(5), 10_000_000), Body.at(celsius(5), 20_000_000)],
+    air: celsius(5),
+    to_air: 50_000,
+  }
+
+  Scenario { ..scenario, air_changes: changes }
+}
+
+fn case_peak(simulation: Simulation) -> Int { simulation.peaks.last() else panic("there's a case") }
+
+const case_at_limit = Body.at(celsius(43), 20_000_000).heat
+
+test "heat that's stored in cold air doesn't overheat the case when the air warms" {
+  // The warmest air needn't be the next, or the last.
+  changes = [
+    AirChange { at: 9 * minute, air: celsius(6) },
+    AirChange { at: 10 * minute, air: celsius(43) - each(1, 100, 400) },
+    AirChange { at: 18 * minute, air: celsius(0) },
+  ]
+  simulation = run_all(cold_start(changes))
+  expect case_peak(simulation) <= case_at_limit
+
+  // Even one millikelvin of room is worth six of the call's ticks in each interval.
+  expect simulation.ledger.tasks[0].work >= 36_000 and simulation.ledger.tasks[0].cooling > 0
+}
+
+test "a change at or after the end of the run changes nothing" {
+  late = run_all(cold_start(air_changes([(each(20, 21) * minute, 42)])))
+  plain = run_all(cold_start([]))
+  expect late.ledger == plain.ledger and late.phone == plain.phone
 }

@@ -65,6 +65,8 @@ pub spec fn Phone.is_built_like(self, other: Phone) -> Bool {
     and every i in 0..@bodies.size { @bodies[i].capacity == other.bodies[i].capacity }
 }
 
+pub spec fn Phone.in_air(self, air: Temperature) -> Phone { Phone { ..self, air } }
+
 pub spec fn Phone.total_heat(self) -> Int { @bodies.sum(body => body.heat) }
 
 pub spec fn Phone.total_above(self, level: Temperature) -> Int {
