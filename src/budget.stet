@@ -115,6 +115,12 @@ pub spec fn is_cool(phone: Phone, limits: Limits) -> Bool {
     and every body in phone.bodies { body.heat <= body.capacity * limits.case }
 }
 
+pub fn starts_cool(phone: Phone, limits: Limits) -> Bool {
+  claim result == is_cool(phone, limits)
+
+  phone.air <= limits.case and phone.bodies.all(body => body.heat_above(limits.case) == 0)
+}
+
 pub proof fn cool_is_safe(phone: Phone, limits: Limits) {
   claim if is_cool(phone, limits) { is_safe(phone, limits, limits.case) }
 }

@@ -1,7 +1,9 @@
 // Runs a scenario through the kernel, an interval at a time.
 part proofs/simulation
 
-import ./budget { allowance, cool_is_safe, is_cool, is_safe, is_under, is_within, kept_back }
+import ./budget {
+  allowance, cool_is_safe, is_cool, is_safe, is_under, is_within, kept_back, starts_cool,
+}
 import ./kernel {
   are_new, are_planned, is_packable, none_cools, none_waits, predicted, run_interval,
 }
@@ -31,6 +33,7 @@ pub type Simulation {
   hottest_first: List<Size>,
   changes_made: Size = 0,  // To the air.
   later_airs: List<Temperature?>,
+  looks_ahead: Bool,  // Whether the allowance leaves room for the air that's still to come.
 
   // These save each interval from searching the tasks for what none of them has.
   has_ceiling: Bool,
@@ -55,8 +58,8 @@ pub type Simulation {
       and (@progress[at].finished is not none) == (done > 0 and done == task.work)
   }
 
-  // A phone that starts cool never gets too hot.
-  claim if is_cool(@scenario.phone, @scenario.limits) {
+  // A phone that starts cool never gets too hot. If it doesn't look ahead, `new` claims so instead.
+  claim if @looks_ahead and is_cool(@scenario.phone, @scenario.limits) {
     is_within(@phone, @scenario.limits)
       and is_safe(@phone, @scenario.limits, @later_airs[@changes_made])
   }
@@ -65,7 +68,25 @@ pub type Simulation {
   claim @scenario.limits.allows(@ceiling)
   claim @has_ceiling == @scenario.has_ceiling() and @has_deadline == @scenario.has_deadline()
 
+// Looking ahead costs the tasks time, often for no need. So if the air changes, the run is first
+// rehearsed without it, and looks ahead only if that overheats the phone.
 pub fn Simulation.new(take scenario: Scenario) -> Simulation {
+  claim result == start(old scenario, result.looks_ahead)
+  claim if result.scenario.air_changes.is_empty() { result.looks_ahead }
+
+  // A phone that starts cool never gets too hot, however the air changes.
+  claim if is_cool(result.scenario.phone, result.scenario.limits) {
+    every steps in 0..=result.scenario.duration / result.scenario.interval {
+      is_within(after(result, steps).phone, result.scenario.limits)
+    }
+  }
+
+  looks_ahead = scenario.air_changes.is_empty() or overheats(start(scenario, looks_ahead: false))
+  start(scenario, looks_ahead)
+}
+
+fn start(take scenario: Scenario, looks_ahead: Bool) -> Simulation {
+  claim result.looks_ahead == looks_ahead
   claim result.scenario == old scenario
     and result.phone == result.scenario.phone
     and result.ledger.elapsed == 0
@@ -83,10 +104,49 @@ pub fn Simulation.new(take scenario: Scenario) -> Simulation {
     peaks: scenario.phone.bodies.map(body => body.heat),
     hottest_first: rank(tasks),
     later_airs: scenario.later_airs(),
+    looks_ahead,
     has_ceiling: scenario.has_ceiling(),
     has_deadline: scenario.has_deadline(),
     scenario,
   }
+}
+
+// Whether the run goes over a limit after a cool start, or after any work.
+fn overheats(first: Simulation) -> Bool {
+  spec intervals = first.scenario.duration / first.scenario.interval
+  claim if is_cool(first.scenario.phone, first.scenario.limits) {
+    result == any steps in 1..=intervals {
+      not is_within(after(first, steps).phone, first.scenario.limits)
+    }
+  }
+
+  limits = first.scenario.limits
+  was_cool = starts_cool(first.scenario.phone, limits)
+  var simulation = copy first
+  for done in 0..first.scenario.duration / first.scenario.interval {
+    invariant simulation == after(first, done)
+    invariant if was_cool {
+      every steps in 1..=done { is_within(after(first, steps).phone, limits) }
+    }
+
+    simulation.step()
+    if not is_within(simulation.phone, limits)
+        and (was_cool or simulation.ledger.cores.any(core => core.work > 0)) {
+      return true
+    }
+  }
+
+  false
+}
+
+// The simulation after this many more intervals.
+spec fn after(first: Simulation, steps: Int) -> Simulation {
+  claim result.scenario == first.scenario and result.looks_ahead == first.looks_ahead
+
+  if steps <= 0 { return first }
+  var simulation = after(first, steps - 1)
+  simulation.step()
+  simulation
 }
 
 fn rank(tasks: [Task]) -> List<Size> {
@@ -98,12 +158,17 @@ fn rank(tasks: [Task]) -> List<Size> {
 // Runs the next interval.
 pub fn Simulation.step(edit self) {
   claim @scenario == old @scenario and @ledger.elapsed == old @ledger.elapsed + @scenario.interval
+  claim @looks_ahead == old @looks_ahead
   claim every at, peak in @peaks { peak == max((old @peaks)[at], @phone.bodies[at].heat) }
 
   // The prediction is for the air that's in force, so the case trades heat with no other.
   claim @phone.air == @scenario.air_at(old @ledger.elapsed)
   spec idle = predicted((old @phone).in_air((old @scenario).air_at(old @ledger.elapsed)))
-  spec later_air = (old @later_airs)[(old @scenario).changes_by(old @ledger.elapsed)]
+  spec later_air = if old @looks_ahead {
+    (old @later_airs)[(old @scenario).changes_by(old @ledger.elapsed)]
+  } else {
+    none
+  }
 
   // A task turns urgent just when its time is short, and then stays so.
   claim every at, time in @urgent_from {
@@ -265,7 +330,7 @@ pub fn Simulation.step(edit self) {
     edit @urgent,
     edit @ordinary,
     @ceiling,
-    @later_airs[@changes_made],
+    if @looks_ahead { @later_airs[@changes_made] } else { none },
   )
   proof {
     planning_keeps_requests(

@@ -318,3 +318,41 @@ test "a change at or after the end of the run changes nothing" {
   plain = run_all(cold_start([]))
   expect late.ledger == plain.ledger and late.phone == plain.phone
 }
+
+test "warm air that's still to come costs nothing in a run that it wouldn't overheat" {
+  // Either the air isn't quite warm enough, or the core has had time to cool.
+  change = each(
+    AirChange { at: 10 * minute, air: celsius(42) },
+    AirChange { at: 15 * minute, air: celsius(43) - 1 },
+  )
+  simulation = run_all(cold_start([change]))
+  expect simulation.ledger.tasks == [TaskTicks { work: 10 * minute }]
+  expect case_peak(simulation) <= case_at_limit
+}
+
+test "a phone that starts too hot is kept from overheating again, and only if it would" {
+  for (air, is_throttled) in [(celsius(40), false), (celsius(43) - 100, true)] {
+    var scenario = cold_start([AirChange { at: 10 * minute, air }])
+    scenario.tasks[0].start = minute
+    scenario.phone.bodies[1] = Body.at(celsius(50), 20_000_000)
+    var simulation = Simulation(scenario)
+    while simulation.ledger.elapsed < scenario.duration {
+      simulation.step()
+      expect simulation.ledger.elapsed < minute or simulation.phone.case().heat <= case_at_limit
+    }
+
+    expect (simulation.ledger.tasks[0].cooling > 0) == is_throttled
+  }
+}
+
+test "a run that leaves room for air above the ceiling does ordinary work until that comes" {
+  var scenario = cold_start([AirChange { at: 10 * minute, air: celsius(43) - 100 }])
+  scenario.ceiling = celsius(40)
+  scenario.tasks = [Task { ..call(4 * watt), load: 75, until: 10 * minute }, backup(1000)]
+  var simulation = Simulation(scenario)
+  while simulation.ledger.elapsed < minute { simulation.step() }
+  expect simulation.allowance == 2_000_000_000 and simulation.ledger.tasks[1].work == minute / 4
+
+  while simulation.ledger.elapsed < 10 * minute { simulation.step() }
+  expect run_all(scenario).ledger.tasks[1].work == simulation.ledger.tasks[1].work
+}
