@@ -1,7 +1,7 @@
 // Reads a scenario from JSON, in everyday units, which all convert to the model's without rounding.
 import json { Json }
 import ./budget { Limits }
-import ./scenario { Class, Percent, Scenario, Task }
+import ./scenario { AirChange, Class, Percent, Scenario, Task }
 import ./sharing { max_interval }
 import ./thermal { Body, Conductance, Link, Phone, Temperature, max_cores }
 
@@ -23,10 +23,14 @@ data File is Json {
   duration_s: Seconds,
   interval_ms: Milliseconds = 100,
   air_c: Celsius,
+  air_changes: List<AirChangeEntry> = [],
   case: CaseEntry,
   chip: ChipEntry,
   tasks: List<TaskEntry>,
 }
+
+// This isn't a record, since the reader's refusal of a record's unknown field doesn't name it.
+type AirChangeEntry = Map<Text, json.RawJson>
 
 data CaseEntry {
   limit_c: Celsius,
@@ -71,6 +75,7 @@ pub fn parse(input: [u8]) -> Scenario fails Invalid {
   check_unique("tasks", file.tasks.map(task => Text(task.name)))
   Scenario {
     phone: phone_of(file),
+    air_changes: air_changes_of(file),
     core_names,
     limits: Limits { chip: kelvin(file.chip.limit_c), case: kelvin(file.case.limit_c) },
     ceiling: ceiling_of("case.ceiling_c", file.case.ceiling_c, file.case.limit_c),
@@ -153,6 +158,37 @@ spec fn cannot_swing(phone: Phone) -> Bool {
       and 2 * link.conductance <= phone.bodies[link.a].capacity
       and 2 * link.conductance <= phone.bodies[link.b].capacity
   }
+}
+
+fn air_changes_of(file: File) -> List<AirChange> {
+  var changes = List<AirChange>()
+  for at, entry in file.air_changes {
+    what = "air_changes[{at}]"
+    for name, _ in entry {
+      if name is not "at_s" | "air_c" {
+        refuse("{what} can't have a field named {json.quote(name)}")
+      }
+    }
+
+    time = number_in(what, entry, "at_s")
+    if time <= 0 { refuse("{what}.at_s must be more than 0") }
+    start = boundary("{what}.at_s", time, file.interval_ms)
+    if changes.last() is some(last) and start <= last.at {
+      refuse("{what}.at_s must be after the one before")
+    }
+
+    air = number_in(what, entry, "air_c")
+    if air >= file.case.limit_c { refuse("{what}.air_c must be below case.limit_c") }
+    degrees = Celsius.of(air) else refuse("{what}.air_c can't be below -100")
+    changes.push(AirChange { at: start, air: kelvin(degrees) })
+  }
+
+  changes
+}
+
+fn number_in(what: Str, entry: AirChangeEntry, name: Str) -> Thousandths {
+  written = entry.get(name) else refuse("{what}.{name} is needed")
+  written.decode<Thousandths>() catch e { refuse("{what}.{name} {e.reason}") }
 }
 
 fn task_of(entry: TaskEntry, interval: Milliseconds, case_limit: Celsius) -> Task {

@@ -118,6 +118,54 @@ test "a background task with work to finish may be due at any time after its sta
   expect complaint(work, with_due + "9000000000000000") == "task backup: due_s is too large"
 }
 
+fn with_air(changes: Str) -> Text { `"air_c": -5, "air_changes": [` + changes + "]" }
+
+fn air_complaint(changes: Str) -> Text { complaint(`"air_c": -5`, with_air(changes)) }
+
+fn change(at: Str, air: Str) -> Text { "\{\"at_s\": {at}, \"air_c\": {air}}" }
+
+test "air changes are converted, and nothing else depends on them" {
+  expect parse(sample.replace(`"air_c": -5`, with_air(""))) == parse(sample)
+
+  changes = [change("0.05", "42.999"), change("60", "-100"), change("900", "-100")].join(", ")
+  expect parse(sample.replace(`"air_c": -5`, with_air(changes))) == Scenario {
+    ..parse(sample),
+    air_changes: [
+      AirChange { at: 50, air: celsius(43) - 1 },
+      AirChange { at: 60_000, air: celsius(-100) },
+      AirChange { at: 900_000, air: celsius(-100) },
+    ],
+  }
+}
+
+test "an air change's time is after the start and the one before, between two intervals" {
+  expect air_complaint(change(each("0", "-1"), "20")) == "air_changes[0].at_s must be more than 0"
+  expect air_complaint(change("90", "20") + ", " + change(each("90", "70", "1"), "20"))
+    == "air_changes[1].at_s must be after the one before"
+  expect air_complaint(change(each("1.01", "90.01"), "20"))
+    == "air_changes[0].at_s must be a whole number of 50 ms intervals"
+  expect air_complaint(change("9000000000000000", "20")) == "air_changes[0].at_s is too large"
+}
+
+test "an air change's air is below the case's limit, even if it never comes into force" {
+  at = each("1", "90")
+  expect air_complaint(change(at, each("43", "999")))
+    == "air_changes[0].air_c must be below case.limit_c"
+  expect air_complaint(change(at, "-100.001")) == "air_changes[0].air_c can't be below -100"
+}
+
+test "an air change has both its fields, and no other" {
+  expect air_complaint(`{"at_s": 1}`) == "air_changes[0].air_c is needed"
+  expect air_complaint(`{"air_c": 1}`) == "air_changes[0].at_s is needed"
+  expect air_complaint(`{"at_s": 1, "air_c": 1, "wind": 3}`)
+    == `air_changes[0] can't have a field named "wind"`
+  expect air_complaint(`{"at_s": 1, "air_c": 1, "place": "yard"}`)
+    == `air_changes[0] can't have a field named "place"`
+  expect air_complaint(`{"at_s": 1, "air_c": 1, "at_s": 2}`) != "accepted"
+  expect air_complaint(change(each("null", "0.0001", `"x"`), "1")).contains("air_changes[0].at_s")
+  expect air_complaint(change("1", each("null", "0.0001", `"x"`))).contains("air_changes[0].air_c")
+}
+
 test "nothing starts or stops inside an interval" {
   whole = "must be a whole number of 50 ms intervals"
   expect complaint("60,", "60.01,") == "duration_s {whole}"
