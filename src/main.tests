@@ -804,3 +804,222 @@ test "a deadline for endless work is a mistake" with scenarios {
     "task update: due_s needs a work_s",
   )
 }
+
+// Puts a scenario from `phone` in other air, with changes that are each a time and a temperature.
+fn in_air(input: Str, air: Int, changes: [(Str, Str)]) -> Text {
+  entries = changes.map(((at, degrees)) => "\{\"at_s\": {at}, \"air_c\": {degrees}}")
+  input.replace(`"air_c": 28`, "\"air_c\": {air}, \"air_changes\": [{entries.join(", ")}]")
+}
+
+test "a call that's carried out into the yard loses time only once the case has warmed"
+    with scenarios {
+  cores = List.filled_by(4, at => core("cpu{at}"))
+  tasks = [task("video", "foreground", "2.6", 80), task("audio", "foreground", "0.6", 20)]
+  input = in_air(phone(1800, cores, tasks, in_a_row), 22, [("600", "35"), ("1500", "22")])
+  expect_report("--every 150s", input, """
+    History (s, °C, W)
+        time     cpu0     cpu1     cpu2     cpu3     case      air  foreground  background  allowance
+       0.000    22.00    22.00    22.00    22.00    22.00    22.00
+     150.000    69.28    35.09    27.29    25.99    25.77    22.00        2.20        0.00      ample
+     300.000    72.00    37.80    30.00    28.71    28.45    22.00        2.20        0.00      ample
+     450.000    73.85    39.66    31.86    30.56    30.28    22.00        2.20        0.00      ample
+     600.000    33.02    35.21    38.84    73.91    31.53    22.00        2.20        0.00      ample
+     750.000    38.03    44.83    73.89    43.72    36.50    35.00        2.20        0.00      ample
+     900.000    57.25    67.00    46.02    43.96    39.90    35.00        2.20        0.00      ample
+    1050.000    45.63    49.13    74.58    54.29    42.22    35.00        2.20        0.00      ample
+    1200.000    43.47    45.82    47.84    70.01    42.90    35.00        1.69        0.00       1.43
+    1350.000    43.47    45.82    47.84    70.01    42.90    35.00        1.42        0.00       1.44
+    1500.000    43.47    45.82    47.84    70.02    42.90    35.00        1.42        0.00       1.43
+    1650.000    44.22    46.59    68.66    56.26    40.11    22.00        2.20        0.00      ample
+    1800.000    48.52    42.45    44.02    73.19    38.24    22.00        2.20        0.00      ample
+
+    Tasks (s)
+    task   class            ran  lost to cooling  waited for a core  moves  finished
+    video  foreground  1320.979          119.021              0.000    104         -
+    audio  foreground   360.000            0.000              0.000      6         -
+
+    Cores (ticks of 1 ms)
+    core    work  forced idle  natural idle  elapsed
+    cpu0  679400            0       1120600  1800000
+    cpu1  368480            0       1431520  1800000
+    cpu2  233480            0       1566520  1800000
+    cpu3  399619       119021       1281360  1800000
+
+    Peaks (°C)
+    part   peak  limit
+    cpu0  75.00  75.00
+    cpu1  75.00  75.00
+    cpu2  75.00  75.00
+    cpu3  75.00  75.00
+    case  42.90  43.00
+
+    """)
+}
+
+test "an idle phone follows the air, and changes from the end of the run on never come"
+    with scenarios {
+  changes = [("120", "30"), ("360", "-5.5"), ("600", "10"), ("900", "12")]
+  expect_report("--every 120s", in_air(phone(600, [core("cpu0")], []), 20, changes), """
+    History (s, °C, W)
+       time     cpu0     case      air  foreground  background  allowance
+      0.000    20.00    20.00    20.00
+    120.000    20.00    20.00    20.00        0.00        0.00      ample
+    240.000    22.55    22.65    30.00        0.00        0.00      ample
+    360.000    24.52    24.60    30.00        0.00        0.00      ample
+    480.000    16.91    16.62    -5.50        0.00        0.00      ample
+    600.000    10.98    10.76    -5.50        0.00        0.00      ample
+
+    Tasks (s)
+    task  class  ran  lost to cooling  waited for a core  moves  finished
+
+    Cores (ticks of 1 ms)
+    core  work  forced idle  natural idle  elapsed
+    cpu0     0            0        600000   600000
+
+    Peaks (°C)
+    part   peak  limit
+    cpu0  24.53  75.00
+    case  24.60  43.00
+
+    """)
+}
+
+test "a phone that's brought in from air over its limit works once it has cooled" with scenarios {
+  input = phone(300, [core("cpu0")], [task("call", "foreground", "1", 50)])
+  expect_report("--every 30s", in_air(input, 45, [("60", "22")]), """
+    History (s, °C, W)
+       time     cpu0     case      air  foreground  background  allowance
+      0.000    45.00    45.00    45.00
+     30.000    45.00    45.00    45.00        0.00        0.00       0.00
+     60.000    45.00    45.00    45.00        0.00        0.00       0.00
+     90.000    43.57    43.30    22.00        0.00        0.00       0.00
+    120.000    54.49    41.85    22.00        0.41        0.00      ample
+    150.000    53.30    40.59    22.00        0.50        0.00      ample
+    180.000    52.11    39.42    22.00        0.50        0.00      ample
+    210.000    51.01    38.34    22.00        0.50        0.00      ample
+    240.000    50.00    37.33    22.00        0.50        0.00      ample
+    270.000    49.05    36.40    22.00        0.50        0.00      ample
+    300.000    48.18    35.54    22.00        0.50        0.00      ample
+
+    Tasks (s)
+    task  class           ran  lost to cooling  waited for a core  moves  finished
+    call  foreground  102.250           47.750              0.000      0         -
+
+    Cores (ticks of 1 ms)
+    core    work  forced idle  natural idle  elapsed
+    cpu0  102250        47750        150000   300000
+
+    Peaks (°C)
+    part   peak  limit
+    cpu0  54.56  75.00
+    case  45.00  43.00  over the limit
+
+    """)
+}
+
+test "a ceiling stops ordinary work only while the air in force is at or above it" with scenarios {
+  tasks = """
+    \{"name": "backup", "class": "background", "power_w": 1, "work_s": 60},
+    \{
+      "name": "update", "class": "background", "power_w": 1,
+      "start_s": 400, "work_s": 100, "due_s": 1200
+    }
+    """
+
+  case = usual_case + `, "ceiling_c": 33`
+  input = phone(900, [core("cpu0"), core("cpu1")], [tasks], case: case)
+  expect_report("--every 100s", in_air(input, 22, [("300", "35"), ("600", "22")]), """
+    History (s, °C, W)
+       time     cpu0     cpu1     case      air  foreground  background  allowance  ceiling
+      0.000    22.00    22.00    22.00    22.00
+    100.000    22.74    22.73    22.72    22.00        0.00        0.60      ample    33.00
+    200.000    22.57    22.57    22.56    22.00        0.00        0.00      ample    33.00
+    300.000    22.44    22.44    22.43    22.00        0.00        0.00      ample    33.00
+    400.000    25.14    25.14    25.27    35.00        0.00        0.00      ample    33.00
+    500.000    27.37    27.37    27.46    35.00        0.00        0.00      ample    33.00
+    600.000    29.09    29.09    29.16    35.00        0.00        0.00      ample    33.00
+    700.000    53.76    28.76    28.75    22.00        0.00        1.00      ample    33.00
+    800.000    27.35    27.35    27.28    22.00        0.00        0.00      ample    33.00
+    900.000    26.14    26.14    26.09    22.00        0.00        0.00      ample    33.00
+
+    Tasks (s)
+    task    class           ran  lost to cooling  waited for a core  moves  finished
+    backup  background   60.000            0.000              0.000      0    60.000
+    update  background  100.000          200.000              0.000      0   700.000
+
+    Deadlines (s)
+    task         due  urgent from  result
+    update  1200.000            -     met
+
+    Cores (ticks of 1 ms)
+    core    work  forced idle  natural idle  elapsed
+    cpu0  160000       199400        540600   900000
+    cpu1       0          600        899400   900000
+
+    Peaks (°C)
+    part   peak  limit
+    cpu0  53.96  75.00
+    cpu1  29.11  75.00
+    case  29.16  43.00
+
+    """)
+}
+
+test "an empty list of air changes adds no column" with scenarios {
+  input = phone(60, [core("cpu0")], [task("call", "foreground", "1", 50)])
+  expect_report("--every 30s", each(input, in_air(input, 28, [])), """
+    History (s, °C, W)
+      time     cpu0     case  foreground  background  allowance
+     0.000    28.00    28.00
+    30.000    40.61    28.17        0.50        0.00      ample
+    60.000    40.83    28.37        0.50        0.00      ample
+
+    Tasks (s)
+    task  class          ran  lost to cooling  waited for a core  moves  finished
+    call  foreground  30.000            0.000              0.000      0         -
+
+    Cores (ticks of 1 ms)
+    core   work  forced idle  natural idle  elapsed
+    cpu0  30000            0         30000    60000
+
+    Peaks (°C)
+    part   peak  limit
+    cpu0  40.83  75.00
+    case  28.37  43.00
+
+    """)
+}
+
+test "a change that never comes into force still adds the column" with scenarios {
+  with_tool(() => {
+    input = in_air(phone(60, [core("cpu0")], []), 28, [("60", "35")])
+    expect history(run_command("--every 1m", input: input).stdout)
+      == ["0.000 28.00 28.00 28.00", "60.000 28.00 28.00 28.00 0.00 0.00 ample"]
+  })
+}
+
+fn expect_air_mistake(changes: [(Str, Str)], message: Str) {
+  input = in_air(phone(60, [core("cpu0")], [task("call", "foreground", "1", 100)]), 28, changes)
+  with_tool(() => {
+    expect run_command("", input: input)
+      == CommandResult { exit_code: 1, stderr: "heatbudget: {message}\n" }
+  })
+}
+
+test "two air changes at one time are a mistake" with scenarios {
+  expect_air_mistake(
+    [("30", "30"), ("30", "25")],
+    "air_changes[1].at_s must be after the one before",
+  )
+}
+
+test "an air change inside an interval is a mistake" with scenarios {
+  expect_air_mistake(
+    [("30.05", "30")],
+    "air_changes[0].at_s must be a whole number of 100 ms intervals",
+  )
+}
+
+test "a change to air at the case's limit is a mistake" with scenarios {
+  expect_air_mistake([("30", "43")], "air_changes[0].air_c must be below case.limit_c")
+}

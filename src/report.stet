@@ -18,8 +18,9 @@ pub fn write<E>(take scenario: Scenario, spacing: Int, add: fn([u8]) fails E) {
   var simulation = Simulation(scenario)
   duration = simulation.scenario.duration
   has_ceiling = simulation.scenario.has_ceiling()
-  var titles =
-    ["time"] + simulation.scenario.core_names + ["case", "foreground", "background", "allowance"]
+  var titles = ["time"] + simulation.scenario.core_names + ["case"]
+  if simulation.scenario.has_air_changes() { titles.push("air") }
+  titles += ["foreground", "background", "allowance"]
   if has_ceiling { titles.push("ceiling") }
   var widths = titles.map(title => max(unicode.display_width(title), "-100.00".size))
   widths[0] = seconds(duration).size
@@ -66,8 +67,10 @@ fn line(cells: [Text], widths: [Int]) -> Text {
 }
 
 fn temperatures(simulation: Simulation) -> List<Text> {
-  [seconds(simulation.ledger.elapsed)]
+  var cells = [seconds(simulation.ledger.elapsed)]
     + simulation.phone.bodies.map(body => celsius(body.temperature()))
+  if simulation.scenario.has_air_changes() { cells.push(celsius(simulation.phone.air)) }
+  cells
 }
 
 // Each class's mean since the earlier row, and the allowance in the latest interval.

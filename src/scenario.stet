@@ -47,6 +47,8 @@ pub fn Scenario.has_ceiling(self) -> Bool {
 
 pub fn Scenario.has_deadline(self) -> Bool { @tasks.any(task => task.due is not none) }
 
+pub fn Scenario.has_air_changes(self) -> Bool { not @air_changes.is_empty() }
+
 // How many air changes have been made once the interval that begins at `now` has begun.
 pub fn Scenario.changes_by(self, now: Size) -> Size {
   claim result <= @air_changes.size

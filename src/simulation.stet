@@ -72,7 +72,7 @@ pub type Simulation {
 // rehearsed without it, and looks ahead only if that overheats the phone.
 pub fn Simulation.new(take scenario: Scenario) -> Simulation {
   claim result == start(old scenario, result.looks_ahead)
-  claim if result.scenario.air_changes.is_empty() { result.looks_ahead }
+  claim if not result.scenario.has_air_changes() { result.looks_ahead }
 
   // A phone that starts cool never gets too hot, however the air changes.
   claim if is_cool(result.scenario.phone, result.scenario.limits) {
@@ -81,7 +81,7 @@ pub fn Simulation.new(take scenario: Scenario) -> Simulation {
     }
   }
 
-  looks_ahead = scenario.air_changes.is_empty() or overheats(start(scenario, looks_ahead: false))
+  looks_ahead = not scenario.has_air_changes() or overheats(start(scenario, looks_ahead: false))
   start(scenario, looks_ahead)
 }
 
