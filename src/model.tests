@@ -2,7 +2,7 @@
 import ./budget { Limits }
 import ./helpers { celsius }
 import ./report
-import ./scenario { Class, Percent, Scenario, Task }
+import ./scenario { AirChange, Class, Percent, Scenario, Task }
 import ./scenario_file
 import ./simulation { Simulation }
 import ./thermal { Body, Link, Phone, Temperature }
@@ -24,6 +24,8 @@ data DrawnTask {
   due: Small?,
 }
 
+data DrawnChange { wait: Small, gap: Small }
+
 data Drawn {
   first: DrawnCore,
   others: List<DrawnCore>,
@@ -31,6 +33,7 @@ data Drawn {
   interval: Interval,
   case: Small,
   air: Small,
+  changes: List<DrawnChange>,
   ceiling: Small?,
 }
 
@@ -83,6 +86,17 @@ fn planned_scenario_of(drawn: Drawn) -> Scenario {
   Scenario { ..scenario, tasks, ceiling: drawn.ceiling.map(gap => celsius(40 - gap)) }
 }
 
+// The same again, with changes of air. Many are close to the case's limit, and some come too late.
+fn changing_scenario_of(drawn: Drawn) -> Scenario {
+  var air_changes = List<AirChange>(), at = 0
+  for change in drawn.changes {
+    at += (1 + change.wait) * drawn.interval
+    air_changes.push(AirChange { at, air: celsius(40) - 1 - 4 * change.gap.pow(3) })
+  }
+
+  Scenario { ..planned_scenario_of(drawn), air_changes }
+}
+
 // Goes through an interval a tick at a time. A task earns its load in each, and 100 buy a tick.
 fn plain_asks(task: Task, from: Int, to: Int, done: Int, edit earned: Int) -> Int {
   var asked = 0
@@ -107,7 +121,7 @@ fn is_too_hot(phone: Phone, limits: Limits) -> Bool {
 test "every tick that's asked for is accounted for, and the rules hold as a user sees them" (
   drawn: Drawn,
 ) {
-  scenario = each(scenario_of(drawn), planned_scenario_of(drawn))
+  scenario = each(scenario_of(drawn), planned_scenario_of(drawn), changing_scenario_of(drawn))
   var simulation = Simulation(scenario), earned = List.filled(scenario.tasks.size, 0)
   var peaks = scenario.phone.bodies.map(body => body.heat)
   for now in 0..scenario.duration by scenario.interval {
@@ -216,6 +230,76 @@ test "a ceiling changes nothing if there's no ordinary work" (drawn: Drawn, gap:
   expect capped.ledger == free.ledger and capped.phone == free.phone
 }
 
+// The air in the interval that begins at `now`.
+fn plain_air(scenario: Scenario, now: Int) -> Temperature {
+  var air = scenario.phone.air
+  for change in scenario.air_changes {
+    if change.at <= now { air = change.air }
+  }
+
+  air
+}
+
+test "in each interval, the phone gains only its work and what the air in force gives it" (
+  drawn: Drawn,
+) {
+  scenario = changing_scenario_of(drawn)
+  var simulation = Simulation(scenario)
+  for now in 0..scenario.duration by scenario.interval {
+    before = simulation.ledger
+    var expected = Phone { ..simulation.phone, air: plain_air(scenario, now) }
+    _ = expected.drift()
+    simulation.step()
+
+    for at, task in scenario.tasks {
+      core = simulation.progress[at].core else continue
+      expected.bodies[core].heat += (simulation.ledger.tasks[at].work - before.tasks[at].work)
+        * task.power
+    }
+
+    expect simulation.phone == expected
+  }
+}
+
+// A cold phone with one busy core, which is slow beside the case's link to the air.
+fn cold_scenario_of(drawn: Drawn) -> Scenario {
+  scenario = changing_scenario_of(drawn)
+  phone = Phone {
+    bodies: [
+      Body.at(celsius(drawn.air), 1000 + 777 * drawn.first.capacity),
+      Body.at(celsius(drawn.air), 20_000),
+    ],
+    links: [Link { a: 0, b: 1, conductance: 25 + 25 * drawn.first.to_case }],
+    air: celsius(drawn.air),
+    to_air: 10_000,
+  }
+
+  call = Task { name: "call", class: :foreground, power: 20_000_000 / drawn.interval }
+  Scenario { ..scenario, phone, core_names: ["cpu"], tasks: scenario.tasks + [call] }
+}
+
+test "however the air changes, a phone that has done any work never gets too hot" (drawn: Drawn) {
+  scenario = each(changing_scenario_of(drawn), cold_scenario_of(drawn))
+  var simulation = Simulation(scenario)
+  while simulation.ledger.elapsed < scenario.duration {
+    simulation.step()
+    has_worked = simulation.ledger.tasks.any(ticks => ticks.work > 0)
+    expect not (has_worked and is_too_hot(simulation.phone, scenario.limits))
+  }
+}
+
+test "a change to the same air changes nothing" (drawn: Drawn) {
+  plain = cold_scenario_of(Drawn { ..drawn, changes: [] })
+  air_changes = changing_scenario_of(drawn).air_changes
+    .map(change => AirChange { ..change, air: plain.phone.air })
+  var steady = Simulation(plain), changing = Simulation(Scenario { ..plain, air_changes })
+  while steady.ledger.elapsed < plain.duration {
+    steady.step()
+    changing.step()
+    expect changing.allowance == steady.allowance and changing.phone == steady.phone
+  }
+}
+
 fn in_seconds(ticks: Int) -> Text { "{ticks / 1000}.{(ticks % 1000).zero_pad(3)}" }
 
 // These phones never get down to 0 °C.
@@ -300,6 +384,19 @@ test "the report has the simulation's own ceilings and deadlines" (drawn: Drawn,
     tables.size == 4
   } else {
     tables.size == 5 and tables[2] == deadlines
+  }
+}
+
+test "the history has the air that was in force in each row's last interval" (
+  drawn: Drawn,
+  gap: Small,
+) {
+  scenario = changing_scenario_of(drawn)
+  spacing = (gap + 1) * scenario.interval
+  if drawn.changes.is_empty() { return }
+  for at, row in printed_tables(scenario, spacing)[0] {
+    air = plain_air(scenario, min(at * spacing, scenario.duration) - scenario.interval)
+    expect row.words().list()[scenario.core_names.size + 2] == in_celsius(air, 1)
   }
 }
 
