@@ -84,6 +84,8 @@ pub spec fn Scenario.are_later_airs(self, airs: [Temperature?]) -> Bool {
 
 // Of the changes that come into force after the first `made`, one has this air and none has warmer.
 spec fn Scenario.is_warmest_after(self, made: Int, air: Temperature?) -> Bool {
+  opaque
+
   (air is none or any at, change in @air_changes {
     at >= made and change.at < @duration and air == change.air
   })

@@ -77,7 +77,7 @@ pub fn Simulation.new(take scenario: Scenario) -> Simulation {
   // A phone that starts cool never gets too hot, however the air changes.
   claim if is_cool(result.scenario.phone, result.scenario.limits) {
     every steps in 0..=result.scenario.duration / result.scenario.interval {
-      is_within(after(result, steps).phone, result.scenario.limits)
+      if after(result, steps) returns later { is_within(later.phone, result.scenario.limits) }
     }
   }
 
@@ -114,9 +114,9 @@ fn start(take scenario: Scenario, looks_ahead: Bool) -> Simulation {
 // Whether the run goes over a limit after a cool start, or after any work.
 fn overheats(first: Simulation) -> Bool {
   spec intervals = first.scenario.duration / first.scenario.interval
-  claim if is_cool(first.scenario.phone, first.scenario.limits) {
-    result == any steps in 1..=intervals {
-      not is_within(after(first, steps).phone, first.scenario.limits)
+  claim if is_cool(first.scenario.phone, first.scenario.limits) and not result {
+    every steps in 1..=intervals {
+      if after(first, steps) returns later { is_within(later.phone, first.scenario.limits) }
     }
   }
 
@@ -124,12 +124,16 @@ fn overheats(first: Simulation) -> Bool {
   was_cool = starts_cool(first.scenario.phone, limits)
   var simulation = copy first
   for done in 0..first.scenario.duration / first.scenario.interval {
-    invariant simulation == after(first, done)
+    invariant simulation.scenario == first.scenario
+    invariant if after(first, done) returns later { later == simulation }
     invariant if was_cool {
-      every steps in 1..=done { is_within(after(first, steps).phone, limits) }
+      every steps in 1..=done {
+        if after(first, steps) returns later { is_within(later.phone, limits) }
+      }
     }
 
     simulation.step()
+    prove if after(first, done + 1) returns later { later == simulation }
     if not is_within(simulation.phone, limits)
         and (was_cool or simulation.ledger.cores.any(core => core.work > 0)) {
       return true
@@ -139,11 +143,11 @@ fn overheats(first: Simulation) -> Bool {
   false
 }
 
-// The simulation after this many more intervals.
-spec fn after(first: Simulation, steps: Int) -> Simulation {
+// The simulation after this many more intervals. Only claims call it.
+fn after(first: Simulation, steps: Int) -> Simulation {
   claim result.scenario == first.scenario and result.looks_ahead == first.looks_ahead
 
-  if steps <= 0 { return first }
+  if steps <= 0 { return copy first }
   var simulation = after(first, steps - 1)
   simulation.step()
   simulation
@@ -159,16 +163,41 @@ fn rank(tasks: [Task]) -> List<Size> {
 pub fn Simulation.step(edit self) {
   claim @scenario == old @scenario and @ledger.elapsed == old @ledger.elapsed + @scenario.interval
   claim @looks_ahead == old @looks_ahead
-  claim every at, peak in @peaks { peak == max((old @peaks)[at], @phone.bodies[at].heat) }
 
-  // The prediction is for the air that's in force, so the case trades heat with no other.
+  // The case trades heat with the air that's in force, and with no other.
   claim @phone.air == @scenario.air_at(old @ledger.elapsed)
-  spec idle = predicted((old @phone).in_air((old @scenario).air_at(old @ledger.elapsed)))
-  spec later_air = if old @looks_ahead {
-    (old @later_airs)[(old @scenario).changes_by(old @ledger.elapsed)]
-  } else {
-    none
+  claim every at, body in @phone.bodies {
+    body.heat
+      == predicted((old @phone).in_air(@phone.air)).bodies[at].heat
+        + heat_on(at, @scenario.tasks, @progress, @ledger, old @ledger)
   }
+
+  @follow_air()
+  @advance()
+}
+
+// Puts the phone in the air that's in force in the next interval.
+fn Simulation.follow_air(edit self) {
+  claim self == Simulation {
+    ..old self,
+    phone: (old @phone).in_air(@scenario.air_at(@ledger.elapsed)),
+    changes_made: @scenario.changes_by(@ledger.elapsed),
+  }
+
+  @changes_made = @scenario.changes_by(@ledger.elapsed)
+  @phone.air = @scenario.air_after(@changes_made)
+}
+
+// The air that the allowance leaves room for.
+fn Simulation.later_air(self) -> Temperature? {
+  if @looks_ahead { @later_airs[@changes_made] } else { none }
+}
+
+// Runs the next interval, in the air that the phone is in.
+fn Simulation.advance(edit self) {
+  claim @scenario == old @scenario and @ledger.elapsed == old @ledger.elapsed + @scenario.interval
+  claim @looks_ahead == old @looks_ahead and @phone.air == old @phone.air
+  claim every at, peak in @peaks { peak == max((old @peaks)[at], @phone.bodies[at].heat) }
 
   // A task turns urgent just when its time is short, and then stays so.
   claim every at, time in @urgent_from {
@@ -188,7 +217,8 @@ pub fn Simulation.step(edit self) {
   // with.
   claim every at, body in @phone.bodies {
     body.heat
-      == idle.bodies[at].heat + heat_on(at, @scenario.tasks, @progress, @ledger, old @ledger)
+      == predicted(old @phone).bodies[at].heat
+        + heat_on(at, @scenario.tasks, @progress, @ledger, old @ledger)
   }
 
   claim every at, core in @ledger.cores {
@@ -228,7 +258,7 @@ pub fn Simulation.step(edit self) {
   // The work fits in the allowance that's reported, which is worked out from the prediction.
   claim @allowance
     == if is_within(old @phone, @scenario.limits) {
-      allowance(idle, @scenario.limits, later_air)
+      allowance(predicted(old @phone), @scenario.limits, @later_air())
     } else {
       0
     }
@@ -242,7 +272,7 @@ pub fn Simulation.step(edit self) {
     if kind_of(at, @scenario.tasks, @urgent_from) is :ordinary
         and worked(at, @ledger, old @ledger) != 0 {
       heat_used(@scenario.tasks, @ledger, old @ledger)
-            + kept_back(idle, @scenario.limits, @ceiling, later_air)
+            + kept_back(predicted(old @phone), @scenario.limits, @ceiling, @later_air())
           <= @allowance
         and if @ceiling is some(level) { is_under(@phone, level) }
     }
@@ -255,7 +285,7 @@ pub fn Simulation.step(edit self) {
   claim every at, task in @scenario.tasks {
     if has_cooled(at, @ledger, old @ledger) {
       kept = if kind_of(at, @scenario.tasks, @urgent_from) is :ordinary {
-        kept_back(idle, @scenario.limits, @ceiling, later_air)
+        kept_back(predicted(old @phone), @scenario.limits, @ceiling, @later_air())
       } else {
         0
       }
@@ -278,7 +308,7 @@ pub fn Simulation.step(edit self) {
 
   // If the packing holds the foreground tasks, none of them waits, and one loses time only if
   // another of its ticks is too much for the allowance.
-  claim if is_packable(@foreground, idle, @scenario.limits, @scenario.interval) {
+  claim if is_packable(@foreground, predicted(old @phone), @scenario.limits, @scenario.interval) {
     every at, task in @scenario.tasks {
       if task.class is :foreground {
         waited(at, @ledger, old @ledger) == 0
@@ -304,7 +334,6 @@ pub fn Simulation.step(edit self) {
     is_held or waits_for_no_hot_core(at, task.power, @phone, @scenario, @ledger, old @ledger)
   }
 
-  @follow_air()
   @ceiling = if @has_ceiling { lowest_ceiling(@scenario, @ledger) } else { none }
   if @has_deadline { note_urgency(edit @urgent_from, @scenario, @ledger) }
   gather(
@@ -330,7 +359,7 @@ pub fn Simulation.step(edit self) {
     edit @urgent,
     edit @ordinary,
     @ceiling,
-    if @looks_ahead { @later_airs[@changes_made] } else { none },
+    @later_air(),
   )
   proof {
     planning_keeps_requests(
@@ -416,7 +445,8 @@ pub fn Simulation.step(edit self) {
   prove if none_cools(@foreground) and none_cools(@urgent) {
     every run in @ordinary {
       run.work == run.slot
-        or used + run.power > @allowance - kept_back(idle, @scenario.limits, @ceiling, later_air)
+        or used + run.power
+          > @allowance - kept_back(predicted(old @phone), @scenario.limits, @ceiling, @later_air())
         or was_too_hot(run.power, @phone, @scenario, @ledger, old @ledger)
     }
   }
@@ -473,18 +503,6 @@ pub fn Simulation.step(edit self) {
         or any run in @ordinary { run.task == at }
     }
   }
-}
-
-// Puts the phone in the air that's in force in the next interval.
-fn Simulation.follow_air(edit self) {
-  claim self == Simulation {
-    ..old self,
-    phone: (old @phone).in_air(@scenario.air_at(@ledger.elapsed)),
-    changes_made: @scenario.changes_by(@ledger.elapsed),
-  }
-
-  @changes_made = @scenario.changes_by(@ledger.elapsed)
-  @phone.air = @scenario.air_after(@changes_made)
 }
 
 // The ceiling that counts in the next interval.
