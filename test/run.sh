@@ -22,6 +22,9 @@ diff "$here/../examples/video-call.txt" out
 expect_exit 0 "$PROGRAM" --every 150s < "$here/../examples/planned-call.json"
 diff "$here/../examples/planned-call.txt" out
 
+expect_exit 0 "$PROGRAM" --every 150s < "$here/../examples/yard-call.json"
+diff "$here/../examples/yard-call.txt" out
+
 expect_exit 1 "$PROGRAM" < /dev/null
 expect_exit 2 "$PROGRAM" missing
 grep -q 'no such file or folder' err
