@@ -52,8 +52,8 @@ The backups let the case cool to 33 °C and hold it there, and the call
 A task's ceiling is in force from `lead_s` before its start until it stops or finishes, and
 `case.ceiling_c` for the whole run. In each interval, the lowest in force keeps back the heat that
 would warm the case from there to its limit: capacity × (limit − ceiling). Ordinary background work
-can't use that heat, and the time that it loses is lost to cooling. A ceiling at or below the air
-stops it altogether.
+can't use that heat, and the time that it loses is lost to cooling. A ceiling stops it altogether
+while the air in force is at or above it.
 
 If the scenario has any ceiling, the history's last column has the one that counted in the row's last
 interval. `allowance` is still the whole allowance.
@@ -75,6 +75,37 @@ history counts it as `background`, and a table follows the tasks:
 
 The result is `met` if the task finished at or before `due_s`, else `open` if the run ended before
 then, and else `missed`. The exit code is 0 for all three.
+
+## Changing the air
+In [this example](examples/yard-call.json), a call starts in a 22 °C office, and is carried out into
+a 35 °C yard for a quarter of an hour:
+
+    "air_c": 22,
+    "air_changes": [{"at_s": 600, "air_c": 35}, {"at_s": 1500, "air_c": 22}],
+
+    ./heatbudget examples/yard-call.json --every 150s
+
+The video would lose nothing at 22 °C, and 416 s at 35 °C. Here it
+[loses 119 s](examples/yard-call.txt), once the case has warmed:
+
+        time     cpu0     cpu1     cpu2     cpu3     case      air  foreground  background  allowance
+     600.000    33.02    35.21    38.84    73.91    31.53    22.00        2.20        0.00      ample
+     750.000    38.03    44.83    73.89    43.72    36.50    35.00        2.20        0.00      ample
+    1350.000    43.47    45.82    47.84    70.01    42.90    35.00        1.42        0.00       1.44
+    1650.000    44.22    46.59    68.66    56.26    40.11    22.00        2.20        0.00      ample
+
+The run begins in `air_c`. Each change is in force from the interval that begins at its `at_s` until
+the next change, and the phone follows only as heat flows. One at or after the end of the run never
+comes into force. If the list isn't empty, the history's `air` column has the air in the row's last
+interval, or `air_c` at time 0.
+
+Cores can store so much heat in cold air that the case would pass its limit once the air warms, even
+with all work stopped. So a run with changes is first rehearsed, which about doubles its time. If
+the phone would overheat after a cool start, or after any work, the kernel **leaves room**: all
+through that run, the allowance is no more than it would be in the warmest air that's still to come.
+Tasks then lose time before the air changes, and much of it if that air is near the limit. The room
+counts toward the heat that a ceiling keeps back. In any other run, a change does nothing until it
+comes.
 
 ## How it schedules
 A tick is 1 ms. Before each interval, the kernel:
@@ -121,11 +152,12 @@ It's a JSON object like [the example](examples/video-call.json). Each field's na
 |-|-|-|
 | `duration_s` | How long to simulate | |
 | `interval_ms` | How often the kernel decides, up to 10,000 | 100 |
-| `air_c` | The air's temperature | |
+| `air_c` | The air's temperature at the start | |
+| `air_changes` | Each has an `at_s`, which is more than 0 and after the one before, and an `air_c` below the case's limit | none |
 | `case.limit_c`, `chip.limit_c` | The limits for the case and for every core | |
 | `case.capacity_j_per_k` | The heat that warms it by a degree | |
 | `case.to_air_w_per_k` | How well it sheds heat | |
-| `case.start_c` | Its temperature at the start | the air's |
+| `case.start_c` | Its temperature at the start | `air_c` |
 | `case.ceiling_c` | A ceiling for the whole run, no higher than the case's limit | none |
 | `chip.cores` | 1 to 16, each with a `name`, `capacity_j_per_k` and `to_case_w_per_k` | |
 | a core's `start_c` | Its temperature at the start | the case's |
@@ -146,15 +178,19 @@ decimal places, and the rest three. [NOTES.md](NOTES.md) has the finer rules.
 These hold for any phone and tasks, of the figures that the simulation hands to the report:
 - No task runs in an interval that begins or ends over a limit.
 - If the phone and the air start no warmer than the case's limit, no core or case ever ends an
-  interval over its limit.
+  interval over its limit, however the air changes. In a run that leaves no room for later air, that
+  holds because the rehearsal has checked every interval.
+- In every interval, the prediction is for the air that's then in force, so the case trades heat
+  with no other.
 - Each part ends an interval with exactly the predicted heat, plus the ticks that tasks are credited
   with there, each at its own task's power. That work fits in the allowance.
 - In an interval in which a foreground task loses any time, no background task does any work, even if
   it's urgent. In one in which an urgent task loses any, no ordinary task does.
 - The ceiling that counts is the lowest in force, and a task turns urgent just when the rule above
   says, and stays so.
-- If ordinary work runs in an interval, the heat that's kept back is left unspent. The case ends it
-  no warmer than the ceiling, and all the heat that's on its way isn't enough to take it past.
+- If ordinary work runs in an interval, the heat that's kept back is left unspent, counting any room
+  that's left for later air. The case ends it no warmer than the ceiling, and all the heat that's on
+  its way isn't enough to take it past, unless the air gets warmer.
 - Each core's work, forced idle and natural idle ticks sum to the elapsed time.
 - From its start until it stops or finishes, a task asks for its load's share of the time, and each
   of those ticks is counted as work, cooling or waiting. It finishes just when its work is all done.
@@ -193,9 +229,12 @@ These hold of the parts that the simulation calls:
 
 ## What's only tested
 - The rest of reading the scenario, including that a valid one is accepted.
-- Printing the report, including its mean powers, the mark on a peak that's over its limit, and
-  whether a deadline is `met`, `open` or `missed`. Its other figures are compared with the
-  simulation's on generated scenarios.
+- Printing the report, including its mean powers, the `air` column, the mark on a peak that's over
+  its limit, and whether a deadline is `met`, `open` or `missed`. Its other figures are compared
+  with the simulation's on generated scenarios.
+- That room is left for later air only in a run that would overheat without it, and that a phone
+  that didn't start cool never overheats once it has worked.
+- That a scenario with no air changes gives the report that it did before there were any.
 - That urgent tasks are placed and share exactly as ordinary ones would in their place, and that
   paused time counts as waiting whenever a task ahead waits.
 - The count of moves, and the time at which a task finishes.
