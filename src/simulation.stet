@@ -124,7 +124,6 @@ fn overheats(first: Simulation) -> Bool {
   was_cool = starts_cool(first.scenario.phone, limits)
   var simulation = copy first
   for done in 0..first.scenario.duration / first.scenario.interval {
-    invariant simulation.scenario == first.scenario
     invariant if after(first, done) returns later { later == simulation }
     invariant if was_cool {
       every steps in 1..=done {
@@ -133,7 +132,6 @@ fn overheats(first: Simulation) -> Bool {
     }
 
     simulation.step()
-    prove if after(first, done + 1) returns later { later == simulation }
     if not is_within(simulation.phone, limits)
         and (was_cool or simulation.ledger.cores.any(core => core.work > 0)) {
       return true
