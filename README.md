@@ -142,8 +142,9 @@ cost a task much of its time.
 
 The allowance doesn't count on cooling that's still to come, so it's cautious when the cores hold
 much heat beside the case. The example's case levels off 0.2 °C under its limit, but with cores of
-2 J/K and a case of 20 J/K it's 4.7 °C under. And nothing runs in air at or above the case's limit,
-however cold the case is.
+2 J/K and a case of 20 J/K it's 4.7 °C under. It also counts a case that's colder than the air as
+if it were already that warm. So air just under the case's limit can throttle a call at once, and
+nothing runs in air at or above that limit, however cold the case is.
 
 ## The scenario
 It's a JSON object like [the example](examples/video-call.json). Each field's name ends in its unit.
@@ -177,9 +178,9 @@ decimal places, and the rest three. [NOTES.md](NOTES.md) has the finer rules.
 ## What's proved
 These hold for any phone and tasks, of the figures that the simulation hands to the report:
 - No task runs in an interval that begins or ends over a limit.
-- If the phone and the air start no warmer than the case's limit, no core or case ever ends an
-  interval over its limit, however the air changes. In a run that leaves no room for later air, that
-  holds because the rehearsal has checked every interval.
+- If the cores, the case and the air all start no warmer than the case's limit, no part ever ends an
+  interval over its limit, however the air changes. If the air changes and no room is left for it,
+  that holds because the rehearsal has checked every interval.
 - In every interval, the prediction is for the air that's then in force, so the case trades heat
   with no other.
 - Each part ends an interval with exactly the predicted heat, plus the ticks that tasks are credited
@@ -195,16 +196,23 @@ These hold for any phone and tasks, of the figures that the simulation hands to 
 - From its start until it stops or finishes, a task asks for its load's share of the time, and each
   of those ticks is counted as work, cooling or waiting. It finishes just when its work is all done.
 - The tasks' time lost to cooling adds up to the cores' forced idle, and their work to the cores'.
-- A task loses time to cooling only if one more tick wouldn't fit in the allowance or on a core that
-  was kept idle, if all that it asks wouldn't fit on such a core while another was full, or if it's
-  paused for an earlier kind of work. The heat that's kept back comes off the allowance only for
-  ordinary work, so a ceiling never withholds heat from foreground or urgent work.
+- A task loses time to cooling only if:
+  - one more of its ticks wouldn't fit in the allowance, or would overheat a core that was kept idle,
+  - all that it asks would overheat such a core, and another core was full, or
+  - it's paused for an earlier kind of work.
+- A ceiling must never withhold heat from foreground or urgent work. The proved part is that the heat
+  that's kept back comes off the allowance only for ordinary work. But a ceiling can make a run leave
+  room for later air, and that does cost calls time ([bug 1](REVIEWS.md)).
 - In an interval in which the packing above holds all the foreground tasks, none of them waits for a
   core, and one loses time only if another of its ticks wouldn't fit in the allowance.
 - A task waits for a core only if some core is full. Nor is it said to wait while a core that's too
   hot for it is naturally idle for longer than the task was given, unless it's background work that
   waits for an earlier kind.
 - A part's peak is the most heat that it has held at the start or at the end of any interval.
+
+These rules take the allowance as the kernel sets it. They don't say that the phone couldn't safely
+have done more. With air near the case's limit, now or later in the run, a call can lose time while
+the phone is still cool.
 
 These hold of the parts that the simulation calls:
 - **Order.** The kernel is given every task that asks for time, with its own kind, the largest
@@ -216,10 +224,11 @@ These hold of the parts that the simulation calls:
   the hotter ones, it's put on such a core. That's where it last worked if it can be, and otherwise
   the coolest, counting the heat that the hotter ones ask for. Background tasks are always placed
   so, by the same proved function, but that it's given what earlier kinds left is only tested.
-- **Sharing.** A throttled task has had every tick that an equal share pays for, unless it's paused
-  for an earlier kind. That share is the allowance that's left for its kind, or the room that's left
-  on its core, divided among the kind's tasks there, whichever is less. The proof doesn't cover a
-  share that's too small to buy each of the kind's tasks a tick.
+- **Sharing.** Of the ticks that its core has time to give it, a task gets all that an equal share
+  of the heat pays for, unless it's paused for an earlier kind. The allowance that's left for its
+  kind is divided among that kind's tasks, and the room that's left on its core among those that are
+  there. Its share is the smaller of the two. The proof doesn't cover a share that's too small to buy
+  each of the kind's tasks a tick.
 - **Heat flow.** Heat only goes from a warmer part to a colder one, or to or from the air, and
   rounding loses none of it. It goes to the air only if some part is warmer than the air, and comes
   from there only if some part is colder.
