@@ -63,3 +63,52 @@ These are as README.md or NOTES.md describes them, but could still hurt:
   the yard example's case reaches 34.48 °C.
 - **A task that can no longer meet its deadline is `open`,** if it has stopped unfinished and the run
   ends before it's due.
+
+## 2027-01-09, at 40ce4b6
+The review above was mostly about changing air, so this one kept to steady air. Bugs 1 and 2 are
+still open, since the code hasn't changed.
+
+**Tried,** on the built program:
+- 6,000 generated phones with unlike cores. I checked each task's times against its load, the mean
+  powers against its work, and the deadline results. Then I changed one thing and compared: the order
+  of the tasks or the cores, `--every`, a ceiling, a missed deadline, the air or the background work.
+- 20,000 scenarios at the ends of every range. None panicked, lost a tick or overheated from cool.
+- About 110 odd inputs and options, such as names in other scripts, repeated keys, huge times, a file
+  cut short, a link, and the program piped into itself. I found nothing wrong.
+- 1,000 tasks of mixed powers, all active for an hour (3 s), and a day of 1 ms intervals (16 s).
+
+### Bug 3: a task that's paused near the end of its work is shown as losing almost nothing
+Take examples/video-call.json, and replace its tasks with these:
+
+    {"name": "call", "class": "foreground", "power_w": 1, "start_s": 60, "until_s": 660,
+     "ceiling_c": 28},
+    {"name": "backup", "class": "background", "power_w": 1, "work_s": 60.001}
+
+- **Right answer:** the backup loses 600 s to cooling, since the ceiling stops it from 60 s to 660 s.
+  README.md says, as proved, that until a task "stops or finishes", it "asks for its load's share of
+  the time, and each of those ticks is counted as work, cooling or waiting".
+- **What it did:** it reports `ran` 60.001, `lost to cooling` 6.000, `waited for a core` 0.000 and
+  `finished` 660.100. The other 594 s are shown as natural idle. With `work_s` 60.1, the backup is
+  stopped for just as long and finishes at the same time, and the report does say 600.000.
+- I saw it only in tasks with less than an interval's work left, so short jobs and long intervals
+  show it most. It needs no ceiling: add a 1 W background job with `start_s` 930 and `work_s` 0.01 to
+  the example's own tasks. It's held up for 150 s, and is said to lose 15 s.
+- Of the generated tasks, 65 were short by more than three intervals, and one by 263 s. No given case
+  is short by more than an interval. But the update in examples/video-call.txt is, by about 0.4 s in
+  all, so a mend would change that report.
+
+### More gaps for the owner to decide
+These follow the rules as they're written, but could still hurt. They use the example's phone.
+- **Backups can throttle a call through the cores, while the case is cool.** They're paused only in
+  the intervals in which the call goes short, and heat every core to its limit in the others. In air
+  at 22 °C, a 3.5 W call at 90% loses nothing alone in three minutes, but 4.2 s beside three 1.8 W
+  backups. The case is at 36 °C, the allowance is `ample`, and a ceiling of 40 °C changes nothing. On
+  one generated phone, a call lost 64 s of 600 this way.
+- **A ceiling can cost the call that it's there for,** by putting off an update until that turns
+  urgent. In examples/planned-call.json, drop the backup, give the update `work_s` 400 and `due_s`
+  1300, and give the call `ceiling_c` 30 and `lead_s` 900. The call loses 14 s. With no ceiling, it
+  loses nothing, and the update is done at 400 s.
+- **Identical tasks don't take turns at sharing a core.** Of five 0.5 W updates, each with 60 s of
+  work due at 80 s, three finish at 60 s and two miss at 90 s. Turns would have all done by 75 s.
+  Of five endless 1.5 W backups, three lose about 2,170 s of an hour to cooling and two about 490 s,
+  though each runs about as long. The rest of those two's loss is shown as waiting.
