@@ -1023,3 +1023,12 @@ test "an air change inside an interval is a mistake" with scenarios {
 test "a change to air at the case's limit is a mistake" with scenarios {
   expect_air_mistake([("30", "43")], "air_changes[0].air_c must be below case.limit_c")
 }
+
+test "a core named case is a mistake" with scenarios {
+  input = phone(1, [core("cpu0"), core("case")], [task("call", "foreground", "1", 100)])
+  with_tool(() => {
+    result = run_command("", input: input)
+    expect result.exit_code == 1 and result.stdout == ""
+    expect result.stderr.contains("chip.cores[1].name")
+  })
+}
