@@ -1032,3 +1032,26 @@ test "a core named case is a mistake" with scenarios {
     expect result.stderr.contains("chip.cores[1].name")
   })
 }
+
+// The history's headings, with every column that a scenario can add.
+fn headings(core_name: Str, task_name: Str) -> List<Text>? {
+  tasks = [task(task_name, "foreground", "1", 100)]
+  input = phone(1, [core(core_name)], tasks, case: usual_case + `, "ceiling_c": 40`)
+  result = run_command("", input: in_air(input, 28, [("0.5", "30")]))
+  if result.exit_code == 1 and result.stderr.contains("chip.cores[0].name") { return none }
+  result.stdout.lines()[1].words().map(word => Text(word))
+}
+
+test "a core's name is refused just when the history has such a column, and a task's never is"
+    with scenarios {
+  with_tool(() => {
+    columns = (headings("cpu", "call") else []).filter(title => title != "cpu")
+    expect columns.size >= 7
+    for title in columns {
+      expect headings(title, "call") is none
+      for name in [title.upper_ascii(), "{title}0", Text(title[1..])] {
+        expect headings(name, title) == columns[..1] + [name] + columns[1..]
+      }
+    }
+  })
+}
