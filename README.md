@@ -173,7 +173,9 @@ It's a JSON object like [the example](examples/video-call.json). Each field's na
 
 So that the fixed-point numbers fit, temperatures go from -100 to 200 °C, capacities up to
 10,000 J/K, conductances up to 1,000 W/K and powers up to 100 W. Capacities and powers may have six
-decimal places, and the rest three. [NOTES.md](NOTES.md) has the finer rules.
+decimal places, and the rest three. A core can't be named `time`, `case`, `air`, `foreground`,
+`background`, `allowance` or `ceiling`, since those are the history's other columns.
+[NOTES.md](NOTES.md) has the finer rules.
 
 ## What's proved
 These hold for any phone and tasks, of the figures that the simulation hands to the report:

@@ -17,6 +17,7 @@ type JoulesPerKelvin = Millionths where 0 < it <= 10_000
 type Watts = Millionths where 0 < it <= 100
 type Milliseconds = Int where 1 <= it <= max_interval
 type Name = Text where is_name(it), "must be printable, and not blank"
+type CoreName = Name where not is_column(it), "can't be that of another column in the history"
 type Cores = List<CoreEntry> where 1 <= it.size <= max_cores
 
 data File is Json {
@@ -43,7 +44,7 @@ data CaseEntry {
 data ChipEntry { limit_c: Celsius, cores: Cores, links: List<LinkEntry> = [] }
 
 data CoreEntry {
-  name: Name,
+  name: CoreName,
   capacity_j_per_k: JoulesPerKelvin,
   to_case_w_per_k: WattsPerKelvin,
   start_c: Celsius?,
@@ -268,6 +269,10 @@ fn check_unique(kind: Str, names: [Text]) {
 
 fn is_name(text: Str) -> Bool {
   not text.is_blank() and not text.chars.any(c => c.is_unsafe_to_print())
+}
+
+fn is_column(name: Str) -> Bool {
+  name is "time" | "case" | "air" | "foreground" | "background" | "allowance" | "ceiling"
 }
 
 fn refuse(message: Str) -> never { fail Invalid { message } }
