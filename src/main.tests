@@ -1055,3 +1055,90 @@ test "a core's name is refused just when the history has such a column, and a ta
     }
   })
 }
+
+const three_updates = """
+  \{
+    "name": "mail", "class": "background", "power_w": 1, "load_percent": 40,
+    "work_s": 20, "due_s": 55
+  },
+  \{
+    "name": "maps", "class": "background", "power_w": 1, "load_percent": 40,
+    "work_s": 20, "due_s": 55
+  },
+  \{"name": "update", "class": "background", "power_w": 0.3, "work_s": 45, "due_s": 55}
+  """
+
+test "two urgent tasks share a core to make room for a third, and all are on time" with scenarios {
+  input = phone(100, [core("cpu0"), core("cpu1")], [three_updates])
+  expect_report("--every 25s", input, """
+    History (s, °C, W)
+       time     cpu0     cpu1     case  foreground  background  allowance
+      0.000    28.00    28.00    28.00
+     25.000    35.69    48.11    28.31        0.00        1.10      ample
+     50.000    31.32    48.59    28.66        0.00        1.04      ample
+     75.000    28.70    28.81    28.68        0.00        0.00      ample
+    100.000    28.64    28.64    28.63        0.00        0.00      ample
+
+    Tasks (s)
+    task    class          ran  lost to cooling  waited for a core  moves  finished
+    mail    background  20.000            0.000              0.000      0    50.000
+    maps    background  20.000            0.000              0.000      0    50.000
+    update  background  45.000            0.000              0.000      0    45.000
+
+    Deadlines (s)
+    task       due  urgent from  result
+    mail    55.000        0.000     met
+    maps    55.000        0.000     met
+    update  55.000        0.000     met
+
+    Cores (ticks of 1 ms)
+    core   work  forced idle  natural idle  elapsed
+    cpu0  45000            0         55000   100000
+    cpu1  40000            0         60000   100000
+
+    Peaks (°C)
+    part   peak  limit
+    cpu0  36.02  75.00
+    cpu1  48.59  75.00
+    case  28.69  43.00
+
+    """)
+}
+
+test "room is made for urgent tasks in what a call has left" with scenarios {
+  tasks = [task("audio", "foreground", "0.3", 20), three_updates]
+  expect_report("--every 25s", phone(100, [core("cpu0"), core("cpu1")], tasks), """
+    History (s, °C, W)
+       time     cpu0     cpu1     case  foreground  background  allowance
+      0.000    28.00    28.00    28.00
+     25.000    49.61    35.70    28.32        0.06        1.10      ample
+     50.000    50.12    31.36    28.69        0.06        1.04      ample
+     75.000    30.36    28.75    28.73        0.06        0.00      ample
+    100.000    30.21    28.71    28.71        0.06        0.00      ample
+
+    Tasks (s)
+    task    class          ran  lost to cooling  waited for a core  moves  finished
+    audio   foreground  20.000            0.000              0.000      0         -
+    mail    background  20.000            0.000              0.000      0    50.000
+    maps    background  20.000            0.000              0.000      0    50.000
+    update  background  45.000            0.000              0.000      0    45.000
+
+    Deadlines (s)
+    task       due  urgent from  result
+    mail    55.000        0.000     met
+    maps    55.000        0.000     met
+    update  55.000        0.000     met
+
+    Cores (ticks of 1 ms)
+    core   work  forced idle  natural idle  elapsed
+    cpu0  60000            0         40000   100000
+    cpu1  45000            0         55000   100000
+
+    Peaks (°C)
+    part   peak  limit
+    cpu0  50.12  75.00
+    cpu1  36.05  75.00
+    case  28.74  43.00
+
+    """)
+}
