@@ -294,40 +294,46 @@ fn plain_cores(runs: [Run], time: [Int], bodies: [Body], is_foreground: Bool) ->
 }
 
 // The README's rule for making room. It's none if some run finds no core.
-fn plain_packing(runs: [Run], interval: Int, cores: [Body]) -> List<Int>? {
+fn plain_packing(runs: [Run], time: [Int], cores: [Body]) -> List<Int>? {
   var chosen = List.filled(runs.size, -1)
   for at in List.filled_by(runs.size, at => at).sorted_by(at => (-runs[at].asked, at)) {
     chosen[at] = try List.filled_by(cores.size, core => core).find_where(core => {
       there = List
         .filled_by(runs.size, other => other)
         .filter(other => other == at or chosen[other] == core)
-      plain_fits(there.map(other => runs[other]), interval, cores[core])
+      plain_fits(there.map(other => runs[other]), time[core], cores[core])
     })
   }
 
   chosen
 }
 
-fn plain_fits(runs: [Run], interval: Int, core: Body) -> Bool {
-  runs.sum(run => Int(run.asked)) <= interval
+fn plain_fits(runs: [Run], time: Int, core: Body) -> Bool {
+  runs.sum(run => Int(run.asked)) <= time
     and core.heat + runs.sum(run => run.asked * run.power) <= core.capacity * usual.chip
 }
 
 test "calls that the packing holds lose no time" (cores: DrawnCores, calls: DrawnRuns) {
   var phone = phone_with(cores), background = List<Run>()
   var foreground = runs_of(calls.first_items(each(2..=8)), cores.size)
-  if plain_packing(foreground, 13, phone.bodies[..cores.size]) is none { return }
+  time = List.filled(cores.size, 13)
+  if plain_packing(foreground, time, phone.bodies[..cores.size]) is none { return }
   _ = run_without_urgent(edit phone, usual, 13, edit foreground, edit background)
   expect foreground.all(run => run.work == run.asked)
 }
 
-// The packing is only tried if the calls ask too much of a core where they were first placed.
-fn plain_foreground_cores(runs: [Run], interval: Int, cores: [Body]) -> List<Int> {
-  chosen = plain_cores(runs, List.filled(cores.size, interval), cores, true)
+// The packing is only tried if the runs ask too much of a core where they were first placed.
+fn plain_cores_with_room(
+  runs: [Run],
+  time: [Int],
+  cores: [Body],
+  is_foreground: Bool,
+) -> List<Int> {
+  chosen = plain_cores(runs, time, cores, is_foreground)
   for core, body in cores {
     there = List.filled_by(runs.size, at => at).filter(at => chosen[at] == core)
-    if not plain_fits(there.map(at => runs[at]), interval, body) {
-      return plain_packing(runs, interval, cores) else chosen
+    if not plain_fits(there.map(at => runs[at]), time[core], body) {
+      return plain_packing(runs, time, cores) else chosen
     }
   }
 
@@ -354,7 +360,7 @@ test "both classes are placed as a plain version places them" (
   var background = runs_of(backups, cores.size)
   _ = run_without_urgent(edit phone, usual, 13, edit foreground, edit background)
   expect foreground.map(run => Int(run.core))
-    == plain_foreground_cores(foreground, 13, bodies[..cores.size])
+    == plain_cores_with_room(foreground, time, bodies[..cores.size], true)
   if foreground.any(run => run.slot < run.asked) { return }
 
   for run in foreground {
@@ -363,6 +369,29 @@ test "both classes are placed as a plain version places them" (
   }
 
   expect background.map(run => Int(run.core)) == plain_cores(background, time, bodies, false)
+}
+
+test "room is made for urgent tasks in what the calls leave, and takes nothing from the calls" (
+  cores: DrawnCores,
+  calls: DrawnRuns,
+  updates: DrawnRuns,
+) {
+  var phone = phone_with(cores), foreground = runs_of(calls.first_items(each(0..=3)), cores.size)
+  var urgent = runs_of(updates.first_items(each(2..=8)), cores.size), nothing = List<Run>()
+  var left = copy phone, calls_alone = copy foreground
+  outcome = run_without_urgent(edit left, usual, 13, edit calls_alone, edit nothing)
+  _ = run_interval(edit phone, usual, 13, 0, edit foreground, edit urgent, edit nothing)
+  expect foreground == calls_alone
+  if foreground.any(run => run.waiting() > 0) { return }
+
+  time = outcome.unasked[..cores.size].map(ticks => Int(ticks))
+  bodies = left.bodies[..cores.size]
+  if plain_packing(urgent, time, bodies) is not none {
+    are_paused = foreground.any(run => run.cooling() > 0)
+    expect urgent.all(run => run.slot == run.asked and (are_paused or run.work == run.asked))
+  }
+
+  expect urgent.map(run => Int(run.core)) == plain_cores_with_room(urgent, time, bodies, false)
 }
 
 test "a lone call gets as much as any core could give it" (
