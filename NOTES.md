@@ -22,7 +22,7 @@
 9. Within a kind of work (foreground, urgent or ordinary) and an interval, no task gets more heat
    than a throttled one that could have used it, apart from rounding to whole ticks.
 10. A task that doesn't fit on its core moves to the coolest one that it does fit on, if there is
-    one, except in an interval in which the foreground is packed to make room, as README.md says.
+    one, except in an interval in which its kind is packed to make room, as README.md says.
 11. Whenever that packing holds all my foreground tasks, none of them waits for a core, and none
     loses time unless the allowance runs out. Making room never breaks rule 1 or rule 4.
 12. Ordinary background work never runs in an interval that ends with the case above the ceiling, or
@@ -31,6 +31,7 @@
 14. No deadline lets a task cross a temperature limit, or run while my call is throttled.
 15. If an urgent task goes short, ordinary work is paused.
 16. In every interval, the case trades heat with the air that's then in force, and with no other.
+17. Making room for urgent work takes nothing from the foreground in that interval.
 
 ## Other rules
 - A temperature may reach its limit. Only going above it counts as crossing.

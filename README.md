@@ -120,8 +120,8 @@ A tick is 1 ms. Before each interval, the kernel:
    the others. Ticks that a task has time for but no heat for are forced idle, and are its time lost
    to cooling. So are the extra ticks that it would have had on an idle core that's too hot for it.
 5. Places and shares in the same way for **urgent** tasks with what's left, whatever their deadlines.
-   No room is made for them.
 6. Does the same for **ordinary** tasks with what's left after that, less the heat that's kept back.
+   No room is made for them.
 
 Those are the three kinds of work. If a task goes short, every later kind is paused. That time counts
 as waiting if a task ahead waits, and otherwise as if no heat were left.
@@ -136,6 +136,9 @@ If every foreground task finds a core, that packing is used, even if it moves a 
 passes over a cooler core. If any doesn't, the first placement stands whole, even if a cleverer one
 would fit. So on two cool cores, calls of 40%, 40% and 100% all run in full. But calls of 50%, 40%,
 30%, 30%, 30% and 20% may not, though 50 + 30 + 20 and 40 + 30 + 30 would fit.
+
+Room is made for urgent tasks in just the same way, in the time and the room that the foreground has
+left on each core. It never moves a foreground task.
 
 Each interval is judged by itself. So with intervals of 10 ms or less, rounding to whole ticks can
 cost a task much of its time.

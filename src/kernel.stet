@@ -7,7 +7,7 @@ import ./budget {
 import ./crowding { charge_hot_cores, none_is_kept_waiting }
 import ./packing { are_well_chosen, can_be_packed, choice_stands, choose_cores }
 import ./placement { grants_leave_space }
-import ./sharing { Run, Supply, Ticks, forgone_on, is_equal_share, share, spent, spent_on }
+import ./sharing { Kind, Run, Supply, Ticks, forgone_on, is_equal_share, share, spent, spent_on }
 import ./thermal { Heat, Phone, Temperature, max_cores, max_temperature }
 
 pub data Outcome {
@@ -121,7 +121,7 @@ pub fn run_interval(
     predicted(old phone),
     Supply { cores: [interval; max_cores], total: interval * max_cores },
     Supply { cores: rooms(predicted(old phone), limits), total: result.allowance },
-    is_foreground: true,
+    :foreground,
   )
 
   // If the packing holds the foreground, none of it waits, and only the allowance holds it back.
@@ -129,6 +129,17 @@ pub fn run_interval(
     every run in foreground {
       run.slot == run.asked
         and (run.work == run.asked or run.power > unspent(result, foreground, urgent, ordinary))
+    }
+  }
+
+  // The same goes for urgent work, in the time and the room that the foreground has left.
+  claim if none_waits(foreground)
+      and is_packable_after(foreground, old urgent, predicted(old phone), limits, interval) {
+    every run in urgent {
+      run.slot == run.asked
+        and (run.work == run.asked
+          or not none_cools(foreground)
+          or run.power > unspent(result, foreground, urgent, ordinary))
     }
   }
 
@@ -177,21 +188,20 @@ pub fn run_interval(
   spec idle = phone
 
   var time = Supply { cores: [interval; max_cores], total: interval * max_cores }
-  var left =
-    serve(edit foreground, edit phone, limits, edit time, allowed, turn, is_foreground: true)
+  var left = serve(edit foreground, edit phone, limits, edit time, allowed, turn, :foreground)
   if foreground.any(run => run.cooling() > 0) { left = 0 }
 
   // While one kind of work waits, those behind it get no slots. So they wait too, and heat isn't
   // blamed.
   if foreground.all(run => run.waiting() == 0) {
     if not urgent.is_empty() {
-      left = serve(edit urgent, edit phone, limits, edit time, left, turn, is_foreground: false)
+      left = serve(edit urgent, edit phone, limits, edit time, left, turn, :urgent)
       if urgent.any(run => run.cooling() > 0) { left = 0 }
     }
 
     if urgent.all(run => run.waiting() == 0) {
       left = max(left - kept, 0)
-      _ = serve(edit ordinary, edit phone, limits, edit time, left, turn, is_foreground: false)
+      _ = serve(edit ordinary, edit phone, limits, edit time, left, turn, :ordinary)
     }
   }
 
@@ -220,7 +230,7 @@ fn serve(
   edit time: Supply,
   allowed: Size,
   turn: Size,
-  is_foreground: Bool,
+  kind: Kind,
 ) -> Size {
   proved require are_new(runs) and time.total == time.cores.sum()
   claim are_planned(runs, old runs, phone) and is_heated_by(runs, phone, old phone)
@@ -250,10 +260,10 @@ fn serve(
     old phone,
     old time,
     Supply { cores: rooms(old phone, limits), total: allowed },
-    is_foreground,
+    kind,
   )
 
-  claim if is_foreground
+  claim if kind.may_pack
       and can_be_packed(old runs, phone.core_count(), (old time).cores, rooms(old phone, limits)) {
     every run in runs {
       run.slot == run.asked and (run.work == run.asked or run.power > result)
@@ -261,7 +271,7 @@ fn serve(
   }
 
   var heat = Supply { cores: rooms(phone, limits), total: allowed }
-  choose_cores(edit runs, phone, time, heat, is_foreground)
+  choose_cores(edit runs, phone, time, heat, kind)
   spec chosen = runs
   first = whose_turn(turn, runs.size)
   share(edit runs, :time, edit time, first)
@@ -299,8 +309,8 @@ fn serve(
 
   prove have_equal_shares(runs, [], allowed, old phone, limits)
 
-  proof choice_stands(runs, chosen, old runs, old phone, old time, offered, is_foreground)
-  prove if is_foreground
+  proof choice_stands(runs, chosen, old runs, old phone, old time, offered, kind)
+  prove if kind.may_pack
       and can_be_packed(old runs, phone.core_count(), (old time).cores, offered.cores) {
     every run in runs {
       run.slot == run.asked and (run.work == run.asked or run.power > heat.total)
@@ -410,6 +420,36 @@ pub spec fn are_planned(runs: [Run], requests: [Run], phone: Phone) -> Bool {
 // The packing finds a core for every run, in a whole interval on this `idle` phone.
 pub spec fn is_packable(runs: [Run], idle: Phone, limits: Limits, interval: Ticks) -> Bool {
   can_be_packed(runs, idle.core_count(), [interval; max_cores], rooms(idle, limits))
+}
+
+// It finds a core for every run in the time and the room that those `ahead` have left.
+pub spec fn is_packable_after(
+  ahead: [Run],
+  runs: [Run],
+  idle: Phone,
+  limits: Limits,
+  interval: Ticks,
+) -> Bool {
+  any time: [Size; max_cores] {
+    any room: [Size; max_cores] {
+      is_left_by(ahead, time, room, idle, limits, interval)
+        and can_be_packed(runs, idle.core_count(), time, room)
+    }
+  }
+}
+
+spec fn is_left_by(
+  runs: [Run],
+  time: [Size; max_cores],
+  room: [Size; max_cores],
+  idle: Phone,
+  limits: Limits,
+  interval: Ticks,
+) -> Bool {
+  every core in 0..max_cores {
+    time[core] == interval - spent_on(core, runs, :time) - forgone_on(core, runs)
+      and room[core] == rooms(idle, limits)[core] - spent_on(core, runs, :heat)
+  }
 }
 
 spec fn unspent(outcome: Outcome, foreground: [Run], urgent: [Run], ordinary: [Run]) -> Int {

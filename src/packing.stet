@@ -4,23 +4,17 @@ part proofs/packing
 import ./placement {
   all_fit, are_well_placed, fits, heat_asked, place, stay_well_placed, time_asked,
 }
-import ./sharing { Core, Run, Supply, Ticks, max_interval }
+import ./sharing { Core, Kind, Run, Supply, Ticks, max_interval }
 import ./thermal { Phone, max_cores }
 
-// Places the runs as usual. If foreground runs then ask too much of a core, and the packing holds
-// them all, they're packed instead.
-pub fn choose_cores(
-  edit runs: [Run],
-  phone: Phone,
-  time: Supply,
-  heat: Supply,
-  is_foreground: Bool,
-) {
+// Places the runs as usual. If they then ask too much of a core, and the packing holds them all,
+// they're packed instead, unless they're ordinary work.
+pub fn choose_cores(edit runs: [Run], phone: Phone, time: Supply, heat: Supply, kind: Kind) {
   claim are_only_moved(runs, old runs) and every run in runs { run.core < phone.core_count() }
-  claim are_well_chosen(runs, old runs, phone, time, heat, is_foreground)
+  claim are_well_chosen(runs, old runs, phone, time, heat, kind)
 
-  do_all_fit = place(edit runs, phone, time, heat, may_crowd: not is_foreground)
-  if do_all_fit or not is_foreground { return }
+  do_all_fit = place(edit runs, phone, time, heat, kind.may_crowd)
+  if do_all_fit or not kind.may_pack { return }
   cores = phone.core_count()
   if pack(edit runs, cores, time.cores, heat.cores, is_trial: true) {
     _ = pack(edit runs, cores, time.cores, heat.cores, is_trial: false)
@@ -114,19 +108,19 @@ fn first_core_with(
   none
 }
 
-// Foreground runs are packed just when their usual places ask too much of a core, and the packing
-// holds them all. Otherwise every run is in its usual place.
+// Foreground and urgent runs are packed just when their usual places ask too much of a core, and
+// the packing holds them all. Otherwise every run is in its usual place.
 pub spec fn are_well_chosen(
   runs: [Run],
   requests: [Run],
   phone: Phone,
   time: Supply,
   heat: Supply,
-  is_foreground: Bool,
+  kind: Kind,
 ) -> Bool {
   opaque
-  usual = placed(requests, phone, time, heat, may_crowd: not is_foreground)
-  if is_foreground
+  usual = placed(requests, phone, time, heat, may_crowd: kind is not :foreground)
+  if kind is not :ordinary
       and not all_fit(usual, time.cores, heat.cores)
       and can_be_packed(requests, phone.core_count(), time.cores, heat.cores) {
     are_packed(runs, phone.core_count(), time.cores, heat.cores)

@@ -14,6 +14,13 @@ pub type Power = Int where 1 <= it <= max_power
 
 pub type Core = Int where 0 <= it < max_cores
 
+// The kinds of work, in the order in which they're served.
+pub table Kind | may_crowd: Bool | may_pack: Bool {
+  foreground   | false           | true
+  urgent       | true            | true
+  ordinary     | true            | false
+}
+
 // One task's part in one interval.
 pub data Run {
   task: Size,

@@ -5,15 +5,13 @@ import ./budget {
   allowance, cool_is_safe, is_cool, is_safe, is_under, is_within, kept_back, starts_cool,
 }
 import ./kernel {
-  are_new, are_planned, is_packable, none_cools, none_waits, predicted, run_interval,
+  are_new, are_planned, is_packable, is_packable_after, none_cools, none_waits, predicted,
+  run_interval,
 }
 import ./ledger { Ledger, asked_by, cooling_of, idle_on, waiting_of, work_of, work_on }
 import ./scenario { Scenario, Task }
-import ./sharing { Core, Run, spent, spent_on }
+import ./sharing { Core, Kind, Run, spent, spent_on }
 import ./thermal { Heat, Phone, Temperature }
-
-// The kinds of work, in the order in which they're served.
-type Kind = foreground | urgent | ordinary
 
 pub data Progress {
   core: Core? = none,  // Where it last worked.
@@ -313,6 +311,21 @@ fn Simulation.advance(edit self) {
           and (not has_cooled(at, @ledger, old @ledger)
             or heat_used(@scenario.tasks, @ledger, old @ledger) + task.power > @allowance)
       }
+    }
+  }
+
+  // Nor does an urgent task wait, if the packing holds them all in what the foreground has left.
+  claim if none_waits(@foreground)
+      and is_packable_after(
+        @foreground,
+        @urgent,
+        predicted(old @phone),
+        @scenario.limits,
+        @scenario.interval,
+      ) {
+    every at in 0..@scenario.tasks.size {
+      kind_of(at, @scenario.tasks, @urgent_from) is not :urgent
+        or waited(at, @ledger, old @ledger) == 0
     }
   }
 

@@ -241,7 +241,7 @@ test "room is made even if the allowance can't pay for it all, and that loss is 
   expect simulation.ledger.tasks[..3].all(ticks => ticks.cooling > 0 and ticks.waiting == 0)
 }
 
-test "no room is made for background tasks" {
+test "no room is made for ordinary tasks" {
   tasks = [Task { ..backup(watt), load: 40 }, Task { ..backup(watt), load: 40 }, backup(1000)]
   expect first_cores(scenario_with(2, tasks)) == [0, 1, 0]
 }

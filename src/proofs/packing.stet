@@ -211,9 +211,9 @@ pub proof fn choice_stands(
   phone: Phone,
   time: Supply,
   heat: Supply,
-  is_foreground: Bool,
+  kind: Kind,
 ) {
-  require are_well_chosen(chosen, requests, phone, time, heat, is_foreground)
+  require are_well_chosen(chosen, requests, phone, time, heat, kind)
   require are_only_moved(chosen, requests) and runs.size == chosen.size
   require every at, run in runs {
     run == Run {
@@ -225,8 +225,8 @@ pub proof fn choice_stands(
     }
   }
 
-  claim are_well_chosen(runs, requests, phone, time, heat, is_foreground)
-  claim if is_foreground and can_be_packed(requests, phone.core_count(), time.cores, heat.cores) {
+  claim are_well_chosen(runs, requests, phone, time, heat, kind)
+  claim if kind.may_pack and can_be_packed(requests, phone.core_count(), time.cores, heat.cores) {
     all_fit(runs, time.cores, heat.cores)
   }
 
