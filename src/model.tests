@@ -98,18 +98,29 @@ fn changing_scenario_of(drawn: Drawn) -> Scenario {
 }
 
 // Goes through an interval a tick at a time. A task earns its load in each, and 100 buy a tick.
-fn plain_asks(task: Task, from: Int, to: Int, done: Int, edit earned: Int) -> Int {
-  var asked = 0
+fn plain_share(task: Task, from: Int, to: Int, edit earned: Int) -> Int {
+  var share = 0
   for tick in from..to {
     if tick < task.start or tick >= (task.until else to) { continue }
     earned += task.load
     if earned >= 100 {
       earned -= 100
-      if done + asked != task.work { asked += 1 }
+      share += 1
     }
   }
 
-  asked
+  share
+}
+
+// The packing may have held a task that isn't ordinary work, and that lost time only to cooling. It
+// has all its share counted too, unless the cores had no natural idle left.
+fn may_be_short(at: Int, simulation: Simulation, before: Simulation) -> Bool {
+  (was, ticks) = (before.ledger.tasks[at], simulation.ledger.tasks[at])
+  (simulation.scenario.tasks[at].class is :foreground or simulation.urgent_from[at] is not none)
+    and ticks.cooling > was.cooling
+    and ticks.waiting == was.waiting
+    and simulation.ledger.cores.map(core => core.natural_idle)
+      == before.ledger.cores.map(core => core.natural_idle)
 }
 
 fn is_too_hot(phone: Phone, limits: Limits) -> Bool {
@@ -118,7 +129,7 @@ fn is_too_hot(phone: Phone, limits: Limits) -> Bool {
     or phone.bodies.any(body => body.heat > body.capacity * limits.chip)
 }
 
-test "every tick that's asked for is accounted for, and the rules hold as a user sees them" (
+test "every tick of a task's load is accounted for, and the rules hold as a user sees them" (
   drawn: Drawn,
 ) {
   scenario = each(scenario_of(drawn), planned_scenario_of(drawn), changing_scenario_of(drawn))
@@ -131,9 +142,16 @@ test "every tick that's asked for is accounted for, and the rules hold as a user
     var has_work = false, has_background_work = false, is_call_throttled = false
     for at, task in scenario.tasks {
       (was, ticks) = (before.ledger.tasks[at], simulation.ledger.tasks[at])
-      asked = plain_asks(task, now, now + scenario.interval, was.work, edit earned[at])
-      expect ticks.work + ticks.cooling + ticks.waiting
-        == was.work + was.cooling + was.waiting + asked
+      share = plain_share(task, now, now + scenario.interval, edit earned[at])
+      asked = min(share, (task.work else was.work + share) - was.work)
+      counted = ticks.work + ticks.cooling + ticks.waiting - was.work - was.cooling - was.waiting
+      if ticks.work == task.work {
+        expect counted == asked
+      } else if may_be_short(at, simulation, before) {
+        expect asked <= counted <= share
+      } else {
+        expect counted == share
+      }
 
       has_worked = ticks.work > was.work
       has_work = has_work or has_worked
