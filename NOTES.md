@@ -32,6 +32,7 @@
 15. If an urgent task goes short, ordinary work is paused.
 16. In every interval, the case trades heat with the air that's then in force, and with no other.
 17. Making room for urgent work takes nothing from the foreground in that interval.
+18. Counting lost time never changes what runs.
 
 ## Other rules
 - A temperature may reach its limit. Only going above it counts as crossing.
@@ -73,6 +74,10 @@
   more. Either then shares that core's time equally with those of its kind, who may lose some.
 - A task that's short of time is charged forced idle on the one hot core that would have given it
   most. If that core's time isn't enough for all such tasks, they take turns.
+- A nearly finished task's added ticks take the idle time of the core where it was placed, and then
+  of the others in the file's order. Earlier kinds go first, and the tasks of a kind take turns.
+- The packing "holds" a kind whenever it would find each of its tasks a core, even if it isn't
+  needed. It doesn't hold urgent tasks while a foreground task waits, since they aren't placed then.
 - Moves for heat can leave tasks spread so that one is short of time. Unless room is made, that's
   reported as waiting, so "lost to cooling" can be less than all that heat has cost.
 - Heat is shared in equal joules, in whole ticks, and tasks that have had least take turns at an odd

@@ -140,6 +140,12 @@ would fit. So on two cool cores, calls of 40%, 40% and 100% all run in full. But
 Room is made for urgent tasks in just the same way, in the time and the room that the foreground has
 left on each core. It never moves a foreground task.
 
+A task asks for no more than the work that it has left. But in an interval in which it doesn't
+finish, its load's whole share is counted. If it lost time to cooling there, the added ticks are
+cooling too, as far as any core has natural idle to turn into forced idle, its own core first. The
+rest are waiting, except that a task that a packing holds never waits, so for it they aren't counted.
+This is done once the interval has run, and changes no work, move, temperature or finish.
+
 Each interval is judged by itself. So with intervals of 10 ms or less, rounding to whole ticks can
 cost a task much of its time.
 

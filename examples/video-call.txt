@@ -17,14 +17,14 @@ task          class            ran  lost to cooling  waited for a core  moves  f
 video         foreground  1128.900           23.100              0.000    356         -
 audio         foreground   288.000            0.000              0.000      7         -
 screen share  foreground    90.000            0.000              0.000      0         -
-update        background   300.000          693.980              0.000    266  1174.400
+update        background   300.000          694.302              0.000    266  1174.400
 backup        background   600.000          799.289              0.000    198  1579.300
 
 Cores (ticks of 1 ms)
 core    work  forced idle  natural idle  elapsed
 cpu0  806733       650556        342711  1800000
 cpu1  671680            0       1128320  1800000
-cpu2  481984       493356        824660  1800000
+cpu2  481984       493678        824338  1800000
 cpu3  446503       372457        981040  1800000
 
 Peaks (°C)

@@ -5,7 +5,7 @@ import ./budget {
   kept_back, room, safe_is_within, spending_is_safe,
 }
 import ./crowding { charge_hot_cores, none_is_kept_waiting }
-import ./packing { are_well_chosen, can_be_packed, choice_stands, choose_cores }
+import ./packing { are_well_chosen, can_be_packed, choice_stands, choose_cores, pack }
 import ./placement { grants_leave_space }
 import ./sharing { Kind, Run, Supply, Ticks, forgone_on, is_equal_share, share, spent, spent_on }
 import ./thermal { Heat, Phone, Temperature, max_cores, max_temperature }
@@ -13,6 +13,11 @@ import ./thermal { Heat, Phone, Temperature, max_cores, max_temperature }
 pub data Outcome {
   allowance: Heat,
   unasked: [Size; max_cores],  // Each core's ticks that were neither in a slot nor forgone.
+
+  // Whether the packing holds that kind, even if it wasn't needed. That only matters to a run with
+  // a surplus, so it's false if there's none.
+  is_foreground_held: Bool,
+  is_urgent_held: Bool,
 }
 
 // The runs come in with what they ask for, hottest first, and leave with a core, a slot and work.
@@ -143,6 +148,14 @@ pub fn run_interval(
     }
   }
 
+  claim result.is_foreground_held
+    == (has_surplus(foreground)
+      and is_packable(old foreground, predicted(old phone), limits, interval))
+  claim result.is_urgent_held
+    == (has_surplus(urgent)
+      and none_waits(foreground)
+      and is_packable_after(foreground, old urgent, predicted(old phone), limits, interval))
+
   // Each of a core's ticks is in one task's slot, is forgone by one, or is left over.
   claim every core in 0..phone.core_count() {
     spent_on(core, foreground, :time)
@@ -188,6 +201,8 @@ pub fn run_interval(
   spec idle = phone
 
   var time = Supply { cores: [interval; max_cores], total: interval * max_cores }
+  is_foreground_held = is_held(edit foreground, phone, limits, time)
+  var is_urgent_held = false
   var left = serve(edit foreground, edit phone, limits, edit time, allowed, turn, :foreground)
   if foreground.any(run => run.cooling() > 0) { left = 0 }
 
@@ -195,6 +210,7 @@ pub fn run_interval(
   // blamed.
   if foreground.all(run => run.waiting() == 0) {
     if not urgent.is_empty() {
+      is_urgent_held = is_held(edit urgent, phone, limits, time)
       left = serve(edit urgent, edit phone, limits, edit time, left, turn, :urgent)
       if urgent.any(run => run.cooling() > 0) { left = 0 }
     }
@@ -218,7 +234,17 @@ pub fn run_interval(
     }
   }
 
-  Outcome { allowance: allowed, unasked: time.cores }
+  Outcome { allowance: allowed, unasked: time.cores, is_foreground_held, is_urgent_held }
+}
+
+fn is_held(edit runs: [Run], phone: Phone, limits: Limits, time: Supply) -> Bool {
+  claim runs == old runs
+  claim result
+    == (has_surplus(runs)
+      and can_be_packed(runs, phone.core_count(), time.cores, rooms(phone, limits)))
+
+  runs.any(run => run.surplus > 0)
+    and pack(edit runs, phone.core_count(), time.cores, rooms(phone, limits), is_trial: true)
 }
 
 // Runs one kind of work, on the time that's left and with `allowed` heat. Returns what's left of
@@ -326,7 +352,7 @@ fn serve(
 //
 // Loads and cooling have rhythms too, and any regular order would keep in step with one of them. So
 // each cycle starts at a scrambled place, which depends only on the cycle's number.
-fn whose_turn(turn: Size, runs: Size) -> Size {
+pub fn whose_turn(turn: Size, runs: Size) -> Size {
   if runs <= 1 { return 0 }
   var scrambler = random.new(turn / runs)
   (turn + Int(scrambler.next() >> 32)) % runs
@@ -392,6 +418,10 @@ pub spec fn none_cools(runs: [Run]) -> Bool {
 
 pub spec fn none_waits(runs: [Run]) -> Bool {
   every run in runs { run.waiting() == 0 }
+}
+
+pub spec fn has_surplus(runs: [Run]) -> Bool {
+  any run in runs { run.surplus > 0 }
 }
 
 pub spec fn are_new(runs: [Run]) -> Bool {

@@ -105,6 +105,15 @@ pub fn Ledger.record(
   @elapsed += interval
 }
 
+// Turns some of a core's natural idle into forced idle, which a task has lost to cooling.
+pub fn Ledger.add_cooling(edit self, task: Size, core: Size, ticks: Size) {
+  @cores[core].natural_idle -= ticks
+  @cores[core].forced_idle += ticks
+  @tasks[task].cooling += ticks
+}
+
+pub fn Ledger.add_waiting(edit self, task: Size, ticks: Size) { @tasks[task].waiting += ticks }
+
 fn charge(runs: [Run], edit cores: [CoreTicks], edit tasks: [TaskTicks]) {
   proved require are_valid(runs, cores.size, tasks.size)
   claim are_charged(runs, cores, tasks, old cores, old tasks)

@@ -24,7 +24,7 @@ pub fn choose_cores(edit runs: [Run], phone: Phone, time: Supply, heat: Supply, 
 // Starts from empty cores, and gives each run the first that has time and room for it. Those that
 // ask for most go first, and equals keep their order. Returns whether every run found a core. A
 // trial moves none.
-fn pack(
+pub fn pack(
   edit runs: [Run],
   cores: Size,
   time: [Size; max_cores],

@@ -99,20 +99,22 @@ pub spec fn Scenario.air_at(self, now: Int) -> Temperature {
   @air_changes.last_where(change => change.at <= now and change.at < @duration)?.air else @phone.air
 }
 
-// The ticks that a task asks for in the interval that begins at `now`, if it has worked for `done`.
-pub fn Task.asks(self, now: Size, interval: Ticks, done: Size) -> Ticks {
-  claim if not @is_active(now) { result == 0 }
-  claim if @is_active(now) {
-    due = @demand_until(now + interval) - @demand_until(now)
-    result == if @work is some(work) { min(due, max(work - done, 0)) } else { due }
-  }
+// Its load's share of the interval that begins at `now`, however little work it has left.
+pub fn Task.share(self, now: Size, interval: Ticks) -> Ticks {
+  claim result
+    == if @is_active(now) { @demand_until(now + interval) - @demand_until(now) } else { 0 }
 
   if now < @start or (@until is some(until) and now >= until) { return 0 }
 
   // Earlier intervals' fractions of a tick are carried over, so that a small load isn't rounded
   // away.
   carried = (now - @start) % 100 * @load % 100
-  ticks = (carried + interval * @load) / 100
+  (carried + interval * @load) / 100
+}
+
+// The ticks that a task asks for in the interval that begins at `now`, if it has worked for `done`.
+pub fn Task.asks(self, now: Size, interval: Ticks, done: Size) -> Ticks {
+  ticks = @share(now, interval)
   if @work is some(work) { min(ticks, max(work - done, 0)) } else { ticks }
 }
 

@@ -26,6 +26,7 @@ pub data Run {
   task: Size,
   power: Power,
   asked: Ticks,
+  surplus: Ticks = 0,  // The rest of its load's share, if it has less work left than that.
   last_core: Core? = none,
   core: Core = 0,
   slot: Ticks = 0,  // What its core has time for, of `asked`.

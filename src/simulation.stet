@@ -5,12 +5,13 @@ import ./budget {
   allowance, cool_is_safe, is_cool, is_safe, is_under, is_within, kept_back, starts_cool,
 }
 import ./kernel {
-  are_new, are_planned, is_packable, is_packable_after, none_cools, none_waits, predicted,
+  Outcome, are_new, are_planned, is_packable, is_packable_after, none_cools, none_waits, predicted,
   run_interval,
 }
 import ./ledger { Ledger, asked_by, cooling_of, idle_on, waiting_of, work_of, work_on }
 import ./scenario { Scenario, Task }
 import ./sharing { Core, Kind, Run, spent, spent_on }
+import ./surplus { count_surpluses }
 import ./thermal { Heat, Phone, Temperature }
 
 pub data Progress {
@@ -168,8 +169,14 @@ pub fn Simulation.step(edit self) {
         + heat_on(at, @scenario.tasks, @progress, @ledger, old @ledger)
   }
 
+  turn = @ledger.elapsed / @scenario.interval
   @follow_air()
-  @advance()
+  outcome = @advance()
+
+  var idle = copy outcome.unasked
+  count_surpluses(edit @ledger, @foreground, edit idle, outcome.is_foreground_held, turn)
+  count_surpluses(edit @ledger, @urgent, edit idle, outcome.is_urgent_held, turn)
+  count_surpluses(edit @ledger, @ordinary, edit idle, is_held: false, turn)
 }
 
 // Puts the phone in the air that's in force in the next interval.
@@ -190,7 +197,7 @@ fn Simulation.later_air(self) -> Temperature? {
 }
 
 // Runs the next interval, in the air that the phone is in.
-fn Simulation.advance(edit self) {
+fn Simulation.advance(edit self) -> Outcome {
   claim @scenario == old @scenario and @ledger.elapsed == old @ledger.elapsed + @scenario.interval
   claim @looks_ahead == old @looks_ahead and @phone.air == old @phone.air
   claim every at, peak in @peaks { peak == max((old @peaks)[at], @phone.bodies[at].heat) }
@@ -514,6 +521,8 @@ fn Simulation.advance(edit self) {
         or any run in @ordinary { run.task == at }
     }
   }
+
+  outcome
 }
 
 // The ceiling that counts in the next interval.
@@ -587,7 +596,8 @@ fn gather(
     task = scenario.tasks[at]
     asked = task.asks(ledger.elapsed, scenario.interval, ledger.tasks[at].work)
     if asked == 0 { continue }
-    run = Run { task: at, power: task.power, asked, last_core: progress[at].core }
+    surplus = task.share(ledger.elapsed, scenario.interval) - asked
+    run = Run { task: at, power: task.power, asked, surplus, last_core: progress[at].core }
     match task.class {
       :foreground => foreground.push(run)
       :background if urgent_from[at] is not none => urgent.push(run)

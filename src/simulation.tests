@@ -246,6 +246,44 @@ test "no room is made for ordinary tasks" {
   expect first_cores(scenario_with(2, tasks)) == [0, 1, 0]
 }
 
+test "a nearly finished task doesn't wait if the packing holds its kind, even if that's not needed" {
+  // The phone may not warm at all, so each task loses its slot to cooling.
+  short = Task { ..backup(watt), work: 10 }
+  cases: List<(List<Task>, Size, Size)> = [
+    ([Task { ..short, class: :foreground }], 40, 0),
+    ([Task { ..short, due: 100 }], 40, 0),
+    ([short], 40, 60),
+    ([Task { ..short, class: :foreground }, Task { ..call(watt), load: 40 }], 10, 90),
+    ([Task { ..short, due: 100 }, Task { ..backup(watt), work: 40, due: 100 }], 10, 90),
+  ]
+
+  for (tasks, cooling, waiting) in cases {
+    var scenario = scenario_with(1, tasks + [Task { ..call(1000), load: 60 }])
+    scenario.limits.case = celsius(25)
+    ticks = run_all(Scenario { ..scenario, duration: 100 }).ledger.tasks[0]
+    expect ticks == TaskTicks { cooling, waiting }
+  }
+}
+
+test "counting the surpluses changes nothing that runs" (jobs: List<(u8, Percent, Bool)>) {
+  // The phone may hardly warm, so short jobs take many intervals.
+  var scenario = scenario_with(2, jobs.map(((work, load, is_call)) => Task {
+    ..if is_call { call(watt) } else { backup(watt) },
+    work: 1 + Int(work),
+    load,
+  }))
+
+  scenario.limits.case = celsius(25) + 5
+  var counted = Simulation(scenario), uncounted = Simulation(scenario)
+  for _ in 0..100 {
+    counted.step()
+    _ = uncounted.advance()
+    expect counted.phone == uncounted.phone and counted.progress == uncounted.progress
+    expect counted.ledger.tasks.map(ticks => ticks.work)
+      == uncounted.ledger.tasks.map(ticks => ticks.work)
+  }
+}
+
 test "an update turns urgent in time to finish under a ceiling that stops all ordinary work" {
   update = Task { ..backup(watt), work: minute, due: 10 * minute }
   simulation =
