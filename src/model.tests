@@ -1,6 +1,7 @@
 // Compares the simulation with plain versions that share none of its code.
 import ./budget { Limits }
 import ./helpers { celsius }
+import ./ledger { Ledger }
 import ./report
 import ./scenario { AirChange, Class, Percent, Scenario, Task }
 import ./scenario_file
@@ -304,6 +305,33 @@ test "however the air changes, a phone that has done any work never gets too hot
     has_worked = simulation.ledger.tasks.any(ticks => ticks.work > 0)
     expect not (has_worked and is_too_hot(simulation.phone, scenario.limits))
   }
+}
+
+fn final_ledger(scenario: Scenario) -> Ledger {
+  var simulation = Simulation(scenario)
+  while simulation.ledger.elapsed < scenario.duration { simulation.step() }
+  simulation.ledger
+}
+
+test "however the air changes, background work that starts after my calls costs them nothing" (
+  drawn: Drawn,
+  span: Small,
+) {
+  scenario = cold_scenario_of(drawn)
+  end = (1 + span) * scenario.interval
+  calls = scenario.tasks
+    .filter(task => task.class is :foreground)
+    .map(task => Task { ..task, until: min(task.until else end, end) })
+
+  // These are the drawn backups, and one that's hot enough to overheat the phone.
+  hot = Task { name: "hot", class: :background, power: 20_000_000 / drawn.interval, work: 9000 }
+  backups = (scenario.tasks + [Task { ..hot, due: each(none, 0) }])
+    .filter(task => task.class is :background)
+    .map(task => Task { ..task, start: task.start + end, until: none })
+
+  alone = final_ledger(Scenario { ..scenario, tasks: calls })
+  together = final_ledger(Scenario { ..scenario, tasks: calls + backups })
+  expect together.tasks[..calls.size] == alone.tasks
 }
 
 test "a change to the same air changes nothing" (drawn: Drawn) {
