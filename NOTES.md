@@ -1,10 +1,7 @@
 # Notes
 
 ## Open questions
-- **May the kernel act on an air change before it comes?** Heat that's stored in the cores in cold
-  air can take the case over its limit once the air warms, even if all work stops then. So in such
-  a run rule 2 wins, and the kernel leaves room for the warmer air ahead of time. A real phone
-  couldn't know of it. If you'd rather see the overheating, rule 2 needs an exception.
+None.
 
 ## Rules that must always hold
 1. No task runs in an interval that's predicted to cross a temperature limit.
@@ -14,7 +11,8 @@
 4. Each core's work ticks, forced idle ticks and natural idle ticks sum exactly to the elapsed time.
 5. No task loses time to cooling while its core and the allowance have room for it, except for
    background work that's paused by rule 3 or 15, ordinary work that would need the heat that a
-   ceiling keeps back, and time that only a hotter core had to spare.
+   ceiling keeps back, work that leaves room for later air, and time that only a hotter core had to
+   spare.
 6. Every tick of forced idle is charged to exactly one task. Time that a task misses because an idle
    core is too hot for it is forced idle, and not waiting.
 7. Heat comes only from work and from warmer air, and leaves only to the air. Rounding loses none.
@@ -33,13 +31,13 @@
 16. In every interval, the case trades heat with the air that's then in force, and with no other.
 17. Making room for urgent work takes nothing from the foreground in that interval.
 18. Counting lost time never changes what runs.
+19. My call leaves room for later air only if the phone would overheat with all background work
+    leaving it.
 
 ## Other rules
 - A temperature may reach its limit. Only going above it counts as crossing.
 - The model has temperatures only at the ends of intervals, as if idle ticks were spread evenly.
 - The simulated phone is the kernel's own model, so a prediction is never wrong.
-- Urgent work may spend all the heat that the foreground leaves in an interval. Ordinary work may
-  spend all that's left after that, less what a ceiling keeps back.
 - A task that's short of core time counts as throttled, so all work of a later kind waits.
 - A task's ceiling is in force during its lead even if the run ends before the task starts.
 - A ceiling is a temperature like any other, so one below -100 °C is refused.
@@ -50,9 +48,7 @@
 - No task makes up for rounding in a later interval, and short intervals are still accepted.
 - Nothing runs in air at or above the case's limit, however cold the case is.
 - The allowance doesn't count on cooling that's still to come.
-- The allowance is counted in the air that's in force. But if that would ever let the phone go over
-  a limit after a cool start, or after any work, then for the whole of that run it's also no more
-  than it would be in the warmest air that's still to come.
+- The report names the work that leaves room for later air even if that work lost nothing by it.
 - A ceiling, and rule 12, go by the air that's in force. Warmer air that comes later may take the
   case past a ceiling. Room that's left for that air counts toward the heat that's kept back.
 - An air change that never comes into force is checked like any other, and still adds the column.

@@ -100,12 +100,26 @@ comes into force. If the list isn't empty, the history's `air` column has the ai
 interval, or `air_c` at time 0.
 
 Cores can store so much heat in cold air that the case would pass its limit once the air warms, even
-with all work stopped. So a run with changes is first rehearsed, which about doubles its time. If
-the phone would overheat after a cool start, or after any work, the kernel **leaves room**: all
-through that run, the allowance is no more than it would be in the warmest air that's still to come.
-Tasks then lose time before the air changes, and much of it if that air is near the limit. The room
-counts toward the heat that a ceiling keeps back. In any other run, a change does nothing until it
-comes.
+with all work stopped. Never overheating comes first, so the kernel may act on a change before it
+comes, by **leaving room**. It then counts a smaller allowance, which is no more than it would be in
+the warmest air that's still to come.
+
+Background work pays first. For the whole run, room is left by the first of these with which the
+phone never goes over a limit after a cool start, or after any work: no work, ordinary work, all
+background work, all work. A kind that leaves room gets only what earlier kinds leave of the smaller
+allowance. The others use the whole allowance, which the history shows unless all work leaves room.
+The room counts toward the heat that a ceiling keeps back. If room was left, the report ends with a
+line that names `ordinary work`, `background work` or `all work`:
+
+    Room for later air was left by ordinary work.
+
+To find that out, a run with changes is rehearsed up to three times, so it takes two to four times as
+long. If no work leaves room, a change does nothing until it comes.
+
+**A call can still lose time** to later air, if the phone would overheat even with all background
+work leaving room. Then every call leaves room from the start of the run, even one that ends long
+before the change, and loses much of its time if that air is near the limit. A call also loses time,
+as in any run, once the case or the cores are hot, even if it was background work that heated them.
 
 ## How it schedules
 A tick is 1 ms. Before each interval, the kernel:
@@ -119,7 +133,8 @@ A tick is 1 ms. Before each interval, the kernel:
 4. **Shares** each core's time, and the heat, equally among them. What a modest task leaves goes to
    the others. Ticks that a task has time for but no heat for are forced idle, and are its time lost
    to cooling. So are the extra ticks that it would have had on an idle core that's too hot for it.
-5. Places and shares in the same way for **urgent** tasks with what's left, whatever their deadlines.
+5. Places and shares in the same way for **urgent** tasks with what's left, whatever their deadlines,
+   less any room that they leave for later air.
 6. Does the same for **ordinary** tasks with what's left after that, less the heat that's kept back.
    No room is made for them.
 

@@ -5,12 +5,35 @@
 //
 // That heat may still be arriving when the air gets warmer. So the budget can be given a
 // `later_air`, and then leaves room for it too.
+import ./sharing { Kind }
 import ./thermal { Heat, Phone, Temperature }
 
 // All the cores have one limit, since an idle core can get as hot as the one beside it.
 pub data Limits { chip: Temperature, case: Temperature } where case <= chip
 
 pub fn Limits.allows(self, ceiling: Temperature?) -> Bool { (ceiling else @case) <= @case }
+
+// The work that leaves room for later air, in the order in which that's tried.
+pub table Leavers | words: Str {
+  no_work         | "no work"
+  ordinary_work   | "ordinary work"
+  background_work | "background work"
+  all_work        | "all work"
+}
+
+table leaves_room(leavers: Leavers, kind: Kind) -> Bool {
+  :all_work        | _                    => true
+  :background_work | :urgent or :ordinary => true
+  :ordinary_work   | :ordinary            => true
+  _                | _                    => false
+}
+
+// The warmest air that's still to come, and who leaves room for it.
+pub data Outlook { air: Temperature? = none, leavers: Leavers = :no_work }
+
+pub fn Outlook.air_for(self, kind: Kind) -> Temperature? {
+  if leaves_room(@leavers, kind) { @air } else { none }
+}
 
 pub fn is_within(phone: Phone, limits: Limits) -> Bool {
   // This compares heat, so that not even a fraction of a millikelvin gets past.
@@ -78,26 +101,38 @@ fn allowance_from(phone: Phone, limits: Limits, level: Temperature) -> Heat {
   max(phone.case().capacity * (limits.case - level) - on_its_way, 0)
 }
 
-// The part of the allowance that ordinary work may not use: what would warm the case from the
-// ceiling to its limit. Heat that the allowance has already left for later air counts toward that.
+// The part of the foreground's allowance that a kind of work may not use. That's the room that it
+// leaves for later air. For ordinary work, it's also what would warm the case from the ceiling to
+// its limit, and the room counts toward that.
 pub fn kept_back(
+  kind: Kind,
   phone: Phone,
   limits: Limits,
   ceiling: Temperature?,
-  later_air: Temperature?,
+  outlook: Outlook,
 ) -> Heat {
   proved require limits.allows(ceiling)
-  claim result
-    == if ceiling is some(level) {
-      left_for_air = allowance(phone, limits) - allowance(phone, limits, later_air)
-      max(phone.case().capacity * (limits.case - level) - left_for_air, 0)
+  claim allowance(phone, limits, outlook.air_for(:foreground)) - result
+    == if kind is :ordinary and ceiling is some(level) {
+      min(
+        allowance(phone, limits, outlook.air_for(kind)),
+        allowance(phone, limits) - phone.case().capacity * (limits.case - level),
+      )
     } else {
-      0
+      allowance(phone, limits, outlook.air_for(kind))
     }
 
-  kept = phone.case().capacity * (limits.case - (ceiling else return 0))
-  if later_air is none { return kept }
-  max(kept - (allowance(phone, limits) - allowance(phone, limits, later_air)), 0)
+  for_ceiling = if kind is :ordinary and ceiling is some(level) {
+    phone.case().capacity * (limits.case - level)
+  } else {
+    0
+  }
+
+  later_air = outlook.air_for(kind) else return for_ceiling
+  for_air = allowance(phone, limits) - allowance(phone, limits, later_air)
+
+  // If the foreground leaves room too, that's already out of its allowance.
+  max(for_ceiling, for_air) - if outlook.leavers is :all_work { for_air } else { 0 }
 }
 
 // Any level from the air's up would be safe to count from, and the case's own wastes least.
@@ -158,13 +193,10 @@ pub proof fn keeping_back_stays_under(
   after: Phone,
   limits: Limits,
   ceiling: Temperature,
-  later_air: Temperature?,
   added: Int,
 ) {
   require after.is_built_like(before) and limits.allows(ceiling)
-  require 0
-    < added
-    <= allowance(before, limits, later_air) - kept_back(before, limits, ceiling, later_air)
+  require 0 < added <= allowance(before, limits) - before.case().capacity * (limits.case - ceiling)
   require every level: Temperature {
     after.total_above(level) <= before.total_above(level) + added
   }

@@ -1,8 +1,8 @@
 // Runs one interval: predicts its temperatures, decides who works where, and adds their heat.
 import random
 import ./budget {
-  Limits, allowance, cooling_is_safe, is_safe, is_under, is_within, keeping_back_stays_under,
-  kept_back, room, safe_is_within, spending_is_safe,
+  Limits, Outlook, allowance, cooling_is_safe, is_safe, is_under, is_within,
+  keeping_back_stays_under, kept_back, room, safe_is_within, spending_is_safe,
 }
 import ./crowding { charge_hot_cores, none_is_kept_waiting }
 import ./packing { are_well_chosen, can_be_packed, choice_stands, choose_cores, pack }
@@ -21,7 +21,7 @@ pub data Outcome {
 }
 
 // The runs come in with what they ask for, hottest first, and leave with a core, a slot and work.
-// Urgent and ordinary runs are both background work. Room is left for air as warm as `later_air`.
+// Urgent and ordinary runs are both background work. The outcome has the foreground's allowance.
 pub fn run_interval(
   edit phone: Phone,
   limits: Limits,
@@ -31,7 +31,7 @@ pub fn run_interval(
   edit urgent: [Run],
   edit ordinary: [Run],
   ceiling: Temperature? = none,
-  later_air: Temperature? = none,
+  outlook: Outlook = Outlook {},
 ) -> Outcome {
   proved require limits.allows(ceiling)
   proved require phone.is_stable() and are_new(foreground) and are_new(urgent) and are_new(ordinary)
@@ -54,17 +54,25 @@ pub fn run_interval(
 
   // No task runs in an interval that begins or ends over a limit, or that dooms a later one to.
   claim if not (is_paused(foreground) and is_paused(urgent) and is_paused(ordinary)) {
-    is_within(old phone, limits) and is_within(phone, limits) and is_safe(phone, limits, later_air)
+    is_within(old phone, limits)
+      and is_within(phone, limits)
+      and is_safe(phone, limits, outlook.air_for(:foreground))
   }
 
-  claim if is_safe(old phone, limits, later_air) {
-    is_safe(phone, limits, later_air) and is_within(phone, limits)
+  claim if is_safe(old phone, limits, outlook.air_for(:foreground)) {
+    is_safe(phone, limits, outlook.air_for(:foreground)) and is_within(phone, limits)
+  }
+
+  // Urgent work leaves any room that it should for later air.
+  claim if not is_paused(urgent) {
+    unspent(result, foreground, urgent, ordinary)
+      >= kept_back(:urgent, predicted(old phone), limits, ceiling, outlook)
   }
 
   // Ordinary work leaves the heat that's kept back, and so never takes the case past the ceiling.
   claim if not is_paused(ordinary) {
     unspent(result, foreground, urgent, ordinary)
-        >= kept_back(predicted(old phone), limits, ceiling, later_air)
+        >= kept_back(:ordinary, predicted(old phone), limits, ceiling, outlook)
       and if ceiling is some(level) { is_under(phone, level) }
   }
 
@@ -81,7 +89,7 @@ pub fn run_interval(
   // The ceiling only comes into it for ordinary work.
   claim result.allowance
     == if is_within(old phone, limits) {
-      allowance(predicted(old phone), limits, later_air)
+      allowance(predicted(old phone), limits, outlook.air_for(:foreground))
     } else {
       0
     }
@@ -89,14 +97,20 @@ pub fn run_interval(
   claim unspent(result, foreground, urgent, ordinary) >= 0
   claim gets_all_that_fits(foreground, unspent(result, foreground, urgent, ordinary), phone, limits)
   claim if none_cools(foreground) {
-    gets_all_that_fits(urgent, unspent(result, foreground, urgent, ordinary), phone, limits)
+    gets_all_that_fits(
+      urgent,
+      unspent(result, foreground, urgent, ordinary)
+        - kept_back(:urgent, predicted(old phone), limits, ceiling, outlook),
+      phone,
+      limits,
+    )
   }
 
   claim if none_cools(foreground) and none_cools(urgent) {
     gets_all_that_fits(
       ordinary,
       unspent(result, foreground, urgent, ordinary)
-        - kept_back(predicted(old phone), limits, ceiling, later_air),
+        - kept_back(:ordinary, predicted(old phone), limits, ceiling, outlook),
       phone,
       limits,
     )
@@ -105,14 +119,20 @@ pub fn run_interval(
   // And it gets at least an equal share of the heat that's there for its kind.
   claim have_equal_shares(foreground, [], result.allowance, predicted(old phone), limits)
   claim if none_cools(foreground) {
-    have_equal_shares(urgent, foreground, result.allowance, predicted(old phone), limits)
+    have_equal_shares(
+      urgent,
+      foreground,
+      result.allowance - kept_back(:urgent, predicted(old phone), limits, ceiling, outlook),
+      predicted(old phone),
+      limits,
+    )
   }
 
   claim if none_cools(foreground) and none_cools(urgent) {
     have_equal_shares(
       ordinary,
       foreground + urgent,
-      result.allowance - kept_back(predicted(old phone), limits, ceiling, later_air),
+      result.allowance - kept_back(:ordinary, predicted(old phone), limits, ceiling, outlook),
       predicted(old phone),
       limits,
     )
@@ -144,7 +164,8 @@ pub fn run_interval(
       run.slot == run.asked
         and (run.work == run.asked
           or not none_cools(foreground)
-          or run.power > unspent(result, foreground, urgent, ordinary))
+          or run.power + kept_back(:urgent, predicted(old phone), limits, ceiling, outlook)
+            > unspent(result, foreground, urgent, ordinary))
     }
   }
 
@@ -196,8 +217,10 @@ pub fn run_interval(
   // After the drift, the phone is the prediction for an idle interval. Work only adds its own heat.
   was_within = is_within(phone, limits)
   _ = phone.drift()
+  later_air = outlook.air_for(:foreground)
   allowed = if was_within { allowance(phone, limits, later_air) } else { 0 }
-  kept = kept_back(phone, limits, ceiling, later_air)
+  kept_from_urgent = kept_back(:urgent, phone, limits, ceiling, outlook)
+  kept_from_ordinary = kept_back(:ordinary, phone, limits, ceiling, outlook)
   spec idle = phone
 
   var time = Supply { cores: [interval; max_cores], total: interval * max_cores }
@@ -211,12 +234,13 @@ pub fn run_interval(
   if foreground.all(run => run.waiting() == 0) {
     if not urgent.is_empty() {
       is_urgent_held = is_held(edit urgent, phone, limits, time)
-      left = serve(edit urgent, edit phone, limits, edit time, left, turn, :urgent)
+      kept = min(kept_from_urgent, left)
+      left = kept + serve(edit urgent, edit phone, limits, edit time, left - kept, turn, :urgent)
       if urgent.any(run => run.cooling() > 0) { left = 0 }
     }
 
     if urgent.all(run => run.waiting() == 0) {
-      left = max(left - kept, 0)
+      left = max(left - kept_from_ordinary, 0)
       _ = serve(edit ordinary, edit phone, limits, edit time, left, turn, :ordinary)
     }
   }
@@ -230,7 +254,7 @@ pub fn run_interval(
 
     safe_is_within(phone, limits, later_air)
     if ceiling is some(level) and not is_paused(ordinary) {
-      keeping_back_stays_under(idle, phone, limits, level, later_air, allowed - kept)
+      keeping_back_stays_under(idle, phone, limits, level, allowed - kept_from_ordinary)
     }
   }
 

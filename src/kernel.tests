@@ -1,3 +1,4 @@
+import ./budget { Leavers }
 import ./helpers { celsius, small_phone }
 import ./sharing { Core, Power }
 import ./thermal { Body, Link }
@@ -23,7 +24,7 @@ fn run_without_urgent(
   edit foreground: [Run],
   edit background: [Run],
   ceiling: Temperature? = none,
-  later_air: Temperature? = none,
+  outlook: Outlook = Outlook {},
 ) -> Outcome {
   var urgent = List<Run>()
   run_interval(
@@ -35,7 +36,7 @@ fn run_without_urgent(
     edit urgent,
     edit background,
     ceiling,
-    later_air,
+    outlook,
   )
 }
 
@@ -44,19 +45,12 @@ fn call_and_backup(
   edit phone: Phone,
   limits: Limits = usual,
   ceiling: Temperature? = none,
-  later_air: Temperature? = none,
+  outlook: Outlook = Outlook {},
 ) -> (Run, Run, Outcome) {
   var foreground = [Run { task: 0, power: 2 * watt, asked: 80, last_core: 0 }]
   var background = [Run { task: 1, power: watt, asked: 100, last_core: 1 }]
-  outcome = run_without_urgent(
-    edit phone,
-    limits,
-    100,
-    edit foreground,
-    edit background,
-    ceiling,
-    later_air,
-  )
+  outcome =
+    run_without_urgent(edit phone, limits, 100, edit foreground, edit background, ceiling, outlook)
   (foreground[0], background[0], outcome)
 }
 
@@ -99,7 +93,8 @@ test "a ceiling keeps heat back from the backup, and none from the call" {
 test "room that's left for later air is charged to background work first" {
   for (gap, call_work, backup_work) in [(26, 80, 100), (20, 80, 40), (15, 75, 0)] {
     var phone = nearly_hot(1000)
-    (call, backup, outcome) = call_and_backup(edit phone, later_air: usual.case - gap)
+    outlook = Outlook { air: usual.case - gap, leavers: :all_work }
+    (call, backup, outcome) = call_and_backup(edit phone, outlook: outlook)
     expect (call.work, backup.work) == (call_work, backup_work)
     expect outcome.allowance == gap * joule / 100
   }
@@ -109,7 +104,9 @@ test "room that's left for later air counts toward the heat that's kept back" {
   // Of 10 J, the air leaves 240 mJ. The lowest ceiling here leaves only 200.
   for (gap, backup_work) in [(0, 80), (500, 80), (976, 80), (977, 70), (980, 40)] {
     var phone = nearly_hot(1000)
-    (call, backup, _) = call_and_backup(edit phone, usual, usual.case - gap, usual.case - 24)
+    leavers = each(Leavers.ordinary_work, Leavers.background_work, Leavers.all_work)
+    outlook = Outlook { air: usual.case - 24, leavers }
+    (call, backup, _) = call_and_backup(edit phone, usual, usual.case - gap, outlook)
     expect (call.work, backup.work) == (80, backup_work)
   }
 }
@@ -188,11 +185,22 @@ fn three_kinds(
   calls: [Ticks],
   updates: [Ticks],
   ceiling: Temperature? = none,
+  outlook: Outlook = Outlook {},
 ) -> List<(Int, Int, Int)> {
   var heated = phone, foreground = calls.map(asked => Run { task: 0, power: watt, asked })
   var urgent = updates.map(asked => Run { task: 1, power: watt, asked })
   var ordinary = [Run { task: 2, power: watt, asked: 10 }]
-  _ = run_interval(edit heated, usual, 100, 0, edit foreground, edit urgent, edit ordinary, ceiling)
+  _ = run_interval(
+    edit heated,
+    usual,
+    100,
+    0,
+    edit foreground,
+    edit urgent,
+    edit ordinary,
+    ceiling,
+    outlook,
+  )
   (foreground + urgent + ordinary[..]).map(run => (Int(run.work), run.cooling(), run.waiting()))
 }
 
@@ -206,6 +214,24 @@ test "heat goes to the foreground, then to urgent work, and then to ordinary wor
 test "urgent work may use the heat that's kept back" {
   expect three_kinds(nearly_hot(11), [50], [50], celsius(20))
     == [(50, 0, 0), (50, 0, 0), (0, 10, 0)]
+}
+
+test "a kind that leaves room gets what earlier kinds leave of the smaller allowance" {
+  // The whole allowance is ample, and each millikelvin that the later air leaves buys ten ticks.
+  for (leavers, gap, work) in [
+    (Leavers.no_work, 3, [50, 50, 10]),
+    (Leavers.ordinary_work, 3, [50, 50, 0]),
+    (Leavers.ordinary_work, 10, [50, 50, 0]),
+    (Leavers.ordinary_work, 11, [50, 50, 10]),
+    (Leavers.background_work, 3, [50, 0, 0]),
+    (Leavers.background_work, 7, [50, 20, 0]),
+    (Leavers.background_work, 11, [50, 50, 10]),
+    (Leavers.all_work, 3, [30, 0, 0]),
+    (Leavers.all_work, 7, [50, 20, 0]),
+  ] {
+    outlook = Outlook { air: usual.case - gap, leavers }
+    expect three_kinds(nearly_hot(1000), [50], [50], outlook: outlook).map(ticks => ticks.0) == work
+  }
 }
 
 test "later kinds of work are paused for a throttled task, even if they would fit" {

@@ -359,7 +359,9 @@ fn printed_tables(scenario: Scenario, spacing: Int) -> List<List<Text>> {
   var printed = List<u8>()
   report.write(scenario, spacing, piece => printed.extend(piece))
   text = printed.utf8_lossy()
-  text.split_text("\n\n").map(part => part.lines()[2..].map(row => row.words().list().join(" ")))
+  text.split_text("\n\n")
+    .filter(part => not part.starts_with("Room for later air"))
+    .map(part => part.lines()[2..].map(row => row.words().list().join(" ")))
 }
 
 test "the report has the simulation's own figures, each in its place" (drawn: Drawn, gap: Small) {

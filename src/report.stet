@@ -50,6 +50,9 @@ pub fn write<E>(take scenario: Scenario, spacing: Int, add: fn([u8]) fails E) {
 
   add("\nCores (ticks of 1 ms)\n{core_table(simulation)}")
   add("\nPeaks (°C)\n{peak_table(simulation)}")
+  if simulation.leavers is not :no_work {
+    add("\nRoom for later air was left by {simulation.leavers.words}.\n")
+  }
 }
 
 pub fn default_spacing(scenario: Scenario) -> Int {

@@ -2,7 +2,8 @@
 part proofs/simulation
 
 import ./budget {
-  allowance, cool_is_safe, is_cool, is_safe, is_under, is_within, kept_back, starts_cool,
+  Leavers, Outlook, allowance, cool_is_safe, is_cool, is_safe, is_under, is_within, kept_back,
+  starts_cool,
 }
 import ./kernel {
   Outcome, are_new, are_planned, is_packable, is_packable_after, none_cools, none_waits, predicted,
@@ -29,10 +30,10 @@ pub type Simulation {
   pub readonly peaks: List<Heat>,             // The most that each of the phone's bodies has held.
   pub readonly allowance: Heat = 0,           // In the latest interval.
   pub readonly ceiling: Temperature? = none,  // The one that counted in the latest interval.
+  pub readonly leavers: Leavers,              // The work that leaves room for later air.
   hottest_first: List<Size>,
   changes_made: Size = 0,  // To the air.
   later_airs: List<Temperature?>,
-  looks_ahead: Bool,  // Whether the allowance leaves room for the air that's still to come.
 
   // These save each interval from searching the tasks for what none of them has.
   has_ceiling: Bool,
@@ -57,21 +58,29 @@ pub type Simulation {
       and (@progress[at].finished is not none) == (done > 0 and done == task.work)
   }
 
-  // A phone that starts cool never gets too hot. If it doesn't look ahead, `new` claims so instead.
-  claim if @looks_ahead and is_cool(@scenario.phone, @scenario.limits) {
-    is_within(@phone, @scenario.limits)
-      and is_safe(@phone, @scenario.limits, @later_airs[@changes_made])
-  }
+  // A phone that starts cool never gets too hot. If the air changes and some work leaves no room
+  // for that, `new` claims so instead.
+  claim if (@leavers is :all_work or not @scenario.has_air_changes())
+      and is_cool(@scenario.phone, @scenario.limits) {
+        is_within(@phone, @scenario.limits)
+          and is_safe(@phone, @scenario.limits, @later_airs[@changes_made])
+      }
 
   claim @peaks.size == @phone.bodies.size
   claim @scenario.limits.allows(@ceiling)
   claim @has_ceiling == @scenario.has_ceiling() and @has_deadline == @scenario.has_deadline()
 
-// Looking ahead costs the tasks time, often for no need. So if the air changes, the run is first
-// rehearsed without it, and looks ahead only if that overheats the phone.
+// Leaving room for later air costs the tasks time, often for no need. So if the air changes, the
+// run is first rehearsed, to find the least work that has to leave room for the phone not to
+// overheat.
 pub fn Simulation.new(take scenario: Scenario) -> Simulation {
-  claim result == start(old scenario, result.looks_ahead)
-  claim if not result.scenario.has_air_changes() { result.looks_ahead }
+  claim result == start(old scenario, result.leavers)
+  claim if not result.scenario.has_air_changes() { result.leavers is :no_work }
+
+  // Work leaves room only if the phone would overheat with any less work leaving it.
+  claim every fewer: Leavers {
+    if Int(fewer) < Int(result.leavers) { overheats(start(old scenario, fewer)) }
+  }
 
   // A phone that starts cool never gets too hot, however the air changes.
   claim if is_cool(result.scenario.phone, result.scenario.limits) {
@@ -80,12 +89,21 @@ pub fn Simulation.new(take scenario: Scenario) -> Simulation {
     }
   }
 
-  looks_ahead = not scenario.has_air_changes() or overheats(start(scenario, looks_ahead: false))
-  start(scenario, looks_ahead)
+  leavers: Leavers = if not scenario.has_air_changes() or not overheats(start(scenario, :no_work)) {
+    :no_work
+  } else if not overheats(start(scenario, :ordinary_work)) {
+    :ordinary_work
+  } else if not overheats(start(scenario, :background_work)) {
+    :background_work
+  } else {
+    :all_work
+  }
+
+  start(scenario, leavers)
 }
 
-fn start(take scenario: Scenario, looks_ahead: Bool) -> Simulation {
-  claim result.looks_ahead == looks_ahead
+fn start(take scenario: Scenario, leavers: Leavers) -> Simulation {
+  claim result.leavers == leavers
   claim result.scenario == old scenario
     and result.phone == result.scenario.phone
     and result.ledger.elapsed == 0
@@ -103,7 +121,7 @@ fn start(take scenario: Scenario, looks_ahead: Bool) -> Simulation {
     peaks: scenario.phone.bodies.map(body => body.heat),
     hottest_first: rank(tasks),
     later_airs: scenario.later_airs(),
-    looks_ahead,
+    leavers,
     has_ceiling: scenario.has_ceiling(),
     has_deadline: scenario.has_deadline(),
     scenario,
@@ -142,7 +160,7 @@ fn overheats(first: Simulation) -> Bool {
 
 // The simulation after this many more intervals. Only claims call it.
 fn after(first: Simulation, steps: Int) -> Simulation {
-  claim result.scenario == first.scenario and result.looks_ahead == first.looks_ahead
+  claim result.scenario == first.scenario and result.leavers == first.leavers
 
   if steps <= 0 { return copy first }
   var simulation = after(first, steps - 1)
@@ -159,7 +177,7 @@ fn rank(tasks: [Task]) -> List<Size> {
 // Runs the next interval.
 pub fn Simulation.step(edit self) {
   claim @scenario == old @scenario and @ledger.elapsed == old @ledger.elapsed + @scenario.interval
-  claim @looks_ahead == old @looks_ahead
+  claim @leavers == old @leavers
 
   // The case trades heat with the air that's in force, and with no other.
   claim @phone.air == @scenario.air_at(old @ledger.elapsed)
@@ -191,15 +209,14 @@ fn Simulation.follow_air(edit self) {
   @phone.air = @scenario.air_after(@changes_made)
 }
 
-// The air that the allowance leaves room for.
-fn Simulation.later_air(self) -> Temperature? {
-  if @looks_ahead { @later_airs[@changes_made] } else { none }
+fn Simulation.outlook(self) -> Outlook {
+  Outlook { air: @later_airs[@changes_made], leavers: @leavers }
 }
 
 // Runs the next interval, in the air that the phone is in.
 fn Simulation.advance(edit self) -> Outcome {
   claim @scenario == old @scenario and @ledger.elapsed == old @ledger.elapsed + @scenario.interval
-  claim @looks_ahead == old @looks_ahead and @phone.air == old @phone.air
+  claim @leavers == old @leavers and @phone.air == old @phone.air
   claim every at, peak in @peaks { peak == max((old @peaks)[at], @phone.bodies[at].heat) }
 
   // A task turns urgent just when its time is short, and then stays so.
@@ -261,7 +278,7 @@ fn Simulation.advance(edit self) -> Outcome {
   // The work fits in the allowance that's reported, which is worked out from the prediction.
   claim @allowance
     == if is_within(old @phone, @scenario.limits) {
-      allowance(predicted(old @phone), @scenario.limits, @later_air())
+      allowance(predicted(old @phone), @scenario.limits, @outlook().air_for(:foreground))
     } else {
       0
     }
@@ -270,29 +287,26 @@ fn Simulation.advance(edit self) -> Outcome {
 
   claim is_lowest_ceiling(@ceiling, @scenario.tasks.size, @scenario, old @ledger)
 
-  // Ordinary work leaves the heat that's kept back, and so never takes the case past the ceiling.
+  // Work leaves the heat that's kept back from its kind, so ordinary work never takes the case past
+  // the ceiling.
   claim every at in 0..@scenario.tasks.size {
-    if kind_of(at, @scenario.tasks, @urgent_from) is :ordinary
-        and worked(at, @ledger, old @ledger) != 0 {
+    kind = kind_of(at, @scenario.tasks, @urgent_from)
+    if worked(at, @ledger, old @ledger) != 0 {
       heat_used(@scenario.tasks, @ledger, old @ledger)
-            + kept_back(predicted(old @phone), @scenario.limits, @ceiling, @later_air())
+            + kept_back(kind, predicted(old @phone), @scenario.limits, @ceiling, @outlook())
           <= @allowance
-        and if @ceiling is some(level) { is_under(@phone, level) }
+        and if kind is :ordinary and @ceiling is some(level) { is_under(@phone, level) }
     }
   }
 
   // A task loses time to cooling only if one more of its ticks is too much for the allowance or for
   // a core that was kept idle, if what it asks is too much for such a core while another is full,
-  // or if a task of an earlier kind lost time too. Only for ordinary work is the allowance less by
-  // the heat that's kept back.
+  // or if a task of an earlier kind lost time too. The allowance is less by what's kept back from
+  // the task's kind.
   claim every at, task in @scenario.tasks {
     if has_cooled(at, @ledger, old @ledger) {
-      kept = if kind_of(at, @scenario.tasks, @urgent_from) is :ordinary {
-        kept_back(predicted(old @phone), @scenario.limits, @ceiling, @later_air())
-      } else {
-        0
-      }
-
+      kind = kind_of(at, @scenario.tasks, @urgent_from)
+      kept = kept_back(kind, predicted(old @phone), @scenario.limits, @ceiling, @outlook())
       heat_used(@scenario.tasks, @ledger, old @ledger) + task.power > @allowance - kept
         or was_too_hot(task.power, @phone, @scenario, @ledger, old @ledger)
         or has_fled(
@@ -377,7 +391,7 @@ fn Simulation.advance(edit self) -> Outcome {
     edit @urgent,
     edit @ordinary,
     @ceiling,
-    @later_air(),
+    @outlook(),
   )
   proof {
     planning_keeps_requests(
@@ -455,7 +469,9 @@ fn Simulation.advance(edit self) -> Outcome {
   prove if none_cools(@foreground) {
     every run in @urgent {
       run.work == run.slot
-        or used + run.power > @allowance
+        or used + run.power
+          > @allowance
+            - kept_back(:urgent, predicted(old @phone), @scenario.limits, @ceiling, @outlook())
         or was_too_hot(run.power, @phone, @scenario, @ledger, old @ledger)
     }
   }
@@ -464,7 +480,8 @@ fn Simulation.advance(edit self) -> Outcome {
     every run in @ordinary {
       run.work == run.slot
         or used + run.power
-          > @allowance - kept_back(predicted(old @phone), @scenario.limits, @ceiling, @later_air())
+          > @allowance
+            - kept_back(:ordinary, predicted(old @phone), @scenario.limits, @ceiling, @outlook())
         or was_too_hot(run.power, @phone, @scenario, @ledger, old @ledger)
     }
   }
