@@ -7,18 +7,16 @@ here=$(dirname "$0")
 ulimit -t 40
 
 # week COUNT FIELDS is the yard example for a week, with COUNT tasks that start at equal gaps. In
-# their FIELDS, END stands for the start of the next one.
+# their FIELDS, %d stands for the start of the next one.
 week() {
   sed -e 's/"duration_s": [0-9]*/"duration_s": 604800/' -e '/"tasks"/,$d' \
     "$here/../examples/yard-call.json"
   awk -v count="$1" -v fields="$2" 'BEGIN {
     gap = 600000 / count
     print "\"tasks\": ["
-    for (t = 0; t < count; t++) {
-      own = fields
-      gsub(/END/, (t + 1) * gap, own)
-      printf "%s{\"name\": \"t%d\", \"start_s\": %d, %s}\n", (t ? "," : ""), t, t * gap, own
-    }
+    for (t = 0; t < count; t++)
+      printf "%s{\"name\": \"t%d\", \"start_s\": %d, " fields "}\n",
+        (t ? "," : ""), t, t * gap, (t + 1) * gap
     print "]}"
   }'
 }
@@ -34,3 +32,15 @@ check() {
 }
 
 check 5000 20 '"class": "background", "power_w": 1.5, "work_s": 20'
+
+# With so many tasks, it would be too slow even to look at them all when one starts or ends.
+call='"class": "foreground", "power_w": 1'
+job='"class": "background", "power_w": 1'
+check 200000 3 "$call"', "until_s": %d'
+check 200000 1 "$job"', "work_s": 1, "due_s": %d'
+
+# Each of these ceilings is in force from the start of the run, while its call is still to come.
+check 200000 1 "$call"', "work_s": 1, "ceiling_c": 40, "lead_s": 604800'
+
+# Nor should the tasks slow each row of the history.
+check 200000 1 "$job"', "work_s": 1' "--every 2s"
