@@ -5,7 +5,7 @@ import ./ledger { Ledger }
 import ./report
 import ./scenario { AirChange, Class, Percent, Scenario, Task }
 import ./scenario_file
-import ./simulation { Simulation }
+import ./simulation { Energy, Simulation }
 import ./thermal { Body, Link, Phone, Temperature }
 
 type Small = Int where 0 <= it <= 20
@@ -178,6 +178,14 @@ test "every tick of a task's load is accounted for, and the rules hold as a user
 
     for at, body in simulation.phone.bodies { peaks[at] = max(peaks[at], body.heat) }
     expect simulation.peaks == peaks
+
+    var energy = Energy {}
+    for at, task in scenario.tasks {
+      edit total = if task.class is :foreground { energy.foreground } else { energy.background }
+      total += simulation.ledger.tasks[at].work * task.power
+    }
+
+    expect simulation.energy == energy
   }
 }
 

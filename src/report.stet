@@ -1,15 +1,15 @@
 // Runs a scenario and describes it: the history as it happens, and then the totals.
 import unicode
-import ./scenario { Class, Scenario, Task }
-import ./simulation { Progress, Simulation }
+import ./scenario { Scenario, Task }
+import ./simulation { Energy, Progress, Simulation }
 
 const default_rows = 20
 
 type Hundredths = Decimal(2)
 type Thousandths = Decimal(3)
 
-// How long it was, and the nanojoules that each class had used, when a row was printed.
-data Reading { elapsed: Size, foreground: i128, background: i128 }
+// How long it was, and what each class had used, when a row was printed.
+data Reading { elapsed: Size, energy: Energy }
 
 // There's a row at the start, after each `spacing` ticks, and at the end.
 pub fn write<E>(take scenario: Scenario, spacing: Int, add: fn([u8]) fails E) {
@@ -18,6 +18,7 @@ pub fn write<E>(take scenario: Scenario, spacing: Int, add: fn([u8]) fails E) {
   var simulation = Simulation(scenario)
   duration = simulation.scenario.duration
   has_ceiling = simulation.scenario.has_ceiling()
+  total_power = simulation.scenario.total_power()
   var titles = ["time"] + simulation.scenario.core_names + ["case"]
   if simulation.scenario.has_air_changes() { titles.push("air") }
   titles += ["foreground", "background", "allowance"]
@@ -36,7 +37,7 @@ pub fn write<E>(take scenario: Scenario, spacing: Int, add: fn([u8]) fails E) {
     }
 
     now = reading(simulation)
-    var cells = temperatures(simulation) + powers(simulation, earlier, now)
+    var cells = temperatures(simulation) + powers(simulation, earlier, now, total_power)
     if has_ceiling {
       cells.push(simulation.ceiling.map(level => celsius(level)) else "-")
     }
@@ -77,32 +78,19 @@ fn temperatures(simulation: Simulation) -> List<Text> {
 }
 
 // Each class's mean since the earlier row, and the allowance in the latest interval.
-fn powers(simulation: Simulation, earlier: Reading, now: Reading) -> List<Text> {
+fn powers(simulation: Simulation, earlier: Reading, now: Reading, total_power: Int) -> List<Text> {
   ticks = now.elapsed - earlier.elapsed
   scenario = simulation.scenario
-  is_ample = simulation.allowance / scenario.interval > scenario.tasks.sum(task => Int(task.power))
+  is_ample = simulation.allowance / scenario.interval > total_power
   [
-    watts(now.foreground - earlier.foreground, ticks),
-    watts(now.background - earlier.background, ticks),
+    watts(now.energy.foreground - earlier.energy.foreground, ticks),
+    watts(now.energy.background - earlier.energy.background, ticks),
     if is_ample { "ample" } else { watts(simulation.allowance, scenario.interval) },
   ]
 }
 
 fn reading(simulation: Simulation) -> Reading {
-  Reading {
-    elapsed: simulation.ledger.elapsed,
-    foreground: energy_used(simulation, :foreground),
-    background: energy_used(simulation, :background),
-  }
-}
-
-fn energy_used(simulation: Simulation, class: Class) -> i128 {
-  var total: i128 = 0
-  for at, task in simulation.scenario.tasks {
-    if task.class == class { total += i128(simulation.ledger.tasks[at].work) * task.power }
-  }
-
-  total
+  Reading { elapsed: simulation.ledger.elapsed, energy: simulation.energy }
 }
 
 fn task_table(simulation: Simulation) -> Text {

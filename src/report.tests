@@ -53,6 +53,7 @@ test "the allowance is ample only if it's more than all the tasks could draw tog
     var simulation = Simulation(scenario)
     before = reading(simulation)
     simulation.step()
-    expect powers(simulation, before, reading(simulation)) == ["0.50", "0.00", shown]
+    expect powers(simulation, before, reading(simulation), scenario.total_power())
+      == ["0.50", "0.00", shown]
   }
 }

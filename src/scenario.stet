@@ -49,6 +49,9 @@ pub fn Scenario.has_deadline(self) -> Bool { @tasks.any(task => task.due is not 
 
 pub fn Scenario.has_air_changes(self) -> Bool { not @air_changes.is_empty() }
 
+// What all the tasks could draw together.
+pub fn Scenario.total_power(self) -> Int { @tasks.sum(task => Int(task.power)) }
+
 // How many air changes have been made once the interval that begins at `now` has begun.
 pub fn Scenario.changes_by(self, now: Size) -> Size {
   claim result <= @air_changes.size
@@ -118,10 +121,8 @@ pub fn Task.asks(self, now: Size, interval: Ticks, done: Size) -> Ticks {
   if @work is some(work) { min(ticks, max(work - done, 0)) } else { ticks }
 }
 
-// A task's ceiling, if that's in force in the interval that begins at `now`.
-pub fn Task.ceiling_at(self, now: Size, done: Size) -> Temperature? {
-  if now + @lead < @start or @has_ended(now, done) { none } else { @ceiling }
-}
+// When its ceiling comes into force, which may be before the run begins.
+pub fn Task.lead_start(self) -> Int { @start - @lead }
 
 // Whether, at the end of the interval that begins at `now`, a task would have at most twice the
 // time that its remaining work needs.
@@ -132,7 +133,7 @@ pub fn Task.is_pressed(self, now: Size, interval: Ticks, done: Size) -> Bool {
 }
 
 // It has stopped or finished.
-fn Task.has_ended(self, now: Size, done: Size) -> Bool {
+pub fn Task.has_ended(self, now: Size, done: Size) -> Bool {
   (@until is some(until) and now >= until) or done == @work
 }
 

@@ -19,13 +19,6 @@ test "a load adds up exactly, whatever the interval" (load: Percent, interval: T
   }
 }
 
-test "a ceiling is in force from its lead before the start, until the task stops or finishes" {
-  task = Task { ..plain_task(), start: 300, until: 500, work: 50, ceiling: 7, lead: 200 }
-  expect [0, 100, 400, 500].map(now => task.ceiling_at(now, 49)) == [none, 7, 7, none]
-  expect task.ceiling_at(400, 50) is none
-  expect Task { ..task, lead: 9000 }.ceiling_at(0, 0) == 7
-}
-
 test "a task is pressed once it has at most twice the time that it needs" {
   // At half load, 50 ticks of work need 100. The interval ends 200 before it's due.
   task = Task { ..plain_task(), load: 50, work: 80, due: 1000 }

@@ -5,11 +5,13 @@ import ./budget {
   Leavers, Outlook, allowance, cool_is_safe, is_cool, is_safe, is_under, is_within, kept_back,
   starts_cool,
 }
+import ./ceilings { Ceilings }
 import ./kernel {
   Outcome, are_new, are_planned, is_packable, is_packable_after, none_cools, none_waits, predicted,
   run_interval,
 }
 import ./ledger { Ledger, asked_by, cooling_of, idle_on, waiting_of, work_of, work_on }
+import ./roster { Roster }
 import ./scenario { Scenario, Task }
 import ./sharing { Core, Kind, Run, spent, spent_on }
 import ./surplus { count_surpluses }
@@ -21,6 +23,9 @@ pub data Progress {
   finished: Size? = none,  // The end of the interval in which it did the last of its work.
 }
 
+// The nanojoules that each class has used.
+pub data Energy { foreground: i128 = 0, background: i128 = 0 }
+
 pub type Simulation {
   pub readonly scenario: Scenario,
   pub readonly phone: Phone,  // In the latest interval's air.
@@ -31,12 +36,12 @@ pub type Simulation {
   pub readonly allowance: Heat = 0,           // In the latest interval.
   pub readonly ceiling: Temperature? = none,  // The one that counted in the latest interval.
   pub readonly leavers: Leavers,              // The work that leaves room for later air.
-  hottest_first: List<Size>,
+  pub readonly energy: Energy = Energy {},
+  roster: Roster,
+  ceilings: Ceilings,
   changes_made: Size = 0,  // To the air.
   later_airs: List<Temperature?>,
-
-  // These save each interval from searching the tasks for what none of them has.
-  has_ceiling: Bool,
+  // This saves each interval from searching the tasks for what none of them has.
   has_deadline: Bool,
 
   // The latest interval's runs. They're kept so that the next one can use their memory.
@@ -49,7 +54,7 @@ pub type Simulation {
   claim @phone.is_built_like(@scenario.phone.in_air(@scenario.air_after(@changes_made)))
   claim @ledger.cores.size == @phone.core_count()
   claim @ledger.tasks.size == @scenario.tasks.size and @progress.size == @scenario.tasks.size
-  claim @urgent_from.size == @scenario.tasks.size and is_ranking(@hottest_first, @scenario.tasks)
+  claim @urgent_from.size == @scenario.tasks.size
 
   // No task runs for longer than its work takes, and it has finished just when that's all done.
   claim every at, task in @scenario.tasks {
@@ -68,7 +73,7 @@ pub type Simulation {
 
   claim @peaks.size == @phone.bodies.size
   claim @scenario.limits.allows(@ceiling)
-  claim @has_ceiling == @scenario.has_ceiling() and @has_deadline == @scenario.has_deadline()
+  claim @has_deadline == @scenario.has_deadline()
 
 // Leaving room for later air costs the tasks time, often for no need. So if the air changes, the
 // run is first rehearsed, to find the least work that has to leave room for the phone not to
@@ -119,10 +124,10 @@ fn start(take scenario: Scenario, leavers: Leavers) -> Simulation {
     progress: List.filled(tasks.size, Progress {}),
     urgent_from: List.filled(tasks.size, none),
     peaks: scenario.phone.bodies.map(body => body.heat),
-    hottest_first: rank(tasks),
+    roster: Roster(tasks),
+    ceilings: Ceilings(tasks),
     later_airs: scenario.later_airs(),
     leavers,
-    has_ceiling: scenario.has_ceiling(),
     has_deadline: scenario.has_deadline(),
     scenario,
   }
@@ -168,12 +173,6 @@ fn after(first: Simulation, steps: Int) -> Simulation {
   simulation
 }
 
-fn rank(tasks: [Task]) -> List<Size> {
-  claim is_ranking(result, tasks)
-
-  List.filled_by(tasks.size, at => Size(at)).sorted_by(at => -tasks[at].power * tasks[at].load)
-}
-
 // Runs the next interval.
 pub fn Simulation.step(edit self) {
   claim @scenario == old @scenario and @ledger.elapsed == old @ledger.elapsed + @scenario.interval
@@ -195,7 +194,12 @@ pub fn Simulation.step(edit self) {
   count_surpluses(edit @ledger, @foreground, edit idle, outcome.is_foreground_held, turn)
   count_surpluses(edit @ledger, @urgent, edit idle, outcome.is_urgent_held, turn)
   count_surpluses(edit @ledger, @ordinary, edit idle, is_held: false, turn)
+
+  @energy.foreground += energy_of(@foreground)
+  @energy.background += energy_of(@urgent) + energy_of(@ordinary)
 }
+
+fn energy_of(runs: [Run]) -> Int { runs.sum(run => run.work * run.power) }
 
 // Puts the phone in the air that's in force in the next interval.
 fn Simulation.follow_air(edit self) {
@@ -366,13 +370,17 @@ fn Simulation.advance(edit self) -> Outcome {
     is_held or waits_for_no_hot_core(at, task.power, @phone, @scenario, @ledger, old @ledger)
   }
 
-  @ceiling = if @has_ceiling { lowest_ceiling(@scenario, @ledger) } else { none }
-  if @has_deadline { note_urgency(edit @urgent_from, @scenario, @ledger) }
+  @roster.update(@scenario.tasks, @ledger)
+  @ceiling = lowest_ceiling(edit @ceilings, @scenario, @ledger)
+  if @has_deadline {
+    note_urgency(edit @urgent_from, @roster.active, @scenario, @ledger)
+  }
+
   gather(
     edit @foreground,
     edit @urgent,
     edit @ordinary,
-    @hottest_first,
+    @roster.active,
     @scenario,
     @ledger,
     @progress,
@@ -543,31 +551,28 @@ fn Simulation.advance(edit self) -> Outcome {
 }
 
 // The ceiling that counts in the next interval.
-fn lowest_ceiling(scenario: Scenario, ledger: Ledger) -> Temperature? {
+fn lowest_ceiling(edit ceilings: Ceilings, scenario: Scenario, ledger: Ledger) -> Temperature? {
   proved require ledger.tasks.size == scenario.tasks.size
   claim is_lowest_ceiling(result, scenario.tasks.size, scenario, ledger)
   claim scenario.limits.allows(result)
 
-  var lowest = scenario.ceiling
-  for at, task in scenario.tasks {
-    invariant is_lowest_ceiling(lowest, at, scenario, ledger) and scenario.limits.allows(lowest)
-
-    ceiling = task.ceiling_at(ledger.elapsed, ledger.tasks[at].work) else continue
-    lowest = min(lowest else ceiling, ceiling)
-  }
-
-  lowest
+  lowest = ceilings.update(scenario.tasks, ledger) else return scenario.ceiling
+  min(lowest, scenario.ceiling else lowest)
 }
 
 // Marks the tasks that turn urgent at the start of the next interval.
-fn note_urgency(edit urgent_from: [Size?], scenario: Scenario, ledger: Ledger) {
+fn note_urgency(edit urgent_from: [Size?], active: [Size], scenario: Scenario, ledger: Ledger) {
   proved require ledger.tasks.size == scenario.tasks.size
     and urgent_from.size == scenario.tasks.size
   claim every at, time in urgent_from { time == urgency(at, scenario, ledger, old urgent_from) }
 
-  for at, task in scenario.tasks {
+  for at in active {
     if urgent_from[at] is none
-        and task.is_pressed(ledger.elapsed, scenario.interval, ledger.tasks[at].work) {
+        and scenario.tasks[at].is_pressed(
+          ledger.elapsed,
+          scenario.interval,
+          ledger.tasks[at].work,
+        ) {
       urgent_from[at] = ledger.elapsed
     }
   }
@@ -578,13 +583,13 @@ fn gather(
   edit foreground: List<Run>,
   edit urgent: List<Run>,
   edit ordinary: List<Run>,
-  hottest_first: [Size],
+  active: [Size],
   scenario: Scenario,
   ledger: Ledger,
   progress: [Progress],
   urgent_from: [Size?],
 ) {
-  proved require is_ranking(hottest_first, scenario.tasks)
+  proved require is_ranking(active, scenario.tasks)
   proved require ledger.tasks.size == scenario.tasks.size and progress.size == scenario.tasks.size
   proved require urgent_from.size == scenario.tasks.size
   claim are_new(foreground) and are_new(urgent) and are_new(ordinary)
@@ -595,15 +600,15 @@ fn gather(
   foreground.clear()
   urgent.clear()
   ordinary.clear()
-  for place, at in hottest_first {
+  for place, at in active {
     invariant are_some_requests(foreground, :foreground, scenario.tasks, progress, urgent_from)
       and are_some_requests(urgent, :urgent, scenario.tasks, progress, urgent_from)
       and are_some_requests(ordinary, :ordinary, scenario.tasks, progress, urgent_from)
-    invariant every run in foreground { hottest_first[..place].has(run.task) }
-    invariant every run in urgent { hottest_first[..place].has(run.task) }
-    invariant every run in ordinary { hottest_first[..place].has(run.task) }
+    invariant every run in foreground { active[..place].has(run.task) }
+    invariant every run in urgent { active[..place].has(run.task) }
+    invariant every run in ordinary { active[..place].has(run.task) }
     invariant every other in 0..scenario.tasks.size {
-      asked = if hottest_first[..place].has(other) { asks(other, scenario, ledger) } else { 0 }
+      asked = if active[..place].has(other) { asks(other, scenario, ledger) } else { 0 }
       kind = kind_of(other, scenario.tasks, urgent_from)
       asked_by(other, foreground) == (if kind is :foreground { asked } else { 0 })
         and asked_by(other, urgent) == (if kind is :urgent { asked } else { 0 })
