@@ -1,21 +1,25 @@
 // Runs one interval: predicts its temperatures, decides who works where, and adds their heat.
+part proofs/kernel
+
 import random
 import ./budget {
   Limits, Outlook, allowance, cooling_is_safe, is_safe, is_under, is_within,
   keeping_back_stays_under, kept_back, room, safe_is_within, spending_is_safe,
 }
 import ./crowding { charge_hot_cores, none_is_kept_waiting }
-import ./packing { are_well_chosen, can_be_packed, choice_stands, choose_cores, pack }
+import ./packing { are_well_chosen, can_be_packed, choice_stands, choose_cores }
 import ./placement { grants_leave_space }
-import ./sharing { Kind, Run, Supply, Ticks, forgone_on, is_equal_share, share, spent, spent_on }
+import ./sharing {
+  Kind, Run, Supply, Ticks, forgone_on, has_surplus, is_equal_share, share, spent, spent_on,
+}
 import ./thermal { Heat, Phone, Temperature, max_cores, max_temperature }
 
 pub data Outcome {
   allowance: Heat,
   unasked: [Size; max_cores],  // Each core's ticks that were neither in a slot nor forgone.
 
-  // Whether the packing holds that kind, even if it wasn't needed. That only matters to a run with
-  // a surplus, so it's false if there's none.
+  // Whether the packing holds that kind, even if it wasn't needed. That's only known if one of its
+  // runs has a surplus.
   is_foreground_held: Bool,
   is_urgent_held: Bool,
 }
@@ -169,13 +173,15 @@ pub fn run_interval(
     }
   }
 
-  claim result.is_foreground_held
-    == (has_surplus(foreground)
-      and is_packable(old foreground, predicted(old phone), limits, interval))
-  claim result.is_urgent_held
-    == (has_surplus(urgent)
-      and none_waits(foreground)
-      and is_packable_after(foreground, old urgent, predicted(old phone), limits, interval))
+  claim if has_surplus(old foreground) {
+    result.is_foreground_held == is_packable(old foreground, predicted(old phone), limits, interval)
+  }
+
+  claim if has_surplus(old urgent) {
+    result.is_urgent_held
+      == (none_waits(foreground)
+        and is_packable_after(foreground, old urgent, predicted(old phone), limits, interval))
+  }
 
   // Each of a core's ticks is in one task's slot, is forgone by one, or is left over.
   claim every core in 0..phone.core_count() {
@@ -224,18 +230,21 @@ pub fn run_interval(
   spec idle = phone
 
   var time = Supply { cores: [interval; max_cores], total: interval * max_cores }
-  is_foreground_held = is_held(edit foreground, phone, limits, time)
-  var is_urgent_held = false
-  var left = serve(edit foreground, edit phone, limits, edit time, allowed, turn, :foreground)
+  calls = serve(edit foreground, edit phone, limits, edit time, allowed, turn, :foreground)
+  var left = calls.left, is_urgent_held = false
   if foreground.any(run => run.cooling() > 0) { left = 0 }
+  prove is_packable_after(foreground, urgent, idle, limits, interval)
+      == can_be_packed(urgent, phone.core_count(), time.cores, rooms(phone, limits)) by {
+    packable_in_what_is_left(foreground, urgent, time.cores, phone, idle, limits, interval)
+  }
 
   // While one kind of work waits, those behind it get no slots. So they wait too, and heat isn't
   // blamed.
   if foreground.all(run => run.waiting() == 0) {
     if not urgent.is_empty() {
-      is_urgent_held = is_held(edit urgent, phone, limits, time)
       kept = min(kept_from_urgent, left)
-      left = kept + serve(edit urgent, edit phone, limits, edit time, left - kept, turn, :urgent)
+      updates = serve(edit urgent, edit phone, limits, edit time, left - kept, turn, :urgent)
+      (left, is_urgent_held) = (kept + updates.left, updates.is_held)
       if urgent.any(run => run.cooling() > 0) { left = 0 }
     }
 
@@ -258,21 +267,18 @@ pub fn run_interval(
     }
   }
 
-  Outcome { allowance: allowed, unasked: time.cores, is_foreground_held, is_urgent_held }
+  Outcome {
+    allowance: allowed,
+    unasked: time.cores,
+    is_foreground_held: calls.is_held,
+    is_urgent_held,
+  }
 }
 
-fn is_held(edit runs: [Run], phone: Phone, limits: Limits, time: Supply) -> Bool {
-  claim runs == old runs
-  claim result
-    == (has_surplus(runs)
-      and can_be_packed(runs, phone.core_count(), time.cores, rooms(phone, limits)))
+// What's left of the heat that a kind of work was allowed, and whether the packing holds it.
+data Served { left: Size, is_held: Bool }
 
-  runs.any(run => run.surplus > 0)
-    and pack(edit runs, phone.core_count(), time.cores, rooms(phone, limits), is_trial: true)
-}
-
-// Runs one kind of work, on the time that's left and with `allowed` heat. Returns what's left of
-// that.
+// Runs one kind of work, on the time that's left and with `allowed` heat.
 fn serve(
   edit runs: [Run],
   edit phone: Phone,
@@ -281,7 +287,7 @@ fn serve(
   allowed: Size,
   turn: Size,
   kind: Kind,
-) -> Size {
+) -> Served {
   proved require are_new(runs) and time.total == time.cores.sum()
   claim are_planned(runs, old runs, phone) and is_heated_by(runs, phone, old phone)
 
@@ -298,9 +304,9 @@ fn serve(
   claim are_crowded_by_heat(runs, phone, limits, time.cores)
   claim none_is_kept_waiting(runs, phone, limits, time.cores)
 
-  claim result == allowed - spent(runs, :heat) and result <= allowed
+  claim result.left == allowed - spent(runs, :heat) and result.left <= allowed
   claim if allowed == 0 { is_paused(runs) }
-  claim gets_all_that_fits(runs, result, phone, limits)
+  claim gets_all_that_fits(runs, result.left, phone, limits)
   claim have_equal_shares(runs, [], allowed, old phone, limits)
   claim if (old phone).total_above(limits.chip) == 0 { phone.total_above(limits.chip) == 0 }
 
@@ -316,12 +322,18 @@ fn serve(
   claim if kind.may_pack
       and can_be_packed(old runs, phone.core_count(), (old time).cores, rooms(old phone, limits)) {
     every run in runs {
-      run.slot == run.asked and (run.work == run.asked or run.power > result)
+      run.slot == run.asked and (run.work == run.asked or run.power > result.left)
     }
   }
 
+  claim if has_surplus(old runs) {
+    result.is_held
+      == (kind.may_pack
+        and can_be_packed(old runs, phone.core_count(), (old time).cores, rooms(old phone, limits)))
+  }
+
   var heat = Supply { cores: rooms(phone, limits), total: allowed }
-  choose_cores(edit runs, phone, time, heat, kind)
+  is_held = choose_cores(edit runs, phone, time, heat, kind)
   spec chosen = runs
   first = whose_turn(turn, runs.size)
   share(edit runs, :time, edit time, first)
@@ -351,6 +363,7 @@ fn serve(
 
   prove gets_all_that_fits(runs, heat.total, phone, limits)
   prove have_equal_shares(runs, [], allowed, old phone, limits)
+  prove heat.total == allowed - spent(runs, :heat) and spent(runs, :heat) >= 0
   charge_hot_cores(edit runs, phone, limits, edit time, first)
   prove gets_all_that_fits(runs, heat.total, phone, limits)
   prove every core in 0..max_cores {
@@ -369,7 +382,7 @@ fn serve(
     grants_leave_space(runs, (old time).cores, offered.cores)
   }
 
-  heat.total
+  Served { left: heat.total, is_held }
 }
 
 // The run that's served first. In each cycle of `runs` turns, every run is first once.
@@ -444,10 +457,6 @@ pub spec fn none_waits(runs: [Run]) -> Bool {
   every run in runs { run.waiting() == 0 }
 }
 
-pub spec fn has_surplus(runs: [Run]) -> Bool {
-  any run in runs { run.surplus > 0 }
-}
-
 pub spec fn are_new(runs: [Run]) -> Bool {
   every run in runs {
     run.core == 0 and run.slot == 0 and run.work == 0 and run.forgone == 0
@@ -484,6 +493,7 @@ pub spec fn is_packable_after(
   limits: Limits,
   interval: Ticks,
 ) -> Bool {
+  opaque
   any time: [Size; max_cores] {
     any room: [Size; max_cores] {
       is_left_by(ahead, time, room, idle, limits, interval)
@@ -502,7 +512,7 @@ spec fn is_left_by(
 ) -> Bool {
   every core in 0..max_cores {
     time[core] == interval - spent_on(core, runs, :time) - forgone_on(core, runs)
-      and room[core] == rooms(idle, limits)[core] - spent_on(core, runs, :heat)
+      and room[core] == max(rooms(idle, limits)[core] - spent_on(core, runs, :heat), 0)
   }
 }
 

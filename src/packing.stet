@@ -4,27 +4,43 @@ part proofs/packing
 import ./placement {
   all_fit, are_well_placed, fits, heat_asked, place, stay_well_placed, time_asked,
 }
-import ./sharing { Core, Kind, Run, Supply, Ticks, max_interval }
+import ./sharing { Core, Kind, Run, Supply, Ticks, has_surplus, max_interval }
 import ./thermal { Phone, max_cores }
 
 // Places the runs as usual. If they then ask too much of a core, and the packing holds them all,
 // they're packed instead, unless they're ordinary work.
-pub fn choose_cores(edit runs: [Run], phone: Phone, time: Supply, heat: Supply, kind: Kind) {
+//
+// Returns whether the packing holds them. If they fit as they were placed, that only matters to a
+// run with a surplus, so it isn't tried unless there is one.
+pub fn choose_cores(
+  edit runs: [Run],
+  phone: Phone,
+  time: Supply,
+  heat: Supply,
+  kind: Kind,
+) -> Bool {
   claim are_only_moved(runs, old runs) and every run in runs { run.core < phone.core_count() }
   claim are_well_chosen(runs, old runs, phone, time, heat, kind)
+  claim if has_surplus(old runs) {
+    result
+      == (kind.may_pack and can_be_packed(old runs, phone.core_count(), time.cores, heat.cores))
+  }
 
   do_all_fit = place(edit runs, phone, time, heat, kind.may_crowd)
-  if do_all_fit or not kind.may_pack { return }
+  if not kind.may_pack or (do_all_fit and runs.all(run => run.surplus == 0)) { return false }
   cores = phone.core_count()
-  if pack(edit runs, cores, time.cores, heat.cores, is_trial: true) {
+  is_held = pack(edit runs, cores, time.cores, heat.cores, is_trial: true)
+  if is_held and not do_all_fit {
     _ = pack(edit runs, cores, time.cores, heat.cores, is_trial: false)
   }
+
+  is_held
 }
 
 // Starts from empty cores, and gives each run the first that has time and room for it. Those that
 // ask for most go first, and equals keep their order. Returns whether every run found a core. A
 // trial moves none.
-pub fn pack(
+fn pack(
   edit runs: [Run],
   cores: Size,
   time: [Size; max_cores],

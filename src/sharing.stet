@@ -81,6 +81,10 @@ pub spec fn spent_on(core: Int, runs: [Run], resource: Resource) -> Int {
   runs.sum(run => if run.core == core { run.granted(resource) * run.price(resource) } else { 0 })
 }
 
+pub spec fn has_surplus(runs: [Run]) -> Bool {
+  any run in runs { run.surplus > 0 }
+}
+
 pub spec fn forgone_on(core: Int, runs: [Run]) -> Int {
   runs.sum(run => if run.hot_core == core { run.forgone } else { 0 })
 }

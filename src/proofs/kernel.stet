@@ -1,0 +1,31 @@
+// What's left for urgent work is what the foreground didn't take.
+part of kernel
+
+// The runs ahead can leave only one time and room.
+proof fn packable_in_what_is_left(
+  ahead: [Run],
+  runs: [Run],
+  time: [Size; max_cores],
+  phone: Phone,
+  idle: Phone,
+  limits: Limits,
+  interval: Ticks,
+) {
+  require is_heated_by(ahead, phone, idle)
+  require every core in 0..max_cores {
+    spent_on(core, ahead, :time) + forgone_on(core, ahead) + time[core] == interval
+  }
+
+  spec room = rooms(phone, limits)
+  claim is_packable_after(ahead, runs, idle, limits, interval)
+    == can_be_packed(runs, phone.core_count(), time, room)
+
+  prove is_left_by(ahead, time, room, idle, limits, interval)
+  prove every other_time: [Size; max_cores] {
+    every other_room: [Size; max_cores] {
+      if is_left_by(ahead, other_time, other_room, idle, limits, interval) {
+        other_time == time and other_room == room
+      }
+    }
+  }
+}
