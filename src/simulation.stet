@@ -5,13 +5,13 @@ import ./budget {
   Leavers, Outlook, allowance, cool_is_safe, is_cool, is_safe, is_under, is_within, kept_back,
   starts_cool,
 }
-import ./ceilings { Ceilings }
+import ./ceilings { Ceilings, in_force }
 import ./kernel {
   Outcome, are_new, are_planned, is_packable, is_packable_after, none_cools, none_waits, predicted,
   run_interval,
 }
 import ./ledger { Ledger, asked_by, cooling_of, idle_on, waiting_of, work_of, work_on }
-import ./roster { Roster }
+import ./roster { Roster, are_the_active, is_hotter, is_unended }
 import ./scenario { Scenario, Task }
 import ./sharing { Core, Kind, Run, spent, spent_on }
 import ./surplus { count_surpluses }
@@ -55,6 +55,7 @@ pub type Simulation {
   claim @ledger.cores.size == @phone.core_count()
   claim @ledger.tasks.size == @scenario.tasks.size and @progress.size == @scenario.tasks.size
   claim @urgent_from.size == @scenario.tasks.size
+  claim @roster.follows(@scenario.tasks, @ledger) and @ceilings.follows(@scenario.tasks, @ledger)
 
   // No task runs for longer than its work takes, and it has finished just when that's all done.
   claim every at, task in @scenario.tasks {
@@ -189,11 +190,7 @@ pub fn Simulation.step(edit self) {
   turn = @ledger.elapsed / @scenario.interval
   @follow_air()
   outcome = @advance()
-
-  var idle = copy outcome.unasked
-  count_surpluses(edit @ledger, @foreground, edit idle, outcome.is_foreground_held, turn)
-  count_surpluses(edit @ledger, @urgent, edit idle, outcome.is_urgent_held, turn)
-  count_surpluses(edit @ledger, @ordinary, edit idle, is_held: false, turn)
+  count_surpluses(edit @ledger, @foreground, @urgent, @ordinary, outcome, turn)
 
   @energy.foreground += energy_of(@foreground)
   @energy.background += energy_of(@urgent) + energy_of(@ordinary)
@@ -289,7 +286,7 @@ fn Simulation.advance(edit self) -> Outcome {
 
   claim heat_used(@scenario.tasks, @ledger, old @ledger) <= @allowance
 
-  claim is_lowest_ceiling(@ceiling, @scenario.tasks.size, @scenario, old @ledger)
+  claim is_lowest_ceiling(@ceiling, @scenario, old @ledger)
 
   // Work leaves the heat that's kept back from its kind, so ordinary work never takes the case past
   // the ceiling.
@@ -553,7 +550,9 @@ fn Simulation.advance(edit self) -> Outcome {
 // The ceiling that counts in the next interval.
 fn lowest_ceiling(edit ceilings: Ceilings, scenario: Scenario, ledger: Ledger) -> Temperature? {
   proved require ledger.tasks.size == scenario.tasks.size
-  claim is_lowest_ceiling(result, scenario.tasks.size, scenario, ledger)
+    and ceilings.follows(scenario.tasks, ledger)
+  claim ceilings.follows(scenario.tasks, ledger)
+  claim is_lowest_ceiling(result, scenario, ledger)
   claim scenario.limits.allows(result)
 
   lowest = ceilings.update(scenario.tasks, ledger) else return scenario.ceiling
@@ -564,9 +563,19 @@ fn lowest_ceiling(edit ceilings: Ceilings, scenario: Scenario, ledger: Ledger) -
 fn note_urgency(edit urgent_from: [Size?], active: [Size], scenario: Scenario, ledger: Ledger) {
   proved require ledger.tasks.size == scenario.tasks.size
     and urgent_from.size == scenario.tasks.size
+  proved require are_the_active(active, scenario.tasks, ledger)
   claim every at, time in urgent_from { time == urgency(at, scenario, ledger, old urgent_from) }
 
-  for at in active {
+  for place, at in active {
+    invariant every other, time in urgent_from {
+      time
+        == if active[..place].has(other) {
+          urgency(other, scenario, ledger, old urgent_from)
+        } else {
+          (old urgent_from)[other]
+        }
+    }
+
     if urgent_from[at] is none
         and scenario.tasks[at].is_pressed(
           ledger.elapsed,
@@ -589,7 +598,7 @@ fn gather(
   progress: [Progress],
   urgent_from: [Size?],
 ) {
-  proved require is_ranking(active, scenario.tasks)
+  proved require are_the_active(active, scenario.tasks, ledger)
   proved require ledger.tasks.size == scenario.tasks.size and progress.size == scenario.tasks.size
   proved require urgent_from.size == scenario.tasks.size
   claim are_new(foreground) and are_new(urgent) and are_new(ordinary)
@@ -654,60 +663,24 @@ fn note_progress(edit progress: [Progress], runs: [Run], tasks: [Task], ledger: 
   }
 }
 
-// Whether the task at `a` has the larger power × load, or else is earlier in the scenario.
-spec fn is_hotter(a: Int, b: Int, tasks: [Task]) -> Bool {
-  0 <= a < tasks.size
-    and 0 <= b < tasks.size
-    and (tasks[a].power * tasks[a].load > tasks[b].power * tasks[b].load
-      or (tasks[a].power * tasks[a].load == tasks[b].power * tasks[b].load and a < b))
-}
-
-spec fn is_ranking(order: [Size], tasks: [Task]) -> Bool {
-  (every task in order { task < tasks.size })
-    and (every task in 0..tasks.size { order.has(task) })
-    and every later in 0..order.size {
-      every at in 0..later { is_hotter(order[at], order[later], tasks) }
-    }
-}
-
 spec fn asks(task: Int, scenario: Scenario, ledger: Ledger) -> Int {
   if task < 0 or task >= min(scenario.tasks.size, ledger.tasks.size) { return 0 }
   scenario.tasks[task].asks(ledger.elapsed, scenario.interval, ledger.tasks[task].work)
 }
 
-// It's the lowest that's in force, of the case's ceiling and those of the first `tasks` tasks.
-spec fn is_lowest_ceiling(
-  ceiling: Temperature?,
-  tasks: Int,
-  scenario: Scenario,
-  ledger: Ledger,
-) -> Bool {
-  (ceiling == scenario.ceiling or any at in 0..tasks {
-    ceiling is not none and ceiling == in_force(at, scenario, ledger)
+// It's the lowest that's in force, of the case's ceiling and the tasks'.
+spec fn is_lowest_ceiling(ceiling: Temperature?, scenario: Scenario, ledger: Ledger) -> Bool {
+  (ceiling == scenario.ceiling or any at in 0..scenario.tasks.size {
+    ceiling is not none and ceiling == in_force(at, scenario.tasks, ledger)
   })
     and is_no_higher(ceiling, scenario.ceiling)
-    and every at in 0..tasks { is_no_higher(ceiling, in_force(at, scenario, ledger)) }
+    and every at in 0..scenario.tasks.size {
+      is_no_higher(ceiling, in_force(at, scenario.tasks, ledger))
+    }
 }
 
 spec fn is_no_higher(ceiling: Temperature?, other: Temperature?) -> Bool {
   if other is some(high) { ceiling is some(low) and low <= high }
-}
-
-// A task's ceiling is in force from its lead before its start, until it stops or finishes.
-spec fn in_force(at: Int, scenario: Scenario, ledger: Ledger) -> Temperature? {
-  task = try scenario.tasks.get(at)
-  if max(task.start - task.lead, 0) <= ledger.elapsed and is_unended(at, scenario, ledger) {
-    task.ceiling
-  } else {
-    none
-  }
-}
-
-// The task has neither stopped nor done all its work.
-spec fn is_unended(at: Int, scenario: Scenario, ledger: Ledger) -> Bool {
-  task = scenario.tasks.get(at) else return false
-  ticks = ledger.tasks.get(at) else return false
-  (if task.until is some(until) { ledger.elapsed < until }) and task.work != ticks.work
 }
 
 // When a task turned urgent, once the interval that follows `ledger` has begun.
@@ -717,7 +690,7 @@ spec fn urgency(at: Int, scenario: Scenario, ledger: Ledger, earlier: [Size?]) -
   time_left = (try task.due) - (ledger.elapsed + scenario.interval)
   work_left = (try task.work) - (try ledger.tasks.get(at)).work
   if task.start <= ledger.elapsed
-      and is_unended(at, scenario, ledger)
+      and is_unended(at, scenario.tasks, ledger)
       and time_left * task.load <= 200 * work_left {
     ledger.elapsed
   } else {

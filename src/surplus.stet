@@ -3,35 +3,100 @@
 // A task asks for no more than the work that it has left. If it's held up and doesn't finish, it
 // has lost the rest of its load's share too. That surplus is counted once the interval has run, so
 // that it can't change what runs.
-import ./kernel { whose_turn }
+import ./kernel { Outcome, whose_turn }
 import ./ledger { Ledger }
-import ./sharing { Run }
+import ./sharing { Run, is_served }
 import ./thermal { max_cores }
 
-// A run that lost time to cooling loses its surplus to cooling too, as far as the cores' `idle`
-// ticks go. It waits for the rest, unless its kind `is_held` by the packing.
-//
-// There may not be enough idle ticks for all the runs, so they take turns at being counted first.
+// A run that lost time to cooling loses its surplus to cooling too, as far as the interval's
+// natural idle goes. It waits for the rest, unless the packing holds its kind.
 pub fn count_surpluses(
+  edit ledger: Ledger,
+  foreground: [Run],
+  urgent: [Run],
+  ordinary: [Run],
+  outcome: Outcome,
+  turn: Size,
+) {
+  proved require are_apart(foreground, ledger)
+    and are_apart(urgent, ledger)
+    and are_apart(ordinary, ledger)
+  proved require (every run in urgent { not has_run(run.task, foreground) })
+    and every run in ordinary {
+      not has_run(run.task, foreground) and not has_run(run.task, urgent)
+    }
+
+  proved require ledger.cores.size <= max_cores
+  claim is_recounted(ledger, old ledger, outcome.unasked)
+  claim are_counted(foreground, outcome.is_foreground_held, ledger, old ledger, outcome.unasked)
+    and are_counted(urgent, outcome.is_urgent_held, ledger, old ledger, outcome.unasked)
+    and are_counted(ordinary, false, ledger, old ledger, outcome.unasked)
+  claim every at, task in ledger.tasks {
+    has_run(at, foreground)
+      or has_run(at, urgent)
+      or has_run(at, ordinary)
+      or task == (old ledger).tasks[at]
+  }
+
+  var idle = copy outcome.unasked
+  count_kind(edit ledger, foreground, edit idle, outcome.is_foreground_held, turn)
+  count_kind(edit ledger, urgent, edit idle, outcome.is_urgent_held, turn)
+  count_kind(edit ledger, ordinary, edit idle, is_held: false, turn)
+}
+
+// There may not be enough idle ticks for all the runs, so they take turns at being counted first.
+fn count_kind(
   edit ledger: Ledger,
   runs: [Run],
   edit idle: [Size; max_cores],
   is_held: Bool,
   turn: Size,
 ) {
+  proved require are_apart(runs, ledger) and ledger.cores.size <= max_cores
+  claim is_recounted(ledger, old ledger, old idle) and is_left(idle, ledger, old ledger, old idle)
+  claim are_counted(runs, is_held, ledger, old ledger, old idle)
+  claim every at, task in ledger.tasks { has_run(at, runs) or task == (old ledger).tasks[at] }
+
   if runs.all(run => run.surplus == 0) { return }
   first = whose_turn(turn, runs.size)
   for place in first..first + runs.size {
-    run = runs[if place < runs.size { place } else { place - runs.size }]
-    if run.work < run.asked { count_surplus(edit ledger, run, edit idle, is_held) }
+    invariant is_recounted(ledger, old ledger, old idle)
+      and is_left(idle, ledger, old ledger, old idle)
+    invariant every at, task in ledger.tasks { has_run(at, runs) or task == (old ledger).tasks[at] }
+    invariant every at, run in runs {
+      if is_served(at, first, place, runs.size) {
+        is_counted(run, is_held, ledger, old ledger, old idle)
+      } else {
+        ledger.tasks[run.task] == (old ledger).tasks[run.task]
+      }
+    }
+
+    at = if place < runs.size { place } else { place - runs.size }
+    count_surplus(edit ledger, runs[at], edit idle, is_held)
   }
 }
 
 fn count_surplus(edit ledger: Ledger, run: Run, edit idle: [Size; max_cores], is_held: Bool) {
+  proved require run.task < ledger.tasks.size and run.core < ledger.cores.size <= max_cores
+  claim is_recounted(ledger, old ledger, old idle) and is_left(idle, ledger, old ledger, old idle)
+  claim is_counted(run, is_held, ledger, old ledger, old idle)
+  claim every at, task in ledger.tasks { at == run.task or task == (old ledger).tasks[at] }
+
+  if run.work == run.asked { return }
   var left: Size = run.surplus
   if run.cooling() > 0 {
     force_idle(edit ledger, run.task, run.core, edit idle, edit left)
     for core in 0..ledger.cores.size {
+      invariant is_recounted(ledger, old ledger, old idle)
+        and is_left(idle, ledger, old ledger, old idle)
+      invariant left <= run.surplus
+        and (left == 0 or every earlier in 0..core { idle[earlier] == 0 })
+      invariant every at, task in ledger.tasks {
+        was = (old ledger).tasks[at]
+        task.waiting == was.waiting
+          and task.cooling == was.cooling + if at == run.task { run.surplus - left } else { 0 }
+      }
+
       force_idle(edit ledger, run.task, core, edit idle, edit left)
     }
   }
@@ -51,4 +116,72 @@ fn force_idle(
   ledger.add_cooling(task, core, ticks)
   idle[core] -= ticks
   left -= ticks
+}
+
+// No work has changed, and the cores have only had some of their `idle` ticks made forced idle.
+pub spec fn is_recounted(ledger: Ledger, earlier: Ledger, idle: [Size; max_cores]) -> Bool {
+  ledger.elapsed == earlier.elapsed
+    and ledger.tasks.size == earlier.tasks.size
+    and ledger.cores.size == earlier.cores.size <= max_cores
+    and (every at, task in ledger.tasks { task.work == earlier.tasks[at].work })
+    and every at, core in ledger.cores {
+      core.work == earlier.cores[at].work and 0 <= forced(at, ledger, earlier) <= idle[at]
+    }
+}
+
+// The natural idle that a core has lost between two ledgers.
+spec fn forced(core: Int, ledger: Ledger, earlier: Ledger) -> Int {
+  (earlier.cores.get(core)?.natural_idle else 0) - (ledger.cores.get(core)?.natural_idle else 0)
+}
+
+spec fn is_left(
+  left: [Size; max_cores],
+  ledger: Ledger,
+  earlier: Ledger,
+  idle: [Size; max_cores],
+) -> Bool {
+  every core in 0..max_cores { left[core] == idle[core] - forced(core, ledger, earlier) }
+}
+
+pub spec fn are_counted(
+  runs: [Run],
+  is_held: Bool,
+  ledger: Ledger,
+  earlier: Ledger,
+  idle: [Size; max_cores],
+) -> Bool {
+  every run in runs { is_counted(run, is_held, ledger, earlier, idle) }
+}
+
+spec fn is_counted(
+  run: Run,
+  is_held: Bool,
+  ledger: Ledger,
+  earlier: Ledger,
+  idle: [Size; max_cores],
+) -> Bool {
+  task = ledger.tasks.get(run.task) else return false
+  was = earlier.tasks.get(run.task) else return false
+  lost = if run.work == run.asked { 0 } else { Int(run.surplus) }
+  cooled = task.cooling - was.cooling
+  is_all_forced = every core in 0..min(ledger.cores.size, max_cores) {
+    forced(core, ledger, earlier) == idle[core]
+  }
+
+  0 <= cooled <= lost
+    and (if run.cooling() > 0 { cooled == lost or is_all_forced } else { cooled == 0 })
+    and task.waiting - was.waiting == if is_held { 0 } else { lost - cooled }
+}
+
+// Each run has a task of its own, and a core.
+spec fn are_apart(runs: [Run], ledger: Ledger) -> Bool {
+  every at, run in runs {
+    run.task < ledger.tasks.size
+      and run.core < ledger.cores.size
+      and every before in 0..at { runs[before].task != run.task }
+  }
+}
+
+pub spec fn has_run(task: Int, runs: [Run]) -> Bool {
+  any run in runs { run.task == task }
 }

@@ -16,7 +16,7 @@ fn counted(runs: [Run], spare: [Ticks], is_held: Bool = false, turn: Size = 0) -
   }
 
   ledger.record(100, others, [], runs, idle)
-  count_surpluses(edit ledger, runs, edit idle, is_held, turn)
+  count_kind(edit ledger, runs, edit idle, is_held, turn)
   ledger
 }
 
