@@ -1,20 +1,20 @@
 // Runs a scenario through the kernel, an interval at a time.
-part proofs/simulation
+part losses, proofs/losses, proofs/simulation
 
 import ./budget {
   Leavers, Outlook, allowance, cool_is_safe, is_cool, is_safe, is_under, is_within, kept_back,
   starts_cool,
 }
-import ./ceilings { Ceilings, in_force }
+import ./ceilings { Ceilings, ceilings_still_follow, in_force }
 import ./kernel {
-  Outcome, are_new, are_planned, is_packable, is_packable_after, none_cools, none_waits, predicted,
-  run_interval,
+  Outcome, are_new, are_planned, is_packable, is_packable_after, none_cools, none_waits,
+  packing_ignores_plans, predicted, run_interval,
 }
 import ./ledger { Ledger, asked_by, cooling_of, idle_on, waiting_of, work_of, work_on }
-import ./roster { Roster, are_the_active, is_hotter, is_unended }
+import ./roster { Roster, are_the_active, is_hotter, is_later, is_unended, roster_still_follows }
 import ./scenario { Scenario, Task }
-import ./sharing { Core, Kind, Run, spent, spent_on }
-import ./surplus { count_surpluses }
+import ./sharing { Core, Kind, Run, has_surplus, spent, spent_on }
+import ./surplus { are_all_apart, are_all_counted, count_surpluses, has_run }
 import ./thermal { Heat, Phone, Temperature }
 
 pub data Progress {
@@ -187,13 +187,48 @@ pub fn Simulation.step(edit self) {
         + heat_on(at, @scenario.tasks, @progress, @ledger, old @ledger)
   }
 
+  claim is_lowest_ceiling(@ceiling, @scenario, old @ledger)
+  claim every at, time in @urgent_from {
+    time == urgency(at, @scenario, old @ledger, old @urgent_from)
+  }
+
+  // Every tick of each task's load is counted, and time is lost only as losses.stet says.
+  spec idle = predicted((old @phone).in_air((old @scenario).air_at(old @ledger.elapsed)))
+  claim @counts_whole_shares(idle, old @ledger)
+  claim @pauses_later_kinds(old @ledger)
+  claim @cools_only_for_heat(idle, old @ledger)
+  claim @serves_held_tasks(idle, old @ledger)
+  claim @waits_only_if_full(old @ledger)
+  claim @never_waits_for_heat(old @ledger)
+
   turn = @ledger.elapsed / @scenario.interval
   @follow_air()
+  @prepare()
   outcome = @advance()
-  count_surpluses(edit @ledger, @foreground, @urgent, @ordinary, outcome, turn)
+  spec before = self
+  @count_surpluses(outcome, turn)
+  proof {
+    recount_by_task(self, before, outcome, idle, old @ledger, old @progress)
+    same_work_is_same_heat(self, before.ledger, old @ledger)
+    rules_still_hold(self, before, idle, old @ledger)
+  }
 
   @energy.foreground += energy_of(@foreground)
   @energy.background += energy_of(@urgent) + energy_of(@ordinary)
+}
+
+// Counts what nearly finished tasks lost in the latest interval, beyond what they asked for. It
+// changes nothing but the ledger, and no work in that.
+fn Simulation.count_surpluses(edit self, outcome: Outcome, turn: Size) {
+  proved require are_all_apart(@foreground, @urgent, @ordinary, @ledger)
+  claim self == Simulation { ..old self, ledger: @ledger }
+  claim are_all_counted(@foreground, @urgent, @ordinary, outcome, @ledger, old @ledger)
+
+  count_surpluses(edit @ledger, @foreground, @urgent, @ordinary, outcome, turn)
+  proof {
+    roster_still_follows(@roster, @scenario.tasks, @ledger, old @ledger)
+    ceilings_still_follow(@ceilings, @scenario.tasks, @ledger, old @ledger)
+  }
 }
 
 fn energy_of(runs: [Run]) -> Int { runs.sum(run => run.work * run.power) }
@@ -214,24 +249,58 @@ fn Simulation.outlook(self) -> Outlook {
   Outlook { air: @later_airs[@changes_made], leavers: @leavers }
 }
 
-// Runs the next interval, in the air that the phone is in.
+// Works out what the kernel is to be told for the next interval.
+fn Simulation.prepare(edit self) {
+  claim self == Simulation {
+    ..old self,
+    roster: @roster,
+    ceilings: @ceilings,
+    ceiling: @ceiling,
+    urgent_from: @urgent_from,
+    foreground: @foreground,
+    urgent: @urgent,
+    ordinary: @ordinary,
+  }
+
+  claim is_lowest_ceiling(@ceiling, @scenario, @ledger)
+
+  // A task turns urgent just when its time is short, and then stays so.
+  claim every at, time in @urgent_from { time == urgency(at, @scenario, @ledger, old @urgent_from) }
+
+  // The kernel is told of every task that asks for time, hottest first.
+  claim @has_requests(@ledger, @progress)
+  claim are_new(@foreground) and are_new(@urgent) and are_new(@ordinary)
+
+  @roster.update(@scenario.tasks, @ledger)
+  @ceiling = lowest_ceiling(edit @ceilings, @scenario, @ledger)
+  if @has_deadline {
+    note_urgency(edit @urgent_from, @roster.active, @scenario, @ledger)
+  }
+
+  gather(
+    edit @foreground,
+    edit @urgent,
+    edit @ordinary,
+    @roster.active,
+    @scenario,
+    @ledger,
+    @progress,
+    @urgent_from,
+  )
+}
+
+// Runs the interval that has been prepared, in the air that the phone is in.
 fn Simulation.advance(edit self) -> Outcome {
+  proved require @has_requests(@ledger, @progress)
+  proved require are_new(@foreground) and are_new(@urgent) and are_new(@ordinary)
+  claim @ceiling == old @ceiling and @urgent_from == old @urgent_from
   claim @scenario == old @scenario and @ledger.elapsed == old @ledger.elapsed + @scenario.interval
   claim @leavers == old @leavers and @phone.air == old @phone.air
   claim every at, peak in @peaks { peak == max((old @peaks)[at], @phone.bodies[at].heat) }
 
-  // A task turns urgent just when its time is short, and then stays so.
-  claim every at, time in @urgent_from {
-    time == urgency(at, @scenario, old @ledger, old @urgent_from)
-  }
-
-  // The kernel is told of every task, hottest first, and each tick that one asks for is counted.
-  claim are_requests(@foreground, :foreground, @scenario, old @ledger, old @progress, @urgent_from)
-    and are_requests(@urgent, :urgent, @scenario, old @ledger, old @progress, @urgent_from)
-    and are_requests(@ordinary, :ordinary, @scenario, old @ledger, old @progress, @urgent_from)
-  claim every at, task in @ledger.tasks {
-    task.asked() == (old @ledger).tasks[at].asked() + asks(at, @scenario, old @ledger)
-  }
+  // Each tick that a task asks for is counted.
+  claim @has_requests(old @ledger, old @progress)
+  claim @counts_requests(old @ledger)
 
   // Each part ends with the heat that was predicted for it, plus the ticks that each task is
   // credited with there, at that task's own power. They're the ticks that the core is credited
@@ -253,29 +322,6 @@ fn Simulation.advance(edit self) -> Outcome {
     }
   }
 
-  // If a foreground task loses any time, no background task does any work.
-  claim every call, task in @ledger.tasks {
-    before = (old @ledger).tasks[call]
-    has_lost_time = task.cooling != before.cooling or task.waiting != before.waiting
-    if @scenario.tasks[call].class is :foreground and has_lost_time {
-      every other, ticks in @ledger.tasks {
-        @scenario.tasks[other].class is :foreground or ticks.work == (old @ledger).tasks[other].work
-      }
-    }
-  }
-
-  // If an urgent task loses any time, no ordinary task does any work.
-  claim every update in 0..@scenario.tasks.size {
-    has_lost_time =
-      has_cooled(update, @ledger, old @ledger) or waited(update, @ledger, old @ledger) != 0
-    if kind_of(update, @scenario.tasks, @urgent_from) is :urgent and has_lost_time {
-      every other in 0..@scenario.tasks.size {
-        kind_of(other, @scenario.tasks, @urgent_from) is not :ordinary
-          or worked(other, @ledger, old @ledger) == 0
-      }
-    }
-  }
-
   // The work fits in the allowance that's reported, which is worked out from the prediction.
   claim @allowance
     == if is_within(old @phone, @scenario.limits) {
@@ -285,8 +331,6 @@ fn Simulation.advance(edit self) -> Outcome {
     }
 
   claim heat_used(@scenario.tasks, @ledger, old @ledger) <= @allowance
-
-  claim is_lowest_ceiling(@ceiling, @scenario, old @ledger)
 
   // Work leaves the heat that's kept back from its kind, so ordinary work never takes the case past
   // the ceiling.
@@ -300,89 +344,14 @@ fn Simulation.advance(edit self) -> Outcome {
     }
   }
 
-  // A task loses time to cooling only if one more of its ticks is too much for the allowance or for
-  // a core that was kept idle, if what it asks is too much for such a core while another is full,
-  // or if a task of an earlier kind lost time too. The allowance is less by what's kept back from
-  // the task's kind.
-  claim every at, task in @scenario.tasks {
-    if has_cooled(at, @ledger, old @ledger) {
-      kind = kind_of(at, @scenario.tasks, @urgent_from)
-      kept = kept_back(kind, predicted(old @phone), @scenario.limits, @ceiling, @outlook())
-      heat_used(@scenario.tasks, @ledger, old @ledger) + task.power > @allowance - kept
-        or was_too_hot(task.power, @phone, @scenario, @ledger, old @ledger)
-        or has_fled(
-          asks(at, @scenario, old @ledger) * task.power,
-          @phone,
-          @scenario,
-          @ledger,
-          old @ledger,
-        )
-        or any other in 0..@scenario.tasks.size {
-          is_ahead(other, at, @scenario.tasks, @urgent_from)
-            and has_cooled(other, @ledger, old @ledger)
-        }
-    }
-  }
+  // `step` claims these again, once the surpluses are counted.
+  claim @pauses_later_kinds(old @ledger)
+  claim @cools_only_for_heat(predicted(old @phone), old @ledger)
+  claim @serves_held_tasks(predicted(old @phone), old @ledger)
+  claim @waits_only_if_full(old @ledger)
+  claim @never_waits_for_heat(old @ledger)
+  claim @has_booked(result, predicted(old @phone), old @ledger)
 
-  // If the packing holds the foreground tasks, none of them waits, and one loses time only if
-  // another of its ticks is too much for the allowance.
-  claim if is_packable(@foreground, predicted(old @phone), @scenario.limits, @scenario.interval) {
-    every at, task in @scenario.tasks {
-      if task.class is :foreground {
-        waited(at, @ledger, old @ledger) == 0
-          and (not has_cooled(at, @ledger, old @ledger)
-            or heat_used(@scenario.tasks, @ledger, old @ledger) + task.power > @allowance)
-      }
-    }
-  }
-
-  // Nor does an urgent task wait, if the packing holds them all in what the foreground has left.
-  claim if none_waits(@foreground)
-      and is_packable_after(
-        @foreground,
-        @urgent,
-        predicted(old @phone),
-        @scenario.limits,
-        @scenario.interval,
-      ) {
-    every at in 0..@scenario.tasks.size {
-      kind_of(at, @scenario.tasks, @urgent_from) is not :urgent
-        or waited(at, @ledger, old @ledger) == 0
-    }
-  }
-
-  // A task waits only if some core is full.
-  claim every at in 0..@scenario.tasks.size {
-    waited(at, @ledger, old @ledger) == 0
-      or any core in 0..@phone.core_count() { idled(core, @ledger, old @ledger) == 0 }
-  }
-
-  // Heat isn't passed off as waiting. If a core is naturally idle for longer than a waiting task
-  // was given, it isn't too hot for that task, unless that's held back for an earlier kind.
-  claim every at, task in @scenario.tasks {
-    is_held = any other in 0..@scenario.tasks.size {
-      is_ahead(other, at, @scenario.tasks, @urgent_from) and waited(other, @ledger, old @ledger) > 0
-    }
-
-    is_held or waits_for_no_hot_core(at, task.power, @phone, @scenario, @ledger, old @ledger)
-  }
-
-  @roster.update(@scenario.tasks, @ledger)
-  @ceiling = lowest_ceiling(edit @ceilings, @scenario, @ledger)
-  if @has_deadline {
-    note_urgency(edit @urgent_from, @roster.active, @scenario, @ledger)
-  }
-
-  gather(
-    edit @foreground,
-    edit @urgent,
-    edit @ordinary,
-    @roster.active,
-    @scenario,
-    @ledger,
-    @progress,
-    @urgent_from,
-  )
   spec requests = (@foreground, @urgent, @ordinary)
 
   interval = @scenario.interval
@@ -411,6 +380,11 @@ fn Simulation.advance(edit self) -> Outcome {
   }
 
   @ledger.record(interval, @foreground, @urgent, @ordinary, outcome.unasked)
+
+  proof {
+    roster_still_follows(@roster, @scenario.tasks, @ledger, old @ledger)
+    ceilings_still_follow(@ceilings, @scenario.tasks, @ledger, old @ledger)
+  }
 
   @allowance = outcome.allowance
   for at, body in @phone.bodies { @peaks[at] = max(@peaks[at], body.heat) }
@@ -459,6 +433,13 @@ fn Simulation.advance(edit self) -> Outcome {
   prove every run in @foreground { is_booked(run, @scenario, @ledger, old @ledger) }
   prove every run in @urgent { is_booked(run, @scenario, @ledger, old @ledger) }
   prove every run in @ordinary { is_booked(run, @scenario, @ledger, old @ledger) }
+  prove every at in 0..@scenario.tasks.size {
+    has_run(at, @foreground)
+      or has_run(at, @urgent)
+      or has_run(at, @ordinary)
+      or (@ledger.tasks[at] == (old @ledger).tasks[at] and asks(at, @scenario, old @ledger) == 0)
+  }
+
   prove every core in 0..@phone.core_count() {
     idled(core, @ledger, old @ledger) == outcome.unasked[core]
   }
@@ -544,6 +525,27 @@ fn Simulation.advance(edit self) -> Outcome {
     }
   }
 
+  proof {
+    packing_ignores_plans(
+      [],
+      @foreground,
+      requests.0,
+      @phone,
+      predicted(old @phone),
+      @scenario.limits,
+      interval,
+    )
+    packing_ignores_plans(
+      @foreground,
+      @urgent,
+      requests.1,
+      @phone,
+      predicted(old @phone),
+      @scenario.limits,
+      interval,
+    )
+  }
+
   outcome
 }
 
@@ -613,6 +615,9 @@ fn gather(
     invariant are_some_requests(foreground, :foreground, scenario.tasks, progress, urgent_from)
       and are_some_requests(urgent, :urgent, scenario.tasks, progress, urgent_from)
       and are_some_requests(ordinary, :ordinary, scenario.tasks, progress, urgent_from)
+    invariant make_up_shares(foreground, scenario, ledger)
+      and make_up_shares(urgent, scenario, ledger)
+      and make_up_shares(ordinary, scenario, ledger)
     invariant every run in foreground { active[..place].has(run.task) }
     invariant every run in urgent { active[..place].has(run.task) }
     invariant every run in ordinary { active[..place].has(run.task) }
@@ -663,6 +668,11 @@ fn note_progress(edit progress: [Progress], runs: [Run], tasks: [Task], ledger: 
   }
 }
 
+spec fn share_of(task: Int, scenario: Scenario, ledger: Ledger) -> Int {
+  if task < 0 or task >= scenario.tasks.size { return 0 }
+  scenario.tasks[task].share(ledger.elapsed, scenario.interval)
+}
+
 spec fn asks(task: Int, scenario: Scenario, ledger: Ledger) -> Int {
   if task < 0 or task >= min(scenario.tasks.size, ledger.tasks.size) { return 0 }
   scenario.tasks[task].asks(ledger.elapsed, scenario.interval, ledger.tasks[task].work)
@@ -708,6 +718,12 @@ spec fn is_ahead(a: Int, b: Int, tasks: [Task], urgent_from: [Size?]) -> Bool {
   Int(kind_of(a, tasks, urgent_from)) < Int(kind_of(b, tasks, urgent_from))
 }
 
+spec fn Simulation.has_requests(self, ledger: Ledger, progress: [Progress]) -> Bool {
+  are_requests(@foreground, :foreground, @scenario, ledger, progress, @urgent_from)
+    and are_requests(@urgent, :urgent, @scenario, ledger, progress, @urgent_from)
+    and are_requests(@ordinary, :ordinary, @scenario, ledger, progress, @urgent_from)
+}
+
 // The runs ask for exactly what the tasks of this kind do.
 spec fn are_requests(
   runs: [Run],
@@ -718,6 +734,7 @@ spec fn are_requests(
   urgent_from: [Size?],
 ) -> Bool {
   are_some_requests(runs, kind, scenario.tasks, progress, urgent_from)
+    and make_up_shares(runs, scenario, ledger)
     and every at in 0..scenario.tasks.size {
       asked_by(at, runs)
         == if kind_of(at, scenario.tasks, urgent_from) == kind {
@@ -726,6 +743,12 @@ spec fn are_requests(
           0
         }
     }
+}
+
+spec fn make_up_shares(runs: [Run], scenario: Scenario, ledger: Ledger) -> Bool {
+  every run in runs {
+    run.asked + run.surplus == share_of(run.task, scenario, ledger)
+  }
 }
 
 // Each run has its own task's power and last core, and they're in order, so no task has two.
@@ -761,64 +784,12 @@ spec fn waited(task: Int, ledger: Ledger, earlier: Ledger) -> Int {
   (ledger.tasks.get(task)?.waiting else 0) - (earlier.tasks.get(task)?.waiting else 0)
 }
 
+spec fn cooled(task: Int, ledger: Ledger, earlier: Ledger) -> Int {
+  (ledger.tasks.get(task)?.cooling else 0) - (earlier.tasks.get(task)?.cooling else 0)
+}
+
 spec fn has_cooled(task: Int, ledger: Ledger, earlier: Ledger) -> Bool {
-  (ledger.tasks.get(task)?.cooling else 0) != (earlier.tasks.get(task)?.cooling else 0)
-}
-
-// A core that has no room for this much heat was kept idle.
-spec fn was_too_hot(
-  heat: Int,
-  phone: Phone,
-  scenario: Scenario,
-  ledger: Ledger,
-  earlier: Ledger,
-) -> Bool {
-  any core in 0..phone.core_count() {
-    was_kept_idle(core, ledger, earlier)
-      and phone.bodies[core].heat + heat > phone.bodies[core].capacity * scenario.limits.chip
-  }
-}
-
-// A core that has no room for this much heat was kept idle, and another was full.
-spec fn has_fled(
-  heat: Int,
-  phone: Phone,
-  scenario: Scenario,
-  ledger: Ledger,
-  earlier: Ledger,
-) -> Bool {
-  any core in 0..phone.core_count() {
-    was_kept_idle(core, ledger, earlier)
-      and phone.bodies[core].heat + heat > phone.bodies[core].capacity * scenario.limits.chip
-      and any full in 0..phone.core_count() { full != core and idled(full, ledger, earlier) == 0 }
-  }
-}
-
-// Each core's natural idle is no more than the task was given, or else the core had room for it.
-spec fn waits_for_no_hot_core(
-  task: Int,
-  power: Int,
-  phone: Phone,
-  scenario: Scenario,
-  ledger: Ledger,
-  earlier: Ledger,
-) -> Bool {
-  asked = asks(task, scenario, earlier)
-  every core in 0..phone.core_count() {
-    ticks = min(asked, idled(core, ledger, earlier))
-    ticks <= asked - waited(task, ledger, earlier)
-      or phone.bodies[core].heat + ticks * power
-        <= phone.bodies[core].capacity * scenario.limits.chip
-  }
-}
-
-spec fn was_kept_idle(core: Int, ledger: Ledger, earlier: Ledger) -> Bool {
-  (ledger.cores.get(core)?.forced_idle else 0) > (earlier.cores.get(core)?.forced_idle else 0)
-}
-
-// A core's natural idle between two ledgers.
-spec fn idled(core: Int, ledger: Ledger, earlier: Ledger) -> Int {
-  (ledger.cores.get(core)?.natural_idle else 0) - (earlier.cores.get(core)?.natural_idle else 0)
+  cooled(task, ledger, earlier) != 0
 }
 
 spec fn heat_used(tasks: [Task], ledger: Ledger, earlier: Ledger) -> Int {

@@ -277,6 +277,7 @@ test "counting the surpluses changes nothing that runs" (jobs: List<(u8, Percent
   var counted = Simulation(scenario), uncounted = Simulation(scenario)
   for _ in 0..100 {
     counted.step()
+    uncounted.prepare()
     _ = uncounted.advance()
     expect counted.phone == uncounted.phone and counted.progress == uncounted.progress
     expect counted.ledger.tasks.map(ticks => ticks.work)

@@ -18,25 +18,8 @@ pub fn count_surpluses(
   outcome: Outcome,
   turn: Size,
 ) {
-  proved require are_apart(foreground, ledger)
-    and are_apart(urgent, ledger)
-    and are_apart(ordinary, ledger)
-  proved require (every run in urgent { not has_run(run.task, foreground) })
-    and every run in ordinary {
-      not has_run(run.task, foreground) and not has_run(run.task, urgent)
-    }
-
-  proved require ledger.cores.size <= max_cores
-  claim is_recounted(ledger, old ledger, outcome.unasked)
-  claim are_counted(foreground, outcome.is_foreground_held, ledger, old ledger, outcome.unasked)
-    and are_counted(urgent, outcome.is_urgent_held, ledger, old ledger, outcome.unasked)
-    and are_counted(ordinary, false, ledger, old ledger, outcome.unasked)
-  claim every at, task in ledger.tasks {
-    has_run(at, foreground)
-      or has_run(at, urgent)
-      or has_run(at, ordinary)
-      or task == (old ledger).tasks[at]
-  }
+  proved require are_all_apart(foreground, urgent, ordinary, ledger)
+  claim are_all_counted(foreground, urgent, ordinary, outcome, ledger, old ledger)
 
   var idle = copy outcome.unasked
   count_kind(edit ledger, foreground, edit idle, outcome.is_foreground_held, turn)
@@ -118,8 +101,29 @@ fn force_idle(
   left -= ticks
 }
 
+// Each run's surplus is counted, and the tasks that have no run are left alone.
+pub spec fn are_all_counted(
+  foreground: [Run],
+  urgent: [Run],
+  ordinary: [Run],
+  outcome: Outcome,
+  ledger: Ledger,
+  earlier: Ledger,
+) -> Bool {
+  is_recounted(ledger, earlier, outcome.unasked)
+    and are_counted(foreground, outcome.is_foreground_held, ledger, earlier, outcome.unasked)
+    and are_counted(urgent, outcome.is_urgent_held, ledger, earlier, outcome.unasked)
+    and are_counted(ordinary, false, ledger, earlier, outcome.unasked)
+    and every at, task in ledger.tasks {
+      has_run(at, foreground)
+        or has_run(at, urgent)
+        or has_run(at, ordinary)
+        or task == earlier.tasks[at]
+    }
+}
+
 // No work has changed, and the cores have only had some of their `idle` ticks made forced idle.
-pub spec fn is_recounted(ledger: Ledger, earlier: Ledger, idle: [Size; max_cores]) -> Bool {
+spec fn is_recounted(ledger: Ledger, earlier: Ledger, idle: [Size; max_cores]) -> Bool {
   ledger.elapsed == earlier.elapsed
     and ledger.tasks.size == earlier.tasks.size
     and ledger.cores.size == earlier.cores.size <= max_cores
@@ -143,7 +147,7 @@ spec fn is_left(
   every core in 0..max_cores { left[core] == idle[core] - forced(core, ledger, earlier) }
 }
 
-pub spec fn are_counted(
+spec fn are_counted(
   runs: [Run],
   is_held: Bool,
   ledger: Ledger,
@@ -171,6 +175,22 @@ spec fn is_counted(
   0 <= cooled <= lost
     and (if run.cooling() > 0 { cooled == lost or is_all_forced } else { cooled == 0 })
     and task.waiting - was.waiting == if is_held { 0 } else { lost - cooled }
+}
+
+pub spec fn are_all_apart(
+  foreground: [Run],
+  urgent: [Run],
+  ordinary: [Run],
+  ledger: Ledger,
+) -> Bool {
+  ledger.cores.size <= max_cores
+    and are_apart(foreground, ledger)
+    and are_apart(urgent, ledger)
+    and are_apart(ordinary, ledger)
+    and (every run in urgent { not has_run(run.task, foreground) })
+    and every run in ordinary {
+      not has_run(run.task, foreground) and not has_run(run.task, urgent)
+    }
 }
 
 // Each run has a task of its own, and a core.

@@ -29,3 +29,27 @@ proof fn packable_in_what_is_left(
     }
   }
 }
+
+// The packing only looks at what the runs ask for.
+pub proof fn packing_ignores_plans(
+  ahead: [Run],
+  runs: [Run],
+  requests: [Run],
+  phone: Phone,
+  idle: Phone,
+  limits: Limits,
+  interval: Ticks,
+) {
+  require are_planned(runs, requests, phone)
+  claim is_packable(runs, idle, limits, interval) == is_packable(requests, idle, limits, interval)
+  claim is_packable_after(ahead, runs, idle, limits, interval)
+    == is_packable_after(ahead, requests, idle, limits, interval)
+  claim has_surplus(runs) == has_surplus(requests)
+
+  prove every time: [Size; max_cores] {
+    every room: [Size; max_cores] {
+      can_be_packed(runs, idle.core_count(), time, room)
+        == can_be_packed(requests, idle.core_count(), time, room)
+    }
+  }
+}

@@ -85,13 +85,17 @@ proof fn each_task_has_one_run(runs: [Run], tasks: [Task]) {
   require are_in_order(runs, tasks)
   claim every run in runs {
     asked_by(run.task, runs) == run.asked
+      and work_of(run.task, runs) == run.work
       and cooling_of(run.task, runs) == run.cooling()
       and waiting_of(run.task, runs) == run.waiting()
   }
 
   claim every task: Int {
     (any run in runs { run.task == task })
-      or (asked_by(task, runs) == 0 and cooling_of(task, runs) == 0 and waiting_of(task, runs) == 0)
+      or (asked_by(task, runs) == 0
+        and work_of(task, runs) == 0
+        and cooling_of(task, runs) == 0
+        and waiting_of(task, runs) == 0)
   }
 
   if runs.size > 0 { each_task_has_one_run(runs[..runs.size - 1], tasks) }
@@ -100,8 +104,12 @@ proof fn each_task_has_one_run(runs: [Run], tasks: [Task]) {
 // What a run asked for and lost is what the ledger shows for its task and its cores.
 spec fn is_booked(run: Run, scenario: Scenario, ledger: Ledger, earlier: Ledger) -> Bool {
   asks(run.task, scenario, earlier) == run.asked
+    and run.core < ledger.cores.size
+    and worked(run.task, ledger, earlier) == run.work
     and waited(run.task, ledger, earlier) == run.waiting()
-    and has_cooled(run.task, ledger, earlier) == (run.cooling() > 0)
+    and cooled(run.task, ledger, earlier) == run.cooling()
+    and run.work <= run.slot
+    and run.waiting() >= 0
     and (run.work == run.slot or was_kept_idle(run.core, ledger, earlier))
     and (run.forgone == 0 or was_kept_idle(run.hot_core, ledger, earlier))
 }

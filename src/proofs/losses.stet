@@ -1,0 +1,165 @@
+// Why the rules for lost time still hold once the surpluses are counted.
+part of simulation
+
+// The ledger and the outcome show what the kernel did with the runs.
+spec fn Simulation.has_booked(self, outcome: Outcome, idle: Phone, earlier: Ledger) -> Bool {
+  (every run in @foreground { is_booked(run, @scenario, @ledger, earlier) })
+    and (every run in @urgent { is_booked(run, @scenario, @ledger, earlier) })
+    and (every run in @ordinary { is_booked(run, @scenario, @ledger, earlier) })
+    and (every core in 0..@phone.core_count() {
+      idled(core, @ledger, earlier) == outcome.unasked[core]
+        and @ledger.cores[core].forced_idle >= (earlier.cores.get(core)?.forced_idle else 0)
+    })
+    and (if has_surplus(@foreground) { outcome.is_foreground_held == @is_held(:foreground, idle) })
+    and if has_surplus(@urgent) { outcome.is_urgent_held == @is_held(:urgent, idle) }
+}
+
+// Just what each task asked for is counted.
+spec fn Simulation.counts_requests(self, earlier: Ledger) -> Bool {
+  earlier.tasks.size == @ledger.tasks.size and every at, task in @ledger.tasks {
+    task.asked() == earlier.tasks[at].asked() + asks(at, @scenario, earlier)
+      and worked(at, @ledger, earlier) >= 0
+      and cooled(at, @ledger, earlier) >= 0
+      and waited(at, @ledger, earlier) >= 0
+  }
+}
+
+// It's the simulation `before`, with each task's surplus counted.
+spec fn Simulation.is_recount_of(self, before: Simulation, idle: Phone, earlier: Ledger) -> Bool {
+  self == Simulation { ..before, ledger: @ledger }
+    and (every core in 0..@phone.core_count() {
+      0 <= idled(core, @ledger, earlier) <= idled(core, before.ledger, earlier)
+        and @ledger.cores[core].forced_idle >= before.ledger.cores[core].forced_idle
+    })
+    and every at in 0..@scenario.tasks.size {
+      has_surplus_counted(
+        at,
+        before.is_held(kind_of(at, @scenario.tasks, @urgent_from), idle),
+        @scenario,
+        @ledger,
+        before.ledger,
+        earlier,
+      )
+    }
+}
+
+spec fn has_surplus_counted(
+  at: Int,
+  is_held: Bool,
+  scenario: Scenario,
+  ledger: Ledger,
+  before: Ledger,
+  earlier: Ledger,
+) -> Bool {
+  asked = asks(at, scenario, earlier)
+  lost = if worked(at, before, earlier) == asked {
+    0
+  } else {
+    share_of(at, scenario, earlier) - asked
+  }
+
+  added = cooled(at, ledger, before)
+  worked(at, ledger, before) == 0
+    and 0 <= added <= lost
+    and (if has_cooled(at, before, earlier) {
+      added == lost or has_no_idle(ledger, earlier)
+    } else {
+      added == 0
+    })
+    and waited(at, ledger, before) == if is_held { 0 } else { lost - added }
+}
+
+// What's counted for each run is counted for its task, and a task that has no run lost nothing.
+proof fn recount_by_task(
+  simulation: Simulation,
+  before: Simulation,
+  outcome: Outcome,
+  idle: Phone,
+  earlier: Ledger,
+  progress: [Progress],
+) {
+  spec scenario = before.scenario
+  spec (foreground, urgent, ordinary) = (before.foreground, before.urgent, before.ordinary)
+
+  require before.has_requests(earlier, progress)
+  require before.counts_requests(earlier) and before.has_booked(outcome, idle, earlier)
+  require simulation == Simulation { ..before, ledger: simulation.ledger }
+  require are_all_counted(foreground, urgent, ordinary, outcome, simulation.ledger, before.ledger)
+
+  claim simulation.is_recount_of(before, idle, earlier)
+
+  each_task_has_one_run(foreground, scenario.tasks)
+  each_task_has_one_run(urgent, scenario.tasks)
+  each_task_has_one_run(ordinary, scenario.tasks)
+  prove every run in foreground {
+    has_surplus_counted(
+      run.task,
+      before.is_held(:foreground, idle),
+      scenario,
+      simulation.ledger,
+      before.ledger,
+      earlier,
+    )
+  }
+
+  prove every run in urgent {
+    has_surplus_counted(
+      run.task,
+      before.is_held(:urgent, idle),
+      scenario,
+      simulation.ledger,
+      before.ledger,
+      earlier,
+    )
+  }
+
+  prove every run in ordinary {
+    has_surplus_counted(run.task, false, scenario, simulation.ledger, before.ledger, earlier)
+  }
+
+  prove every at in 0..scenario.tasks.size {
+    has_run(at, foreground)
+      or has_run(at, urgent)
+      or has_run(at, ordinary)
+      or asks(at, scenario, earlier) == 0
+  }
+}
+
+proof fn same_work_is_same_heat(simulation: Simulation, before: Ledger, earlier: Ledger) {
+  spec (tasks, ledger) = (simulation.scenario.tasks, simulation.ledger)
+
+  require every at in 0..tasks.size { worked(at, ledger, before) == 0 }
+
+  claim heat_used(tasks, ledger, earlier) == heat_used(tasks, before, earlier)
+  claim every core: Int {
+    heat_on(core, tasks, simulation.progress, ledger, earlier)
+      == heat_on(core, tasks, simulation.progress, before, earlier)
+  }
+}
+
+proof fn rules_still_hold(
+  simulation: Simulation,
+  before: Simulation,
+  idle: Phone,
+  earlier: Ledger,
+) {
+  require simulation.is_recount_of(before, idle, earlier) and before.counts_requests(earlier)
+  require every at, task in before.scenario.tasks {
+    earlier.tasks[at].work <= (task.work else earlier.tasks[at].work)
+  }
+
+  require before.pauses_later_kinds(earlier), before.cools_only_for_heat(idle, earlier)
+  require before.serves_held_tasks(idle, earlier)
+  require before.waits_only_if_full(earlier), before.never_waits_for_heat(earlier)
+  claim simulation.counts_whole_shares(idle, earlier)
+  claim simulation.pauses_later_kinds(earlier)
+  claim simulation.cools_only_for_heat(idle, earlier)
+  claim simulation.serves_held_tasks(idle, earlier)
+  claim simulation.waits_only_if_full(earlier)
+  claim simulation.never_waits_for_heat(earlier)
+
+  same_work_is_same_heat(simulation, before.ledger, earlier)
+  prove every at in 0..before.scenario.tasks.size {
+    has_cooled(at, simulation.ledger, earlier) == has_cooled(at, before.ledger, earlier)
+  }
+}
