@@ -32,6 +32,8 @@ table leaves_room(leavers: Leavers, kind: Kind) -> Bool {
 pub data Outlook { air: Temperature? = none, leavers: Leavers = :no_work }
 
 pub fn Outlook.air_for(self, kind: Kind) -> Temperature? {
+  claim if kind is :foreground and @leavers is not :all_work { result is none }
+
   if leaves_room(@leavers, kind) { @air } else { none }
 }
 

@@ -143,6 +143,16 @@ fn overheats(first: Simulation) -> Bool {
     }
   }
 
+  claim if result {
+    any steps in 1..=intervals {
+      if after(first, steps) returns later {
+        not is_within(later.phone, first.scenario.limits)
+          and (is_cool(first.scenario.phone, first.scenario.limits)
+            or any core in later.ledger.cores { core.work > 0 })
+      }
+    }
+  }
+
   limits = first.scenario.limits
   was_cool = starts_cool(first.scenario.phone, limits)
   var simulation = copy first
@@ -157,6 +167,7 @@ fn overheats(first: Simulation) -> Bool {
     simulation.step()
     if not is_within(simulation.phone, limits)
         and (was_cool or simulation.ledger.cores.any(core => core.work > 0)) {
+      prove if after(first, done + 1) returns later { later == simulation }
       return true
     }
   }

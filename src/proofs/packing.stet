@@ -83,6 +83,9 @@ proof fn next_run(ticks: Int, at: Int, runs: [Run]) {
 proof fn next_pass(ticks: Int, done_from: Int, runs: [Run]) {
   require ticks < done_from and every run in runs { run.asked <= ticks or run.asked >= done_from }
   claim book_alike(packed_before(ticks, 0, runs), packed_before(done_from, runs.size, runs))
+
+  // Without this induction, the search is slow.
+  if runs.size > 0 { next_pass(ticks, done_from, runs[..runs.size - 1]) }
 }
 
 proof fn filter_sums(ticks: Int, runs: [Run]) {
