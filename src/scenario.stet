@@ -117,6 +117,9 @@ pub fn Task.share(self, now: Size, interval: Ticks) -> Ticks {
 
 // The ticks that a task asks for in the interval that begins at `now`, if it has worked for `done`.
 pub fn Task.asks(self, now: Size, interval: Ticks, done: Size) -> Ticks {
+  spec due = @share(now, interval)
+  claim result == if @work is some(work) { min(due, max(work - done, 0)) } else { due }
+
   ticks = @share(now, interval)
   if @work is some(work) { min(ticks, max(work - done, 0)) } else { ticks }
 }

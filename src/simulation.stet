@@ -7,7 +7,7 @@ import ./budget {
 }
 import ./ceilings { Ceilings, ceilings_still_follow, in_force }
 import ./kernel {
-  Outcome, are_new, are_planned, is_packable, is_packable_after, none_cools, none_waits,
+  Outcome, are_new, are_planned, is_paused, is_packable, is_packable_after, none_cools, none_waits,
   packing_ignores_plans, predicted, run_interval,
 }
 import ./ledger { Ledger, asked_by, cooling_of, idle_on, waiting_of, work_of, work_on }
@@ -378,6 +378,12 @@ fn Simulation.advance(edit self) -> Outcome {
     @ceiling,
     @outlook(),
   )
+
+  // In such a run, it's the kernel that keeps the phone safe in later air.
+  prove if @leavers is :all_work or not @scenario.has_air_changes() {
+    (old self).outlook().air_for(:foreground) == @later_airs[@changes_made]
+  }
+
   proof {
     planning_keeps_requests(
       @foreground, requests.0, :foreground, @phone, @scenario, @ledger, @progress, @urgent_from,
@@ -433,14 +439,6 @@ fn Simulation.advance(edit self) -> Outcome {
     each_task_has_one_run(@ordinary, @scenario.tasks)
   }
 
-  prove every at in 0..@scenario.tasks.size {
-    if has_cooled(at, @ledger, old @ledger) {
-      (any run in @foreground { run.task == at and run.cooling() > 0 })
-        or (any run in @urgent { run.task == at and run.cooling() > 0 })
-        or any run in @ordinary { run.task == at and run.cooling() > 0 }
-    }
-  }
-
   prove every run in @foreground { is_booked(run, @scenario, @ledger, old @ledger) }
   prove every run in @urgent { is_booked(run, @scenario, @ledger, old @ledger) }
   prove every run in @ordinary { is_booked(run, @scenario, @ledger, old @ledger) }
@@ -455,108 +453,45 @@ fn Simulation.advance(edit self) -> Outcome {
     idled(core, @ledger, old @ledger) == outcome.unasked[core]
   }
 
-  // So what the kernel claims of a slot that's cut short holds of the ledger too.
-  spec used = heat_used(@scenario.tasks, @ledger, old @ledger)
-  prove every run in @foreground {
-    run.work == run.slot
-      or used + run.power > @allowance
-      or was_too_hot(run.power, @phone, @scenario, @ledger, old @ledger)
-  }
-
-  prove if none_cools(@foreground) {
-    every run in @urgent {
-      run.work == run.slot
-        or used + run.power
-          > @allowance
-            - kept_back(:urgent, predicted(old @phone), @scenario.limits, @ceiling, @outlook())
-        or was_too_hot(run.power, @phone, @scenario, @ledger, old @ledger)
-    }
-  }
-
-  prove if none_cools(@foreground) and none_cools(@urgent) {
-    every run in @ordinary {
-      run.work == run.slot
-        or used + run.power
-          > @allowance
-            - kept_back(:ordinary, predicted(old @phone), @scenario.limits, @ceiling, @outlook())
-        or was_too_hot(run.power, @phone, @scenario, @ledger, old @ledger)
-    }
-  }
-
-  // And so does what it claims of forgone time and of waiting.
-  prove every run in @foreground {
-    run.forgone == 0 or has_fled(run.asked * run.power, @phone, @scenario, @ledger, old @ledger)
-  }
-
-  prove every run in @urgent {
-    run.forgone == 0 or has_fled(run.asked * run.power, @phone, @scenario, @ledger, old @ledger)
-  }
-
-  prove every run in @ordinary {
-    run.forgone == 0 or has_fled(run.asked * run.power, @phone, @scenario, @ledger, old @ledger)
-  }
-
-  prove every run in @foreground {
-    run.waiting() == 0 or idled(run.core, @ledger, old @ledger) == 0
-  }
-
-  prove if none_waits(@foreground) {
-    every run in @urgent {
-      run.waiting() == 0 or idled(run.core, @ledger, old @ledger) == 0
-    }
-  }
-
-  prove if none_waits(@foreground) and none_waits(@urgent) {
-    every run in @ordinary {
-      run.waiting() == 0 or idled(run.core, @ledger, old @ledger) == 0
-    }
-  }
-
-  prove every run in @foreground {
-    waits_for_no_hot_core(run.task, run.power, @phone, @scenario, @ledger, old @ledger)
-  }
-
-  prove if none_waits(@foreground) {
-    every run in @urgent {
-      waits_for_no_hot_core(run.task, run.power, @phone, @scenario, @ledger, old @ledger)
-    }
-  }
-
-  prove if none_waits(@foreground) and none_waits(@urgent) {
-    every run in @ordinary {
-      waits_for_no_hot_core(run.task, run.power, @phone, @scenario, @ledger, old @ledger)
-    }
-  }
-
+  // A task worked only if its kind wasn't paused.
   prove every at in 0..@scenario.tasks.size {
-    if waited(at, @ledger, old @ledger) != 0 {
-      (any run in @foreground { run.task == at })
-        or (any run in @urgent { run.task == at })
-        or any run in @ordinary { run.task == at }
+    if worked(at, @ledger, old @ledger) != 0 {
+      match kind_of(at, @scenario.tasks, @urgent_from) {
+        :foreground => not is_paused(@foreground)
+        :urgent => not is_paused(@urgent)
+        :ordinary => not is_paused(@ordinary)
+      }
     }
   }
 
+  // So what the kernel claims of each run holds of the ledger too.
+  spec idle = predicted(old @phone)
   proof {
+    packing_ignores_plans([], @foreground, requests.0, @phone, idle, @scenario.limits, interval)
     packing_ignores_plans(
-      [],
-      @foreground,
-      requests.0,
-      @phone,
-      predicted(old @phone),
-      @scenario.limits,
-      interval,
-    )
-    packing_ignores_plans(
-      @foreground,
-      @urgent,
-      requests.1,
-      @phone,
-      predicted(old @phone),
-      @scenario.limits,
-      interval,
+      @foreground, @urgent, requests.1, @phone, idle, @scenario.limits, interval,
     )
   }
 
+  prove @has_booked(outcome, idle, old @ledger)
+  prove @has_served_in_order()
+  prove @has_served_held_runs(idle, old @ledger)
+  prove @are_cut_for_heat(@foreground, :foreground, idle, old @ledger)
+  prove if none_cools(@foreground) { @are_cut_for_heat(@urgent, :urgent, idle, old @ledger) }
+  prove if none_cools(@foreground) and none_cools(@urgent) {
+    @are_cut_for_heat(@ordinary, :ordinary, idle, old @ledger)
+  }
+
+  prove @forgo_for_heat(@foreground, old @ledger)
+  prove @forgo_for_heat(@urgent, old @ledger)
+  prove @forgo_for_heat(@ordinary, old @ledger)
+  prove @wait_for_full_cores(@foreground, old @ledger)
+  prove if none_waits(@foreground) { @wait_for_full_cores(@urgent, old @ledger) }
+  prove if none_waits(@foreground) and none_waits(@urgent) {
+    @wait_for_full_cores(@ordinary, old @ledger)
+  }
+
+  proof rules_hold_by_task(self, outcome, idle, old @ledger, old @progress)
   outcome
 }
 

@@ -1,4 +1,5 @@
-// Why the rules for lost time still hold once the surpluses are counted.
+// Why the rules for lost time follow from the kernel's claims, and still hold once the surpluses
+// are counted.
 part of simulation
 
 // The ledger and the outcome show what the kernel did with the runs.
@@ -6,12 +7,105 @@ spec fn Simulation.has_booked(self, outcome: Outcome, idle: Phone, earlier: Ledg
   (every run in @foreground { is_booked(run, @scenario, @ledger, earlier) })
     and (every run in @urgent { is_booked(run, @scenario, @ledger, earlier) })
     and (every run in @ordinary { is_booked(run, @scenario, @ledger, earlier) })
+    and (every at in 0..@scenario.tasks.size {
+      has_run(at, @foreground)
+        or has_run(at, @urgent)
+        or has_run(at, @ordinary)
+        or (@ledger.tasks[at] == earlier.tasks.get(at) and asks(at, @scenario, earlier) == 0)
+    })
     and (every core in 0..@phone.core_count() {
       idled(core, @ledger, earlier) == outcome.unasked[core]
         and @ledger.cores[core].forced_idle >= (earlier.cores.get(core)?.forced_idle else 0)
     })
     and (if has_surplus(@foreground) { outcome.is_foreground_held == @is_held(:foreground, idle) })
     and if has_surplus(@urgent) { outcome.is_urgent_held == @is_held(:urgent, idle) }
+}
+
+spec fn Simulation.has_served_in_order(self) -> Bool {
+  (every run in @foreground {
+    if run.work < run.asked { is_paused(@urgent) and is_paused(@ordinary) }
+  })
+    and every run in @urgent {
+      if run.work < run.asked { is_paused(@ordinary) }
+    }
+}
+
+spec fn Simulation.has_served_held_runs(self, idle: Phone, earlier: Ledger) -> Bool {
+  (if @is_held(:foreground, idle) {
+    every run in @foreground {
+      run.slot == run.asked
+        and (run.work == run.asked
+          or heat_used(@scenario.tasks, @ledger, earlier) + run.power > @allowance)
+    }
+  })
+    and if @is_held(:urgent, idle) {
+      every run in @urgent { run.slot == run.asked }
+    }
+}
+
+spec fn Simulation.are_cut_for_heat(
+  self,
+  runs: [Run],
+  kind: Kind,
+  idle: Phone,
+  earlier: Ledger,
+) -> Bool {
+  kept = kept_back(kind, idle, @scenario.limits, @ceiling, @outlook())
+  every run in runs {
+    run.work == run.slot
+      or heat_used(@scenario.tasks, @ledger, earlier) + run.power > @allowance - kept
+      or was_too_hot(run.power, @phone, @scenario, @ledger, earlier)
+  }
+}
+
+spec fn Simulation.forgo_for_heat(self, runs: [Run], earlier: Ledger) -> Bool {
+  every run in runs {
+    run.forgone == 0 or has_fled(run.asked * run.power, @phone, @scenario, @ledger, earlier)
+  }
+}
+
+spec fn Simulation.wait_for_full_cores(self, runs: [Run], earlier: Ledger) -> Bool {
+  every run in runs {
+    (run.waiting() == 0 or idled(run.core, @ledger, earlier) == 0)
+      and waits_for_no_hot_core(run.task, run.power, @phone, @scenario, @ledger, earlier)
+  }
+}
+
+// What holds of each run holds of its task, and a task that has no run loses nothing.
+proof fn rules_hold_by_task(
+  simulation: Simulation,
+  outcome: Outcome,
+  idle: Phone,
+  earlier: Ledger,
+  progress: [Progress],
+) {
+  spec (foreground, urgent, ordinary) =
+    (simulation.foreground, simulation.urgent, simulation.ordinary)
+
+  require simulation.has_requests(earlier, progress), simulation.has_booked(outcome, idle, earlier)
+  require earlier.tasks.size == simulation.ledger.tasks.size
+  require simulation.has_served_in_order(), simulation.has_served_held_runs(idle, earlier)
+  require simulation.are_cut_for_heat(foreground, :foreground, idle, earlier)
+  require if none_cools(foreground) { simulation.are_cut_for_heat(urgent, :urgent, idle, earlier) }
+  require if none_cools(foreground) and none_cools(urgent) {
+    simulation.are_cut_for_heat(ordinary, :ordinary, idle, earlier)
+  }
+
+  require simulation.forgo_for_heat(foreground, earlier),
+    simulation.forgo_for_heat(urgent, earlier),
+    simulation.forgo_for_heat(ordinary, earlier)
+  require simulation.wait_for_full_cores(foreground, earlier)
+  require if none_waits(foreground) { simulation.wait_for_full_cores(urgent, earlier) }
+  require if none_waits(foreground) and none_waits(urgent) {
+    simulation.wait_for_full_cores(ordinary, earlier)
+  }
+
+  claim simulation.counts_requests(earlier)
+  claim simulation.pauses_later_kinds(earlier)
+  claim simulation.cools_only_for_heat(idle, earlier)
+  claim simulation.serves_held_tasks(idle, earlier)
+  claim simulation.waits_only_if_full(earlier)
+  claim simulation.never_waits_for_heat(earlier)
 }
 
 // Just what each task asked for is counted.
