@@ -1,7 +1,13 @@
 # Notes
 
 ## Open questions
-None.
+- **Does a packing "hold" a task even if it isn't needed?** It's taken to, as in rule 11, whenever it
+  would find a core for each task of that kind. So a nearly finished call or urgent task can be shown
+  less than its whole share, when every core is full. The packing doesn't hold urgent tasks while a
+  foreground task waits, since they aren't placed then.
+- **Is rule 13 about each interval?** It's taken to be. A ceiling can still put off an update until
+  it turns urgent, and the update may then have to leave room for later air, and be late. Rule 2
+  needs that room.
 
 ## Rules that must always hold
 1. No task runs in an interval that's predicted to cross a temperature limit.
@@ -42,15 +48,13 @@ None.
 - A task's ceiling is in force during its lead even if the run ends before the task starts.
 - A ceiling is a temperature like any other, so one below -100 °C is refused.
 - A task can turn urgent in an interval in which its load is too small to ask for a tick.
-- `due_s` may be after `until_s`, or after the end of the run. A task that stopped unfinished is
-  still `open` if the run ends before it's due.
+- `due_s` may be after `until_s`, or after the end of the run.
 - `lead_s` without `ceiling_c` is refused even if it's 0.
 - No task makes up for rounding in a later interval, and short intervals are still accepted.
 - Nothing runs in air at or above the case's limit, however cold the case is.
 - The allowance doesn't count on cooling that's still to come.
 - The report names the work that leaves room for later air even if that work lost nothing by it.
-- A ceiling, and rule 12, go by the air that's in force. Warmer air that comes later may take the
-  case past a ceiling. Room that's left for that air counts toward the heat that's kept back.
+- A ceiling, and rule 12, go by the air that's in force.
 - An air change that never comes into force is checked like any other, and still adds the column.
 - An idle core draws no power, and moving a task costs nothing. When every core is at its limit, a
   task may move in every interval.
@@ -72,8 +76,6 @@ None.
   most. If that core's time isn't enough for all such tasks, they take turns.
 - A nearly finished task's added ticks take the idle time of the core where it was placed, and then
   of the others in the file's order. Earlier kinds go first, and the tasks of a kind take turns.
-- The packing "holds" a kind whenever it would find each of its tasks a core, even if it isn't
-  needed. It doesn't hold urgent tasks while a foreground task waits, since they aren't placed then.
 - Moves for heat can leave tasks spread so that one is short of time. Unless room is made, that's
   reported as waiting, so "lost to cooling" can be less than all that heat has cost.
 - Heat is shared in equal joules, in whole ticks, and tasks that have had least take turns at an odd

@@ -161,14 +161,29 @@ cooling too, as far as any core has natural idle to turn into forced idle, its o
 rest are waiting, except that a task that a packing holds never waits, so for it they aren't counted.
 This is done once the interval has run, and changes no work, move, temperature or finish.
 
-Each interval is judged by itself. So with intervals of 10 ms or less, rounding to whole ticks can
-cost a task much of its time.
-
-The allowance doesn't count on cooling that's still to come, so it's cautious when the cores hold
-much heat beside the case. The example's case levels off 0.2 °C under its limit, but with cores of
-2 J/K and a case of 20 J/K it's 4.7 °C under. It also counts a case that's colder than the air as
-if it were already that warm. So air just under the case's limit can throttle a call at once, and
-nothing runs in air at or above that limit, however cold the case is.
+## Limits
+- **The allowance is cautious.** It doesn't count on cooling that's still to come, which shows when
+  the cores hold much heat beside the case. The example's case levels off 0.2 °C under its limit,
+  but with cores of 2 J/K and a case of 20 J/K it's 4.7 °C under.
+- **Air just under the case's limit can throttle a call at once,** however cold the case is, since
+  that's counted as if it were already as warm as the air. Nothing runs in air at or above the limit.
+- **Backups can throttle a call by heating the cores,** with the case cool and the allowance
+  `ample`. They're paused only in the intervals in which the call goes short, and a ceiling is only
+  for the case.
+- **A ceiling can cost the call that it's there for.** It can put off an update until that turns
+  urgent, and uses the heat that was kept back.
+- **Warmer air can take the case past a ceiling.**
+- **Calls that overfill the cores stop all background work,** even an urgent update for which a core
+  has time to spare.
+- **Identical tasks don't take turns at sharing a core.** Of five equal updates on four cores, two
+  can miss a deadline that all could meet, and equal backups can be shown very different cooling.
+- **A task that has stopped unfinished is `open`** if the run ends before it's due, though it can no
+  longer meet its deadline.
+- **A long interval flatters the phone, with no warning.** A call that loses 1,023 s with 100 ms
+  intervals can be shown as losing 481 s with 10 s ones.
+- **A very short interval favors backups.** Each interval is judged by itself, so at 10 ms or less,
+  rounding to whole ticks can cost a task much of its time. At 1 ms, the example's foreground loses
+  133 s and not 23 s.
 
 ## The scenario
 It's a JSON object like [the example](examples/video-call.json). Each field's name ends in its unit.
@@ -205,8 +220,11 @@ decimal places, and the rest three. A core can't be named `time`, `case`, `air`,
 These hold for any phone and tasks, of the figures that the simulation hands to the report:
 - No task runs in an interval that begins or ends over a limit.
 - If the cores, the case and the air all start no warmer than the case's limit, no part ever ends an
-  interval over its limit, however the air changes. If the air changes and no room is left for it,
-  that holds because the rehearsal has checked every interval.
+  interval over its limit, however the air changes. If the air changes and not all work leaves room
+  for it, that holds because the rehearsal has checked every interval.
+- Work leaves room for later air only if the phone would overheat with each lesser choice of work
+  leaving it. So a call does only if it would overheat with all background work leaving it. In any
+  other run, the foreground has the whole allowance.
 - In every interval, the prediction is for the air that's then in force, so the case trades heat
   with no other.
 - Each part ends an interval with exactly the predicted heat, plus the ticks that tasks are credited
@@ -215,25 +233,32 @@ These hold for any phone and tasks, of the figures that the simulation hands to 
   it's urgent. In one in which an urgent task loses any, no ordinary task does.
 - The ceiling that counts is the lowest in force, and a task turns urgent just when the rule above
   says, and stays so.
+- If a kind that leaves room runs in an interval, it and the earlier kinds together stay within the
+  smaller allowance.
 - If ordinary work runs in an interval, the heat that's kept back is left unspent, counting any room
   that's left for later air. The case ends it no warmer than the ceiling, and all the heat that's on
   its way isn't enough to take it past, unless the air gets warmer.
 - Each core's work, forced idle and natural idle ticks sum to the elapsed time.
-- From its start until it stops or finishes, a task asks for its load's share of the time, and each
-  of those ticks is counted as work, cooling or waiting. It finishes just when its work is all done.
+- From its start until it stops, each tick of a task's load is counted as work, cooling or waiting,
+  except that just its work is counted in the interval in which it finishes, and nothing after. Only
+  a nearly finished task that the packing holds can have less counted, and only if no core has any
+  natural idle. A task finishes just when its work is all done.
 - The tasks' time lost to cooling adds up to the cores' forced idle, and their work to the cores'.
 - A task loses time to cooling only if:
-  - one more of its ticks wouldn't fit in the allowance, or would overheat a core that was kept idle,
+  - one more of its ticks wouldn't fit in what its kind may use of the allowance, or would overheat a
+    core that was kept idle,
   - all that it asks would overheat such a core, and another core was full, or
   - it's paused for an earlier kind of work.
 - A ceiling must never withhold heat from foreground or urgent work. The proved part is that the heat
-  that's kept back comes off the allowance only for ordinary work. But a ceiling can make a run leave
-  room for later air, and that does cost calls time ([bug 1](REVIEWS.md)).
+  that's kept back comes off the allowance only for ordinary work. But by changing when work runs, a
+  ceiling can change who has to leave room for later air.
 - In an interval in which the packing above holds all the foreground tasks, none of them waits for a
-  core, and one loses time only if another of its ticks wouldn't fit in the allowance.
+  core, and one loses time only if another of its ticks wouldn't fit in the allowance. If no
+  foreground task waits, and it holds all the urgent tasks in what's left, none of those waits
+  either.
 - A task waits for a core only if some core is full. Nor is it said to wait while a core that's too
-  hot for it is naturally idle for longer than the task was given, unless it's background work that
-  waits for an earlier kind.
+  hot for the work that it asks is naturally idle for longer than the task was given, unless it's
+  background work that waits for an earlier kind.
 - A part's peak is the most heat that it has held at the start or at the end of any interval.
 
 These rules take the allowance as the kernel sets it. They don't say that the phone couldn't safely
@@ -242,14 +267,19 @@ the phone is still cool.
 
 These hold of the parts that the simulation calls:
 - **Order.** The kernel is given every task that asks for time, with its own kind, the largest
-  power × load first.
+  power × load first. The list that it's given them from has just the tasks that have started and
+  haven't ended.
+- **Counting.** A nearly finished task's added ticks are counted after the kernel has run, and that
+  changes no work, move, temperature or finish in the interval. They're cooling just if the task lost
+  time to cooling there, as far as there's natural idle.
 - **Making room.** The foreground tasks are packed, just as described above, whenever their first
   placement asks too much of a core and the packing holds them all. In every other interval, each
   stays where it was first placed.
 - **Moving.** In those other intervals, if a foreground task has time and room on any core, beside
   the hotter ones, it's put on such a core. That's where it last worked if it can be, and otherwise
-  the coolest, counting the heat that the hotter ones ask for. Background tasks are always placed
-  so, by the same proved function, but that it's given what earlier kinds left is only tested.
+  the coolest, counting the heat that the hotter ones ask for. Background tasks are placed so, and
+  urgent ones packed, by the same proved function, but that it's given what earlier kinds left is
+  only tested.
 - **Sharing.** Of the ticks that its core has time to give it, a task gets all that an equal share
   of the heat pays for, unless it's paused for an earlier kind. The allowance that's left for its
   kind is divided among that kind's tasks, and the room that's left on its core among those that are
@@ -267,11 +297,18 @@ These hold of the parts that the simulation calls:
 - Printing the report, including its mean powers, the `air` column, the mark on a peak that's over
   its limit, and whether a deadline is `met`, `open` or `missed`. Its other figures are compared
   with the simulation's on generated scenarios.
-- That room is left for later air only in a run that would overheat without it, and that a phone
-  that didn't start cool never overheats once it has worked.
+- That a phone that didn't start cool never overheats once it has worked, and that background work
+  that starts after the calls end costs them nothing.
+- Which background kinds leave room under each choice, and the report's line that names it.
+- That counting lost time changes nothing in later intervals, and which core an added tick is charged
+  to.
+- That urgent work, packed or not, changes nothing that the kernel gives the foreground in that
+  interval.
+- That tasks that are still to come or have ended don't slow a run. A week with 200,000 of them
+  takes a few seconds.
 - That a scenario with no air changes gives the report that it did before there were any.
-- That urgent tasks are placed and share exactly as ordinary ones would in their place, and that
-  paused time counts as waiting whenever a task ahead waits.
+- That urgent tasks are placed and share exactly as ordinary ones would in their place, unless
+  they're packed, and that paused time counts as waiting whenever a task ahead waits.
 - The count of moves, and the time at which a task finishes.
 - The choice of core for a task that fits on none. It's compared with a plain version on generated
   phones, where a lone call also has to get as much as any core could give it, and the last of

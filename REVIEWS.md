@@ -1,4 +1,7 @@
 # Reviews
+Each review is of the program as it was then. Bugs 1 to 3 have since been mended, room is made for
+urgent tasks, and background work leaves room for later air first. README.md gives the other gaps as
+limits.
 
 ## 2027-01-09, at 5657dc0
 **Tried,** on the built program: the 23 given cases; about 60 odd or broken inputs and values of
