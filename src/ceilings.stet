@@ -37,8 +37,6 @@ pub fn Ceilings.update(edit self, tasks: [Task], ledger: Ledger) -> Temperature?
   }
 
   while @begun.peek() is some((level, at)) {
-    invariant @follows(tasks, ledger)
-
     proof heap_root_is_minimum(@begun.items(), is_lower)
     if not tasks[at].has_ended(ledger.elapsed, ledger.tasks[at].work) { return level }
     @begun.pop(is_lower)

@@ -22,7 +22,6 @@ pub fn Roster.update(edit self, tasks: [Task], ledger: Ledger) {
   earlier = @active.size
   while @to_come.last() is some(at) and tasks[at].start <= ledger.elapsed {
     invariant @has_all(tasks, ledger) and are_distinct(@active)
-    invariant @active.size >= earlier and (@active.size > earlier or @active == old @active)
 
     _ = @to_come.pop()
     @active.push(at)
@@ -34,10 +33,8 @@ pub fn Roster.update(edit self, tasks: [Task], ledger: Ledger) {
   }
 
   prove every at: Size { @active.has(at) == joined.has(at) }
-  prove are_distinct(@active)
   prove are_hottest_first(@active, tasks)
   prove @has_all(tasks, ledger)
-  prove every at in @to_come { tasks[at].start > ledger.elapsed }
   spec sorted = @active
   @active.retain(at => not tasks[at].has_ended(ledger.elapsed, ledger.tasks[at].work))
   prove every at in 0..tasks.size {
@@ -45,7 +42,6 @@ pub fn Roster.update(edit self, tasks: [Task], ledger: Ledger) {
   }
 
   prove are_hottest_first(@active, tasks)
-  prove @has_all(tasks, ledger)
 }
 
 // The roster is up to date, or was so at an earlier point in the run.

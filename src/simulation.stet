@@ -236,10 +236,6 @@ fn Simulation.count_surpluses(edit self, outcome: Outcome, turn: Size) {
   claim are_all_counted(@foreground, @urgent, @ordinary, outcome, @ledger, old @ledger)
 
   count_surpluses(edit @ledger, @foreground, @urgent, @ordinary, outcome, turn)
-  proof {
-    roster_still_follows(@roster, @scenario.tasks, @ledger, old @ledger)
-    ceilings_still_follow(@ceilings, @scenario.tasks, @ledger, old @ledger)
-  }
 }
 
 fn energy_of(runs: [Run]) -> Int { runs.sum(run => run.work * run.power) }

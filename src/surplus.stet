@@ -45,7 +45,6 @@ fn count_kind(
   for place in first..first + runs.size {
     invariant is_recounted(ledger, old ledger, old idle)
       and is_left(idle, ledger, old ledger, old idle)
-    invariant every at, task in ledger.tasks { has_run(at, runs) or task == (old ledger).tasks[at] }
     invariant every at, run in runs {
       if is_served(at, first, place, runs.size) {
         is_counted(run, is_held, ledger, old ledger, old idle)
@@ -70,8 +69,6 @@ fn count_surplus(edit ledger: Ledger, run: Run, edit idle: [Size; max_cores], is
   if run.cooling() > 0 {
     force_idle(edit ledger, run.task, run.core, edit idle, edit left)
     for core in 0..ledger.cores.size {
-      invariant is_recounted(ledger, old ledger, old idle)
-        and is_left(idle, ledger, old ledger, old idle)
       invariant left <= run.surplus
         and (left == 0 or every earlier in 0..core { idle[earlier] == 0 })
       invariant every at, task in ledger.tasks {

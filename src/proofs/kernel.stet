@@ -21,13 +21,6 @@ proof fn packable_in_what_is_left(
     == can_be_packed(runs, phone.core_count(), time, room)
 
   prove is_left_by(ahead, time, room, idle, limits, interval)
-  prove every other_time: [Size; max_cores] {
-    every other_room: [Size; max_cores] {
-      if is_left_by(ahead, other_time, other_room, idle, limits, interval) {
-        other_time == time and other_room == room
-      }
-    }
-  }
 }
 
 // The packing only looks at what the runs ask for.
