@@ -1,8 +1,5 @@
-import ./helpers { celsius, small_phone }
+import ./helpers { celsius, joule, small_phone, usual }
 import ./thermal { Body }
-
-const joule = 1_000_000_000
-const usual = Limits { chip: celsius(80), case: celsius(40) }
 
 test "heat that's still in a core counts against the case" {
   expect allowance(small_phone(30, 30), usual) == 100 * joule

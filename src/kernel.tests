@@ -1,11 +1,7 @@
 import ./budget { Leavers }
-import ./helpers { celsius, small_phone }
+import ./helpers { celsius, joule, small_phone, usual, watt }
 import ./sharing { Core, Power }
 import ./thermal { Body, Link }
-
-const joule = 1_000_000_000
-const watt = 1_000_000
-const usual = Limits { chip: celsius(80), case: celsius(40) }
 
 // Two 1 J/K cores and a 10 J/K case, with no links, so that a watt for a tick adds a millikelvin.
 fn sealed_phone(first: Temperature, second: Temperature, case: Temperature) -> Phone {

@@ -1,7 +1,6 @@
 // Compares the simulation with plain versions that share none of its code.
 import ./budget { Limits }
-import ./helpers { celsius }
-import ./ledger { Ledger }
+import ./helpers { celsius, run_all }
 import ./report
 import ./scenario { AirChange, Class, Percent, Scenario, Task }
 import ./scenario_file
@@ -315,12 +314,6 @@ test "however the air changes, a phone that has done any work never gets too hot
   }
 }
 
-fn final_ledger(scenario: Scenario) -> Ledger {
-  var simulation = Simulation(scenario)
-  while simulation.ledger.elapsed < scenario.duration { simulation.step() }
-  simulation.ledger
-}
-
 test "however the air changes, background work that starts after my calls costs them nothing" (
   drawn: Drawn,
   span: Small,
@@ -337,8 +330,8 @@ test "however the air changes, background work that starts after my calls costs 
     .filter(task => task.class is :background)
     .map(task => Task { ..task, start: task.start + end, until: none })
 
-  alone = final_ledger(Scenario { ..scenario, tasks: calls })
-  together = final_ledger(Scenario { ..scenario, tasks: calls + backups })
+  alone = run_all(Scenario { ..scenario, tasks: calls }).ledger
+  together = run_all(Scenario { ..scenario, tasks: calls + backups }).ledger
   expect together.tasks[..calls.size] == alone.tasks
 }
 

@@ -1,5 +1,4 @@
-import ./budget { Limits }
-import ./helpers { small_phone }
+import ./helpers { small_phone, usual }
 
 test celsius {
   273_150 => "0.00"
@@ -28,7 +27,7 @@ fn scenario_with(duration: Size, tasks: [Task]) -> Scenario {
   Scenario {
     phone: small_phone(30, 30),
     core_names: ["cpu"],
-    limits: Limits { chip: helpers.celsius(80), case: helpers.celsius(40) },
+    limits: usual,
     interval: 100,
     duration,
     tasks,

@@ -1,10 +1,9 @@
 import ./budget { Limits }
-import ./helpers { celsius }
+import ./helpers { celsius, run_all, watt }
 import ./ledger { CoreTicks, TaskTicks }
 import ./scenario { AirChange, Percent }
 import ./thermal { Body, Link }
 
-const watt = 1_000_000
 const minute = 60_000
 
 // Cores of 0.2 J/K, each with 0.05 W/K to a case of 20 J/K, which has 0.15 W/K to air at 25 °C. So
@@ -20,12 +19,6 @@ fn scenario_with(cores: Size, tasks: [Task]) -> Scenario {
     duration: 20 * minute,
     tasks,
   }
-}
-
-fn run_all(scenario: Scenario) -> Simulation {
-  var simulation = Simulation(scenario)
-  while simulation.ledger.elapsed < scenario.duration { simulation.step() }
-  simulation
 }
 
 fn call(power: Int) -> Task { Task { name: "call", class: :foreground, power } }
