@@ -1,19 +1,24 @@
 // These tests run the real main on a simulated machine.
 import server/scenarios { CommandResult, run_command, start_command }
+import ./inputs { AirChange, Case, Chip, Core, Input, Number, Task, chip_of, four_in_a_row }
 
-// Nothing leaves this phone's one core, so it warms by a degree for each joule. It has room for 7
-// J.
-const sealed = """
-  \{
-    "duration_s": 4, "interval_ms": 1000, "air_c": -1,
-    "case": \{"limit_c": 6, "capacity_j_per_k": 100, "to_air_w_per_k": 0},
-    "chip": \{"limit_c": 6, "cores": [\{"name": "cpu", "capacity_j_per_k": 1, "to_case_w_per_k": 0}]},
-    "tasks": [
-      \{"name": "backup", "class": "background", "power_w": 2, "work_s": 10},
-      \{"name": "call", "class": "foreground", "power_w": 4, "load_percent": 50}
-    ]
+// Nothing leaves this phone's one core, so it warms by a degree for each joule, and can take 7 J.
+fn sealed() -> Input {
+  Input {
+    duration_s: 4,
+    interval_ms: 1000,
+    air_c: -1,
+    case: Case { limit_c: 6, capacity_j_per_k: 100, to_air_w_per_k: 0 },
+    chip: Chip {
+      limit_c: 6,
+      cores: [Core { name: "cpu", capacity_j_per_k: 1, to_case_w_per_k: 0 }],
+    },
+    tasks: [
+      Task { name: "backup", class: :background, power_w: 2, work_s: 10 },
+      Task { name: "call", class: :foreground, power_w: 4, load_percent: 50 },
+    ],
   }
-  """
+}
 
 // The first two seconds take 3 J each. In the third, the call gets half of its 2 J.
 const sealed_report = """
@@ -42,7 +47,21 @@ const sealed_report = """
   """
 
 fn with_tool(scene: fn()) {
-  scenarios.run(main, autostart: false, files: [("sealed.json", sealed)], scene)
+  scenarios.run(main, autostart: false, files: [("sealed.json", sealed().file())], scene)
+}
+
+fn run_on(input: Input, options: Str = "") -> CommandResult {
+  run_command(options, input: input.file())
+}
+
+fn expect_report(options: Str, input: Input, stdout: Str) {
+  with_tool(() => { expect run_on(input, options) == CommandResult { stdout } })
+}
+
+fn expect_mistake(input: Input, message: Str) {
+  with_tool(() => {
+    expect run_on(input) == CommandResult { exit_code: 1, stderr: "heatbudget: {message}\n" }
+  })
 }
 
 // The words in each of the history's rows.
@@ -53,7 +72,7 @@ fn history(report: Str) -> List<Text> {
 test "a whole report, worked by hand, from a file or standard input" with scenarios {
   with_tool(() => {
     expect run_command("sealed.json") == CommandResult { stdout: sealed_report }
-    expect run_command("", input: sealed) == CommandResult { stdout: sealed_report }
+    expect run_on(sealed()) == CommandResult { stdout: sealed_report }
   })
 }
 
@@ -71,17 +90,17 @@ test "the history ends with the run, and has the mean power since the row before
 
 test "without --every, the history has a row for each 20th of the run" with scenarios {
   with_tool(() => {
-    result = run_command("", input: sealed.replace(`"duration_s": 4`, `"duration_s": 60`))
+    result = run_on(Input { ..sealed(), duration_s: 60 })
     expect history(result.stdout).map(row => Text(row.cut(' ').0))
       == List.filled_by(21, at => "{3 * at}.000")
   })
 }
 
 test "the history's columns are as wide as a core's name looks" with scenarios {
+  var input = sealed()
+  input.chip.cores[0].name = "大きいコア"
   with_tool(() => {
-    lines = run_command("", input: sealed.replace("cpu", "大きいコア")).stdout
-      .lines()
-      .map(line => Text(line))
+    lines = run_on(input).stdout.lines().map(line => Text(line))
     expect lines[1].starts_with(" time  大きいコア     case")
     expect lines[2] == "0.000       -1.00    -1.00"
   })
@@ -89,16 +108,20 @@ test "the history's columns are as wide as a core's name looks" with scenarios {
 
 test "the allowance is shown once the tasks could use it all" with scenarios {
   // A case of 0.5 J/K has a budget of 3.5 J.
+  var input = sealed()
+  input.case.capacity_j_per_k = 0.5
   with_tool(() => {
-    rows = history(run_command("", input: sealed.replace(": 100,", ": 0.5,")).stdout)
+    rows = history(run_on(input).stdout)
     expect rows[1..3] == ["1.000 2.00 -1.00 2.00 1.00 3.50", "2.000 2.50 -1.00 0.50 0.00 0.50"]
   })
 }
 
 test "a ceiling adds a column to the history, which still has the whole allowance" with scenarios {
   // Of a budget of 3.5 J, 1 J is kept back. The call goes on to use it.
+  var input = sealed()
+  input.case = Case { ..input.case, capacity_j_per_k: 0.5, ceiling_c: 4 }
   with_tool(() => {
-    report = run_command("", input: sealed.replace(": 100,", `: 0.5, "ceiling_c": 4,`)).stdout
+    report = run_on(input).stdout
     expect report.lines()[1].ends_with("allowance  ceiling")
     expect history(report)[..3] == [
       "0.000 -1.00 -1.00",
@@ -110,41 +133,42 @@ test "a ceiling adds a column to the history, which still has the whole allowanc
 
 test "a run of no time has just its starting temperatures" with scenarios {
   with_tool(() => {
-    result = run_command("", input: sealed.replace(`"duration_s": 4`, `"duration_s": 0`))
+    result = run_on(Input { ..sealed(), duration_s: 0 })
     expect result.exit_code == 0 and history(result.stdout) == ["0.000 -1.00 -1.00"]
   })
 }
 
 test "a phone that was too hot anyway is flagged, and does no work" with scenarios {
   with_tool(() => {
-    report = run_command("", input: sealed.replace(`"air_c": -1`, `"air_c": 7`)).stdout
+    report = run_on(Input { ..sealed(), air_c: 7 }).stdout
     expect report.contains("\ncpu      0         4000             0     4000\n")
     expect report.ends_with("\ncase  7.00   6.00  over the limit\n")
   })
 }
 
 // The rows of the report's last table, for the sealed phone with its parts linked to warm air.
-fn peaks_in(air: Str, case_start: Str) -> List<Text> {
-  input = sealed
-    .replace(`"air_c": -1`, `"air_c": ` + air)
-    .replace(`"to_air_w_per_k": 0`, `"to_air_w_per_k": 1, "start_c": ` + case_start)
-    .replace(`"to_case_w_per_k": 0`, `"to_case_w_per_k": 0.01, "start_c": 6`)
-  run_command("", input: input).stdout.lines().last_items(2).map(row => Text(row))
+fn peaks_in(air_c: Number, case_start: Number) -> List<Text> {
+  var input = Input { ..sealed(), air_c }
+  input.case = Case { ..input.case, to_air_w_per_k: 1, start_c: case_start }
+  input.chip.cores[0] = Core { ..input.chip.cores[0], to_case_w_per_k: 0.01, start_c: 6 }
+  run_on(input).stdout.lines().last_items(2).map(row => Text(row))
 }
 
 test "a peak that's over its limit by a fraction of a millikelvin is marked" with scenarios {
   // A part gains a hundredth of the difference in each interval.
   with_tool(() => {
-    expect peaks_in("6", "6") == ["cpu   6.00   6.00", "case  6.00   6.00"]
-    expect peaks_in("6.002", "6") == ["cpu   6.00   6.00", "case  6.00   6.00  over the limit"]
-    expect peaks_in("6.002", "6.002")
+    expect peaks_in(6, 6) == ["cpu   6.00   6.00", "case  6.00   6.00"]
+    expect peaks_in(6.002, 6) == ["cpu   6.00   6.00", "case  6.00   6.00  over the limit"]
+    expect peaks_in(6.002, 6.002)
       == ["cpu   6.00   6.00  over the limit", "case  6.00   6.00  over the limit"]
   })
 }
 
 test "each mistake has its message and exit code" with scenarios {
+  var twins = sealed()
+  twins.tasks[0].name = "call"
   with_tool(() => {
-    expect run_command("", input: sealed.replace("backup", "call"))
+    expect run_on(twins)
       == CommandResult { exit_code: 1, stderr: "heatbudget: two tasks are named call\n" }
     expect run_command("", input: "").exit_code == 1
     expect run_command("sealed.json --evry 1s").exit_code == 2
@@ -167,70 +191,18 @@ test "a reader that goes away ends the tool with 141" with scenarios {
   })
 }
 
-const usual_case = `"capacity_j_per_k": 70, "to_air_w_per_k": 0.18`
-
-// These build scenarios with the example's air, case, limits and cores.
-fn phone(
-  seconds: Int,
-  cores: [Text],
-  tasks: [Text],
-  links: Str = "[]",
-  case: Str = usual_case,
-) -> Text {
-  """
-    \{
-      "duration_s": {seconds}, "air_c": 28,
-      "case": \{"limit_c": 43, {case}},
-      "chip": \{"limit_c": 75, "cores": [{cores.join(", ")}], "links": {links}},
-      "tasks": [{tasks.join(", ")}]
-    }
-    """
-}
-
-fn core(name: Str) -> Text {
-  """
-    \{"name": "{name}", "capacity_j_per_k": 0.2, "to_case_w_per_k": 0.04}
-    """
-}
-
-fn sealed_core(name: Str, degrees: Str) -> Text {
-  """
-    \{"name": "{name}", "capacity_j_per_k": 0.2, "to_case_w_per_k": 0, "start_c": {degrees}}
-    """
-}
-
-const in_a_row = """
+// The first two calls have to share a core, for the third to have a whole one.
+fn calls_and_backup() -> List<Task> {
   [
-    \{"between": ["cpu0", "cpu1"], "w_per_k": 0.01},
-    \{"between": ["cpu1", "cpu2"], "w_per_k": 0.01},
-    \{"between": ["cpu2", "cpu3"], "w_per_k": 0.01}
+    Task { name: "video", class: :foreground, power_w: 1, load_percent: 40 },
+    Task { name: "share", class: :foreground, power_w: 1, load_percent: 40 },
+    Task { name: "audio", class: :foreground, power_w: 0.3 },
+    Task { name: "backup", class: :background, power_w: 0.1, load_percent: 10 },
   ]
-  """
-
-fn task(name: Str, class: Str, watts: Str, load: Int, start: Int = 0) -> Text {
-  """
-    \{
-      "name": "{name}", "class": "{class}",
-      "power_w": {watts}, "load_percent": {load}, "start_s": {start}
-    }
-    """
-}
-
-fn expect_report(options: Str, input: Str, stdout: Str) {
-  with_tool(() => {
-    expect run_command(options, input: input) == CommandResult { stdout }
-  })
 }
 
 test "two calls share a core to make room for a third, and the backup runs" with scenarios {
-  tasks = [
-    task("video", "foreground", "1", 40),
-    task("share", "foreground", "1", 40),
-    task("audio", "foreground", "0.3", 100),
-    task("backup", "background", "0.1", 10),
-  ]
-
-  input = phone(60, [core("cpu0"), core("cpu1")], tasks)
+  input = Input { duration_s: 60, chip: chip_of(2), tasks: calls_and_backup() }
   expect_report("--every 30s", input, """
     History (s, °C, W)
       time     cpu0     cpu1     case  foreground  background  allowance
@@ -261,16 +233,15 @@ test "two calls share a core to make room for a third, and the backup runs" with
 
 test "room is made on four cores too" with scenarios {
   tasks = [
-    task("video", "foreground", "1.2", 50),
-    task("share", "foreground", "1", 30),
-    task("camera", "foreground", "0.8", 25),
-    task("maps", "foreground", "1", 20),
-    task("audio", "foreground", "0.2", 90),
-    task("backup", "background", "0.1", 10),
+    Task { name: "video", class: :foreground, power_w: 1.2, load_percent: 50 },
+    Task { name: "share", class: :foreground, power_w: 1, load_percent: 30 },
+    Task { name: "camera", class: :foreground, power_w: 0.8, load_percent: 25 },
+    Task { name: "maps", class: :foreground, power_w: 1, load_percent: 20 },
+    Task { name: "audio", class: :foreground, power_w: 0.2, load_percent: 90 },
+    Task { name: "backup", class: :background, power_w: 0.1, load_percent: 10 },
   ]
 
-  input =
-    phone(60, [core("cpu0"), core("cpu1"), core("cpu2"), core("cpu3")], tasks, links: in_a_row)
+  input = Input { duration_s: 60, chip: four_in_a_row(), tasks }
   expect_report("--every 30s", input, """
     History (s, °C, W)
       time     cpu0     cpu1     cpu2     cpu3     case  foreground  background  allowance
@@ -306,14 +277,8 @@ test "room is made on four cores too" with scenarios {
 }
 
 test "room is made for a call that starts later, and the moves are counted" with scenarios {
-  tasks = [
-    task("video", "foreground", "1", 40),
-    task("share", "foreground", "1", 40),
-    task("audio", "foreground", "0.3", 100, start: 5),
-    task("backup", "background", "0.1", 10),
-  ]
-
-  input = phone(10, [core("cpu0"), core("cpu1")], tasks)
+  var input = Input { duration_s: 10, chip: chip_of(2), tasks: calls_and_backup() }
+  input.tasks[2].start_s = 5
   expect_report("--every 5s", input, """
     History (s, °C, W)
       time     cpu0     cpu1     case  foreground  background  allowance
@@ -343,14 +308,8 @@ test "room is made for a call that starts later, and the moves are counted" with
 }
 
 test "making room passes over a core that's too hot" with scenarios {
-  tasks = [
-    task("video", "foreground", "1", 40),
-    task("share", "foreground", "1", 40),
-    task("audio", "foreground", "0.3", 100),
-    task("backup", "background", "0.1", 10),
-  ]
-
-  input = phone(1, [sealed_core("cpu0", "74.9"), core("cpu1"), core("cpu2")], tasks)
+  var input = Input { duration_s: 1, chip: chip_of(3), tasks: calls_and_backup() }
+  input.chip.cores[0] = Core { name: "cpu0", to_case_w_per_k: 0, start_c: 74.9 }
   expect_report("--every 1s", input, """
     History (s, °C, W)
      time     cpu0     cpu1     cpu2     case  foreground  background  allowance
@@ -382,13 +341,13 @@ test "making room passes over a core that's too hot" with scenarios {
 
 test "calls stay where they were placed if no packing holds them all" with scenarios {
   tasks = [
-    task("video", "foreground", "1", 80),
-    task("share", "foreground", "1", 80),
-    task("audio", "foreground", "0.3", 30),
-    task("backup", "background", "0.1", 10),
+    Task { name: "video", class: :foreground, power_w: 1, load_percent: 80 },
+    Task { name: "share", class: :foreground, power_w: 1, load_percent: 80 },
+    Task { name: "audio", class: :foreground, power_w: 0.3, load_percent: 30 },
+    Task { name: "backup", class: :background, power_w: 0.1, load_percent: 10 },
   ]
 
-  input = phone(10, [core("cpu0"), core("cpu1")], tasks)
+  input = Input { duration_s: 10, chip: chip_of(2), tasks }
   expect_report("--every 10s", input, """
     History (s, °C, W)
       time     cpu0     cpu1     case  foreground  background  allowance
@@ -419,16 +378,16 @@ test "calls stay where they were placed if no packing holds them all" with scena
 test "calls stay where they were placed if only a cleverer packing holds them all" with scenarios {
   // 50 + 30 + 20 and 40 + 30 + 30 would fit.
   tasks = [
-    task("a", "foreground", "0.5", 50),
-    task("b", "foreground", "0.3", 40),
-    task("c", "foreground", "1", 30),
-    task("d", "foreground", "0.3", 30),
-    task("e", "foreground", "1.5", 30),
-    task("f", "foreground", "1.5", 20),
-    task("backup", "background", "0.1", 10),
+    Task { name: "a", class: :foreground, power_w: 0.5, load_percent: 50 },
+    Task { name: "b", class: :foreground, power_w: 0.3, load_percent: 40 },
+    Task { name: "c", class: :foreground, power_w: 1, load_percent: 30 },
+    Task { name: "d", class: :foreground, power_w: 0.3, load_percent: 30 },
+    Task { name: "e", class: :foreground, power_w: 1.5, load_percent: 30 },
+    Task { name: "f", class: :foreground, power_w: 1.5, load_percent: 20 },
+    Task { name: "backup", class: :background, power_w: 0.1, load_percent: 10 },
   ]
 
-  input = phone(10, [core("cpu0"), core("cpu1")], tasks)
+  input = Input { duration_s: 10, chip: chip_of(2), tasks }
   expect_report("--every 10s", input, """
     History (s, °C, W)
       time     cpu0     cpu1     case  foreground  background  allowance
@@ -461,12 +420,13 @@ test "calls stay where they were placed if only a cleverer packing holds them al
 
 test "identical backups take turns at the time of a core that's too hot for them" with scenarios {
   tasks = [
-    task("a", "background", "1", 100),
-    task("b", "background", "1", 100),
-    task("c", "background", "1", 100),
+    Task { name: "a", class: :background, power_w: 1 },
+    Task { name: "b", class: :background, power_w: 1 },
+    Task { name: "c", class: :background, power_w: 1 },
   ]
 
-  input = phone(30, [core("cpu0"), sealed_core("cpu1", "75")], tasks)
+  var input = Input { duration_s: 30, chip: chip_of(2), tasks }
+  input.chip.cores[1] = Core { name: "cpu1", to_case_w_per_k: 0, start_c: 75 }
   expect_report("--every 30s", input, """
     History (s, °C, W)
       time     cpu0     cpu1     case  foreground  background  allowance
@@ -494,17 +454,22 @@ test "identical backups take turns at the time of a core that's too hot for them
 }
 
 test "a call that keeps heat back loses nothing after two backups" with scenarios {
-  tasks = """
-    \{
-      "name": "call", "class": "foreground", "power_w": 3.5, "load_percent": 90,
-      "start_s": 900, "until_s": 1500, "ceiling_c": 33, "lead_s": 600
+  tasks = [
+    Task {
+      name: "call",
+      class: :foreground,
+      power_w: 3.5,
+      load_percent: 90,
+      start_s: 900,
+      until_s: 1500,
+      ceiling_c: 33,
+      lead_s: 600,
     },
-    \{"name": "update", "class": "background", "power_w": 1.8},
-    \{"name": "backup", "class": "background", "power_w": 1.8}
-    """
+    Task { name: "update", class: :background, power_w: 1.8 },
+    Task { name: "backup", class: :background, power_w: 1.8 },
+  ]
 
-  input =
-    phone(1800, [core("cpu0"), core("cpu1"), core("cpu2"), core("cpu3")], [tasks], links: in_a_row)
+  input = Input { duration_s: 1800, chip: four_in_a_row(), tasks }
   expect_report("--every 150s", input, """
     History (s, °C, W)
         time     cpu0     cpu1     cpu2     cpu3     case  foreground  background  allowance  ceiling
@@ -547,20 +512,31 @@ test "a call that keeps heat back loses nothing after two backups" with scenario
 }
 
 test "the lowest ceiling counts, until its task stops or finishes" with scenarios {
-  tasks = """
-    \{
-      "name": "briefing", "class": "foreground", "power_w": 1, "load_percent": 50,
-      "start_s": 50, "work_s": 10, "ceiling_c": 31, "lead_s": 20
+  tasks = [
+    Task {
+      name: "briefing",
+      class: :foreground,
+      power_w: 1,
+      load_percent: 50,
+      start_s: 50,
+      work_s: 10,
+      ceiling_c: 31,
+      lead_s: 20,
     },
-    \{
-      "name": "chat", "class": "foreground", "power_w": 0.4, "load_percent": 50,
-      "start_s": 60, "until_s": 100, "ceiling_c": 38
+    Task {
+      name: "chat",
+      class: :foreground,
+      power_w: 0.4,
+      load_percent: 50,
+      start_s: 60,
+      until_s: 100,
+      ceiling_c: 38,
     },
-    \{"name": "backup", "class": "background", "power_w": 1.5}
-    """
+    Task { name: "backup", class: :background, power_w: 1.5 },
+  ]
 
-  case = `"capacity_j_per_k": 7, "to_air_w_per_k": 0.18, "ceiling_c": 33`
-  input = phone(120, [core("cpu0"), core("cpu1")], [tasks], case: case)
+  case = Case { capacity_j_per_k: 7, ceiling_c: 33 }
+  input = Input { duration_s: 120, case, chip: chip_of(2), tasks }
   expect_report("--every 10s", input, """
     History (s, °C, W)
        time     cpu0     cpu1     case  foreground  background  allowance  ceiling
@@ -600,17 +576,13 @@ test "the lowest ceiling counts, until its task stops or finishes" with scenario
 
 test "an update that's due runs under a ceiling that stops all other background work"
     with scenarios {
-  tasks = """
-    \{"name": "update", "class": "background", "power_w": 1, "work_s": 10, "due_s": 40},
-    \{
-      "name": "maps", "class": "background", "power_w": 1, "load_percent": 50,
-      "work_s": 5, "due_s": 200
-    },
-    \{"name": "backup", "class": "background", "power_w": 1}
-    """
+  tasks = [
+    Task { name: "update", class: :background, power_w: 1, work_s: 10, due_s: 40 },
+    Task { name: "maps", class: :background, power_w: 1, load_percent: 50, work_s: 5, due_s: 200 },
+    Task { name: "backup", class: :background, power_w: 1 },
+  ]
 
-  case = usual_case + `, "ceiling_c": 28`
-  input = phone(60, [core("cpu0"), core("cpu1")], [tasks], case: case)
+  input = Input { duration_s: 60, case: Case { ceiling_c: 28 }, chip: chip_of(2), tasks }
   expect_report("--every 20s", input, """
     History (s, °C, W)
       time     cpu0     cpu1     case  foreground  background  allowance  ceiling
@@ -645,13 +617,13 @@ test "an update that's due runs under a ceiling that stops all other background 
 }
 
 test "an urgent update takes the whole core, with no ceiling" with scenarios {
-  tasks = """
-    \{"name": "update", "class": "background", "power_w": 0.5, "work_s": 18, "due_s": 48},
-    \{"name": "backup", "class": "background", "power_w": 0.4},
-    \{"name": "photos", "class": "background", "power_w": 0.3}
-    """
+  tasks = [
+    Task { name: "update", class: :background, power_w: 0.5, work_s: 18, due_s: 48 },
+    Task { name: "backup", class: :background, power_w: 0.4 },
+    Task { name: "photos", class: :background, power_w: 0.3 },
+  ]
 
-  input = phone(60, [core("cpu0")], [tasks]).replace(`"air_c"`, `"interval_ms": 300, "air_c"`)
+  input = Input { duration_s: 60, interval_ms: 300, chip: chip_of(1), tasks }
   expect_report("--every 15s", input, """
     History (s, °C, W)
       time     cpu0     case  foreground  background  allowance
@@ -684,14 +656,14 @@ test "an urgent update takes the whole core, with no ceiling" with scenarios {
 }
 
 test "an urgent update is paused for a throttled call, and misses its deadline" with scenarios {
-  tasks = """
-    \{"name": "call", "class": "foreground", "power_w": 1.8, "start_s": 10, "until_s": 40},
-    \{"name": "update", "class": "background", "power_w": 1.2, "work_s": 30, "due_s": 45},
-    \{"name": "backup", "class": "background", "power_w": 0.3, "load_percent": 50}
-    """
+  tasks = [
+    Task { name: "call", class: :foreground, power_w: 1.8, start_s: 10, until_s: 40 },
+    Task { name: "update", class: :background, power_w: 1.2, work_s: 30, due_s: 45 },
+    Task { name: "backup", class: :background, power_w: 0.3, load_percent: 50 },
+  ]
 
-  case = `"capacity_j_per_k": 7, "to_air_w_per_k": 0.1, "start_c": 42`
-  input = phone(60, [core("cpu0"), core("cpu1")], [tasks], case: case)
+  case = Case { capacity_j_per_k: 7, to_air_w_per_k: 0.1, start_c: 42 }
+  input = Input { duration_s: 60, case, chip: chip_of(2), tasks }
   expect_report("--every 10s", input, """
     History (s, °C, W)
       time     cpu0     cpu1     case  foreground  background  allowance
@@ -729,24 +701,31 @@ test "an urgent update is paused for a throttled call, and misses its deadline" 
 
 test "an urgent update that stops holds nothing up, and a lead may reach back past time 0"
     with scenarios {
-  tasks = """
-    \{
-      "name": "call", "class": "foreground", "power_w": 1, "load_percent": 50,
-      "start_s": 20, "until_s": 40, "ceiling_c": 36, "lead_s": 100
+  tasks = [
+    Task {
+      name: "call",
+      class: :foreground,
+      power_w: 1,
+      load_percent: 50,
+      start_s: 20,
+      until_s: 40,
+      ceiling_c: 36,
+      lead_s: 100,
     },
-    \{
-      "name": "patch", "class": "background", "power_w": 1, "load_percent": 10,
-      "work_s": 0.03, "due_s": 10
+    Task {
+      name: "patch",
+      class: :background,
+      power_w: 1,
+      load_percent: 10,
+      work_s: 0.03,
+      due_s: 10,
     },
-    \{
-      "name": "update", "class": "background", "power_w": 1, "work_s": 20,
-      "until_s": 15, "due_s": 30
-    },
-    \{"name": "backup", "class": "background", "power_w": 1}
-    """
+    Task { name: "update", class: :background, power_w: 1, work_s: 20, until_s: 15, due_s: 30 },
+    Task { name: "backup", class: :background, power_w: 1 },
+  ]
 
-  case = `"capacity_j_per_k": 7, "to_air_w_per_k": 0.18, "start_c": 40`
-  input = phone(60, [core("cpu0"), core("cpu1")], [tasks], case: case)
+  case = Case { capacity_j_per_k: 7, start_c: 40 }
+  input = Input { duration_s: 60, case, chip: chip_of(2), tasks }
   expect_report("--every 10s", input, """
     History (s, °C, W)
       time     cpu0     cpu1     case  foreground  background  allowance  ceiling
@@ -784,38 +763,27 @@ test "an urgent update that stops holds nothing up, and a lead may reach back pa
     """)
 }
 
-fn expect_mistake(task: Text, message: Str) {
-  with_tool(() => {
-    expect run_command("", input: phone(60, [core("cpu0"), core("cpu1")], [task]))
-      == CommandResult { exit_code: 1, stderr: "heatbudget: {message}\n" }
-  })
-}
-
 test "a ceiling above the case's limit is a mistake" with scenarios {
-  expect_mistake(
-    `{"name": "call", "class": "foreground", "power_w": 1, "ceiling_c": 43.001}`,
-    "task call: ceiling_c can't be above case.limit_c",
-  )
+  call = Task { name: "call", class: :foreground, power_w: 1, ceiling_c: 43.001 }
+  input = Input { duration_s: 60, chip: chip_of(2), tasks: [call] }
+  expect_mistake(input, "task call: ceiling_c can't be above case.limit_c")
 }
 
 test "a deadline for endless work is a mistake" with scenarios {
-  expect_mistake(
-    `{"name": "update", "class": "background", "power_w": 1, "due_s": 30}`,
-    "task update: due_s needs a work_s",
-  )
-}
-
-// Puts a scenario from `phone` in other air, with changes that are each a time and a temperature.
-fn in_air(input: Str, air: Int, changes: [(Str, Str)]) -> Text {
-  entries = changes.map(((at, degrees)) => "\{\"at_s\": {at}, \"air_c\": {degrees}}")
-  input.replace(`"air_c": 28`, "\"air_c\": {air}, \"air_changes\": [{entries.join(", ")}]")
+  update = Task { name: "update", class: :background, power_w: 1, due_s: 30 }
+  input = Input { duration_s: 60, chip: chip_of(2), tasks: [update] }
+  expect_mistake(input, "task update: due_s needs a work_s")
 }
 
 test "a call that's carried out into the yard loses time only once the case has warmed"
     with scenarios {
-  cores = List.filled_by(4, at => core("cpu{at}"))
-  tasks = [task("video", "foreground", "2.6", 80), task("audio", "foreground", "0.6", 20)]
-  input = in_air(phone(1800, cores, tasks, in_a_row), 22, [("600", "35"), ("1500", "22")])
+  tasks = [
+    Task { name: "video", class: :foreground, power_w: 2.6, load_percent: 80 },
+    Task { name: "audio", class: :foreground, power_w: 0.6, load_percent: 20 },
+  ]
+
+  air_changes = [AirChange { at_s: 600, air_c: 35 }, AirChange { at_s: 1500, air_c: 22 }]
+  input = Input { duration_s: 1800, air_c: 22, air_changes, chip: four_in_a_row(), tasks }
   expect_report("--every 150s", input, """
     History (s, °C, W)
         time     cpu0     cpu1     cpu2     cpu3     case      air  foreground  background  allowance
@@ -858,8 +826,14 @@ test "a call that's carried out into the yard loses time only once the case has 
 
 test "an idle phone follows the air, and changes from the end of the run on never come"
     with scenarios {
-  changes = [("120", "30"), ("360", "-5.5"), ("600", "10"), ("900", "12")]
-  expect_report("--every 120s", in_air(phone(600, [core("cpu0")], []), 20, changes), """
+  air_changes = [
+    AirChange { at_s: 120, air_c: 30 },
+    AirChange { at_s: 360, air_c: -5.5 },
+    AirChange { at_s: 600, air_c: 10 },
+    AirChange { at_s: 900, air_c: 12 },
+  ]
+  input = Input { duration_s: 600, air_c: 20, air_changes, chip: chip_of(1) }
+  expect_report("--every 120s", input, """
     History (s, °C, W)
        time     cpu0     case      air  foreground  background  allowance
       0.000    20.00    20.00    20.00
@@ -885,8 +859,10 @@ test "an idle phone follows the air, and changes from the end of the run on neve
 }
 
 test "a phone that's brought in from air over its limit works once it has cooled" with scenarios {
-  input = phone(300, [core("cpu0")], [task("call", "foreground", "1", 50)])
-  expect_report("--every 30s", in_air(input, 45, [("60", "22")]), """
+  tasks = [Task { name: "call", class: :foreground, power_w: 1, load_percent: 50 }]
+  air_changes = [AirChange { at_s: 60, air_c: 22 }]
+  input = Input { duration_s: 300, air_c: 45, air_changes, chip: chip_of(1), tasks }
+  expect_report("--every 30s", input, """
     History (s, °C, W)
        time     cpu0     case      air  foreground  background  allowance
       0.000    45.00    45.00    45.00
@@ -918,17 +894,15 @@ test "a phone that's brought in from air over its limit works once it has cooled
 }
 
 test "a ceiling stops ordinary work only while the air in force is at or above it" with scenarios {
-  tasks = """
-    \{"name": "backup", "class": "background", "power_w": 1, "work_s": 60},
-    \{
-      "name": "update", "class": "background", "power_w": 1,
-      "start_s": 400, "work_s": 100, "due_s": 1200
-    }
-    """
+  tasks = [
+    Task { name: "backup", class: :background, power_w: 1, work_s: 60 },
+    Task { name: "update", class: :background, power_w: 1, start_s: 400, work_s: 100, due_s: 1200 },
+  ]
 
-  case = usual_case + `, "ceiling_c": 33`
-  input = phone(900, [core("cpu0"), core("cpu1")], [tasks], case: case)
-  expect_report("--every 100s", in_air(input, 22, [("300", "35"), ("600", "22")]), """
+  air_changes = [AirChange { at_s: 300, air_c: 35 }, AirChange { at_s: 600, air_c: 22 }]
+  case = Case { ceiling_c: 33 }
+  input = Input { duration_s: 900, air_c: 22, air_changes, case, chip: chip_of(2), tasks }
+  expect_report("--every 100s", input, """
     History (s, °C, W)
        time     cpu0     cpu1     case      air  foreground  background  allowance  ceiling
       0.000    22.00    22.00    22.00    22.00
@@ -966,8 +940,10 @@ test "a ceiling stops ordinary work only while the air in force is at or above i
 }
 
 test "an empty list of air changes adds no column" with scenarios {
-  input = phone(60, [core("cpu0")], [task("call", "foreground", "1", 50)])
-  expect_report("--every 30s", each(input, in_air(input, 28, [])), """
+  tasks = [Task { name: "call", class: :foreground, power_w: 1, load_percent: 50 }]
+  var input = Input { duration_s: 60, chip: chip_of(1), tasks }
+  if each(false, true) { input.air_changes = [] }
+  expect_report("--every 30s", input, """
     History (s, °C, W)
       time     cpu0     case  foreground  background  allowance
      0.000    28.00    28.00
@@ -991,43 +967,44 @@ test "an empty list of air changes adds no column" with scenarios {
 }
 
 test "a change that never comes into force still adds the column" with scenarios {
+  input = Input {
+    duration_s: 60,
+    air_changes: [AirChange { at_s: 60, air_c: 35 }],
+    chip: chip_of(1),
+  }
+
   with_tool(() => {
-    input = in_air(phone(60, [core("cpu0")], []), 28, [("60", "35")])
-    expect history(run_command("--every 1m", input: input).stdout)
+    expect history(run_on(input, "--every 1m").stdout)
       == ["0.000 28.00 28.00 28.00", "60.000 28.00 28.00 28.00 0.00 0.00 ample"]
   })
 }
 
-fn expect_air_mistake(changes: [(Str, Str)], message: Str) {
-  input = in_air(phone(60, [core("cpu0")], [task("call", "foreground", "1", 100)]), 28, changes)
-  with_tool(() => {
-    expect run_command("", input: input)
-      == CommandResult { exit_code: 1, stderr: "heatbudget: {message}\n" }
-  })
+fn call_in(air_changes: List<AirChange>) -> Input {
+  call = Task { name: "call", class: :foreground, power_w: 1 }
+  Input { duration_s: 60, air_changes, chip: chip_of(1), tasks: [call] }
 }
 
 test "two air changes at one time are a mistake" with scenarios {
-  expect_air_mistake(
-    [("30", "30"), ("30", "25")],
-    "air_changes[1].at_s must be after the one before",
-  )
+  input = call_in([AirChange { at_s: 30, air_c: 30 }, AirChange { at_s: 30, air_c: 25 }])
+  expect_mistake(input, "air_changes[1].at_s must be after the one before")
 }
 
 test "an air change inside an interval is a mistake" with scenarios {
-  expect_air_mistake(
-    [("30.05", "30")],
-    "air_changes[0].at_s must be a whole number of 100 ms intervals",
-  )
+  input = call_in([AirChange { at_s: 30.05, air_c: 30 }])
+  expect_mistake(input, "air_changes[0].at_s must be a whole number of 100 ms intervals")
 }
 
 test "a change to air at the case's limit is a mistake" with scenarios {
-  expect_air_mistake([("30", "43")], "air_changes[0].air_c must be below case.limit_c")
+  input = call_in([AirChange { at_s: 30, air_c: 43 }])
+  expect_mistake(input, "air_changes[0].air_c must be below case.limit_c")
 }
 
 test "a core named case is a mistake" with scenarios {
-  input = phone(1, [core("cpu0"), core("case")], [task("call", "foreground", "1", 100)])
+  call = Task { name: "call", class: :foreground, power_w: 1 }
+  var input = Input { duration_s: 1, chip: chip_of(2), tasks: [call] }
+  input.chip.cores[1].name = "case"
   with_tool(() => {
-    result = run_command("", input: input)
+    result = run_on(input)
     expect result.exit_code == 1 and result.stdout == ""
     expect result.stderr.contains("chip.cores[1].name")
   })
@@ -1035,9 +1012,14 @@ test "a core named case is a mistake" with scenarios {
 
 // The history's headings, with every column that a scenario can add.
 fn headings(core_name: Str, task_name: Str) -> List<Text>? {
-  tasks = [task(task_name, "foreground", "1", 100)]
-  input = phone(1, [core(core_name)], tasks, case: usual_case + `, "ceiling_c": 40`)
-  result = run_command("", input: in_air(input, 28, [("0.5", "30")]))
+  result = run_on(Input {
+    duration_s: 1,
+    air_changes: [AirChange { at_s: 0.5, air_c: 30 }],
+    case: Case { ceiling_c: 40 },
+    chip: Chip { cores: [Core { name: core_name }] },
+    tasks: [Task { name: task_name, class: :foreground, power_w: 1 }],
+  })
+
   if result.exit_code == 1 and result.stderr.contains("chip.cores[0].name") { return none }
   result.stdout.lines()[1].words().map(word => Text(word))
 }
@@ -1056,20 +1038,16 @@ test "a core's name is refused just when the history has such a column, and a ta
   })
 }
 
-const three_updates = """
-  \{
-    "name": "mail", "class": "background", "power_w": 1, "load_percent": 40,
-    "work_s": 20, "due_s": 55
-  },
-  \{
-    "name": "maps", "class": "background", "power_w": 1, "load_percent": 40,
-    "work_s": 20, "due_s": 55
-  },
-  \{"name": "update", "class": "background", "power_w": 0.3, "work_s": 45, "due_s": 55}
-  """
+fn three_updates() -> List<Task> {
+  [
+    Task { name: "mail", class: :background, power_w: 1, load_percent: 40, work_s: 20, due_s: 55 },
+    Task { name: "maps", class: :background, power_w: 1, load_percent: 40, work_s: 20, due_s: 55 },
+    Task { name: "update", class: :background, power_w: 0.3, work_s: 45, due_s: 55 },
+  ]
+}
 
 test "two urgent tasks share a core to make room for a third, and all are on time" with scenarios {
-  input = phone(100, [core("cpu0"), core("cpu1")], [three_updates])
+  input = Input { duration_s: 100, chip: chip_of(2), tasks: three_updates() }
   expect_report("--every 25s", input, """
     History (s, °C, W)
        time     cpu0     cpu1     case  foreground  background  allowance
@@ -1106,8 +1084,9 @@ test "two urgent tasks share a core to make room for a third, and all are on tim
 }
 
 test "room is made for urgent tasks in what a call has left" with scenarios {
-  tasks = [task("audio", "foreground", "0.3", 20), three_updates]
-  expect_report("--every 25s", phone(100, [core("cpu0"), core("cpu1")], tasks), """
+  audio = Task { name: "audio", class: :foreground, power_w: 0.3, load_percent: 20 }
+  input = Input { duration_s: 100, chip: chip_of(2), tasks: [audio] + three_updates() }
+  expect_report("--every 25s", input, """
     History (s, °C, W)
        time     cpu0     cpu1     case  foreground  background  allowance
       0.000    28.00    28.00    28.00
@@ -1144,15 +1123,12 @@ test "room is made for urgent tasks in what a call has left" with scenarios {
 }
 
 test "a backup that's stopped with a tick of work left loses all that time" with scenarios {
-  tasks = """
-    \{
-      "name": "call", "class": "foreground", "power_w": 1,
-      "start_s": 60, "until_s": 660, "ceiling_c": 28
-    },
-    \{"name": "backup", "class": "background", "power_w": 1, "work_s": 60.001}
-    """
+  tasks = [
+    Task { name: "call", class: :foreground, power_w: 1, start_s: 60, until_s: 660, ceiling_c: 28 },
+    Task { name: "backup", class: :background, power_w: 1, work_s: 60.001 },
+  ]
 
-  input = phone(900, List.filled_by(4, at => core("cpu{at}")), [tasks], in_a_row)
+  input = Input { duration_s: 900, chip: four_in_a_row(), tasks }
   expect_report("--every 150s", input, """
     History (s, °C, W)
        time     cpu0     cpu1     cpu2     cpu3     case  foreground  background  allowance  ceiling
@@ -1188,12 +1164,13 @@ test "a backup that's stopped with a tick of work left loses all that time" with
 }
 
 test "a short sync waits for its load's share of a call's time" with scenarios {
-  tasks = """
-    \{"name": "call", "class": "foreground", "power_w": 0.5, "until_s": 30},
-    \{"name": "sync", "class": "background", "power_w": 0.5, "load_percent": 50, "work_s": 0.01}
-    """
+  tasks = [
+    Task { name: "call", class: :foreground, power_w: 0.5, until_s: 30 },
+    Task { name: "sync", class: :background, power_w: 0.5, load_percent: 50, work_s: 0.01 },
+  ]
 
-  expect_report("--every 30s", phone(60, [core("cpu0")], [tasks]), """
+  input = Input { duration_s: 60, chip: chip_of(1), tasks }
+  expect_report("--every 30s", input, """
     History (s, °C, W)
       time     cpu0     case  foreground  background  allowance
      0.000    28.00    28.00
@@ -1217,23 +1194,32 @@ test "a short sync waits for its load's share of a call's time" with scenarios {
     """)
 }
 
-// Cores that hold much heat, in air that's about to warm to 0.1 °C under the case's limit.
-fn slow_phone(seconds: Int, cores: Int, capacity: Int, to_air: Str, tasks: [Text]) -> Text {
-  entries = List.filled_by(cores, at => core("cpu{at}").replace("0.2", "{capacity}"))
-  case = `"capacity_j_per_k": 20, "to_air_w_per_k": ` + to_air
-  in_air(phone(seconds, entries, tasks, case: case), 22, [("{seconds / 2}", "42.9")])
+// A core that holds much heat, in air that's about to warm to 0.1 °C under the case's limit.
+fn slow_phone(tasks: [Task]) -> Input {
+  Input {
+    duration_s: 2400,
+    air_c: 22,
+    air_changes: [AirChange { at_s: 1200, air_c: 42.9 }],
+    case: Case { capacity_j_per_k: 20, to_air_w_per_k: 0.5 },
+    chip: chip_of(1, capacity_j_per_k: 5),
+    tasks,
+  }
 }
 
 test "a backup that a call's ceiling puts off leaves room, and the call doesn't" with scenarios {
-  tasks = """
-    \{
-      "name": "call", "class": "foreground", "power_w": 2, "load_percent": 60,
-      "until_s": 900, "ceiling_c": 30
+  input = slow_phone([
+    Task {
+      name: "call",
+      class: :foreground,
+      power_w: 2,
+      load_percent: 60,
+      until_s: 900,
+      ceiling_c: 30,
     },
-    \{"name": "backup", "class": "background", "power_w": 2, "work_s": 300}
-    """
+    Task { name: "backup", class: :background, power_w: 2, work_s: 300 },
+  ])
 
-  expect_report("--every 300s", slow_phone(2400, 1, 5, "0.5", [tasks]), """
+  expect_report("--every 300s", input, """
     History (s, °C, W)
         time     cpu0     case      air  foreground  background  allowance  ceiling
        0.000    22.00    22.00    22.00
@@ -1266,15 +1252,12 @@ test "a backup that a call's ceiling puts off leaves room, and the call doesn't"
 }
 
 test "an urgent update that starts after a call leaves room, and the call doesn't" with scenarios {
-  tasks = """
-    \{"name": "call", "class": "foreground", "power_w": 2, "load_percent": 60, "until_s": 900},
-    \{
-      "name": "update", "class": "background", "power_w": 2,
-      "start_s": 900, "work_s": 300, "due_s": 1400
-    }
-    """
+  input = slow_phone([
+    Task { name: "call", class: :foreground, power_w: 2, load_percent: 60, until_s: 900 },
+    Task { name: "update", class: :background, power_w: 2, start_s: 900, work_s: 300, due_s: 1400 },
+  ])
 
-  expect_report("--every 300s", slow_phone(2400, 1, 5, "0.5", [tasks]), """
+  expect_report("--every 300s", input, """
     History (s, °C, W)
         time     cpu0     case      air  foreground  background  allowance
        0.000    22.00    22.00    22.00
@@ -1311,8 +1294,16 @@ test "an urgent update that starts after a call leaves room, and the call doesn'
 }
 
 test "calls that would overheat the phone by themselves leave room" with scenarios {
-  tasks = List.filled_by(4, at => task("t{at}", "foreground", "3", 100))
-  expect_report("--every 100s", slow_phone(600, 4, 2, "1", tasks), """
+  input = Input {
+    duration_s: 600,
+    air_c: 22,
+    air_changes: [AirChange { at_s: 300, air_c: 42.9 }],
+    case: Case { capacity_j_per_k: 20, to_air_w_per_k: 1 },
+    chip: chip_of(4, capacity_j_per_k: 2),
+    tasks: List.filled_by(4, at => Task { name: "t{at}", class: :foreground, power_w: 3 }),
+  }
+
+  expect_report("--every 100s", input, """
     History (s, °C, W)
        time     cpu0     cpu1     cpu2     cpu3     case      air  foreground  background  allowance
       0.000    22.00    22.00    22.00    22.00    22.00    22.00
