@@ -1,7 +1,7 @@
 // These tests run the real main on a simulated machine. They cover its input, output and exit
 // codes. Those in reports/ use the same helpers to check what it reports, a subject to a file.
 import server/scenarios { CommandResult, run_command, start_command }
-import ./reports/inputs { Case, Chip, Core, Input, Task }
+import ./reports/inputs { Case, Chip, Core, Input, Task, chip_of }
 
 pub fn with_tool(scene: fn()) {
   scenarios.run(main, autostart: false, files: [("sealed.json", sealed().file())], scene)
@@ -94,6 +94,25 @@ test "each mistake has its message and exit code" with scenarios {
       }
     }
   })
+}
+
+test "--every is held to the interval, which is 100 ms by default" with scenarios {
+  call = Task { name: "call", class: :foreground, power_w: 1 }
+  input = Input { duration_s: 10, chip: chip_of(1), tasks: [call] }
+  with_tool(() => {
+    expect run_on(input, "--every 250ms") == CommandResult {
+      exit_code: 2,
+      stderr: "heatbudget: --every must be one or more whole 100 ms intervals\n",
+    }
+  })
+}
+
+test "an interval that's too long for a link is a mistake" with scenarios {
+  call = Task { name: "call", class: :foreground, power_w: 1 }
+  expect_mistake(
+    Input { duration_s: 10, interval_ms: 5000, chip: chip_of(1), tasks: [call] },
+    "the link from cpu0 to the case carries heat so fast that interval_ms must be at most 2500",
+  )
 }
 
 test "a reader that goes away ends the tool with 141" with scenarios {

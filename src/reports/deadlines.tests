@@ -1,7 +1,7 @@
 // Deadlines, which make background work urgent.
-import server/scenarios
+import server/scenarios { CommandResult, run_command }
 import ./inputs { Case, Input, Task, chip_of }
-import ../main { expect_mistake, expect_report }
+import ../main { expect_mistake, expect_report, with_tool }
 
 test "an update that's due runs under a ceiling that stops all other background work"
     with scenarios {
@@ -197,3 +197,63 @@ test "a deadline for endless work is a mistake" with scenarios {
   input = Input { duration_s: 60, chip: chip_of(2), tasks: [update] }
   expect_mistake(input, "task update: due_s needs a work_s")
 }
+
+test "a task that has stopped unfinished is open if the run ends before it's due" with scenarios {
+  tasks = [
+    Task { name: "case", class: :foreground, power_w: 1, load_percent: 50 },
+    Task { name: "update", class: :background, power_w: 1, work_s: 30, until_s: 10, due_s: 100 },
+  ]
+
+  input = Input { duration_s: 41, chip: chip_of(2), tasks }
+  with_tool(() => {
+    scenarios.write_file("phone.json", input.file())
+    expect run_command("phone.json") == CommandResult { stdout: stopped_report }
+  })
+}
+
+const stopped_report = """
+  History (s, °C, W)
+    time     cpu0     cpu1     case  foreground  background  allowance
+   0.000    28.00    28.00    28.00
+   2.100    32.32    36.64    28.01        0.50        1.00      ample
+   4.200    35.16    42.31    28.03        0.50        1.00      ample
+   6.300    37.02    46.02    28.06        0.50        1.00      ample
+   8.400    38.25    48.46    28.09        0.50        1.00      ample
+  10.500    39.07    47.67    28.13        0.50        0.76      ample
+  12.600    39.61    40.92    28.16        0.50        0.00      ample
+  14.700    39.98    36.51    28.19        0.50        0.00      ample
+  16.800    40.23    33.64    28.21        0.50        0.00      ample
+  18.900    40.40    31.76    28.23        0.50        0.00      ample
+  21.000    40.51    30.54    28.24        0.50        0.00      ample
+  23.100    40.60    29.75    28.26        0.50        0.00      ample
+  25.200    40.66    29.24    28.27        0.50        0.00      ample
+  27.300    40.70    28.91    28.29        0.50        0.00      ample
+  29.400    40.73    28.70    28.30        0.50        0.00      ample
+  31.500    40.76    28.56    28.32        0.50        0.00      ample
+  33.600    40.78    28.48    28.33        0.50        0.00      ample
+  35.700    40.80    28.43    28.34        0.50        0.00      ample
+  37.800    40.82    28.40    28.36        0.50        0.00      ample
+  39.900    40.83    28.39    28.37        0.50        0.00      ample
+  41.000    40.84    28.39    28.38        0.50        0.00      ample
+
+  Tasks (s)
+  task    class          ran  lost to cooling  waited for a core  moves  finished
+  case    foreground  20.500            0.000              0.000      0         -
+  update  background  10.000            0.000              0.000      0        no
+
+  Deadlines (s)
+  task        due  urgent from  result
+  update  100.000            -    open
+
+  Cores (ticks of 1 ms)
+  core   work  forced idle  natural idle  elapsed
+  cpu0  20500            0         20500    41000
+  cpu1  10000            0         31000    41000
+
+  Peaks (°C)
+  part   peak  limit
+  cpu0  40.84  75.00
+  cpu1  49.74  75.00
+  case  28.38  43.00
+
+  """

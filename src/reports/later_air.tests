@@ -149,3 +149,52 @@ test "calls that would overheat the phone by themselves leave room" with scenari
 
     """)
 }
+
+test "an update that a ceiling puts off may have to leave room, and be late" with scenarios {
+  input = slow_phone([
+    Task {
+      name: "call",
+      class: :foreground,
+      power_w: 2,
+      load_percent: 60,
+      until_s: 900,
+      ceiling_c: 30,
+    },
+    Task { name: "backup", class: :background, power_w: 2, work_s: 300, due_s: 1450 },
+  ])
+
+  expect_report("--every 300s", input, """
+    History (s, °C, W)
+        time     cpu0     case      air  foreground  background  allowance  ceiling
+       0.000    22.00    22.00    22.00
+     300.000    52.27    24.18    22.00        1.20        0.18      ample    30.00
+     600.000    54.15    24.37    22.00        1.20        0.00      ample    30.00
+     900.000    54.37    24.39    22.00        1.20        0.00      ample    30.00
+    1200.000    43.30    23.58    22.00        0.00        0.64      ample        -
+    1500.000    43.24    42.92    42.90        0.00        0.11       0.02        -
+    1800.000    43.23    42.92    42.90        0.00        0.01       0.02        -
+    2100.000    43.23    42.92    42.90        0.00        0.01       0.02        -
+    2400.000    43.23    42.92    42.90        0.00        0.01       0.02        -
+
+    Tasks (s)
+    task    class           ran  lost to cooling  waited for a core  moves  finished
+    call    foreground  540.000            0.000              0.000      0         -
+    backup  background  144.683         1715.317            540.000      0        no
+
+    Deadlines (s)
+    task         due  urgent from  result
+    backup  1450.000      904.800  missed
+
+    Cores (ticks of 1 ms)
+    core    work  forced idle  natural idle  elapsed
+    cpu0  684683      1715317             0  2400000
+
+    Peaks (°C)
+    part   peak  limit
+    cpu0  54.37  75.00
+    case  42.92  43.00
+
+    Room for later air was left by background work.
+
+    """)
+}

@@ -1,6 +1,6 @@
 // Which of a task's lost time is cooling, and which is waiting.
 import server/scenarios
-import ./inputs { Core, Input, Task, chip_of, four_in_a_row }
+import ./inputs { Case, Core, Input, Task, chip_of, four_in_a_row }
 import ../main { expect_report }
 
 test "identical backups take turns at the time of a core that's too hot for them" with scenarios {
@@ -106,6 +106,72 @@ test "a short sync waits for its load's share of a call's time" with scenarios {
     part   peak  limit
     cpu0  40.61  75.00
     case  28.20  43.00
+
+    """)
+}
+
+test "a nearly finished call that the packing would hold never waits, though it isn't packed"
+    with scenarios {
+  tasks = [
+    Task { name: "call", class: :foreground, power_w: 1, load_percent: 60 },
+    Task { name: "ring", class: :foreground, power_w: 1, work_s: 0.01 },
+  ]
+
+  input = Input { duration_s: 10, air_c: 43, chip: chip_of(1), tasks }
+  expect_report("--every 10s", input, """
+    History (s, °C, W)
+      time     cpu0     case  foreground  background  allowance
+     0.000    43.00    43.00
+    10.000    43.00    43.00        0.00        0.00       0.00
+
+    Tasks (s)
+    task  class         ran  lost to cooling  waited for a core  moves  finished
+    call  foreground  0.000            6.000              0.000      0         -
+    ring  foreground  0.000            4.000              0.000      0        no
+
+    Cores (ticks of 1 ms)
+    core  work  forced idle  natural idle  elapsed
+    cpu0     0        10000             0    10000
+
+    Peaks (°C)
+    part   peak  limit
+    cpu0  43.00  75.00
+    case  43.00  43.00
+
+    """)
+}
+
+test "nearly finished backups take turns at the natural idle, and wait for the rest"
+    with scenarios {
+  tasks = [
+    Task { name: "call", class: :foreground, power_w: 0.5, load_percent: 50 },
+    Task { name: "mail", class: :background, power_w: 1, work_s: 0.01 },
+    Task { name: "maps", class: :background, power_w: 1, work_s: 0.01 },
+  ]
+
+  input = Input { duration_s: 30, case: Case { ceiling_c: 28 }, chip: chip_of(2), tasks }
+  expect_report("--every 30s", input, """
+    History (s, °C, W)
+      time     cpu0     cpu1     case  foreground  background  allowance  ceiling
+     0.000    28.00    28.00    28.00
+    30.000    34.31    28.07    28.09        0.25        0.00      ample    28.00
+
+    Tasks (s)
+    task  class          ran  lost to cooling  waited for a core  moves  finished
+    call  foreground  15.000            0.000              0.000      0         -
+    mail  background   0.000           22.500              7.500      0        no
+    maps  background   0.000           22.500              7.500      0        no
+
+    Cores (ticks of 1 ms)
+    core   work  forced idle  natural idle  elapsed
+    cpu0  15000        15000             0    30000
+    cpu1      0        30000             0    30000
+
+    Peaks (°C)
+    part   peak  limit
+    cpu0  34.31  75.00
+    cpu1  28.07  75.00
+    case  28.09  43.00
 
     """)
 }

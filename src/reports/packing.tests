@@ -313,3 +313,38 @@ test "room is made for urgent tasks in what a call has left" with scenarios {
 
     """)
 }
+
+test "ordinary tasks aren't packed, though they would all fit" with scenarios {
+  tasks = [
+    Task { name: "mail", class: :background, power_w: 1, load_percent: 40 },
+    Task { name: "maps", class: :background, power_w: 1, load_percent: 40 },
+    Task { name: "backup", class: :background, power_w: 0.3 },
+  ]
+
+  input = Input { duration_s: 60, chip: chip_of(2), tasks }
+  expect_report("--every 30s", input, """
+    History (s, °C, W)
+      time     cpu0     cpu1     case  foreground  background  allowance
+     0.000    28.00    28.00    28.00
+    30.000    42.74    38.25    28.34        0.00        0.98      ample
+    60.000    43.15    38.65    28.71        0.00        0.98      ample
+
+    Tasks (s)
+    task    class          ran  lost to cooling  waited for a core  moves  finished
+    mail    background  24.000            0.000              0.000      0         -
+    maps    background  24.000            0.000              0.000      0         -
+    backup  background  36.000            0.000             24.000      0         -
+
+    Cores (ticks of 1 ms)
+    core   work  forced idle  natural idle  elapsed
+    cpu0  60000            0             0    60000
+    cpu1  24000            0         36000    60000
+
+    Peaks (°C)
+    part   peak  limit
+    cpu0  43.15  75.00
+    cpu1  38.65  75.00
+    case  28.71  43.00
+
+    """)
+}

@@ -1,7 +1,7 @@
 // The table of peaks, and phones that are over a limit.
 import server/scenarios
-import ./inputs { Case, Core, Input, Number }
-import ../main { run_on, sealed, with_tool }
+import ./inputs { Case, Core, Input, Number, Task, chip_of }
+import ../main { expect_report, run_on, sealed, with_tool }
 
 test "a phone that was too hot anyway is flagged, and does no work" with scenarios {
   with_tool(() => {
@@ -27,4 +27,31 @@ test "a peak that's over its limit by a fraction of a millikelvin is marked" wit
     expect peaks_in(6.002, 6.002)
       == ["cpu   6.00   6.00  over the limit", "case  6.00   6.00  over the limit"]
   })
+}
+
+test "a core that starts over its limit is marked, even in a run of no time" with scenarios {
+  call = Task { name: "call", class: :foreground, power_w: 1 }
+  var input = Input { duration_s: 0, chip: chip_of(2), tasks: [call] }
+  input.chip.cores[1].start_c = 80
+  expect_report("", input, """
+    History (s, °C, W)
+     time     cpu0     cpu1     case  foreground  background  allowance
+    0.000    28.00    80.00    28.00
+
+    Tasks (s)
+    task  class         ran  lost to cooling  waited for a core  moves  finished
+    call  foreground  0.000            0.000              0.000      0         -
+
+    Cores (ticks of 1 ms)
+    core  work  forced idle  natural idle  elapsed
+    cpu0     0            0             0        0
+    cpu1     0            0             0        0
+
+    Peaks (°C)
+    part   peak  limit
+    cpu0  28.00  75.00
+    cpu1  80.00  75.00  over the limit
+    case  28.00  43.00
+
+    """)
 }
