@@ -2,14 +2,21 @@
 # Runs the built program, $PROGRAM, on long, crowded and extreme scenarios, and checks its reports.
 set -eu
 
-# scenario SECONDS INTERVAL TASKS CAPACITY CONDUCTANCE POWER AIR LIMIT [CALLS] [CEILING]
-# [CHANGES] has 16 cores, all linked. The first CALLS tasks, or else four, are in the foreground.
-# With a CEILING, each of them has it, and half of the other tasks have deadlines, spread over the
-# run. The air changes CHANGES times, to just under the limit and back by turns.
+# A check changes some of these, as in `check tasks=20000 ceiling=35`.
+defaults() {
+  seconds=86400 interval=100
+  capacity=0.5 conductance=0.1  # of each of the 16 cores, which are all linked, and of the case
+  air=25 limit=43
+  tasks=8 power=1.5
+  calls=4    # how many of the tasks are in the foreground
+  ceiling=   # each call's. With one, half of the other tasks have deadlines, spread over the run
+  changes=0  # how often the air changes, to just under the limit and back by turns
+}
+
 scenario() {
-  awk -v seconds="$1" -v interval="$2" -v tasks="$3" -v capacity="$4" -v rate="$5" -v power="$6" \
-    -v air="$7" -v limit="$8" -v calls="${9:-4}" -v ceiling="${10:-}" \
-    -v changes="${11:-0}" 'BEGIN {
+  awk -v seconds="$seconds" -v interval="$interval" -v capacity="$capacity" -v rate="$conductance" \
+    -v air="$air" -v limit="$limit" -v tasks="$tasks" -v power="$power" -v calls="$calls" \
+    -v ceiling="$ceiling" -v changes="$changes" 'BEGIN {
     printf "{\"duration_s\": %s, \"interval_ms\": %s, \"air_c\": %s,\n", seconds, interval, air
     if (changes) {
       printf "\"air_changes\": ["
@@ -43,8 +50,13 @@ scenario() {
 # Each core's ticks sum to the elapsed time, the tasks are charged for all the forced idle, some work
 # was done, and nothing got too hot.
 check() {
-  scenario "$@" | "$PROGRAM" > report
-  awk -v seconds="$1" '
+  defaults
+  for setting; do
+    eval ": \"\$${setting%%=*}\"; $setting"  # `set -u` refuses a name that has no default
+  done
+
+  scenario | "$PROGRAM" > report
+  awk -v seconds="$seconds" '
     /^(History|Tasks|Deadlines|Cores|Peaks) / { section = $1; getline; next }
     NF == 0 { next }
     section == "Tasks" { sub(/\./, "", $4); lost += $4 }
@@ -57,21 +69,27 @@ check() {
   ' report || { echo "wrong report for $*"; tail -40 report; exit 1; }
 }
 
-check 86400 100 8 0.5 0.1 1.5 25 43             # a whole day
-check 10 100 20000 0.5 0.1 1.5 25 43            # many tasks
-check 10 100 20000 0.5 0.1 1.5 25 43 20000      # all of them calls, which no packing holds
-check 1000000 10000 40 10000 500 100 -100 200   # the largest numbers
-check 1000000 10000 40 10000 0 100 -100 200     # the same, with no way to cool
-check 10 1 40 0.000002 0.001 0.000001 25 25.01  # the smallest
+many="seconds=10 tasks=20000"
+largest="seconds=1000000 interval=10000 tasks=40 capacity=10000 conductance=500 power=100
+  air=-100 limit=200"
+smallest="seconds=10 interval=1 tasks=40 capacity=0.000002 conductance=0.001 power=0.000001
+  limit=25.01"
+
+check                         # a whole day
+check $many
+check $many calls=20000       # which no packing holds
+check $largest
+check $largest conductance=0  # with no way to cool
+check $smallest
 
 # With ceilings and deadlines.
-check 86400 100 8 0.5 0.1 1.5 25 43 1 35              # a whole day
-check 10 100 20000 0.5 0.1 1.5 25 43 4 35             # many deadlines
-check 10 100 20000 0.5 0.1 1.5 25 43 20000 35         # many ceilings
-check 1000000 10000 40 10000 500 100 -100 200 4 -100  # the most heat kept back
+check calls=1 ceiling=35            # a whole day
+check $many ceiling=35              # many deadlines
+check $many calls=20000 ceiling=35  # many ceilings
+check $largest ceiling=-100         # the most heat kept back
 
 # With changes of air.
-check 86400 1000 8 5 0.1 1.5 25 43 1 35 86400           # a whole day, with one in every interval
-check 86400 100 8 0.5 0.1 1.5 25 43 1 35 24             # and with one every hour
-check 10 100 20000 0.5 0.1 1.5 25 43 4 35 10            # many tasks
-check 1000000 10000 40 10000 500 100 -100 200 4 "" 100  # the largest swings
+check calls=1 ceiling=35 changes=86400 interval=1000 capacity=5  # one in every interval of a day
+check calls=1 ceiling=35 changes=24                              # one every hour
+check $many ceiling=35 changes=10
+check $largest changes=100                                       # the largest swings
