@@ -68,7 +68,7 @@ spec fn spare_above(phone: Phone, limits: Limits, level: Temperature) -> Int {
 }
 
 // The heat that a core can take before it reaches the chip's limit.
-pub fn room(phone: Phone, limits: Limits, core: Size) -> Heat {
+pub fn headroom(phone: Phone, limits: Limits, core: Size) -> Heat {
   require core < phone.core_count()
 
   body = phone.bodies[core]

@@ -29,9 +29,9 @@ test "later air never adds to the allowance, even if the core holds more than th
   expect allowance(phone, usual, celsius(21)) == 100 * joule
 }
 
-test "a core has room up to the chip's limit" {
-  expect room(small_phone(70, 30), usual, 0) == 10 * joule
-  expect room(small_phone(each(80, 81), 30), usual, 0) == 0
+test "a core has headroom up to the chip's limit" {
+  expect headroom(small_phone(70, 30), usual, 0) == 10 * joule
+  expect headroom(small_phone(each(80, 81), 30), usual, 0) == 0
 }
 
 test "a limit may be reached, but not passed by a nanojoule" {

@@ -1,6 +1,6 @@
 // Finds the time that tasks lose by crowding onto cool cores, which would otherwise look as if heat
 // had nothing to do with it.
-import ./budget { Limits, room }
+import ./budget { Limits, headroom }
 import ./sharing { Run, Supply, Ticks, forgone_on, is_served, spent, spent_on }
 import ./thermal { Phone, max_cores }
 
@@ -62,7 +62,7 @@ fn with_most_forgone(
 
     offered = min(run.asked, spare[core])
     forgone = min(offered - run.slot, left[core])
-    if forgone > best.forgone and offered * run.power > room(phone, limits, core) {
+    if forgone > best.forgone and offered * run.power > headroom(phone, limits, core) {
       best = Run { ..run, forgone: Ticks(forgone), hot_core: core }
     }
   }
@@ -100,7 +100,7 @@ spec fn is_too_hot(core: Int, heat: Int, phone: Phone, limits: Limits) -> Bool {
   body.heat + heat > body.capacity * limits.chip
 }
 
-// The run forgoes only what a core had time for, but not room.
+// The run forgoes only what a core had time for, but not headroom.
 spec fn is_charged(
   run: Run,
   earlier: Run,

@@ -4,7 +4,7 @@ part proofs/kernel
 import random
 import ./budget {
   Limits, Outlook, allowance, cooling_is_safe, is_safe, is_under, is_within,
-  keeping_back_stays_under, kept_back, room, safe_is_within, spending_is_safe,
+  keeping_back_stays_under, kept_back, headroom, safe_is_within, spending_is_safe,
 }
 import ./crowding { charge_hot_cores, none_is_kept_waiting }
 import ./packing { are_well_chosen, can_be_packed, choice_stands, choose_cores }
@@ -143,13 +143,13 @@ pub fn run_interval(
   }
 
   // A foreground task that's too hot for its core moves to the coolest one that it fits on, except
-  // in an interval in which room is made.
+  // in an interval in which the foreground is packed.
   claim are_well_chosen(
     foreground,
     old foreground,
     predicted(old phone),
     Supply { cores: [interval; max_cores], total: interval * max_cores },
-    Supply { cores: rooms(predicted(old phone), limits), total: result.allowance },
+    Supply { cores: headrooms(predicted(old phone), limits), total: result.allowance },
     :foreground,
   )
 
@@ -161,7 +161,7 @@ pub fn run_interval(
     }
   }
 
-  // The same goes for urgent work, in the time and the room that the foreground has left.
+  // The same goes for urgent work, in the time and the headroom that the foreground has left.
   claim if none_waits(foreground)
       and is_packable_after(foreground, old urgent, predicted(old phone), limits, interval) {
     every run in urgent {
@@ -234,7 +234,7 @@ pub fn run_interval(
   var left = calls.left, is_urgent_held = false
   if foreground.any(run => run.cooling() > 0) { left = 0 }
   prove is_packable_after(foreground, urgent, idle, limits, interval)
-      == can_be_packed(urgent, phone.core_count(), time.cores, rooms(phone, limits)) by {
+      == can_be_packed(urgent, phone.core_count(), time.cores, headrooms(phone, limits)) by {
     packable_in_what_is_left(foreground, urgent, time.cores, phone, idle, limits, interval)
   }
 
@@ -315,12 +315,17 @@ fn serve(
     old runs,
     old phone,
     old time,
-    Supply { cores: rooms(old phone, limits), total: allowed },
+    Supply { cores: headrooms(old phone, limits), total: allowed },
     kind,
   )
 
   claim if kind.may_pack
-      and can_be_packed(old runs, phone.core_count(), (old time).cores, rooms(old phone, limits)) {
+      and can_be_packed(
+        old runs,
+        phone.core_count(),
+        (old time).cores,
+        headrooms(old phone, limits),
+      ) {
     every run in runs {
       run.slot == run.asked and (run.work == run.asked or run.power > result.left)
     }
@@ -329,10 +334,15 @@ fn serve(
   claim if has_surplus(old runs) {
     result.is_held
       == (kind.may_pack
-        and can_be_packed(old runs, phone.core_count(), (old time).cores, rooms(old phone, limits)))
+        and can_be_packed(
+          old runs,
+          phone.core_count(),
+          (old time).cores,
+          headrooms(old phone, limits),
+        ))
   }
 
-  var heat = Supply { cores: rooms(phone, limits), total: allowed }
+  var heat = Supply { cores: headrooms(phone, limits), total: allowed }
   is_held = choose_cores(edit runs, phone, time, heat, kind)
   spec chosen = runs
   first = whose_turn(turn, runs.size)
@@ -340,11 +350,12 @@ fn serve(
   spec (slotted, offered) = (runs, heat)
   share(edit runs, :heat, edit heat, first)
 
-  // A core only gets what it has room for, and the case gets nothing.
+  // A core only gets what it has headroom for, and the case gets nothing.
   prove every core in 0..max_cores { 0 <= spent_on(core, runs, :heat) <= offered.cores[core] }
   prove spent_on(max_cores, runs, :heat) == 0
 
-  // What the cores offered was their room, so an equal share of one is an equal share of the other.
+  // What the cores offered was their headroom, so an equal share of one is an equal share of the
+  // other.
   prove every amount: Size {
     every run in runs {
       if could_each_have(amount, run.core, runs, [], allowed, old phone, limits) {
@@ -395,7 +406,7 @@ pub fn whose_turn(turn: Size, runs: Size) -> Size {
   (turn + Int(scrambler.next() >> 32)) % runs
 }
 
-fn rooms(phone: Phone, limits: Limits) -> [Size; max_cores] {
+fn headrooms(phone: Phone, limits: Limits) -> [Size; max_cores] {
   claim every core, heat in result {
     heat
       == if core < phone.core_count() {
@@ -406,7 +417,7 @@ fn rooms(phone: Phone, limits: Limits) -> [Size; max_cores] {
   }
 
   var heat = [Size(0); max_cores]
-  for core in 0..phone.core_count() { heat[core] = room(phone, limits, core) }
+  for core in 0..phone.core_count() { heat[core] = headroom(phone, limits, core) }
   heat
 }
 
@@ -482,10 +493,10 @@ pub spec fn are_planned(runs: [Run], requests: [Run], phone: Phone) -> Bool {
 
 // The packing finds a core for every run, in a whole interval on this `idle` phone.
 pub spec fn is_packable(runs: [Run], idle: Phone, limits: Limits, interval: Ticks) -> Bool {
-  can_be_packed(runs, idle.core_count(), [interval; max_cores], rooms(idle, limits))
+  can_be_packed(runs, idle.core_count(), [interval; max_cores], headrooms(idle, limits))
 }
 
-// It finds a core for every run in the time and the room that those `ahead` have left.
+// It finds a core for every run in the time and the headroom that those `ahead` have left.
 pub spec fn is_packable_after(
   ahead: [Run],
   runs: [Run],
@@ -495,9 +506,9 @@ pub spec fn is_packable_after(
 ) -> Bool {
   opaque
   any time: [Size; max_cores] {
-    any room: [Size; max_cores] {
-      is_left_by(ahead, time, room, idle, limits, interval)
-        and can_be_packed(runs, idle.core_count(), time, room)
+    any headroom: [Size; max_cores] {
+      is_left_by(ahead, time, headroom, idle, limits, interval)
+        and can_be_packed(runs, idle.core_count(), time, headroom)
     }
   }
 }
@@ -505,14 +516,14 @@ pub spec fn is_packable_after(
 spec fn is_left_by(
   runs: [Run],
   time: [Size; max_cores],
-  room: [Size; max_cores],
+  headroom: [Size; max_cores],
   idle: Phone,
   limits: Limits,
   interval: Ticks,
 ) -> Bool {
   every core in 0..max_cores {
     time[core] == interval - spent_on(core, runs, :time) - forgone_on(core, runs)
-      and room[core] == max(rooms(idle, limits)[core] - spent_on(core, runs, :heat), 0)
+      and headroom[core] == max(headrooms(idle, limits)[core] - spent_on(core, runs, :heat), 0)
   }
 }
 
@@ -527,7 +538,7 @@ spec fn gets_all_that_fits(runs: [Run], left: Int, phone: Phone, limits: Limits)
   }
 }
 
-// A run forgoes time only if its own core is full, and another has no room for what it asks.
+// A run forgoes time only if its own core is full, and another has no headroom for what it asks.
 spec fn are_crowded_by_heat(
   runs: [Run],
   phone: Phone,
@@ -545,7 +556,7 @@ spec fn are_crowded_by_heat(
 }
 
 // A run that's throttled has had every tick that an equal share pays for. What's shared is the
-// allowance and the room on an `idle` phone's cores, less what the runs `ahead` have spent.
+// allowance and the headroom on an `idle` phone's cores, less what the runs `ahead` have spent.
 spec fn have_equal_shares(
   runs: [Run],
   ahead: [Run],
@@ -562,7 +573,8 @@ spec fn have_equal_shares(
   }
 }
 
-// There's this much heat for each run, and room for it on `core`, and it pays for any run's tick.
+// There's this much heat for each run, and headroom for it on `core`, and it pays for any run's
+// tick.
 spec fn could_each_have(
   amount: Int,
   core: Int,

@@ -115,7 +115,7 @@ test "a hot call takes the backup's cooler core" {
 }
 
 test "background work is paused for a throttled call, even if it would fit" {
-  // The call can do 50 ticks on either core, which leaves the other with room for the backup.
+  // The call can do 50 ticks on either core, which leaves the other with headroom for the backup.
   var phone = sealed_phone(celsius(80) - 100, celsius(80) - 100, celsius(20))
   (call, backup, _) = call_and_backup(edit phone)
   expect (call.work, backup.slot, backup.work) == (50, 100, 0)
@@ -231,7 +231,7 @@ test "a kind that leaves room gets what earlier kinds leave of the smaller allow
 }
 
 test "later kinds of work are paused for a throttled task, even if they would fit" {
-  // Each core has room for 50 ticks.
+  // Each core has headroom for 50 ticks.
   phone = sealed_phone(celsius(80) - 50, celsius(80) - 50, celsius(20))
   expect three_kinds(phone, [60], [10]) == [(50, 10, 0), (0, 10, 0), (0, 10, 0)]
   expect three_kinds(phone, [], [60]) == [(50, 10, 0), (0, 10, 0)]
@@ -251,14 +251,15 @@ test "every task is served first once in each cycle" (cycle: u32, more: u8) {
 }
 
 type Small = Int where 0 <= it <= 12
-data DrawnCore { size: Small, room: Small }
+data DrawnCore { size: Small, headroom: Small }
 data DrawnRun { power: Small, asked: Small, last_core: Small? }
 type DrawnCores = List<DrawnCore> where 1 <= it.size <= 5
 type DrawnRuns = List<DrawnRun> where it.size <= 8
 
-// No heat flows in this phone. Its allowance is ample, but a core has room for a few tasks at most.
+// No heat flows in this phone. Its allowance is ample, but a core has headroom for a few tasks at
+// most.
 fn phone_with(cores: [DrawnCore]) -> Phone {
-  bodies = cores.map(core => Body.at(usual.chip - core.room, 2 + 3 * core.size))
+  bodies = cores.map(core => Body.at(usual.chip - core.headroom, 2 + 3 * core.size))
   case = Body.at(celsius(20), 1_000_000)
   Phone { bodies: bodies + [case], links: [], air: celsius(20), to_air: 0 }
 }
@@ -289,9 +290,9 @@ fn plain_cores(runs: [Run], time: [Int], bodies: [Body], is_foreground: Bool) ->
       others = List.filled_by(chosen.size, at => at).filter(at => chosen[at] == core)
       times = others.map(at => Int(runs[at].asked))
       heats = others.map(at => runs[at].asked * runs[at].power)
-      room = bodies[core].capacity * usual.chip - bodies[core].heat
+      headroom = bodies[core].capacity * usual.chip - bodies[core].heat
       (free_time, likely_time) = plain_prospects(run.asked, 1, time[core], times)
-      (free_heat, likely_heat) = plain_prospects(run.asked, run.power, room, heats)
+      (free_heat, likely_heat) = plain_prospects(run.asked, run.power, headroom, heats)
       Offer {
         core,
         time: if is_foreground { (likely_time, free_time) } else { (0, 0) },
@@ -299,7 +300,7 @@ fn plain_cores(runs: [Run], time: [Int], bodies: [Body], is_foreground: Bool) ->
         free: min(free_time, free_heat),
         appeal: (
           run.last_core == core,
-          -((bodies[core].heat + min(heats.sum(), room)) / bodies[core].capacity),
+          -((bodies[core].heat + min(heats.sum(), headroom)) / bodies[core].capacity),
           -core,
         ),
       }
@@ -315,7 +316,7 @@ fn plain_cores(runs: [Run], time: [Int], bodies: [Body], is_foreground: Bool) ->
   chosen
 }
 
-// The README's rule for making room. It's none if some run finds no core.
+// The README's rule for packing. It's none if some run finds no core.
 fn plain_packing(runs: [Run], time: [Int], cores: [Body]) -> List<Int>? {
   var chosen = List.filled(runs.size, -1)
   for at in List.filled_by(runs.size, at => at).sorted_by(at => (-runs[at].asked, at)) {
@@ -345,7 +346,7 @@ test "calls that the packing holds lose no time" (cores: DrawnCores, calls: Draw
 }
 
 // The packing is only tried if the runs ask too much of a core where they were first placed.
-fn plain_cores_with_room(
+fn plain_cores_or_packing(
   runs: [Run],
   time: [Int],
   cores: [Body],
@@ -362,8 +363,8 @@ fn plain_cores_with_room(
   chosen
 }
 
-test "a small call gives up the only core that has room for a large one" {
-  var phone = phone_with([DrawnCore { size: 1, room: 2 }, DrawnCore { size: 4, room: 3 }])
+test "a small call gives up the only core that has headroom for a large one" {
+  var phone = phone_with([DrawnCore { size: 1, headroom: 2 }, DrawnCore { size: 4, headroom: 3 }])
   var foreground = [Run { task: 0, power: 3, asked: 3 }, Run { task: 1, power: 6, asked: 6 }]
   var background = List<Run>()
   _ = run_without_urgent(edit phone, usual, 13, edit foreground, edit background)
@@ -382,7 +383,7 @@ test "both classes are placed as a plain version places them" (
   var background = runs_of(backups, cores.size)
   _ = run_without_urgent(edit phone, usual, 13, edit foreground, edit background)
   expect foreground.map(run => Int(run.core))
-    == plain_cores_with_room(foreground, time, bodies[..cores.size], true)
+    == plain_cores_or_packing(foreground, time, bodies[..cores.size], true)
   if foreground.any(run => run.slot < run.asked) { return }
 
   for run in foreground {
@@ -393,7 +394,7 @@ test "both classes are placed as a plain version places them" (
   expect background.map(run => Int(run.core)) == plain_cores(background, time, bodies, false)
 }
 
-test "room is made for urgent tasks in what the calls leave, and takes nothing from the calls" (
+test "urgent tasks are packed in what the calls leave, and that takes nothing from the calls" (
   cores: DrawnCores,
   calls: DrawnRuns,
   updates: DrawnRuns,
@@ -413,7 +414,7 @@ test "room is made for urgent tasks in what the calls leave, and takes nothing f
     expect urgent.all(run => run.slot == run.asked and (are_paused or run.work == run.asked))
   }
 
-  expect urgent.map(run => Int(run.core)) == plain_cores_with_room(urgent, time, bodies, false)
+  expect urgent.map(run => Int(run.core)) == plain_cores_or_packing(urgent, time, bodies, false)
 }
 
 test "a lone call gets as much as any core could give it" (
@@ -424,8 +425,8 @@ test "a lone call gets as much as any core could give it" (
   var phone = phone_with(cores)
   var foreground = runs_of([call], cores.size), background = runs_of(backups, cores.size)
   _ = run_without_urgent(edit phone, usual, 13, edit foreground, edit background)
-  most_room = cores.map(core => core.room * (2 + 3 * core.size)).max() else 0
-  expect foreground[0].work == min(foreground[0].asked, most_room / foreground[0].power)
+  most_headroom = cores.map(core => core.headroom * (2 + 3 * core.size)).max() else 0
+  expect foreground[0].work == min(foreground[0].asked, most_headroom / foreground[0].power)
 }
 
 // An earlier task can't know what will join it. With one power, no tick is lost to rounding.
@@ -444,8 +445,8 @@ test "the last task to be placed gets at least what any other core had to spare"
   for core, body in phone.bodies[..cores.size] {
     if core == last.core { continue }
     time = 13 - all_runs.filter(run => run.core == core).sum(run => Int(run.slot))
-    room = body.capacity * usual.chip - body.heat
-    expect last.work >= min(last.asked, min(time, room / last.power))
+    headroom = body.capacity * usual.chip - body.heat
+    expect last.work >= min(last.asked, min(time, headroom / last.power))
   }
 }
 

@@ -98,7 +98,7 @@ spec fn has_no_idle(ledger: Ledger, earlier: Ledger) -> Bool {
   every core in 0..ledger.cores.size { idled(core, ledger, earlier) == 0 }
 }
 
-// A core that has no room for this much heat was kept idle.
+// A core that has no headroom for this much heat was kept idle.
 spec fn was_too_hot(
   heat: Int,
   phone: Phone,
@@ -112,7 +112,7 @@ spec fn was_too_hot(
   }
 }
 
-// A core that has no room for this much heat was kept idle, and another was full.
+// A core that has no headroom for this much heat was kept idle, and another was full.
 spec fn has_fled(
   heat: Int,
   phone: Phone,
@@ -127,7 +127,8 @@ spec fn has_fled(
   }
 }
 
-// Each core's natural idle is no more than the task was given, or else the core had room for it.
+// Each core's natural idle is no more than the task was given, or else the core had headroom for
+// it.
 spec fn waits_for_no_hot_core(
   task: Int,
   power: Int,

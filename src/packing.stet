@@ -1,4 +1,4 @@
-// Makes room for tasks that would all fit on the cores, if they were packed more tightly.
+// Packs tasks that would all fit on the cores, but don't where they were first placed.
 part proofs/packing
 
 import ./placement {
@@ -37,54 +37,60 @@ pub fn choose_cores(
   is_held
 }
 
-// Starts from empty cores, and gives each run the first that has time and room for it. Those that
-// ask for most go first, and equals keep their order. Returns whether every run found a core. A
-// trial moves none.
+// Starts from empty cores, and gives each run the first that has time and headroom for it. Those
+// that ask for most go first, and equals keep their order. Returns whether every run found a core.
+// A trial moves none.
 fn pack(
   edit runs: [Run],
   cores: Size,
   time: [Size; max_cores],
-  room: [Size; max_cores],
+  headroom: [Size; max_cores],
   is_trial: Bool,
 ) -> Bool {
   proved require cores <= max_cores
-  claim result == can_be_packed(old runs, cores, time, room)
+  claim result == can_be_packed(old runs, cores, time, headroom)
   claim are_only_moved(runs, old runs)
   claim if is_trial { runs == old runs }
   claim if result and not is_trial {
-    are_packed(runs, cores, time, room) and all_fit(runs, time, room)
+    are_packed(runs, cores, time, headroom) and all_fit(runs, time, headroom)
   }
 
   // The runs' order matters to the sharing, and a sorted copy would allocate. So there's a pass for
   // each number of ticks that's asked for.
-  var time_left = time, room_left = room, done_from = max_interval + 1
+  var time_left = time, headroom_left = headroom, done_from = max_interval + 1
   spec var packed = runs
   while most_asked_below(done_from, runs) is some(ticks) {
     decreases done_from
     invariant are_only_moved(packed, old runs) and runs == if is_trial { old runs } else { packed }
-    invariant are_packed_until(done_from, runs.size, packed, cores, time, room)
-    invariant is_left(time_left, room_left, packed_before(done_from, runs.size, packed), time, room)
+    invariant are_packed_until(done_from, runs.size, packed, cores, time, headroom)
+    invariant is_left(
+      time_left,
+      headroom_left,
+      packed_before(done_from, runs.size, packed),
+      time,
+      headroom,
+    )
 
     proof next_pass(ticks, done_from, packed)
     for at in 0..runs.size {
       invariant are_only_moved(packed, old runs)
         and runs == if is_trial { old runs } else { packed }
-      invariant are_packed_until(ticks, at, packed, cores, time, room)
-      invariant is_left(time_left, room_left, packed_before(ticks, at, packed), time, room)
+      invariant are_packed_until(ticks, at, packed, cores, time, headroom)
+      invariant is_left(time_left, headroom_left, packed_before(ticks, at, packed), time, headroom)
 
       proof next_run(ticks, at, packed)
       if runs[at].asked != ticks { continue }
       heat = ticks * runs[at].power
-      core = first_core_with(ticks, heat, cores, time_left, room_left) else {
-        proof stuck_for_good(at, packed, old runs, cores, time, room)
+      core = first_core_with(ticks, heat, cores, time_left, headroom_left) else {
+        proof stuck_for_good(at, packed, old runs, cores, time, headroom)
         return false
       }
 
       spec earlier = packed
       spec packed = packed.with_item_at(at, Run { ..packed[at], core })
-      proof one_more_is_packed(at, packed, earlier, cores, time, room)
+      proof one_more_is_packed(at, packed, earlier, cores, time, headroom)
       time_left[core] -= ticks
-      room_left[core] -= heat
+      headroom_left[core] -= heat
       if not is_trial { runs[at].core = core }
     }
 
@@ -92,7 +98,7 @@ fn pack(
   }
 
   proof all_done(done_from, packed)
-  prove ask_alike(packed, old runs) and are_packed(packed, cores, time, room)
+  prove ask_alike(packed, old runs) and are_packed(packed, cores, time, headroom)
   true
 }
 
@@ -113,12 +119,12 @@ fn first_core_with(
   heat: Size,
   cores: Size,
   time: [Size; max_cores],
-  room: [Size; max_cores],
+  headroom: [Size; max_cores],
 ) -> Core? {
   proved require cores <= max_cores
 
   for core in 0..cores {
-    if ticks <= time[core] and heat <= room[core] { return core }
+    if ticks <= time[core] and heat <= headroom[core] { return core }
   }
 
   none
@@ -161,23 +167,23 @@ pub spec fn can_be_packed(
   runs: [Run],
   cores: Int,
   time: [Size; max_cores],
-  room: [Size; max_cores],
+  headroom: [Size; max_cores],
 ) -> Bool {
   opaque
   any packed: List<Run> {
-    ask_alike(packed, runs) and are_packed(packed, cores, time, room)
+    ask_alike(packed, runs) and are_packed(packed, cores, time, headroom)
   }
 }
 
-// Each run is on the first core that has time and room for it, beside those packed before it.
+// Each run is on the first core that has time and headroom for it, beside those packed before it.
 spec fn are_packed(
   runs: [Run],
   cores: Int,
   time: [Size; max_cores],
-  room: [Size; max_cores],
+  headroom: [Size; max_cores],
 ) -> Bool {
   every at, run in runs {
-    is_first_fit(run, packed_before(run.asked, at, runs), cores, time, room)
+    is_first_fit(run, packed_before(run.asked, at, runs), cores, time, headroom)
   }
 }
 
@@ -191,11 +197,11 @@ spec fn is_first_fit(
   ahead: [Run],
   cores: Int,
   time: [Size; max_cores],
-  room: [Size; max_cores],
+  headroom: [Size; max_cores],
 ) -> Bool {
   run.core < cores
-    and fits(run, run.core, ahead, time, room)
-    and every core in 0..run.core { not fits(run, core, ahead, time, room) }
+    and fits(run, run.core, ahead, time, headroom)
+    and every core in 0..run.core { not fits(run, core, ahead, time, headroom) }
 }
 
 spec fn are_only_moved(runs: [Run], earlier: [Run]) -> Bool {

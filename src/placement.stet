@@ -22,7 +22,7 @@ data Prospects {
 // it chooses among the cores that have the most time for it, or else one that has more to spare
 // than those would give it.
 //
-// Returns whether every core has the time and the room that its runs ask for.
+// Returns whether every core has the time and the headroom that its runs ask for.
 pub fn place(edit runs: [Run], phone: Phone, time: Supply, heat: Supply, may_crowd: Bool) -> Bool {
   claim runs.size == (old runs).size and every at, run in runs {
     run.core < phone.core_count() and run == Run { ..(old runs)[at], core: run.core }
@@ -83,8 +83,8 @@ fn best_core(
   // This is the usual case, and it saves looking at the other cores.
   if run.last_core is some(last) and last < phone.core_count() {
     has_time = bookings[last].time + run.asked <= time.cores[last]
-    has_room = bookings[last].heat + run.asked * run.power <= heat.cores[last]
-    if has_time and has_room { return last }
+    has_headroom = bookings[last].heat + run.asked * run.power <= heat.cores[last]
+    if has_time and has_headroom { return last }
   }
 
   var best: Core = 0, best_rank = ((-1, 0), 0, 0, false, 0)
@@ -140,9 +140,9 @@ pub spec fn are_well_placed(
   runs: [Run],
   phone: Phone,
   time: [Size; max_cores],
-  room: [Size; max_cores],
+  headroom: [Size; max_cores],
 ) -> Bool {
-  every at, run in runs { is_well_placed(run, runs[..at], phone, time, room) }
+  every at, run in runs { is_well_placed(run, runs[..at], phone, time, headroom) }
 }
 
 // If a run fits on any core beside those `ahead` of it, it's on one where it does. That's the one
@@ -152,11 +152,11 @@ spec fn is_well_placed(
   ahead: [Run],
   phone: Phone,
   time: [Size; max_cores],
-  room: [Size; max_cores],
+  headroom: [Size; max_cores],
 ) -> Bool {
   every other in 0..phone.core_count() {
-    if run.asked > 0 and fits(run, other, ahead, time, room) {
-      fits(run, run.core, ahead, time, room)
+    if run.asked > 0 and fits(run, other, ahead, time, headroom) {
+      fits(run, run.core, ahead, time, headroom)
         and if run.last_core == other {
           run.core == other
         } else {
@@ -173,17 +173,17 @@ pub spec fn fits(
   core: Int,
   ahead: [Run],
   time: [Size; max_cores],
-  room: [Size; max_cores],
+  headroom: [Size; max_cores],
 ) -> Bool {
   0 <= core < max_cores
     and time_asked(core, ahead) + run.asked <= time[core]
-    and heat_asked(core, ahead) + run.asked * run.power <= room[core]
+    and heat_asked(core, ahead) + run.asked * run.power <= headroom[core]
 }
 
-// No core is asked for more time or room than it has.
-pub spec fn all_fit(runs: [Run], time: [Size; max_cores], room: [Size; max_cores]) -> Bool {
+// No core is asked for more time or headroom than it has.
+pub spec fn all_fit(runs: [Run], time: [Size; max_cores], headroom: [Size; max_cores]) -> Bool {
   every core in 0..max_cores {
-    time_asked(core, runs) <= time[core] and heat_asked(core, runs) <= room[core]
+    time_asked(core, runs) <= time[core] and heat_asked(core, runs) <= headroom[core]
   }
 }
 

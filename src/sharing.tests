@@ -54,7 +54,8 @@ test "time is shared as if it were dealt out a tick at a time" (asks: List<u8>, 
 }
 
 test "a task that's held back beside a modest one catches up with the others" {
-  // Core 0 has room for 500, and its modest task only takes 1 of the 250 that it's first offered.
+  // Core 0 has headroom for 500, and its modest task only takes 1 of the 250 that it's first
+  // offered.
   expect work_for([(0, 1, 1), (0, 1, 900), (1, 1, 900)], 500, 991) == [1, 495, 495]
 }
 
@@ -63,8 +64,10 @@ type SmallPower = Int where 1 <= it <= 20
 data Want { core: FewCores, power: SmallPower, slot: u8 }
 
 // Gives one tick at a time to whichever run has had the least heat, for as long as any fits.
-fn dealt_out(wants: [Want], rooms: [u16], allowance: u16, turn: Int) -> List<Int> {
-  var work = List.filled(wants.size, 0), left = rooms.map(room => Int(room)), total = Int(allowance)
+fn dealt_out(wants: [Want], headrooms: [u16], allowance: u16, turn: Int) -> List<Int> {
+  var work = List.filled(wants.size, 0)
+  var left = headrooms.map(headroom => Int(headroom))
+  var total = Int(allowance)
   loop {
     next = List
         .filled_by(wants.size, place => (turn + place) % wants.size)
@@ -79,7 +82,7 @@ fn dealt_out(wants: [Want], rooms: [u16], allowance: u16, turn: Int) -> List<Int
   }
 }
 
-fn shared_out(wants: [Want], rooms: [u16], allowance: u16, turn: Size) -> (List<Run>, Supply) {
+fn shared_out(wants: [Want], headrooms: [u16], allowance: u16, turn: Size) -> (List<Run>, Supply) {
   var runs = wants.map(want => Run {
     task: 0,
     power: want.power,
@@ -89,7 +92,7 @@ fn shared_out(wants: [Want], rooms: [u16], allowance: u16, turn: Size) -> (List<
   })
 
   var supply = Supply { cores: [0; max_cores], total: allowance }
-  for core, room in rooms { supply.cores[core] = room }
+  for core, headroom in headrooms { supply.cores[core] = headroom }
   share(edit runs, :heat, edit supply, turn)
   (runs, supply)
 }
@@ -101,7 +104,7 @@ fn part_of(wants: [Want], part: u8) -> u16 {
   u16(wants.sum(want => want.power * want.slot) * part / 255)
 }
 
-fn rooms_for(wants: [Want], parts: [u8; 3]) -> List<u16> {
+fn headrooms_for(wants: [Want], parts: [u8; 3]) -> List<u16> {
   [0, 1, 2].map(core => part_of(wants.filter(want => want.core == core), parts[core]))
 }
 
@@ -112,11 +115,11 @@ test "tasks of one power are within a tick of what dealing out the heat would gi
   turn: u8,
 ) {
   wants = drawn.map(want => Want { ..want, power })
-  rooms = rooms_for(wants, parts)
+  headrooms = headrooms_for(wants, parts)
   for part in 0..=255 by 51 {
     allowance = part_of(wants, u8(part))
-    (runs, _) = shared_out(wants, rooms, allowance, turn)
-    for at, work in dealt_out(wants, rooms, allowance, turn) {
+    (runs, _) = shared_out(wants, headrooms, allowance, turn)
+    for at, work in dealt_out(wants, headrooms, allowance, turn) {
       expect (runs[at].work - work).abs() <= 1
     }
   }
@@ -130,7 +133,7 @@ test "no task gets much more heat than a throttled one that could have used it" 
   // Ticks can't be split, so the dearest sets how even the shares can be.
   rounding = 3 * (wants.map(want => want.power).max() else 0)
   for part in 0..=255 by 15 {
-    (runs, left) = shared_out(wants, rooms_for(wants, parts), part_of(wants, u8(part)), turn)
+    (runs, left) = shared_out(wants, headrooms_for(wants, parts), part_of(wants, u8(part)), turn)
     for short in runs.filter(run => run.work < run.slot) {
       for other in runs {
         if other.core == short.core or left.cores[short.core] >= short.power {

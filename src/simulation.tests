@@ -224,7 +224,7 @@ test "tasks are packed by the ticks that they ask for now, and not by their load
   expect first_cores(scenario_with(2, tasks)) == [1, 1, 0]
 }
 
-test "room is made even if the allowance can't pay for it all, and that loss is cooling" {
+test "calls are packed even if the allowance can't pay for them all, and that loss is cooling" {
   // The case has 40 mJ to spare, and the calls ask for 110.
   tasks = [Task { ..call(watt), load: 40 }, Task { ..call(watt), load: 40 }, call(300_000)]
   var scenario = Scenario { ..scenario_with(2, tasks + [backup(1000)]), duration: 100 }
@@ -234,7 +234,7 @@ test "room is made even if the allowance can't pay for it all, and that loss is 
   expect simulation.ledger.tasks[..3].all(ticks => ticks.cooling > 0 and ticks.waiting == 0)
 }
 
-test "no room is made for ordinary tasks" {
+test "ordinary tasks are never packed" {
   tasks = [Task { ..backup(watt), load: 40 }, Task { ..backup(watt), load: 40 }, backup(1000)]
   expect first_cores(scenario_with(2, tasks)) == [0, 1, 0]
 }

@@ -1,7 +1,7 @@
 // What's left for urgent work is what the foreground didn't take.
 part of kernel
 
-// The runs ahead can leave only one time and room.
+// The runs ahead can leave only one time and headroom.
 proof fn packable_in_what_is_left(
   ahead: [Run],
   runs: [Run],
@@ -16,11 +16,11 @@ proof fn packable_in_what_is_left(
     spent_on(core, ahead, :time) + forgone_on(core, ahead) + time[core] == interval
   }
 
-  spec room = rooms(phone, limits)
+  spec headroom = headrooms(phone, limits)
   claim is_packable_after(ahead, runs, idle, limits, interval)
-    == can_be_packed(runs, phone.core_count(), time, room)
+    == can_be_packed(runs, phone.core_count(), time, headroom)
 
-  prove is_left_by(ahead, time, room, idle, limits, interval)
+  prove is_left_by(ahead, time, headroom, idle, limits, interval)
 }
 
 // The packing only looks at what the runs ask for.
@@ -40,9 +40,9 @@ pub proof fn packing_ignores_plans(
   claim has_surplus(runs) == has_surplus(requests)
 
   prove every time: [Size; max_cores] {
-    every room: [Size; max_cores] {
-      can_be_packed(runs, idle.core_count(), time, room)
-        == can_be_packed(requests, idle.core_count(), time, room)
+    every headroom: [Size; max_cores] {
+      can_be_packed(runs, idle.core_count(), time, headroom)
+        == can_be_packed(requests, idle.core_count(), time, headroom)
     }
   }
 }

@@ -4,14 +4,14 @@ part of packing
 
 spec fn is_left(
   time_left: [Size; max_cores],
-  room_left: [Size; max_cores],
+  headroom_left: [Size; max_cores],
   ahead: [Run],
   time: [Size; max_cores],
-  room: [Size; max_cores],
+  headroom: [Size; max_cores],
 ) -> Bool {
   every core in 0..max_cores {
     time_left[core] == time[core] - time_asked(core, ahead)
-      and room_left[core] == room[core] - heat_asked(core, ahead)
+      and headroom_left[core] == headroom[core] - heat_asked(core, ahead)
   }
 }
 
@@ -25,11 +25,11 @@ spec fn are_packed_until(
   runs: [Run],
   cores: Int,
   time: [Size; max_cores],
-  room: [Size; max_cores],
+  headroom: [Size; max_cores],
 ) -> Bool {
   every at, run in runs {
     if is_done(run, at, ticks, until) {
-      is_first_fit(run, packed_before(run.asked, at, runs), cores, time, room)
+      is_first_fit(run, packed_before(run.asked, at, runs), cores, time, headroom)
     }
   }
 }
@@ -115,15 +115,15 @@ proof fn stay_packed_until(
   earlier: [Run],
   cores: Int,
   time: [Size; max_cores],
-  room: [Size; max_cores],
+  headroom: [Size; max_cores],
 ) {
   require agree_until(ticks, until, runs, earlier)
-  require are_packed_until(ticks, until, earlier, cores, time, room)
-  claim are_packed_until(ticks, until, runs, cores, time, room)
+  require are_packed_until(ticks, until, earlier, cores, time, headroom)
+  claim are_packed_until(ticks, until, runs, cores, time, headroom)
 
   prove every at, run in runs {
     if is_done(run, at, ticks, until) {
-      is_first_fit(run, packed_before(run.asked, at, runs), cores, time, room)
+      is_first_fit(run, packed_before(run.asked, at, runs), cores, time, headroom)
     }
   } by {
     same_before(run.asked, at, runs, earlier)
@@ -137,14 +137,14 @@ proof fn one_more_is_packed(
   earlier: [Run],
   cores: Int,
   time: [Size; max_cores],
-  room: [Size; max_cores],
+  headroom: [Size; max_cores],
 ) {
   require 0 <= at < runs.size and agree_until(runs[at].asked, at, runs, earlier)
-  require are_packed_until(runs[at].asked, at, earlier, cores, time, room)
-  require is_first_fit(runs[at], packed_before(runs[at].asked, at, earlier), cores, time, room)
+  require are_packed_until(runs[at].asked, at, earlier, cores, time, headroom)
+  require is_first_fit(runs[at], packed_before(runs[at].asked, at, earlier), cores, time, headroom)
 
   spec run = runs[at]
-  claim are_packed_until(run.asked, at + 1, runs, cores, time, room)
+  claim are_packed_until(run.asked, at + 1, runs, cores, time, headroom)
   claim every core in 0..max_cores {
     (ahead, done) = (packed_before(run.asked, at, earlier), packed_before(run.asked, at + 1, runs))
     ticks = if core == run.core { run.asked } else { 0 }
@@ -152,7 +152,7 @@ proof fn one_more_is_packed(
       and heat_asked(core, done) == heat_asked(core, ahead) + ticks * run.power
   }
 
-  stay_packed_until(run.asked, at, runs, earlier, cores, time, room)
+  stay_packed_until(run.asked, at, runs, earlier, cores, time, headroom)
   same_before(run.asked, at, runs, earlier)
   next_run(run.asked, at, runs)
 }
@@ -165,19 +165,19 @@ proof fn packing_is_unique(
   others: [Run],
   cores: Int,
   time: [Size; max_cores],
-  room: [Size; max_cores],
+  headroom: [Size; max_cores],
 ) {
   require 0 <= until <= runs.size and ask_alike(runs, others)
-  require are_packed_until(ticks, until, runs, cores, time, room)
-  require are_packed(others, cores, time, room)
+  require are_packed_until(ticks, until, runs, cores, time, headroom)
+  require are_packed(others, cores, time, headroom)
   claim agree_until(ticks, until, runs, others)
   decreases (max(max_interval - ticks, 0), until)
 
   if until > 0 {
-    packing_is_unique(ticks, until - 1, runs, others, cores, time, room)
+    packing_is_unique(ticks, until - 1, runs, others, cores, time, headroom)
     same_before(ticks, until - 1, runs, others)
   } else if ticks < max_interval {
-    packing_is_unique(ticks + 1, runs.size, runs, others, cores, time, room)
+    packing_is_unique(ticks + 1, runs.size, runs, others, cores, time, headroom)
   }
 }
 
@@ -188,20 +188,20 @@ proof fn stuck_for_good(
   requests: [Run],
   cores: Int,
   time: [Size; max_cores],
-  room: [Size; max_cores],
+  headroom: [Size; max_cores],
 ) {
   require 0 <= at < runs.size and ask_alike(runs, requests)
-  require are_packed_until(runs[at].asked, at, runs, cores, time, room)
+  require are_packed_until(runs[at].asked, at, runs, cores, time, headroom)
   require every core in 0..cores {
-    not fits(runs[at], core, packed_before(runs[at].asked, at, runs), time, room)
+    not fits(runs[at], core, packed_before(runs[at].asked, at, runs), time, headroom)
   }
 
-  claim not can_be_packed(requests, cores, time, room)
+  claim not can_be_packed(requests, cores, time, headroom)
 
   prove every packed: List<Run> {
-    if ask_alike(packed, requests) and are_packed(packed, cores, time, room) { false }
+    if ask_alike(packed, requests) and are_packed(packed, cores, time, headroom) { false }
   } by {
-    packing_is_unique(runs[at].asked, at, runs, packed, cores, time, room)
+    packing_is_unique(runs[at].asked, at, runs, packed, cores, time, headroom)
     same_before(runs[at].asked, at, runs, packed)
   }
 }

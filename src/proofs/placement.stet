@@ -53,9 +53,9 @@ pub proof fn stay_well_placed(
   placed: [Run],
   phone: Phone,
   time: [Size; max_cores],
-  room: [Size; max_cores],
+  headroom: [Size; max_cores],
 ) {
-  require are_well_placed(placed, phone, time, room) and runs.size == placed.size
+  require are_well_placed(placed, phone, time, headroom) and runs.size == placed.size
   require every at, run in runs {
     run == Run {
       ..placed[at],
@@ -66,7 +66,7 @@ pub proof fn stay_well_placed(
     }
   }
 
-  claim are_well_placed(runs, phone, time, room)
+  claim are_well_placed(runs, phone, time, headroom)
 
   prove every at in 0..runs.size {
     every core in 0..max_cores {
@@ -76,13 +76,15 @@ pub proof fn stay_well_placed(
   }
 }
 
-// If the runs all fit, a core still has the time and the room for what one of them wasn't granted.
-pub proof fn grants_leave_space(runs: [Run], time: [Size; max_cores], room: [Size; max_cores]) {
+// If the runs all fit, a core still has the time and the headroom for what one of them wasn't
+// granted.
+pub proof fn grants_leave_space(runs: [Run], time: [Size; max_cores], headroom: [Size; max_cores]) {
   require every run in runs { run.work <= run.slot <= run.asked }
-  claim if all_fit(runs, time, room) {
+  claim if all_fit(runs, time, headroom) {
     every run in runs {
       (run.slot == run.asked or spent_on(run.core, runs, :time) < time[run.core])
-        and (run.work == run.asked or spent_on(run.core, runs, :heat) + run.power <= room[run.core])
+        and (run.work == run.asked
+          or spent_on(run.core, runs, :heat) + run.power <= headroom[run.core])
     }
   }
 }

@@ -13,7 +13,7 @@ fn calls_and_backup() -> List<Task> {
   ]
 }
 
-test "two calls share a core to make room for a third, and the backup runs" with scenarios {
+test "two calls share a core so that a third fits, and the backup runs" with scenarios {
   input = Input { duration_s: 60, chip: chip_of(2), tasks: calls_and_backup() }
   expect_report("--every 30s", input, """
     History (s, °C, W)
@@ -43,7 +43,7 @@ test "two calls share a core to make room for a third, and the backup runs" with
     """)
 }
 
-test "room is made on four cores too" with scenarios {
+test "calls are packed on four cores too" with scenarios {
   tasks = [
     Task { name: "video", class: :foreground, power_w: 1.2, load_percent: 50 },
     Task { name: "share", class: :foreground, power_w: 1, load_percent: 30 },
@@ -88,7 +88,7 @@ test "room is made on four cores too" with scenarios {
     """)
 }
 
-test "room is made for a call that starts later, and the moves are counted" with scenarios {
+test "calls are packed once another starts, and the moves are counted" with scenarios {
   var input = Input { duration_s: 10, chip: chip_of(2), tasks: calls_and_backup() }
   input.tasks[2].start_s = 5
   expect_report("--every 5s", input, """
@@ -119,7 +119,7 @@ test "room is made for a call that starts later, and the moves are counted" with
     """)
 }
 
-test "making room passes over a core that's too hot" with scenarios {
+test "the packing passes over a core that's too hot" with scenarios {
   var input = Input { duration_s: 1, chip: chip_of(3), tasks: calls_and_backup() }
   input.chip.cores[0] = Core { name: "cpu0", to_case_w_per_k: 0, start_c: 74.9 }
   expect_report("--every 1s", input, """
@@ -238,7 +238,7 @@ fn three_updates() -> List<Task> {
   ]
 }
 
-test "two urgent tasks share a core to make room for a third, and all are on time" with scenarios {
+test "two urgent tasks share a core so that a third fits, and all are on time" with scenarios {
   input = Input { duration_s: 100, chip: chip_of(2), tasks: three_updates() }
   expect_report("--every 25s", input, """
     History (s, °C, W)
@@ -275,7 +275,7 @@ test "two urgent tasks share a core to make room for a third, and all are on tim
     """)
 }
 
-test "room is made for urgent tasks in what a call has left" with scenarios {
+test "urgent tasks are packed in what a call has left" with scenarios {
   audio = Task { name: "audio", class: :foreground, power_w: 0.3, load_percent: 20 }
   input = Input { duration_s: 100, chip: chip_of(2), tasks: [audio] + three_updates() }
   expect_report("--every 25s", input, """
