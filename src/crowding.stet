@@ -5,7 +5,7 @@ import ./sharing { Run, Supply, Ticks, forgone_on, is_served, spent, spent_on }
 import ./thermal { Phone, max_cores }
 
 // A run that's short of time forgoes the extra that it would have had on a core that's too hot for
-// it. Those ticks come out of that core's spare time, and are forced idle.
+// it. Those ticks come out of that core's leftover time, and are forced idle.
 //
 // There may not be enough for all the runs, so `turn` picks the one that's charged first.
 pub fn charge_hot_cores(
@@ -21,7 +21,7 @@ pub fn charge_hot_cores(
   claim none_is_kept_waiting(runs, phone, limits, time.cores)
 
   if runs.is_empty() { return }
-  spare = time.cores
+  leftover = time.cores
   first = turn % runs.size
   for place in first..first + runs.size {
     invariant are_charged(runs, time, old runs, old time, phone, limits)
@@ -35,33 +35,36 @@ pub fn charge_hot_cores(
 
     at = if place < runs.size { place } else { place - runs.size }
     if runs[at].slot == runs[at].asked { continue }
-    run = with_most_forgone(runs[at], phone, limits, spare, time.cores)
+    run = with_most_forgone(runs[at], phone, limits, leftover, time.cores)
     time.cores[run.hot_core] -= run.forgone
     time.total -= run.forgone
     runs[at] = run
   }
 }
 
-// Each core had `spare` ticks when the runs were given their slots, and has `left` of them now.
+// Each core had `leftover` ticks when the runs were given their slots, and `uncharged` of them
+// remain.
 fn with_most_forgone(
   run: Run,
   phone: Phone,
   limits: Limits,
-  spare: [Size; max_cores],
-  left: [Size; max_cores],
+  leftover: [Size; max_cores],
+  uncharged: [Size; max_cores],
 ) -> Run {
   proved require run.forgone == 0 and run.slot <= run.asked
-  proved require every core in 0..max_cores { left[core] <= spare[core] }
-  claim is_charged(result, run, phone, limits, spare) and result.forgone <= left[result.hot_core]
-  claim is_not_kept_waiting(result, phone.core_count(), phone, limits, left)
+  proved require every core in 0..max_cores { uncharged[core] <= leftover[core] }
+  claim is_charged(result, run, phone, limits, leftover)
+    and result.forgone <= uncharged[result.hot_core]
+  claim is_not_kept_waiting(result, phone.core_count(), phone, limits, uncharged)
 
   var best = run
   for core in 0..phone.core_count() {
-    invariant is_charged(best, run, phone, limits, spare) and best.forgone <= left[best.hot_core]
-    invariant is_not_kept_waiting(best, core, phone, limits, left)
+    invariant is_charged(best, run, phone, limits, leftover)
+      and best.forgone <= uncharged[best.hot_core]
+    invariant is_not_kept_waiting(best, core, phone, limits, uncharged)
 
-    offered = min(run.asked, spare[core])
-    forgone = min(offered - run.slot, left[core])
+    offered = min(run.asked, leftover[core])
+    forgone = min(offered - run.slot, uncharged[core])
     if forgone > best.forgone and offered * run.power > headroom(phone, limits, core) {
       best = Run { ..run, forgone: Ticks(forgone), hot_core: core }
     }
@@ -70,15 +73,15 @@ fn with_most_forgone(
   best
 }
 
-// No core that's too hot for a run has more time to spare than the run was given.
+// No core that's too hot for a run has more time left over than the run was given.
 pub spec fn none_is_kept_waiting(
   runs: [Run],
   phone: Phone,
   limits: Limits,
-  spare: [Size; max_cores],
+  leftover: [Size; max_cores],
 ) -> Bool {
   every run in runs {
-    is_not_kept_waiting(run, phone.core_count(), phone, limits, spare)
+    is_not_kept_waiting(run, phone.core_count(), phone, limits, leftover)
   }
 }
 
@@ -87,10 +90,10 @@ spec fn is_not_kept_waiting(
   cores: Int,
   phone: Phone,
   limits: Limits,
-  spare: [Size; max_cores],
+  leftover: [Size; max_cores],
 ) -> Bool {
   every core in 0..min(cores, phone.core_count()) {
-    offered = min(run.asked, spare[core])
+    offered = min(run.asked, leftover[core])
     offered <= run.slot + run.forgone or not is_too_hot(core, offered * run.power, phone, limits)
   }
 }
@@ -106,9 +109,9 @@ spec fn is_charged(
   earlier: Run,
   phone: Phone,
   limits: Limits,
-  spare: [Size; max_cores],
+  leftover: [Size; max_cores],
 ) -> Bool {
-  offered = min(run.asked, spare[run.hot_core])
+  offered = min(run.asked, leftover[run.hot_core])
   run == Run { ..earlier, forgone: run.forgone, hot_core: run.hot_core }
     and (run.forgone == 0
       or (run.hot_core < phone.core_count()

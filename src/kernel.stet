@@ -16,7 +16,7 @@ import ./thermal { Heat, Phone, Temperature, max_cores, max_temperature }
 
 pub data Outcome {
   allowance: Heat,
-  unasked: [Size; max_cores],  // Each core's ticks that were neither in a slot nor forgone.
+  leftover: [Size; max_cores],  // Each core's ticks that were neither in a slot nor forgone.
 
   // Whether the packing holds that kind, even if it wasn't needed. That's only known if one of its
   // runs has a surplus.
@@ -191,7 +191,7 @@ pub fn run_interval(
         + forgone_on(core, foreground)
         + forgone_on(core, urgent)
         + forgone_on(core, ordinary)
-        + result.unasked[core]
+        + result.leftover[core]
       == interval
   }
 
@@ -199,25 +199,25 @@ pub fn run_interval(
   // work that's ahead of it does, or if its core is full.
   claim every run in foreground {
     run.slot == run.asked
-      or (spent_on(run.core, foreground, :time) == interval and result.unasked[run.core] == 0)
+      or (spent_on(run.core, foreground, :time) == interval and result.leftover[run.core] == 0)
   }
 
   claim if none_waits(foreground) {
-    every run in urgent { run.slot == run.asked or result.unasked[run.core] == 0 }
+    every run in urgent { run.slot == run.asked or result.leftover[run.core] == 0 }
   }
 
   claim if none_waits(foreground) and none_waits(urgent) {
-    every run in ordinary { run.slot == run.asked or result.unasked[run.core] == 0 }
+    every run in ordinary { run.slot == run.asked or result.leftover[run.core] == 0 }
   }
 
-  // Time that a task loses by crowding is blamed on heat just when a hot core had it to spare.
-  claim are_crowded_by_heat(foreground, phone, limits, result.unasked)
-    and are_crowded_by_heat(urgent, phone, limits, result.unasked)
-    and are_crowded_by_heat(ordinary, phone, limits, result.unasked)
-  claim none_is_kept_waiting(foreground, phone, limits, result.unasked)
-  claim if none_waits(foreground) { none_is_kept_waiting(urgent, phone, limits, result.unasked) }
+  // Time that a task loses by crowding is blamed on heat just when a hot core had it left over.
+  claim are_crowded_by_heat(foreground, phone, limits, result.leftover)
+    and are_crowded_by_heat(urgent, phone, limits, result.leftover)
+    and are_crowded_by_heat(ordinary, phone, limits, result.leftover)
+  claim none_is_kept_waiting(foreground, phone, limits, result.leftover)
+  claim if none_waits(foreground) { none_is_kept_waiting(urgent, phone, limits, result.leftover) }
   claim if none_waits(foreground) and none_waits(urgent) {
-    none_is_kept_waiting(ordinary, phone, limits, result.unasked)
+    none_is_kept_waiting(ordinary, phone, limits, result.leftover)
   }
 
   // After the drift, the phone is the prediction for an idle interval. Work only adds its own heat.
@@ -227,15 +227,15 @@ pub fn run_interval(
   allowed = if was_within { allowance(phone, limits, later_air) } else { 0 }
   kept_from_urgent = kept_back(:urgent, phone, limits, ceiling, outlook)
   kept_from_ordinary = kept_back(:ordinary, phone, limits, ceiling, outlook)
-  spec idle = phone
+  spec prediction = phone
 
   var time = Supply { cores: [interval; max_cores], total: interval * max_cores }
   calls = serve(edit foreground, edit phone, limits, edit time, allowed, turn, :foreground)
   var left = calls.left, is_urgent_held = false
   if foreground.any(run => run.cooling() > 0) { left = 0 }
-  prove is_packable_after(foreground, urgent, idle, limits, interval)
+  prove is_packable_after(foreground, urgent, prediction, limits, interval)
       == can_be_packed(urgent, phone.core_count(), time.cores, headrooms(phone, limits)) by {
-    packable_in_what_is_left(foreground, urgent, time.cores, phone, idle, limits, interval)
+    packable_in_what_is_left(foreground, urgent, time.cores, phone, prediction, limits, interval)
   }
 
   // While one kind of work waits, those behind it get no slots. So they wait too, and heat isn't
@@ -256,20 +256,20 @@ pub fn run_interval(
 
   proof {
     if allowed > 0 {
-      spending_is_safe(idle, phone, limits, later_air, allowed)
+      spending_is_safe(prediction, phone, limits, later_air, allowed)
     } else {
       cooling_is_safe(old phone, phone, limits, later_air)
     }
 
     safe_is_within(phone, limits, later_air)
     if ceiling is some(level) and not is_paused(ordinary) {
-      keeping_back_stays_under(idle, phone, limits, level, allowed - kept_from_ordinary)
+      keeping_back_stays_under(prediction, phone, limits, level, allowed - kept_from_ordinary)
     }
   }
 
   Outcome {
     allowance: allowed,
-    unasked: time.cores,
+    leftover: time.cores,
     is_foreground_held: calls.is_held,
     is_urgent_held,
   }
@@ -491,24 +491,24 @@ pub spec fn are_planned(runs: [Run], requests: [Run], phone: Phone) -> Bool {
   }
 }
 
-// The packing finds a core for every run, in a whole interval on this `idle` phone.
-pub spec fn is_packable(runs: [Run], idle: Phone, limits: Limits, interval: Ticks) -> Bool {
-  can_be_packed(runs, idle.core_count(), [interval; max_cores], headrooms(idle, limits))
+// The packing finds a core for every run, in a whole interval on the predicted phone.
+pub spec fn is_packable(runs: [Run], prediction: Phone, limits: Limits, interval: Ticks) -> Bool {
+  can_be_packed(runs, prediction.core_count(), [interval; max_cores], headrooms(prediction, limits))
 }
 
 // It finds a core for every run in the time and the headroom that those `ahead` have left.
 pub spec fn is_packable_after(
   ahead: [Run],
   runs: [Run],
-  idle: Phone,
+  prediction: Phone,
   limits: Limits,
   interval: Ticks,
 ) -> Bool {
   opaque
   any time: [Size; max_cores] {
     any headroom: [Size; max_cores] {
-      is_left_by(ahead, time, headroom, idle, limits, interval)
-        and can_be_packed(runs, idle.core_count(), time, headroom)
+      is_left_by(ahead, time, headroom, prediction, limits, interval)
+        and can_be_packed(runs, prediction.core_count(), time, headroom)
     }
   }
 }
@@ -517,13 +517,14 @@ spec fn is_left_by(
   runs: [Run],
   time: [Size; max_cores],
   headroom: [Size; max_cores],
-  idle: Phone,
+  prediction: Phone,
   limits: Limits,
   interval: Ticks,
 ) -> Bool {
   every core in 0..max_cores {
     time[core] == interval - spent_on(core, runs, :time) - forgone_on(core, runs)
-      and headroom[core] == max(headrooms(idle, limits)[core] - spent_on(core, runs, :heat), 0)
+      and headroom[core]
+        == max(headrooms(prediction, limits)[core] - spent_on(core, runs, :heat), 0)
   }
 }
 
@@ -543,12 +544,12 @@ spec fn are_crowded_by_heat(
   runs: [Run],
   phone: Phone,
   limits: Limits,
-  spare: [Size; max_cores],
+  leftover: [Size; max_cores],
 ) -> Bool {
   every run in runs {
     if run.forgone > 0 {
       body = phone.bodies[run.hot_core]
-      spare[run.core] == 0
+      leftover[run.core] == 0
         and run.hot_core != run.core
         and body.heat + run.asked * run.power > body.capacity * limits.chip
     }
@@ -556,17 +557,17 @@ spec fn are_crowded_by_heat(
 }
 
 // A run that's throttled has had every tick that an equal share pays for. What's shared is the
-// allowance and the headroom on an `idle` phone's cores, less what the runs `ahead` have spent.
+// allowance and the headroom on the predicted phone's cores, less what the runs `ahead` have spent.
 spec fn have_equal_shares(
   runs: [Run],
   ahead: [Run],
   allowed: Int,
-  idle: Phone,
+  prediction: Phone,
   limits: Limits,
 ) -> Bool {
   every amount: Size {
     every run in runs {
-      if could_each_have(amount, run.core, runs, ahead, allowed, idle, limits) {
+      if could_each_have(amount, run.core, runs, ahead, allowed, prediction, limits) {
         run.work == run.slot or run.work * run.power + run.power > amount
       }
     }
@@ -581,10 +582,10 @@ spec fn could_each_have(
   runs: [Run],
   ahead: [Run],
   allowed: Int,
-  idle: Phone,
+  prediction: Phone,
   limits: Limits,
 ) -> Bool {
-  body = idle.bodies.get(core) else return false
+  body = prediction.bodies.get(core) else return false
   spent(ahead, :heat) + amount * runs.size <= allowed
     and body.heat + spent_on(core, ahead, :heat) + amount * runs.count(run => run.core == core)
       <= body.capacity * limits.chip

@@ -57,7 +57,7 @@ test "a cool phone runs everything, and warms by what it cost" {
   var phone = nearly_hot(26)
   (call, backup, outcome) = call_and_backup(edit phone)
   expect call.work == 80 and backup.work == 100
-  expect outcome.unasked[0] == 20 and outcome.unasked[1] == 0
+  expect outcome.leftover[0] == 20 and outcome.leftover[1] == 0
   expect phone == sealed_phone(celsius(30) + 160, celsius(30) + 100, usual.case - 26)
 }
 
@@ -407,7 +407,7 @@ test "urgent tasks are packed in what the calls leave, and that takes nothing fr
   expect foreground == calls_alone
   if foreground.any(run => run.waiting() > 0) { return }
 
-  time = outcome.unasked[..cores.size].map(ticks => Int(ticks))
+  time = outcome.leftover[..cores.size].map(ticks => Int(ticks))
   bodies = left.bodies[..cores.size]
   if plain_packing(urgent, time, bodies) is not none {
     are_paused = foreground.any(run => run.cooling() > 0)

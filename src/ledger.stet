@@ -36,7 +36,7 @@ pub fn Ledger.new(cores: Size, tasks: Size) -> Ledger {
   }
 }
 
-// Adds an interval. The natural idle is what the kernel had left, and isn't worked out from the
+// Adds an interval. The natural idle is the kernel's leftover ticks, and isn't worked out from the
 // rest.
 pub fn Ledger.record(
   edit self,
@@ -44,13 +44,13 @@ pub fn Ledger.record(
   foreground: [Run],
   urgent: [Run],
   ordinary: [Run],
-  unasked: [Size; max_cores],
+  leftover: [Size; max_cores],
 ) {
   proved require are_valid(foreground, @cores.size, @tasks.size)
     and are_valid(urgent, @cores.size, @tasks.size)
     and are_valid(ordinary, @cores.size, @tasks.size)
   proved require @cores.size <= max_cores and every core in 0..@cores.size {
-    time_on(core, foreground) + time_on(core, urgent) + time_on(core, ordinary) + unasked[core]
+    time_on(core, foreground) + time_on(core, urgent) + time_on(core, ordinary) + leftover[core]
       == interval
   }
 
@@ -64,10 +64,10 @@ pub fn Ledger.record(
           + work_on(at, ordinary)
       and core.forced_idle
         == (old @cores)[at].forced_idle
-          + idle_on(at, foreground)
-          + idle_on(at, urgent)
-          + idle_on(at, ordinary)
-      and core.natural_idle == (old @cores)[at].natural_idle + unasked[at]
+          + forced_idle_on(at, foreground)
+          + forced_idle_on(at, urgent)
+          + forced_idle_on(at, ordinary)
+      and core.natural_idle == (old @cores)[at].natural_idle + leftover[at]
   }
 
   claim every at, task in @tasks {
@@ -101,7 +101,7 @@ pub fn Ledger.record(
   charge(foreground, edit @cores, edit @tasks)
   charge(urgent, edit @cores, edit @tasks)
   charge(ordinary, edit @cores, edit @tasks)
-  for at, edit core in @cores { core.natural_idle += unasked[at] }
+  for at, edit core in @cores { core.natural_idle += leftover[at] }
   @elapsed += interval
 }
 
@@ -142,7 +142,7 @@ pub spec fn work_on(core: Int, runs: [Run]) -> Int {
   runs.sum(run => if run.core == core { run.work } else { 0 })
 }
 
-pub spec fn idle_on(core: Int, runs: [Run]) -> Int {
+pub spec fn forced_idle_on(core: Int, runs: [Run]) -> Int {
   runs.sum(run => if run.core == core { run.slot - run.work } else { 0 }) + forgone_on(core, runs)
 }
 
@@ -191,7 +191,7 @@ spec fn are_charged(
       earlier = earlier_cores[at]
       core.work + core.forced_idle == earlier.work + earlier.forced_idle + time_on(at, runs)
         and core.work == earlier.work + work_on(at, runs)
-        and core.forced_idle == earlier.forced_idle + idle_on(at, runs)
+        and core.forced_idle == earlier.forced_idle + forced_idle_on(at, runs)
         and core.natural_idle == earlier.natural_idle
     })
     and every at, task in tasks {

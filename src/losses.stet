@@ -1,10 +1,11 @@
 // The rules for the time that tasks lose in an interval. Each compares the simulation's ledger with
-// an `earlier` one, from the interval's start. `idle` is the phone that was predicted for its end.
+// an `earlier` one, from the interval's start. `prediction` is the phone at its end, had nothing
+// run.
 part of simulation
 
 // Each task has its load's whole share counted, or just its last work if it finishes. Only a task
 // that the packing holds may have less, and then no core has any natural idle.
-spec fn Simulation.counts_whole_shares(self, idle: Phone, earlier: Ledger) -> Bool {
+spec fn Simulation.counts_whole_shares(self, prediction: Phone, earlier: Ledger) -> Bool {
   every at, task in @scenario.tasks {
     ticks = @ledger.tasks[at]
     counted = ticks.asked() - (earlier.tasks.get(at)?.asked() else 0)
@@ -12,8 +13,8 @@ spec fn Simulation.counts_whole_shares(self, idle: Phone, earlier: Ledger) -> Bo
       counted == worked(at, @ledger, earlier)
     } else {
       counted == share_of(at, @scenario, earlier)
-        or (@is_held(kind_of(at, @scenario.tasks, @urgent_from), idle)
-          and has_no_idle(@ledger, earlier)
+        or (@is_held(kind_of(at, @scenario.tasks, @urgent_from), prediction)
+          and has_no_natural_idle(@ledger, earlier)
           and asks(at, @scenario, earlier) <= counted < share_of(at, @scenario, earlier))
     }
   }
@@ -35,11 +36,11 @@ spec fn Simulation.pauses_later_kinds(self, earlier: Ledger) -> Bool {
 // A task loses time to cooling only if one more of its ticks is too much for the allowance or for a
 // core that was kept idle, if what it asks is too much for such a core while another is full, or if
 // a task of an earlier kind lost time too. The allowance is less by what's kept back from its kind.
-spec fn Simulation.cools_only_for_heat(self, idle: Phone, earlier: Ledger) -> Bool {
+spec fn Simulation.cools_only_for_heat(self, prediction: Phone, earlier: Ledger) -> Bool {
   every at, task in @scenario.tasks {
     if has_cooled(at, @ledger, earlier) {
       kind = kind_of(at, @scenario.tasks, @urgent_from)
-      kept = kept_back(kind, idle, @scenario.limits, @ceiling, @outlook())
+      kept = kept_back(kind, prediction, @scenario.limits, @ceiling, @outlook())
       heat_used(@scenario.tasks, @ledger, earlier) + task.power > @allowance - kept
         or was_too_hot(task.power, @phone, @scenario, @ledger, earlier)
         or has_fled(asks(at, @scenario, earlier) * task.power, @phone, @scenario, @ledger, earlier)
@@ -52,9 +53,9 @@ spec fn Simulation.cools_only_for_heat(self, idle: Phone, earlier: Ledger) -> Bo
 
 // A task that the packing holds doesn't wait. In the foreground, it loses time only if another of
 // its ticks is too much for the allowance.
-spec fn Simulation.serves_held_tasks(self, idle: Phone, earlier: Ledger) -> Bool {
+spec fn Simulation.serves_held_tasks(self, prediction: Phone, earlier: Ledger) -> Bool {
   every at, task in @scenario.tasks {
-    if @is_held(kind_of(at, @scenario.tasks, @urgent_from), idle) {
+    if @is_held(kind_of(at, @scenario.tasks, @urgent_from), prediction) {
       waited(at, @ledger, earlier) == 0
         and if task.class is :foreground and has_cooled(at, @ledger, earlier) {
           heat_used(@scenario.tasks, @ledger, earlier) + task.power > @allowance
@@ -67,7 +68,7 @@ spec fn Simulation.serves_held_tasks(self, idle: Phone, earlier: Ledger) -> Bool
 spec fn Simulation.waits_only_if_full(self, earlier: Ledger) -> Bool {
   every at in 0..@scenario.tasks.size {
     waited(at, @ledger, earlier) == 0
-      or any core in 0..@phone.core_count() { idled(core, @ledger, earlier) == 0 }
+      or any core in 0..@phone.core_count() { natural_idle_on(core, @ledger, earlier) == 0 }
   }
 }
 
@@ -85,17 +86,17 @@ spec fn Simulation.never_waits_for_heat(self, earlier: Ledger) -> Bool {
 
 // The packing finds a core for each task of this kind, whether or not it's needed. It isn't tried
 // for urgent tasks while the foreground waits.
-spec fn Simulation.is_held(self, kind: Kind, idle: Phone) -> Bool {
+spec fn Simulation.is_held(self, kind: Kind, prediction: Phone) -> Bool {
   match kind {
-    :foreground => is_packable(@foreground, idle, @scenario.limits, @scenario.interval)
+    :foreground => is_packable(@foreground, prediction, @scenario.limits, @scenario.interval)
     :urgent => none_waits(@foreground)
-      and is_packable_after(@foreground, @urgent, idle, @scenario.limits, @scenario.interval)
+      and is_packable_after(@foreground, @urgent, prediction, @scenario.limits, @scenario.interval)
     :ordinary => false
   }
 }
 
-spec fn has_no_idle(ledger: Ledger, earlier: Ledger) -> Bool {
-  every core in 0..ledger.cores.size { idled(core, ledger, earlier) == 0 }
+spec fn has_no_natural_idle(ledger: Ledger, earlier: Ledger) -> Bool {
+  every core in 0..ledger.cores.size { natural_idle_on(core, ledger, earlier) == 0 }
 }
 
 // A core that has no headroom for this much heat was kept idle.
@@ -123,7 +124,9 @@ spec fn has_fled(
   any core in 0..phone.core_count() {
     was_kept_idle(core, ledger, earlier)
       and phone.bodies[core].heat + heat > phone.bodies[core].capacity * scenario.limits.chip
-      and any full in 0..phone.core_count() { full != core and idled(full, ledger, earlier) == 0 }
+      and any full in 0..phone.core_count() {
+        full != core and natural_idle_on(full, ledger, earlier) == 0
+      }
   }
 }
 
@@ -139,7 +142,7 @@ spec fn waits_for_no_hot_core(
 ) -> Bool {
   asked = asks(task, scenario, earlier)
   every core in 0..phone.core_count() {
-    ticks = min(asked, idled(core, ledger, earlier))
+    ticks = min(asked, natural_idle_on(core, ledger, earlier))
     ticks <= worked(task, ledger, earlier) + cooled(task, ledger, earlier)
       or phone.bodies[core].heat + ticks * power
         <= phone.bodies[core].capacity * scenario.limits.chip
@@ -151,6 +154,6 @@ spec fn was_kept_idle(core: Int, ledger: Ledger, earlier: Ledger) -> Bool {
 }
 
 // A core's natural idle between two ledgers.
-spec fn idled(core: Int, ledger: Ledger, earlier: Ledger) -> Int {
+spec fn natural_idle_on(core: Int, ledger: Ledger, earlier: Ledger) -> Int {
   (ledger.cores.get(core)?.natural_idle else 0) - (earlier.cores.get(core)?.natural_idle else 0)
 }

@@ -190,10 +190,10 @@ test "every tick of a task's load is accounted for, and the rules hold as a user
 
 // The case is under the ceiling, and stays there while the phone is left idle.
 fn stays_under(phone: Phone, ceiling: Temperature) -> Bool {
-  var idle = copy phone
+  var later = copy phone
   for _ in 0..20 {
-    if idle.case().heat > idle.case().capacity * ceiling { return false }
-    _ = idle.drift()
+    if later.case().heat > later.case().capacity * ceiling { return false }
+    _ = later.drift()
   }
 
   true

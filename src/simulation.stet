@@ -10,7 +10,7 @@ import ./kernel {
   Outcome, are_new, are_planned, is_paused, is_packable, is_packable_after, none_cools, none_waits,
   packing_ignores_plans, predicted, run_interval,
 }
-import ./ledger { Ledger, asked_by, cooling_of, idle_on, waiting_of, work_of, work_on }
+import ./ledger { Ledger, asked_by, cooling_of, forced_idle_on, waiting_of, work_of, work_on }
 import ./roster { Roster, are_the_active, is_hotter, is_later, is_unended, roster_still_follows }
 import ./scenario { Scenario, Task }
 import ./sharing { Core, Kind, Run, has_surplus, spent, spent_on }
@@ -204,11 +204,11 @@ pub fn Simulation.step(edit self) {
   }
 
   // Every tick of each task's load is counted, and time is lost only as losses.stet says.
-  spec idle = predicted((old @phone).in_air((old @scenario).air_at(old @ledger.elapsed)))
-  claim @counts_whole_shares(idle, old @ledger)
+  spec prediction = predicted((old @phone).in_air((old @scenario).air_at(old @ledger.elapsed)))
+  claim @counts_whole_shares(prediction, old @ledger)
   claim @pauses_later_kinds(old @ledger)
-  claim @cools_only_for_heat(idle, old @ledger)
-  claim @serves_held_tasks(idle, old @ledger)
+  claim @cools_only_for_heat(prediction, old @ledger)
+  claim @serves_held_tasks(prediction, old @ledger)
   claim @waits_only_if_full(old @ledger)
   claim @never_waits_for_heat(old @ledger)
 
@@ -219,9 +219,9 @@ pub fn Simulation.step(edit self) {
   spec before = self
   @count_surpluses(outcome, turn)
   proof {
-    recount_by_task(self, before, outcome, idle, old @ledger, old @progress)
+    recount_by_task(self, before, outcome, prediction, old @ledger, old @progress)
     same_work_is_same_heat(self, before.ledger, old @ledger)
-    rules_still_hold(self, before, idle, old @ledger)
+    rules_still_hold(self, before, prediction, old @ledger)
   }
 
   @energy.foreground += energy_of(@foreground)
@@ -392,7 +392,7 @@ fn Simulation.advance(edit self) -> Outcome {
     )
   }
 
-  @ledger.record(interval, @foreground, @urgent, @ordinary, outcome.unasked)
+  @ledger.record(interval, @foreground, @urgent, @ordinary, outcome.leftover)
 
   proof {
     roster_still_follows(@roster, @scenario.tasks, @ledger, old @ledger)
@@ -427,9 +427,9 @@ fn Simulation.advance(edit self) -> Outcome {
 
   // A task's lost time is that of one of its runs, whose core is charged for it too.
   proof {
-    idle_is_charged(@foreground)
-    idle_is_charged(@urgent)
-    idle_is_charged(@ordinary)
+    cooling_is_charged(@foreground)
+    cooling_is_charged(@urgent)
+    cooling_is_charged(@ordinary)
     each_task_has_one_run(@foreground, @scenario.tasks)
     each_task_has_one_run(@urgent, @scenario.tasks)
     each_task_has_one_run(@ordinary, @scenario.tasks)
@@ -446,7 +446,7 @@ fn Simulation.advance(edit self) -> Outcome {
   }
 
   prove every core in 0..@phone.core_count() {
-    idled(core, @ledger, old @ledger) == outcome.unasked[core]
+    natural_idle_on(core, @ledger, old @ledger) == outcome.leftover[core]
   }
 
   // A task worked only if its kind wasn't paused.
@@ -461,21 +461,29 @@ fn Simulation.advance(edit self) -> Outcome {
   }
 
   // So what the kernel claims of each run holds of the ledger too.
-  spec idle = predicted(old @phone)
+  spec prediction = predicted(old @phone)
   proof {
-    packing_ignores_plans([], @foreground, requests.0, @phone, idle, @scenario.limits, interval)
     packing_ignores_plans(
-      @foreground, @urgent, requests.1, @phone, idle, @scenario.limits, interval,
+      [],
+      @foreground,
+      requests.0,
+      @phone,
+      prediction,
+      @scenario.limits,
+      interval,
+    )
+    packing_ignores_plans(
+      @foreground, @urgent, requests.1, @phone, prediction, @scenario.limits, interval,
     )
   }
 
-  prove @has_booked(outcome, idle, old @ledger)
+  prove @has_booked(outcome, prediction, old @ledger)
   prove @has_served_in_order()
-  prove @has_served_held_runs(idle, old @ledger)
-  prove @are_cut_for_heat(@foreground, :foreground, idle, old @ledger)
-  prove if none_cools(@foreground) { @are_cut_for_heat(@urgent, :urgent, idle, old @ledger) }
+  prove @has_served_held_runs(prediction, old @ledger)
+  prove @are_cut_for_heat(@foreground, :foreground, prediction, old @ledger)
+  prove if none_cools(@foreground) { @are_cut_for_heat(@urgent, :urgent, prediction, old @ledger) }
   prove if none_cools(@foreground) and none_cools(@urgent) {
-    @are_cut_for_heat(@ordinary, :ordinary, idle, old @ledger)
+    @are_cut_for_heat(@ordinary, :ordinary, prediction, old @ledger)
   }
 
   prove @forgo_for_heat(@foreground, old @ledger)
@@ -487,7 +495,7 @@ fn Simulation.advance(edit self) -> Outcome {
     @wait_for_full_cores(@ordinary, old @ledger)
   }
 
-  proof rules_hold_by_task(self, outcome, idle, old @ledger, old @progress)
+  proof rules_hold_by_task(self, outcome, prediction, old @ledger, old @progress)
   outcome
 }
 

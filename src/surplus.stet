@@ -21,81 +21,84 @@ pub fn count_surpluses(
   proved require are_all_apart(foreground, urgent, ordinary, ledger)
   claim are_all_counted(foreground, urgent, ordinary, outcome, ledger, old ledger)
 
-  var idle = copy outcome.unasked
-  count_kind(edit ledger, foreground, edit idle, outcome.is_foreground_held, turn)
-  count_kind(edit ledger, urgent, edit idle, outcome.is_urgent_held, turn)
-  count_kind(edit ledger, ordinary, edit idle, is_held: false, turn)
+  var leftover = copy outcome.leftover
+  count_kind(edit ledger, foreground, edit leftover, outcome.is_foreground_held, turn)
+  count_kind(edit ledger, urgent, edit leftover, outcome.is_urgent_held, turn)
+  count_kind(edit ledger, ordinary, edit leftover, is_held: false, turn)
 }
 
-// There may not be enough idle ticks for all the runs, so they take turns at being counted first.
+// There may not be enough leftover ticks for all the runs, so they take turns at being counted
+// first.
 fn count_kind(
   edit ledger: Ledger,
   runs: [Run],
-  edit idle: [Size; max_cores],
+  edit leftover: [Size; max_cores],
   is_held: Bool,
   turn: Size,
 ) {
   proved require are_apart(runs, ledger) and ledger.cores.size <= max_cores
-  claim is_recounted(ledger, old ledger, old idle) and is_left(idle, ledger, old ledger, old idle)
-  claim are_counted(runs, is_held, ledger, old ledger, old idle)
+  claim is_recounted(ledger, old ledger, old leftover)
+    and is_uncharged(leftover, ledger, old ledger, old leftover)
+  claim are_counted(runs, is_held, ledger, old ledger, old leftover)
   claim every at, task in ledger.tasks { has_run(at, runs) or task == (old ledger).tasks[at] }
 
   if runs.all(run => run.surplus == 0) { return }
   first = whose_turn(turn, runs.size)
   for place in first..first + runs.size {
-    invariant is_recounted(ledger, old ledger, old idle)
-      and is_left(idle, ledger, old ledger, old idle)
+    invariant is_recounted(ledger, old ledger, old leftover)
+      and is_uncharged(leftover, ledger, old ledger, old leftover)
     invariant every at, run in runs {
       if is_served(at, first, place, runs.size) {
-        is_counted(run, is_held, ledger, old ledger, old idle)
+        is_counted(run, is_held, ledger, old ledger, old leftover)
       } else {
         ledger.tasks[run.task] == (old ledger).tasks[run.task]
       }
     }
 
     at = if place < runs.size { place } else { place - runs.size }
-    count_surplus(edit ledger, runs[at], edit idle, is_held)
+    count_surplus(edit ledger, runs[at], edit leftover, is_held)
   }
 }
 
-fn count_surplus(edit ledger: Ledger, run: Run, edit idle: [Size; max_cores], is_held: Bool) {
+fn count_surplus(edit ledger: Ledger, run: Run, edit leftover: [Size; max_cores], is_held: Bool) {
   proved require run.task < ledger.tasks.size and run.core < ledger.cores.size <= max_cores
-  claim is_recounted(ledger, old ledger, old idle) and is_left(idle, ledger, old ledger, old idle)
-  claim is_counted(run, is_held, ledger, old ledger, old idle)
+  claim is_recounted(ledger, old ledger, old leftover)
+    and is_uncharged(leftover, ledger, old ledger, old leftover)
+  claim is_counted(run, is_held, ledger, old ledger, old leftover)
   claim every at, task in ledger.tasks { at == run.task or task == (old ledger).tasks[at] }
 
   if run.work == run.asked { return }
-  var left: Size = run.surplus
+  var uncounted: Size = run.surplus
   if run.cooling() > 0 {
-    force_idle(edit ledger, run.task, run.core, edit idle, edit left)
+    force_idle(edit ledger, run.task, run.core, edit leftover, edit uncounted)
     for core in 0..ledger.cores.size {
-      invariant left <= run.surplus
-        and (left == 0 or every earlier in 0..core { idle[earlier] == 0 })
+      invariant uncounted <= run.surplus
+        and (uncounted == 0 or every earlier in 0..core { leftover[earlier] == 0 })
       invariant every at, task in ledger.tasks {
         was = (old ledger).tasks[at]
         task.waiting == was.waiting
-          and task.cooling == was.cooling + if at == run.task { run.surplus - left } else { 0 }
+          and task.cooling == was.cooling + if at == run.task { run.surplus - uncounted } else { 0 }
       }
 
-      force_idle(edit ledger, run.task, core, edit idle, edit left)
+      force_idle(edit ledger, run.task, core, edit leftover, edit uncounted)
     }
   }
 
-  if not is_held { ledger.add_waiting(run.task, left) }
+  if not is_held { ledger.add_waiting(run.task, uncounted) }
 }
 
-// Charges a task for as many of a core's idle ticks as it has `left` to lose.
+// Charges a task for as many of a core's leftover ticks as it has `uncounted` surplus.
 fn force_idle(
   edit ledger: Ledger,
   task: Size,
   core: Size,
-  edit idle: [Size; max_cores],
-  edit left: Size,
+  edit leftover: [Size; max_cores],
+  edit uncounted: Size,
 ) {
-  ticks = min(left, idle[core])
+  ticks = min(uncounted, leftover[core])
   ledger.add_cooling(task, core, ticks)
-  idle[core] -= ticks
-  left -= ticks
+  leftover[core] -= ticks
+  uncounted -= ticks
 }
 
 // Each run's surplus is counted, and the tasks that have no run are left alone.
@@ -107,10 +110,10 @@ pub spec fn are_all_counted(
   ledger: Ledger,
   earlier: Ledger,
 ) -> Bool {
-  is_recounted(ledger, earlier, outcome.unasked)
-    and are_counted(foreground, outcome.is_foreground_held, ledger, earlier, outcome.unasked)
-    and are_counted(urgent, outcome.is_urgent_held, ledger, earlier, outcome.unasked)
-    and are_counted(ordinary, false, ledger, earlier, outcome.unasked)
+  is_recounted(ledger, earlier, outcome.leftover)
+    and are_counted(foreground, outcome.is_foreground_held, ledger, earlier, outcome.leftover)
+    and are_counted(urgent, outcome.is_urgent_held, ledger, earlier, outcome.leftover)
+    and are_counted(ordinary, false, ledger, earlier, outcome.leftover)
     and every at, task in ledger.tasks {
       has_run(at, foreground)
         or has_run(at, urgent)
@@ -119,14 +122,14 @@ pub spec fn are_all_counted(
     }
 }
 
-// No work has changed, and the cores have only had some of their `idle` ticks made forced idle.
-spec fn is_recounted(ledger: Ledger, earlier: Ledger, idle: [Size; max_cores]) -> Bool {
+// No work has changed, and the cores have only had some of their `leftover` ticks made forced idle.
+spec fn is_recounted(ledger: Ledger, earlier: Ledger, leftover: [Size; max_cores]) -> Bool {
   ledger.elapsed == earlier.elapsed
     and ledger.tasks.size == earlier.tasks.size
     and ledger.cores.size == earlier.cores.size <= max_cores
     and (every at, task in ledger.tasks { task.work == earlier.tasks[at].work })
     and every at, core in ledger.cores {
-      core.work == earlier.cores[at].work and 0 <= forced(at, ledger, earlier) <= idle[at]
+      core.work == earlier.cores[at].work and 0 <= forced(at, ledger, earlier) <= leftover[at]
     }
 }
 
@@ -135,13 +138,15 @@ spec fn forced(core: Int, ledger: Ledger, earlier: Ledger) -> Int {
   (earlier.cores.get(core)?.natural_idle else 0) - (ledger.cores.get(core)?.natural_idle else 0)
 }
 
-spec fn is_left(
-  left: [Size; max_cores],
+spec fn is_uncharged(
+  uncharged: [Size; max_cores],
   ledger: Ledger,
   earlier: Ledger,
-  idle: [Size; max_cores],
+  leftover: [Size; max_cores],
 ) -> Bool {
-  every core in 0..max_cores { left[core] == idle[core] - forced(core, ledger, earlier) }
+  every core in 0..max_cores {
+    uncharged[core] == leftover[core] - forced(core, ledger, earlier)
+  }
 }
 
 spec fn are_counted(
@@ -149,9 +154,9 @@ spec fn are_counted(
   is_held: Bool,
   ledger: Ledger,
   earlier: Ledger,
-  idle: [Size; max_cores],
+  leftover: [Size; max_cores],
 ) -> Bool {
-  every run in runs { is_counted(run, is_held, ledger, earlier, idle) }
+  every run in runs { is_counted(run, is_held, ledger, earlier, leftover) }
 }
 
 spec fn is_counted(
@@ -159,14 +164,14 @@ spec fn is_counted(
   is_held: Bool,
   ledger: Ledger,
   earlier: Ledger,
-  idle: [Size; max_cores],
+  leftover: [Size; max_cores],
 ) -> Bool {
   task = ledger.tasks.get(run.task) else return false
   was = earlier.tasks.get(run.task) else return false
   lost = if run.work == run.asked { 0 } else { Int(run.surplus) }
   cooled = task.cooling - was.cooling
   is_all_forced = every core in 0..min(ledger.cores.size, max_cores) {
-    forced(core, ledger, earlier) == idle[core]
+    forced(core, ledger, earlier) == leftover[core]
   }
 
   0 <= cooled <= lost

@@ -6,17 +6,18 @@ fn paused(task: Size, core: Core, slot: Ticks = 10) -> Run {
   Run { task, power: 1, asked: 10, surplus: 90, core, slot }
 }
 
-// Counts an interval in which three cores have these ticks to spare, and other tasks fill the rest.
-fn counted(runs: [Run], spare: [Ticks], is_held: Bool = false, turn: Size = 0) -> Ledger {
-  var ledger = Ledger(3, runs.size + 3), idle = [Size(0); max_cores], others = List<Run>()
-  for core, ticks in spare {
-    idle[core] = ticks
+// Counts an interval in which three cores have these ticks left over, and other tasks fill the
+// rest.
+fn counted(runs: [Run], leftovers: [Ticks], is_held: Bool = false, turn: Size = 0) -> Ledger {
+  var ledger = Ledger(3, runs.size + 3), leftover = [Size(0); max_cores], others = List<Run>()
+  for core, ticks in leftovers {
+    leftover[core] = ticks
     work = 100 - ticks - runs.filter(run => run.core == core).sum(run => Int(run.slot))
     others.push(Run { task: runs.size + core, power: 1, asked: work, core, slot: work, work })
   }
 
-  ledger.record(100, others, [], runs, idle)
-  count_kind(edit ledger, runs, edit idle, is_held, turn)
+  ledger.record(100, others, [], runs, leftover)
+  count_kind(edit ledger, runs, edit leftover, is_held, turn)
   ledger
 }
 

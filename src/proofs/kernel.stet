@@ -7,20 +7,20 @@ proof fn packable_in_what_is_left(
   runs: [Run],
   time: [Size; max_cores],
   phone: Phone,
-  idle: Phone,
+  prediction: Phone,
   limits: Limits,
   interval: Ticks,
 ) {
-  require is_heated_by(ahead, phone, idle)
+  require is_heated_by(ahead, phone, prediction)
   require every core in 0..max_cores {
     spent_on(core, ahead, :time) + forgone_on(core, ahead) + time[core] == interval
   }
 
   spec headroom = headrooms(phone, limits)
-  claim is_packable_after(ahead, runs, idle, limits, interval)
+  claim is_packable_after(ahead, runs, prediction, limits, interval)
     == can_be_packed(runs, phone.core_count(), time, headroom)
 
-  prove is_left_by(ahead, time, headroom, idle, limits, interval)
+  prove is_left_by(ahead, time, headroom, prediction, limits, interval)
 }
 
 // The packing only looks at what the runs ask for.
@@ -29,20 +29,21 @@ pub proof fn packing_ignores_plans(
   runs: [Run],
   requests: [Run],
   phone: Phone,
-  idle: Phone,
+  prediction: Phone,
   limits: Limits,
   interval: Ticks,
 ) {
   require are_planned(runs, requests, phone)
-  claim is_packable(runs, idle, limits, interval) == is_packable(requests, idle, limits, interval)
-  claim is_packable_after(ahead, runs, idle, limits, interval)
-    == is_packable_after(ahead, requests, idle, limits, interval)
+  claim is_packable(runs, prediction, limits, interval)
+    == is_packable(requests, prediction, limits, interval)
+  claim is_packable_after(ahead, runs, prediction, limits, interval)
+    == is_packable_after(ahead, requests, prediction, limits, interval)
   claim has_surplus(runs) == has_surplus(requests)
 
   prove every time: [Size; max_cores] {
     every headroom: [Size; max_cores] {
-      can_be_packed(runs, idle.core_count(), time, headroom)
-        == can_be_packed(requests, idle.core_count(), time, headroom)
+      can_be_packed(runs, prediction.core_count(), time, headroom)
+        == can_be_packed(requests, prediction.core_count(), time, headroom)
     }
   }
 }

@@ -3,7 +3,7 @@
 part of simulation
 
 // The ledger and the outcome show what the kernel did with the runs.
-spec fn Simulation.has_booked(self, outcome: Outcome, idle: Phone, earlier: Ledger) -> Bool {
+spec fn Simulation.has_booked(self, outcome: Outcome, prediction: Phone, earlier: Ledger) -> Bool {
   (every run in @foreground { is_booked(run, @scenario, @ledger, earlier) })
     and (every run in @urgent { is_booked(run, @scenario, @ledger, earlier) })
     and (every run in @ordinary { is_booked(run, @scenario, @ledger, earlier) })
@@ -14,11 +14,13 @@ spec fn Simulation.has_booked(self, outcome: Outcome, idle: Phone, earlier: Ledg
         or (@ledger.tasks[at] == earlier.tasks.get(at) and asks(at, @scenario, earlier) == 0)
     })
     and (every core in 0..@phone.core_count() {
-      idled(core, @ledger, earlier) == outcome.unasked[core]
+      natural_idle_on(core, @ledger, earlier) == outcome.leftover[core]
         and @ledger.cores[core].forced_idle >= (earlier.cores.get(core)?.forced_idle else 0)
     })
-    and (if has_surplus(@foreground) { outcome.is_foreground_held == @is_held(:foreground, idle) })
-    and if has_surplus(@urgent) { outcome.is_urgent_held == @is_held(:urgent, idle) }
+    and (if has_surplus(@foreground) {
+      outcome.is_foreground_held == @is_held(:foreground, prediction)
+    })
+    and if has_surplus(@urgent) { outcome.is_urgent_held == @is_held(:urgent, prediction) }
 }
 
 spec fn Simulation.has_served_in_order(self) -> Bool {
@@ -30,15 +32,15 @@ spec fn Simulation.has_served_in_order(self) -> Bool {
     }
 }
 
-spec fn Simulation.has_served_held_runs(self, idle: Phone, earlier: Ledger) -> Bool {
-  (if @is_held(:foreground, idle) {
+spec fn Simulation.has_served_held_runs(self, prediction: Phone, earlier: Ledger) -> Bool {
+  (if @is_held(:foreground, prediction) {
     every run in @foreground {
       run.slot == run.asked
         and (run.work == run.asked
           or heat_used(@scenario.tasks, @ledger, earlier) + run.power > @allowance)
     }
   })
-    and if @is_held(:urgent, idle) {
+    and if @is_held(:urgent, prediction) {
       every run in @urgent { run.slot == run.asked }
     }
 }
@@ -47,10 +49,10 @@ spec fn Simulation.are_cut_for_heat(
   self,
   runs: [Run],
   kind: Kind,
-  idle: Phone,
+  prediction: Phone,
   earlier: Ledger,
 ) -> Bool {
-  kept = kept_back(kind, idle, @scenario.limits, @ceiling, @outlook())
+  kept = kept_back(kind, prediction, @scenario.limits, @ceiling, @outlook())
   every run in runs {
     run.work == run.slot
       or heat_used(@scenario.tasks, @ledger, earlier) + run.power > @allowance - kept
@@ -66,7 +68,7 @@ spec fn Simulation.forgo_for_heat(self, runs: [Run], earlier: Ledger) -> Bool {
 
 spec fn Simulation.wait_for_full_cores(self, runs: [Run], earlier: Ledger) -> Bool {
   every run in runs {
-    (run.waiting() == 0 or idled(run.core, @ledger, earlier) == 0)
+    (run.waiting() == 0 or natural_idle_on(run.core, @ledger, earlier) == 0)
       and waits_for_no_hot_core(run.task, run.power, @phone, @scenario, @ledger, earlier)
   }
 }
@@ -75,20 +77,24 @@ spec fn Simulation.wait_for_full_cores(self, runs: [Run], earlier: Ledger) -> Bo
 proof fn rules_hold_by_task(
   simulation: Simulation,
   outcome: Outcome,
-  idle: Phone,
+  prediction: Phone,
   earlier: Ledger,
   progress: [Progress],
 ) {
   spec (foreground, urgent, ordinary) =
     (simulation.foreground, simulation.urgent, simulation.ordinary)
 
-  require simulation.has_requests(earlier, progress), simulation.has_booked(outcome, idle, earlier)
+  require simulation.has_requests(earlier, progress),
+    simulation.has_booked(outcome, prediction, earlier)
   require earlier.tasks.size == simulation.ledger.tasks.size
-  require simulation.has_served_in_order(), simulation.has_served_held_runs(idle, earlier)
-  require simulation.are_cut_for_heat(foreground, :foreground, idle, earlier)
-  require if none_cools(foreground) { simulation.are_cut_for_heat(urgent, :urgent, idle, earlier) }
+  require simulation.has_served_in_order(), simulation.has_served_held_runs(prediction, earlier)
+  require simulation.are_cut_for_heat(foreground, :foreground, prediction, earlier)
+  require if none_cools(foreground) {
+    simulation.are_cut_for_heat(urgent, :urgent, prediction, earlier)
+  }
+
   require if none_cools(foreground) and none_cools(urgent) {
-    simulation.are_cut_for_heat(ordinary, :ordinary, idle, earlier)
+    simulation.are_cut_for_heat(ordinary, :ordinary, prediction, earlier)
   }
 
   require simulation.forgo_for_heat(foreground, earlier),
@@ -102,8 +108,8 @@ proof fn rules_hold_by_task(
 
   claim simulation.counts_requests(earlier)
   claim simulation.pauses_later_kinds(earlier)
-  claim simulation.cools_only_for_heat(idle, earlier)
-  claim simulation.serves_held_tasks(idle, earlier)
+  claim simulation.cools_only_for_heat(prediction, earlier)
+  claim simulation.serves_held_tasks(prediction, earlier)
   claim simulation.waits_only_if_full(earlier)
   claim simulation.never_waits_for_heat(earlier)
 }
@@ -119,16 +125,21 @@ spec fn Simulation.counts_requests(self, earlier: Ledger) -> Bool {
 }
 
 // It's the simulation `before`, with each task's surplus counted.
-spec fn Simulation.is_recount_of(self, before: Simulation, idle: Phone, earlier: Ledger) -> Bool {
+spec fn Simulation.is_recount_of(
+  self,
+  before: Simulation,
+  prediction: Phone,
+  earlier: Ledger,
+) -> Bool {
   self == Simulation { ..before, ledger: @ledger }
     and (every core in 0..@phone.core_count() {
-      0 <= idled(core, @ledger, earlier) <= idled(core, before.ledger, earlier)
+      0 <= natural_idle_on(core, @ledger, earlier) <= natural_idle_on(core, before.ledger, earlier)
         and @ledger.cores[core].forced_idle >= before.ledger.cores[core].forced_idle
     })
     and every at in 0..@scenario.tasks.size {
       has_surplus_counted(
         at,
-        before.is_held(kind_of(at, @scenario.tasks, @urgent_from), idle),
+        before.is_held(kind_of(at, @scenario.tasks, @urgent_from), prediction),
         @scenario,
         @ledger,
         before.ledger,
@@ -156,7 +167,7 @@ spec fn has_surplus_counted(
   worked(at, ledger, before) == 0
     and 0 <= added <= lost
     and (if has_cooled(at, before, earlier) {
-      added == lost or has_no_idle(ledger, earlier)
+      added == lost or has_no_natural_idle(ledger, earlier)
     } else {
       added == 0
     })
@@ -168,7 +179,7 @@ proof fn recount_by_task(
   simulation: Simulation,
   before: Simulation,
   outcome: Outcome,
-  idle: Phone,
+  prediction: Phone,
   earlier: Ledger,
   progress: [Progress],
 ) {
@@ -176,11 +187,11 @@ proof fn recount_by_task(
   spec (foreground, urgent, ordinary) = (before.foreground, before.urgent, before.ordinary)
 
   require before.has_requests(earlier, progress)
-  require before.counts_requests(earlier) and before.has_booked(outcome, idle, earlier)
+  require before.counts_requests(earlier) and before.has_booked(outcome, prediction, earlier)
   require simulation == Simulation { ..before, ledger: simulation.ledger }
   require are_all_counted(foreground, urgent, ordinary, outcome, simulation.ledger, before.ledger)
 
-  claim simulation.is_recount_of(before, idle, earlier)
+  claim simulation.is_recount_of(before, prediction, earlier)
 
   each_task_has_one_run(foreground, scenario.tasks)
   each_task_has_one_run(urgent, scenario.tasks)
@@ -188,7 +199,7 @@ proof fn recount_by_task(
   prove every run in foreground {
     has_surplus_counted(
       run.task,
-      before.is_held(:foreground, idle),
+      before.is_held(:foreground, prediction),
       scenario,
       simulation.ledger,
       before.ledger,
@@ -199,7 +210,7 @@ proof fn recount_by_task(
   prove every run in urgent {
     has_surplus_counted(
       run.task,
-      before.is_held(:urgent, idle),
+      before.is_held(:urgent, prediction),
       scenario,
       simulation.ledger,
       before.ledger,
@@ -234,21 +245,21 @@ proof fn same_work_is_same_heat(simulation: Simulation, before: Ledger, earlier:
 proof fn rules_still_hold(
   simulation: Simulation,
   before: Simulation,
-  idle: Phone,
+  prediction: Phone,
   earlier: Ledger,
 ) {
-  require simulation.is_recount_of(before, idle, earlier) and before.counts_requests(earlier)
+  require simulation.is_recount_of(before, prediction, earlier) and before.counts_requests(earlier)
   require every at, task in before.scenario.tasks {
     earlier.tasks[at].work <= (task.work else earlier.tasks[at].work)
   }
 
-  require before.pauses_later_kinds(earlier), before.cools_only_for_heat(idle, earlier)
-  require before.serves_held_tasks(idle, earlier)
+  require before.pauses_later_kinds(earlier), before.cools_only_for_heat(prediction, earlier)
+  require before.serves_held_tasks(prediction, earlier)
   require before.waits_only_if_full(earlier), before.never_waits_for_heat(earlier)
-  claim simulation.counts_whole_shares(idle, earlier)
+  claim simulation.counts_whole_shares(prediction, earlier)
   claim simulation.pauses_later_kinds(earlier)
-  claim simulation.cools_only_for_heat(idle, earlier)
-  claim simulation.serves_held_tasks(idle, earlier)
+  claim simulation.cools_only_for_heat(prediction, earlier)
+  claim simulation.serves_held_tasks(prediction, earlier)
   claim simulation.waits_only_if_full(earlier)
   claim simulation.never_waits_for_heat(earlier)
 

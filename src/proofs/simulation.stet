@@ -66,19 +66,19 @@ proof fn planning_keeps_requests(
 }
 
 // A run's forced idle shows in its cores' counts, and nothing else shows in a task's.
-proof fn idle_is_charged(runs: [Run]) {
+proof fn cooling_is_charged(runs: [Run]) {
   require every run in runs { run.work <= run.slot }
-  claim every at: Int { cooling_of(at, runs) >= 0 and idle_on(at, runs) >= 0 }
+  claim every at: Int { cooling_of(at, runs) >= 0 and forced_idle_on(at, runs) >= 0 }
   claim every run in runs {
-    (run.work == run.slot or idle_on(run.core, runs) > 0)
-      and (run.forgone == 0 or idle_on(run.hot_core, runs) > 0)
+    (run.work == run.slot or forced_idle_on(run.core, runs) > 0)
+      and (run.forgone == 0 or forced_idle_on(run.hot_core, runs) > 0)
   }
 
   claim every task: Int {
     cooling_of(task, runs) == 0 or any run in runs { run.task == task and run.cooling() > 0 }
   }
 
-  if runs.size > 0 { idle_is_charged(runs[..runs.size - 1]) }
+  if runs.size > 0 { cooling_is_charged(runs[..runs.size - 1]) }
 }
 
 proof fn each_task_has_one_run(runs: [Run], tasks: [Task]) {
