@@ -1,39 +1,39 @@
 // Finds the time that tasks lose by crowding onto cool cores, which would otherwise look as if heat
 // had nothing to do with it.
 import ./budget { Limits, headroom }
-import ./sharing { Run, Supply, Ticks, forgone_on, is_served, spent, spent_on }
+import ./sharing { Run, Supply, Ticks, forgone_on, spent, spent_on }
 import ./thermal { Phone, max_cores }
+import ./turns { has_had_turn, whose_turn }
 
 // A run that's short of time forgoes the extra that it would have had on a core that's too hot for
 // it. Those ticks come out of that core's leftover time, and are forced idle.
 //
-// There may not be enough for all the runs, so `turn` picks the one that's charged first.
+// There may not be enough for all the runs, so they take turns, from the `first`.
 pub fn charge_hot_cores(
   edit runs: [Run],
   phone: Phone,
   limits: Limits,
   edit time: Supply,
-  turn: Size,
+  first: Size,
 ) {
+  proved require first < max(runs.size, 1)
   proved require time.total == time.cores.sum()
   proved require every run in runs { run.forgone == 0 and run.slot <= run.asked }
   claim are_charged(runs, time, old runs, old time, phone, limits)
   claim none_is_kept_waiting(runs, phone, limits, time.cores)
 
-  if runs.is_empty() { return }
   leftover = time.cores
-  first = turn % runs.size
-  for place in first..first + runs.size {
+  for turn in 0..runs.size {
     invariant are_charged(runs, time, old runs, old time, phone, limits)
     invariant every at, run in runs {
-      if is_served(at, first, place, runs.size) {
+      if has_had_turn(at, turn, first, runs.size) {
         is_not_kept_waiting(run, phone.core_count(), phone, limits, time.cores)
       } else {
         run.forgone == 0
       }
     }
 
-    at = if place < runs.size { place } else { place - runs.size }
+    at = whose_turn(turn, first, runs.size)
     if runs[at].slot == runs[at].asked { continue }
     run = with_most_forgone(runs[at], phone, limits, leftover, time.cores)
     time.cores[run.hot_core] -= run.forgone

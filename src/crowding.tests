@@ -7,7 +7,7 @@ fn forgone(
   wants: [(Power, Ticks, Ticks)],
   leftover: Size,
   headroom: Size,
-  turn: Size = 0,
+  first: Size = 0,
 ) -> List<Int> {
   var runs = wants.map(((power, asked, slot)) => Run { task: 0, power, asked, slot })
   var time = Supply { cores: [0; max_cores], total: leftover }
@@ -15,7 +15,7 @@ fn forgone(
   limits = Limits { chip: celsius(80), case: celsius(80) }
   bodies = List.filled(3, Body.at(limits.chip - headroom, 1))
   phone = Phone { bodies, links: [], air: celsius(20), to_air: 0 }
-  charge_hot_cores(edit runs, phone, limits, edit time, turn)
+  charge_hot_cores(edit runs, phone, limits, edit time, first)
   runs.map(run => Int(run.forgone))
 }
 
@@ -33,6 +33,6 @@ test "a core isn't blamed if it had no more time for a task, or had headroom for
 
 test "tasks take turns at a hot core's time if it isn't enough for all" {
   wants: List<(Power, Ticks, Ticks)> = [(1, 100, 34), (1, 100, 33), (1, 100, 33)]
-  expect forgone(wants, leftover: 100, headroom: 0, turn: 0) == [66, 34, 0]
-  expect forgone(wants, leftover: 100, headroom: 0, turn: 5) == [33, 0, 67]
+  expect forgone(wants, leftover: 100, headroom: 0, first: 0) == [66, 34, 0]
+  expect forgone(wants, leftover: 100, headroom: 0, first: 2) == [33, 0, 67]
 }

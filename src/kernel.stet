@@ -1,7 +1,6 @@
 // Runs one interval: predicts its temperatures, decides who works where, and adds their heat.
 part proofs/kernel
 
-import random
 import ./budget {
   Limits, Outlook, allowance, cooling_is_safe, is_safe, is_under, is_within,
   keeping_back_stays_under, kept_back, headroom, safe_is_within, spending_is_safe,
@@ -13,6 +12,7 @@ import ./sharing {
   Kind, Run, Supply, Ticks, forgone_on, has_surplus, is_equal_share, share, spent, spent_on,
 }
 import ./thermal { Heat, Phone, Temperature, max_cores, max_temperature }
+import ./turns { first_run }
 
 pub data Outcome {
   allowance: Heat,
@@ -30,7 +30,7 @@ pub fn run_interval(
   edit phone: Phone,
   limits: Limits,
   interval: Ticks,
-  turn: Size,
+  interval_number: Size,
   edit foreground: [Run],
   edit urgent: [Run],
   edit ordinary: [Run],
@@ -230,7 +230,8 @@ pub fn run_interval(
   spec prediction = phone
 
   var time = Supply { cores: [interval; max_cores], total: interval * max_cores }
-  calls = serve(edit foreground, edit phone, limits, edit time, allowed, turn, :foreground)
+  calls =
+    serve(edit foreground, edit phone, limits, edit time, allowed, interval_number, :foreground)
   var left = calls.left, is_urgent_held = false
   if foreground.any(run => run.cooling() > 0) { left = 0 }
   prove is_packable_after(foreground, urgent, prediction, limits, interval)
@@ -243,14 +244,15 @@ pub fn run_interval(
   if foreground.all(run => run.waiting() == 0) {
     if not urgent.is_empty() {
       kept = min(kept_from_urgent, left)
-      updates = serve(edit urgent, edit phone, limits, edit time, left - kept, turn, :urgent)
+      updates =
+        serve(edit urgent, edit phone, limits, edit time, left - kept, interval_number, :urgent)
       (left, is_urgent_held) = (kept + updates.left, updates.is_held)
       if urgent.any(run => run.cooling() > 0) { left = 0 }
     }
 
     if urgent.all(run => run.waiting() == 0) {
       left = max(left - kept_from_ordinary, 0)
-      _ = serve(edit ordinary, edit phone, limits, edit time, left, turn, :ordinary)
+      _ = serve(edit ordinary, edit phone, limits, edit time, left, interval_number, :ordinary)
     }
   }
 
@@ -285,7 +287,7 @@ fn serve(
   limits: Limits,
   edit time: Supply,
   allowed: Size,
-  turn: Size,
+  interval_number: Size,
   kind: Kind,
 ) -> Served {
   proved require are_new(runs) and time.total == time.cores.sum()
@@ -345,7 +347,7 @@ fn serve(
   var heat = Supply { cores: headrooms(phone, limits), total: allowed }
   is_held = choose_cores(edit runs, phone, time, heat, kind)
   spec chosen = runs
-  first = whose_turn(turn, runs.size)
+  first = first_run(interval_number, runs.size)
   share(edit runs, :time, edit time, first)
   spec (slotted, offered) = (runs, heat)
   share(edit runs, :heat, edit heat, first)
@@ -394,16 +396,6 @@ fn serve(
   }
 
   Served { left: heat.total, is_held }
-}
-
-// The run that's served first. In each cycle of `runs` turns, every run is first once.
-//
-// Loads and cooling have rhythms too, and any regular order would keep in step with one of them. So
-// each cycle starts at a scrambled place, which depends only on the cycle's number.
-pub fn whose_turn(turn: Size, runs: Size) -> Size {
-  if runs <= 1 { return 0 }
-  var scrambler = random.new(turn / runs)
-  (turn + Int(scrambler.next() >> 32)) % runs
 }
 
 fn headrooms(phone: Phone, limits: Limits) -> [Size; max_cores] {

@@ -244,12 +244,6 @@ test "later kinds of work wait for as long as a task is short of core time" {
   expect three_kinds(phone, [70, 70, 70], [10]) == crowded + [(0, 0, 10)]
 }
 
-test "every task is served first once in each cycle" (cycle: u32, more: u8) {
-  runs = 1 + Int(more)
-  turns = List.filled_by(runs, at => Int(whose_turn(cycle * runs + at, runs)))
-  expect turns.sorted() == List.filled_by(runs, at => at)
-}
-
 type Small = Int where 0 <= it <= 12
 data DrawnCore { size: Small, headroom: Small }
 data DrawnRun { power: Small, asked: Small, last_core: Small? }
@@ -455,7 +449,7 @@ test "urgent work fares as ordinary work would, whatever the ceiling, unless it'
   calls: DrawnRuns,
   updates: DrawnRuns,
   backups: DrawnRuns,
-  turn: u8,
+  interval_number: u8,
 ) {
   // Everything is within 12 mK of one limit, so the allowance is scarce beside a small case.
   limits = Limits { chip: usual.chip, case: usual.chip }
@@ -469,7 +463,7 @@ test "urgent work fares as ordinary work would, whatever the ceiling, unless it'
     edit plain,
     limits,
     13,
-    turn,
+    interval_number,
     edit plain_foreground,
     edit nothing,
     edit background,
@@ -478,7 +472,7 @@ test "urgent work fares as ordinary work would, whatever the ceiling, unless it'
     edit phone,
     limits,
     13,
-    turn,
+    interval_number,
     edit foreground,
     edit urgent,
     edit ordinary,

@@ -2,6 +2,7 @@
 part proofs/sharing
 
 import ./thermal { max_cores }
+import ./turns { has_had_turn, whose_turn }
 
 pub const max_interval = 10_000
 pub const max_power = 100_000_000  // 100 W
@@ -152,8 +153,9 @@ fn is_hungry(run: Run, resource: Resource, supply: Supply) -> Bool {
 // Offers the runs equal shares, and then equal shares of what they leave, until none can use more.
 // So a modest task gets all that it wants before a greedy one gets more than it does.
 //
-// Ticks can't be split. `turn` picks the run that's served first, and so gets an odd one.
-pub fn share(edit runs: [Run], resource: Resource, edit supply: Supply, turn: Size) {
+// Ticks can't be split. The runs take turns from the `first`, which gets an odd one.
+pub fn share(edit runs: [Run], resource: Resource, edit supply: Supply, first: Size) {
+  proved require first < max(runs.size, 1)
   claim is_paid_for(runs, supply, old runs, old supply, resource)
   claim every run in runs {
     run.granted(resource) >= run.wanted(resource)
@@ -170,7 +172,7 @@ pub fn share(edit runs: [Run], resource: Resource, edit supply: Supply, turn: Si
       or every run in runs { has_equal_share(run, old runs, resource, old supply) }
 
     spec earlier = runs
-    offer_round(edit runs, resource, edit supply, turn % runs.size)
+    offer_round(edit runs, resource, edit supply, first)
     prove every at, run in runs {
       run.core == earlier[at].core and every amount: Size {
         if has_had(amount, earlier[at], resource) { has_had(amount, run, resource) }
@@ -191,31 +193,31 @@ fn offer_round(edit runs: [Run], resource: Resource, edit supply: Supply, first:
   offered = supply
   queues = line_up(runs, resource, offered)
   common_level = queues.total.level(offered.total)
-  for place in first..first + runs.size {
+  for turn in 0..runs.size {
     invariant supply.total <= offered.total
       and every core in 0..max_cores { supply.cores[core] <= offered.cores[core] }
     invariant every at, run in runs {
-      is_served(at, first, place, runs.size) or run == (old runs)[at]
+      has_had_turn(at, turn, first, runs.size) or run == (old runs)[at]
     }
 
     // The run that has had least is never above its level, so each round gets somewhere.
     invariant supply.total < offered.total
       or (supply == offered and runs == old runs and every at, run in runs {
-        if is_served(at, first, place, runs.size) {
+        if has_had_turn(at, turn, first, runs.size) {
           not is_hungry(run, resource, supply) or run.received(resource) > queues.total.least
         }
       })
 
     // What's left still holds a portion for each run whose turn is to come.
-    invariant holds_portions(supply, offered, old runs, first, place, resource)
+    invariant holds_portions(supply, offered, old runs, first, turn, resource)
     invariant every at, run in runs {
-      if is_served(at, first, place, runs.size) {
+      if has_had_turn(at, turn, first, runs.size) {
         has_equal_share(run, old runs, resource, offered)
       }
     }
 
-    at = if place < runs.size { place } else { place - runs.size }
-    proof next_portion_is_there(supply, offered, old runs, first, place, at, resource)
+    at = whose_turn(turn, first, runs.size)
+    proof next_portion_is_there(supply, offered, old runs, first, turn, at, resource)
     spec before = supply
     if is_hungry(runs[at], resource, supply) {
       core = runs[at].core
@@ -224,7 +226,7 @@ fn offer_round(edit runs: [Run], resource: Resource, edit supply: Supply, first:
       if portion >= 0 { grant(edit runs, at, resource, edit supply, portion) }
     }
 
-    proof other_portions_remain(supply, before, offered, old runs, first, place, at, resource)
+    proof other_portions_remain(supply, before, offered, old runs, first, turn, at, resource)
   }
 }
 

@@ -3,11 +3,11 @@ fn work_for(
   wants: [(Core, Power, Ticks)],
   each_core: Size,
   total: Size,
-  turn: Size = 0,
+  first: Size = 0,
 ) -> List<Int> {
   var runs = wants.map(((core, power, slot)) => Run { task: 0, power, asked: slot, core, slot })
   var supply = Supply { cores: [each_core; max_cores], total }
-  share(edit runs, :heat, edit supply, turn)
+  share(edit runs, :heat, edit supply, first)
   runs.map(run => Int(run.work))
 }
 
@@ -30,9 +30,9 @@ test "what a hot core can't take goes to the others" {
 
 test "tasks take turns at an odd tick" {
   wants: List<(Core, Power, Ticks)> = [(0, 5, 9), (0, 5, 9), (0, 5, 9)]
-  expect work_for(wants, 100, 9, turn: 0) == [1, 0, 0]
-  expect work_for(wants, 100, 9, turn: 1) == [0, 1, 0]
-  expect work_for(wants, 100, 25, turn: 5) == [2, 1, 2]
+  expect work_for(wants, 100, 9, first: 0) == [1, 0, 0]
+  expect work_for(wants, 100, 9, first: 1) == [0, 1, 0]
+  expect work_for(wants, 100, 25, first: 2) == [2, 1, 2]
 }
 
 test "time is shared as if it were dealt out a tick at a time" (asks: List<u8>, interval: u8) {
@@ -64,13 +64,13 @@ type SmallPower = Int where 1 <= it <= 20
 data Want { core: FewCores, power: SmallPower, slot: u8 }
 
 // Gives one tick at a time to whichever run has had the least heat, for as long as any fits.
-fn dealt_out(wants: [Want], headrooms: [u16], allowance: u16, turn: Int) -> List<Int> {
+fn dealt_out(wants: [Want], headrooms: [u16], allowance: u16, offset: Int) -> List<Int> {
   var work = List.filled(wants.size, 0)
   var left = headrooms.map(headroom => Int(headroom))
   var total = Int(allowance)
   loop {
     next = List
-        .filled_by(wants.size, place => (turn + place) % wants.size)
+        .filled_by(wants.size, place => (offset + place) % wants.size)
         .filter(
           at => work[at] < wants[at].slot and wants[at].power <= min(left[wants[at].core], total)
         )
@@ -82,7 +82,12 @@ fn dealt_out(wants: [Want], headrooms: [u16], allowance: u16, turn: Int) -> List
   }
 }
 
-fn shared_out(wants: [Want], headrooms: [u16], allowance: u16, turn: Size) -> (List<Run>, Supply) {
+fn shared_out(
+  wants: [Want],
+  headrooms: [u16],
+  allowance: u16,
+  offset: Size,
+) -> (List<Run>, Supply) {
   var runs = wants.map(want => Run {
     task: 0,
     power: want.power,
@@ -93,7 +98,7 @@ fn shared_out(wants: [Want], headrooms: [u16], allowance: u16, turn: Size) -> (L
 
   var supply = Supply { cores: [0; max_cores], total: allowance }
   for core, headroom in headrooms { supply.cores[core] = headroom }
-  share(edit runs, :heat, edit supply, turn)
+  share(edit runs, :heat, edit supply, offset % max(runs.size, 1))
   (runs, supply)
 }
 
@@ -112,14 +117,14 @@ test "tasks of one power are within a tick of what dealing out the heat would gi
   drawn: Wants,
   power: SmallPower,
   parts: [u8; 3],
-  turn: u8,
+  offset: u8,
 ) {
   wants = drawn.map(want => Want { ..want, power })
   headrooms = headrooms_for(wants, parts)
   for part in 0..=255 by 51 {
     allowance = part_of(wants, u8(part))
-    (runs, _) = shared_out(wants, headrooms, allowance, turn)
-    for at, work in dealt_out(wants, headrooms, allowance, turn) {
+    (runs, _) = shared_out(wants, headrooms, allowance, offset)
+    for at, work in dealt_out(wants, headrooms, allowance, offset) {
       expect (runs[at].work - work).abs() <= 1
     }
   }
@@ -128,12 +133,12 @@ test "tasks of one power are within a tick of what dealing out the heat would gi
 test "no task gets much more heat than a throttled one that could have used it" (
   wants: Wants,
   parts: [u8; 3],
-  turn: u8,
+  offset: u8,
 ) {
   // Ticks can't be split, so the dearest sets how even the shares can be.
   rounding = 3 * (wants.map(want => want.power).max() else 0)
   for part in 0..=255 by 15 {
-    (runs, left) = shared_out(wants, headrooms_for(wants, parts), part_of(wants, u8(part)), turn)
+    (runs, left) = shared_out(wants, headrooms_for(wants, parts), part_of(wants, u8(part)), offset)
     for short in runs.filter(run => run.work < run.slot) {
       for other in runs {
         if other.core == short.core or left.cores[short.core] >= short.power {

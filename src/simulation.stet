@@ -212,12 +212,12 @@ pub fn Simulation.step(edit self) {
   claim @waits_only_if_full(old @ledger)
   claim @never_waits_for_heat(old @ledger)
 
-  turn = @ledger.elapsed / @scenario.interval
+  interval_number = @ledger.elapsed / @scenario.interval
   @follow_air()
   @prepare()
   outcome = @advance()
   spec before = self
-  @count_surpluses(outcome, turn)
+  @count_surpluses(outcome, interval_number)
   proof {
     recount_by_task(self, before, outcome, prediction, old @ledger, old @progress)
     same_work_is_same_heat(self, before.ledger, old @ledger)
@@ -230,12 +230,12 @@ pub fn Simulation.step(edit self) {
 
 // Counts what nearly finished tasks lost in the latest interval, beyond what they asked for. It
 // changes nothing but the ledger, and no work in that.
-fn Simulation.count_surpluses(edit self, outcome: Outcome, turn: Size) {
+fn Simulation.count_surpluses(edit self, outcome: Outcome, interval_number: Size) {
   proved require are_all_apart(@foreground, @urgent, @ordinary, @ledger)
   claim self == Simulation { ..old self, ledger: @ledger }
   claim are_all_counted(@foreground, @urgent, @ordinary, outcome, @ledger, old @ledger)
 
-  count_surpluses(edit @ledger, @foreground, @urgent, @ordinary, outcome, turn)
+  count_surpluses(edit @ledger, @foreground, @urgent, @ordinary, outcome, interval_number)
 }
 
 fn energy_of(runs: [Run]) -> Int { runs.sum(run => run.work * run.power) }
@@ -362,12 +362,12 @@ fn Simulation.advance(edit self) -> Outcome {
   spec requests = (@foreground, @urgent, @ordinary)
 
   interval = @scenario.interval
-  turn = @ledger.elapsed / interval
+  interval_number = @ledger.elapsed / interval
   outcome = run_interval(
     edit @phone,
     @scenario.limits,
     interval,
-    turn,
+    interval_number,
     edit @foreground,
     edit @urgent,
     edit @ordinary,

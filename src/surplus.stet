@@ -3,10 +3,11 @@
 // A task asks for no more than the work that it has left. If it's held up and doesn't finish, it
 // has lost the rest of its load's share too. That surplus is counted once the interval has run, so
 // that it can't change what runs.
-import ./kernel { Outcome, whose_turn }
+import ./kernel { Outcome }
 import ./ledger { Ledger }
-import ./sharing { Run, is_served }
+import ./sharing { Run }
 import ./thermal { max_cores }
+import ./turns { first_run, has_had_turn, whose_turn }
 
 // A run that lost time to cooling loses its surplus to cooling too, as far as the interval's
 // natural idle goes. It waits for the rest, unless the packing holds its kind.
@@ -16,15 +17,15 @@ pub fn count_surpluses(
   urgent: [Run],
   ordinary: [Run],
   outcome: Outcome,
-  turn: Size,
+  interval_number: Size,
 ) {
   proved require are_all_apart(foreground, urgent, ordinary, ledger)
   claim are_all_counted(foreground, urgent, ordinary, outcome, ledger, old ledger)
 
   var leftover = copy outcome.leftover
-  count_kind(edit ledger, foreground, edit leftover, outcome.is_foreground_held, turn)
-  count_kind(edit ledger, urgent, edit leftover, outcome.is_urgent_held, turn)
-  count_kind(edit ledger, ordinary, edit leftover, is_held: false, turn)
+  count_kind(edit ledger, foreground, edit leftover, outcome.is_foreground_held, interval_number)
+  count_kind(edit ledger, urgent, edit leftover, outcome.is_urgent_held, interval_number)
+  count_kind(edit ledger, ordinary, edit leftover, is_held: false, interval_number)
 }
 
 // There may not be enough leftover ticks for all the runs, so they take turns at being counted
@@ -34,7 +35,7 @@ fn count_kind(
   runs: [Run],
   edit leftover: [Size; max_cores],
   is_held: Bool,
-  turn: Size,
+  interval_number: Size,
 ) {
   proved require are_apart(runs, ledger) and ledger.cores.size <= max_cores
   claim is_recounted(ledger, old ledger, old leftover)
@@ -43,19 +44,19 @@ fn count_kind(
   claim every at, task in ledger.tasks { has_run(at, runs) or task == (old ledger).tasks[at] }
 
   if runs.all(run => run.surplus == 0) { return }
-  first = whose_turn(turn, runs.size)
-  for place in first..first + runs.size {
+  first = first_run(interval_number, runs.size)
+  for turn in 0..runs.size {
     invariant is_recounted(ledger, old ledger, old leftover)
       and is_uncharged(leftover, ledger, old ledger, old leftover)
     invariant every at, run in runs {
-      if is_served(at, first, place, runs.size) {
+      if has_had_turn(at, turn, first, runs.size) {
         is_counted(run, is_held, ledger, old ledger, old leftover)
       } else {
         ledger.tasks[run.task] == (old ledger).tasks[run.task]
       }
     }
 
-    at = if place < runs.size { place } else { place - runs.size }
+    at = whose_turn(turn, first, runs.size)
     count_surplus(edit ledger, runs[at], edit leftover, is_held)
   }
 }

@@ -8,7 +8,12 @@ fn paused(task: Size, core: Core, slot: Ticks = 10) -> Run {
 
 // Counts an interval in which three cores have these ticks left over, and other tasks fill the
 // rest.
-fn counted(runs: [Run], leftovers: [Ticks], is_held: Bool = false, turn: Size = 0) -> Ledger {
+fn counted(
+  runs: [Run],
+  leftovers: [Ticks],
+  is_held: Bool = false,
+  interval_number: Size = 0,
+) -> Ledger {
   var ledger = Ledger(3, runs.size + 3), leftover = [Size(0); max_cores], others = List<Run>()
   for core, ticks in leftovers {
     leftover[core] = ticks
@@ -17,7 +22,7 @@ fn counted(runs: [Run], leftovers: [Ticks], is_held: Bool = false, turn: Size = 
   }
 
   ledger.record(100, others, [], runs, leftover)
-  count_kind(edit ledger, runs, edit leftover, is_held, turn)
+  count_kind(edit ledger, runs, edit leftover, is_held, interval_number)
   ledger
 }
 
@@ -48,6 +53,8 @@ test "a task that finishes loses nothing" {
 
 test "tasks take turns at idle ticks that aren't enough for all" {
   runs = [paused(0, core: 0), paused(1, core: 0)]
-  cooling = [0, 1].map(turn => counted(runs, [80, 0, 0], turn: turn).tasks[0].cooling)
+  cooling = [0, 1].map(
+    interval_number => counted(runs, [80, 0, 0], interval_number: interval_number).tasks[0].cooling
+  )
   expect cooling.sorted() == [10, 90]
 }

@@ -6,20 +6,16 @@ spec fn count_hungry(runs: [Run], core: Int?, resource: Resource, supply: Supply
   runs.count(run => (core else run.core) == run.core and is_hungry(run, resource, supply))
 }
 
-// A round goes from `first` to the end, and then from the start.
-pub spec fn is_served(at: Int, first: Int, place: Int, size: Int) -> Bool {
-  first <= at < place or at + size < place
-}
-
 spec fn to_come(
   runs: [Run],
   first: Int,
-  place: Int,
+  turn: Int,
   core: Int?,
   resource: Resource,
   supply: Supply,
 ) -> Int {
-  if not (0 <= first <= runs.size and first <= place <= first + runs.size) { return 0 }
+  if not (0 <= first <= runs.size and 0 <= turn <= runs.size) { return 0 }
+  place = first + turn
   if place < runs.size {
     count_hungry(runs[place..], core, resource, supply)
       + count_hungry(runs[..first], core, resource, supply)
@@ -64,13 +60,13 @@ spec fn holds_portions(
   offered: Supply,
   runs: [Run],
   first: Int,
-  place: Int,
+  turn: Int,
   resource: Resource,
 ) -> Bool {
   is_reserved(
     supply.total,
     portion_of(offered, runs, none, resource),
-    to_come(runs, first, place, none, resource, offered),
+    to_come(runs, first, turn, none, resource, offered),
     runs,
     resource,
   )
@@ -78,7 +74,7 @@ spec fn holds_portions(
       is_reserved(
         supply.cores[core],
         portion_of(offered, runs, core, resource),
-        to_come(runs, first, place, core, resource, offered),
+        to_come(runs, first, turn, core, resource, offered),
         runs,
         resource,
       )
@@ -90,13 +86,13 @@ proof fn next_portion_is_there(
   offered: Supply,
   runs: [Run],
   first: Int,
-  place: Int,
+  turn: Int,
   at: Int,
   resource: Resource,
 ) {
-  require 0 <= first < runs.size and first <= place < first + runs.size
-  require at == if place < runs.size { place } else { place - runs.size }
-  require holds_portions(supply, offered, runs, first, place, resource)
+  require 0 <= first < runs.size and 0 <= turn < runs.size
+  require at == whose_turn(turn, first, runs.size)
+  require holds_portions(supply, offered, runs, first, turn, resource)
   claim every amount: Size {
     core = runs[at].core
     if is_equal_share(amount, core, runs, resource, offered)
@@ -112,8 +108,8 @@ proof fn next_portion_is_there(
   prove 1 <= on_core <= runs.size
   prove count_hungry(runs, core, resource, offered) <= on_core
   if is_hungry(runs[at], resource, offered) {
-    prove to_come(runs, first, place, none, resource, offered) >= 1
-    prove to_come(runs, first, place, core, resource, offered) >= 1
+    prove to_come(runs, first, turn, none, resource, offered) >= 1
+    prove to_come(runs, first, turn, core, resource, offered) >= 1
   }
 }
 
@@ -123,13 +119,13 @@ proof fn other_portions_remain(
   offered: Supply,
   runs: [Run],
   first: Int,
-  place: Int,
+  turn: Int,
   at: Int,
   resource: Resource,
 ) {
-  require 0 <= first < runs.size and first <= place < first + runs.size
-  require at == if place < runs.size { place } else { place - runs.size }
-  require holds_portions(before, offered, runs, first, place, resource)
+  require 0 <= first < runs.size and 0 <= turn < runs.size
+  require at == whose_turn(turn, first, runs.size)
+  require holds_portions(before, offered, runs, first, turn, resource)
   require every core in 0..max_cores {
     before.cores[core] - supply.cores[core]
       == if core == runs[at].core { before.total - supply.total } else { 0 }
@@ -144,14 +140,14 @@ proof fn other_portions_remain(
           portion_of(offered, runs, runs[at].core, resource),
         ),
       ))
-  claim holds_portions(supply, offered, runs, first, place + 1, resource)
+  claim holds_portions(supply, offered, runs, first, turn + 1, resource)
 
   served = if is_hungry(runs[at], resource, offered) { 1 } else { 0 }
-  prove to_come(runs, first, place + 1, none, resource, offered)
-    == to_come(runs, first, place, none, resource, offered) - served
+  prove to_come(runs, first, turn + 1, none, resource, offered)
+    == to_come(runs, first, turn, none, resource, offered) - served
   prove every core in 0..max_cores {
-    to_come(runs, first, place + 1, core, resource, offered)
-      == to_come(runs, first, place, core, resource, offered)
+    to_come(runs, first, turn + 1, core, resource, offered)
+      == to_come(runs, first, turn, core, resource, offered)
         - if core == runs[at].core { served } else { 0 }
   }
 }
