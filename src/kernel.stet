@@ -6,7 +6,7 @@ import ./budget {
   keeping_back_stays_under, kept_back, headroom, safe_is_within, spending_is_safe,
 }
 import ./crowding { charge_hot_cores, none_is_kept_waiting }
-import ./packing { are_well_chosen, can_be_packed, choice_stands, choose_cores }
+import ./packing { Packing, are_well_chosen, can_be_packed, choice_stands, choose_cores }
 import ./placement { grants_leave_space }
 import ./sharing {
   Kind, Run, Supply, Ticks, forgone_on, has_surplus, is_equal_share, share, spent, spent_on,
@@ -17,11 +17,8 @@ import ./turns { first_run }
 pub data Outcome {
   allowance: Heat,
   leftover: [Size; max_cores],  // Each core's ticks that were neither in a slot nor forgone.
-
-  // Whether the packing holds that kind, even if it wasn't needed. That's only known if one of its
-  // runs has a surplus.
-  is_foreground_held: Bool,
-  is_urgent_held: Bool,
+  foreground_packing: Packing,
+  urgent_packing: Packing,
 }
 
 // The runs come in with what they ask for, hottest first, and leave with a core, a slot and work.
@@ -173,15 +170,17 @@ pub fn run_interval(
     }
   }
 
-  claim if has_surplus(old foreground) {
-    result.is_foreground_held == is_packable(old foreground, predicted(old phone), limits, interval)
-  }
+  // The outcome says whether the packing holds each kind, wherever that matters.
+  claim result.foreground_packing.is_right(
+    old foreground,
+    is_held: is_packable(old foreground, predicted(old phone), limits, interval),
+  )
 
-  claim if has_surplus(old urgent) {
-    result.is_urgent_held
-      == (none_waits(foreground)
-        and is_packable_after(foreground, old urgent, predicted(old phone), limits, interval))
-  }
+  claim result.urgent_packing.is_right(
+    old urgent,
+    is_held: none_waits(foreground)
+      and is_packable_after(foreground, old urgent, predicted(old phone), limits, interval),
+  )
 
   // Each of a core's ticks is in one task's slot, is forgone by one, or is left over.
   claim every core in 0..phone.core_count() {
@@ -232,7 +231,7 @@ pub fn run_interval(
   var time = Supply { cores: [interval; max_cores], total: interval * max_cores }
   calls =
     serve(edit foreground, edit phone, limits, edit time, allowed, interval_number, :foreground)
-  var left = calls.left, is_urgent_held = false
+  var left = calls.left, urgent_packing = Packing.untried
   if foreground.any(run => run.cooling() > 0) { left = 0 }
   prove is_packable_after(foreground, urgent, prediction, limits, interval)
       == can_be_packed(urgent, phone.core_count(), time.cores, headrooms(phone, limits)) by {
@@ -246,7 +245,7 @@ pub fn run_interval(
       kept = min(kept_from_urgent, left)
       updates =
         serve(edit urgent, edit phone, limits, edit time, left - kept, interval_number, :urgent)
-      (left, is_urgent_held) = (kept + updates.left, updates.is_held)
+      (left, urgent_packing) = (kept + updates.left, updates.packing)
       if urgent.any(run => run.cooling() > 0) { left = 0 }
     }
 
@@ -272,13 +271,13 @@ pub fn run_interval(
   Outcome {
     allowance: allowed,
     leftover: time.cores,
-    is_foreground_held: calls.is_held,
-    is_urgent_held,
+    foreground_packing: calls.packing,
+    urgent_packing,
   }
 }
 
-// What's left of the heat that a kind of work was allowed, and whether the packing holds it.
-data Served { left: Size, is_held: Bool }
+// What's left of the heat that a kind of work was allowed, and what's known of its packing.
+data Served { left: Size, packing: Packing }
 
 // Runs one kind of work, on the time that's left and with `allowed` heat.
 fn serve(
@@ -333,19 +332,19 @@ fn serve(
     }
   }
 
-  claim if has_surplus(old runs) {
-    result.is_held
-      == (kind.may_pack
-        and can_be_packed(
-          old runs,
-          phone.core_count(),
-          (old time).cores,
-          headrooms(old phone, limits),
-        ))
-  }
+  claim result.packing.is_right(
+    old runs,
+    is_held: kind.may_pack
+      and can_be_packed(
+        old runs,
+        phone.core_count(),
+        (old time).cores,
+        headrooms(old phone, limits),
+      ),
+  )
 
   var heat = Supply { cores: headrooms(phone, limits), total: allowed }
-  is_held = choose_cores(edit runs, phone, time, heat, kind)
+  packing = choose_cores(edit runs, phone, time, heat, kind)
   spec chosen = runs
   first = first_run(interval_number, runs.size)
   share(edit runs, :time, edit time, first)
@@ -395,7 +394,7 @@ fn serve(
     grants_leave_space(runs, (old time).cores, offered.cores)
   }
 
-  Served { left: heat.total, is_held }
+  Served { left: heat.total, packing }
 }
 
 fn headrooms(phone: Phone, limits: Limits) -> [Size; max_cores] {
@@ -471,6 +470,7 @@ pub spec fn are_planned(runs: [Run], requests: [Run], phone: Phone) -> Bool {
     run == Run {
       ..requests[at],
       core: run.core,
+      packed_core: run.packed_core,
       slot: run.slot,
       work: run.work,
       forgone: run.forgone,

@@ -480,7 +480,8 @@ test "urgent work fares as ordinary work would, whatever the ceiling, unless it'
   )
   expect foreground == plain_foreground
   if urgent.map(run => run.core) == background.map(run => run.core) {
-    expect urgent == background
+    // The packing may have been tried for urgent work, and never is for ordinary work.
+    expect urgent.map(run => Run { ..run, packed_core: 0 }) == background
   } else {
     expect urgent.all(run => run.slot == run.asked)
   }

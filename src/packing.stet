@@ -7,61 +7,62 @@ import ./placement {
 import ./sharing { Core, Kind, Run, Supply, Ticks, has_surplus, max_interval }
 import ./thermal { Phone, max_cores }
 
+// What's known of whether the packing finds a core for every run of a kind.
+pub type Packing = holds_all | misses_some | untried
+
 // Places the runs as usual. If they then ask too much of a core, and the packing holds them all,
 // they're packed instead, unless they're ordinary work.
 //
-// Returns whether the packing holds them. If they fit as they were placed, that only matters to a
-// run with a surplus, so it isn't tried unless there is one.
+// If they fit as they were placed, the packing only matters to how a surplus is counted. So it's
+// left untried unless a run has one.
 pub fn choose_cores(
   edit runs: [Run],
   phone: Phone,
   time: Supply,
   heat: Supply,
   kind: Kind,
-) -> Bool {
+) -> Packing {
   claim are_only_moved(runs, old runs) and every run in runs { run.core < phone.core_count() }
   claim are_well_chosen(runs, old runs, phone, time, heat, kind)
-  claim if has_surplus(old runs) {
-    result
-      == (kind.may_pack and can_be_packed(old runs, phone.core_count(), time.cores, heat.cores))
-  }
+  claim result.is_right(
+    old runs,
+    is_held: kind.may_pack and can_be_packed(old runs, phone.core_count(), time.cores, heat.cores),
+  )
 
   do_all_fit = place(edit runs, phone, time, heat, kind.may_crowd)
-  if not kind.may_pack or (do_all_fit and runs.all(run => run.surplus == 0)) { return false }
-  cores = phone.core_count()
-  is_held = pack(edit runs, cores, time.cores, heat.cores, is_trial: true)
-  if is_held and not do_all_fit {
-    _ = pack(edit runs, cores, time.cores, heat.cores, is_trial: false)
-  }
-
-  is_held
+  if not kind.may_pack or (do_all_fit and runs.all(run => run.surplus == 0)) { return :untried }
+  spec usual = runs
+  is_held = pack(edit runs, phone.core_count(), time.cores, heat.cores)
+  proof stay_well_placed(runs, usual, phone, time.cores, heat.cores)
+  if not is_held { return :misses_some }
+  if not do_all_fit { move_to_packed_cores(edit runs) }
+  :holds_all
 }
 
-// Starts from empty cores, and gives each run the first that has time and headroom for it. Those
-// that ask for most go first, and equals keep their order. Returns whether every run found a core.
-// A trial moves none.
+// Starts from empty cores, and notes as each run's `packed_core` the first that has time and
+// headroom for it. Those that ask for most go first, and equals keep their order. Returns whether
+// every run found a core.
 fn pack(
   edit runs: [Run],
   cores: Size,
   time: [Size; max_cores],
   headroom: [Size; max_cores],
-  is_trial: Bool,
 ) -> Bool {
   proved require cores <= max_cores
   claim result == can_be_packed(old runs, cores, time, headroom)
-  claim are_only_moved(runs, old runs)
-  claim if is_trial { runs == old runs }
-  claim if result and not is_trial {
-    are_packed(runs, cores, time, headroom) and all_fit(runs, time, headroom)
+  claim are_only_moved(runs, old runs) and are_on_same_cores(runs, old runs)
+  claim if result {
+    are_packed(as_packed(runs), cores, time, headroom) and all_fit(as_packed(runs), time, headroom)
   }
 
   // The runs' order matters to the sharing, and a sorted copy would allocate. So there's a pass for
   // each number of ticks that's asked for.
   var time_left = time, headroom_left = headroom, done_from = max_interval + 1
-  spec var packed = runs
+  spec var packed = as_packed(runs)
   while most_asked_below(done_from, runs) is some(ticks) {
     decreases done_from
-    invariant are_only_moved(packed, old runs) and runs == if is_trial { old runs } else { packed }
+    invariant are_only_moved(runs, old runs) and are_on_same_cores(runs, old runs)
+    invariant packed == as_packed(runs)
     invariant are_packed_until(done_from, runs.size, packed, cores, time, headroom)
     invariant is_left(
       time_left,
@@ -73,8 +74,8 @@ fn pack(
 
     proof next_pass(ticks, done_from, packed)
     for at in 0..runs.size {
-      invariant are_only_moved(packed, old runs)
-        and runs == if is_trial { old runs } else { packed }
+      invariant are_only_moved(runs, old runs) and are_on_same_cores(runs, old runs)
+      invariant packed == as_packed(runs)
       invariant are_packed_until(ticks, at, packed, cores, time, headroom)
       invariant is_left(time_left, headroom_left, packed_before(ticks, at, packed), time, headroom)
 
@@ -86,12 +87,12 @@ fn pack(
         return false
       }
 
-      spec earlier = packed
-      spec packed = packed.with_item_at(at, Run { ..packed[at], core })
-      proof one_more_is_packed(at, packed, earlier, cores, time, headroom)
+      runs[at].packed_core = core
       time_left[core] -= ticks
       headroom_left[core] -= heat
-      if not is_trial { runs[at].core = core }
+      spec earlier = packed
+      spec packed = packed.with_item_at(at, Run { ..runs[at], core })
+      proof one_more_is_packed(at, packed, earlier, cores, time, headroom)
     }
 
     done_from = ticks
@@ -100,6 +101,12 @@ fn pack(
   proof all_done(done_from, packed)
   prove ask_alike(packed, old runs) and are_packed(packed, cores, time, headroom)
   true
+}
+
+fn move_to_packed_cores(edit runs: [Run]) {
+  claim runs == as_packed(old runs)
+
+  for edit run in runs { run.core = run.packed_core }
 }
 
 fn most_asked_below(limit: Int, runs: [Run]) -> Ticks? {
@@ -130,6 +137,15 @@ fn first_core_with(
   none
 }
 
+// It agrees with whether the runs are held. It's untried only if that can't matter to a surplus.
+pub spec fn Packing.is_right(self, runs: [Run], is_held: Bool) -> Bool {
+  match self {
+    :holds_all => is_held
+    :misses_some => not is_held
+    :untried => not (is_held and has_surplus(runs))
+  }
+}
+
 // Foreground and urgent runs are packed just when their usual places ask too much of a core, and
 // the packing holds them all. Otherwise every run is in its usual place.
 pub spec fn are_well_chosen(
@@ -157,6 +173,8 @@ fn placed(requests: [Run], phone: Phone, time: Supply, heat: Supply, may_crowd: 
   _ = place(edit runs, phone, time, heat, may_crowd)
   runs
 }
+
+spec fn as_packed(runs: [Run]) -> [Run] { runs.map(run => Run { ..run, core: run.packed_core }) }
 
 spec fn are_on_same_cores(runs: [Run], others: [Run]) -> Bool {
   runs.size == others.size and every at, run in runs { run.core == others[at].core }
@@ -205,8 +223,9 @@ spec fn is_first_fit(
 }
 
 spec fn are_only_moved(runs: [Run], earlier: [Run]) -> Bool {
-  runs.size == earlier.size
-    and every at, run in runs { run == Run { ..earlier[at], core: run.core } }
+  runs.size == earlier.size and every at, run in runs {
+    run == Run { ..earlier[at], core: run.core, packed_core: run.packed_core }
+  }
 }
 
 spec fn ask_alike(runs: [Run], others: [Run]) -> Bool {

@@ -30,8 +30,9 @@ pub data Run {
   surplus: Ticks = 0,  // The rest of its load's share, if it has less work left than that.
   last_core: Core? = none,
   core: Core = 0,
-  slot: Ticks = 0,  // What its core has time for, of `asked`.
-  work: Ticks = 0,  // What it gets of `slot`. The rest is forced idle.
+  packed_core: Core = 0,  // Where the packing would put it, if that was tried and holds its kind.
+  slot: Ticks = 0,        // What its core has time for, of `asked`.
+  work: Ticks = 0,        // What it gets of `slot`. The rest is forced idle.
 
   // What it would have had beyond `slot` on `hot_core`, but for the heat. That's forced idle there.
   forgone: Ticks = 0,

@@ -5,6 +5,7 @@
 // that it can't change what runs.
 import ./kernel { Outcome }
 import ./ledger { Ledger }
+import ./packing { Packing }
 import ./sharing { Run }
 import ./thermal { max_cores }
 import ./turns { first_run, has_had_turn, whose_turn }
@@ -23,9 +24,9 @@ pub fn count_surpluses(
   claim are_all_counted(foreground, urgent, ordinary, outcome, ledger, old ledger)
 
   var leftover = copy outcome.leftover
-  count_kind(edit ledger, foreground, edit leftover, outcome.is_foreground_held, interval_number)
-  count_kind(edit ledger, urgent, edit leftover, outcome.is_urgent_held, interval_number)
-  count_kind(edit ledger, ordinary, edit leftover, is_held: false, interval_number)
+  count_kind(edit ledger, foreground, edit leftover, outcome.foreground_packing, interval_number)
+  count_kind(edit ledger, urgent, edit leftover, outcome.urgent_packing, interval_number)
+  count_kind(edit ledger, ordinary, edit leftover, :untried, interval_number)
 }
 
 // There may not be enough leftover ticks for all the runs, so they take turns at being counted
@@ -34,13 +35,13 @@ fn count_kind(
   edit ledger: Ledger,
   runs: [Run],
   edit leftover: [Size; max_cores],
-  is_held: Bool,
+  packing: Packing,
   interval_number: Size,
 ) {
   proved require are_apart(runs, ledger) and ledger.cores.size <= max_cores
   claim is_recounted(ledger, old ledger, old leftover)
     and is_uncharged(leftover, ledger, old ledger, old leftover)
-  claim are_counted(runs, is_held, ledger, old ledger, old leftover)
+  claim are_counted(runs, packing, ledger, old ledger, old leftover)
   claim every at, task in ledger.tasks { has_run(at, runs) or task == (old ledger).tasks[at] }
 
   if runs.all(run => run.surplus == 0) { return }
@@ -50,22 +51,27 @@ fn count_kind(
       and is_uncharged(leftover, ledger, old ledger, old leftover)
     invariant every at, run in runs {
       if has_had_turn(at, turn, first, runs.size) {
-        is_counted(run, is_held, ledger, old ledger, old leftover)
+        is_counted(run, packing, ledger, old ledger, old leftover)
       } else {
         ledger.tasks[run.task] == (old ledger).tasks[run.task]
       }
     }
 
     at = whose_turn(turn, first, runs.size)
-    count_surplus(edit ledger, runs[at], edit leftover, is_held)
+    count_surplus(edit ledger, runs[at], edit leftover, packing)
   }
 }
 
-fn count_surplus(edit ledger: Ledger, run: Run, edit leftover: [Size; max_cores], is_held: Bool) {
+fn count_surplus(
+  edit ledger: Ledger,
+  run: Run,
+  edit leftover: [Size; max_cores],
+  packing: Packing,
+) {
   proved require run.task < ledger.tasks.size and run.core < ledger.cores.size <= max_cores
   claim is_recounted(ledger, old ledger, old leftover)
     and is_uncharged(leftover, ledger, old ledger, old leftover)
-  claim is_counted(run, is_held, ledger, old ledger, old leftover)
+  claim is_counted(run, packing, ledger, old ledger, old leftover)
   claim every at, task in ledger.tasks { at == run.task or task == (old ledger).tasks[at] }
 
   if run.work == run.asked { return }
@@ -85,7 +91,7 @@ fn count_surplus(edit ledger: Ledger, run: Run, edit leftover: [Size; max_cores]
     }
   }
 
-  if not is_held { ledger.add_waiting(run.task, uncounted) }
+  if packing is not :holds_all { ledger.add_waiting(run.task, uncounted) }
 }
 
 // Charges a task for as many of a core's leftover ticks as it has `uncounted` surplus.
@@ -112,9 +118,9 @@ pub spec fn are_all_counted(
   earlier: Ledger,
 ) -> Bool {
   is_recounted(ledger, earlier, outcome.leftover)
-    and are_counted(foreground, outcome.is_foreground_held, ledger, earlier, outcome.leftover)
-    and are_counted(urgent, outcome.is_urgent_held, ledger, earlier, outcome.leftover)
-    and are_counted(ordinary, false, ledger, earlier, outcome.leftover)
+    and are_counted(foreground, outcome.foreground_packing, ledger, earlier, outcome.leftover)
+    and are_counted(urgent, outcome.urgent_packing, ledger, earlier, outcome.leftover)
+    and are_counted(ordinary, :untried, ledger, earlier, outcome.leftover)
     and every at, task in ledger.tasks {
       has_run(at, foreground)
         or has_run(at, urgent)
@@ -152,17 +158,17 @@ spec fn is_uncharged(
 
 spec fn are_counted(
   runs: [Run],
-  is_held: Bool,
+  packing: Packing,
   ledger: Ledger,
   earlier: Ledger,
   leftover: [Size; max_cores],
 ) -> Bool {
-  every run in runs { is_counted(run, is_held, ledger, earlier, leftover) }
+  every run in runs { is_counted(run, packing, ledger, earlier, leftover) }
 }
 
 spec fn is_counted(
   run: Run,
-  is_held: Bool,
+  packing: Packing,
   ledger: Ledger,
   earlier: Ledger,
   leftover: [Size; max_cores],
@@ -177,7 +183,7 @@ spec fn is_counted(
 
   0 <= cooled <= lost
     and (if run.cooling() > 0 { cooled == lost or is_all_forced } else { cooled == 0 })
-    and task.waiting - was.waiting == if is_held { 0 } else { lost - cooled }
+    and task.waiting - was.waiting == if packing is :holds_all { 0 } else { lost - cooled }
 }
 
 pub spec fn are_all_apart(

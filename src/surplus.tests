@@ -11,7 +11,7 @@ fn paused(task: Size, core: Core, slot: Ticks = 10) -> Run {
 fn counted(
   runs: [Run],
   leftovers: [Ticks],
-  is_held: Bool = false,
+  packing: Packing = :misses_some,
   interval_number: Size = 0,
 ) -> Ledger {
   var ledger = Ledger(3, runs.size + 3), leftover = [Size(0); max_cores], others = List<Run>()
@@ -22,20 +22,24 @@ fn counted(
   }
 
   ledger.record(100, others, [], runs, leftover)
-  count_kind(edit ledger, runs, edit leftover, is_held, interval_number)
+  count_kind(edit ledger, runs, edit leftover, packing, interval_number)
   ledger
 }
 
 fn forced_idle(ledger: Ledger) -> List<Int> { ledger.cores.map(core => Int(core.forced_idle)) }
 
 test "a surplus is forced idle on the task's own core, and then on the others in order" {
-  ledger = counted([paused(0, core: 1)], [50, 60, 50], each(false, true))
+  ledger = counted([paused(0, core: 1)], [50, 60, 50], each(Packing.all))
   expect ledger.tasks[0] == TaskTicks { cooling: 100 } and forced_idle(ledger) == [30, 70, 0]
 }
 
 test "what no core has idle for is waiting, unless the packing holds the task" {
-  for (is_held, waiting) in [(false, 30), (true, 0)] {
-    ledger = counted([paused(0, core: 1)], [10, 20, 30], is_held)
+  for (packing, waiting) in [
+    (Packing.misses_some, 30),
+    (Packing.untried, 30),
+    (Packing.holds_all, 0),
+  ] {
+    ledger = counted([paused(0, core: 1)], [10, 20, 30], packing)
     expect ledger.tasks[0] == TaskTicks { cooling: 70, waiting }
     expect forced_idle(ledger) == [10, 30, 30]
   }

@@ -17,10 +17,8 @@ spec fn Simulation.has_booked(self, outcome: Outcome, prediction: Phone, earlier
       natural_idle_on(core, @ledger, earlier) == outcome.leftover[core]
         and @ledger.cores[core].forced_idle >= (earlier.cores.get(core)?.forced_idle else 0)
     })
-    and (if has_surplus(@foreground) {
-      outcome.is_foreground_held == @is_held(:foreground, prediction)
-    })
-    and if has_surplus(@urgent) { outcome.is_urgent_held == @is_held(:urgent, prediction) }
+    and outcome.foreground_packing.is_right(@foreground, @is_held(:foreground, prediction))
+    and outcome.urgent_packing.is_right(@urgent, @is_held(:urgent, prediction))
 }
 
 spec fn Simulation.has_served_in_order(self) -> Bool {

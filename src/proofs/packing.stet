@@ -235,6 +235,10 @@ pub proof fn choice_stands(
 
   prove book_alike(runs, chosen)
 
+  // Runs that weren't packed, though they could be, all fit in their usual places.
+  usual = placed(requests, phone, time, heat, may_crowd: kind is not :foreground)
+  prove if are_on_same_cores(chosen, usual) { book_alike(chosen, usual) }
+
   if are_well_placed(chosen, phone, time.cores, heat.cores) {
     stay_well_placed(runs, chosen, phone, time.cores, heat.cores)
   }

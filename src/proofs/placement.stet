@@ -47,7 +47,8 @@ spec fn is_rank_of(
       or (has_space(run, core, time, heat, bookings) and rank == top))
 }
 
-// Sharing out time and heat changes nothing that the choice of core depends on.
+// Trying the packing, and sharing out time and heat, change nothing that the choice of core depends
+// on.
 pub proof fn stay_well_placed(
   runs: [Run],
   placed: [Run],
@@ -59,6 +60,7 @@ pub proof fn stay_well_placed(
   require every at, run in runs {
     run == Run {
       ..placed[at],
+      packed_core: run.packed_core,
       slot: run.slot,
       work: run.work,
       forgone: run.forgone,
