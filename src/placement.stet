@@ -8,10 +8,33 @@ import ./thermal { Phone, max_cores }
 // What the tasks that were placed earlier have asked of a core, up to all that it has.
 data Booking { tasks: Size = 0, time: Size = 0, heat: Size = 0 }
 
-// The ticks that one of a core's supplies holds for a newcomer.
-data Prospects {
+// The ticks that a core holds for a newcomer. They're compared by `expected`, and then by `free`.
+data Prospects is Ordered {
+  expected: Int,  // What's free, or else an equal share.
   free: Int,      // What it could have without taking any from the tasks that are there.
-  expected: Int,  // That, or else an equal share.
+}
+
+// What a core offers a run.
+data Offer {
+  core: Core,
+  time: Prospects,   // By the core's time alone.
+  ticks: Prospects,  // By its time and its headroom.
+  is_last_core: Bool,
+  temperature: Int,  // With the heat that's booked there.
+}
+
+// A run that may not crowd others goes by the cores' time before it looks at their headroom.
+fn Offer.is_better_than(self, other: Offer, may_crowd: Bool) -> Bool {
+  if not may_crowd and @time != other.time { return @time > other.time }
+  if @ticks.expected != other.ticks.expected { return @ticks.expected > other.ticks.expected }
+  @is_freer_than(other)
+}
+
+// Of two cores with as many free ticks, a run stays where it was, or else takes the cooler.
+fn Offer.is_freer_than(self, other: Offer) -> Bool {
+  if @ticks.free != other.ticks.free { return @ticks.free > other.ticks.free }
+  if @is_last_core != other.is_last_core { return @is_last_core }
+  @temperature < other.temperature
 }
 
 // Places the runs in order, so the hottest should come first. Each takes the core that would give
@@ -19,8 +42,8 @@ data Prospects {
 // where it was, or else takes the coolest.
 //
 // A task that flees to a busy core takes time from those that are there. So unless it `may_crowd`,
-// it chooses among the cores that have the most time for it, or else one that has more to spare
-// than those would give it.
+// it chooses among the cores that have the most time for it, or else one that has more free
+// ticks than those would give it.
 //
 // Returns whether every core has the time and the headroom that its runs ask for.
 pub fn place(edit runs: [Run], phone: Phone, time: Supply, heat: Supply, may_crowd: Bool) -> Bool {
@@ -87,38 +110,47 @@ fn best_core(
     if has_time and has_headroom { return last }
   }
 
-  var best: Core = 0, best_rank = ((-1, 0), 0, 0, false, 0)
-  var refuge: Core = 0, refuge_rank = (0, false, 0)
-  for core in 0..phone.core_count() {
-    invariant best < phone.core_count()
-      and is_rank_of(best, best_rank, run, phone, time, heat, bookings, may_crowd)
-    invariant refuge < phone.core_count() and refuge_rank.0 <= run.asked
+  var best = offer_of(0, run, phone, time, heat, bookings[0]), freest = best
+  for core in 1..phone.core_count() {
+    invariant is_offer(best, run, phone, time, heat, bookings)
+      and is_offer(freest, run, phone, time, heat, bookings)
     invariant every other in 0..core {
       if run.asked > 0 and has_space(run, other, time, heat, bookings) {
-        best_rank.2 == run.asked and -best_rank.4 <= warmth(other, phone, bookings[other].heat)
+        best.ticks.free == run.asked
+          and best.temperature <= warmth(other, phone, bookings[other].heat)
       }
     }
 
-    booking = bookings[core]
-    by_time = prospects(run.asked, 1, time.cores[core], booking.time, booking.tasks)
-    by_heat = prospects(run.asked, run.power, heat.cores[core], booking.heat, booking.tasks)
-    temperature = (phone.bodies[core].heat + booking.heat) / phone.bodies[core].capacity
-    spare = min(by_time.free, by_heat.free)
-    rank = (
-      if may_crowd { (0, 0) } else { (by_time.expected, by_time.free) },
-      min(by_time.expected, by_heat.expected),
-      spare,
-      run.last_core == core,
-      -temperature,
-    )
-
-    if rank > best_rank { (best, best_rank) = (core, rank) }
-
-    spare_rank = (spare, run.last_core == core, -temperature)
-    if spare_rank > refuge_rank { (refuge, refuge_rank) = (core, spare_rank) }
+    offer = offer_of(core, run, phone, time, heat, bookings[core])
+    if offer.is_better_than(best, may_crowd) { best = offer }
+    if offer.is_freer_than(freest) { freest = offer }
   }
 
-  if refuge_rank.0 > best_rank.1 { refuge } else { best }
+  // Even a run that may not crowd others can go where it would get more without taking any of
+  // theirs.
+  if freest.ticks.free > best.ticks.expected { freest.core } else { best.core }
+}
+
+inline fn offer_of(
+  core: Core,
+  run: Run,
+  phone: Phone,
+  time: Supply,
+  heat: Supply,
+  booking: Booking,
+) -> Offer {
+  by_time = prospects(run.asked, 1, time.cores[core], booking.time, booking.tasks)
+  by_heat = prospects(run.asked, run.power, heat.cores[core], booking.heat, booking.tasks)
+  Offer {
+    core,
+    time: by_time,
+    ticks: Prospects {
+      expected: min(by_time.expected, by_heat.expected),
+      free: min(by_time.free, by_heat.free),
+    },
+    is_last_core: run.last_core == core,
+    temperature: (phone.bodies[core].heat + booking.heat) / phone.bodies[core].capacity,
+  }
 }
 
 inline fn prospects(

@@ -26,25 +26,23 @@ spec fn has_space(
     and bookings[core].heat + run.asked * run.power <= heat.cores[core]
 }
 
-// A core that has space for a run gets the highest rank there is, apart from its temperature.
-spec fn is_rank_of(
-  core: Core,
-  rank: ((Int, Int), Int, Int, Bool, Int),
+// No core offers more than a run asks for. One that offers all that for free has space for it, and
+// isn't its last core, which was looked at first.
+spec fn is_offer(
+  offer: Offer,
   run: Run,
   phone: Phone,
   time: Supply,
   heat: Supply,
   bookings: [Booking; max_cores],
-  may_crowd: Bool,
 ) -> Bool {
-  asked = Int(run.asked)
-  by_time = if may_crowd { (0, 0) } else { (asked, asked) }
-  top = (by_time, asked, asked, false, -warmth(core, phone, bookings[core].heat))
-  rank.0 <= by_time
-    and rank.2 <= rank.1 <= asked
-    and (asked == 0
-      or rank.2 < asked
-      or (has_space(run, core, time, heat, bookings) and rank == top))
+  offer.core < phone.core_count()
+    and offer.ticks.free <= offer.time.free <= offer.time.expected <= run.asked
+    and offer.ticks.free <= offer.ticks.expected <= run.asked
+    and offer.temperature == warmth(offer.core, phone, bookings[offer.core].heat)
+    and if run.asked > 0 and offer.ticks.free == run.asked {
+      has_space(run, offer.core, time, heat, bookings) and not offer.is_last_core
+    }
 }
 
 // Trying the packing, and sharing out time and heat, change nothing that the choice of core depends
