@@ -103,9 +103,8 @@ fn allowance_from(phone: Phone, limits: Limits, level: Temperature) -> Heat {
   max(phone.case().capacity * (limits.case - level) - on_its_way, 0)
 }
 
-// The part of the foreground's allowance that a kind of work may not use. That's the room that it
-// leaves for later air. For ordinary work, it's also what would warm the case from the ceiling to
-// its limit, and the room counts toward that.
+// The part of the foreground's allowance that a kind of work may not use. What's kept for later air
+// counts toward what's kept for a ceiling.
 pub fn kept_back(
   kind: Kind,
   phone: Phone,
@@ -124,17 +123,37 @@ pub fn kept_back(
       allowance(phone, limits, outlook.air_for(kind))
     }
 
-  for_ceiling = if kind is :ordinary and ceiling is some(level) {
-    phone.case().capacity * (limits.case - level)
-  } else {
-    0
-  }
+  max(
+    kept_for_air(kind, phone, limits, outlook),
+    kept_for_ceiling(kind, phone, limits, ceiling, outlook),
+  )
+}
 
-  later_air = outlook.air_for(kind) else return for_ceiling
-  for_air = allowance(phone, limits) - allowance(phone, limits, later_air)
+// The room that a kind leaves for later air, unless that's already out of the foreground's
+// allowance.
+fn kept_for_air(kind: Kind, phone: Phone, limits: Limits, outlook: Outlook) -> Int {
+  if leaves_room(outlook.leavers, :foreground) { return 0 }
+  room_for(outlook.air_for(kind), phone, limits)
+}
 
-  // If the foreground leaves room too, that's already out of its allowance.
-  max(for_ceiling, for_air) - if outlook.leavers is :all_work { for_air } else { 0 }
+// Ordinary work may not use the heat that would warm the case from the ceiling to its limit. Any
+// room that the foreground leaves is part of that heat, and is already out of its allowance.
+fn kept_for_ceiling(
+  kind: Kind,
+  phone: Phone,
+  limits: Limits,
+  ceiling: Temperature?,
+  outlook: Outlook,
+) -> Int {
+  (:ordinary, some(level)) = (kind, ceiling) else return 0
+  above_ceiling = phone.case().capacity * (limits.case - level)
+  max(above_ceiling - room_for(outlook.air_for(:foreground), phone, limits), 0)
+}
+
+// How much smaller the allowance is if it leaves room for this air.
+fn room_for(later_air: Temperature?, phone: Phone, limits: Limits) -> Int {
+  if later_air is none { return 0 }
+  allowance(phone, limits) - allowance(phone, limits, later_air)
 }
 
 // Any level from the air's up would be safe to count from, and the case's own wastes least.
