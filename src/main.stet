@@ -5,6 +5,7 @@
 import cli
 import io
 import system
+import ./history
 import ./report
 import ./scenario_file
 
@@ -35,7 +36,7 @@ fn main() -> u8 {
     )
   }
 
-  spacing = options.spacing?.ms() else report.default_spacing(scenario)
+  spacing = options.spacing?.ms() else history.default_spacing(scenario)
   io.with_stdout(add => report.write(scenario, spacing, add)) catch e {
     return io.report(3, "heatbudget: the output is incomplete: {e}")
   }

@@ -22,7 +22,7 @@ pub fn expect_mistake(input: Input, message: Str) {
 }
 
 // The words in each of the history's rows.
-pub fn history(report: Str) -> List<Text> {
+pub fn history_of(report: Str) -> List<Text> {
   report.cut_text("\n\n").0.lines()[2..].map(row => row.words().list().join(" "))
 }
 

@@ -1,51 +1,15 @@
 // Runs a scenario and describes it: the history as it happens, and then the totals.
 import unicode
+import ./history
 import ./scenario { Scenario, Task }
-import ./simulation { Energy, Progress, Simulation }
+import ./simulation { Progress, Simulation }
+import ./units { celsius, seconds }
 
-const default_rows = 20
-
-type Hundredths = Decimal(2)
-type Thousandths = Decimal(3)
-
-// How long it was, and what each class had used, when a row was printed.
-data Reading { elapsed: Size, energy: Energy }
-
-// There's a row at the start, after each `spacing` ticks, and at the end.
+// The history has a row for each `spacing` ticks.
 pub fn write<E>(take scenario: Scenario, spacing: Int, add: fn([u8]) fails E) {
-  require spacing > 0, spacing % scenario.interval == 0
-
   var simulation = Simulation(scenario)
-  duration = simulation.scenario.duration
-  has_ceiling = simulation.scenario.has_ceiling()
-  total_power = simulation.scenario.total_power()
-  var titles = ["time"] + simulation.scenario.core_names + ["case"]
-  if simulation.scenario.has_air_changes() { titles.push("air") }
-  titles += ["foreground", "background", "allowance"]
-  if has_ceiling { titles.push("ceiling") }
-  var widths = titles.map(title => max(unicode.display_width(title), "-100.00".size))
-  widths[0] = seconds(duration).size
-
   add("History (s, °C, W)\n")
-  add(line(titles, widths))
-  add(line(temperatures(simulation), widths))
-
-  var earlier = reading(simulation)
-  while earlier.elapsed < duration {
-    for _ in 0..min(spacing, duration - earlier.elapsed) / simulation.scenario.interval {
-      simulation.step()
-    }
-
-    now = reading(simulation)
-    var cells = temperatures(simulation) + powers(simulation, earlier, now, total_power)
-    if has_ceiling {
-      cells.push(simulation.ceiling.map(level => celsius(level)) else "-")
-    }
-
-    add(line(cells, widths))
-    earlier = now
-  }
-
+  history.write(edit simulation, spacing, add)
   add("\nTasks (s)\n{task_table(simulation)}")
   if simulation.scenario.has_deadline() { add("\nDeadlines (s)\n{deadline_table(simulation)}") }
 
@@ -54,43 +18,6 @@ pub fn write<E>(take scenario: Scenario, spacing: Int, add: fn([u8]) fails E) {
   if simulation.leavers is not :no_work {
     add("\nRoom for later air was left by {simulation.leavers.words}.\n")
   }
-}
-
-pub fn default_spacing(scenario: Scenario) -> Int {
-  max(scenario.duration.ceil_div(default_rows), 1).round_up(scenario.interval)
-}
-
-fn line(cells: [Text], widths: [Int]) -> Text {
-  var text = ""
-  for at, cell in cells {
-    if at > 0 { text.add("  ") }
-    text.add(unicode.pad_start(cell, widths[at]))
-  }
-
-  text + "\n"
-}
-
-fn temperatures(simulation: Simulation) -> List<Text> {
-  var cells = [seconds(simulation.ledger.elapsed)]
-    + simulation.phone.bodies.map(body => celsius(body.temperature()))
-  if simulation.scenario.has_air_changes() { cells.push(celsius(simulation.phone.air)) }
-  cells
-}
-
-// Each class's mean since the earlier row, and the allowance in the latest interval.
-fn powers(simulation: Simulation, earlier: Reading, now: Reading, total_power: Int) -> List<Text> {
-  ticks = now.elapsed - earlier.elapsed
-  scenario = simulation.scenario
-  is_ample = simulation.allowance / scenario.interval > total_power
-  [
-    watts(now.energy.foreground - earlier.energy.foreground, ticks),
-    watts(now.energy.background - earlier.energy.background, ticks),
-    if is_ample { "ample" } else { watts(simulation.allowance, scenario.interval) },
-  ]
-}
-
-fn reading(simulation: Simulation) -> Reading {
-  Reading { elapsed: simulation.ledger.elapsed, energy: simulation.energy }
 }
 
 fn task_table(simulation: Simulation) -> Text {
@@ -183,14 +110,4 @@ fn peak_table(simulation: Simulation) -> Text {
   }
 
   unicode.format_table(rows, [:left, :right, :right])
-}
-
-fn seconds(ticks: Int) -> Text { Thousandths.units(ticks).text() }
-
-fn celsius(millikelvin: Int) -> Text {
-  Hundredths.units((millikelvin - 273_150 + 5).floor_div(10)).text()
-}
-
-fn watts(nanojoules: i128, ticks: Int) -> Text {
-  Hundredths.units((Int(nanojoules / ticks) + 5000) / 10_000).text()
 }

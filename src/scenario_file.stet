@@ -1,6 +1,7 @@
 // Reads a scenario from JSON, in everyday units, which all convert to the model's without rounding.
 import json { Json }
 import ./budget { Limits }
+import ./history
 import ./scenario { AirChange, Class, Percent, Scenario, Task }
 import ./sharing { max_interval }
 import ./thermal { Body, Conductance, Link, Phone, Temperature, max_cores }
@@ -17,7 +18,10 @@ type JoulesPerKelvin = Millionths where 0 < it <= 10_000
 type Watts = Millionths where 0 < it <= 100
 type Milliseconds = Int where 1 <= it <= max_interval
 type Name = Text where is_name(it), "must be printable, and not blank"
-type CoreName = Name where not is_column(it), "can't be that of another column in the history"
+
+type CoreName = Name
+  where not history.is_title(it), "can't be that of another column in the history"
+
 type Cores = List<CoreEntry> where 1 <= it.size <= max_cores
 
 data File is Json {
@@ -269,10 +273,6 @@ fn check_unique(kind: Str, names: [Text]) {
 
 fn is_name(text: Str) -> Bool {
   not text.is_blank() and not text.chars.any(c => c.is_unsafe_to_print())
-}
-
-fn is_column(name: Str) -> Bool {
-  name is "time" | "case" | "air" | "foreground" | "background" | "allowance" | "ceiling"
 }
 
 fn refuse(message: Str) -> never { fail Invalid { message } }

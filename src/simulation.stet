@@ -12,7 +12,7 @@ import ./kernel {
 }
 import ./ledger { Ledger, asked_by, cooling_of, forced_idle_on, waiting_of, work_of, work_on }
 import ./roster { Roster, are_the_active, is_hotter, is_later, is_unended, roster_still_follows }
-import ./scenario { Scenario, Task }
+import ./scenario { Class, Scenario, Task }
 import ./sharing { Core, Kind, Run, has_surplus, spent, spent_on }
 import ./surplus { are_all_apart, are_all_counted, count_surpluses, has_run }
 import ./thermal { Heat, Phone, Temperature }
@@ -25,6 +25,10 @@ pub data Progress {
 
 // The nanojoules that each class has used.
 pub data Energy { foreground: i128 = 0, background: i128 = 0 }
+
+pub fn Energy.of(self, class: Class) -> i128 {
+  if class is :foreground { @foreground } else { @background }
+}
 
 pub type Simulation {
   pub readonly scenario: Scenario,

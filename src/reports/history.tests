@@ -1,16 +1,16 @@
 // The history's rows and columns.
 import server/scenarios { run_command }
 import ./inputs { AirChange, Case, Chip, Core, Input, Task, chip_of }
-import ../main { expect_report, history, run_on, sealed, with_tool }
+import ../main { expect_report, history_of, run_on, sealed, with_tool }
 
 test "the history ends with the run, and has the mean power since the row before" with scenarios {
   with_tool(() => {
-    expect history(run_command("sealed.json --every 3s").stdout) == [
+    expect history_of(run_command("sealed.json --every 3s").stdout) == [
       "0.000 -1.00 -1.00",
       "3.000 6.00 -1.00 1.67 0.67 ample",
       "4.000 6.00 -1.00 0.00 0.00 ample",
     ]
-    expect history(run_command("sealed.json --every 9h").stdout)
+    expect history_of(run_command("sealed.json --every 9h").stdout)
       == ["0.000 -1.00 -1.00", "4.000 6.00 -1.00 1.25 0.50 ample"]
   })
 }
@@ -18,7 +18,7 @@ test "the history ends with the run, and has the mean power since the row before
 test "without --every, the history has a row for each 20th of the run" with scenarios {
   with_tool(() => {
     result = run_on(Input { ..sealed(), duration_s: 60 })
-    expect history(result.stdout).map(row => Text(row.cut(' ').0))
+    expect history_of(result.stdout).map(row => Text(row.cut(' ').0))
       == List.filled_by(21, at => "{3 * at}.000")
   })
 }
@@ -26,7 +26,7 @@ test "without --every, the history has a row for each 20th of the run" with scen
 test "a run of no time has just its starting temperatures" with scenarios {
   with_tool(() => {
     result = run_on(Input { ..sealed(), duration_s: 0 })
-    expect result.exit_code == 0 and history(result.stdout) == ["0.000 -1.00 -1.00"]
+    expect result.exit_code == 0 and history_of(result.stdout) == ["0.000 -1.00 -1.00"]
   })
 }
 
@@ -35,7 +35,7 @@ test "the allowance is shown once the tasks could use it all" with scenarios {
   var input = sealed()
   input.case.capacity_j_per_k = 0.5
   with_tool(() => {
-    rows = history(run_on(input).stdout)
+    rows = history_of(run_on(input).stdout)
     expect rows[1..3] == ["1.000 2.00 -1.00 2.00 1.00 3.50", "2.000 2.50 -1.00 0.50 0.00 0.50"]
   })
 }
@@ -57,7 +57,7 @@ test "a ceiling adds a column to the history, which still has the whole allowanc
   with_tool(() => {
     report = run_on(input).stdout
     expect report.lines()[1].ends_with("allowance  ceiling")
-    expect history(report)[..3] == [
+    expect history_of(report)[..3] == [
       "0.000 -1.00 -1.00",
       "1.000 1.50 -1.00 2.00 0.50 3.50 4.00",
       "2.000 2.50 -1.00 1.00 0.00 1.00 4.00",
@@ -100,7 +100,7 @@ test "a change that never comes into force still adds the column" with scenarios
   }
 
   with_tool(() => {
-    expect history(run_on(input, "--every 1m").stdout)
+    expect history_of(run_on(input, "--every 1m").stdout)
       == ["0.000 28.00 28.00 28.00", "60.000 28.00 28.00 28.00 0.00 0.00 ample"]
   })
 }
