@@ -1,5 +1,6 @@
 // Runs a scenario through the kernel, an interval at a time.
-part losses, proofs/losses, proofs/simulation
+part simulation/rehearsal, simulation/requests, simulation/losses, simulation/measures
+part proofs/losses, proofs/simulation
 
 import ./budget {
   Leavers, Outlook, allowance, cool_is_safe, is_cool, is_safe, is_under, is_within, kept_back,
@@ -80,38 +81,6 @@ pub type Simulation {
   claim @scenario.limits.allows(@ceiling)
   claim @has_deadline == @scenario.has_deadline()
 
-// Leaving room for later air costs the tasks time, often for no need. So if the air changes, the
-// run is first rehearsed, to find the least work that has to leave room for the phone not to
-// overheat.
-pub fn Simulation.new(take scenario: Scenario) -> Simulation {
-  claim result == start(old scenario, result.leavers)
-  claim if not result.scenario.has_air_changes() { result.leavers is :no_work }
-
-  // Work leaves room only if the phone would overheat with any less work leaving it.
-  claim every fewer: Leavers {
-    if Int(fewer) < Int(result.leavers) { overheats(start(old scenario, fewer)) }
-  }
-
-  // A phone that starts cool never gets too hot, however the air changes.
-  claim if is_cool(result.scenario.phone, result.scenario.limits) {
-    every steps in 0..=result.scenario.duration / result.scenario.interval {
-      if after(result, steps) returns later { is_within(later.phone, result.scenario.limits) }
-    }
-  }
-
-  leavers: Leavers = if not scenario.has_air_changes() or not overheats(start(scenario, :no_work)) {
-    :no_work
-  } else if not overheats(start(scenario, :ordinary_work)) {
-    :ordinary_work
-  } else if not overheats(start(scenario, :background_work)) {
-    :background_work
-  } else {
-    :all_work
-  }
-
-  start(scenario, leavers)
-}
-
 fn start(take scenario: Scenario, leavers: Leavers) -> Simulation {
   claim result.leavers == leavers
   claim result.scenario == old scenario
@@ -136,57 +105,6 @@ fn start(take scenario: Scenario, leavers: Leavers) -> Simulation {
     has_deadline: scenario.has_deadline(),
     scenario,
   }
-}
-
-// Whether the run goes over a limit after a cool start, or after any work.
-fn overheats(first: Simulation) -> Bool {
-  spec intervals = first.scenario.duration / first.scenario.interval
-  claim if is_cool(first.scenario.phone, first.scenario.limits) and not result {
-    every steps in 1..=intervals {
-      if after(first, steps) returns later { is_within(later.phone, first.scenario.limits) }
-    }
-  }
-
-  claim if result {
-    any steps in 1..=intervals {
-      if after(first, steps) returns later {
-        not is_within(later.phone, first.scenario.limits)
-          and (is_cool(first.scenario.phone, first.scenario.limits)
-            or any core in later.ledger.cores { core.work > 0 })
-      }
-    }
-  }
-
-  limits = first.scenario.limits
-  was_cool = starts_cool(first.scenario.phone, limits)
-  var simulation = copy first
-  for done in 0..first.scenario.duration / first.scenario.interval {
-    invariant if after(first, done) returns later { later == simulation }
-    invariant if was_cool {
-      every steps in 1..=done {
-        if after(first, steps) returns later { is_within(later.phone, limits) }
-      }
-    }
-
-    simulation.step()
-    if not is_within(simulation.phone, limits)
-        and (was_cool or simulation.ledger.cores.any(core => core.work > 0)) {
-      prove if after(first, done + 1) returns later { later == simulation }
-      return true
-    }
-  }
-
-  false
-}
-
-// The simulation after this many more intervals. Only claims call it.
-fn after(first: Simulation, steps: Int) -> Simulation {
-  claim result.scenario == first.scenario and result.leavers == first.leavers
-
-  if steps <= 0 { return copy first }
-  var simulation = after(first, steps - 1)
-  simulation.step()
-  simulation
 }
 
 // Runs the next interval.
@@ -503,99 +421,6 @@ fn Simulation.advance(edit self) -> Outcome {
   outcome
 }
 
-// The ceiling that counts in the next interval.
-fn lowest_ceiling(edit ceilings: Ceilings, scenario: Scenario, ledger: Ledger) -> Temperature? {
-  proved require ledger.tasks.size == scenario.tasks.size
-    and ceilings.follows(scenario.tasks, ledger)
-  claim ceilings.follows(scenario.tasks, ledger)
-  claim is_lowest_ceiling(result, scenario, ledger)
-  claim scenario.limits.allows(result)
-
-  lowest = ceilings.update(scenario.tasks, ledger) else return scenario.ceiling
-  min(lowest, scenario.ceiling else lowest)
-}
-
-// Marks the tasks that turn urgent at the start of the next interval.
-fn note_urgency(edit urgent_from: [Size?], active: [Size], scenario: Scenario, ledger: Ledger) {
-  proved require ledger.tasks.size == scenario.tasks.size
-    and urgent_from.size == scenario.tasks.size
-  proved require are_the_active(active, scenario.tasks, ledger)
-  claim every at, time in urgent_from { time == urgency(at, scenario, ledger, old urgent_from) }
-
-  for place, at in active {
-    invariant every other, time in urgent_from {
-      time
-        == if active[..place].has(other) {
-          urgency(other, scenario, ledger, old urgent_from)
-        } else {
-          (old urgent_from)[other]
-        }
-    }
-
-    if urgent_from[at] is none
-        and scenario.tasks[at].is_pressed(
-          ledger.elapsed,
-          scenario.interval,
-          ledger.tasks[at].work,
-        ) {
-      urgent_from[at] = ledger.elapsed
-    }
-  }
-}
-
-// Makes a run for each task that asks for time in the next interval.
-fn gather(
-  edit foreground: List<Run>,
-  edit urgent: List<Run>,
-  edit ordinary: List<Run>,
-  active: [Size],
-  scenario: Scenario,
-  ledger: Ledger,
-  progress: [Progress],
-  urgent_from: [Size?],
-) {
-  proved require are_the_active(active, scenario.tasks, ledger)
-  proved require ledger.tasks.size == scenario.tasks.size and progress.size == scenario.tasks.size
-  proved require urgent_from.size == scenario.tasks.size
-  claim are_new(foreground) and are_new(urgent) and are_new(ordinary)
-  claim are_requests(foreground, :foreground, scenario, ledger, progress, urgent_from)
-    and are_requests(urgent, :urgent, scenario, ledger, progress, urgent_from)
-    and are_requests(ordinary, :ordinary, scenario, ledger, progress, urgent_from)
-
-  foreground.clear()
-  urgent.clear()
-  ordinary.clear()
-  for place, at in active {
-    invariant are_some_requests(foreground, :foreground, scenario.tasks, progress, urgent_from)
-      and are_some_requests(urgent, :urgent, scenario.tasks, progress, urgent_from)
-      and are_some_requests(ordinary, :ordinary, scenario.tasks, progress, urgent_from)
-    invariant make_up_shares(foreground, scenario, ledger)
-      and make_up_shares(urgent, scenario, ledger)
-      and make_up_shares(ordinary, scenario, ledger)
-    invariant every run in foreground { active[..place].has(run.task) }
-    invariant every run in urgent { active[..place].has(run.task) }
-    invariant every run in ordinary { active[..place].has(run.task) }
-    invariant every other in 0..scenario.tasks.size {
-      asked = if active[..place].has(other) { asks(other, scenario, ledger) } else { 0 }
-      kind = kind_of(other, scenario.tasks, urgent_from)
-      asked_by(other, foreground) == (if kind is :foreground { asked } else { 0 })
-        and asked_by(other, urgent) == (if kind is :urgent { asked } else { 0 })
-        and asked_by(other, ordinary) == (if kind is :ordinary { asked } else { 0 })
-    }
-
-    task = scenario.tasks[at]
-    asked = task.asks(ledger.elapsed, scenario.interval, ledger.tasks[at].work)
-    if asked == 0 { continue }
-    surplus = task.share(ledger.elapsed, scenario.interval) - asked
-    run = Run { task: at, power: task.power, asked, surplus, last_core: progress[at].core }
-    match task.class {
-      :foreground => foreground.push(run)
-      :background if urgent_from[at] is not none => urgent.push(run)
-      :background => ordinary.push(run)
-    }
-  }
-}
-
 fn note_progress(edit progress: [Progress], runs: [Run], tasks: [Task], ledger: Ledger) {
   proved require are_in_order(runs, tasks) and every run in runs { run.task < progress.size }
   proved require tasks.size == progress.size and ledger.tasks.size == progress.size
@@ -620,159 +445,4 @@ fn note_progress(edit progress: [Progress], runs: [Run], tasks: [Task], ledger: 
     noted.core = run.core
     if tasks[run.task].work == ledger.tasks[run.task].work { noted.finished = ledger.elapsed }
   }
-}
-
-spec fn share_of(task: Int, scenario: Scenario, ledger: Ledger) -> Int {
-  if task < 0 or task >= scenario.tasks.size { return 0 }
-  scenario.tasks[task].share(ledger.elapsed, scenario.interval)
-}
-
-spec fn asks(task: Int, scenario: Scenario, ledger: Ledger) -> Int {
-  if task < 0 or task >= min(scenario.tasks.size, ledger.tasks.size) { return 0 }
-  scenario.tasks[task].asks(ledger.elapsed, scenario.interval, ledger.tasks[task].work)
-}
-
-// It's the lowest that's in force, of the case's ceiling and the tasks'.
-spec fn is_lowest_ceiling(ceiling: Temperature?, scenario: Scenario, ledger: Ledger) -> Bool {
-  (ceiling == scenario.ceiling or any at in 0..scenario.tasks.size {
-    ceiling is not none and ceiling == in_force(at, scenario.tasks, ledger)
-  })
-    and is_no_higher(ceiling, scenario.ceiling)
-    and every at in 0..scenario.tasks.size {
-      is_no_higher(ceiling, in_force(at, scenario.tasks, ledger))
-    }
-}
-
-spec fn is_no_higher(ceiling: Temperature?, other: Temperature?) -> Bool {
-  if other is some(high) { ceiling is some(low) and low <= high }
-}
-
-// When a task turned urgent, once the interval that follows `ledger` has begun.
-spec fn urgency(at: Int, scenario: Scenario, ledger: Ledger, earlier: [Size?]) -> Size? {
-  if earlier.get(at) is some(some(time)) { return time }
-  task = try scenario.tasks.get(at)
-  time_left = (try task.due) - (ledger.elapsed + scenario.interval)
-  work_left = (try task.work) - (try ledger.tasks.get(at)).work
-  if task.start <= ledger.elapsed
-      and is_unended(at, scenario.tasks, ledger)
-      and time_left * task.load <= 200 * work_left {
-    ledger.elapsed
-  } else {
-    none
-  }
-}
-
-spec fn kind_of(at: Int, tasks: [Task], urgent_from: [Size?]) -> Kind {
-  if tasks.get(at)?.class is some(:foreground) { return :foreground }
-  if urgent_from.get(at) is some(some(_)) { :urgent } else { :ordinary }
-}
-
-// Whether the task at `a` is of a kind that's served before that of the task at `b`.
-spec fn is_ahead(a: Int, b: Int, tasks: [Task], urgent_from: [Size?]) -> Bool {
-  Int(kind_of(a, tasks, urgent_from)) < Int(kind_of(b, tasks, urgent_from))
-}
-
-spec fn Simulation.has_requests(self, ledger: Ledger, progress: [Progress]) -> Bool {
-  are_requests(@foreground, :foreground, @scenario, ledger, progress, @urgent_from)
-    and are_requests(@urgent, :urgent, @scenario, ledger, progress, @urgent_from)
-    and are_requests(@ordinary, :ordinary, @scenario, ledger, progress, @urgent_from)
-}
-
-// The runs ask for exactly what the tasks of this kind do.
-spec fn are_requests(
-  runs: [Run],
-  kind: Kind,
-  scenario: Scenario,
-  ledger: Ledger,
-  progress: [Progress],
-  urgent_from: [Size?],
-) -> Bool {
-  are_some_requests(runs, kind, scenario.tasks, progress, urgent_from)
-    and make_up_shares(runs, scenario, ledger)
-    and every at in 0..scenario.tasks.size {
-      asked_by(at, runs)
-        == if kind_of(at, scenario.tasks, urgent_from) == kind {
-          asks(at, scenario, ledger)
-        } else {
-          0
-        }
-    }
-}
-
-spec fn make_up_shares(runs: [Run], scenario: Scenario, ledger: Ledger) -> Bool {
-  every run in runs {
-    run.asked + run.surplus == share_of(run.task, scenario, ledger)
-  }
-}
-
-// Each run has its own task's power and last core, and they're in order, so no task has two.
-spec fn are_some_requests(
-  runs: [Run],
-  kind: Kind,
-  tasks: [Task],
-  progress: [Progress],
-  urgent_from: [Size?],
-) -> Bool {
-  progress.size == tasks.size
-    and (every run in runs {
-      run.task < tasks.size
-        and kind_of(run.task, tasks, urgent_from) == kind
-        and run.power == tasks[run.task].power
-        and run.last_core == progress[run.task].core
-    })
-    and are_in_order(runs, tasks)
-}
-
-spec fn are_in_order(runs: [Run], tasks: [Task]) -> Bool {
-  every later in 0..runs.size {
-    every at in 0..later { is_hotter(runs[at].task, runs[later].task, tasks) }
-  }
-}
-
-// The ticks of work that a task was credited with between two ledgers.
-spec fn worked(task: Int, ledger: Ledger, earlier: Ledger) -> Int {
-  (ledger.tasks.get(task)?.work else 0) - (earlier.tasks.get(task)?.work else 0)
-}
-
-spec fn waited(task: Int, ledger: Ledger, earlier: Ledger) -> Int {
-  (ledger.tasks.get(task)?.waiting else 0) - (earlier.tasks.get(task)?.waiting else 0)
-}
-
-spec fn cooled(task: Int, ledger: Ledger, earlier: Ledger) -> Int {
-  (ledger.tasks.get(task)?.cooling else 0) - (earlier.tasks.get(task)?.cooling else 0)
-}
-
-spec fn has_cooled(task: Int, ledger: Ledger, earlier: Ledger) -> Bool {
-  cooled(task, ledger, earlier) != 0
-}
-
-spec fn heat_used(tasks: [Task], ledger: Ledger, earlier: Ledger) -> Int {
-  range_list(0, tasks.size)
-    .sum(task => (tasks.get(task)?.power else 0) * worked(task, ledger, earlier))
-}
-
-// The work that the tasks on a core were credited with.
-spec fn ticks_on(core: Int, progress: [Progress], ledger: Ledger, earlier: Ledger) -> Int {
-  range_list(0, progress.size)
-    .sum(task => if is_on(core, task, progress) { worked(task, ledger, earlier) } else { 0 })
-}
-
-// What that work cost, at each task's power in the scenario.
-spec fn heat_on(
-  core: Int,
-  tasks: [Task],
-  progress: [Progress],
-  ledger: Ledger,
-  earlier: Ledger,
-) -> Int {
-  range_list(0, progress.size)
-    .sum(task => power_on(core, task, tasks, progress) * worked(task, ledger, earlier))
-}
-
-spec fn is_on(core: Int, task: Int, progress: [Progress]) -> Bool {
-  progress.get(task)?.core is some(last) and last == core
-}
-
-spec fn power_on(core: Int, task: Int, tasks: [Task], progress: [Progress]) -> Int {
-  if is_on(core, task, progress) { tasks.get(task)?.power else 0 } else { 0 }
 }

@@ -148,12 +148,3 @@ spec fn waits_for_no_hot_core(
         <= phone.bodies[core].capacity * scenario.limits.chip
   }
 }
-
-spec fn was_kept_idle(core: Int, ledger: Ledger, earlier: Ledger) -> Bool {
-  (ledger.cores.get(core)?.forced_idle else 0) > (earlier.cores.get(core)?.forced_idle else 0)
-}
-
-// A core's natural idle between two ledgers.
-spec fn natural_idle_on(core: Int, ledger: Ledger, earlier: Ledger) -> Int {
-  (ledger.cores.get(core)?.natural_idle else 0) - (earlier.cores.get(core)?.natural_idle else 0)
-}
