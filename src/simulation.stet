@@ -46,8 +46,6 @@ pub type Simulation {
   ceilings: Ceilings,
   changes_made: Size = 0,  // To the air.
   later_airs: List<Temperature?>,
-  // This saves each interval from searching the tasks for what none of them has.
-  has_deadline: Bool,
 
   // The latest interval's runs. They're kept so that the next one can use their memory.
   foreground: List<Run> = [],
@@ -79,7 +77,6 @@ pub type Simulation {
 
   claim @peaks.size == @phone.bodies.size
   claim @scenario.limits.allows(@ceiling)
-  claim @has_deadline == @scenario.has_deadline()
 
 fn start(take scenario: Scenario, leavers: Leavers) -> Simulation {
   claim result.leavers == leavers
@@ -102,7 +99,6 @@ fn start(take scenario: Scenario, leavers: Leavers) -> Simulation {
     ceilings: Ceilings(tasks),
     later_airs: scenario.later_airs(),
     leavers,
-    has_deadline: scenario.has_deadline(),
     scenario,
   }
 }
@@ -202,10 +198,7 @@ fn Simulation.prepare(edit self) {
 
   @roster.update(@scenario.tasks, @ledger)
   @ceiling = lowest_ceiling(edit @ceilings, @scenario, @ledger)
-  if @has_deadline {
-    note_urgency(edit @urgent_from, @roster.active, @scenario, @ledger)
-  }
-
+  note_urgency(edit @urgent_from, @roster.active, @scenario, @ledger)
   gather(
     edit @foreground,
     edit @urgent,
