@@ -1,4 +1,4 @@
-import ./sharing { Run }
+import ./sharing { Run, Runs }
 import ./thermal { max_cores }
 
 // The lowest ceiling in each of the first six intervals, if the first task works for these ticks.
@@ -8,7 +8,7 @@ fn lowest(tasks: [Task], work: Size) -> List<Temperature?> {
     found.push(ceilings.update(tasks, ledger))
     ticks = if ledger.elapsed == tasks[0].start { work } else { 0 }
     run = Run { task: 0, power: 1, asked: ticks, slot: ticks, work: ticks }
-    ledger.record(100, [run], [], [], [Size(100 - ticks); max_cores])
+    ledger.record(100, Runs { foreground: [run] }, [Size(100 - ticks); max_cores])
   }
 
   found

@@ -21,6 +21,14 @@ pub data Outcome {
   urgent_packing: Packing,
 }
 
+pub fn Outcome.packing(self, kind: Kind) -> Packing {
+  match kind {
+    :foreground => @foreground_packing
+    :urgent => @urgent_packing
+    :ordinary => :untried
+  }
+}
+
 // The runs come in with what they ask for, hottest first, and leave with a core, a slot and work.
 // Urgent and ordinary runs are both background work. The outcome has the foreground's allowance.
 pub fn run_interval(

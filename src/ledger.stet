@@ -1,5 +1,5 @@
 // Counts where every tick went, for each core and for each task.
-import ./sharing { Run, Ticks, forgone_on, spent_on }
+import ./sharing { Run, Runs, Ticks, forgone_on, spent_on }
 import ./thermal { max_cores }
 
 pub data CoreTicks {
@@ -38,69 +38,33 @@ pub fn Ledger.new(cores: Size, tasks: Size) -> Ledger {
 
 // Adds an interval. The natural idle is the kernel's leftover ticks, and isn't worked out from the
 // rest.
-pub fn Ledger.record(
-  edit self,
-  interval: Ticks,
-  foreground: [Run],
-  urgent: [Run],
-  ordinary: [Run],
-  leftover: [Size; max_cores],
-) {
-  proved require are_valid(foreground, @cores.size, @tasks.size)
-    and are_valid(urgent, @cores.size, @tasks.size)
-    and are_valid(ordinary, @cores.size, @tasks.size)
-  proved require @cores.size <= max_cores and every core in 0..@cores.size {
-    time_on(core, foreground) + time_on(core, urgent) + time_on(core, ordinary) + leftover[core]
-      == interval
-  }
+pub fn Ledger.record(edit self, interval: Ticks, runs: Runs, leftover: [Size; max_cores]) {
+  proved require are_valid(runs.all(), @cores.size, @tasks.size)
+  proved require @cores.size <= max_cores
+    and every core in 0..@cores.size { time_on(core, runs.all()) + leftover[core] == interval }
 
   claim @elapsed == old @elapsed + interval
   claim @cores.size == (old @cores).size and @tasks.size == (old @tasks).size
   claim every at, core in @cores {
-    core.work
-        == (old @cores)[at].work
-          + work_on(at, foreground)
-          + work_on(at, urgent)
-          + work_on(at, ordinary)
-      and core.forced_idle
-        == (old @cores)[at].forced_idle
-          + forced_idle_on(at, foreground)
-          + forced_idle_on(at, urgent)
-          + forced_idle_on(at, ordinary)
+    core.work == (old @cores)[at].work + work_on(at, runs.all())
+      and core.forced_idle == (old @cores)[at].forced_idle + forced_idle_on(at, runs.all())
       and core.natural_idle == (old @cores)[at].natural_idle + leftover[at]
   }
 
   claim every at, task in @tasks {
-    task.work
-        == (old @tasks)[at].work
-          + work_of(at, foreground)
-          + work_of(at, urgent)
-          + work_of(at, ordinary)
-      and task.cooling
-        == (old @tasks)[at].cooling
-          + cooling_of(at, foreground)
-          + cooling_of(at, urgent)
-          + cooling_of(at, ordinary)
-      and task.waiting
-        == (old @tasks)[at].waiting
-          + waiting_of(at, foreground)
-          + waiting_of(at, urgent)
-          + waiting_of(at, ordinary)
+    task.work == (old @tasks)[at].work + work_of(at, runs.all())
+      and task.cooling == (old @tasks)[at].cooling + cooling_of(at, runs.all())
+      and task.waiting == (old @tasks)[at].waiting + waiting_of(at, runs.all())
   }
 
   claim every at, task in @tasks {
-    task.asked()
-        == (old @tasks)[at].asked()
-          + asked_by(at, foreground)
-          + asked_by(at, urgent)
-          + asked_by(at, ordinary)
-      and task.work - (old @tasks)[at].work
-        <= asked_by(at, foreground) + asked_by(at, urgent) + asked_by(at, ordinary)
+    task.asked() == (old @tasks)[at].asked() + asked_by(at, runs.all())
+      and task.work - (old @tasks)[at].work <= asked_by(at, runs.all())
   }
 
-  charge(foreground, edit @cores, edit @tasks)
-  charge(urgent, edit @cores, edit @tasks)
-  charge(ordinary, edit @cores, edit @tasks)
+  charge(runs.foreground, edit @cores, edit @tasks)
+  charge(runs.urgent, edit @cores, edit @tasks)
+  charge(runs.ordinary, edit @cores, edit @tasks)
   for at, edit core in @cores { core.natural_idle += leftover[at] }
   @elapsed += interval
 }

@@ -5,7 +5,10 @@ test "each tick goes to its own core and task" {
   urgent = [Run { task: 0, power: 1, core: 1, asked: 100, slot: 30, work: 10 }]
   ordinary = [Run { task: 1, power: 1, core: 0, asked: 40, slot: 40, work: 0 }]
 
-  for _ in 0..2 { ledger.record(100, foreground, urgent, ordinary, leftover) }
+  for _ in 0..2 {
+    ledger.record(100, Runs { foreground, urgent, ordinary }, leftover)
+  }
+
   expect ledger.elapsed == 200
   expect ledger.cores == [
     CoreTicks { work: 0, forced_idle: 80, natural_idle: 120 },

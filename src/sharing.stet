@@ -42,6 +42,19 @@ pub data Run {
 pub fn Run.cooling(self) -> Int { @slot - @work + @forgone }
 pub fn Run.waiting(self) -> Int { @asked - @slot - @forgone }
 
+// An interval's runs, by kind.
+pub data Runs { foreground: List<Run> = [], urgent: List<Run> = [], ordinary: List<Run> = [] }
+
+pub fn Runs.of(self, kind: Kind) -> edit List<Run> {
+  match kind {
+    :foreground => @foreground
+    :urgent => @urgent
+    :ordinary => @ordinary
+  }
+}
+
+pub spec fn Runs.all(self) -> [Run] { @foreground + @urgent + @ordinary }
+
 pub type Resource = time | heat
 
 // What's left of a resource, in ticks or nanojoules. A tick comes out of its core's and the total.

@@ -14,7 +14,7 @@ import ./kernel {
 import ./ledger { Ledger, asked_by, cooling_of, forced_idle_on, waiting_of, work_of, work_on }
 import ./roster { Roster, are_the_active, is_hotter, is_later, is_unended, roster_still_follows }
 import ./scenario { Class, Scenario, Task }
-import ./sharing { Core, Kind, Run, has_surplus, spent, spent_on }
+import ./sharing { Core, Kind, Run, Runs, has_surplus, spent, spent_on }
 import ./surplus { are_all_apart, are_all_counted, count_surpluses, has_run }
 import ./thermal { Heat, Phone, Temperature }
 
@@ -48,9 +48,7 @@ pub type Simulation {
   later_airs: List<Temperature?>,
 
   // The latest interval's runs. They're kept so that the next one can use their memory.
-  foreground: List<Run> = [],
-  urgent: List<Run> = [],
-  ordinary: List<Run> = [],
+  runs: Runs = Runs {},
 }
   claim @changes_made <= @scenario.changes_by(@ledger.elapsed)
   claim @scenario.are_later_airs(@later_airs)
@@ -142,18 +140,18 @@ pub fn Simulation.step(edit self) {
     rules_still_hold(self, before, prediction, old @ledger)
   }
 
-  @energy.foreground += energy_of(@foreground)
-  @energy.background += energy_of(@urgent) + energy_of(@ordinary)
+  @energy.foreground += energy_of(@runs.foreground)
+  @energy.background += energy_of(@runs.urgent) + energy_of(@runs.ordinary)
 }
 
 // Counts what nearly finished tasks lost in the latest interval, beyond what they asked for. It
 // changes nothing but the ledger, and no work in that.
 fn Simulation.count_surpluses(edit self, outcome: Outcome, interval_number: Size) {
-  proved require are_all_apart(@foreground, @urgent, @ordinary, @ledger)
+  proved require are_all_apart(@runs, @ledger)
   claim self == Simulation { ..old self, ledger: @ledger }
-  claim are_all_counted(@foreground, @urgent, @ordinary, outcome, @ledger, old @ledger)
+  claim are_all_counted(@runs, outcome, @ledger, old @ledger)
 
-  count_surpluses(edit @ledger, @foreground, @urgent, @ordinary, outcome, interval_number)
+  count_surpluses(edit @ledger, @runs, outcome, interval_number)
 }
 
 fn energy_of(runs: [Run]) -> Int { runs.sum(run => run.work * run.power) }
@@ -182,9 +180,7 @@ fn Simulation.prepare(edit self) {
     ceilings: @ceilings,
     ceiling: @ceiling,
     urgent_from: @urgent_from,
-    foreground: @foreground,
-    urgent: @urgent,
-    ordinary: @ordinary,
+    runs: @runs,
   }
 
   claim is_lowest_ceiling(@ceiling, @scenario, @ledger)
@@ -194,27 +190,18 @@ fn Simulation.prepare(edit self) {
 
   // The kernel is told of every task that asks for time, hottest first.
   claim @has_requests(@ledger, @progress)
-  claim are_new(@foreground) and are_new(@urgent) and are_new(@ordinary)
+  claim every kind: Kind { are_new(@runs.of(kind)) }
 
   @roster.update(@scenario.tasks, @ledger)
   @ceiling = lowest_ceiling(edit @ceilings, @scenario, @ledger)
   note_urgency(edit @urgent_from, @roster.active, @scenario, @ledger)
-  gather(
-    edit @foreground,
-    edit @urgent,
-    edit @ordinary,
-    @roster.active,
-    @scenario,
-    @ledger,
-    @progress,
-    @urgent_from,
-  )
+  gather(edit @runs, @roster.active, @scenario, @ledger, @progress, @urgent_from)
 }
 
 // Runs the interval that has been prepared, in the air that the phone is in.
 fn Simulation.advance(edit self) -> Outcome {
   proved require @has_requests(@ledger, @progress)
-  proved require are_new(@foreground) and are_new(@urgent) and are_new(@ordinary)
+  proved require every kind: Kind { are_new(@runs.of(kind)) }
   claim @ceiling == old @ceiling and @urgent_from == old @urgent_from
   claim @scenario == old @scenario and @ledger.elapsed == old @ledger.elapsed + @scenario.interval
   claim @leavers == old @leavers and @phone.air == old @phone.air
@@ -274,7 +261,7 @@ fn Simulation.advance(edit self) -> Outcome {
   claim @never_waits_for_heat(old @ledger)
   claim @has_booked(result, predicted(old @phone), old @ledger)
 
-  spec requests = (@foreground, @urgent, @ordinary)
+  spec requests = (@runs.foreground, @runs.urgent, @runs.ordinary)
 
   interval = @scenario.interval
   interval_number = @ledger.elapsed / interval
@@ -283,9 +270,9 @@ fn Simulation.advance(edit self) -> Outcome {
     @scenario.limits,
     interval,
     interval_number,
-    edit @foreground,
-    edit @urgent,
-    edit @ordinary,
+    edit @runs.foreground,
+    edit @runs.urgent,
+    edit @runs.ordinary,
     @ceiling,
     @outlook(),
   )
@@ -297,17 +284,18 @@ fn Simulation.advance(edit self) -> Outcome {
 
   proof {
     planning_keeps_requests(
-      @foreground, requests.0, :foreground, @phone, @scenario, @ledger, @progress, @urgent_from,
+      @runs.foreground, requests.0, :foreground, @phone, @scenario, @ledger, @progress,
+      @urgent_from,
     )
     planning_keeps_requests(
-      @urgent, requests.1, :urgent, @phone, @scenario, @ledger, @progress, @urgent_from,
+      @runs.urgent, requests.1, :urgent, @phone, @scenario, @ledger, @progress, @urgent_from,
     )
     planning_keeps_requests(
-      @ordinary, requests.2, :ordinary, @phone, @scenario, @ledger, @progress, @urgent_from,
+      @runs.ordinary, requests.2, :ordinary, @phone, @scenario, @ledger, @progress, @urgent_from,
     )
   }
 
-  @ledger.record(interval, @foreground, @urgent, @ordinary, outcome.leftover)
+  @ledger.record(interval, @runs, outcome.leftover)
 
   proof {
     roster_still_follows(@roster, @scenario.tasks, @ledger, old @ledger)
@@ -316,47 +304,51 @@ fn Simulation.advance(edit self) -> Outcome {
 
   @allowance = outcome.allowance
   for at, body in @phone.bodies { @peaks[at] = max(@peaks[at], body.heat) }
-  note_progress(edit @progress, @foreground, @scenario.tasks, @ledger)
-  note_progress(edit @progress, @urgent, @scenario.tasks, @ledger)
-  note_progress(edit @progress, @ordinary, @scenario.tasks, @ledger)
+  note_progress(edit @progress, @runs.foreground, @scenario.tasks, @ledger)
+  note_progress(edit @progress, @runs.urgent, @scenario.tasks, @ledger)
+  note_progress(edit @progress, @runs.ordinary, @scenario.tasks, @ledger)
 
   // A sum over the runs is the same as one over their tasks.
-  spec runs = @foreground + @urgent + @ordinary
+  spec runs = @runs.foreground + @runs.urgent + @runs.ordinary
   prove every run in runs { run.work == 0 or @progress[run.task].core == run.core }
   prove every at in 0..@progress.size { worked(at, @ledger, old @ledger) == work_of(at, runs) }
   prove every core in 0..@phone.bodies.size {
     heat_on(core, @scenario.tasks, @progress, @ledger, old @ledger)
-        == spent_on(core, @foreground, :heat)
-          + spent_on(core, @urgent, :heat)
-          + spent_on(core, @ordinary, :heat)
+        == spent_on(core, @runs.foreground, :heat)
+          + spent_on(core, @runs.urgent, :heat)
+          + spent_on(core, @runs.ordinary, :heat)
       and ticks_on(core, @progress, @ledger, old @ledger)
-        == work_on(core, @foreground) + work_on(core, @urgent) + work_on(core, @ordinary)
+        == work_on(core, @runs.foreground)
+          + work_on(core, @runs.urgent)
+          + work_on(core, @runs.ordinary)
   } by {
     regroup(core, runs, @scenario.tasks, @progress, @ledger, old @ledger)
   }
 
   prove heat_used(@scenario.tasks, @ledger, old @ledger)
-      == spent(@foreground, :heat) + spent(@urgent, :heat) + spent(@ordinary, :heat) by {
+      == spent(@runs.foreground, :heat)
+        + spent(@runs.urgent, :heat)
+        + spent(@runs.ordinary, :heat) by {
     regroup_total(runs, @scenario.tasks, @ledger, old @ledger)
   }
 
   // A task's lost time is that of one of its runs, whose core is charged for it too.
   proof {
-    cooling_is_charged(@foreground)
-    cooling_is_charged(@urgent)
-    cooling_is_charged(@ordinary)
-    each_task_has_one_run(@foreground, @scenario.tasks)
-    each_task_has_one_run(@urgent, @scenario.tasks)
-    each_task_has_one_run(@ordinary, @scenario.tasks)
+    cooling_is_charged(@runs.foreground)
+    cooling_is_charged(@runs.urgent)
+    cooling_is_charged(@runs.ordinary)
+    each_task_has_one_run(@runs.foreground, @scenario.tasks)
+    each_task_has_one_run(@runs.urgent, @scenario.tasks)
+    each_task_has_one_run(@runs.ordinary, @scenario.tasks)
   }
 
-  prove every run in @foreground { is_booked(run, @scenario, @ledger, old @ledger) }
-  prove every run in @urgent { is_booked(run, @scenario, @ledger, old @ledger) }
-  prove every run in @ordinary { is_booked(run, @scenario, @ledger, old @ledger) }
+  prove every run in @runs.foreground { is_booked(run, @scenario, @ledger, old @ledger) }
+  prove every run in @runs.urgent { is_booked(run, @scenario, @ledger, old @ledger) }
+  prove every run in @runs.ordinary { is_booked(run, @scenario, @ledger, old @ledger) }
   prove every at in 0..@scenario.tasks.size {
-    has_run(at, @foreground)
-      or has_run(at, @urgent)
-      or has_run(at, @ordinary)
+    has_run(at, @runs.foreground)
+      or has_run(at, @runs.urgent)
+      or has_run(at, @runs.ordinary)
       or (@ledger.tasks[at] == (old @ledger).tasks[at] and asks(at, @scenario, old @ledger) == 0)
   }
 
@@ -368,9 +360,9 @@ fn Simulation.advance(edit self) -> Outcome {
   prove every at in 0..@scenario.tasks.size {
     if worked(at, @ledger, old @ledger) != 0 {
       match kind_of(at, @scenario.tasks, @urgent_from) {
-        :foreground => not is_paused(@foreground)
-        :urgent => not is_paused(@urgent)
-        :ordinary => not is_paused(@ordinary)
+        :foreground => not is_paused(@runs.foreground)
+        :urgent => not is_paused(@runs.urgent)
+        :ordinary => not is_paused(@runs.ordinary)
       }
     }
   }
@@ -380,7 +372,7 @@ fn Simulation.advance(edit self) -> Outcome {
   proof {
     packing_ignores_plans(
       [],
-      @foreground,
+      @runs.foreground,
       requests.0,
       @phone,
       prediction,
@@ -388,26 +380,29 @@ fn Simulation.advance(edit self) -> Outcome {
       interval,
     )
     packing_ignores_plans(
-      @foreground, @urgent, requests.1, @phone, prediction, @scenario.limits, interval,
+      @runs.foreground, @runs.urgent, requests.1, @phone, prediction, @scenario.limits, interval,
     )
   }
 
   prove @has_booked(outcome, prediction, old @ledger)
   prove @has_served_in_order()
   prove @has_served_held_runs(prediction, old @ledger)
-  prove @are_cut_for_heat(@foreground, :foreground, prediction, old @ledger)
-  prove if none_cools(@foreground) { @are_cut_for_heat(@urgent, :urgent, prediction, old @ledger) }
-  prove if none_cools(@foreground) and none_cools(@urgent) {
-    @are_cut_for_heat(@ordinary, :ordinary, prediction, old @ledger)
+  prove @are_cut_for_heat(@runs.foreground, :foreground, prediction, old @ledger)
+  prove if none_cools(@runs.foreground) {
+    @are_cut_for_heat(@runs.urgent, :urgent, prediction, old @ledger)
   }
 
-  prove @forgo_for_heat(@foreground, old @ledger)
-  prove @forgo_for_heat(@urgent, old @ledger)
-  prove @forgo_for_heat(@ordinary, old @ledger)
-  prove @wait_for_full_cores(@foreground, old @ledger)
-  prove if none_waits(@foreground) { @wait_for_full_cores(@urgent, old @ledger) }
-  prove if none_waits(@foreground) and none_waits(@urgent) {
-    @wait_for_full_cores(@ordinary, old @ledger)
+  prove if none_cools(@runs.foreground) and none_cools(@runs.urgent) {
+    @are_cut_for_heat(@runs.ordinary, :ordinary, prediction, old @ledger)
+  }
+
+  prove @forgo_for_heat(@runs.foreground, old @ledger)
+  prove @forgo_for_heat(@runs.urgent, old @ledger)
+  prove @forgo_for_heat(@runs.ordinary, old @ledger)
+  prove @wait_for_full_cores(@runs.foreground, old @ledger)
+  prove if none_waits(@runs.foreground) { @wait_for_full_cores(@runs.urgent, old @ledger) }
+  prove if none_waits(@runs.foreground) and none_waits(@runs.urgent) {
+    @wait_for_full_cores(@runs.ordinary, old @ledger)
   }
 
   proof rules_hold_by_task(self, outcome, prediction, old @ledger, old @progress)

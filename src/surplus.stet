@@ -6,27 +6,26 @@
 import ./kernel { Outcome }
 import ./ledger { Ledger }
 import ./packing { Packing }
-import ./sharing { Run }
+import ./sharing { Kind, Run, Runs }
 import ./thermal { max_cores }
 import ./turns { first_run, has_had_turn, whose_turn }
 
 // A run that lost time to cooling loses its surplus to cooling too, as far as the interval's
 // natural idle goes. It waits for the rest, unless the packing holds its kind.
-pub fn count_surpluses(
-  edit ledger: Ledger,
-  foreground: [Run],
-  urgent: [Run],
-  ordinary: [Run],
-  outcome: Outcome,
-  interval_number: Size,
-) {
-  proved require are_all_apart(foreground, urgent, ordinary, ledger)
-  claim are_all_counted(foreground, urgent, ordinary, outcome, ledger, old ledger)
+pub fn count_surpluses(edit ledger: Ledger, runs: Runs, outcome: Outcome, interval_number: Size) {
+  proved require are_all_apart(runs, ledger)
+  claim are_all_counted(runs, outcome, ledger, old ledger)
 
   var leftover = copy outcome.leftover
-  count_kind(edit ledger, foreground, edit leftover, outcome.foreground_packing, interval_number)
-  count_kind(edit ledger, urgent, edit leftover, outcome.urgent_packing, interval_number)
-  count_kind(edit ledger, ordinary, edit leftover, :untried, interval_number)
+  count_kind(
+    edit ledger,
+    runs.foreground,
+    edit leftover,
+    outcome.foreground_packing,
+    interval_number,
+  )
+  count_kind(edit ledger, runs.urgent, edit leftover, outcome.urgent_packing, interval_number)
+  count_kind(edit ledger, runs.ordinary, edit leftover, :untried, interval_number)
 }
 
 // There may not be enough leftover ticks for all the runs, so they take turns at being counted
@@ -109,24 +108,12 @@ fn force_idle(
 }
 
 // Each run's surplus is counted, and the tasks that have no run are left alone.
-pub spec fn are_all_counted(
-  foreground: [Run],
-  urgent: [Run],
-  ordinary: [Run],
-  outcome: Outcome,
-  ledger: Ledger,
-  earlier: Ledger,
-) -> Bool {
+pub spec fn are_all_counted(runs: Runs, outcome: Outcome, ledger: Ledger, earlier: Ledger) -> Bool {
   is_recounted(ledger, earlier, outcome.leftover)
-    and are_counted(foreground, outcome.foreground_packing, ledger, earlier, outcome.leftover)
-    and are_counted(urgent, outcome.urgent_packing, ledger, earlier, outcome.leftover)
-    and are_counted(ordinary, :untried, ledger, earlier, outcome.leftover)
-    and every at, task in ledger.tasks {
-      has_run(at, foreground)
-        or has_run(at, urgent)
-        or has_run(at, ordinary)
-        or task == earlier.tasks[at]
-    }
+    and (every kind: Kind {
+      are_counted(runs.of(kind), outcome.packing(kind), ledger, earlier, outcome.leftover)
+    })
+    and every at, task in ledger.tasks { has_any_run(at, runs) or task == earlier.tasks[at] }
 }
 
 // No work has changed, and the cores have only had some of their `leftover` ticks made forced idle.
@@ -186,20 +173,13 @@ spec fn is_counted(
     and task.waiting - was.waiting == if packing is :holds_all { 0 } else { lost - cooled }
 }
 
-pub spec fn are_all_apart(
-  foreground: [Run],
-  urgent: [Run],
-  ordinary: [Run],
-  ledger: Ledger,
-) -> Bool {
-  ledger.cores.size <= max_cores
-    and are_apart(foreground, ledger)
-    and are_apart(urgent, ledger)
-    and are_apart(ordinary, ledger)
-    and (every run in urgent { not has_run(run.task, foreground) })
-    and every run in ordinary {
-      not has_run(run.task, foreground) and not has_run(run.task, urgent)
+// No task has two runs, even of different kinds.
+pub spec fn are_all_apart(runs: Runs, ledger: Ledger) -> Bool {
+  ledger.cores.size <= max_cores and every kind: Kind {
+    are_apart(runs.of(kind), ledger) and every other: Kind {
+      other == kind or every run in runs.of(kind) { not has_run(run.task, runs.of(other)) }
     }
+  }
 }
 
 // Each run has a task of its own, and a core.
@@ -209,6 +189,10 @@ spec fn are_apart(runs: [Run], ledger: Ledger) -> Bool {
       and run.core < ledger.cores.size
       and every before in 0..at { runs[before].task != run.task }
   }
+}
+
+pub spec fn has_any_run(task: Int, runs: Runs) -> Bool {
+  any kind: Kind { has_run(task, runs.of(kind)) }
 }
 
 pub spec fn has_run(task: Int, runs: [Run]) -> Bool {

@@ -21,7 +21,7 @@ fn counted(
     others.push(Run { task: runs.size + core, power: 1, asked: work, core, slot: work, work })
   }
 
-  ledger.record(100, others, [], runs, leftover)
+  ledger.record(100, Runs { foreground: others, ordinary: runs }, leftover)
   count_kind(edit ledger, runs, edit leftover, packing, interval_number)
   ledger
 }

@@ -4,42 +4,42 @@ part of simulation
 
 // The ledger and the outcome show what the kernel did with the runs.
 spec fn Simulation.has_booked(self, outcome: Outcome, prediction: Phone, earlier: Ledger) -> Bool {
-  (every run in @foreground { is_booked(run, @scenario, @ledger, earlier) })
-    and (every run in @urgent { is_booked(run, @scenario, @ledger, earlier) })
-    and (every run in @ordinary { is_booked(run, @scenario, @ledger, earlier) })
+  (every run in @runs.foreground { is_booked(run, @scenario, @ledger, earlier) })
+    and (every run in @runs.urgent { is_booked(run, @scenario, @ledger, earlier) })
+    and (every run in @runs.ordinary { is_booked(run, @scenario, @ledger, earlier) })
     and (every at in 0..@scenario.tasks.size {
-      has_run(at, @foreground)
-        or has_run(at, @urgent)
-        or has_run(at, @ordinary)
+      has_run(at, @runs.foreground)
+        or has_run(at, @runs.urgent)
+        or has_run(at, @runs.ordinary)
         or (@ledger.tasks[at] == earlier.tasks.get(at) and asks(at, @scenario, earlier) == 0)
     })
     and (every core in 0..@phone.core_count() {
       natural_idle_on(core, @ledger, earlier) == outcome.leftover[core]
         and @ledger.cores[core].forced_idle >= (earlier.cores.get(core)?.forced_idle else 0)
     })
-    and outcome.foreground_packing.is_right(@foreground, @is_held(:foreground, prediction))
-    and outcome.urgent_packing.is_right(@urgent, @is_held(:urgent, prediction))
+    and outcome.foreground_packing.is_right(@runs.foreground, @is_held(:foreground, prediction))
+    and outcome.urgent_packing.is_right(@runs.urgent, @is_held(:urgent, prediction))
 }
 
 spec fn Simulation.has_served_in_order(self) -> Bool {
-  (every run in @foreground {
-    if run.work < run.asked { is_paused(@urgent) and is_paused(@ordinary) }
+  (every run in @runs.foreground {
+    if run.work < run.asked { is_paused(@runs.urgent) and is_paused(@runs.ordinary) }
   })
-    and every run in @urgent {
-      if run.work < run.asked { is_paused(@ordinary) }
+    and every run in @runs.urgent {
+      if run.work < run.asked { is_paused(@runs.ordinary) }
     }
 }
 
 spec fn Simulation.has_served_held_runs(self, prediction: Phone, earlier: Ledger) -> Bool {
   (if @is_held(:foreground, prediction) {
-    every run in @foreground {
+    every run in @runs.foreground {
       run.slot == run.asked
         and (run.work == run.asked
           or heat_used(@scenario.tasks, @ledger, earlier) + run.power > @allowance)
     }
   })
     and if @is_held(:urgent, prediction) {
-      every run in @urgent { run.slot == run.asked }
+      every run in @runs.urgent { run.slot == run.asked }
     }
 }
 
@@ -80,7 +80,7 @@ proof fn rules_hold_by_task(
   progress: [Progress],
 ) {
   spec (foreground, urgent, ordinary) =
-    (simulation.foreground, simulation.urgent, simulation.ordinary)
+    (simulation.runs.foreground, simulation.runs.urgent, simulation.runs.ordinary)
 
   require simulation.has_requests(earlier, progress),
     simulation.has_booked(outcome, prediction, earlier)
@@ -182,12 +182,13 @@ proof fn recount_by_task(
   progress: [Progress],
 ) {
   spec scenario = before.scenario
-  spec (foreground, urgent, ordinary) = (before.foreground, before.urgent, before.ordinary)
+  spec (foreground, urgent, ordinary) =
+    (before.runs.foreground, before.runs.urgent, before.runs.ordinary)
 
   require before.has_requests(earlier, progress)
   require before.counts_requests(earlier) and before.has_booked(outcome, prediction, earlier)
   require simulation == Simulation { ..before, ledger: simulation.ledger }
-  require are_all_counted(foreground, urgent, ordinary, outcome, simulation.ledger, before.ledger)
+  require are_all_counted(before.runs, outcome, simulation.ledger, before.ledger)
 
   claim simulation.is_recount_of(before, prediction, earlier)
 

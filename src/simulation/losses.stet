@@ -88,9 +88,11 @@ spec fn Simulation.never_waits_for_heat(self, earlier: Ledger) -> Bool {
 // for urgent tasks while the foreground waits.
 spec fn Simulation.is_held(self, kind: Kind, prediction: Phone) -> Bool {
   match kind {
-    :foreground => is_packable(@foreground, prediction, @scenario.limits, @scenario.interval)
-    :urgent => none_waits(@foreground)
-      and is_packable_after(@foreground, @urgent, prediction, @scenario.limits, @scenario.interval)
+    :foreground => is_packable(@runs.foreground, prediction, @scenario.limits, @scenario.interval)
+    :urgent => none_waits(@runs.foreground)
+      and is_packable_after(
+        @runs.foreground, @runs.urgent, prediction, @scenario.limits, @scenario.interval,
+      )
     :ordinary => false
   }
 }

@@ -44,9 +44,7 @@ fn note_urgency(edit urgent_from: [Size?], active: [Size], scenario: Scenario, l
 
 // Makes a run for each task that asks for time in the next interval.
 fn gather(
-  edit foreground: List<Run>,
-  edit urgent: List<Run>,
-  edit ordinary: List<Run>,
+  edit runs: Runs,
   active: [Size],
   scenario: Scenario,
   ledger: Ledger,
@@ -56,30 +54,29 @@ fn gather(
   proved require are_the_active(active, scenario.tasks, ledger)
   proved require ledger.tasks.size == scenario.tasks.size and progress.size == scenario.tasks.size
   proved require urgent_from.size == scenario.tasks.size
-  claim are_new(foreground) and are_new(urgent) and are_new(ordinary)
-  claim are_requests(foreground, :foreground, scenario, ledger, progress, urgent_from)
-    and are_requests(urgent, :urgent, scenario, ledger, progress, urgent_from)
-    and are_requests(ordinary, :ordinary, scenario, ledger, progress, urgent_from)
+  claim every kind: Kind {
+    are_new(runs.of(kind))
+      and are_requests(runs.of(kind), kind, scenario, ledger, progress, urgent_from)
+  }
 
-  foreground.clear()
-  urgent.clear()
-  ordinary.clear()
+  runs.foreground.clear()
+  runs.urgent.clear()
+  runs.ordinary.clear()
   for place, at in active {
-    invariant are_some_requests(foreground, :foreground, scenario.tasks, progress, urgent_from)
-      and are_some_requests(urgent, :urgent, scenario.tasks, progress, urgent_from)
-      and are_some_requests(ordinary, :ordinary, scenario.tasks, progress, urgent_from)
-    invariant make_up_shares(foreground, scenario, ledger)
-      and make_up_shares(urgent, scenario, ledger)
-      and make_up_shares(ordinary, scenario, ledger)
-    invariant every run in foreground { active[..place].has(run.task) }
-    invariant every run in urgent { active[..place].has(run.task) }
-    invariant every run in ordinary { active[..place].has(run.task) }
-    invariant every other in 0..scenario.tasks.size {
-      asked = if active[..place].has(other) { asks(other, scenario, ledger) } else { 0 }
-      kind = kind_of(other, scenario.tasks, urgent_from)
-      asked_by(other, foreground) == (if kind is :foreground { asked } else { 0 })
-        and asked_by(other, urgent) == (if kind is :urgent { asked } else { 0 })
-        and asked_by(other, ordinary) == (if kind is :ordinary { asked } else { 0 })
+    invariant every kind: Kind {
+      are_new(runs.of(kind))
+        and are_some_requests(runs.of(kind), kind, scenario.tasks, progress, urgent_from)
+        and make_up_shares(runs.of(kind), scenario, ledger)
+        and every run in runs.of(kind) { active[..place].has(run.task) }
+    }
+
+    invariant every kind: Kind {
+      every other in 0..scenario.tasks.size {
+        is_gathered =
+          active[..place].has(other) and kind_of(other, scenario.tasks, urgent_from) == kind
+        asked_by(other, runs.of(kind))
+          == if is_gathered { asks(other, scenario, ledger) } else { 0 }
+      }
     }
 
     task = scenario.tasks[at]
@@ -88,9 +85,9 @@ fn gather(
     surplus = task.share(ledger.elapsed, scenario.interval) - asked
     run = Run { task: at, power: task.power, asked, surplus, last_core: progress[at].core }
     match task.class {
-      :foreground => foreground.push(run)
-      :background if urgent_from[at] is not none => urgent.push(run)
-      :background => ordinary.push(run)
+      :foreground => runs.foreground.push(run)
+      :background if urgent_from[at] is not none => runs.urgent.push(run)
+      :background => runs.ordinary.push(run)
     }
   }
 }
@@ -146,9 +143,9 @@ spec fn is_ahead(a: Int, b: Int, tasks: [Task], urgent_from: [Size?]) -> Bool {
 }
 
 spec fn Simulation.has_requests(self, ledger: Ledger, progress: [Progress]) -> Bool {
-  are_requests(@foreground, :foreground, @scenario, ledger, progress, @urgent_from)
-    and are_requests(@urgent, :urgent, @scenario, ledger, progress, @urgent_from)
-    and are_requests(@ordinary, :ordinary, @scenario, ledger, progress, @urgent_from)
+  every kind: Kind {
+    are_requests(@runs.of(kind), kind, @scenario, ledger, progress, @urgent_from)
+  }
 }
 
 // The runs ask for exactly what the tasks of this kind do.
