@@ -532,7 +532,7 @@ spec fn unspent(outcome: Outcome, foreground: [Run], urgent: [Run], ordinary: [R
   outcome.allowance - spent(foreground, :heat) - spent(urgent, :heat) - spent(ordinary, :heat)
 }
 
-spec fn gets_all_that_fits(runs: [Run], left: Int, phone: Phone, limits: Limits) -> Bool {
+pub spec fn gets_all_that_fits(runs: [Run], left: Int, phone: Phone, limits: Limits) -> Bool {
   every run in runs {
     body = phone.bodies[run.core]
     run.work == run.slot or run.power > left or body.heat + run.power > body.capacity * limits.chip
@@ -540,7 +540,7 @@ spec fn gets_all_that_fits(runs: [Run], left: Int, phone: Phone, limits: Limits)
 }
 
 // A run forgoes time only if its own core is full, and another has no headroom for what it asks.
-spec fn are_crowded_by_heat(
+pub spec fn are_crowded_by_heat(
   runs: [Run],
   phone: Phone,
   limits: Limits,

@@ -268,10 +268,10 @@ test "counting the surpluses changes nothing that runs" (jobs: List<(u8, Percent
 
   scenario.limits.case = celsius(25) + 5
   var counted = Simulation(scenario), uncounted = Simulation(scenario)
-  for _ in 0..100 {
+  for interval_number in 0..100 {
     counted.step()
     uncounted.prepare()
-    _ = uncounted.advance()
+    uncounted.record(uncounted.run_kernel(interval_number))
     expect counted.phone == uncounted.phone and counted.progress == uncounted.progress
     expect counted.ledger.tasks.map(ticks => ticks.work)
       == uncounted.ledger.tasks.map(ticks => ticks.work)

@@ -1,6 +1,6 @@
-// The rules for the time that tasks lose in an interval. Each compares the simulation's ledger with
-// an `earlier` one, from the interval's start. `prediction` is the phone at its end, had nothing
-// run.
+// The rules for the time that tasks lose in an interval, which `Simulation.step` claims. Each
+// compares the ledger with an `earlier` one, from the interval's start. `prediction` is the phone
+// at its end, had nothing run.
 part of simulation
 
 // Each task has its load's whole share counted, or just its last work if it finishes. Only a task

@@ -117,7 +117,8 @@ spec fn is_no_higher(ceiling: Temperature?, other: Temperature?) -> Bool {
   if other is some(high) { ceiling is some(low) and low <= high }
 }
 
-// When a task turned urgent, once the interval that follows `ledger` has begun.
+// When a task turned urgent, once the interval that follows `ledger` has begun. It does so just
+// when its time is short, and then stays so.
 spec fn urgency(at: Int, scenario: Scenario, ledger: Ledger, earlier: [Size?]) -> Size? {
   if earlier.get(at) is some(some(time)) { return time }
   task = try scenario.tasks.get(at)
