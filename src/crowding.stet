@@ -22,6 +22,7 @@ pub fn charge_hot_cores(
   claim are_charged(runs, time, old runs, old time, phone, limits)
   claim none_is_kept_waiting(runs, phone, limits, time.cores)
 
+  if runs.all(run => run.slot == run.asked) { return }
   leftover = time.cores
   for turn in 0..runs.size {
     invariant are_charged(runs, time, old runs, old time, phone, limits)

@@ -113,6 +113,7 @@ fn reading(simulation: Simulation) -> Reading {
 
 fn line(columns: [Column], widths: [Int], text_of: fn(Column) -> Text) -> Text {
   var text = ""
+  text.reserve(widths.sum() + 2 * widths.size)
   for at, column in columns {
     if at > 0 { text.add("  ") }
     text.add(unicode.pad_start(text_of(column), widths[at]))

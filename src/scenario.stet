@@ -111,7 +111,7 @@ pub fn Task.share(self, now: Size, interval: Ticks) -> Ticks {
 
   // Earlier intervals' fractions of a tick are carried over, so that a small load isn't rounded
   // away.
-  carried = (now - @start) % 100 * @load % 100
+  carried = (now - @start) * @load % 100
   (carried + interval * @load) / 100
 }
 

@@ -16,10 +16,11 @@ pub fn first_run(interval_number: Size, runs: Size) -> Size {
 }
 
 // The run that has this turn, where turns count from 0.
-pub fn whose_turn(turn: Size, first: Size, runs: Size) -> Size {
+pub fn whose_turn(turn: Size, first: Size, runs: Size) -> Int {
   proved require turn < runs and first < runs
 
-  if first + turn < runs { first + turn } else { first + turn - runs }
+  place = first + turn
+  if place < runs { place } else { place - runs }
 }
 
 // The run `at` this position had one of the turns before this one.

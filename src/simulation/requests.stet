@@ -31,12 +31,9 @@ fn note_urgency(edit urgent_from: [Size?], active: [Size], scenario: Scenario, l
         }
     }
 
-    if urgent_from[at] is none
-        and scenario.tasks[at].is_pressed(
-          ledger.elapsed,
-          scenario.interval,
-          ledger.tasks[at].work,
-        ) {
+    task = scenario.tasks[at]
+    if task.due is none or urgent_from[at] is not none { continue }
+    if task.is_pressed(ledger.elapsed, scenario.interval, ledger.tasks[at].work) {
       urgent_from[at] = ledger.elapsed
     }
   }
@@ -84,11 +81,13 @@ fn gather(
     if asked == 0 { continue }
     surplus = task.share(ledger.elapsed, scenario.interval) - asked
     run = Run { task: at, power: task.power, asked, surplus, last_core: progress[at].core }
-    match task.class {
-      :foreground => runs.foreground.push(run)
-      :background if urgent_from[at] is not none => runs.urgent.push(run)
-      :background => runs.ordinary.push(run)
+    kind: Kind = match task.class {
+      :foreground => :foreground
+      :background if urgent_from[at] is not none => :urgent
+      :background => :ordinary
     }
+
+    runs.of(kind).push(run)
   }
 }
 
