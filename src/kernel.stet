@@ -21,7 +21,7 @@ pub data Outcome {
   urgent_packing: Packing,
 }
 
-pub fn Outcome.packing(self, kind: Kind) -> Packing {
+pub spec fn Outcome.packing(self, kind: Kind) -> Packing {
   match kind {
     :foreground => @foreground_packing
     :urgent => @urgent_packing

@@ -166,8 +166,10 @@ proof fn flow_spreads(from: Body, to: Body, conductance: Conductance, level: Tem
       // The taker stays below the level.
       prove conductance * (high - low) <= to.capacity * (level - low)
     } else {
-      // No more moves than the giver has above the level, plus what the taker lacks below it.
+      // No more moves than the giver has above the level,
       prove conductance * (high - level) <= from.capacity * (high - level)
+
+      // plus what the taker lacks below it.
       prove conductance * (level - low) <= to.capacity * (level - low)
     }
   }

@@ -90,6 +90,8 @@ proof fn loss_rules_hold(
   }
 
   prove recorded.counts_requests(earlier)
+
+  // A task that works isn't of a paused kind, and one that loses time pauses those behind it.
   prove every at in 0..tasks.size {
     worked(at, ledger, earlier) == 0 or not is_paused(runs.of(kind_of(at, tasks, urgent_from)))
   }
@@ -103,6 +105,8 @@ proof fn loss_rules_hold(
   }
 
   prove recorded.pauses_later_kinds(earlier)
+
+  // A run cools behind an earlier kind, because it fled a hot core, or because a tick didn't fit.
   prove every kind: Kind {
     none_cools(runs.of(kind)) or any at in 0..tasks.size {
       kind_of(at, tasks, urgent_from) == kind and has_cooled(at, ledger, earlier)
@@ -124,9 +128,13 @@ proof fn loss_rules_hold(
   }
 
   prove recorded.cools_only_for_heat(prediction, earlier)
+
+  // Nothing is kept back from the foreground.
   prove recorded.unspent(:foreground, prediction)
     == recorded.allowance - heat_used(tasks, ledger, earlier)
   prove recorded.serves_held_tasks(prediction, earlier)
+
+  // A run waits behind an earlier kind, or else on a full core.
   prove every kind: Kind {
     none_waits(runs.of(kind)) or any at in 0..tasks.size {
       kind_of(at, tasks, urgent_from) == kind and waited(at, ledger, earlier) > 0
@@ -266,6 +274,13 @@ proof fn loss_rules_still_hold(
   same_work_is_same_heat(simulation, recorded.ledger, earlier)
   prove every at in 0..recorded.scenario.tasks.size {
     has_cooled(at, simulation.ledger, earlier) == has_cooled(at, recorded.ledger, earlier)
+  }
+
+  // A task that hadn't waited before does so now only if its surplus took all the natural idle.
+  prove every at in 0..recorded.scenario.tasks.size {
+    waited(at, simulation.ledger, earlier) == 0
+      or waited(at, recorded.ledger, earlier) != 0
+      or natural_idle_on(0, simulation.ledger, earlier) == 0
   }
 
   prove simulation.waits_only_if_full(earlier)

@@ -143,6 +143,8 @@ proof fn other_portions_remain(
   claim holds_portions(supply, offered, runs, first, turn + 1, resource)
 
   served = if is_hungry(runs[at], resource, offered) { 1 } else { 0 }
+
+  // One fewer is to come in all, and one fewer on this run's core.
   prove to_come(runs, first, turn + 1, none, resource, offered)
     == to_come(runs, first, turn, none, resource, offered) - served
   prove every core in 0..max_cores {
