@@ -159,7 +159,7 @@ test "calls that crowd onto a cool core lose that time to cooling, and the backu
   expect (backup.work, backup.cooling()) == (0, 60)
 }
 
-test "a backup leaves a hot core for the spare time on a call's" {
+test "a backup leaves a hot core for the time that's left over on a call's" {
   var phone = sealed_phone(celsius(30), celsius(80), celsius(20))
   (calls, backup) = calls_and_backup(edit phone, [(1, 20)])
   expect (calls[0].core, calls[0].work) == (0, 20)
@@ -424,7 +424,7 @@ test "a lone call gets as much as any core could give it" (
 }
 
 // An earlier task can't know what will join it. With one power, no tick is lost to rounding.
-test "the last task to be placed gets at least what any other core had to spare" (
+test "the last task to be placed gets at least what any other core had left over" (
   cores: DrawnCores,
   drawn: DrawnRuns,
   power: Small,

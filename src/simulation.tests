@@ -71,8 +71,8 @@ test "time that a backup loses by fleeing to a call's core is lost to cooling" {
   expect ticks == TaskTicks { work: ticks.work, cooling: minute - ticks.work }
 }
 
-test "a call leaves a core that can't cool for the time that's spare on another" {
-  // The second core sheds only 0.1 W. The first can take both calls' heat, and has 45% to spare.
+test "a call leaves a core that can't cool for the time that's left over on another" {
+  // The second core sheds only 0.1 W. The first can take both calls' heat, and has 45% left over.
   task = Task { ..call(1_200_000), load: 55 }
   var scenario = Scenario { ..scenario_with(2, [task, task]), duration: 10 * minute }
   scenario.phone.links[1].conductance = 200

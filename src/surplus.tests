@@ -55,7 +55,7 @@ test "a task that finishes loses nothing" {
     == TaskTicks { work: 10 }
 }
 
-test "tasks take turns at idle ticks that aren't enough for all" {
+test "tasks take turns at leftover ticks that aren't enough for all" {
   runs = [paused(0, core: 0), paused(1, core: 0)]
   cooling = [0, 1].map(
     interval_number => counted(runs, [80, 0, 0], interval_number: interval_number).tasks[0].cooling
