@@ -42,28 +42,62 @@
 - An idle core draws no power, and moving a task costs nothing. When every core is at its limit, a
   task may move in every interval.
 
-### Scheduling
-- A task runs on one core in an interval. It doesn't ask again for time that it lost, even to
-  rounding, but `work_s` counts only the time that it ran, so it finishes later.
-- A task's ceiling is in force during its lead even if the run ends before the task starts.
-- A task can turn urgent in an interval in which its load is too small to ask for a tick.
+### Placing and sharing
+- A task runs on one core in an interval, and asks for no more than the work that it has left. It
+  doesn't ask again for time that it lost, even to rounding, but `work_s` counts only the time that
+  it ran, so it finishes later.
+- The hottest task is the one with the largest power × load, or else the first in the file.
 - Unless it's packed, a foreground task leaves a hot core for a busier one only if that has more
   ticks left over than the hot core would give it. A background task goes if an equal share there is
   more. Either then shares that core's time equally with those of its kind, who may lose some.
+- The packing starts from empty cores, and goes by the ticks that tasks ask for in this interval.
+  Ties go to the hottest. It tries the cores in the file's order, for both time and headroom, and the
+  allowance plays no part. It may move a task that fitted, or pass over a cooler core. If any task
+  finds no core, the first placement stands whole.
+- Urgent tasks are packed in the time and the headroom that the foreground has left, and that never
+  moves a foreground task. The packing doesn't hold them while a foreground task waits.
 - Heat is shared in equal joules, in whole ticks, and tasks that have had least take turns at an odd
   tick. The order of turns is scrambled, but the same in every run. If the allowance buys less than
   a tick for each, the cheapest tasks may get it all. Turns go round a kind, not each core.
 
-### The report
-- A task that's short of time is charged forced idle on the one hot core that would have given it
-  most. If that core's time isn't enough for all such tasks, they take turns.
-- A nearly finished task's added ticks take the natural idle of the core where it was placed, and
-  then of the others in the file's order. Earlier kinds go first, and the tasks of a kind take turns.
+### Ceilings, deadlines and air
+- A ceiling keeps back the case's capacity × (limit − ceiling), and the time that ordinary work loses
+  by it is cooling. It stops that work altogether while the air in force is at or above it.
+- A task's ceiling is in force during its lead even if the run ends before the task starts.
+- A task turns urgent at the start of the first interval in which it has started, hasn't stopped or
+  finished, and (`due_s` − the interval's end) × `load_percent` ≤ 200 × its remaining work in
+  seconds, even if it asks for no tick there. It carries on past its deadline if it's unfinished.
+- Urgent tasks share alike, whatever their deadlines.
+- An air change is in force from the interval that begins at its `at_s` until the next change. One at
+  or after the end of the run never comes into force. If no work leaves room, a change does nothing
+  until it comes.
+- One choice of who leaves room holds for the whole run. A rehearsal overheats if the phone goes over
+  a limit after a cool start, or after any work.
+- A kind that leaves room gets only what earlier kinds leave of the smaller allowance, which is never
+  more than the whole one. The room counts toward the heat that a ceiling keeps back.
+
+### Lost time
+- A task that's short of time loses to cooling the extra ticks that it would have had on an idle core
+  that's too hot for it. They're charged on the one such core that would have given it most. If that
+  core's time isn't enough for all such tasks, they take turns.
+- A paused task's time is waiting if a task ahead waits, and is otherwise counted as if no heat were
+  left.
+- A nearly finished task has its load's whole share counted in an interval in which it doesn't
+  finish. If it lost time to cooling there, the added ticks take the natural idle of the core where
+  it was placed, and then of the others in the file's order. Earlier kinds go first, and the tasks of
+  a kind take turns. The rest are waiting, or aren't counted if the packing holds the task.
 - Moves for heat can leave tasks spread so that one is short of time. Unless they're packed, that's
   reported as waiting, so "lost to cooling" can be less than all that heat has cost.
+
+### The report
+- The history's `air`, `allowance` and `ceiling` are those of a row's last interval, and `air` is
+  `air_c` at time 0. Any ceiling in the scenario adds its column, and so does any air change.
+- `allowance` is the whole allowance, whatever the ceiling, unless all work leaves room. `background`
+  includes urgent work.
 - A move is counted when a task works on another core than the one where it last worked.
 - A task finishes at the end of the interval in which it does the last of its work.
-- The report names the work that leaves room for later air even if that work lost nothing by it.
+- The last line names `ordinary work`, `background work` or `all work` as leaving room, even if that
+  work lost nothing by it.
 
 ### The scenario
 - A phone that starts over a limit is accepted, and nothing runs until it has cooled. A part whose

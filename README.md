@@ -1,80 +1,133 @@
 # heatbudget
+A long video call heats a phone, and so do the updates and backups that run beside it. This command
+simulates a scheduler that keeps such a phone within its temperature limits. It moves hot tasks to
+cooler cores, and it pauses background work before it slows the call.
 
-Schedules tasks on a simulated phone without letting it get too hot. It prints the temperature
-history, and the time that each task lost to cooling.
+You describe a phone and its tasks in a JSON file, which is called a scenario. The command prints how
+the temperatures changed, and how much time each task lost to cooling.
+
+## A first run
+This whole scenario is in [examples/first-call.json](examples/first-call.json). A phone with two
+cores carries a ten-minute call in the foreground, and a backup that needs 400 seconds of a core in
+the background. Heat flows from the cores to the case, which may reach 43 °C, and then to the air.
+
+```json
+{
+  "duration_s": 600,
+  "air_c": 28,
+  "case": {"limit_c": 43, "capacity_j_per_k": 30, "to_air_w_per_k": 0.15},
+  "chip": {
+    "limit_c": 75,
+    "cores": [
+      {"name": "cpu0", "capacity_j_per_k": 0.2, "to_case_w_per_k": 0.06},
+      {"name": "cpu1", "capacity_j_per_k": 0.2, "to_case_w_per_k": 0.06}
+    ]
+  },
+  "tasks": [
+    {"name": "call", "class": "foreground", "power_w": 1.5},
+    {"name": "backup", "class": "background", "power_w": 1.5, "work_s": 400}
+  ]
+}
+```
+
+Build the command, and run it with a row of history for every two minutes:
 
     stet build -o heatbudget
-    ./heatbudget examples/video-call.json --every 3m
+    ./heatbudget examples/first-call.json --every 2m
 
-In that example, an update and a backup start three minutes into a video call. They get only the heat
-that the call leaves, but that warms the case to its limit. So the call loses time when a screen share
-takes it past what the case can shed. Here's part of [the report](examples/video-call.txt):
+```text
+History (s, °C, W)
+   time     cpu0     cpu1     case  foreground  background  allowance
+  0.000    28.00    28.00    28.00
+120.000    61.56    61.57    36.75        1.50        1.50      ample
+240.000    66.67    66.68    41.77        1.50        1.50      ample
+360.000    67.75    54.66    42.75        1.50        0.92       2.22
+480.000    67.75    54.66    42.75        1.50        0.71       2.22
+600.000    66.68    41.68    41.62        1.50        0.37      ample
 
-    History (s, °C, W)
-        time     cpu0     cpu1     cpu2     cpu3     case  foreground  background  allowance
-     360.000    73.74    72.97    71.07    73.14    41.05        2.20        2.90      ample
-     720.000    53.39    62.09    69.14    53.29    42.81        2.20        0.47       2.67
-    1080.000    67.48    62.43    50.88    57.12    42.81        2.67        0.00       2.68
+Tasks (s)
+task    class           ran  lost to cooling  waited for a core  moves  finished
+call    foreground  600.000            0.000              0.000      0         -
+backup  background  400.000          141.411              0.000      0   541.500
 
-    Tasks (s)
-    task          class            ran  lost to cooling  waited for a core  moves  finished
-    video         foreground  1128.900           23.100              0.000    356         -
-    backup        background   600.000          799.289              0.000    198  1579.300
+Cores (ticks of 1 ms)
+core    work  forced idle  natural idle  elapsed
+cpu0  600000            0             0   600000
+cpu1  400000       141411         58589   600000
 
-A row has each class's mean power since the row before, and the power allowance in its last interval.
-That's `ample` if it's more than all the tasks could draw together. The report ends with each core's
-work, forced idle and natural idle ticks, and each part's peak temperature over the whole run.
+Peaks (°C)
+part   peak  limit
+cpu0  67.75  75.00
+cpu1  67.58  75.00
+case  42.75  43.00
+```
 
-With no file, it reads standard input. Without `--every`, there's a row for each 20th of the run. It
-exits with 1 for a mistake in the scenario, 2 for a wrong option or an unreadable file, and 3 if
-output was lost.
+Both tasks run in full until the case nears its limit. The backup is then slowed, and loses 141 s to
+cooling, while the call loses nothing.
+
+- The history has the temperatures, and the mean power of each class of task since the row before.
+- The **allowance** is the power that all the tasks together may draw just then, without the case
+  ever passing its limit. It's shown as `ample` if it's more than all the tasks could draw.
+- A task's time is **lost to cooling** when a core had time for it, but was kept idle because of
+  heat. The task **waited for a core** when other tasks kept it off one.
+- A **tick** is a millisecond. A core's tick is **forced idle** if a task lost it to cooling, and
+  **natural idle** if no task was given it.
+- The peaks are the highest temperatures of the whole run, and not just of the rows.
+
+With no file, the command reads standard input. Without `--every`, there's a row for each 20th of the
+run. It exits with 1 for a mistake in the scenario, 2 for a wrong option or an unreadable file, and 3
+if output was lost. The [video call example](examples/video-call.json) is a larger one.
+[Its report](examples/video-call.txt) was made with `--every 3m`, and those below with `--every 150s`.
+
+## How it schedules
+The scheduler, or **kernel**, decides once in each **interval**, which is 100 ms by default. It serves
+three **kinds** of work in order: foreground tasks, then **urgent** background tasks whose deadlines
+are near, and then **ordinary** background tasks. Before each interval, it does the following.
+
+1. It predicts every temperature, as if the cores stayed idle. Work adds only its own heat to that.
+2. It sets the allowance from the heat that would bring the case to its limit, less what's still on
+   its way there from the cores. Each core also has its **headroom**, which is the heat that it can
+   take before it reaches the chip's limit.
+3. It places the foreground tasks on cores, hottest first. A task stays on its core while that has
+   the time and the headroom for it. Otherwise it moves to where it would get the most ticks, or to
+   the coolest such core.
+4. If the tasks then ask too much of some core, it tries one other arrangement, the **packing**. That
+   takes the tasks that ask for most time first, and puts each on the first core where it fits. The
+   packing **holds** the tasks if they would all find a core, and only then is it used. So on two
+   cool cores, calls of 40%, 40% and 100% all run in full.
+5. It shares each core's time, and the heat, equally among the tasks. What a modest task leaves goes
+   to the others.
+6. It serves urgent tasks in the same way with what's left, and then ordinary tasks, which are never
+   packed. If a task gets less than it asked for, every later kind is paused for that interval.
 
 ## Keeping heat back for a call
-After two backups, a ten-minute 3.5 W call on that phone loses 83 s. In
-[this example](examples/planned-call.json), it has a ceiling from ten minutes before it starts:
+Backups can leave the case so warm that a later call is slowed. A **ceiling** is a lower temperature
+for the case, which only ordinary work has to respect. The heat that would warm the case from the
+ceiling to its limit is **kept back** for foreground and urgent work.
+
+The call in [this example](examples/planned-call.json) would lose 83 s after two backups, but it has
+a ceiling from ten minutes before it starts:
 
     {"name": "call", "class": "foreground", "power_w": 3.5, "load_percent": 90,
      "start_s": 900, "until_s": 1500, "ceiling_c": 33, "lead_s": 600}
 
-    ./heatbudget examples/planned-call.json --every 150s
-
 The backups let the case cool to 33 °C and hold it there, and the call
-[loses nothing](examples/planned-call.txt):
-
-        time     cpu0     cpu1     cpu2     cpu3     case  foreground  background  allowance  ceiling
-     300.000    66.73    74.94    46.90    55.16    38.55        0.00        3.60      ample        -
-     900.000    34.55    41.16    35.84    42.41    32.94        0.00        0.89      ample    33.00
-    1500.000    72.33    64.95    58.21    54.05    42.73        3.15        0.00      ample    33.00
-
-    task    class           ran  lost to cooling  waited for a core  moves  finished
-    call    foreground  540.000            0.000              0.000    248         -
-
-A task's ceiling is in force from `lead_s` before its start until it stops or finishes, and
-`case.ceiling_c` for the whole run. In each interval, the lowest in force keeps back the heat that
-would warm the case from there to its limit: capacity × (limit − ceiling). Ordinary background work
-can't use that heat, and the time that it loses is lost to cooling. A ceiling stops it altogether
-while the air in force is at or above it.
-
-If the scenario has any ceiling, the history's last column has the one that counted in the row's last
-interval. `allowance` is still the whole allowance.
+[loses nothing](examples/planned-call.txt). A task's ceiling is in force from `lead_s` before its
+start until it stops or finishes, and `case.ceiling_c` is in force for the whole run. The lowest one
+counts, and the history gains a column for it.
 
 ## Deadlines
-A background task with a `due_s` turns **urgent** once it has at most twice the time that it needs.
-That's at the start of the first interval in which it has started, hasn't stopped or finished, and
-(`due_s` − the interval's end) × `load_percent` ≤ 200 × its remaining work in seconds. It stays
-urgent, and carries on past its deadline if it's unfinished. Other background work is **ordinary**.
-
-Urgent work goes ahead of ordinary work, and may use the heat that's kept back, so it can cost a
-later call time. It still gives way to the foreground and to the limits, so it can be late. The
-history counts it as `background`, and a table follows the tasks:
+A background task with a `due_s` turns urgent once it has at most twice the time that it needs, and
+then stays so. Urgent work may use the heat that's kept back, so it can cost a later call time. It
+still gives way to the foreground and to the limits, so it can be late. The report gains a table:
 
     Deadlines (s)
     task        due  urgent from  result
     update   40.000       19.900     met
     maps    200.000            -    open
 
-The result is `met` if the task finished at or before `due_s`, else `open` if the run ended before
-then, and else `missed`. The exit code is 0 for all three.
+The result is `met` if the task finished at or before `due_s`. Otherwise it's `open` if the run ended
+before then, and `missed` if it didn't. The exit code is 0 for all three.
 
 ## Changing the air
 In [this example](examples/yard-call.json), a call starts in a 22 °C office, and is carried out into
@@ -83,110 +136,18 @@ a 35 °C yard for a quarter of an hour:
     "air_c": 22,
     "air_changes": [{"at_s": 600, "air_c": 35}, {"at_s": 1500, "air_c": 22}],
 
-    ./heatbudget examples/yard-call.json --every 150s
-
-The video would lose nothing at 22 °C, and 416 s at 35 °C. Here it
-[loses 119 s](examples/yard-call.txt), once the case has warmed:
-
-        time     cpu0     cpu1     cpu2     cpu3     case      air  foreground  background  allowance
-     600.000    33.02    35.21    38.84    73.91    31.53    22.00        2.20        0.00      ample
-     750.000    38.03    44.83    73.89    43.72    36.50    35.00        2.20        0.00      ample
-    1350.000    43.47    45.82    47.84    70.01    42.90    35.00        1.42        0.00       1.44
-    1650.000    44.22    46.59    68.66    56.26    40.11    22.00        2.20        0.00      ample
-
-The run begins in `air_c`. Each change is in force from the interval that begins at its `at_s` until
-the next change, and the phone follows only as heat flows. One at or after the end of the run never
-comes into force. If the list isn't empty, the history's `air` column has the air in the row's last
-interval, or `air_c` at time 0.
+The history gains a column for the air. The phone follows the air only as heat flows, so the video
+[loses 119 s](examples/yard-call.txt) once the case has warmed.
 
 Cores can store so much heat in cold air that the case would pass its limit once the air warms, even
-with all work stopped. Never overheating comes first, so the kernel may act on a change before it
-comes, by **leaving room**. It then counts a smaller allowance, which is no more than it would be in
-the warmest air that's still to come.
+with all work stopped. The kernel prevents that by having some work **leave room** for later air,
+which means keeping to the smaller allowance of the warmest air that's still to come. It rehearses
+the run with no work leaving room, then ordinary work, and then all background work. It takes the
+first choice that doesn't overheat, and otherwise all work leaves room. So a run with changes takes
+two to four times as long. If any work left room, the report's last line says which.
 
-Background work pays first. For the whole run, room is left by the first of these with which the
-phone never goes over a limit after a cool start, or after any work: no work, ordinary work, all
-background work, all work. A kind that leaves room gets only what earlier kinds leave of the smaller
-allowance. The others use the whole allowance, which the history shows unless all work leaves room.
-The room counts toward the heat that a ceiling keeps back. If room was left, the report ends with a
-line that names `ordinary work`, `background work` or `all work`:
-
-    Room for later air was left by ordinary work.
-
-To find that out, a run with changes is rehearsed up to three times, so it takes two to four times as
-long. If no work leaves room, a change does nothing until it comes.
-
-**A call can still lose time** to later air, if the phone would overheat even with all background
-work leaving room. Then every call leaves room from the start of the run, even one that ends long
-before the change, and loses much of its time if that air is near the limit. A call also loses time,
-as in any run, once the case or the cores are hot, even if it was background work that heated them.
-
-## How it schedules
-A tick is 1 ms. Before each interval, the kernel:
-1. **Predicts** every temperature, as if the cores stayed idle. Work adds only its own heat to that.
-2. **Sets the allowance:** the heat that would bring the case to its limit, less what's still on its
-   way there from the cores. Each core also has its own room under the chip's limit.
-3. **Places** the foreground tasks, hottest first. A task stays on its core while it fits, and
-   otherwise moves to where it would get the most ticks, or the coolest such core. It leaves a hot
-   core for a busier one only if that has more to spare. If the tasks then ask too much of some
-   core, it tries to **make room**, as below.
-4. **Shares** each core's time, and the heat, equally among them. What a modest task leaves goes to
-   the others. Ticks that a task has time for but no heat for are forced idle, and are its time lost
-   to cooling. So are the extra ticks that it would have had on an idle core that's too hot for it.
-5. Places and shares in the same way for **urgent** tasks with what's left, whatever their deadlines,
-   less any room that they leave for later air.
-6. Does the same for **ordinary** tasks with what's left after that, less the heat that's kept back.
-   No room is made for them.
-
-Those are the three kinds of work. If a task goes short, every later kind is paused. That time counts
-as waiting if a task ahead waits, and otherwise as if no heat were left.
-
-Room is made when the foreground tasks, as they're first placed, ask more of some core than it has
-time for, or room for under the chip's limit. One other packing is then tried. It starts from empty
-cores, and takes the tasks by the ticks that they ask for in this interval, most first. Ties go to
-the hottest, and then to the first in the file. Each goes on the first core in the file that still
-has both time and room for all that it asks. The allowance plays no part.
-
-If every foreground task finds a core, that packing is used, even if it moves a task that fitted or
-passes over a cooler core. If any doesn't, the first placement stands whole, even if a cleverer one
-would fit. So on two cool cores, calls of 40%, 40% and 100% all run in full. But calls of 50%, 40%,
-30%, 30%, 30% and 20% may not, though 50 + 30 + 20 and 40 + 30 + 30 would fit.
-
-Room is made for urgent tasks in just the same way, in the time and the room that the foreground has
-left on each core. It never moves a foreground task.
-
-A task asks for no more than the work that it has left. But in an interval in which it doesn't
-finish, its load's whole share is counted. If it lost time to cooling there, the added ticks are
-cooling too, as far as any core has natural idle to turn into forced idle, its own core first. The
-rest are waiting, except that a task that a packing holds never waits, so for it they aren't counted.
-This is done once the interval has run, and changes no work, move, temperature or finish.
-
-## Limits
-- **The allowance is cautious.** It doesn't count on cooling that's still to come, which shows when
-  the cores hold much heat beside the case. The example's case levels off 0.2 °C under its limit,
-  but with cores of 2 J/K and a case of 20 J/K it's 4.7 °C under.
-- **Air just under the case's limit can throttle a call at once,** however cold the case is, since
-  that's counted as if it were already as warm as the air. Nothing runs in air at or above the limit.
-- **Backups can throttle a call by heating the cores,** with the case cool and the allowance
-  `ample`. They're paused only in the intervals in which the call goes short, and a ceiling is only
-  for the case.
-- **A ceiling can cost the call that it's there for.** It can put off an update until that turns
-  urgent, and uses the heat that was kept back.
-- **Warmer air can take the case past a ceiling.**
-- **Calls that overfill the cores stop all background work,** even an urgent update for which a core
-  has time to spare.
-- **Identical tasks don't take turns at sharing a core.** Of five equal updates on four cores, two
-  can miss a deadline that all could meet, and equal backups can be shown very different cooling.
-- **A task that has stopped unfinished is `open`** if the run ends before it's due, though it can no
-  longer meet its deadline.
-- **A long interval flatters the phone, with no warning.** A call that loses 1,023 s with 100 ms
-  intervals can be shown as losing 481 s with 10 s ones.
-- **A very short interval favors backups.** Each interval is judged by itself, so at 10 ms or less,
-  rounding to whole ticks can cost a task much of its time. At 1 ms, the example's foreground loses
-  133 s and not 23 s.
-
-## The scenario
-It's a JSON object like [the example](examples/video-call.json). Each field's name ends in its unit.
+## The scenario's fields
+Each field's name ends in its unit.
 
 | Field | Meaning | Default |
 |-|-|-|
@@ -214,117 +175,124 @@ So that the fixed-point numbers fit, temperatures go from -100 to 200 °C, capac
 10,000 J/K, conductances up to 1,000 W/K and powers up to 100 W. Capacities and powers may have six
 decimal places, and the rest three. A core can't be named `time`, `case`, `air`, `foreground`,
 `background`, `allowance` or `ceiling`, since those are the history's other columns.
-[NOTES.md](NOTES.md) has the finer rules.
+[NOTES.md](NOTES.md) has the finer rules, for scenarios and for scheduling.
+
+## Limits
+- **The allowance is cautious.** It doesn't count on cooling that's still to come, which shows when
+  the cores hold much heat beside the case. In the video call example, the case levels off 0.2 °C
+  under its limit, but with cores of 2 J/K and a case of 20 J/K it's 4.7 °C under.
+- **Air just under the case's limit can throttle a call at once,** however cold the case is, since
+  that's counted as if it were already as warm as the air. Nothing runs in air at or above the limit.
+- **Backups can throttle a call by heating the cores,** with the case cool and the allowance
+  `ample`. They're paused only in the intervals in which the call goes short, and a ceiling is only
+  for the case.
+- **A ceiling can cost the call that it's there for.** It can put off an update until that turns
+  urgent, and uses the heat that was kept back.
+- **Warmer air can take the case past a ceiling.**
+- **A call can lose time to later air,** if the phone would overheat even with all background work
+  leaving room. Every call then leaves room from the start of the run, even one that ends long before
+  the change, and loses much of its time if that air is near the limit.
+- **A call loses time once the case or the cores are hot,** even if background work heated them.
+- **The packing can miss a fit.** On two cool cores, calls of 50%, 40%, 30%, 30%, 30% and 20% may not
+  all run in full, though 50 + 30 + 20 and 40 + 30 + 30 would fit.
+- **Calls that overfill the cores stop all background work,** even an urgent update for which a core
+  has time left over.
+- **Identical tasks don't take turns at sharing a core.** Of five equal updates on four cores, two
+  can miss a deadline that all could meet, and equal backups can be shown very different cooling.
+- **A task that has stopped unfinished is `open`** if the run ends before it's due, though it can no
+  longer meet its deadline.
+- **A long interval flatters the phone, with no warning.** A call that loses 1,023 s with 100 ms
+  intervals can be shown as losing 481 s with 10 s ones.
+- **A very short interval favors backups.** Each interval is judged by itself, so at 10 ms or less,
+  rounding to whole ticks can cost a task much of its time. At 1 ms, the video call example's
+  foreground loses 133 s and not 23 s.
 
 ## What's proved
-These hold for any phone and tasks, of the figures that the simulation hands to the report:
-- No task runs in an interval that begins or ends over a limit.
+`stet prove` checks these for every phone and all tasks. They hold of the figures that the simulation
+hands to the report, and they take the allowance as the kernel sets it. They don't say that the phone
+couldn't safely have done more.
+
+**The phone stays within its limits.**
+- No task runs in an interval that begins or ends over a limit, and the work fits in the allowance.
 - If the cores, the case and the air all start no warmer than the case's limit, no part ever ends an
-  interval over its limit, however the air changes. If the air changes and not all work leaves room
-  for it, that holds because the rehearsal has checked every interval.
-- Work leaves room for later air only if the phone would overheat with each lesser choice of work
-  leaving it. So a call does only if it would overheat with all background work leaving it. In any
-  other run, the foreground has the whole allowance.
-- In every interval, the prediction is for the air that's then in force, so the case trades heat
-  with no other.
-- Each part ends an interval with exactly the predicted heat, plus the ticks that tasks are credited
-  with there, each at its own task's power. That work fits in the allowance.
-- In an interval in which a foreground task loses any time, no background task does any work, even if
-  it's urgent. In one in which an urgent task loses any, no ordinary task does.
-- The ceiling that counts is the lowest in force, and a task turns urgent just when the rule above
-  says, and stays so.
-- If a kind that leaves room runs in an interval, it and the earlier kinds together stay within the
-  smaller allowance.
-- If ordinary work runs in an interval, the heat that's kept back is left unspent, counting any room
-  that's left for later air. The case ends it no warmer than the ceiling, and all the heat that's on
-  its way isn't enough to take it past, unless the air gets warmer.
-- Each core's work, forced idle and natural idle ticks sum to the elapsed time.
-- From its start until it stops, each tick of a task's load is counted as work, cooling or waiting,
-  except that just its work is counted in the interval in which it finishes, and nothing after. Only
-  a nearly finished task that the packing holds can have less counted, and only if no core has any
-  natural idle. A task finishes just when its work is all done.
-- The tasks' time lost to cooling adds up to the cores' forced idle, and their work to the cores'.
-- A task loses time to cooling only if:
-  - one more of its ticks wouldn't fit in what its kind may use of the allowance, or would overheat a
-    core that was kept idle,
-  - all that it asks would overheat such a core, and another core was full, or
-  - it's paused for an earlier kind of work.
-- A ceiling must never withhold heat from foreground or urgent work. The proved part is that the heat
-  that's kept back comes off the allowance only for ordinary work. But by changing when work runs, a
-  ceiling can change who has to leave room for later air.
-- In an interval in which the packing above holds all the foreground tasks, none of them waits for a
-  core, and one loses time only if another of its ticks wouldn't fit in the allowance. If no
-  foreground task waits, and it holds all the urgent tasks in what's left, none of those waits
-  either.
-- A task waits for a core only if some core is full. Nor is it said to wait while a core that's too
-  hot for the work that it asks is naturally idle for longer than the task was given, unless it's
-  background work that waits for an earlier kind.
-- A part's peak is the most heat that it has held at the start or at the end of any interval.
+  interval over its limit. If the air changes and not all work leaves room for it, that holds because
+  the rehearsal has checked every interval.
+- Each part ends an interval with exactly the heat that was predicted in the air then in force, plus
+  that of the work that tasks are credited with there. Its peak is the most that it has held.
 
-These rules take the allowance as the kernel sets it. They don't say that the phone couldn't safely
-have done more. With air near the case's limit, now or later in the run, a call can lose time while
-the phone is still cool.
+**Calls come first.**
+- In an interval in which a task loses any time, no task of a later kind does any work.
+- Work leaves room for later air only if the phone would overheat with each lesser choice. Unless all
+  work leaves room, the foreground has the whole allowance. If a kind that leaves room runs, it and
+  the earlier kinds together stay within the smaller allowance.
+- The ceiling that counts is the lowest in force. A task turns urgent just when the formula in
+  NOTES.md says, and stays so.
+- If ordinary work runs, the heat that's kept back is left unspent. The case ends that interval no
+  warmer than the ceiling, and the heat on its way can't take it past unless the air gets warmer.
+  That heat comes off the allowance only for ordinary work.
+- If the packing holds the foreground tasks, none of them waits, and one loses time only if another
+  of its ticks wouldn't fit in the allowance. Urgent tasks that it holds don't wait either.
 
-These hold of the parts that the simulation calls:
-- **Order.** The kernel is given every task that asks for time, with its own kind, the largest
-  power × load first. The list that it's given them from has just the tasks that have started and
-  haven't ended.
-- **Counting.** A nearly finished task's added ticks are counted after the kernel has run, and that
-  changes no work, move, temperature or finish in the interval. They're cooling just if the task lost
-  time to cooling there, as far as there's natural idle.
-- **Making room.** The foreground tasks are packed, just as described above, whenever their first
-  placement asks too much of a core and the packing holds them all. In every other interval, each
-  stays where it was first placed.
-- **Moving.** In those other intervals, if a foreground task has time and room on any core, beside
-  the hotter ones, it's put on such a core. That's where it last worked if it can be, and otherwise
-  the coolest, counting the heat that the hotter ones ask for. Background tasks are placed so, and
-  urgent ones packed, by the same proved function, but that it's given what earlier kinds left is
-  only tested.
-- **Sharing.** Of the ticks that its core has time to give it, a task gets all that an equal share
-  of the heat pays for, unless it's paused for an earlier kind. The allowance that's left for its
-  kind is divided among that kind's tasks, and the room that's left on its core among those that are
-  there. Its share is the smaller of the two. The proof doesn't cover a share that's too small to buy
-  each of the kind's tasks a tick.
-- **Heat flow.** Heat only goes from a warmer part to a colder one, or to or from the air, and
-  rounding loses none of it. It goes to the air only if some part is warmer than the air, and comes
-  from there only if some part is colder.
-- **Links.** In a scenario that's accepted, no link carries more than half of either end's capacity
-  for each kelvin in an interval.
-- The kernel's work for an interval always ends, and never overflows, panics or allocates.
+**Every tick is accounted for.**
+- Each core's work, forced idle and natural idle ticks sum to the elapsed time. The tasks' cooling
+  adds up to the cores' forced idle, and their work to the cores' work.
+- From its start until it stops, each tick of a task's load is counted as work, cooling or waiting.
+  It finishes just when its work is all done, and only that work is counted in that interval. The one
+  other exception is a **nearly finished** task, which has less than an interval's work left. If the
+  packing holds it and no core has natural idle, it can have less counted.
+- A task loses time to cooling only for one of these reasons. One more tick wouldn't fit in what its
+  kind may use of the allowance, or would overheat a core that was kept idle. Or all that it asks
+  would overheat such a core, and another core was full. Or it's paused for an earlier kind.
+- A task waits only if some core is full. Nor does it wait while a core that's too hot for it is
+  naturally idle for longer than the task was given, unless it waits for an earlier kind.
+
+**These hold of the parts that the simulation calls.**
+- The kernel is given every task that asks for time, with its own kind, hottest first. Its work for
+  an interval always ends, and never overflows, panics or allocates.
+- The foreground is packed just when its first placement asks too much of a core and the packing
+  holds it. Otherwise a foreground task that fits on any core, beside the hotter ones, is put on such
+  a core. That's where it last worked if it can be, and else the coolest.
+- Of the ticks that its core has time for, a task gets all that an equal share of the allowance and
+  of the headroom pays for, unless it's paused. The proof doesn't cover a share that's too small to
+  buy each task of its kind a tick.
+- Counting a nearly finished task's lost time changes no work, move, temperature or finish in that
+  interval. The added ticks are cooling just if it lost time to cooling, as far as there's natural
+  idle.
+- Heat only goes from a warmer part to a colder one, and rounding loses none. It goes to the air only
+  if some part is warmer than the air, and comes from there only if some part is colder.
+- In an accepted scenario, no link carries more than half of either end's capacity for each kelvin in
+  an interval.
 
 ## What's only tested
-- The rest of reading the scenario, including that a valid one is accepted.
-- Printing the report, including its mean powers, the `air` column, the mark on a peak that's over
-  its limit, and whether a deadline is `met`, `open` or `missed`. Its other figures are compared
-  with the simulation's on generated scenarios.
-- That a phone that didn't start cool never overheats once it has worked, and that background work
-  that starts after the calls end costs them nothing.
-- Which background kinds leave room under each choice, and the report's line that names it.
-- That counting lost time changes nothing in later intervals, and which core an added tick is charged
-  to.
-- That urgent work, packed or not, changes nothing that the kernel gives the foreground in that
-  interval.
-- That tasks that are still to come or have ended don't slow a run. A week with 200,000 of them
+`stet test --scripts` checks the rest, on fixed cases and on generated scenarios.
+
+- **Reading and printing.** Tests cover the rest of reading a scenario, including that a valid one is
+  accepted, and all of printing the report. That includes the mean powers, the deadlines' results,
+  the count of moves and the time at which a task finishes.
+- **The model.** The proofs take the prediction from the model itself, so the rate at which heat
+  flows is tested. On the video call example, a finer model in floats agrees to 0.25 °C for the cores
+  and 0.01 °C for the case. A few fixed cases check that the allowance isn't needlessly small.
+- **Later air.** Tests check which background kinds leave room under each choice, that a phone that
+  didn't start cool never overheats once it has worked, and that background work that starts after
+  the calls end costs them nothing. An empty list of changes gives the same report as none.
+- **Placing.** The choice of core for a task that fits on none is compared with a plain version.
+  Background tasks are placed by the same proved code as the foreground, but that it's given what
+  earlier kinds left is only tested. So is the rule that urgent work changes nothing for the
+  foreground in an interval, and fares as ordinary work would unless it's packed.
+- **Sharing.** Tests check that core time, and what modest tasks leave, are shared equally, and that
+  tasks take turns at an odd tick and at a hot core's time. Tasks of one power are within a tick of
+  what dealing out the heat would give them. With mixed powers, none has more than three of the
+  dearest ticks' heat beyond a throttled task that could have used it.
+- **Lost time.** Tests check how much is cooling when a task has fled a hot core, which core an added
+  tick is charged to, that paused time is waiting whenever a task ahead waits, and that counting
+  changes nothing in later intervals.
+- **Speed.** Tasks that are still to come or have ended don't slow a run. A week with 200,000 of them
   takes a few seconds.
-- That a scenario with no air changes gives the report that it did before there were any.
-- That urgent tasks are placed and share exactly as ordinary ones would in their place, unless
-  they're packed, and that paused time counts as waiting whenever a task ahead waits.
-- The count of moves, and the time at which a task finishes.
-- The choice of core for a task that fits on none. It's compared with a plain version on generated
-  phones, where a lone call also has to get as much as any core could give it, and the last of
-  several tasks as much as any other core had to spare.
-- How much of a task's lost time is cooling when it has fled a hot core. The proofs above say when
-  there must be some and when there may be, and fixed cases check the amount.
-- That what modest tasks leave is shared equally too, that core time is, and that tasks take turns at
-  an odd tick. On generated tasks of one power, each is within a tick of what dealing out the heat a
-  tick at a time gives it. With mixed powers, none has more than three of the dearest ticks' heat
-  beyond a throttled task that could have used it. Identical tasks on one core end a long run with
-  nearly the same time.
-- That tasks take turns at a hot core's time when it isn't enough for all. Identical backups lose
-  the same time to cooling.
-- That the allowance isn't needlessly small, on a few fixed cases.
-- That heat flows at the right rate, since the claims take the prediction from the model itself. Each
-  link's flow is checked on generated parts. On the example, a finer model in floats agrees to
-  0.25 °C for the cores and 0.01 °C for the case.
 
 Outside the kernel, indexes and sums are checked as the program runs.
+
+## Finding your way in the code
+Start at `Simulation.step` in [src/simulation.stet](src/simulation.stet), which lists an interval's
+stages and claims its rules. [src/kernel.stet](src/kernel.stet) makes the decisions, and
+[src/history.stet](src/history.stet) lists the history's columns. The lemmas are in src/proofs/, and
+the tests of whole reports are in src/reports/.

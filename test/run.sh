@@ -16,6 +16,14 @@ expect_exit() {
   fi
 }
 
+# README.md shows the first example whole, with its command and its report.
+shown() { sed -n "/^\`\`\`$1\$/,/^\`\`\`\$/p" "$here/../README.md" | sed '1d;$d'; }
+shown json > first.json
+diff "$here/../examples/first-call.json" first.json
+grep -q 'heatbudget examples/first-call.json --every 2m$' "$here/../README.md"
+expect_exit 0 "$PROGRAM" first.json --every 2m
+shown text | diff - out
+
 expect_exit 0 "$PROGRAM" call.json --every 3m
 diff "$here/../examples/video-call.txt" out
 
